@@ -1,0 +1,3 @@
+// Audits a cache key against a recording of uncached calls.
+
+pub module
