@@ -1,0 +1,44 @@
+import cachekey { Call, Pair, Replay, replay }
+import json
+import ./model
+import ./samples { call }
+
+test "an entry is served until its lifetime is up, and a hit doesn't renew it" {
+  calls = [0, 9, 10, 19, 20].map(second => call(second, "k=1", "", "r"))
+  expect replay(calls, [:key("k")], 10s) == Replay { hits: 2, wrong_hits: 0, conflict: none }
+  expect replay(calls, [:key("k")], 0s).hits == 0
+}
+
+test "calls are replayed in time order, and ties in the order given" {
+  calls = [call(5, "k=1", "", "new"), call(0, "k=1", "", "old"), call(0, "k=1", "", "new")]
+  expect replay(calls, [:key("k")], 10s)
+    == Replay { hits: 2, wrong_hits: 2, conflict: Pair { earlier: 1, later: 2 } }
+}
+
+test "a conflict is found even if an entry happened to expire between its calls" {
+  calls = [call(0, "k=1", "", "old"), call(9, "k=1", "", "old"), call(11, "k=1", "", "new")]
+  expect replay(calls, [:key("k")], 10s)
+    == Replay { hits: 1, wrong_hits: 0, conflict: Pair { earlier: 1, later: 2 } }
+}
+
+test "values don't run together, and a missing one isn't an empty one" {
+  calls = ["a=xy b=", "a=x b=y", "a=xy"].map(inputs => call(0, "", inputs, "r"))
+  expect replay(calls, [:input("a"), :input("b")], 10s).hits == 0
+}
+
+test "calls can be read from JSON" {
+  text = `[{"at":"1970-01-01T00:00:07Z","inputs":{"id":"1"},"key":{"k":"1"},"result":"r"}]`
+  expect json.decode<List<Call>>(text) == [call(7, "k=1", "id=1", "r")]
+}
+
+test "a replay agrees with the model" (seed: u64) {
+  calls = samples.generated(seed)
+  for lifetime in [0s, 1s, 7s, 1h] {
+    for bits in 0..1 << samples.all_fields.size by 5 {
+      fields = samples.some_fields(bits)
+      outcome = replay(calls, fields, lifetime)
+      expect (outcome.hits, outcome.wrong_hits) == model.hits(calls, fields, lifetime)
+      expect (outcome.conflict is none) == model.is_safe(calls, fields, lifetime)
+    }
+  }
+}

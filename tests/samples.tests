@@ -1,0 +1,89 @@
+// Recordings for the tests, written by hand or generated.
+
+import cachekey { Call, Field }
+import random
+
+// Reads pairs such as "path=/a lang=en".
+pub fn values(pairs: Str) -> Map<Text, Text> {
+  var found = Map<Text, Text>()
+  for pair in pairs.words() {
+    (name, value) = pair.cut('=')
+    found[name] = value else panic("a pair needs an =")
+  }
+
+  found
+}
+
+pub fn call(second: Int, key: Str, inputs: Str, result: Str, context: Str = "") -> Call {
+  Call {
+    at: Moment.from_seconds(second),
+    inputs: values(inputs),
+    context: values(context),
+    key: values(key),
+    result,
+  }
+}
+
+// Every field that a generated recording can have.
+pub const all_fields: List<Field> = [
+  :key("a"),
+  :key("b"),
+  :key("c"),
+  :input("a"),
+  :input("d"),
+  :context("a"),
+  :context("e"),
+]
+
+// A short recording in no order, with few values so that calls often collide, and with ties and
+// missing fields. Its results depend on some fields, and sometimes on the time or on chance.
+pub fn generated(seed: u64) -> List<Call> {
+  var rng = random.new(seed), calls = List<Call>()
+  causes = some_fields(rng.below(1 << all_fields.size) & rng.below(1 << all_fields.size))
+  (copies_input, changes, is_flaky) = (rng.chance(0.5), rng.chance(0.3), rng.chance(0.3))
+  span = rng.between(1, 40)
+  for _ in 0..rng.below(20) {
+    var next = Call {
+      at: Moment.from_seconds(rng.below(span)),
+      inputs: some_values(edit rng, ["a", "d"]),
+      context: some_values(edit rng, ["a", "e"]),
+      key: some_values(edit rng, ["a", "b", "c"]),
+      result: "",
+    }
+
+    if copies_input {
+      next.key.swap_remove("a")
+      if next.inputs.get("a") is some(value) { next.key["a"] = value }
+    }
+
+    next.result = next.key_from(causes).map(value => value else "-").join(",")
+    if changes and next.at.seconds() > span / 2 { next.result += " changed" }
+    if is_flaky and rng.chance(0.3) { next.result += " flaky" }
+    calls.push(next)
+  }
+
+  calls
+}
+
+// The fields whose bits are set.
+pub fn some_fields(bits: Int) -> List<Field> {
+  var fields = List<Field>()
+  for place, field in all_fields {
+    if ((bits >> place) & 1) == 1 { fields.push(field) }
+  }
+
+  fields
+}
+
+fn some_values(edit rng: random.Rng, names: [Str]) -> Map<Text, Text> {
+  var found = Map<Text, Text>()
+  for name in names {
+    match rng.below(12) {
+      0 => {}
+      1..=2 => found[name] = ""
+      else => found[name] = "x"
+    }
+  }
+
+  if rng.chance(0.5) { Map.of_pairs(found.into_list().reversed()) } else { found }
+}
