@@ -3,13 +3,33 @@
 pub module
 
 import ./src/call
+import ./src/conflicts
+import ./src/recording { Recording }
 import ./src/replay as replays
+import ./src/report
 
 pub type Call = call.Call
 pub type Field = call.Field
 pub type Lifetime = call.Lifetime
 pub type Pair = replays.Pair
 pub type Replay = replays.Replay
+pub type Cause = conflicts.Cause
+pub type Conflict = conflicts.Conflict
+pub type Report = report.Report
+
+// Audits the key that the calls were recorded with, for a cache that serves each result for the
+// given lifetime. The calls can be in any order.
+pub fn audit(calls: [Call], lifetime: Lifetime) -> Report {
+  recorded = Recording(calls, lifetime)
+  key_parts = recorded.key_parts()
+  Report {
+    call_count: calls.size,
+    lifetime,
+    current: replay(calls, key_parts, lifetime),
+    key_parts,
+    conflicts: conflicts.find_conflicts(recorded),
+  }
+}
 
 // Returns what a cache would have done with these calls if its keys were made of these fields. Use
 // it to try a proposal on a recording that the audit hasn't seen.

@@ -31,6 +31,21 @@ Field is Shown {
   }
 }
 
+// Fields are listed with key parts first, then inputs, then context, and each kind by name.
+pub fn Field.sort_key(self) -> (Int, Text) {
+  match self {
+    :key(name) => (0, name)
+    :input(name) => (1, name)
+    :context(name) => (2, name)
+  }
+}
+
+pub fn Call.each_value(self, visit: fn(Field, Str)) {
+  for name, value in @key { visit(:key(name), value) }
+  for name, value in @inputs { visit(:input(name), value) }
+  for name, value in @context { visit(:context(name), value) }
+}
+
 // Returns none if the call doesn't have the field, which isn't the same as an empty value.
 pub fn Call.value_of(self, field: Field) -> Text? {
   claim if field is :key(name) { result == @key.get(name) }
@@ -49,6 +64,14 @@ pub fn Call.key_from(self, fields: [Field]) -> List<Text?> {
   claim result == fields.map(field => @value_of(field))
 
   fields.map(field => @value_of(field))
+}
+
+// Returns the fields on which two calls disagree, including those that only one of them has.
+pub fn differences(a: Call, b: Call) -> List<Field> {
+  var fields = List<Field>()
+  a.each_value((field, value) => if b.value_of(field) != value { fields.push(field) })
+  b.each_value((field, _) => if a.value_of(field) is none { fields.push(field) })
+  fields.sorted_by(field => field.sort_key())
 }
 
 // Returns the indexes of the calls from earliest to latest. Calls at the same time keep their

@@ -1,7 +1,7 @@
 // A slow model of the rules, which compares every pair of calls and calls none of the package's
 // code.
 
-import cachekey { Call, Field }
+import cachekey { Call, Cause, Field }
 
 pub fn agree_on(a: Call, b: Call, field: Field) -> Bool {
   match field {
@@ -37,4 +37,15 @@ pub fn hits(calls: [Call], fields: [Field], lifetime: Duration) -> (Int, Int) {
   }
 
   (all, wrong)
+}
+
+pub fn same_inputs(a: Call, b: Call) -> Bool { a.inputs == b.inputs and a.context == b.context }
+
+// Why two calls with different results have them.
+pub fn cause(a: Call, b: Call, lifetime: Duration) -> Cause {
+  if conflict(a, b, lifetime) {
+    if same_inputs(a, b) { :unexplained } else { :missing_input }
+  } else {
+    if same_inputs(a, b) { :expiry } else { :undecided }
+  }
 }
