@@ -7,6 +7,7 @@ import ./src/conflicts
 import ./src/recording { Recording }
 import ./src/replay as replays
 import ./src/report
+import ./src/unexplained
 
 pub type Call = call.Call
 pub type Field = call.Field
@@ -15,6 +16,7 @@ pub type Pair = replays.Pair
 pub type Replay = replays.Replay
 pub type Cause = conflicts.Cause
 pub type Conflict = conflicts.Conflict
+pub type Unexplained = unexplained.Unexplained
 pub type Report = report.Report
 
 // Audits the key that the calls were recorded with, for a cache that serves each result for the
@@ -28,6 +30,7 @@ pub fn audit(calls: [Call], lifetime: Lifetime) -> Report {
     current: replay(calls, key_parts, lifetime),
     key_parts,
     conflicts: conflicts.find_conflicts(recorded),
+    unexplained: unexplained.find_unexplained(recorded),
   }
 }
 
@@ -35,4 +38,17 @@ pub fn audit(calls: [Call], lifetime: Lifetime) -> Report {
 // it to try a proposal on a recording that the audit hasn't seen.
 pub fn replay(calls: [Call], fields: [Field], lifetime: Lifetime) -> Replay {
   replays.replay(calls, fields, lifetime)
+}
+
+// Returns the calls that are left once all those with the inputs of an unexplained conflict are
+// removed. Audit these if you've decided not to cache the others.
+pub fn without_unexplained(calls: [Call], lifetime: Lifetime) -> List<Call> {
+  found = unexplained.find_unexplained(Recording(calls, lifetime))
+  removed = Set.of(found.flat_map(each => each.calls))
+  var kept = List<Call>()
+  for index, each in calls {
+    if not removed.has(index) { kept.push(each) }
+  }
+
+  kept
 }

@@ -59,8 +59,12 @@ pub fn Recording.labels(self, fields: [Field]) -> Labels { @columns.labels(field
 
 pub fn Recording.call_at(self, position: Size) -> read Call { @calls[@indexes[position]] }
 
+pub fn Recording.gap(self, earlier: Size, later: Size) -> Duration {
+  @times[later] - @times[earlier]
+}
+
 pub fn Recording.is_within_lifetime(self, earlier: Size, later: Size) -> Bool {
-  @times[later] - @times[earlier] < @lifetime
+  @gap(earlier, later) < @lifetime
 }
 
 pub fn Recording.results_differ(self, earlier: Size, later: Size) -> Bool {

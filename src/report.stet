@@ -3,6 +3,7 @@
 import ./call { Field, Lifetime }
 import ./conflicts { Conflict }
 import ./replay { Replay }
+import ./unexplained { Unexplained }
 
 // Everything here is about the recording. Calls that it doesn't have may behave differently.
 pub data Report {
@@ -13,4 +14,6 @@ pub data Report {
   current: Replay,
   // One for each key and cause, with the harmful causes first.
   conflicts: List<Conflict>,
+  // One for each set of identical inputs whose results conflict.
+  unexplained: List<Unexplained>,
 }
