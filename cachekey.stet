@@ -7,7 +7,10 @@ import ./src/conflicts
 import ./src/recording { Recording }
 import ./src/replay as replays
 import ./src/report
+import ./src/search { Search }
 import ./src/unexplained
+
+pub type ResultCount = search.ResultCount
 
 pub type Call = call.Call
 pub type Field = call.Field
@@ -17,13 +20,16 @@ pub type Replay = replays.Replay
 pub type Cause = conflicts.Cause
 pub type Conflict = conflicts.Conflict
 pub type Unexplained = unexplained.Unexplained
+pub type Options = search.Options
+pub type SearchEnd = search.SearchEnd
 pub type Report = report.Report
 
 // Audits the key that the calls were recorded with, for a cache that serves each result for the
 // given lifetime. The calls can be in any order.
-pub fn audit(calls: [Call], lifetime: Lifetime) -> Report {
+pub fn audit(calls: [Call], lifetime: Lifetime, options: Options = Options {}) -> Report {
   recorded = Recording(calls, lifetime)
   key_parts = recorded.key_parts()
+  explanations = Search(recorded, key_parts, recorded.input_fields()).run(options)
   Report {
     call_count: calls.size,
     lifetime,
@@ -31,6 +37,8 @@ pub fn audit(calls: [Call], lifetime: Lifetime) -> Report {
     key_parts,
     conflicts: conflicts.find_conflicts(recorded),
     unexplained: unexplained.find_unexplained(recorded),
+    explanations: explanations.sets.filter(fields => not fields.is_empty()),
+    search_end: explanations.end,
   }
 }
 

@@ -44,7 +44,7 @@ pub fn Recording.new(calls: [Call], lifetime: Lifetime) -> Recording {
     times: indexes.map(index => calls[index].at),
     indexes,
     results: results.labels(calls.size),
-    inputs: columns.labels(columns.fields().filter(field => field is not :key(_))),
+    inputs: columns.labels(columns.input_fields()),
     columns,
   }
 }
@@ -53,6 +53,9 @@ pub fn Recording.new(calls: [Call], lifetime: Lifetime) -> Recording {
 pub fn Recording.key_parts(self) -> List<Field> {
   @columns.fields().filter(field => field is :key(_))
 }
+
+// The inputs and context that any call has.
+pub fn Recording.input_fields(self) -> List<Field> { @columns.input_fields() }
 
 // Gives two calls the same label if they agree on all of these fields.
 pub fn Recording.labels(self, fields: [Field]) -> Labels { @columns.labels(fields) }
@@ -69,6 +72,19 @@ pub fn Recording.is_within_lifetime(self, earlier: Size, later: Size) -> Bool {
 
 pub fn Recording.results_differ(self, earlier: Size, later: Size) -> Bool {
   @results.of[earlier] != @results.of[later]
+}
+
+// Returns the hits of a cache that has one entry for each group.
+pub fn Recording.hits(self, groups: Groups) -> Size {
+  var hits: Size = 0
+  groups.each(group => {
+    var stored = group[0]
+    for position in group[1..] {
+      if @is_within_lifetime(stored, position) { hits += 1 } else { stored = position }
+    }
+  })
+
+  hits
 }
 
 // Returns pairs of calls that share a group and conflict within the lifetime, and that the labels
@@ -112,6 +128,8 @@ fn Column.labels(self, call_count: Size) -> Labels {
 }
 
 fn Columns.fields(self) -> List<Field> { @by_field.keys().sorted_by(field => field.sort_key()) }
+
+fn Columns.input_fields(self) -> List<Field> { @fields().filter(field => field is not :key(_)) }
 
 fn Columns.labels(self, fields: [Field]) -> Labels {
   if fields is [field] { return @by_field[field].labels(@call_count) }

@@ -3,6 +3,7 @@
 import ./call { Field, Lifetime }
 import ./conflicts { Conflict }
 import ./replay { Replay }
+import ./search { SearchEnd }
 import ./unexplained { Unexplained }
 
 // Everything here is about the recording. Calls that it doesn't have may behave differently.
@@ -16,4 +17,8 @@ pub data Report {
   conflicts: List<Conflict>,
   // One for each set of identical inputs whose results conflict.
   unexplained: List<Unexplained>,
+  // Sets of inputs and context, the likeliest first. Adding any one set to the key resolves every
+  // conflict that's caused by a missing input, and needs all of its fields to do so.
+  explanations: List<List<Field>>,
+  search_end: SearchEnd,
 }

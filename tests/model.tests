@@ -49,3 +49,10 @@ pub fn cause(a: Call, b: Call, lifetime: Duration) -> Cause {
     if same_inputs(a, b) { :expiry } else { :undecided }
   }
 }
+
+// Whether these fields keep apart every conflict that the finer ones do.
+pub fn separates_like(calls: [Call], fields: [Field], finer: [Field], lifetime: Duration) -> Bool {
+  not calls.any(a => calls.any(b => {
+    conflict(a, b, lifetime) and joins(fields, a, b) and not joins(finer, a, b)
+  }))
+}

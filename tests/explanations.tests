@@ -1,0 +1,75 @@
+import cachekey { Field, Options, audit }
+import ./model
+import ./samples { all_fields, call, key_parts }
+
+test "a field that explains the conflicts and keeps the hits is preferred to a request's id" {
+  calls = [
+    call(0, "k=1", "", "hello", "id=1 lang=en"),
+    call(1, "k=1", "", "bonjour", "id=2 lang=fr"),
+    call(2, "k=1", "", "hello", "id=3 lang=en"),
+  ]
+
+  expect audit(calls, 1m).explanations == [[:context("lang")]]
+}
+
+test "fields that the recording can't choose between are each offered" {
+  calls = [call(0, "k=1", "user=1", "a", "user=ann"), call(1, "k=1", "user=2", "b", "user=bo")]
+  expect Set.of(audit(calls, 1m).explanations)
+    == Set.of<List<Field>>([[:input("user")], [:context("user")]])
+
+  expect audit(calls, 1m, Options { max_results: 1 }).explanations.size == 1
+}
+
+test "two fields are found that only matter together" {
+  calls = [
+    call(0, "k=1", "x=0 y=0", "even"),
+    call(1, "k=1", "x=0 y=1", "odd"),
+    call(2, "k=1", "x=1 y=0", "odd"),
+    call(3, "k=1", "x=1 y=1", "even"),
+  ]
+
+  expect audit(calls, 1m).explanations == [[:input("x"), :input("y")]]
+}
+
+test "no field is blamed for expiry or for an unexplained conflict" {
+  expect audit([call(0, "k=1", "x=1", "a"), call(60, "k=1", "x=2", "b")], 1m).explanations == []
+  expect audit([call(0, "k=1", "x=1", "a"), call(1, "k=1", "x=1", "b")], 1m).explanations == []
+}
+
+test "four causes are found among 26 fields of noise, and the search says how far it got" {
+  calls = samples.flags(200, 30, 4)
+  causes = List.filled_by(4, flag => Field.context("f{flag}"))
+  report = audit(calls, 1h, Options { max_trials: 100 })
+  expect report.explanations[0] == causes and report.search_end == :best_only
+  expect audit(calls, 1h, Options { max_results: 1 }).search_end == :complete
+
+  hurried = audit(calls, 1h, Options { max_trials: 0 })
+  expect hurried.explanations == [causes] and hurried.search_end == :cut_short
+}
+
+test "the explanations agree with trying every set of fields" (seed: u64, max_trials: u8) {
+  calls = samples.generated(seed)
+  for lifetime in [3s, 1h] {
+    enough = samples.subsets(all_fields[key_parts.size..])
+      .filter(set => model.separates_like(calls, key_parts + set, all_fields, lifetime))
+
+    smallest = enough.filter(set => {
+      not set.is_empty() and set.all(field => not enough.has(set.filter(other => other != field)))
+    })
+
+    report = audit(calls, lifetime, Options { max_results: 100 })
+    hurried = audit(calls, lifetime, Options { max_trials: max_trials % 4 })
+    for found in [report.explanations, hurried.explanations] {
+      expect found.is_empty() == smallest.is_empty()
+      expect found.all(set => smallest.has(set)) and Set.of(found).size == found.size
+    }
+
+    // Any that's left out keeps no two calls together that could have shared a result.
+    for set in smallest.filter(each => not report.explanations.has(each)) {
+      for first in calls {
+        same = calls.filter(other => other.result == first.result)
+        expect model.hits(same, key_parts + set, lifetime).0 == 0
+      }
+    }
+  }
+}
