@@ -7,8 +7,9 @@ import ./src/conflicts
 import ./src/recording { Recording }
 import ./src/replay as replays
 import ./src/report
-import ./src/search { Search }
+import ./src/search { Search, least_complete }
 import ./src/unexplained
+import ./src/waste
 
 pub type ResultCount = search.ResultCount
 
@@ -20,6 +21,7 @@ pub type Replay = replays.Replay
 pub type Cause = conflicts.Cause
 pub type Conflict = conflicts.Conflict
 pub type Unexplained = unexplained.Unexplained
+pub type Waste = waste.Waste
 pub type Options = search.Options
 pub type SearchEnd = search.SearchEnd
 pub type Report = report.Report
@@ -29,7 +31,9 @@ pub type Report = report.Report
 pub fn audit(calls: [Call], lifetime: Lifetime, options: Options = Options {}) -> Report {
   recorded = Recording(calls, lifetime)
   key_parts = recorded.key_parts()
-  explanations = Search(recorded, key_parts, recorded.input_fields()).run(options)
+  explanations =
+    Search(recorded, key_parts, recorded.input_fields(), :among_equal_results).run(options)
+  wasted = waste.find_waste(recorded, options)
   Report {
     call_count: calls.size,
     lifetime,
@@ -37,8 +41,9 @@ pub fn audit(calls: [Call], lifetime: Lifetime, options: Options = Options {}) -
     key_parts,
     conflicts: conflicts.find_conflicts(recorded),
     unexplained: unexplained.find_unexplained(recorded),
-    explanations: explanations.sets.filter(fields => not fields.is_empty()),
-    search_end: explanations.end,
+    explanations: explanations.items.filter(fields => not fields.is_empty()),
+    waste: wasted.items,
+    search_end: least_complete(explanations.end, wasted.end),
   }
 }
 

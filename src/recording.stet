@@ -60,6 +60,9 @@ pub fn Recording.input_fields(self) -> List<Field> { @columns.input_fields() }
 // Gives two calls the same label if they agree on all of these fields.
 pub fn Recording.labels(self, fields: [Field]) -> Labels { @columns.labels(fields) }
 
+// The calls that would share a key made of these fields.
+pub fn Recording.groups(self, fields: [Field]) -> Groups { Groups(@labels(fields)) }
+
 pub fn Recording.call_at(self, position: Size) -> read Call { @calls[@indexes[position]] }
 
 pub fn Recording.gap(self, earlier: Size, later: Size) -> Duration {

@@ -5,6 +5,7 @@ import ./conflicts { Conflict }
 import ./replay { Replay }
 import ./search { SearchEnd }
 import ./unexplained { Unexplained }
+import ./waste { Waste }
 
 // Everything here is about the recording. Calls that it doesn't have may behave differently.
 pub data Report {
@@ -20,5 +21,8 @@ pub data Report {
   // Sets of inputs and context, the likeliest first. Adding any one set to the key resolves every
   // conflict that's caused by a missing input, and needs all of its fields to do so.
   explanations: List<List<Field>>,
+  // Alternative sets of key parts that only cost hits, with the largest gain first.
+  waste: List<Waste>,
+  // How far the least complete of the searches got.
   search_end: SearchEnd,
 }

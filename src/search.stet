@@ -30,7 +30,15 @@ pub type SearchEnd =
   // There may be better answers than any that was found.
   | cut_short
 
-pub data Answers { sets: List<List<Field>>, end: SearchEnd }
+pub fn least_complete(a: SearchEnd, b: SearchEnd) -> SearchEnd {
+  if Int(a) > Int(b) { a } else { b }
+}
+
+pub data Answers<Item: Owned> { items: List<Item>, end: SearchEnd }
+
+// Which hits a set is ranked by. A safe key only has hits among calls with equal results. Counting
+// just those means that a field the results depend on costs nothing, so it's tried ahead of noise.
+pub type CountedHits = all | among_equal_results
 
 // The goal is a set of candidates that, with the fixed fields, keeps apart every conflict that all
 // of the candidates together would.
@@ -39,23 +47,30 @@ pub type Search {
   fixed: List<Field>,
   candidates: Set<Field>,
   finest: Labels,
+  counted: CountedHits,
 }
 
 // A set that has been tried. Sets with an excluded field are reached by way of another trial.
 type Trial { fields: List<Field>, excluded: Set<Field>, hits: Size, conflicts: Size }
 
-pub fn Search.new(recording: Recording, fixed: [Field], candidates: [Field]) -> Search {
+pub fn Search.new(
+  recording: Recording,
+  fixed: [Field],
+  candidates: [Field],
+  counted: CountedHits,
+) -> Search {
   Search {
     recording,
     fixed,
     candidates: Set.of(candidates),
     finest: recording.labels(fixed + candidates),
+    counted,
   }
 }
 
 // Returns at least one set that meets the goal, with the most hits first. No field can be left out
 // of any of them. A set that earns no hits is only returned if none earns any.
-pub fn Search.run(self, options: Options) -> Answers {
+pub fn Search.run(self, options: Options) -> Answers<List<Field>> {
   var open = Heap<Trial>(), found = List<Trial>(), trials = 0, end: SearchEnd = :complete
   open.push(@try_set([]), ranks_above)
   while found.size < options.max_results and open.pop(ranks_above) is some(trial) {
@@ -76,7 +91,7 @@ pub fn Search.run(self, options: Options) -> Answers {
   }
 
   found.sort_by(answer => (-answer.hits, answer.fields.size))
-  Answers { sets: found.map(answer => answer.fields.sorted_by(field => field.sort_key())), end }
+  Answers { items: found.map(answer => answer.fields.sorted_by(field => field.sort_key())), end }
 }
 
 // Takes a set that meets the goal, and removes each optional field that it can do without.
@@ -94,7 +109,7 @@ fn ranks_above(a: Trial, b: Trial) -> Bool { a.rank() < b.rank() }
 
 fn Trial.rank(self) -> (Int, Int, Int) { (-@hits, @conflicts, @fields.size) }
 
-fn Search.groups(self, fields: [Field]) -> Groups { Groups(@recording.labels(@fixed + fields)) }
+fn Search.groups(self, fields: [Field]) -> Groups { @recording.groups(@fixed + fields) }
 
 fn Search.try_set(self, fields: [Field]) -> Trial { @measure(fields, Set(), @groups(fields)) }
 
@@ -107,9 +122,10 @@ fn Search.measure(
   Trial {
     fields,
     excluded,
-    // Only hits among calls with equal results count. A safe key has no others, and this way a
-    // field that the results depend on costs nothing, so it's tried ahead of one that's just noise.
-    hits: @recording.hits(groups.split(@recording.results)),
+    hits: match @counted {
+      :all => @recording.hits(groups)
+      :among_equal_results => @recording.hits(groups.split(@recording.results))
+    },
     conflicts: @recording.separable_conflicts(groups, @finest).size,
   }
 }

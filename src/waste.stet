@@ -1,0 +1,44 @@
+// Finds the parts of the current key that only cost hits.
+
+import ./call { Field }
+import ./recording { Recording }
+import ./replay { Replay, replay }
+import ./search { Answers, Options, Search }
+
+// Key parts that can be dropped together for more hits, without joining any two conflicting calls
+// that the current key keeps apart.
+pub data Waste {
+  parts: List<Field>,
+  // What the current key would have done without these parts.
+  without: Replay,
+}
+
+// Returns alternatives, with the most hits first. Two of them can't always be combined, since each
+// may rely on a part that the other drops.
+pub fn find_waste(recording: Recording, options: Options) -> Answers<Waste> {
+  parts = recording.key_parts()
+  needed = Search(recording, [], parts, :all).run(options)
+  var found = List<Waste>()
+  for fields in needed.items {
+    kept = with_free_parts(recording, fields)
+    dropped = parts.filter(part => not kept.has(part))
+    if dropped.is_empty() or found.any(waste => waste.parts == dropped) { continue }
+    found.push(Waste { parts: dropped, without: replay(recording.calls, kept, recording.lifetime) })
+  }
+
+  Answers { items: found, end: needed.end }
+}
+
+// Adds back each part of the current key that costs no hits. A tenant or a version may never vary
+// in the recording and still matter, so nothing is dropped unless there's something to gain.
+pub fn with_free_parts(recording: Recording, fields: [Field]) -> List<Field> {
+  hits = recording.hits(recording.groups(fields))
+  var kept = copy fields
+  for part in recording.key_parts() {
+    if not kept.has(part) and recording.hits(recording.groups(kept + [part])) == hits {
+      kept.push(part)
+    }
+  }
+
+  kept
+}
