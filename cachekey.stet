@@ -4,10 +4,11 @@ pub module
 
 import ./src/call
 import ./src/conflicts
+import ./src/proposals
 import ./src/recording { Recording }
 import ./src/replay as replays
 import ./src/report
-import ./src/search { Search, least_complete }
+import ./src/search { Answers, Search, least_complete }
 import ./src/unexplained
 import ./src/waste
 
@@ -22,6 +23,7 @@ pub type Cause = conflicts.Cause
 pub type Conflict = conflicts.Conflict
 pub type Unexplained = unexplained.Unexplained
 pub type Waste = waste.Waste
+pub type Proposal = proposals.Proposal
 pub type Options = search.Options
 pub type SearchEnd = search.SearchEnd
 pub type Report = report.Report
@@ -34,16 +36,24 @@ pub fn audit(calls: [Call], lifetime: Lifetime, options: Options = Options {}) -
   explanations =
     Search(recorded, key_parts, recorded.input_fields(), :among_equal_results).run(options)
   wasted = waste.find_waste(recorded, options)
+  found = conflicts.find_conflicts(recorded)
+  proposed = if found.any(conflict => conflict.cause is :unexplained) {
+    Answers<Proposal> { items: [], end: :complete }
+  } else {
+    proposals.propose(recorded, explanations.items[0], options)
+  }
+
   Report {
     call_count: calls.size,
     lifetime,
     current: replay(calls, key_parts, lifetime),
     key_parts,
-    conflicts: conflicts.find_conflicts(recorded),
+    conflicts: found,
     unexplained: unexplained.find_unexplained(recorded),
     explanations: explanations.items.filter(fields => not fields.is_empty()),
     waste: wasted.items,
-    search_end: least_complete(explanations.end, wasted.end),
+    proposals: proposed.items,
+    search_end: least_complete(least_complete(explanations.end, wasted.end), proposed.end),
   }
 }
 

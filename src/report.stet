@@ -2,6 +2,7 @@
 
 import ./call { Field, Lifetime }
 import ./conflicts { Conflict }
+import ./proposals { Proposal }
 import ./replay { Replay }
 import ./search { SearchEnd }
 import ./unexplained { Unexplained }
@@ -23,6 +24,9 @@ pub data Report {
   explanations: List<List<Field>>,
   // Alternative sets of key parts that only cost hits, with the largest gain first.
   waste: List<Waste>,
+  // Revised keys, with the most hits first. There are none exactly when a conflict's cause is
+  // :unexplained, since no key can keep those two calls apart.
+  proposals: List<Proposal>,
   // How far the least complete of the searches got.
   search_end: SearchEnd,
 }
