@@ -24,11 +24,18 @@ pub type Field = key(Text) | input(Text) | context(Text)
 Field is Shown {
   fn text(self) -> Text {
     match self {
-      :key(name) => "key.{name}"
-      :input(name) => "input.{name}"
-      :context(name) => "context.{name}"
+      :key(name) => "key.{printable(name)}"
+      :input(name) => "input.{printable(name)}"
+      :context(name) => "context.{printable(name)}"
     }
   }
+}
+
+// A name may come from a query string or a header, so an odd one is quoted.
+fn printable(name: Str) -> Text {
+  is_plain = not name.is_empty()
+    and name.bytes.all(byte => byte.is_letter() or byte.is_digit() or byte is '_' | '-' | '.')
+  if is_plain { name } else { json.quote(name) }
 }
 
 // Fields are listed with key parts first, then inputs, then context, and each kind by name.

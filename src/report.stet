@@ -1,7 +1,8 @@
-// What an audit found.
+// What an audit found, as data and in words.
 
+import json
 import ./call { Field, Lifetime }
-import ./conflicts { Conflict }
+import ./conflicts { Cause, Conflict }
 import ./proposals { Proposal }
 import ./replay { Replay }
 import ./search { SearchEnd }
@@ -29,4 +30,97 @@ pub data Report {
   proposals: List<Proposal>,
   // How far the least complete of the searches got.
   search_end: SearchEnd,
+}
+
+// Describes the report for a person, with at most max_examples of each kind of conflict. It shows
+// the values of those keys, but no other values and no results.
+pub fn Report.summary(self, max_examples: Size = 3) -> Text {
+  var lines: List<Text> = [
+    "Audited {@call_count.with_noun("call")} with a lifetime of {@lifetime}.",
+    "The current key {listed(@key_parts)} earns {hits_text(@current)}.",
+  ]
+
+  for cause in Cause.all {
+    found = @conflicts.filter(conflict => conflict.cause == cause)
+    heading = "{cause_heading(cause)} ({found.size.with_noun("key")}):"
+    lines += section(heading, found.map(conflict_line), max_examples)
+  }
+
+  lines += section(
+    "Unexplained, under any key ({@unexplained.size.with_noun("set")} of identical inputs):",
+    @unexplained.map(each => "calls {each.earlier} and {each.later}, {each.gap} apart"),
+    max_examples,
+  )
+
+  lines += section(
+    "Any one of these would supply what's missing:",
+    @explanations.map(each => listed(each)),
+  )
+  lines += section("Key parts that only waste hits:", @waste.map(waste_line))
+  lines += section("Proposed keys:", @proposals.map(proposal_line))
+  lines.push("")
+  if @proposals.is_empty() {
+    lines.push(
+      "No key can be proposed, since calls with the same inputs, context and key conflict."
+    )
+  }
+
+  match @search_end {
+    :complete => {}
+    :best_only => lines.push("A search reached max_trials, so some runners-up may be missing.")
+    :cut_short =>
+      lines.push("A search reached max_trials, so there may be better answers than these.")
+  }
+
+  lines.push("All of this holds for the recorded calls only, and isn't proven for any others.")
+  lines.join("\n")
+}
+
+table cause_heading(cause: Cause) -> Str {
+  :missing_input => "Missing input: different inputs had different results within the lifetime"
+  :unexplained   => "Unexplained: identical inputs had different results within the lifetime"
+  :expiry        => "Expiry: identical inputs had different results after the lifetime"
+  :undecided     => "Undecided: different inputs had different results after the lifetime"
+}
+
+fn section(heading: Str, items: [Text], max_items: Size? = none) -> List<Text> {
+  if items.is_empty() { return [] }
+  shown = items.first_items(max_items else items.size)
+  var lines: List<Text> = ["", heading]
+  for item in shown { lines.push("  {item}") }
+  if shown.size < items.size {
+    lines.push("  and {(items.size - shown.size).with_commas()} more")
+  }
+
+  lines
+}
+
+fn listed(fields: [Field]) -> Text { "[{fields.map(field => "{field}").join(", ")}]" }
+
+fn hits_text(replay: Replay) -> Text {
+  hits = replay.hits.with_noun("hit")
+  if replay.wrong_hits == 0 {
+    hits
+  } else {
+    "{hits}, {replay.wrong_hits.with_commas()} of them wrong"
+  }
+}
+
+fn conflict_line(conflict: Conflict) -> Text {
+  calls = "{json.encode(conflict.key)}: calls {conflict.earlier} and {conflict.later}"
+  if conflict.differing.is_empty() {
+    calls
+  } else {
+    "{calls} differ in {listed(conflict.differing)}"
+  }
+}
+
+fn waste_line(waste: Waste) -> Text { "without {listed(waste.parts)}: {hits_text(waste.without)}" }
+
+fn proposal_line(proposal: Proposal) -> Text {
+  var line = "{listed(proposal.fields)}: {proposal.recorded_hits.with_noun("hit")} on the recording"
+  if not proposal.added.is_empty() { line += ", adds {listed(proposal.added)}" }
+  if not proposal.dropped.is_empty() { line += ", drops {listed(proposal.dropped)}" }
+  if proposal.added.is_empty() and proposal.dropped.is_empty() { line += ", unchanged" }
+  line
 }
