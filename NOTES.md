@@ -19,5 +19,6 @@
    blamed on a missing input.
 4. A conflict between calls with identical inputs and context is reported as unexplained, and is
    never blamed on a field.
-5. A key part is called wasteful only if dropping it earns hits and adds no conflict.
+5. A key part is called wasteful only if, once the missing inputs are in the key, dropping it earns
+   hits and adds no conflict.
 6. No proposal is presented as proven beyond the recording, and a search that was cut short says so.

@@ -35,12 +35,13 @@ pub fn audit(calls: [Call], lifetime: Lifetime, options: Options = Options {}) -
   key_parts = recorded.key_parts()
   explanations =
     Search(recorded, key_parts, recorded.input_fields(), :among_equal_results).run(options)
-  wasted = waste.find_waste(recorded, options)
+  missing = explanations.items[0]  // This is empty if the key misses nothing.
+  wasted = waste.find_waste(recorded, missing, options)
   found = conflicts.find_conflicts(recorded)
   proposed = if found.any(conflict => conflict.cause is :unexplained) {
     Answers<Proposal> { items: [], end: :complete }
   } else {
-    proposals.propose(recorded, explanations.items[0], options)
+    proposals.propose(recorded, missing, options)
   }
 
   Report {

@@ -115,7 +115,9 @@ fn conflict_line(conflict: Conflict) -> Text {
   }
 }
 
-fn waste_line(waste: Waste) -> Text { "without {listed(waste.parts)}: {hits_text(waste.without)}" }
+fn waste_line(waste: Waste) -> Text {
+  "{listed(waste.parts)}, since {listed(waste.revised_key)} earns {hits_text(waste.replay)}"
+}
 
 fn proposal_line(proposal: Proposal) -> Text {
   var line = "{listed(proposal.fields)}: {proposal.recorded_hits.with_noun("hit")} on the recording"

@@ -90,7 +90,10 @@ pub fn Search.run(self, options: Options) -> Answers<List<Field>> {
     }
   }
 
-  found.sort_by(answer => (-answer.hits, answer.fields.size))
+  // Among sets with the same hits, one with fewer values is less likely to work only by chance.
+  found.sort_by(
+    answer => (-answer.hits, @recording.labels(answer.fields).count, answer.fields.size)
+  )
   Answers { items: found.map(answer => answer.fields.sorted_by(field => field.sort_key())), end }
 }
 

@@ -5,25 +5,31 @@ import ./recording { Recording }
 import ./replay { Replay, replay }
 import ./search { Answers, Options, Search }
 
-// Key parts that can be dropped together for more hits, without joining any two conflicting calls
-// that the current key keeps apart.
+// Key parts that can be dropped together for more hits, without adding a conflict. It's judged with
+// the report's first explanation added to the key, if there is one. Otherwise a missing input would
+// make almost every part look needed, since each keeps some conflicts apart by chance.
 pub data Waste {
   parts: List<Field>,
-  // What the current key would have done without these parts.
-  without: Replay,
+  // The key without these parts and with that explanation, and what it would have done.
+  revised_key: List<Field>,
+  replay: Replay,
 }
 
 // Returns alternatives, with the most hits first. Two of them can't always be combined, since each
 // may rely on a part that the other drops.
-pub fn find_waste(recording: Recording, options: Options) -> Answers<Waste> {
+pub fn find_waste(recording: Recording, missing: [Field], options: Options) -> Answers<Waste> {
   parts = recording.key_parts()
-  needed = Search(recording, [], parts, :all).run(options)
+  needed = Search(recording, missing, parts, :all).run(options)
   var found = List<Waste>()
   for fields in needed.items {
-    kept = with_free_parts(recording, fields)
+    kept = with_free_parts(recording, fields + missing).sorted_by(field => field.sort_key())
     dropped = parts.filter(part => not kept.has(part))
     if dropped.is_empty() or found.any(waste => waste.parts == dropped) { continue }
-    found.push(Waste { parts: dropped, without: replay(recording.calls, kept, recording.lifetime) })
+    found.push(Waste {
+      parts: dropped,
+      revised_key: kept,
+      replay: replay(recording.calls, kept, recording.lifetime),
+    })
   }
 
   Answers { items: found, end: needed.end }

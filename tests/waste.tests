@@ -12,7 +12,8 @@ test "two parts are found that only give up their hits together, and a constant 
   expect audit(calls, 1m).waste == [
     Waste {
       parts: [:key("id"), :key("stamp")],
-      without: Replay { hits: 1, wrong_hits: 0, conflict: none },
+      revised_key: [:key("path"), :key("tenant")],
+      replay: Replay { hits: 1, wrong_hits: 0, conflict: none },
     },
   ]
 }
@@ -34,26 +35,50 @@ test "two parts that can stand in for each other are never dropped together" {
     == Set.of<Text>(["key.city", "key.zone"])
 }
 
+test "a missing input doesn't hide a wasteful part" {
+  calls = [
+    call(0, "ad=1", "", "hello", "id=1 lang=en"),
+    call(1, "ad=1", "", "bonjour", "id=2 lang=fr"),
+    call(2, "ad=2", "", "hello", "id=3 lang=en"),
+  ]
+
+  expect audit(calls, 1m).waste == [
+    Waste {
+      parts: [:key("ad")],
+      revised_key: [:context("lang")],
+      replay: Replay { hits: 1, wrong_hits: 0, conflict: none },
+    },
+  ]
+}
+
 test "the waste agrees with trying every set of key parts" (seed: u64, max_trials: u8) {
   calls = samples.generated(seed)
   for lifetime in [0s, 3s, 1h] {
-    report = audit(calls, lifetime)
-    hurried = audit(calls, lifetime, Options { max_trials: max_trials % 4 })
-    for waste in report.waste + hurried.waste {
-      kept = key_parts.filter(part => not waste.parts.has(part))
-      expect model.separates_like(calls, kept, key_parts, lifetime)
-      expect (waste.without.hits, waste.without.wrong_hits) == model.hits(calls, kept, lifetime)
-      expect waste.without.hits > model.hits(calls, key_parts, lifetime).0
-      expect waste.parts.all(
-        part => model.hits(calls, kept + [part], lifetime).0 < waste.without.hits
-      )
+    for options in [Options {}, Options { max_trials: max_trials % 4 }] {
+      report = audit(calls, lifetime, options)
+      missing = report.explanations.first() else []
+      repaired = key_parts + missing
+      hits_before = model.hits(calls, repaired, lifetime).0
+      for waste in report.waste {
+        kept = waste.revised_key
+        expect kept == report.key_parts.filter(part => not waste.parts.has(part)) + missing
+        expect model.separates_like(calls, kept, repaired, lifetime)
+        expect (waste.replay.hits, waste.replay.wrong_hits) == model.hits(calls, kept, lifetime)
+        expect waste.replay.hits > hits_before
+        expect waste.parts.all(
+          part => model.hits(calls, kept + [part], lifetime).0 < waste.replay.hits
+        )
+      }
+
+      most_hits = samples.subsets(key_parts)
+        .filter(set => model.separates_like(calls, set + missing, repaired, lifetime))
+        .map(set => model.hits(calls, set + missing, lifetime).0)
+        .max()
+
+      if options == Options {} { expect report.search_end == :complete }
+      if report.search_end is not :cut_short {
+        expect most_hits == (report.waste.first()?.replay.hits else hits_before)
+      }
     }
-
-    most_hits = samples.subsets(key_parts)
-      .filter(set => model.separates_like(calls, set, key_parts, lifetime))
-      .map(set => model.hits(calls, set, lifetime).0)
-      .max()
-
-    expect most_hits == (report.waste.first()?.without.hits else report.current.hits)
   }
 }
