@@ -45,8 +45,8 @@ pub fn propose(recording: Recording, missing: [Field], options: Options) -> Answ
 // is often a copy of an input, and nothing is gained by swapping the two.
 fn candidates(recording: Recording) -> List<Field> {
   parts = recording.key_parts()
-  groupings = parts.map(part => recording.labels([part]))
-  parts + recording.input_fields().filter(field => not groupings.has(recording.labels([field])))
+  parts + recording.input_fields()
+    .filter(field => not parts.any(part => recording.are_twins(part, field)))
 }
 
 // Moves a safe key toward the current one, as far as it can go without losing hits.

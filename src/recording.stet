@@ -7,7 +7,7 @@ import ./call { Call, Field, Lifetime, time_order }
 import ./groups { Groups, Labels }
 import ./replay { Pair }
 
-// Equal values of a field have the same number.
+// Equal values of a field have the same number. Numbers count up in order of first use.
 type Cell { position: Size, value: Size }
 
 // Only the calls that have the field get a cell, since there may be many fields that few calls
@@ -24,6 +24,8 @@ pub type Recording {
   pub readonly inputs: Labels,
   times: List<Moment>,
   columns: Columns,
+  // The labels of each field that many calls have, since the search asks for them over and over.
+  common_labels: Map<Field, Labels>,
 }
 
 type Columns { call_count: Size, by_field: Map<Field, Column> }
@@ -38,6 +40,11 @@ pub fn Recording.new(calls: [Call], lifetime: Lifetime) -> Recording {
     })
   }
 
+  var common_labels = Map<Field, Labels>()
+  for field, column in columns.by_field {
+    if column.cells.size * 8 >= calls.size { common_labels[field] = column.labels(calls.size) }
+  }
+
   Recording {
     calls,
     lifetime,
@@ -46,6 +53,7 @@ pub fn Recording.new(calls: [Call], lifetime: Lifetime) -> Recording {
     results: results.labels(calls.size),
     inputs: columns.labels(columns.input_fields()),
     columns,
+    common_labels,
   }
 }
 
@@ -61,7 +69,24 @@ pub fn Recording.input_fields(self) -> List<Field> { @columns.input_fields() }
 pub fn Recording.labels(self, fields: [Field]) -> Labels { @columns.labels(fields) }
 
 // The calls that would share a key made of these fields.
-pub fn Recording.groups(self, fields: [Field]) -> Groups { Groups(@labels(fields)) }
+pub fn Recording.groups(self, fields: [Field]) -> Groups {
+  var groups = Groups(@columns.labels(fields.filter(field => not @common_labels.has(field))))
+  for field in fields {
+    if @common_labels.get(field) is some(labels) { groups = groups.split(labels) }
+  }
+
+  groups
+}
+
+pub fn Recording.split(self, groups: Groups, field: Field) -> Groups {
+  if @common_labels.get(field) is some(labels) { return groups.split(labels) }
+  groups.split(@labels([field]))
+}
+
+// Whether the same calls have both fields, and agree on one exactly when they agree on the other.
+pub fn Recording.are_twins(self, a: Field, b: Field) -> Bool {
+  @columns.by_field[a].cells == @columns.by_field[b].cells
+}
 
 pub fn Recording.call_at(self, position: Size) -> read Call { @calls[@indexes[position]] }
 

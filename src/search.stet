@@ -138,7 +138,7 @@ fn Search.extensions(self, fields: [Field], excluded: Set<Field>) -> List<Trial>
   groups = @groups(fields)
   var trials = List<Trial>(), tried = copy excluded
   for field in @fewest_choices(groups, excluded) {
-    trials.push(@measure(fields + [field], tried, groups.split(@recording.labels([field]))))
+    trials.push(@measure(fields + [field], tried, @recording.split(groups, field)))
     tried.add(field)
   }
 

@@ -38,11 +38,14 @@ pub fn find_waste(recording: Recording, missing: [Field], options: Options) -> A
 // Adds back each part of the current key that costs no hits. A tenant or a version may never vary
 // in the recording and still matter, so nothing is dropped unless there's something to gain.
 pub fn with_free_parts(recording: Recording, fields: [Field]) -> List<Field> {
-  hits = recording.hits(recording.groups(fields))
-  var kept = copy fields
+  var kept = copy fields, groups = recording.groups(fields)
+  hits = recording.hits(groups)
   for part in recording.key_parts() {
-    if not kept.has(part) and recording.hits(recording.groups(kept + [part])) == hits {
+    if kept.has(part) { continue }
+    finer = recording.split(groups, part)
+    if recording.hits(finer) == hits {
       kept.push(part)
+      groups = finer
     }
   }
 

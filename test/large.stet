@@ -1,0 +1,62 @@
+// Audits large recordings of awkward shapes, checks what's found and prints how long each took.
+// An argument sets the number of calls.
+import cachekey { Call, Field }
+import random
+
+data WrongAnswer { shape: Text }
+
+// Pages depend on the path, the language and the currency. The key lacks the last two and has a
+// campaign instead, and the context has an id and ten fields of noise.
+fn shop(call_count: Int) -> List<Call> {
+  var rng = random.new(1)
+  List.filled_by(call_count, index => {
+    (path, language, currency) = ("/{rng.below(1 + rng.below(2000))}", rng.below(4), rng.below(3))
+    var context = Map<Text, Text>.of_pairs([
+      ("language", "{language}"),
+      ("currency", "{currency}"),
+      ("id", "{index}"),
+    ])
+    for noise in 0..10 { context["noise{noise}"] = "{rng.below(2 << noise)}" }
+    Call {
+      at: Moment.from_ms(rng.below(call_count * 10)),
+      inputs: Map.of_pairs([("path", path)]),
+      context,
+      key: Map.of_pairs([("path", path), ("campaign", "{rng.below(5)}"), ("version", "7")]),
+      result: "{path} {language} {currency}",
+    }
+  })
+}
+
+// All of the calls share one key and one moment, and one in ten has a parameter with a name of its
+// own.
+fn cache_busters(call_count: Int) -> List<Call> {
+  List.filled_by(call_count, index => {
+    var inputs = Map<Text, Text>.of_pairs([("page", "{index % 7}")])
+    if index % 10 == 0 { inputs["{index}"] = "" }
+    Call { at: Moment.epoch(), inputs, key: Map.of_pairs([("site", "a")]), result: "{index % 7}" }
+  })
+}
+
+fn expect_best_key(shape: Str, calls: [Call], fields: [Field]) {
+  start = Clock.monotonic()
+  report = cachekey.audit(calls, 10m)
+  Console.print("{shape}: {calls.size} calls in {Clock.monotonic() - start}, {report.search_end}")
+  if report.search_end is :cut_short or report.proposals[0].fields != fields {
+    fail WrongAnswer { shape }
+  }
+}
+
+fn main() {
+  call_count = match Env.args() {
+    [count] => count.to_int() else panic("the argument is a number of calls")
+    else => 50_000
+  }
+
+  expect_best_key("shop", shop(call_count), [
+    :key("path"),
+    :key("version"),
+    :context("currency"),
+    :context("language"),
+  ])
+  expect_best_key("cache busters", cache_busters(call_count), [:key("site"), :input("page")])
+}
