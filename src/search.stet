@@ -23,7 +23,7 @@ pub data Options {
 
 // How far a search got within max_trials. Its answers are valid however it ended.
 pub type SearchEnd =
-  // Nothing that was left out ranks above an answer that was found.
+  // It didn't need more trials.
   | complete
   // The first answer is the best, but some runners-up may be missing.
   | best_only
@@ -69,12 +69,13 @@ pub fn Search.new(
 }
 
 // Returns at least one set that meets the goal, with the most hits first. No field can be left out
-// of any of them. A set that earns no hits is only returned if none earns any.
+// of any of them. Sets with under half the hits of the best aren't looked for, since they're many
+// and mostly keep calls apart by chance.
 pub fn Search.run(self, options: Options) -> Answers<List<Field>> {
   var open = Heap<Trial>(), found = List<Trial>(), trials = 0, end: SearchEnd = :complete
   open.push(@try_set([]), ranks_above)
   while found.size < options.max_results and open.pop(ranks_above) is some(trial) {
-    if trial.hits == 0 and found.any(answer => answer.hits > 0) { break }
+    if found.any(answer => trial.hits * 2 < answer.hits) { break }
     if found.any(answer => answer.fields.all(field => trial.fields.has(field))) { continue }
     if trial.conflicts == 0 {
       found.push(@try_set(@without_needless(trial.fields, trial.fields)))

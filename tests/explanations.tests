@@ -1,4 +1,4 @@
-import cachekey { Field, Options, audit }
+import cachekey { Call, Field, Options, audit }
 import ./model
 import ./samples { all_fields, call, key_parts }
 
@@ -64,12 +64,17 @@ test "the explanations agree with trying every set of fields" (seed: u64, max_tr
       expect found.all(set => smallest.has(set)) and Set.of(found).size == found.size
     }
 
-    // Any that's left out keeps no two calls together that could have shared a result.
     for set in smallest.filter(each => not report.explanations.has(each)) {
-      for first in calls {
-        same = calls.filter(other => other.result == first.result)
-        expect model.hits(same, key_parts + set, lifetime).0 == 0
-      }
+      best = report.explanations[0]
+      expect deserved_hits(calls, set, lifetime) * 2 < deserved_hits(calls, best, lifetime)
     }
   }
+}
+
+// The hits with these fields added to the key, among calls that have equal results.
+fn deserved_hits(calls: [Call], added: [Field], lifetime: Duration) -> Int {
+  results = Set.of(calls.map(each => each.result)).keys()
+  results.sum(result => {
+    model.hits(calls.filter(each => each.result == result), key_parts + added, lifetime).0
+  })
 }
