@@ -67,11 +67,7 @@ pub fn Call.value_of(self, field: Field) -> Text? {
 }
 
 // Returns the key that this call would have if keys were made of these fields.
-pub fn Call.key_from(self, fields: [Field]) -> List<Text?> {
-  claim result == fields.map(field => @value_of(field))
-
-  fields.map(field => @value_of(field))
-}
+pub fn Call.key_from(self, fields: [Field]) -> List<Text?> { fields.map(field => @value_of(field)) }
 
 // Returns the fields on which two calls disagree, including those that only one of them has.
 pub fn differences(a: Call, b: Call) -> List<Field> {
@@ -84,6 +80,15 @@ pub fn differences(a: Call, b: Call) -> List<Field> {
 // Returns the indexes of the calls from earliest to latest. Calls at the same time keep their
 // order.
 pub fn time_order(calls: [Call]) -> List<Size> {
+  claim result.size == calls.size and every index in result { index < calls.size }
+  claim every index in 0..calls.size { result.has(index) }
+  claim every later in 0..result.size {
+    every earlier in 0..later {
+      (a, b) = (result[earlier], result[later])
+      calls[a].at < calls[b].at or (calls[a].at == calls[b].at and a < b)
+    }
+  }
+
   var order = List.filled_by(calls.size, index => Size(index))
   order.sort_by_int(index => calls[index].at.micros())
   order

@@ -1,6 +1,7 @@
 // Runs a recording through a cache, to see what a key would have earned and whether it's safe.
 
 import ./call { Call, Field, Lifetime, time_order }
+import ./rules { are_in_conflict, hits_so_far, is_safe, joins, recorded_hits, stored_so_far }
 
 // Two calls, by their indexes in the recording.
 pub data Pair { earlier: Size, later: Size }
@@ -21,8 +22,41 @@ type Entry { stored: Size, latest: Size }
 
 // Replays the calls in time order, with a key that's made of these fields.
 pub fn replay(calls: [Call], fields: [Field], lifetime: Lifetime) -> Replay {
+  claim result.hits == recorded_hits(calls, fields, lifetime)
+  claim (result.conflict is none) == is_safe(calls, fields, lifetime)
+  claim if result.conflict is some(pair) { is_joined_conflict(calls, fields, lifetime, pair) }
+
   var cache = Map<List<Text?>, Entry>(), outcome = Replay { hits: 0, wrong_hits: 0, conflict: none }
-  for index in time_order(calls) {
+  order = time_order(calls)
+  for position, index in order {
+    invariant if outcome.conflict is some(pair) {
+      is_joined_conflict(calls, fields, lifetime, pair)
+    }
+
+    invariant every key, entry in cache {
+      entry.stored < calls.size
+        and entry.latest < calls.size
+        and calls[entry.latest].key_from(fields) == key
+        and every p in position..order.size { calls[entry.latest].at <= calls[order[p]].at }
+    }
+
+    invariant if outcome.conflict is none {
+      every p in 0..position {
+        cache.get(calls[order[p]].key_from(fields)) is some(entry)
+          and calls[order[p]].at <= calls[entry.latest].at
+          and not are_in_conflict(calls[order[p]], calls[entry.latest], lifetime)
+      }
+    }
+
+    invariant if outcome.conflict is none {
+      is_safe_so_far(calls, order, position, fields, lifetime)
+    }
+
+    invariant outcome.hits == hits_so_far(calls, order, position, fields, lifetime)
+    invariant every key: List<Text?> {
+      cache.get(key)?.stored == stored_so_far(calls, order, position, fields, lifetime, key)
+    }
+
     call = calls[index]
     key = call.key_from(fields)
     var stored = index
@@ -45,5 +79,44 @@ pub fn replay(calls: [Call], fields: [Field], lifetime: Lifetime) -> Replay {
     cache.put(key, Entry { stored, latest: index })
   }
 
+  proof every_pair_is_covered(calls, order, fields, lifetime)
   outcome
+}
+
+spec fn is_joined_conflict(calls: [Call], fields: [Field], lifetime: Duration, pair: Pair) -> Bool {
+  pair.earlier < calls.size
+    and pair.later < calls.size
+    and joins(fields, calls[pair.earlier], calls[pair.later])
+    and are_in_conflict(calls[pair.earlier], calls[pair.later], lifetime)
+}
+
+spec fn is_safe_so_far(
+  calls: [Call],
+  order: [Size],
+  count: Int,
+  fields: [Field],
+  lifetime: Duration,
+) -> Bool {
+  every p in 0..count {
+    every q in 0..p {
+      calls[order[p]].key_from(fields) != calls[order[q]].key_from(fields)
+        or not are_in_conflict(calls[order[q]], calls[order[p]], lifetime)
+    }
+  }
+}
+
+proof fn every_pair_is_covered(calls: [Call], order: [Size], fields: [Field], lifetime: Duration) {
+  require every index in order { index < calls.size }
+  require every index in 0..calls.size { order.has(index) }
+  claim if is_safe_so_far(calls, order, order.size, fields, lifetime) {
+    is_safe(calls, fields, lifetime)
+  }
+
+  prove every i in 0..calls.size {
+    every j in 0..calls.size {
+      if joins(fields, calls[i], calls[j]) {
+        calls[i].key_from(fields) == calls[j].key_from(fields)
+      }
+    }
+  }
 }

@@ -1,0 +1,64 @@
+// The definitions that the package's claims are written in. None of them is compiled.
+
+import ./call { Call, Field, time_order }
+
+pub spec fn joins(fields: [Field], a: Call, b: Call) -> Bool {
+  every field in fields { a.value_of(field) == b.value_of(field) }
+}
+
+pub spec fn are_in_conflict(a: Call, b: Call, lifetime: Duration) -> Bool {
+  a.result != b.result and a.at - b.at < lifetime and b.at - a.at < lifetime
+}
+
+// A key made of these fields joins no two calls whose results conflict within the lifetime.
+pub spec fn is_safe(calls: [Call], fields: [Field], lifetime: Duration) -> Bool {
+  every i in 0..calls.size {
+    every j in 0..calls.size {
+      not (joins(fields, calls[i], calls[j]) and are_in_conflict(calls[i], calls[j], lifetime))
+    }
+  }
+}
+
+// The hits of a cache that starts empty, and is given the calls in time order.
+pub spec fn recorded_hits(calls: [Call], fields: [Field], lifetime: Duration) -> Int {
+  hits_so_far(calls, time_order(calls), calls.size, fields, lifetime)
+}
+
+pub spec fn hits_so_far(
+  calls: [Call],
+  order: [Size],
+  count: Int,
+  fields: [Field],
+  lifetime: Duration,
+) -> Int {
+  if count <= 0 { return 0 }
+  before = hits_so_far(calls, order, count - 1, fields, lifetime)
+  index = order.get(count - 1) else return before
+  call = calls.get(index) else return before
+  stored = stored_so_far(calls, order, count - 1, fields, lifetime, call.key_from(fields))
+  if is_fresh(calls, stored, call, lifetime) { before + 1 } else { before }
+}
+
+// The call whose result is stored under a key after the first few calls. Only a miss stores one.
+pub spec fn stored_so_far(
+  calls: [Call],
+  order: [Size],
+  count: Int,
+  fields: [Field],
+  lifetime: Duration,
+  key: List<Text?>,
+) -> Size? {
+  if count <= 0 { return none }
+  before = stored_so_far(calls, order, count - 1, fields, lifetime, key)
+  index = order.get(count - 1) else return before
+  call = calls.get(index) else return before
+  if call.key_from(fields) == key and not is_fresh(calls, before, call, lifetime) {
+    index
+  } else {
+    before
+  }
+}
+
+spec fn is_fresh(calls: [Call], stored: Size?, call: Call, lifetime: Duration) -> Bool {
+  stored is some(index) and index < calls.size and call.at - calls[index].at < lifetime
+}
