@@ -8,11 +8,10 @@ import ./src/proposals
 import ./src/recording { Recording }
 import ./src/replay as replays
 import ./src/report
+import ./src/rules { is_safe, recorded_hits }
 import ./src/search { Answers, Search, least_complete }
 import ./src/unexplained
 import ./src/waste
-
-pub type ResultCount = search.ResultCount
 
 pub type Call = call.Call
 pub type Field = call.Field
@@ -25,12 +24,20 @@ pub type Unexplained = unexplained.Unexplained
 pub type Waste = waste.Waste
 pub type Proposal = proposals.Proposal
 pub type Options = search.Options
+pub type ResultCount = search.ResultCount
 pub type SearchEnd = search.SearchEnd
 pub type Report = report.Report
 
 // Audits the key that the calls were recorded with, for a cache that serves each result for the
 // given lifetime. The calls can be in any order.
 pub fn audit(calls: [Call], lifetime: Lifetime, options: Options = Options {}) -> Report {
+  claim every proposal in result.proposals {
+    is_safe(calls, proposal.fields, lifetime)
+      and proposal.recorded_hits == recorded_hits(calls, proposal.fields, lifetime)
+  }
+
+  claim result.current.hits == recorded_hits(calls, result.key_parts, lifetime)
+
   recorded = Recording(calls, lifetime)
   key_parts = recorded.key_parts()
   explanations =
@@ -43,6 +50,8 @@ pub fn audit(calls: [Call], lifetime: Lifetime, options: Options = Options {}) -
   } else {
     proposals.propose(recorded, missing, options)
   }
+
+  for proposal in proposed.items { proposals.confirm(calls, lifetime, proposal) }
 
   Report {
     call_count: calls.size,
@@ -61,6 +70,10 @@ pub fn audit(calls: [Call], lifetime: Lifetime, options: Options = Options {}) -
 // Returns what a cache would have done with these calls if its keys were made of these fields. Use
 // it to try a proposal on a recording that the audit hasn't seen.
 pub fn replay(calls: [Call], fields: [Field], lifetime: Lifetime) -> Replay {
+  claim result.hits == recorded_hits(calls, fields, lifetime)
+  claim (result.conflict is none) == is_safe(calls, fields, lifetime)
+  claim if result.conflict is none { result.wrong_hits == 0 }
+
   replays.replay(calls, fields, lifetime)
 }
 

@@ -67,7 +67,11 @@ pub fn Call.value_of(self, field: Field) -> Text? {
 }
 
 // Returns the key that this call would have if keys were made of these fields.
-pub fn Call.key_from(self, fields: [Field]) -> List<Text?> { fields.map(field => @value_of(field)) }
+pub fn Call.key_from(self, fields: [Field]) -> List<Text?> {
+  claim result.size == fields.size and every at, field in fields { result[at] == @value_of(field) }
+
+  fields.map(field => @value_of(field))
+}
 
 // Returns the fields on which two calls disagree, including those that only one of them has.
 pub fn differences(a: Call, b: Call) -> List<Field> {

@@ -3,6 +3,7 @@
 import ./call { Call, Field, Lifetime }
 import ./recording { Recording }
 import ./replay { replay }
+import ./rules { is_safe, recorded_hits }
 import ./search { Answers, Options, Search }
 import ./waste { with_free_parts }
 
@@ -35,8 +36,6 @@ pub fn propose(recording: Recording, missing: [Field], options: Options) -> Answ
       listed.push(next)
     }
   }
-
-  for proposal in listed { confirm(recording.calls, recording.lifetime, proposal) }
 
   Answers { items: listed, end: smallest.end }
 }
@@ -86,7 +85,10 @@ fn Proposal.is_worth_listing_after(self, better: [Proposal]) -> Bool {
 
 // The search works on numbered values, and isn't proved. So each proposal is replayed on the calls
 // themselves before anyone sees it.
-fn confirm(calls: [Call], lifetime: Lifetime, proposal: Proposal) {
+pub fn confirm(calls: [Call], lifetime: Lifetime, proposal: Proposal) {
+  claim is_safe(calls, proposal.fields, lifetime)
+  claim proposal.recorded_hits == recorded_hits(calls, proposal.fields, lifetime)
+
   outcome = replay(calls, proposal.fields, lifetime)
   if outcome.conflict is not none { panic("a proposed key joins two conflicting calls") }
   if outcome.hits != proposal.recorded_hits { panic("a proposed key's hits were miscounted") }

@@ -24,6 +24,7 @@ type Entry { stored: Size, latest: Size }
 pub fn replay(calls: [Call], fields: [Field], lifetime: Lifetime) -> Replay {
   claim result.hits == recorded_hits(calls, fields, lifetime)
   claim (result.conflict is none) == is_safe(calls, fields, lifetime)
+  claim if result.conflict is none { result.wrong_hits == 0 }
   claim if result.conflict is some(pair) { is_joined_conflict(calls, fields, lifetime, pair) }
 
   var cache = Map<List<Text?>, Entry>(), outcome = Replay { hits: 0, wrong_hits: 0, conflict: none }
@@ -50,6 +51,13 @@ pub fn replay(calls: [Call], fields: [Field], lifetime: Lifetime) -> Replay {
 
     invariant if outcome.conflict is none {
       is_safe_so_far(calls, order, position, fields, lifetime)
+    }
+
+    invariant if outcome.conflict is none {
+      outcome.wrong_hits == 0 and every _, entry in cache {
+        calls[entry.stored].at <= calls[entry.latest].at
+          and calls[entry.stored].result == calls[entry.latest].result
+      }
     }
 
     invariant outcome.hits == hits_so_far(calls, order, position, fields, lifetime)
