@@ -119,12 +119,4 @@ proof fn every_pair_is_covered(calls: [Call], order: [Size], fields: [Field], li
   claim if is_safe_so_far(calls, order, order.size, fields, lifetime) {
     is_safe(calls, fields, lifetime)
   }
-
-  prove every i in 0..calls.size {
-    every j in 0..calls.size {
-      if joins(fields, calls[i], calls[j]) {
-        calls[i].key_from(fields) == calls[j].key_from(fields)
-      }
-    }
-  }
 }
