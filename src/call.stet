@@ -39,7 +39,7 @@ fn printable(name: Str) -> Text {
 }
 
 // Fields are listed with key parts first, then inputs, then context, and each kind by name.
-pub fn Field.sort_key(self) -> (Int, Text) {
+internal fn Field.sort_key(self) -> (Int, Text) {
   match self {
     :key(name) => (0, name)
     :input(name) => (1, name)
@@ -47,7 +47,7 @@ pub fn Field.sort_key(self) -> (Int, Text) {
   }
 }
 
-pub fn Call.each_value(self, visit: fn(Field, Str)) {
+internal fn Call.each_value(self, visit: fn(Field, Str)) {
   for name, value in @key { visit(:key(name), value) }
   for name, value in @inputs { visit(:input(name), value) }
   for name, value in @context { visit(:context(name), value) }
