@@ -22,3 +22,26 @@
 5. A key part is called wasteful only if, once the missing inputs are in the key, dropping it earns
    hits and adds no conflict.
 6. No proposal is presented as proven beyond the recording, and a search that was cut short says so.
+
+## Other rules
+- Calls may be given in any order. Those with the same time are replayed in the order given.
+- A field that a call doesn't have differs from an empty one. Inputs, context and key parts have
+  separate names.
+- A lifetime can't be negative. With a lifetime of zero, nothing hits and nothing conflicts.
+- Each key is reported once for each cause. `:undecided` is only given to a key with no other cause,
+  and `:expiry` only where the result changed between two successive calls with the same inputs.
+- An explanation or a proposal has no added field that it could do without. There's no limit on
+  its size.
+- Explanations are ranked by the hits that they keep among calls with equal results, then by having
+  fewer distinct values, and then by size. Proposals are ranked by hits, and then by fewer changes.
+- An explanation covers every conflict between calls whose inputs differ, even if one of those calls
+  is also in an unexplained conflict. So an unstable result can make a harmless field look needed.
+- A key part that costs no hits is never dropped or called waste, even if the recording never
+  needed it.
+- Entries in `waste` are alternatives, and can't always be combined.
+- The searches don't look for runners-up with under half the hits of the best. The current key plus
+  the first explanation is always considered as a proposal.
+- A runner-up isn't proposed if it makes every change that a higher one does, or if it has fewer
+  hits than the best and either earns none or changes nothing.
+- A search that reaches `max_trials` with no answer goes on greedily until it has one.
+- A summary shows the values of conflicting keys, but no other values and no results.

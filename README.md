@@ -1,2 +1,94 @@
 # cachekey
-Examines recorded calls to find inputs that a cache key wrongly ignores, and parts of the key that only waste hits.
+A cache is safe only when calls with the same key deserve the same answer. Give this package calls that you recorded without the cache, and it finds the inputs that your key wrongly ignores and the parts of it that only waste hits. It then proposes revised keys, each with the hits that it would have earned.
+
+**Its findings hold for the recording, and aren't proven for any other calls.** An input that never varied in the recording can't be found missing.
+
+## Using it
+Add it to a project with `stet add PATH/TO/THIS/FOLDER local/cachekey`.
+
+```stet
+import local/cachekey { Call }
+
+fn visit(second: Int, campaign: Str, language: Str, page: Str) -> Call {
+  Call {
+    at: Moment.from_seconds(second),
+    inputs: Map.of_pairs([("path", "/tea"), ("campaign", campaign)]),
+    context: Map.of_pairs([("language", language)]),
+    key: Map.of_pairs([("path", "/tea"), ("campaign", campaign)]),
+    result: page,
+  }
+}
+
+fn main() {
+  calls = [
+    visit(0, "mail", "en", "Tea"),
+    visit(5, "mail", "fr", "Thé"),
+    visit(9, "radio", "en", "Tea"),
+  ]
+
+  report = cachekey.audit(calls, 1m)  // The cache serves each result for a minute.
+  Console.print(report.summary())
+}
+```
+```text
+Audited 3 calls with a lifetime of 60s.
+The current key [key.campaign, key.path] earns 1 hit, 1 of them wrong.
+
+Missing input: different inputs had different results within the lifetime (1 key):
+  {"path":"/tea","campaign":"mail"}: calls 0 and 1 differ in [context.language]
+
+Any one of these would supply what's missing:
+  [context.language]
+
+Key parts that only waste hits:
+  [key.campaign], since [key.path, context.language] earns 1 hit
+
+Proposed keys:
+  [key.path, context.language]: 1 hit on the recording, adds [context.language], drops [key.campaign]
+
+All of this holds for the recorded calls only, and isn't proven for any others.
+```
+demo/main.stet is a longer example, which `stet build demo/main.stet -o tmp/demo && tmp/demo` builds and runs.
+
+### Recording calls
+- Give the key in named parts. One that can't be taken apart, such as a hash, is a single part.
+- Values are text, and are compared exactly. Use a digest for a large or binary result.
+- Leave request ids and timestamps out of `inputs` and `context`. They make every call different, so they seem to explain any conflict, and none can be recognized as unexplained or as expiry.
+- `json.decode_strict<List<Call>>(text)` reads calls such as `{"at":"2027-01-08T09:00:00Z","inputs":{"id":"1"},"context":{},"key":{"id":"1"},"result":"ok"}`.
+
+### Reading the report
+A field is `:key(name)`, `:input(name)` or `:context(name)`, and a call is named by its index in your list.
+
+| In the report | What it holds |
+|-|-|
+| `current` | The current key's hits, and how many of them were wrong |
+| `conflicts` | Each key that maps to different results, with a cause and two calls that show it |
+| `unexplained` | Each set of identical inputs and context whose results conflict, under any key |
+| `explanations` | Small sets of fields, any one of which supplies what the key is missing |
+| `waste` | Key parts that only cost hits, once the first explanation is in the key |
+| `proposals` | Revised keys, best first, with `fields`, `added`, `dropped` and `recorded_hits` |
+| `search_end` | `:complete`, or `:best_only` if runners-up may be missing, or `:cut_short` if better answers may be |
+
+| Two calls with one key and different results | Inputs or context differ | They're identical |
+|-|-|-|
+| Less than a lifetime apart | `:missing_input` | `:unexplained` |
+| At least a lifetime apart, which does no harm | `:undecided` | `:expiry` |
+
+No key can keep apart two calls with the same inputs, context and key, so **there are no proposals while a conflict's cause is `:unexplained`.** Record more context, or audit with a lifetime no longer than the smallest `gap` in `unexplained`, or stop caching those calls and audit `without_unexplained(calls, lifetime)`.
+
+`replay(calls, fields, lifetime)` tries any key on any recording, so use it to test a proposal on another day's calls. `call.key_from(fields)` gives a call's key. `audit` also takes `Options { max_results: 5, max_trials: 1000 }`, which limit each search's answers and work.
+
+The cache that's modeled starts empty, never runs out of room and stores a result the moment that a call misses. An audit of a million calls with 17 fields each took about 25 seconds and 3.5 GB, including the calls themselves.
+
+## What's proved and what's tested
+**Proved,** for calls that return:
+- `replay` counts exactly the hits of that cache. It reports a conflict exactly when the key joins two calls with different results less than a lifetime apart, and if it reports none, it reports no wrong hits.
+- The report's count of current hits is exact for the key parts that it lists. Collecting those parts is only tested.
+
+**Checked on every audit:** no proposal joins two conflicting calls, and its `recorded_hits` is exact. The search isn't proved, but it's proved that `audit` returns no proposal that breaks either rule, since it replays each one and would panic.
+
+**Only tested,** by examples and against a model that compares every pair of calls and tries every set of fields:
+- The conflicts and their causes, the unexplained conflicts, the explanations, the waste and the number of wrong hits.
+- There's a proposal whenever a safe key exists. Unless the search was cut short, no safe key made of recorded fields earns more hits than the first.
+
+The summary's wording and its closing caveat are tested too.
