@@ -78,7 +78,7 @@ No key can keep apart two calls with the same inputs, context and key, so **ther
 
 `replay(calls, fields, lifetime)` tries any key on any recording, so use it to test a proposal on another day's calls. `call.key_from(fields)` gives a call's key. `audit` also takes `Options { max_results: 5, max_trials: 1000 }`, which limit each search's answers and work.
 
-The cache that's modeled starts empty, never runs out of room and stores a result the moment that a call misses. An audit of a million calls with 17 fields each took about 25 seconds and 3.5 GB, including the calls themselves.
+The cache that's modeled starts empty, never runs out of room and stores a result the moment that a call misses. An audit of a million calls with 17 fields each took 15 to 25 seconds and 3.3 GB, including the calls themselves.
 
 ## What's proved and what's tested
 **Proved,** for calls that return:

@@ -31,6 +31,12 @@ test "two fields are found that only matter together" {
   expect audit(calls, 1m).explanations == [[:input("x"), :input("y")]]
 }
 
+test "a field that only one call has can be the explanation" {
+  calls = List.filled_by(20, second => call(second, "k=1", "", "page"))
+    + [call(9, "k=1", "debug=", "trace")]
+  expect audit(calls, 1m).explanations == [[:input("debug")]]
+}
+
 test "no field is blamed for expiry or for an unexplained conflict" {
   expect audit([call(0, "k=1", "x=1", "a"), call(60, "k=1", "x=2", "b")], 1m).explanations == []
   expect audit([call(0, "k=1", "x=1", "a"), call(1, "k=1", "x=1", "b")], 1m).explanations == []

@@ -41,6 +41,7 @@ pub fn generated(seed: u64) -> List<Call> {
   var rng = random.new(seed), calls = List<Call>()
   causes = some_fields(rng.below(1 << all_fields.size) & rng.below(1 << all_fields.size))
   (copies_input, changes, is_flaky) = (rng.chance(0.5), rng.chance(0.3), rng.chance(0.3))
+  has_rare_fields = rng.chance(0.3)
   span = rng.between(1, 40)
   for _ in 0..rng.below(20) {
     var next = Call {
@@ -51,6 +52,8 @@ pub fn generated(seed: u64) -> List<Call> {
       result: "",
     }
 
+    if has_rare_fields and rng.chance(0.85) { next.context.swap_remove("e") }
+    if has_rare_fields and rng.chance(0.85) { next.key.swap_remove("c") }
     if copies_input {
       next.key.swap_remove("a")
       if next.inputs.get("a") is some(value) { next.key["a"] = value }

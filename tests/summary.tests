@@ -21,6 +21,10 @@ test "a summary shows a few examples, counts the rest and says why there's no pr
 test "a summary says that a search was cut short" {
   calls = samples.flags(50, 6, 2)
   expect audit(calls, 1h, Options { max_trials: 0 }).summary().contains("may be better answers")
+  noisy = samples.flags(200, 30, 4)
+  expect audit(noisy, 1h, Options { max_trials: 100 })
+    .summary()
+    .contains("runners-up may be missing")
   expect not audit(calls, 1h).summary().contains("max_trials")
 }
 
