@@ -1,6 +1,6 @@
 import cachekey { Cause, Conflict, audit }
 import ./model
-import ./samples { call, values }
+import ./samples { Shape, call, values }
 
 test "a key that ignores an input is reported with two calls that show it" {
   calls = [
@@ -48,7 +48,7 @@ test "an empty recording has nothing to report" {
 }
 
 test "the conflicts agree with the model" (seed: u64) {
-  calls = samples.generated(seed)
+  calls = samples.generated(seed, each(Shape.all))
   for lifetime in [0s, 1s, 3s, 7s, 1h] {
     conflicts = audit(calls, lifetime).conflicts
     for found in conflicts {

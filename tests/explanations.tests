@@ -1,6 +1,6 @@
 import cachekey { Call, Field, Options, audit }
 import ./model
-import ./samples { all_fields, call, key_parts }
+import ./samples { Shape, all_fields, call, key_parts }
 
 test "a field that explains the conflicts and keeps the hits is preferred to a request's id" {
   calls = [
@@ -54,7 +54,7 @@ test "four causes are found among 26 fields of noise, and the search says how fa
 }
 
 test "the explanations agree with trying every set of fields" (seed: u64, max_trials: u8) {
-  calls = samples.generated(seed)
+  calls = samples.generated(seed, each(Shape.all))
   for lifetime in [3s, 1h] {
     enough = samples.subsets(all_fields[key_parts.size..])
       .filter(set => model.separates_like(calls, key_parts + set, all_fields, lifetime))

@@ -1,6 +1,6 @@
 import cachekey { Call, Field, Options, Proposal, audit, without_unexplained }
 import ./model
-import ./samples { all_fields, call, key_parts }
+import ./samples { Shape, all_fields, call, key_parts }
 
 test "a session that stood in for the language is replaced by it, and a constant part is kept" {
   calls = [
@@ -64,7 +64,7 @@ fn hits(calls: [Call], fields: [Field], lifetime: Duration) -> Int {
 }
 
 test "every proposal is safe, exact and without a needless change" (seed: u64, max_trials: u8) {
-  calls = samples.generated(seed)
+  calls = samples.generated(seed, each(Shape.all))
   for lifetime in [0s, 1s, 3s, 1h] {
     for options in [Options {}, Options { max_trials: max_trials % 4, max_results: 2 }] {
       report = audit(calls, lifetime, options)
@@ -91,7 +91,7 @@ test "every proposal is safe, exact and without a needless change" (seed: u64, m
 }
 
 test "no safe key earns more hits than the first proposal" (seed: u64, max_trials: u8) {
-  calls = samples.generated(seed)
+  calls = samples.generated(seed, each(Shape.all))
   for lifetime in [3s, 1h] {
     most_hits = samples.subsets(all_fields)
       .filter(fields => model.is_safe(calls, fields, lifetime))

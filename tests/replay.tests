@@ -1,7 +1,7 @@
 import cachekey { Call, Pair, Replay, replay }
 import json
 import ./model
-import ./samples { call }
+import ./samples { Shape, call }
 
 test "an entry is served until its lifetime is up, and a hit doesn't renew it" {
   calls = [0, 9, 10, 19, 20].map(second => call(second, "k=1", "", "r"))
@@ -32,7 +32,7 @@ test "calls can be read from JSON" {
 }
 
 test "a replay agrees with the model" (seed: u64) {
-  calls = samples.generated(seed)
+  calls = samples.generated(seed, each(Shape.all))
   for lifetime in [0s, 1s, 7s, 1h] {
     for bits in 0..1 << samples.all_fields.size by 5 {
       fields = samples.some_fields(bits)

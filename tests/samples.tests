@@ -35,23 +35,33 @@ pub const all_fields: List<Field> = [
   :context("e"),
 ]
 
-// A short recording in no order, with few values so that calls often collide, and with ties and
-// missing fields. Its results depend on some fields, and sometimes on the time or on chance.
-pub fn generated(seed: u64) -> List<Call> {
+// Short recordings with two values collide often. The others have groups that split many ways,
+// fields that under an eighth of the calls have, and keys that are stored and expire many times.
+pub table Shape | max_calls: Size | extra_values: Size | max_seconds: Size {
+  short         | 19              | 0                  | 40
+  varied        | 30              | 5                  | 40
+  long          | 120             | 2                  | 300
+}
+
+// A recording in no order, with ties and missing fields. Its results depend on some fields, and
+// sometimes on the time or on chance.
+pub fn generated(seed: u64, shape: Shape) -> List<Call> {
   var rng = random.new(seed), calls = List<Call>()
   causes = some_fields(rng.below(1 << all_fields.size) & rng.below(1 << all_fields.size))
   (copies_input, changes, is_flaky) = (rng.chance(0.5), rng.chance(0.3), rng.chance(0.3))
   has_rare_fields = rng.chance(0.3)
-  span = rng.between(1, 40)
-  for _ in 0..rng.below(20) {
+  span = rng.between(1, shape.max_seconds)
+  for _ in 0..rng.below(shape.max_calls + 1) {
     var next = Call {
       at: Moment.from_seconds(rng.below(span)),
-      inputs: some_values(edit rng, ["a", "d"]),
-      context: some_values(edit rng, ["a", "e"]),
-      key: some_values(edit rng, ["a", "b", "c"]),
+      inputs: some_values(edit rng, ["a", "d"], shape),
+      context: some_values(edit rng, ["a", "e"], shape),
+      key: some_values(edit rng, ["a", "b", "c"], shape),
       result: "",
     }
 
+    // This puts some pairs of calls just inside a lifetime, and some just outside it.
+    if shape is not :short and rng.chance(0.2) { next.at += 1us }
     if has_rare_fields and rng.chance(0.85) { next.context.swap_remove("e") }
     if has_rare_fields and rng.chance(0.85) { next.key.swap_remove("c") }
     if copies_input {
@@ -78,13 +88,15 @@ pub fn some_fields(bits: Int) -> List<Field> {
   fields
 }
 
-fn some_values(edit rng: random.Rng, names: [Str]) -> Map<Text, Text> {
+fn some_values(edit rng: random.Rng, names: [Str], shape: Shape) -> Map<Text, Text> {
   var found = Map<Text, Text>()
   for name in names {
-    match rng.below(12) {
+    draw = rng.below(12 + 2 * shape.extra_values)
+    match draw {
       0 => {}
       1..=2 => found[name] = ""
-      else => found[name] = "x"
+      3..=11 => found[name] = "x"
+      else => found[name] = "x{draw / 2}"
     }
   }
 

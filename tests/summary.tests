@@ -1,5 +1,5 @@
 import cachekey { Field, Options, audit }
-import ./samples { call }
+import ./samples { Shape, call }
 
 const caveat = "All of this holds for the recorded calls only, and isn't proven for any others."
 
@@ -29,7 +29,7 @@ test "a summary says that a search was cut short" {
 }
 
 test "every summary ends by saying that it only covers the recording" (seed: u64) {
-  expect audit(samples.generated(seed), 5s).summary().lines().last() == caveat
+  expect audit(samples.generated(seed, each(Shape.all)), 5s).summary().lines().last() == caveat
 }
 
 test "a field's name can't add a line to a summary" {

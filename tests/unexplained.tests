@@ -1,6 +1,6 @@
 import cachekey { Unexplained, audit, without_unexplained }
 import ./model
-import ./samples { call }
+import ./samples { Shape, call }
 
 test "identical calls that conflict are reported with the closest two" {
   calls = [
@@ -29,7 +29,7 @@ test "the order in which inputs were recorded doesn't matter" {
 }
 
 test "the unexplained conflicts agree with the model" (seed: u64) {
-  calls = samples.generated(seed)
+  calls = samples.generated(seed, each(Shape.all))
   for lifetime in [0s, 1s, 7s, 1h] {
     found = audit(calls, lifetime).unexplained
     for each in found {

@@ -1,6 +1,6 @@
 import cachekey { Options, Replay, Waste, audit }
 import ./model
-import ./samples { call, key_parts }
+import ./samples { Shape, call, key_parts }
 
 test "two parts are found that only give up their hits together, and a constant part is kept" {
   calls = [
@@ -52,7 +52,7 @@ test "a missing input doesn't hide a wasteful part" {
 }
 
 test "the waste agrees with trying every set of key parts" (seed: u64, max_trials: u8) {
-  calls = samples.generated(seed)
+  calls = samples.generated(seed, each(Shape.all))
   for lifetime in [0s, 3s, 1h] {
     for options in [Options {}, Options { max_trials: max_trials % 4 }] {
       report = audit(calls, lifetime, options)
