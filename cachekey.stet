@@ -8,7 +8,7 @@ import ./src/proposals
 import ./src/recording { Recording }
 import ./src/replay as replays
 import ./src/report
-import ./src/rules { is_safe, recorded_hits }
+import ./src/rules { is_joined_conflict, is_safe, recorded_hits, recorded_wrong_hits }
 import ./src/search { Answers, Search, least_complete }
 import ./src/unexplained
 import ./src/waste
@@ -36,7 +36,8 @@ pub fn audit(calls: [Call], lifetime: Lifetime, options: Options = Options {}) -
       and proposal.recorded_hits == recorded_hits(calls, proposal.fields, lifetime)
   }
 
-  claim result.current.hits == recorded_hits(calls, result.key_parts, lifetime)
+  claim result.current.is_exact(calls, result.key_parts, lifetime)
+  claim every each in result.waste { each.replay.is_exact(calls, each.revised_key, lifetime) }
 
   recorded = Recording(calls, lifetime)
   key_parts = recorded.key_parts()
@@ -71,8 +72,12 @@ pub fn audit(calls: [Call], lifetime: Lifetime, options: Options = Options {}) -
 // it to try a proposal on a recording that the audit hasn't seen.
 pub fn replay(calls: [Call], fields: [Field], lifetime: Lifetime) -> Replay {
   claim result.hits == recorded_hits(calls, fields, lifetime)
+  claim result.wrong_hits == recorded_wrong_hits(calls, fields, lifetime)
   claim (result.conflict is none) == is_safe(calls, fields, lifetime)
   claim if result.conflict is none { result.wrong_hits == 0 }
+  claim if result.conflict is some(pair) {
+    is_joined_conflict(calls, fields, lifetime, pair.earlier, pair.later)
+  }
 
   replays.replay(calls, fields, lifetime)
 }

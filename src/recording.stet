@@ -31,6 +31,8 @@ pub type Recording {
 type Columns { call_count: Size, by_field: Map<Field, Column> }
 
 pub fn Recording.new(calls: [Call], lifetime: Lifetime) -> Recording {
+  claim identical(result.calls, calls) and result.lifetime == lifetime
+
   indexes = time_order(calls)
   var columns = Columns { call_count: calls.size, by_field: Map() }, results = Column {}
   for position, index in indexes {

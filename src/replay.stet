@@ -1,7 +1,10 @@
 // Runs a recording through a cache, to see what a key would have earned and whether it's safe.
 
 import ./call { Call, Field, Lifetime, time_order }
-import ./rules { are_in_conflict, hits_so_far, is_safe, joins, recorded_hits, stored_so_far }
+import ./rules {
+  are_in_conflict, hits_so_far, is_joined_conflict, is_safe, recorded_hits, recorded_wrong_hits,
+  stored_so_far, wrong_hits_so_far,
+}
 
 // Two calls, by their indexes in the recording.
 pub data Pair { earlier: Size, later: Size }
@@ -17,21 +20,29 @@ pub data Replay {
   conflict: Pair?,
 }
 
+// Everything in it is true of these calls, under a key that's made of these fields.
+pub spec fn Replay.is_exact(self, calls: [Call], fields: [Field], lifetime: Duration) -> Bool {
+  @hits == recorded_hits(calls, fields, lifetime)
+    and @wrong_hits == recorded_wrong_hits(calls, fields, lifetime)
+    and (@conflict is none) == is_safe(calls, fields, lifetime)
+    and match @conflict {
+      some(pair) => is_joined_conflict(calls, fields, lifetime, pair.earlier, pair.later)
+      none => @wrong_hits == 0
+    }
+}
+
 // The call whose result is in the cache under a key, and the latest call that had the key.
 type Entry { stored: Size, latest: Size }
 
 // Replays the calls in time order, with a key that's made of these fields.
 pub fn replay(calls: [Call], fields: [Field], lifetime: Lifetime) -> Replay {
-  claim result.hits == recorded_hits(calls, fields, lifetime)
-  claim (result.conflict is none) == is_safe(calls, fields, lifetime)
-  claim if result.conflict is none { result.wrong_hits == 0 }
-  claim if result.conflict is some(pair) { is_joined_conflict(calls, fields, lifetime, pair) }
+  claim result.is_exact(calls, fields, lifetime)
 
   var cache = Map<List<Text?>, Entry>(), outcome = Replay { hits: 0, wrong_hits: 0, conflict: none }
   order = time_order(calls)
   for position, index in order {
     invariant if outcome.conflict is some(pair) {
-      is_joined_conflict(calls, fields, lifetime, pair)
+      is_joined_conflict(calls, fields, lifetime, pair.earlier, pair.later)
     }
 
     invariant every key, entry in cache {
@@ -61,6 +72,7 @@ pub fn replay(calls: [Call], fields: [Field], lifetime: Lifetime) -> Replay {
     }
 
     invariant outcome.hits == hits_so_far(calls, order, position, fields, lifetime)
+    invariant outcome.wrong_hits == wrong_hits_so_far(calls, order, position, fields, lifetime)
     invariant every key: List<Text?> {
       cache.get(key)?.stored == stored_so_far(calls, order, position, fields, lifetime, key)
     }
@@ -89,13 +101,6 @@ pub fn replay(calls: [Call], fields: [Field], lifetime: Lifetime) -> Replay {
 
   proof every_pair_is_covered(calls, order, fields, lifetime)
   outcome
-}
-
-spec fn is_joined_conflict(calls: [Call], fields: [Field], lifetime: Duration, pair: Pair) -> Bool {
-  pair.earlier < calls.size
-    and pair.later < calls.size
-    and joins(fields, calls[pair.earlier], calls[pair.later])
-    and are_in_conflict(calls[pair.earlier], calls[pair.later], lifetime)
 }
 
 spec fn is_safe_so_far(

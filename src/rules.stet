@@ -10,6 +10,21 @@ pub spec fn are_in_conflict(a: Call, b: Call, lifetime: Duration) -> Bool {
   a.result != b.result and a.at - b.at < lifetime and b.at - a.at < lifetime
 }
 
+// The calls at these indexes conflict, the earlier one is named first, and the key joins them.
+pub spec fn is_joined_conflict(
+  calls: [Call],
+  fields: [Field],
+  lifetime: Duration,
+  earlier: Size,
+  later: Size,
+) -> Bool {
+  earlier < calls.size
+    and later < calls.size
+    and calls[earlier].at <= calls[later].at
+    and joins(fields, calls[earlier], calls[later])
+    and are_in_conflict(calls[earlier], calls[later], lifetime)
+}
+
 // A key made of these fields joins no two calls whose results conflict within the lifetime.
 pub spec fn is_safe(calls: [Call], fields: [Field], lifetime: Duration) -> Bool {
   every i in 0..calls.size {
@@ -37,6 +52,29 @@ pub spec fn hits_so_far(
   call = calls.get(index) else return before
   stored = stored_so_far(calls, order, count - 1, fields, lifetime, call.key_from(fields))
   if is_fresh(calls, stored, call, lifetime) { before + 1 } else { before }
+}
+
+// The hits of that cache whose answer isn't the call's recorded result.
+pub spec fn recorded_wrong_hits(calls: [Call], fields: [Field], lifetime: Duration) -> Int {
+  wrong_hits_so_far(calls, time_order(calls), calls.size, fields, lifetime)
+}
+
+pub spec fn wrong_hits_so_far(
+  calls: [Call],
+  order: [Size],
+  count: Int,
+  fields: [Field],
+  lifetime: Duration,
+) -> Int {
+  if count <= 0 { return 0 }
+  before = wrong_hits_so_far(calls, order, count - 1, fields, lifetime)
+  index = order.get(count - 1) else return before
+  call = calls.get(index) else return before
+  stored = stored_so_far(calls, order, count - 1, fields, lifetime, call.key_from(fields))
+  is_wrong = is_fresh(calls, stored, call, lifetime)
+    and stored is some(source)
+    and calls[source].result != call.result
+  if is_wrong { before + 1 } else { before }
 }
 
 // The call whose result is stored under a key after the first few calls. Only a miss stores one.

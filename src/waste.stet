@@ -18,6 +18,10 @@ pub data Waste {
 // Returns alternatives, with the most hits first. Two of them can't always be combined, since each
 // may rely on a part that the other drops.
 pub fn find_waste(recording: Recording, missing: [Field], options: Options) -> Answers<Waste> {
+  claim every waste in result.items {
+    waste.replay.is_exact(recording.calls, waste.revised_key, recording.lifetime)
+  }
+
   parts = recording.key_parts()
   needed = Search(recording, missing, parts, :all).run(options)
   var found = List<Waste>()

@@ -39,6 +39,10 @@ test "a replay agrees with the model" (seed: u64) {
       outcome = replay(calls, fields, lifetime)
       expect (outcome.hits, outcome.wrong_hits) == model.hits(calls, fields, lifetime)
       expect (outcome.conflict is none) == model.is_safe(calls, fields, lifetime)
+      if outcome.conflict is some(pair) {
+        (a, b) = (calls[pair.earlier], calls[pair.later])
+        expect a.at <= b.at and model.joins(fields, a, b) and model.conflict(a, b, lifetime)
+      }
     }
   }
 }
