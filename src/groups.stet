@@ -1,41 +1,54 @@
 // Sorts numbered items into groups, and splits the groups further without hashing.
 
-// A label for each item. Labels count up from 0 in order of first use, so two Labels are equal
-// exactly when they group the items in the same way.
-pub type Labels { pub readonly of: List<Size>, pub readonly count: Size }
+import ./labels { Labels }
+import ./runs { Runs, Scratch, with_label }
 
-// Renumbers labels that are all below the bound.
-pub fn Labels.new(take labels: List<Size>, bound: Size) -> Labels {
-  var renamed = List<Size?>.filled(bound, none), count: Size = 0
-  for edit label in labels {
-    new_label = renamed[label] else count
-    if new_label == count {
-      renamed[label] = count
-      count += 1
-    }
-
-    label = new_label
-  }
-
-  Labels { of: labels, count }
+// Each group lists its members in ascending order. An item that's alone is left out, since a call
+// that shares its key with no other can neither hit nor conflict.
+pub type Groups {
+  pub readonly item_count: Size,
+  runs: Runs,
+  // Two items belong together exactly when they have the same number here.
+  classes: ProofOnly<List<Int>>,
 }
-
-// Each group is a run of members, in ascending order. An item that's alone is left out, since a
-// call that shares its key with no other can neither hit nor conflict.
-pub type Groups { members: List<Size>, ends: List<Size> }
+  claim @classes.size == @item_count
+  claim are_classes(@runs, @classes)
+  claim every item in 0..@item_count { is_covered(@runs, @classes, item) }
 
 // Puts the items that have the same label in the same group.
 pub fn Groups.new(labels: Labels) -> Groups {
-  size = labels.of.size
-  Groups { members: List.filled_by(size, item => Size(item)), ends: [size] }.split(labels)
+  claim result.item_count == labels.of.size
+  claim every a in 0..result.item_count {
+    every b in 0..result.item_count { result.joins(a, b) == (labels.of[a] == labels.of[b]) }
+  }
+
+  Groups.one(labels.of.size).split(labels)
 }
 
+fn Groups.one(item_count: Size) -> Groups {
+  claim result.item_count == item_count and every class in result.classes { class == 0 }
+
+  runs = if item_count == 0 { Runs.empty() } else { Runs.all(item_count) }
+  Groups { item_count, runs, classes: proof_only(range_list(0, item_count).map(_ => 0)) }
+}
+
+pub spec fn Groups.joins(self, a: Int, b: Int) -> Bool {
+  0 <= a < @classes.size and 0 <= b < @classes.size and @classes[a] == @classes[b]
+}
+
+pub fn Groups.count(self) -> Size { @runs.count() }
+
+pub fn Groups.at(self, number: Size) -> [Size] {
+  require number < @count()
+  claim result == @group(number)
+
+  @runs.at(number)
+}
+
+pub spec fn Groups.group(self, number: Int) -> [Size] { @runs.run(number) }
+
 pub fn Groups.each(self, visit: fn([Size])) {
-  var start = 0
-  for end in @ends {
-    visit(@members[start..end])
-    start = end
-  }
+  for number in 0..@count() { visit(@at(number)) }
 }
 
 // Visits each member along with the one that comes next in its group.
@@ -45,34 +58,101 @@ pub fn Groups.each_neighbor(self, visit: fn(Size, Size)) {
   })
 }
 
-// Splits each group by label, with a counting sort.
+// Splits each group by label.
 pub fn Groups.split(self, labels: Labels) -> Groups {
-  var members = List<Size>(), ends = List<Size>(), used = List<Size>()
-  var counts = List.filled(labels.count, Size(0)), next_slots = List.filled(labels.count, Size(0))
-  @each(group => {
-    for item in group {
-      label = labels.of[item]
-      if counts[label] == 0 { used.push(label) }
-      counts[label] += 1
+  require labels.of.size == @item_count
+  claim result.item_count == @item_count
+  claim every a in 0..@item_count {
+    every b in 0..@item_count {
+      result.joins(a, b) == (@joins(a, b) and labels.of[a] == labels.of[b])
+    }
+  }
+
+  spec finer = refined(@classes, labels.of)
+  var runs = Runs.empty(), scratch = Scratch(labels.count)
+  for number in 0..@count() {
+    invariant scratch.label_count() == labels.count
+    invariant are_classes(runs, finer)
+    invariant every made in 0..runs.count() {
+      every left in number..@count() { not @joins(runs.run(made)[0], @group(left)[0]) }
     }
 
-    for label in used {
-      if counts[label] == 1 { continue }
-      next_slots[label] = members.size
-      members.grow_by(counts[label], 0)
-      ends.push(members.size)
+    invariant every done in 0..number {
+      every item in @group(done) { is_covered(runs, finer, item) }
     }
 
-    for item in group {
-      label = labels.of[item]
-      if counts[label] == 1 { continue }
-      members[next_slots[label]] = item
-      next_slots[label] += 1
+    spec before = runs
+    group = @at(number)
+    added = runs.add_by_label(group, labels, edit scratch)
+    prove every label in added { is_class(with_label(group, labels, label), finer) } by {
+      label_is_class(group, @classes, labels, finer, label)
     }
 
-    for label in used { counts[label] = 0 }
-    used.clear()
-  })
+    prove every made in before.count()..runs.count() {
+      label = added[made - before.count()]
+      runs.run(made) == with_label(group, labels, label)
+        and is_class(runs.run(made), finer)
+        and group.has(runs.run(made)[0])
+        and labels.of[runs.run(made)[0]] == label
+    }
 
-  Groups { members, ends }
+    prove every item in group { is_covered(runs, finer, item) } by {
+      label_is_class(group, @classes, labels, finer, labels.of[item])
+      prove with_label(group, labels, labels.of[item]).has(item)
+    }
+  }
+
+  Groups { item_count: @item_count, runs, classes: proof_only(finer) }
+}
+
+// The run is all the items of one class, in ascending order.
+spec fn is_class(run: [Size], classes: [Int]) -> Bool {
+  run.size > 0
+    and (every item in run { item < classes.size })
+    and (every item in run { classes[item] == classes[run[0]] })
+    and (every b in 0..run.size {
+      every a in 0..b { run[a] < run[b] }
+    })
+    and every item in 0..classes.size { classes[item] != classes[run[0]] or run.has(item) }
+}
+
+// Each run is a different class.
+spec fn are_classes(runs: Runs, classes: [Int]) -> Bool {
+  (every number in 0..runs.count() { is_class(runs.run(number), classes) })
+    and every b in 0..runs.count() {
+      every a in 0..b { classes[runs.run(a)[0]] != classes[runs.run(b)[0]] }
+    }
+}
+
+// The item is in a run, or else alone in its class.
+spec fn is_covered(runs: Runs, classes: [Int], item: Size) -> Bool {
+  item < classes.size
+    and ((any number in 0..runs.count() { runs.run(number).has(item) })
+      or every other in 0..classes.size { other == item or classes[other] != classes[item] })
+}
+
+spec fn is_refined(finer: [Int], classes: [Int], labels: [Size]) -> Bool {
+  finer.size == classes.size and labels.size == classes.size and every a in 0..classes.size {
+    every b in 0..classes.size {
+      (finer[a] == finer[b]) == (classes[a] == classes[b] and labels[a] == labels[b])
+    }
+  }
+}
+
+// Numbers each item by the first one that has both its class and its label.
+spec fn refined(classes: [Int], labels: [Size]) -> [Int] {
+  opaque
+
+  require labels.size == classes.size
+  claim is_refined(result, classes, labels)
+  claim every class in result { 0 <= class < classes.size }
+
+  items = range_list(0, classes.size)
+  items.map(a => items.find_where(b => classes[a] == classes[b] and labels[a] == labels[b]) else a)
+}
+
+proof fn label_is_class(run: [Size], classes: [Int], labels: Labels, finer: [Int], label: Int) {
+  require is_class(run, classes), is_refined(finer, classes, labels.of)
+  require with_label(run, labels, label).size > 0
+  claim is_class(with_label(run, labels, label), finer)
 }

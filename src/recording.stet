@@ -4,7 +4,8 @@
 // order. Labels, groups and pairs hold positions until they're reported.
 
 import ./call { Call, Field, Lifetime, time_order }
-import ./groups { Groups, Labels }
+import ./groups { Groups }
+import ./labels { Labels }
 import ./replay { Pair }
 
 // Equal values of a field have the same number. Numbers count up in order of first use.

@@ -5,7 +5,8 @@
 // never earns more hits, so by always extending the set with the most, it finds the best one first.
 
 import ./call { Field, differences }
-import ./groups { Groups, Labels }
+import ./groups { Groups }
+import ./labels { Labels }
 import ./recording { Recording }
 
 // How many of a set's conflicts are looked at to choose the one to resolve. It only affects speed.
