@@ -8,7 +8,10 @@ import ./src/proposals
 import ./src/recording { Recording }
 import ./src/replay as replays
 import ./src/report
-import ./src/rules { is_joined_conflict, is_safe, recorded_hits, recorded_wrong_hits }
+import ./src/rules {
+  are_key_parts, is_joined_conflict, is_safe, joins, key_parts_make_the_key, recorded_hits,
+  recorded_wrong_hits,
+}
 import ./src/search { Answers, Search, least_complete }
 import ./src/unexplained
 import ./src/waste
@@ -36,13 +39,19 @@ pub fn audit(calls: [Call], lifetime: Lifetime, options: Options = Options {}) -
       and proposal.recorded_hits == recorded_hits(calls, proposal.fields, lifetime)
   }
 
+  claim are_key_parts(calls, result.key_parts)
+  claim every a in calls {
+    every b in calls { joins(result.key_parts, a, b) == (a.key == b.key) }
+  }
+
   claim result.current.is_exact(calls, result.key_parts, lifetime)
   claim every each in result.waste { each.replay.is_exact(calls, each.revised_key, lifetime) }
 
   recorded = Recording(calls, lifetime)
-  key_parts = recorded.key_parts()
+  key_parts = recorded.key_parts
+  proof key_parts_make_the_key(calls, key_parts)
   explanations =
-    Search(recorded, key_parts, recorded.input_fields(), :among_equal_results).run(options)
+    Search(recorded, key_parts, recorded.input_fields, :among_equal_results).run(options)
   missing = explanations.items[0]  // This is empty if the key misses nothing.
   wasted = waste.find_waste(recorded, missing, options)
   found = conflicts.find_conflicts(recorded)

@@ -1,6 +1,7 @@
 // A recorded call, and the fields of it that a key can be made from.
 
 import json { Json }
+import ./rules { has_no_repeats }
 
 // How long a cache may serve a result after storing it.
 pub type Lifetime = Duration where it >= 0s
@@ -47,10 +48,14 @@ internal fn Field.sort_key(self) -> (Int, Text) {
   }
 }
 
-internal fn Call.each_value(self, visit: fn(Field, Str)) {
-  for name, value in @key { visit(:key(name), value) }
-  for name, value in @inputs { visit(:input(name), value) }
-  for name, value in @context { visit(:context(name), value) }
+// Each field that the call has, once.
+internal fn Call.fields(self) -> List<Field> {
+  claim every field: Field { result.has(field) == (@value_of(field) is not none) }
+  claim has_no_repeats(result)
+
+  @key.map((name, _) => Field.key(name))
+    + @inputs.map((name, _) => Field.input(name))
+    + @context.map((name, _) => Field.context(name))
 }
 
 // Returns none if the call doesn't have the field, which isn't the same as an empty value.
@@ -75,9 +80,12 @@ pub fn Call.key_from(self, fields: [Field]) -> List<Text?> {
 
 // Returns the fields on which two calls disagree, including those that only one of them has.
 pub fn differences(a: Call, b: Call) -> List<Field> {
-  var fields = List<Field>()
-  a.each_value((field, value) => if b.value_of(field) != value { fields.push(field) })
-  b.each_value((field, _) => if a.value_of(field) is none { fields.push(field) })
+  claim every field: Field {
+    result.has(field) == (a.value_of(field) != b.value_of(field))
+  }
+
+  fields = a.fields().filter(field => a.value_of(field) != b.value_of(field))
+    + b.fields().filter(field => a.value_of(field) is none)
   fields.sorted_by(field => field.sort_key())
 }
 

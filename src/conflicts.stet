@@ -31,7 +31,7 @@ pub data Conflict {
 
 // Returns one conflict for each key and cause, in order of cause and then of time.
 pub fn find_conflicts(recording: Recording) -> List<Conflict> {
-  keys = recording.labels(recording.key_parts())
+  keys = recording.labels(recording.key_parts)
   by_key = Groups(keys)
   var examples = Map<(Size, Cause), Pair>()
   for pair in recording.separable_conflicts(by_key, recording.inputs) {

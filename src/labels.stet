@@ -7,7 +7,7 @@ pub type Labels { pub readonly of: List<Size>, pub readonly count: Size }
 
 // Renumbers labels that are all below the bound.
 pub fn Labels.new(take labels: List<Size>, bound: Size) -> Labels {
-  require every label in labels { label < bound }
+  proved require every label in labels { label < bound }
   claim result.of.size == (old labels).size
   claim every a in 0..result.of.size {
     every b in 0..result.of.size {

@@ -24,7 +24,7 @@ pub data Proposal {
 pub fn propose(recording: Recording, missing: [Field], options: Options) -> Answers<Proposal> {
   search = Search(recording, [], candidates(recording), :among_equal_results)
   smallest = search.run(options)
-  var drafts: List<Proposal> = [draft(recording, recording.key_parts() + missing)]
+  var drafts: List<Proposal> = [draft(recording, recording.key_parts + missing)]
   for fields in smallest.items {
     drafts.push(draft(recording, closest_key(recording, search, fields)))
   }
@@ -43,9 +43,10 @@ pub fn propose(recording: Recording, missing: [Field], options: Options) -> Answ
 // Every field, except inputs and context that group the calls just as a key part does. A key part
 // is often a copy of an input, and nothing is gained by swapping the two.
 fn candidates(recording: Recording) -> List<Field> {
-  parts = recording.key_parts()
-  parts + recording.input_fields()
-    .filter(field => not parts.any(part => recording.are_twins(part, field)))
+  parts = recording.key_parts
+  parts + recording.input_fields.filter(
+    field => not parts.any(part => recording.are_twins(part, field))
+  )
 }
 
 // Moves a safe key toward the current one, as far as it can go without losing hits.
@@ -63,7 +64,7 @@ fn draft(recording: Recording, key: [Field]) -> Proposal {
   fields = key.sorted_by(field => field.sort_key())
   Proposal {
     added: fields.filter(field => field is not :key(_)),
-    dropped: recording.key_parts().filter(part => not fields.has(part)),
+    dropped: recording.key_parts.filter(part => not fields.has(part)),
     recorded_hits: recording.hits(recording.groups(fields)),
     fields,
   }

@@ -4,22 +4,23 @@
 // order. Labels, groups and pairs hold positions until they're reported.
 
 import ./call { Call, Field, Lifetime, time_order }
+import ./columns { Column, Columns }
 import ./groups { Groups }
 import ./labels { Labels }
 import ./replay { Pair }
-
-// Equal values of a field have the same number. Numbers count up in order of first use.
-type Cell { position: Size, value: Size }
-
-// Only the calls that have the field get a cell, since there may be many fields that few calls
-// have.
-type Column { cells: List<Cell> = [], numbers: Map<Text, Size> = Map() }
+import ./rules {
+  are_input_fields, are_key_parts, have_same_inputs, input_fields_make_the_inputs, joins,
+}
 
 pub type Recording {
   pub readonly calls: [Call],
   pub readonly lifetime: Lifetime,
   // The index of the call at each position.
   pub readonly indexes: List<Size>,
+  // The parts of the current key, by name.
+  pub readonly key_parts: List<Field>,
+  // The inputs and context that any call has.
+  pub readonly input_fields: List<Field>,
   pub readonly results: Labels,
   // Calls with identical inputs and context have the same label.
   pub readonly inputs: Labels,
@@ -28,24 +29,67 @@ pub type Recording {
   // The labels of each field that many calls have, since the search asks for them over and over.
   common_labels: Map<Field, Labels>,
 }
+  claim @indexes.size == @calls.size and every index in @indexes { index < @calls.size }
+  claim @times.size == @calls.size
+    and @results.of.size == @calls.size
+    and @inputs.of.size == @calls.size
+  claim @columns.call_count == @calls.size
+  claim @indexes == time_order(@calls)
+  claim every position, index in @indexes { @times[position] == @calls[index].at }
+  claim holds_values(@columns, @calls, @indexes)
+  claim are_key_parts(@calls, @key_parts) and are_input_fields(@calls, @input_fields)
+  claim every a, first in @indexes {
+    every b, second in @indexes {
+      (@results.of[a] == @results.of[b]) == (@calls[first].result == @calls[second].result)
+    }
+  }
+  claim every a, first in @indexes {
+    every b, second in @indexes {
+      (@inputs.of[a] == @inputs.of[b]) == have_same_inputs(@calls[first], @calls[second])
+    }
+  }
+  claim every field, labels in @common_labels { @columns.are_labels_of(labels, [field]) }
 
-type Columns { call_count: Size, by_field: Map<Field, Column> }
+spec fn holds_values(columns: Columns, calls: [Call], indexes: [Size]) -> Bool {
+  every position, index in indexes {
+    index < calls.size and every field: Field {
+      columns.text_at(position, field) == calls[index].value_of(field)
+    }
+  }
+}
 
 pub fn Recording.new(calls: [Call], lifetime: Lifetime) -> Recording {
   claim identical(result.calls, calls) and result.lifetime == lifetime
 
   indexes = time_order(calls)
-  var columns = Columns { call_count: calls.size, by_field: Map() }, results = Column {}
+  var columns = Columns(), results = Column()
   for position, index in indexes {
+    invariant columns.call_count == position and results.end() == position
+    invariant holds_values(columns, calls, indexes[..position])
+    invariant every done in 0..position { results.text_at(done) == calls[indexes[done]].result }
+
     results.add(position, calls[index].result)
-    calls[index].each_value((field, value) => {
-      columns.by_field.get_or_insert(field, Column {}).add(position, value)
-    })
+    columns.add(calls[index])
+  }
+
+  fields = columns.fields()
+  prove every field: Field {
+    fields.has(field) == any call in calls { call.value_of(field) is not none }
   }
 
   var common_labels = Map<Field, Labels>()
-  for field, column in columns.by_field {
-    if column.cells.size * 8 >= calls.size { common_labels[field] = column.labels(calls.size) }
+  for field in fields {
+    invariant every each, labels in common_labels { columns.are_labels_of(labels, [each]) }
+
+    if columns.count(field) * 8 >= calls.size { common_labels[field] = columns.labels([field]) }
+  }
+
+  input_fields = fields.filter(field => field is not :key(_))
+  proof input_fields_make_the_inputs(calls, input_fields)
+  prove every a, first in indexes {
+    every b, second in indexes {
+      columns.agree(input_fields, a, b) == joins(input_fields, calls[first], calls[second])
+    }
   }
 
   Recording {
@@ -53,28 +97,55 @@ pub fn Recording.new(calls: [Call], lifetime: Lifetime) -> Recording {
     lifetime,
     times: indexes.map(index => calls[index].at),
     indexes,
+    key_parts: fields.filter(field => field is :key(_)),
     results: results.labels(calls.size),
-    inputs: columns.labels(columns.input_fields()),
+    inputs: columns.labels(input_fields),
+    input_fields,
     columns,
     common_labels,
   }
 }
 
-// The parts of the current key, by name.
-pub fn Recording.key_parts(self) -> List<Field> {
-  @columns.fields().filter(field => field is :key(_))
+// The calls at these positions would share a key made of these fields.
+pub spec fn Recording.joins(self, fields: [Field], a: Int, b: Int) -> Bool {
+  0 <= a < @calls.size
+    and 0 <= b < @calls.size
+    and joins(fields, @calls[@indexes[a]], @calls[@indexes[b]])
 }
 
-// The inputs and context that any call has.
-pub fn Recording.input_fields(self) -> List<Field> { @columns.input_fields() }
+pub spec fn Recording.are_labels_of(self, labels: Labels, fields: [Field]) -> Bool {
+  labels.of.size == @calls.size and every a in 0..@calls.size {
+    every b in 0..@calls.size { (labels.of[a] == labels.of[b]) == @joins(fields, a, b) }
+  }
+}
+
+pub spec fn Recording.are_groups_of(self, groups: Groups, fields: [Field]) -> Bool {
+  groups.item_count == @calls.size and every a in 0..@calls.size {
+    every b in 0..@calls.size { groups.joins(a, b) == @joins(fields, a, b) }
+  }
+}
 
 // Gives two calls the same label if they agree on all of these fields.
-pub fn Recording.labels(self, fields: [Field]) -> Labels { @columns.labels(fields) }
+pub fn Recording.labels(self, fields: [Field]) -> Labels {
+  claim @are_labels_of(result, fields)
+
+  @columns.labels(fields)
+}
 
 // The calls that would share a key made of these fields.
 pub fn Recording.groups(self, fields: [Field]) -> Groups {
-  var groups = Groups(@columns.labels(fields.filter(field => not @common_labels.has(field))))
-  for field in fields {
+  claim @are_groups_of(result, fields)
+
+  rare = fields.filter(field => not @common_labels.has(field))
+  var groups = Groups(@columns.labels(rare))
+  for at, field in fields {
+    invariant groups.item_count == @calls.size
+    invariant every a in 0..@calls.size {
+      every b in 0..@calls.size {
+        groups.joins(a, b) == (@columns.agree(rare, a, b) and @columns.agree(fields[..at], a, b))
+      }
+    }
+
     if @common_labels.get(field) is some(labels) { groups = groups.split(labels) }
   }
 
@@ -82,13 +153,26 @@ pub fn Recording.groups(self, fields: [Field]) -> Groups {
 }
 
 pub fn Recording.split(self, groups: Groups, field: Field) -> Groups {
+  require groups.item_count == @calls.size
+  claim result.item_count == @calls.size and every a in 0..@calls.size {
+    every b in 0..@calls.size {
+      result.joins(a, b) == (groups.joins(a, b) and @joins([field], a, b))
+    }
+  }
+
   if @common_labels.get(field) is some(labels) { return groups.split(labels) }
   groups.split(@labels([field]))
 }
 
 // Whether the same calls have both fields, and agree on one exactly when they agree on the other.
-pub fn Recording.are_twins(self, a: Field, b: Field) -> Bool {
-  @columns.by_field[a].cells == @columns.by_field[b].cells
+pub fn Recording.are_twins(self, first: Field, second: Field) -> Bool {
+  claim if result {
+    every a in @calls {
+      every b in @calls { joins([first], a, b) == joins([second], a, b) }
+    }
+  }
+
+  @columns.are_twins(first, second)
 }
 
 pub fn Recording.call_at(self, position: Size) -> read Call { @calls[@indexes[position]] }
@@ -144,38 +228,4 @@ pub fn Recording.separable_conflicts(self, groups: Groups, labels: Labels) -> Li
   })
 
   pairs
-}
-
-fn Column.add(edit self, position: Size, value: Str) {
-  @cells.push(Cell { position, value: @numbers.get_or_insert(value, @numbers.size) })
-}
-
-fn Column.labels(self, call_count: Size) -> Labels {
-  missing: Size = @numbers.size
-  var labels = List.filled(call_count, missing)
-  for cell in @cells { labels[cell.position] = cell.value }
-
-  Labels(labels, missing + 1)
-}
-
-fn Columns.fields(self) -> List<Field> { @by_field.keys().sorted_by(field => field.sort_key()) }
-
-fn Columns.input_fields(self) -> List<Field> { @fields().filter(field => field is not :key(_)) }
-
-fn Columns.labels(self, fields: [Field]) -> Labels {
-  if fields is [field] { return @by_field[field].labels(@call_count) }
-
-  // Each field gives new labels to the calls that have it, and the rest keep their old ones.
-  var labels = List.filled(@call_count, Size(0)), bound: Size = 1
-  for field in fields {
-    var new_labels = Map<(Size, Size), Size>()
-    for cell in @by_field[field].cells {
-      edit label = labels[cell.position]
-      label = new_labels.get_or_insert((label, cell.value), bound + new_labels.size)
-    }
-
-    bound += new_labels.size
-  }
-
-  Labels(labels, bound)
 }

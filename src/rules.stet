@@ -6,6 +6,49 @@ pub spec fn joins(fields: [Field], a: Call, b: Call) -> Bool {
   every field in fields { a.value_of(field) == b.value_of(field) }
 }
 
+pub spec fn have_same_inputs(a: Call, b: Call) -> Bool {
+  a.inputs == b.inputs and a.context == b.context
+}
+
+// The fields are the parts of the key that any of the calls has.
+pub spec fn are_key_parts(calls: [Call], fields: [Field]) -> Bool {
+  every field: Field {
+    fields.has(field)
+      == (field is :key(_) and any call in calls { call.value_of(field) is not none })
+  }
+}
+
+// The fields are the inputs and context that any of the calls has.
+pub spec fn are_input_fields(calls: [Call], fields: [Field]) -> Bool {
+  every field: Field {
+    fields.has(field)
+      == (field is not :key(_) and any call in calls { call.value_of(field) is not none })
+  }
+}
+
+pub proof fn key_parts_make_the_key(calls: [Call], fields: [Field]) {
+  require are_key_parts(calls, fields)
+  claim every a in calls {
+    every b in calls { joins(fields, a, b) == (a.key == b.key) }
+  } by {
+    prove if joins(fields, a, b) { a.key == b.key } by {
+      prove every name: Text { a.value_of(:key(name)) == b.value_of(:key(name)) }
+    }
+  }
+}
+
+pub proof fn input_fields_make_the_inputs(calls: [Call], fields: [Field]) {
+  require are_input_fields(calls, fields)
+  claim every a in calls {
+    every b in calls { joins(fields, a, b) == have_same_inputs(a, b) }
+  } by {
+    prove if joins(fields, a, b) { have_same_inputs(a, b) } by {
+      prove every name: Text { a.value_of(:input(name)) == b.value_of(:input(name)) }
+      prove every name: Text { a.value_of(:context(name)) == b.value_of(:context(name)) }
+    }
+  }
+}
+
 pub spec fn are_in_conflict(a: Call, b: Call, lifetime: Duration) -> Bool {
   a.result != b.result and a.at - b.at < lifetime and b.at - a.at < lifetime
 }
@@ -99,4 +142,10 @@ pub spec fn stored_so_far(
 
 spec fn is_fresh(calls: [Call], stored: Size?, call: Call, lifetime: Duration) -> Bool {
   stored is some(index) and index < calls.size and call.at - calls[index].at < lifetime
+}
+
+pub spec fn has_no_repeats<Item: Exact>(items: [Item]) -> Bool {
+  every b in 0..items.size {
+    every a in 0..b { items[a] != items[b] }
+  }
 }

@@ -1,6 +1,7 @@
 // Keeps many short lists of items end to end in one long one, and fills them by a counting sort.
 
 import ./labels { Labels }
+import ./rules { has_no_repeats }
 
 pub type Runs { members: List<Size>, ends: List<Size> }
   claim are_ends(@ends, @members.size)
@@ -234,12 +235,6 @@ spec fn start_of(ends: [Size], number: Int) -> Int {
 spec fn are_ends(ends: [Size], member_count: Int) -> Bool {
   start_of(ends, ends.size) == member_count and every b in 0..ends.size {
     ends[b] <= member_count and every a in 0..b { ends[a] <= ends[b] }
-  }
-}
-
-pub spec fn has_no_repeats(items: [Size]) -> Bool {
-  every b in 0..items.size {
-    every a in 0..b { items[a] != items[b] }
   }
 }
 

@@ -22,7 +22,7 @@ pub fn find_waste(recording: Recording, missing: [Field], options: Options) -> A
     waste.replay.is_exact(recording.calls, waste.revised_key, recording.lifetime)
   }
 
-  parts = recording.key_parts()
+  parts = recording.key_parts
   needed = Search(recording, missing, parts, :all).run(options)
   var found = List<Waste>()
   for fields in needed.items {
@@ -44,7 +44,7 @@ pub fn find_waste(recording: Recording, missing: [Field], options: Options) -> A
 pub fn with_free_parts(recording: Recording, fields: [Field]) -> List<Field> {
   var kept = copy fields, groups = recording.groups(fields)
   hits = recording.hits(groups)
-  for part in recording.key_parts() {
+  for part in recording.key_parts {
     if kept.has(part) { continue }
     finer = recording.split(groups, part)
     if recording.hits(finer) == hits {
