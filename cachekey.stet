@@ -9,8 +9,8 @@ import ./src/recording { Recording }
 import ./src/replay as replays
 import ./src/report
 import ./src/rules {
-  are_key_parts, is_joined_conflict, is_safe, joins, key_parts_make_the_key, recorded_hits,
-  recorded_wrong_hits,
+  are_key_parts, is_joined_conflict, is_safe, is_stable, joins, key_parts_make_the_key,
+  recorded_hits, recorded_wrong_hits,
 }
 import ./src/search { Answers, Search, least_complete }
 import ./src/unexplained
@@ -38,6 +38,9 @@ pub fn audit(calls: [Call], lifetime: Lifetime, options: Options = Options {}) -
     is_safe(calls, proposal.fields, lifetime)
       and proposal.recorded_hits == recorded_hits(calls, proposal.fields, lifetime)
   }
+
+  claim every each in result.unexplained { each.is_true_of(calls, lifetime) }
+  claim unexplained.lists_every_unexplained(result.unexplained, calls, lifetime)
 
   claim are_key_parts(calls, result.key_parts)
   claim every a in calls {
@@ -94,10 +97,20 @@ pub fn replay(calls: [Call], fields: [Field], lifetime: Lifetime) -> Replay {
 // Returns the calls that are left once all those with the inputs of an unexplained conflict are
 // removed. Audit these if you've decided not to cache the others.
 pub fn without_unexplained(calls: [Call], lifetime: Lifetime) -> List<Call> {
+  claim result == calls.filter(each => is_stable(calls, each, lifetime))
+
   found = unexplained.find_unexplained(Recording(calls, lifetime))
   removed = Set.of(found.flat_map(each => each.calls))
   var kept = List<Call>()
+  prove every index, each in calls {
+    removed.has(index) == not is_stable(calls, each, lifetime)
+  } by {
+    unexplained.lists_the_unstable(found, calls, lifetime, index)
+  }
+
   for index, each in calls {
+    invariant kept == calls[..index].filter(other => is_stable(calls, other, lifetime))
+
     if not removed.has(index) { kept.push(each) }
   }
 

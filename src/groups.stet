@@ -58,6 +58,12 @@ pub fn Groups.each_neighbor(self, visit: fn(Size, Size)) {
   })
 }
 
+pub proof fn Groups.share_a_group(self, a: Int, b: Int) {
+  claim if a != b and @joins(a, b) {
+    any number in 0..@count() { @group(number).has(a) and @group(number).has(b) }
+  }
+}
+
 // Splits each group by label.
 pub fn Groups.split(self, labels: Labels) -> Groups {
   require labels.of.size == @item_count

@@ -36,6 +36,12 @@ pub type Recording {
   claim @columns.call_count == @calls.size
   claim @indexes == time_order(@calls)
   claim every position, index in @indexes { @times[position] == @calls[index].at }
+  claim every later in 0..@times.size {
+    every earlier in 0..later {
+      @times[earlier] <= @times[later] and @indexes[earlier] != @indexes[later]
+    }
+  }
+  claim every index in 0..@calls.size { @indexes.has(index) }
   claim holds_values(@columns, @calls, @indexes)
   claim are_key_parts(@calls, @key_parts) and are_input_fields(@calls, @input_fields)
   claim every a, first in @indexes {
@@ -111,6 +117,21 @@ pub spec fn Recording.joins(self, fields: [Field], a: Int, b: Int) -> Bool {
   0 <= a < @calls.size
     and 0 <= b < @calls.size
     and joins(fields, @calls[@indexes[a]], @calls[@indexes[b]])
+}
+
+// The calls at these positions have different results, less than a lifetime apart.
+pub spec fn Recording.conflict(self, a: Int, b: Int) -> Bool {
+  0 <= a < @calls.size
+    and 0 <= b < @calls.size
+    and @results.of[a] != @results.of[b]
+    and @times[a] - @times[b] < @lifetime
+    and @times[b] - @times[a] < @lifetime
+}
+
+pub spec fn Recording.is_in_time_order(self, positions: [Size]) -> Bool {
+  every b in 0..positions.size {
+    positions[b] < @calls.size and every a in 0..b { positions[a] < positions[b] }
+  }
 }
 
 pub spec fn Recording.are_labels_of(self, labels: Labels, fields: [Field]) -> Bool {

@@ -53,6 +53,15 @@ pub spec fn are_in_conflict(a: Call, b: Call, lifetime: Duration) -> Bool {
   a.result != b.result and a.at - b.at < lifetime and b.at - a.at < lifetime
 }
 
+// No two calls with this one's inputs and context conflict.
+pub spec fn is_stable(calls: [Call], call: Call, lifetime: Duration) -> Bool {
+  every a in calls {
+    every b in calls {
+      not (have_same_inputs(call, a) and have_same_inputs(a, b) and are_in_conflict(a, b, lifetime))
+    }
+  }
+}
+
 // The calls at these indexes conflict, the earlier one is named first, and the key joins them.
 pub spec fn is_joined_conflict(
   calls: [Call],

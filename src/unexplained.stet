@@ -1,8 +1,10 @@
 // Finds the calls that conflict although nothing that was recorded about their inputs differs.
 
+import ./call { Call }
 import ./groups { Groups }
 import ./recording { Recording }
 import ./replay { Pair }
+import ./rules { are_in_conflict, have_same_inputs, is_stable }
 
 // Calls with identical inputs and context, two of which had different results less than a lifetime
 // apart. The result is random, or changes too often, or depends on something that wasn't recorded.
@@ -16,30 +18,175 @@ pub data Unexplained {
   calls: List<Size>,
 }
 
+// Everything that it says is true of these calls.
+pub spec fn Unexplained.is_true_of(self, calls: [Call], lifetime: Duration) -> Bool {
+  @earlier < calls.size
+    and @later < calls.size
+    and have_same_inputs(calls[@earlier], calls[@later])
+    and are_in_conflict(calls[@earlier], calls[@later], lifetime)
+    and 0s <= @gap
+    and @gap == calls[@later].at - calls[@earlier].at
+    and (every index in @calls { index < calls.size })
+    and (every index, call in calls {
+      @calls.has(index) == have_same_inputs(call, calls[@earlier])
+    })
+    and every a in @calls {
+      every b in @calls { not are_in_conflict(calls[a], calls[b], @gap) }
+    }
+}
+
+// Any two calls that conflict with identical inputs and context are listed together.
+pub spec fn lists_every_unexplained(
+  found: [Unexplained],
+  calls: [Call],
+  lifetime: Duration,
+) -> Bool {
+  every i, a in calls {
+    every j, b in calls {
+      if have_same_inputs(a, b) and are_in_conflict(a, b, lifetime) {
+        any each in found { each.calls.has(i) and each.calls.has(j) }
+      }
+    }
+  }
+}
+
 // Returns one for each set of inputs, whatever keys its calls had, in order of their first calls.
 pub fn find_unexplained(recording: Recording) -> List<Unexplained> {
+  claim every each in result { each.is_true_of(recording.calls, recording.lifetime) }
+  claim lists_every_unexplained(result, recording.calls, recording.lifetime)
+
+  groups = Groups(recording.inputs)
   var found = List<Unexplained>()
-  Groups(recording.inputs).each(group => {
-    pair = closest_change(recording, group) else return
-    if not recording.is_within_lifetime(pair.earlier, pair.later) { return }
-    found.push(Unexplained {
-      earlier: recording.indexes[pair.earlier],
-      later: recording.indexes[pair.later],
-      gap: recording.gap(pair.earlier, pair.later),
-      calls: group.map(position => recording.indexes[position]),
-    })
-  })
+  for number in 0..groups.count() {
+    invariant every each in found { each.is_true_of(recording.calls, recording.lifetime) }
+    invariant every done in 0..number {
+      every a in groups.group(done) {
+        every b in groups.group(done) {
+          if recording.conflict(a, b) {
+            any each in found {
+              each.calls.has(recording.indexes[a]) and each.calls.has(recording.indexes[b])
+            }
+          }
+        }
+      }
+    }
+
+    if unexplained_in(recording, groups.at(number)) is some(each) { found.push(each) }
+  }
+
+  prove every a in 0..recording.calls.size {
+    every b in 0..recording.calls.size {
+      if groups.joins(a, b) and recording.conflict(a, b) {
+        any each in found {
+          each.calls.has(recording.indexes[a]) and each.calls.has(recording.indexes[b])
+        }
+      }
+    }
+  } by {
+    groups.share_a_group(a, b)
+  }
 
   found
 }
 
-// Returns the two calls with different results that are closest in time, which are neighbors.
-fn closest_change(recording: Recording, group: [Size]) -> Pair? {
-  var changes = List<Pair>()
-  for at in 1..group.size {
-    (earlier, later) = (group[at - 1], group[at])
-    if recording.results_differ(earlier, later) { changes.push(Pair { earlier, later }) }
+// Takes all the calls that have some set of inputs.
+fn unexplained_in(recording: Recording, group: [Size]) -> Unexplained? {
+  proved require recording.is_in_time_order(group) and group.size > 0
+  proved require every position, label in recording.inputs.of {
+    group.has(position) == (label == recording.inputs.of[group[0]])
   }
 
-  changes.min_by(pair => recording.gap(pair.earlier, pair.later))
+  claim if result is some(found) {
+    found.is_true_of(recording.calls, recording.lifetime)
+      and every position in group { found.calls.has(recording.indexes[position]) }
+  }
+
+  claim if result is none {
+    every a in group {
+      every b in group { not recording.conflict(a, b) }
+    }
+  }
+
+  pair = try closest_change(recording, group)
+  if not recording.is_within_lifetime(pair.earlier, pair.later) { return none }
+  calls = group.map(position => recording.indexes[position])
+  prove every position, index in recording.indexes { calls.has(index) == group.has(position) }
+  Unexplained {
+    earlier: recording.indexes[pair.earlier],
+    later: recording.indexes[pair.later],
+    gap: recording.gap(pair.earlier, pair.later),
+    calls,
+  }
+}
+
+// Returns the two calls with different results that are closest in time, which are neighbors.
+fn closest_change(recording: Recording, group: [Size]) -> Pair? {
+  proved require recording.is_in_time_order(group)
+  claim is_closest_change(recording, group, group.size, result)
+
+  var closest: Pair? = none
+  for at in 1..group.size {
+    invariant is_closest_change(recording, group, min(at, group.size), closest)
+
+    (earlier, later) = (group[at - 1], group[at])
+    if not recording.results_differ(earlier, later) { continue }
+    if closest is some(pair)
+        and recording.gap(pair.earlier, pair.later) <= recording.gap(earlier, later) {
+      continue
+    }
+
+    closest = Pair { earlier, later }
+  }
+
+  closest
+}
+
+spec fn is_closest_change(recording: Recording, group: [Size], count: Int, closest: Pair?) -> Bool {
+  require recording.is_in_time_order(group) and count <= group.size
+
+  (if closest is some(pair) {
+    group.has(pair.earlier)
+      and group.has(pair.later)
+      and pair.earlier < pair.later
+      and recording.results_differ(pair.earlier, pair.later)
+  })
+    and every b in 0..count {
+      every a in 0..b {
+        if recording.results_differ(group[a], group[b]) {
+          closest is some(pair)
+            and recording.gap(pair.earlier, pair.later) <= recording.gap(group[a], group[b])
+        }
+      }
+    }
+}
+
+pub proof fn lists_the_unstable(
+  found: [Unexplained],
+  calls: [Call],
+  lifetime: Duration,
+  index: Size,
+) {
+  require index < calls.size
+  require every each in found { each.is_true_of(calls, lifetime) }
+  require lists_every_unexplained(found, calls, lifetime)
+  claim (any each in found { each.calls.has(index) })
+    == not is_stable(calls, calls[index], lifetime)
+
+  prove every each in found {
+    if each.calls.has(index) { not is_stable(calls, calls[index], lifetime) }
+  } by {
+    prove have_same_inputs(calls[index], calls[each.earlier])
+  }
+
+  prove every i, a in calls {
+    every each in found {
+      if each.calls.has(i) and have_same_inputs(calls[index], a) { each.calls.has(index) }
+    }
+  } by {
+    same_inputs_carry_over(calls[index], a, calls[each.earlier])
+  }
+}
+
+proof fn same_inputs_carry_over(a: Call, b: Call, c: Call) {
+  claim if have_same_inputs(a, b) and have_same_inputs(b, c) { have_same_inputs(a, c) }
 }
