@@ -9,8 +9,8 @@ import ./src/recording { Recording }
 import ./src/replay as replays
 import ./src/report
 import ./src/rules {
-  are_key_parts, is_joined_conflict, is_safe, is_stable, joins, key_parts_make_the_key,
-  recorded_hits, recorded_wrong_hits,
+  are_key_parts, have_same_inputs, is_joined_conflict, is_safe, is_stable, joins,
+  key_parts_make_the_key, recorded_hits, recorded_wrong_hits,
 }
 import ./src/search { Answers, Search, least_complete }
 import ./src/unexplained
@@ -37,6 +37,18 @@ pub fn audit(calls: [Call], lifetime: Lifetime, options: Options = Options {}) -
   claim every proposal in result.proposals {
     is_safe(calls, proposal.fields, lifetime)
       and proposal.recorded_hits == recorded_hits(calls, proposal.fields, lifetime)
+  }
+
+  claim every each in result.conflicts { each.is_true_of(calls, lifetime) }
+  claim conflicts.lists_every_conflict(result.conflicts, calls, lifetime)
+
+  // Nobody is sent to look for a missing input when a result only expired, or when no input
+  // differs.
+  claim every each in result.conflicts {
+    if each.cause is :missing_input {
+      calls[each.later].at - calls[each.earlier].at < lifetime
+        and not have_same_inputs(calls[each.earlier], calls[each.later])
+    }
   }
 
   claim every each in result.unexplained { each.is_true_of(calls, lifetime) }

@@ -1,9 +1,11 @@
 // Finds the keys that map to different results, and says why they do.
 
-import ./call { Field, differences }
+import ./call { Call, Field, differences }
 import ./groups { Groups }
+import ./labels { Labels }
 import ./recording { Recording }
 import ./replay { Pair }
+import ./rules { are_in_conflict, have_same_inputs, key_parts_make_the_key }
 
 // Why two calls with the same key had different results. Only the first two can make a cache give
 // a wrong answer.
@@ -29,32 +31,191 @@ pub data Conflict {
   differing: List<Field>,
 }
 
+// Everything that it says is true of these calls.
+pub spec fn Conflict.is_true_of(self, calls: [Call], lifetime: Duration) -> Bool {
+  a = calls.get(@earlier) else return false
+  b = calls.get(@later) else return false
+  a.key == @key
+    and b.key == @key
+    and a.result != b.result
+    and a.at <= b.at
+    and @cause == cause_of(a, b, lifetime)
+    and every field: Field {
+      @differing.has(field) == (a.value_of(field) != b.value_of(field))
+    }
+}
+
+// Takes two calls with different results.
+pub spec fn cause_of(a: Call, b: Call, lifetime: Duration) -> Cause {
+  if are_in_conflict(a, b, lifetime) {
+    if have_same_inputs(a, b) { :unexplained } else { :missing_input }
+  } else {
+    if have_same_inputs(a, b) { :expiry } else { :undecided }
+  }
+}
+
+// Every key that maps to different results is listed, and with each harmful cause that it has.
+pub spec fn lists_every_conflict(found: [Conflict], calls: [Call], lifetime: Duration) -> Bool {
+  every a in calls {
+    every b in calls { is_listed(found, a, b, lifetime) }
+  }
+}
+
+spec fn is_listed(found: [Conflict], a: Call, b: Call, lifetime: Duration) -> Bool {
+  a.key != b.key or a.result == b.result or any each in found {
+    each.key == a.key
+      and (not are_in_conflict(a, b, lifetime) or each.cause == cause_of(a, b, lifetime))
+  }
+}
+
+// Two calls that show each cause of each key, by the key's label.
+type Examples = Map<(Size, Cause), Pair>
+
 // Returns one conflict for each key and cause, in order of cause and then of time.
 pub fn find_conflicts(recording: Recording) -> List<Conflict> {
+  claim every each in result { each.is_true_of(recording.calls, recording.lifetime) }
+  claim lists_every_conflict(result, recording.calls, recording.lifetime)
+
   keys = recording.labels(recording.key_parts)
+  proof key_parts_make_the_key(recording.calls, recording.key_parts)
+  examples = find_examples(recording, keys)
+  found = examples
+    .map((entry, pair) => (entry.1, pair))
+    .sorted_by(((cause, pair)) => (Int(cause), pair.later))
+    .map(((cause, pair)) => describe(recording, cause, pair))
+
+  prove every entry, pair in examples {
+    any each in found {
+      each.cause == entry.1 and each.key == recording.call_at(pair.later).key
+    }
+  }
+
+  prove every b in 0..recording.calls.size {
+    every a in 0..b {
+      is_listed(found, recording.call_at(a), recording.call_at(b), recording.lifetime)
+    }
+  } by {
+    spec key = keys.of[a]
+    prove if recording.call_at(a).key == recording.call_at(b).key
+        and recording.results_differ(a, b) {
+      any entry, pair in examples {
+        entry.0 == key and (not recording.conflict(a, b) or entry.1 == cause_at(recording, a, b))
+      }
+    }
+  }
+
+  proof positions_cover_calls(found, recording)
+  found
+}
+
+proof fn positions_cover_calls(found: [Conflict], recording: Recording) {
+  spec calls = recording.calls
+
+  require every b, second in recording.indexes {
+    every a in 0..b {
+      is_listed(found, calls[recording.indexes[a]], calls[second], recording.lifetime)
+    }
+  }
+
+  claim lists_every_conflict(found, calls, recording.lifetime)
+
+  prove every first in recording.indexes {
+    every second in recording.indexes {
+      is_listed(found, calls[first], calls[second], recording.lifetime)
+    }
+  } by {
+    listed_either_way(found, calls[first], calls[second], recording.lifetime)
+  }
+}
+
+proof fn listed_either_way(found: [Conflict], a: Call, b: Call, lifetime: Duration) {
+  claim if is_listed(found, b, a, lifetime) { is_listed(found, a, b, lifetime) }
+}
+
+fn find_examples(recording: Recording, keys: Labels) -> Examples {
+  proved require keys.of.size == recording.calls.size
+  claim are_examples(recording, keys, result)
+  claim covers(recording, keys, result, Cause.all)
+
   by_key = Groups(keys)
-  var examples = Map<(Size, Cause), Pair>()
-  for pair in recording.separable_conflicts(by_key, recording.inputs) {
+  var examples = Examples()
+  missing = recording.separable_conflicts(by_key, recording.inputs)
+  for at, pair in missing {
+    invariant are_examples(recording, keys, examples)
+    invariant every done in missing[..at] { examples.has((keys.of[done.later], :missing_input)) }
+
     _ = examples.get_or_insert((keys.of[pair.later], :missing_input), pair)
   }
 
-  by_key.split(recording.inputs).each_neighbor((earlier, later) => {
-    if not recording.results_differ(earlier, later) { return }
-    cause: Cause = if recording.is_within_lifetime(earlier, later) { :unexplained } else { :expiry }
-    _ = examples.get_or_insert((keys.of[later], cause), Pair { earlier, later })
-  })
-
-  by_key.each_neighbor((earlier, later) => {
-    key = keys.of[later]
-    if recording.results_differ(earlier, later)
-        and not Cause.all.any(cause => examples.has((key, cause))) {
-      examples[(key, :undecided)] = Pair { earlier, later }
+  prove covers(recording, keys, examples, [:missing_input])
+  identical_changes = recording.changes(by_key.split(recording.inputs))
+  for at, pair in identical_changes {
+    invariant are_examples(recording, keys, examples)
+    invariant covers(recording, keys, examples, [:missing_input])
+    invariant every done in identical_changes[..at] {
+      examples.has((keys.of[done.later], cause_at(recording, done.earlier, done.later)))
     }
-  })
 
-  examples.into_list()
-    .sorted_by((((_, cause), pair)) => (Int(cause), pair.later))
-    .map((((_, cause), pair)) => describe(recording, cause, pair))
+    is_soon = recording.is_within_lifetime(pair.earlier, pair.later)
+    cause: Cause = if is_soon { :unexplained } else { :expiry }
+    _ = examples.get_or_insert((keys.of[pair.later], cause), pair)
+  }
+
+  changes = recording.changes(by_key)
+  for at, pair in changes {
+    invariant are_examples(recording, keys, examples)
+    invariant covers(recording, keys, examples, [:missing_input, :unexplained, :expiry])
+    invariant every done in changes[..at] { has_key(examples, keys.of[done.later]) }
+
+    key = keys.of[pair.later]
+    if not Cause.all.any(cause => examples.has((key, cause))) { examples[(key, :undecided)] = pair }
+  }
+
+  examples
+}
+
+// Takes the positions of two calls with different results.
+spec fn cause_at(recording: Recording, a: Int, b: Int) -> Cause {
+  is_identical = recording.inputs.of.get(a) == recording.inputs.of.get(b)
+  if recording.conflict(a, b) {
+    if is_identical { :unexplained } else { :missing_input }
+  } else {
+    if is_identical { :expiry } else { :undecided }
+  }
+}
+
+spec fn is_change(recording: Recording, keys: Labels, a: Int, b: Int) -> Bool {
+  0 <= a < b < recording.calls.size
+    and keys.of.get(a) == keys.of.get(b)
+    and recording.results.of[a] != recording.results.of[b]
+}
+
+spec fn are_examples(recording: Recording, keys: Labels, examples: Examples) -> Bool {
+  every entry, pair in examples {
+    is_change(recording, keys, pair.earlier, pair.later)
+      and keys.of.get(pair.later) == entry.0
+      and cause_at(recording, pair.earlier, pair.later) == entry.1
+  }
+}
+
+spec fn has_key(examples: Examples, key: Size) -> Bool {
+  examples.has((key, :missing_input))
+    or examples.has((key, :unexplained))
+    or examples.has((key, :expiry))
+    or examples.has((key, :undecided))
+}
+
+// Each change with one of these causes has an example for its key, and a harmful one has an example
+// of its own cause.
+spec fn covers(recording: Recording, keys: Labels, examples: Examples, causes: [Cause]) -> Bool {
+  every a, key in keys.of {
+    every b in 0..keys.of.size {
+      cause = cause_at(recording, a, b)
+      if is_change(recording, keys, a, b) and causes.has(cause) {
+        if recording.conflict(a, b) { examples.has((key, cause)) } else { has_key(examples, key) }
+      }
+    }
+  }
 }
 
 fn describe(recording: Recording, cause: Cause, pair: Pair) -> Conflict {

@@ -51,13 +51,6 @@ pub fn Groups.each(self, visit: fn([Size])) {
   for number in 0..@count() { visit(@at(number)) }
 }
 
-// Visits each member along with the one that comes next in its group.
-pub fn Groups.each_neighbor(self, visit: fn(Size, Size)) {
-  @each(group => {
-    for at in 1..group.size { visit(group[at - 1], group[at]) }
-  })
-}
-
 pub proof fn Groups.share_a_group(self, a: Int, b: Int) {
   claim if a != b and @joins(a, b) {
     any number in 0..@count() { @group(number).has(a) and @group(number).has(b) }
