@@ -9,7 +9,7 @@ pub type Groups {
   pub readonly item_count: Size,
   runs: Runs,
   // Two items belong together exactly when they have the same number here.
-  classes: ProofOnly<List<Int>>,
+  pub readonly classes: ProofOnly<List<Int>>,
 }
   claim @classes.size == @item_count
   claim are_classes(@runs, @classes)
@@ -46,10 +46,6 @@ pub fn Groups.at(self, number: Size) -> [Size] {
 }
 
 pub spec fn Groups.group(self, number: Int) -> [Size] { @runs.run(number) }
-
-pub fn Groups.each(self, visit: fn([Size])) {
-  for number in 0..@count() { visit(@at(number)) }
-}
 
 pub proof fn Groups.share_a_group(self, a: Int, b: Int) {
   claim if a != b and @joins(a, b) {

@@ -1,7 +1,5 @@
 fn listed(groups: Groups) -> List<List<Size>> {
-  var lists = List<List<Size>>()
-  groups.each(group => lists.push(copy group))
-  lists
+  List.filled_by(groups.count(), number => copy groups.at(number))
 }
 
 test "labels are equal when they group the items in the same way" {

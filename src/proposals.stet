@@ -3,7 +3,7 @@
 import ./call { Call, Field, Lifetime }
 import ./recording { Recording }
 import ./replay { replay }
-import ./rules { is_safe, recorded_hits }
+import ./rules { is_safe }
 import ./search { Answers, Options, Search }
 import ./waste { with_free_parts }
 
@@ -22,6 +22,8 @@ pub data Proposal {
 // Returns the proposals with the most hits first, and then the fewest changes. Adding `missing` has
 // to make the current key safe, so there's always at least one.
 pub fn propose(recording: Recording, missing: [Field], options: Options) -> Answers<Proposal> {
+  claim every each in result.items { each.recorded_hits == recording.hits_with(each.fields) }
+
   search = Search(recording, [], candidates(recording), :among_equal_results)
   smallest = search.run(options)
   var drafts: List<Proposal> = [draft(recording, recording.key_parts + missing)]
@@ -61,11 +63,15 @@ fn closest_key(recording: Recording, search: Search, fields: [Field]) -> List<Fi
 }
 
 fn draft(recording: Recording, key: [Field]) -> Proposal {
+  claim result.recorded_hits == recording.hits_with(result.fields)
+
   fields = key.sorted_by(field => field.sort_key())
+  groups = recording.groups(fields)
+  proof recording.hits_are_exact(groups, fields)
   Proposal {
     added: fields.filter(field => field is not :key(_)),
     dropped: recording.key_parts.filter(part => not fields.has(part)),
-    recorded_hits: recording.hits(recording.groups(fields)),
+    recorded_hits: recording.hits(groups),
     fields,
   }
 }
@@ -88,9 +94,7 @@ fn Proposal.is_worth_listing_after(self, better: [Proposal]) -> Bool {
 // themselves before anyone sees it.
 pub fn confirm(calls: [Call], lifetime: Lifetime, proposal: Proposal) {
   claim is_safe(calls, proposal.fields, lifetime)
-  claim proposal.recorded_hits == recorded_hits(calls, proposal.fields, lifetime)
 
   outcome = replay(calls, proposal.fields, lifetime)
   if outcome.conflict is not none { panic("a proposed key joins two conflicting calls") }
-  if outcome.hits != proposal.recorded_hits { panic("a proposed key's hits were miscounted") }
 }

@@ -6,10 +6,12 @@
 import ./call { Call, Field, Lifetime, time_order }
 import ./columns { Column, Columns }
 import ./groups { Groups }
+import ./hits { Timeline, counts_the_hits }
 import ./labels { Labels }
 import ./replay { Pair }
 import ./rules {
   are_input_fields, are_key_parts, have_same_inputs, input_fields_make_the_inputs, joins,
+  recorded_hits,
 }
 
 pub type Recording {
@@ -210,17 +212,104 @@ pub fn Recording.results_differ(self, earlier: Size, later: Size) -> Bool {
   @results.of[earlier] != @results.of[later]
 }
 
+pub spec fn Recording.timeline(self) -> Timeline { Timeline { times: @times, lifetime: @lifetime } }
+
+// The hits of a cache whose keys are made of these fields.
+pub spec fn Recording.hits_with(self, fields: [Field]) -> Int {
+  recorded_hits(@calls, fields, @lifetime)
+}
+
 // Returns the hits of a cache that has one entry for each group.
 pub fn Recording.hits(self, groups: Groups) -> Size {
-  var hits: Size = 0
-  groups.each(group => {
-    var stored = group[0]
-    for position in group[1..] {
-      if @is_within_lifetime(stored, position) { hits += 1 } else { stored = position }
-    }
-  })
+  require groups.item_count == @calls.size
+  claim result == @timeline().hits(groups.classes)
 
+  spec sources = @timeline().sources(groups.classes)
+  spec var counted = range_list(0, @calls.size).map(_ => false)
+  var hits: Size = 0
+  for number in 0..groups.count() {
+    invariant counted.size == @calls.size and hits == counted.count(each => each)
+    invariant every position, is_counted in counted {
+      is_counted
+        == (sources[position] != position
+          and any done in 0..number { groups.group(done).has(position) })
+    }
+
+    spec before = counted
+    group = groups.at(number)
+    var stored = group[0]
+    for at in 1..group.size {
+      invariant counted.size == @calls.size and hits == counted.count(each => each)
+      invariant stored == sources[group[at - 1]]
+      invariant every position, is_counted in counted {
+        is_counted
+          == (before[position] or (sources[position] != position and group[..at].has(position)))
+      }
+
+      position = group[at]
+      prove sources[position]
+          == if @is_within_lifetime(stored, position) { stored } else { position } by {
+        prove group.has(sources[position])
+      }
+
+      if @is_within_lifetime(stored, position) {
+        prove not counted[position]
+        spec counted = counted.with_item_at(position, true)
+        hits += 1
+      } else {
+        stored = position
+      }
+    }
+  }
+
+  prove every position, is_counted in counted { is_counted == (sources[position] != position) } by {
+    groups.share_a_group(position, sources[position])
+  }
+
+  proof counts_the_hits(counted, sources, counted.size)
   hits
+}
+
+pub proof fn Recording.hits_are_exact(self, groups: Groups, fields: [Field]) {
+  require @are_groups_of(groups, fields)
+  claim @timeline().hits(groups.classes) == @hits_with(fields)
+
+  @classes_give_the_hits(groups.classes, fields)
+}
+
+pub proof fn Recording.finer_key_earns_no_more(self, fine: [Field], coarse: [Field]) {
+  require every a in 0..@calls.size {
+    every b in 0..@calls.size { not @joins(fine, a, b) or @joins(coarse, a, b) }
+  }
+
+  claim @hits_with(fine) <= @hits_with(coarse)
+
+  @classes_give_the_hits(@classes(fine), fine)
+  @classes_give_the_hits(@classes(coarse), coarse)
+  @timeline().finer_earns_no_more(@classes(fine), @classes(coarse))
+}
+
+spec fn Recording.are_classes_of(self, classes: [Int], fields: [Field]) -> Bool {
+  classes.size == @calls.size and every a in 0..@calls.size {
+    every b in 0..@calls.size { (classes[a] == classes[b]) == @joins(fields, a, b) }
+  }
+}
+
+// Numbers each call by the first one that shares its key.
+spec fn Recording.classes(self, fields: [Field]) -> [Int] {
+  opaque
+
+  claim @are_classes_of(result, fields)
+
+  positions = range_list(0, @calls.size)
+  positions.map(a => positions.find_where(b => @joins(fields, a, b)) else a)
+}
+
+proof fn Recording.classes_give_the_hits(self, classes: [Int], fields: [Field]) {
+  require @are_classes_of(classes, fields)
+  claim @timeline().hits(classes) == @hits_with(fields)
+
+  @timeline().matches_the_cache(classes, @calls, @indexes, fields, @calls.size)
 }
 
 // Returns the neighbors in each group that have different results.

@@ -1,0 +1,158 @@
+// Counts a cache's hits without running it in time order, and compares the hits of two keys. None
+// of this is compiled.
+//
+// Calls are named by their positions in time order, and two share a key if they're in one class.
+
+import ./call { Call, Field }
+import ./rules { hits_so_far, joins, stored_so_far }
+
+pub spec data Timeline { times: [Moment], lifetime: Duration }
+
+pub spec fn Timeline.is_sorted(self) -> Bool {
+  every b in 0..@times.size {
+    every a in 0..b { @times[a] <= @times[b] }
+  }
+}
+
+spec fn Timeline.is_fresh(self, stored: Int, position: Int) -> Bool {
+  0 <= stored < position < @times.size and @times[position] - @times[stored] < @lifetime
+}
+
+// A call's source is the call whose result it's given, which is itself if it misses. A call that
+// hits gets a fresh result from a miss in its class, and a call only misses if there isn't one.
+pub spec fn Timeline.are_sources(self, sources: [Int], classes: [Int]) -> Bool {
+  sources.size <= classes.size
+    and (every position, source in sources {
+      0 <= source <= position
+        and sources[source] == source
+        and classes[source] == classes[position]
+        and (source == position or @is_fresh(source, position))
+    })
+    and every b in 0..sources.size {
+      every a in 0..b {
+        if classes[a] == classes[b] and sources[a] == a and sources[b] == b { not @is_fresh(a, b) }
+      }
+    }
+}
+
+pub spec fn Timeline.sources(self, classes: [Int]) -> [Int] {
+  opaque
+
+  claim result.size == classes.size and @are_sources(result, classes)
+
+  if classes.size == 0 { return [] }
+  last = classes.size - 1
+  before = @sources(classes[..last])
+  source = range_list(0, last)
+    .find_where(a => before[a] == a and classes[a] == classes[last] and @is_fresh(a, last))
+
+  before + [source else last]
+}
+
+pub spec fn count_hits(sources: [Int], count: Int) -> Int {
+  range_list(0, count).count(position => sources.get(position) != position)
+}
+
+pub spec fn Timeline.hits(self, classes: [Int]) -> Int {
+  count_hits(@sources(classes), classes.size)
+}
+
+pub proof fn counts_the_hits(is_hit: [Bool], sources: [Int], count: Int) {
+  require 0 <= count <= is_hit.size, sources.size == is_hit.size
+  require every position, source in sources { is_hit[position] == (source != position) }
+  claim is_hit[..count].count(each => each) == count_hits(sources, count)
+
+  if count > 0 { counts_the_hits(is_hit, sources, count - 1) }
+}
+
+// Splitting classes never earns more hits. Each miss under the coarse classes has a source under
+// the fine ones, which is a miss there, and no two of them can share it.
+pub proof fn Timeline.finer_earns_no_more(self, fine: [Int], coarse: [Int]) {
+  require @is_sorted(), fine.size == @times.size, coarse.size == @times.size
+  require every a in 0..fine.size {
+    every b in 0..fine.size { fine[a] != fine[b] or coarse[a] == coarse[b] }
+  }
+
+  claim @hits(fine) <= @hits(coarse)
+
+  spec fine_sources = @sources(fine)
+  spec coarse_sources = @sources(coarse)
+  spec fine_misses = misses(fine_sources)
+  spec coarse_misses = misses(coarse_sources)
+  prove every a in coarse_misses {
+    every b in coarse_misses { a == b or fine_sources[a] != fine_sources[b] }
+  }
+
+  pigeonhole(coarse_misses, miss => fine_sources.get(miss) else 0, fine_misses)
+}
+
+spec fn misses(sources: [Int]) -> [Int] {
+  opaque
+
+  claim result.size == sources.size - count_hits(sources, sources.size)
+  claim every miss in result { 0 <= miss < sources.size and sources[miss] == miss }
+  claim every position, source in sources { source != position or result.has(position) }
+  claim every b in 0..result.size {
+    every a in 0..b { result[a] < result[b] }
+  }
+
+  range_list(0, sources.size).filter(position => sources.get(position) == position)
+}
+
+// The sources give the same hits as running the cache on the calls does.
+pub proof fn Timeline.matches_the_cache(
+  self,
+  classes: [Int],
+  calls: [Call],
+  order: [Size],
+  fields: [Field],
+  count: Int,
+) {
+  require @is_sorted(), @times.size == order.size, classes.size == order.size
+  require 0 <= count <= order.size
+  require every position, index in order {
+    index < calls.size and @times[position] == calls[index].at
+  }
+
+  require every a, first in order {
+    every b, second in order {
+      (classes[a] == classes[b])
+        == (calls[first].key_from(fields) == calls[second].key_from(fields))
+    }
+  }
+
+  spec sources = @sources(classes)
+  claim hits_so_far(calls, order, count, fields, @lifetime) == count_hits(sources, count)
+  claim every position, index in order {
+    stored = stored_so_far(calls, order, count, fields, @lifetime, calls[index].key_from(fields))
+    match latest_miss(sources, classes, classes[position], count) {
+      some(miss) => stored == order[miss]
+      none => stored is none
+    }
+  }
+
+  if count > 0 {
+    @matches_the_cache(classes, calls, order, fields, count - 1)
+    last = count - 1
+    prove (sources[last] != last)
+      == (latest_miss(sources, classes, classes[last], last) is some(miss)
+        and @is_fresh(miss, last))
+  }
+}
+
+spec fn latest_miss(sources: [Int], classes: [Int], class: Int, count: Int) -> Int? {
+  claim if result is some(miss) {
+    0 <= miss < count and sources.get(miss) == miss and classes.get(miss) == class
+  }
+
+  claim every position in 0..count {
+    if sources.get(position) == position and classes.get(position) == class {
+      result is some(miss) and position <= miss
+    }
+  }
+
+  if count <= 0 { return none }
+  last = count - 1
+  if sources.get(last) == last and classes.get(last) == class { return last }
+  latest_miss(sources, classes, class, last)
+}
