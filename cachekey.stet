@@ -4,6 +4,7 @@ pub module
 
 import ./src/call
 import ./src/conflicts
+import ./src/explanations
 import ./src/proposals
 import ./src/recording { Recording }
 import ./src/replay as replays
@@ -12,7 +13,7 @@ import ./src/rules {
   are_key_parts, have_same_inputs, is_joined_conflict, is_safe, is_stable, joins,
   key_parts_make_the_key, recorded_hits, recorded_wrong_hits,
 }
-import ./src/search { Answers, Search, least_complete }
+import ./src/search { Answers, least_complete }
 import ./src/unexplained
 import ./src/waste
 
@@ -54,6 +55,9 @@ pub fn audit(calls: [Call], lifetime: Lifetime, options: Options = Options {}) -
   claim every each in result.unexplained { each.is_true_of(calls, lifetime) }
   claim unexplained.lists_every_unexplained(result.unexplained, calls, lifetime)
 
+  claim every fields in result.explanations { explanations.is_explanation(calls, fields, lifetime) }
+  claim result.explanations.is_empty() == explanations.supplies_missing(calls, [], lifetime)
+
   claim are_key_parts(calls, result.key_parts)
   claim every a in calls {
     every b in calls { joins(result.key_parts, a, b) == (a.key == b.key) }
@@ -65,9 +69,8 @@ pub fn audit(calls: [Call], lifetime: Lifetime, options: Options = Options {}) -
   recorded = Recording(calls, lifetime)
   key_parts = recorded.key_parts
   proof key_parts_make_the_key(calls, key_parts)
-  explanations =
-    Search(recorded, key_parts, recorded.input_fields, :among_equal_results).run(options)
-  missing = explanations.items[0]  // This is empty if the key misses nothing.
+  explained = explanations.find_explanations(recorded, options)
+  missing = explained.items[0]  // This is empty if the key misses nothing.
   wasted = waste.find_waste(recorded, missing, options)
   found = conflicts.find_conflicts(recorded)
   proposed = if found.any(conflict => conflict.cause is :unexplained) {
@@ -85,10 +88,10 @@ pub fn audit(calls: [Call], lifetime: Lifetime, options: Options = Options {}) -
     key_parts,
     conflicts: found,
     unexplained: unexplained.find_unexplained(recorded),
-    explanations: explanations.items.filter(fields => not fields.is_empty()),
+    explanations: explained.items.filter(fields => not fields.is_empty()),
     waste: wasted.items,
     proposals: proposed.items,
-    search_end: least_complete(least_complete(explanations.end, wasted.end), proposed.end),
+    search_end: least_complete(least_complete(explained.end, wasted.end), proposed.end),
   }
 }
 

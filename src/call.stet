@@ -1,7 +1,7 @@
 // A recorded call, and the fields of it that a key can be made from.
 
 import json { Json }
-import ./rules { has_no_repeats }
+import ./rules { has_all, has_no_repeats }
 
 // How long a cache may serve a result after storing it.
 pub type Lifetime = Duration where it >= 0s
@@ -40,12 +40,18 @@ fn printable(name: Str) -> Text {
 }
 
 // Fields are listed with key parts first, then inputs, then context, and each kind by name.
-internal fn Field.sort_key(self) -> (Int, Text) {
+fn Field.sort_key(self) -> (Int, Text) {
   match self {
     :key(name) => (0, name)
     :input(name) => (1, name)
     :context(name) => (2, name)
   }
+}
+
+pub fn in_order(fields: [Field]) -> List<Field> {
+  claim has_all(result, fields) and has_all(fields, result)
+
+  fields.sorted_by(field => field.sort_key())
 }
 
 // Each field that the call has, once.
@@ -86,7 +92,7 @@ pub fn differences(a: Call, b: Call) -> List<Field> {
 
   fields = a.fields().filter(field => a.value_of(field) != b.value_of(field))
     + b.fields().filter(field => a.value_of(field) is none)
-  fields.sorted_by(field => field.sort_key())
+  in_order(fields)
 }
 
 // Returns the indexes of the calls from earliest to latest. Calls at the same time keep their

@@ -1,6 +1,6 @@
 // Stores the calls' values a field at a time, with a number in place of each text.
 
-import ./call { Call, Field }
+import ./call { Call, Field, in_order }
 import ./labels { Labels }
 
 // Equal values of a field have the same number. Numbers count up in order of first use.
@@ -194,7 +194,7 @@ pub fn Columns.fields(self) -> List<Field> {
     result.has(field) == any position in 0..@call_count { @text_at(position, field) is not none }
   }
 
-  @by_field.keys().sorted_by(field => field.sort_key())
+  in_order(@by_field.keys())
 }
 
 // How many calls have the field.

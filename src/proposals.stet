@@ -1,6 +1,6 @@
 // Proposes keys that join no conflicting calls, and that stay close to the current one.
 
-import ./call { Call, Field, Lifetime }
+import ./call { Call, Field, Lifetime, in_order }
 import ./recording { Recording }
 import ./replay { replay }
 import ./rules { is_safe }
@@ -65,7 +65,7 @@ fn closest_key(recording: Recording, search: Search, fields: [Field]) -> List<Fi
 fn draft(recording: Recording, key: [Field]) -> Proposal {
   claim result.recorded_hits == recording.hits_with(result.fields)
 
-  fields = key.sorted_by(field => field.sort_key())
+  fields = in_order(key)
   groups = recording.groups(fields)
   proof recording.hits_are_exact(groups, fields)
   Proposal {

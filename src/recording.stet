@@ -121,6 +121,12 @@ pub spec fn Recording.joins(self, fields: [Field], a: Int, b: Int) -> Bool {
     and joins(fields, @calls[@indexes[a]], @calls[@indexes[b]])
 }
 
+pub spec fn Recording.agree(self, field: Field, a: Int, b: Int) -> Bool {
+  0 <= a < @calls.size
+    and 0 <= b < @calls.size
+    and @calls[@indexes[a]].value_of(field) == @calls[@indexes[b]].value_of(field)
+}
+
 // The calls at these positions have different results, less than a lifetime apart.
 pub spec fn Recording.conflict(self, a: Int, b: Int) -> Bool {
   0 <= a < @calls.size

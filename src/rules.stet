@@ -158,3 +158,7 @@ pub spec fn has_no_repeats<Item: Exact>(items: [Item]) -> Bool {
     every a in 0..b { items[a] != items[b] }
   }
 }
+
+pub spec fn has_all(fields: [Field], wanted: [Field]) -> Bool {
+  every field in wanted { fields.has(field) }
+}

@@ -4,10 +4,12 @@
 // takes a set that still joins a conflict, and tries adding each such field in turn. Adding a field
 // never earns more hits, so by always extending the set with the most, it finds the best one first.
 
-import ./call { Field, differences }
+import ./call { Field, differences, in_order }
 import ./groups { Groups }
 import ./labels { Labels }
 import ./recording { Recording }
+import ./replay { Pair }
+import ./rules { has_all }
 
 // How many of a set's conflicts are looked at to choose the one to resolve. It only affects speed.
 const conflict_sample_size = 256
@@ -44,12 +46,20 @@ pub type CountedHits = all | among_equal_results
 // The goal is a set of candidates that, with the fixed fields, keeps apart every conflict that all
 // of the candidates together would.
 pub type Search {
-  recording: read Recording,
-  fixed: List<Field>,
-  candidates: Set<Field>,
+  pub readonly recording: read Recording,
+  pub readonly fixed: List<Field>,
+  pub readonly candidates: Set<Field>,
   finest: Labels,
   counted: CountedHits,
 }
+  claim @finest.of.size == @recording.calls.size
+  claim every a in 0..@finest.of.size {
+    every b in 0..@finest.of.size {
+      (@finest.of[a] == @finest.of[b])
+        == (@recording.joins(@fixed, a, b)
+          and every field in @candidates { @recording.agree(field, a, b) })
+    }
+  }
 
 // A set that has been tried. Sets with an excluded field are reached by way of another trial.
 type Trial { fields: List<Field>, excluded: Set<Field>, hits: Size, conflicts: Size }
@@ -60,6 +70,9 @@ pub fn Search.new(
   candidates: [Field],
   counted: CountedHits,
 ) -> Search {
+  claim identical(result.recording, recording) and result.fixed == fixed
+  claim every field: Field { result.candidates.has(field) == candidates.has(field) }
+
   Search {
     recording,
     fixed,
@@ -69,22 +82,80 @@ pub fn Search.new(
   }
 }
 
+// The calls at these positions conflict, the fixed fields join them, and some candidate doesn't.
+pub spec fn Search.must_separate(self, a: Int, b: Int) -> Bool {
+  @recording.conflict(a, b)
+    and @recording.joins(@fixed, a, b)
+    and any field in @candidates { not @recording.agree(field, a, b) }
+}
+
+pub spec fn Search.meets_goal(self, fields: [Field]) -> Bool {
+  every a in 0..@recording.calls.size {
+    every b in 0..@recording.calls.size {
+      not (@must_separate(a, b) and @recording.joins(fields, a, b))
+    }
+  }
+}
+
+// The set would miss the goal without this field.
+pub spec fn Search.needs(self, fields: [Field], field: Field) -> Bool {
+  any a in 0..@recording.calls.size {
+    any b in 0..@recording.calls.size {
+      @must_separate(a, b)
+        and every other in fields { other == field or @recording.agree(other, a, b) }
+    }
+  }
+}
+
+// The set is made of candidates, and meets the goal.
+pub spec fn Search.is_enough(self, fields: [Field]) -> Bool {
+  @meets_goal(fields) and every field in fields { @candidates.has(field) }
+}
+
+pub spec fn Search.is_answer(self, fields: [Field]) -> Bool {
+  @is_enough(fields) and every field in fields { @needs(fields, field) }
+}
+
+spec fn Search.is_measured(self, trial: Trial) -> Bool {
+  (trial.conflicts == 0) == @meets_goal(trial.fields)
+    and every field in trial.fields { @candidates.has(field) }
+}
+
+// The goal set can be reached by adding fields that aren't excluded.
+spec fn leads_to(fields: [Field], excluded: Set<Field>, goal: [Field]) -> Bool {
+  (every field in fields { goal.has(field) }) and every field in goal { not excluded.has(field) }
+}
+
+spec fn any_leads_to(trials: [Trial], goal: [Field]) -> Bool {
+  any trial in trials { leads_to(trial.fields, trial.excluded, goal) }
+}
+
 // Returns at least one set that meets the goal, with the most hits first. No field can be left out
 // of any of them. Sets with under half the hits of the best aren't looked for, since they're many
 // and mostly keep calls apart by chance.
 pub fn Search.run(self, options: Options) -> Answers<List<Field>> {
+  claim result.items.size > 0 and every fields in result.items { @is_answer(fields) }
+
   var open = Heap<Trial>(), found = List<Trial>(), trials = 0, end: SearchEnd = :complete
   open.push(@try_set([]), ranks_above)
+  prove @is_enough(@candidates.keys())
   while found.size < options.max_results and open.pop(ranks_above) is some(trial) {
+    invariant every each in open.items() { @is_measured(each) }
+    invariant every answer in found { @is_answer(answer.fields) }
+    invariant if found.is_empty() {
+      every goal: List<Field> { not @is_enough(goal) or any_leads_to(open.items(), goal) }
+    }
+
+    decreases (max(options.max_trials - trials, 0), open.size)
+
     if found.any(answer => trial.hits * 2 < answer.hits) { break }
     if found.any(answer => answer.fields.all(field => trial.fields.has(field))) { continue }
     if trial.conflicts == 0 {
       found.push(@try_set(@without_needless(trial.fields, trial.fields)))
     } else if trials < options.max_trials {
-      for next in @extensions(trial.fields, trial.excluded) {
-        open.push(next, ranks_above)
-        trials += 1
-      }
+      more = @extensions(trial.fields, trial.excluded)
+      trials += more.size
+      push_all(edit open, more)
     } else {
       end = if found.is_empty() { :cut_short } else { :best_only }
       if found.is_empty() { found.push(@finish_greedily(trial)) }
@@ -96,15 +167,59 @@ pub fn Search.run(self, options: Options) -> Answers<List<Field>> {
   found.sort_by(
     answer => (-answer.hits, @recording.labels(answer.fields).count, answer.fields.size)
   )
-  Answers { items: found.map(answer => answer.fields.sorted_by(field => field.sort_key())), end }
+  Answers { items: found.map(answer => @listed(answer.fields)), end }
+}
+
+fn Search.listed(self, fields: [Field]) -> List<Field> {
+  claim if @is_answer(fields) { @is_answer(result) }
+
+  sorted = in_order(fields)
+  prove every field in sorted { not @needs(fields, field) or @needs(sorted, field) } by {
+    @still_needs(fields, sorted, field)
+  }
+
+  sorted
+}
+
+pub proof fn Search.still_needs(self, fields: [Field], fewer: [Field], field: Field) {
+  claim if has_all(fields, fewer) and @needs(fields, field) { @needs(fewer, field) }
+}
+
+pub proof fn Search.misses_goal_without(self, fields: [Field], field: Field, fewer: [Field]) {
+  require @needs(fields, field), has_all(fields, fewer), not fewer.has(field)
+  claim not @meets_goal(fewer)
+}
+
+fn push_all(edit open: Heap<Trial>, take trials: List<Trial>) {
+  claim is_permutation(open.items(), (old open).items() + old trials)
+
+  for at, trial in take trials {
+    invariant is_permutation(open.items(), (old open).items() + (old trials)[..at])
+
+    open.push(trial, ranks_above)
+  }
 }
 
 // Takes a set that meets the goal, and removes each optional field that it can do without.
 pub fn Search.without_needless(self, fields: [Field], optional: [Field]) -> List<Field> {
+  claim every field in result { fields.has(field) }
+  claim every field in fields { result.has(field) or optional.has(field) }
+  claim result == fields
+    or (result.size < fields.size and any field in fields { not result.has(field) })
+  claim if @meets_goal(fields) { @meets_goal(result) }
+  claim every field in optional { not result.has(field) or @needs(result, field) }
+
   var kept = copy fields
-  for field in optional {
+  for at, field in optional {
+    invariant every each in kept { fields.has(each) }
+    invariant every each in fields { kept.has(each) or optional.has(each) }
+    invariant kept == fields
+      or (kept.size < fields.size and any each in fields { not kept.has(each) })
+    invariant if @meets_goal(fields) { @meets_goal(kept) }
+    invariant every each in optional[..at] { not kept.has(each) or @needs(kept, each) }
+
     fewer = kept.filter(other => other != field)
-    if @recording.separable_conflicts(@groups(fewer), @finest).is_empty() { kept = fewer }
+    if @conflicts(proof_only(fewer), @groups(fewer)).is_empty() { kept = fewer }
   }
 
   kept
@@ -114,9 +229,37 @@ fn ranks_above(a: Trial, b: Trial) -> Bool { a.rank() < b.rank() }
 
 fn Trial.rank(self) -> (Int, Int, Int) { (-@hits, @conflicts, @fields.size) }
 
-fn Search.groups(self, fields: [Field]) -> Groups { @recording.groups(@fixed + fields) }
+spec fn Search.are_groups_of(self, groups: Groups, fields: [Field]) -> Bool {
+  groups.item_count == @recording.calls.size and every a in 0..groups.item_count {
+    every b in 0..groups.item_count {
+      groups.joins(a, b) == (@recording.joins(@fixed, a, b) and @recording.joins(fields, a, b))
+    }
+  }
+}
 
-fn Search.try_set(self, fields: [Field]) -> Trial { @measure(fields, Set(), @groups(fields)) }
+fn Search.groups(self, fields: [Field]) -> Groups {
+  claim @are_groups_of(result, fields)
+
+  @recording.groups(@fixed + fields)
+}
+
+// Takes a set's groups, and returns some of the pairs that it has yet to keep apart.
+fn Search.conflicts(self, fields: ProofOnly<List<Field>>, groups: Groups) -> List<Pair> {
+  proved require @are_groups_of(groups, fields)
+  claim result.is_empty() == @meets_goal(fields)
+  claim every pair in result {
+    @must_separate(pair.earlier, pair.later) and @recording.joins(fields, pair.earlier, pair.later)
+  }
+
+  @recording.separable_conflicts(groups, @finest)
+}
+
+fn Search.try_set(self, fields: [Field]) -> Trial {
+  proved require every field in fields { @candidates.has(field) }
+  claim @is_measured(result) and result.fields == fields and result.excluded.is_empty()
+
+  @measure(fields, Set(), @groups(fields))
+}
 
 fn Search.measure(
   self,
@@ -124,46 +267,104 @@ fn Search.measure(
   take excluded: Set<Field>,
   groups: Groups,
 ) -> Trial {
+  proved require @are_groups_of(groups, fields) and every field in fields { @candidates.has(field) }
+  claim @is_measured(result) and result.fields == old fields
+  claim identical(result.excluded, old excluded)
+
   Trial {
-    fields,
-    excluded,
     hits: match @counted {
       :all => @recording.hits(groups)
       :among_equal_results => @recording.hits(groups.split(@recording.results))
     },
-    conflicts: @recording.separable_conflicts(groups, @finest).size,
+    conflicts: @conflicts(proof_only(fields), groups).size,
+    fields,
+    excluded,
   }
 }
 
 // Takes a set that doesn't meet the goal, and tries each way to resolve one of its conflicts.
 fn Search.extensions(self, fields: [Field], excluded: Set<Field>) -> List<Trial> {
+  proved require not @meets_goal(fields) and every field in fields { @candidates.has(field) }
+  claim every trial in result { @is_measured(trial) and adds_one(trial.fields, fields) }
+  claim every goal: List<Field> {
+    if @is_enough(goal) and leads_to(fields, excluded, goal) { any_leads_to(result, goal) }
+  }
+
   groups = @groups(fields)
   var trials = List<Trial>(), tried = copy excluded
-  for field in @fewest_choices(groups, excluded) {
+  pair = @narrowest(@conflicts(proof_only(fields), groups), excluded)
+  choices = @choices(pair, excluded)
+  prove every field in choices { not fields.has(field) }
+  for at, field in choices {
+    invariant every trial in trials { @is_measured(trial) and adds_one(trial.fields, fields) }
+    invariant every each in choices[..at] { tried.has(each) }
+    invariant every each in excluded { tried.has(each) }
+    invariant every goal: List<Field> {
+      if leads_to(fields, excluded, goal) {
+        leads_to(fields, tried, goal) or any_leads_to(trials, goal)
+      }
+    }
+
     trials.push(@measure(fields + [field], tried, @recording.split(groups, field)))
     tried.add(field)
+  }
+
+  prove every goal: List<Field> {
+    if @is_enough(goal) { not leads_to(fields, tried, goal) }
+  } by {
+    @separates_with_a_field(goal, pair.earlier, pair.later)
   }
 
   trials
 }
 
-// Returns the candidates that would resolve a conflict, for a conflict that has few of them.
-fn Search.fewest_choices(self, groups: Groups, excluded: Set<Field>) -> List<Field> {
-  conflicts = @recording.separable_conflicts(groups, @finest)
-  samples = min(conflicts.size, conflict_sample_size)
-  choices = List.filled_by(samples, sample => {
-    pair = conflicts[sample * conflicts.size / samples]
-    differences(@recording.call_at(pair.earlier), @recording.call_at(pair.later))
-      .filter(field => @candidates.has(field) and not excluded.has(field))
-  })
+spec fn adds_one(longer: [Field], fields: [Field]) -> Bool {
+  longer.last() is some(added) and longer == fields + [added] and not fields.has(added)
+}
 
-  choices.min_by(fields => fields.size) else panic("a set that misses the goal has a conflict")
+// Returns a conflict that few candidates would resolve.
+fn Search.narrowest(self, conflicts: [Pair], excluded: Set<Field>) -> Pair {
+  proved require conflicts.size > 0
+  proved require every pair in conflicts { @must_separate(pair.earlier, pair.later) }
+  claim conflicts.has(result)
+
+  samples = min(conflicts.size, conflict_sample_size)
+  sampled = List.filled_by(samples, sample => conflicts[sample * conflicts.size / samples])
+  sampled.min_by(pair => @choices(pair, excluded).size)
+    else panic("a set that misses the goal has a conflict")
+}
+
+// Returns the candidates that would resolve a conflict.
+fn Search.choices(self, pair: Pair, excluded: Set<Field>) -> List<Field> {
+  proved require @must_separate(pair.earlier, pair.later)
+  claim every field in result {
+    @candidates.has(field) and not @recording.agree(field, pair.earlier, pair.later)
+  }
+
+  claim every field in @candidates {
+    result.has(field) or excluded.has(field) or @recording.agree(field, pair.earlier, pair.later)
+  }
+
+  differences(@recording.call_at(pair.earlier), @recording.call_at(pair.later))
+    .filter(field => @candidates.has(field) and not excluded.has(field))
+}
+
+proof fn Search.separates_with_a_field(self, goal: [Field], a: Int, b: Int) {
+  require @is_enough(goal), @must_separate(a, b)
+  claim any field in goal { @candidates.has(field) and not @recording.agree(field, a, b) }
 }
 
 // Keeps adding the most promising field, and never goes back to try another.
 fn Search.finish_greedily(self, take start: Trial) -> Trial {
+  proved require @is_measured(start)
+  claim @is_answer(result.fields)
+
   var trial = start
+  prove @is_enough(@candidates.keys())
   while trial.conflicts > 0 {
+    invariant @is_measured(trial)
+    decreases @candidates.keys().count(field => not trial.fields.has(field))
+
     trial = @extensions(trial.fields, Set()).min_by(next => next.rank())
       else panic("some candidate resolves each separable conflict")
   }

@@ -1,6 +1,6 @@
 // Finds the parts of the current key that only cost hits.
 
-import ./call { Field }
+import ./call { Field, in_order }
 import ./recording { Recording }
 import ./replay { Replay, replay }
 import ./search { Answers, Options, Search }
@@ -26,7 +26,7 @@ pub fn find_waste(recording: Recording, missing: [Field], options: Options) -> A
   needed = Search(recording, missing, parts, :all).run(options)
   var found = List<Waste>()
   for fields in needed.items {
-    kept = with_free_parts(recording, fields + missing).sorted_by(field => field.sort_key())
+    kept = in_order(with_free_parts(recording, fields + missing))
     dropped = parts.filter(part => not kept.has(part))
     if dropped.is_empty() or found.any(waste => waste.parts == dropped) { continue }
     found.push(Waste {

@@ -1,0 +1,113 @@
+// Finds the inputs and context that the current key wrongly ignores.
+
+import ./call { Call, Field }
+import ./recording { Recording }
+import ./rules {
+  are_in_conflict, have_same_inputs, input_fields_make_the_inputs, joins, key_parts_make_the_key,
+}
+import ./search { Answers, Options, Search }
+
+spec fn is_missing_input(a: Call, b: Call, lifetime: Duration) -> Bool {
+  a.key == b.key and are_in_conflict(a, b, lifetime) and not have_same_inputs(a, b)
+}
+
+// With these fields added, the key joins no two conflicting calls whose inputs or context differ.
+pub spec fn supplies_missing(calls: [Call], fields: [Field], lifetime: Duration) -> Bool {
+  every a in calls {
+    every b in calls {
+      not (is_missing_input(a, b, lifetime) and joins(fields, a, b))
+    }
+  }
+}
+
+// The fields are inputs and context that supply what's missing, and each of them is needed.
+pub spec fn is_explanation(calls: [Call], fields: [Field], lifetime: Duration) -> Bool {
+  supplies_missing(calls, fields, lifetime) and every field in fields {
+    field is not :key(_)
+      and not supplies_missing(calls, fields.filter(other => other != field), lifetime)
+  }
+}
+
+// Returns at least one set. If the key misses nothing, that's the empty set.
+pub fn find_explanations(recording: Recording, options: Options) -> Answers<List<Field>> {
+  claim result.items.size > 0
+  claim every fields in result.items { is_explanation(recording.calls, fields, recording.lifetime) }
+  claim every fields in result.items {
+    fields.is_empty() == supplies_missing(recording.calls, [], recording.lifetime)
+  }
+
+  search = Search(recording, recording.key_parts, recording.input_fields, :among_equal_results)
+  found = search.run(options)
+  prove every fields in found.items {
+    is_explanation(recording.calls, fields, recording.lifetime)
+      and fields.is_empty() == supplies_missing(recording.calls, [], recording.lifetime)
+  } by {
+    answer_explains(search, fields)
+  }
+
+  found
+}
+
+spec fn is_for_missing_inputs(search: Search) -> Bool {
+  search.fixed == search.recording.key_parts and every field: Field {
+    search.candidates.has(field) == search.recording.input_fields.has(field)
+  }
+}
+
+proof fn must_separate_missing_inputs(search: Search, a: Int, b: Int) {
+  spec recording = search.recording
+
+  require is_for_missing_inputs(search),
+    0 <= a < recording.calls.size,
+    0 <= b < recording.calls.size
+
+  spec first = recording.calls[recording.indexes[a]]
+  spec second = recording.calls[recording.indexes[b]]
+  claim search.must_separate(a, b) == is_missing_input(first, second, recording.lifetime)
+
+  key_parts_make_the_key(recording.calls, recording.key_parts)
+  input_fields_make_the_inputs(recording.calls, recording.input_fields)
+  prove recording.conflict(a, b) == are_in_conflict(first, second, recording.lifetime)
+  prove recording.joins(search.fixed, a, b) == (first.key == second.key)
+  prove joins(recording.input_fields, first, second) == have_same_inputs(first, second)
+  prove joins(recording.input_fields, first, second)
+    == every field in search.candidates { recording.agree(field, a, b) }
+}
+
+proof fn goal_is_to_supply_missing(search: Search, fields: [Field]) {
+  spec recording = search.recording
+
+  require is_for_missing_inputs(search)
+
+  claim search.meets_goal(fields) == supplies_missing(recording.calls, fields, recording.lifetime)
+
+  prove every a, first in recording.indexes {
+    every b, second in recording.indexes {
+      search.must_separate(a, b)
+        == is_missing_input(recording.calls[first], recording.calls[second], recording.lifetime)
+    }
+  } by {
+    must_separate_missing_inputs(search, a, b)
+  }
+}
+
+proof fn answer_explains(search: Search, fields: [Field]) {
+  spec calls = search.recording.calls
+  spec lifetime = search.recording.lifetime
+
+  require is_for_missing_inputs(search), search.is_answer(fields)
+
+  claim is_explanation(calls, fields, lifetime)
+  claim fields.is_empty() == supplies_missing(calls, [], lifetime)
+
+  goal_is_to_supply_missing(search, fields)
+  goal_is_to_supply_missing(search, [])
+  prove if fields.size > 0 { search.needs(fields, fields[0]) }
+  prove every field in fields {
+    not supplies_missing(calls, fields.filter(other => other != field), lifetime)
+  } by {
+    spec fewer = fields.filter(other => other != field)
+    goal_is_to_supply_missing(search, fewer)
+    search.misses_goal_without(fields, field, fewer)
+  }
+}
