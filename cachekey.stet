@@ -35,9 +35,12 @@ pub type Report = report.Report
 // Audits the key that the calls were recorded with, for a cache that serves each result for the
 // given lifetime. The calls can be in any order.
 pub fn audit(calls: [Call], lifetime: Lifetime, options: Options = Options {}) -> Report {
-  claim every proposal in result.proposals {
-    is_safe(calls, proposal.fields, lifetime)
-      and proposal.recorded_hits == recorded_hits(calls, proposal.fields, lifetime)
+  claim every each in result.proposals { each.is_true_of(calls, result.key_parts, lifetime) }
+
+  // There's a proposal unless no key at all is safe.
+  claim result.proposals.is_empty() == any each in result.conflicts { each.cause is :unexplained }
+  claim if result.proposals.is_empty() {
+    every key: List<Field> { not is_safe(calls, key, lifetime) }
   }
 
   claim every each in result.conflicts { each.is_true_of(calls, lifetime) }
@@ -74,12 +77,12 @@ pub fn audit(calls: [Call], lifetime: Lifetime, options: Options = Options {}) -
   wasted = waste.find_waste(recorded, missing, options)
   found = conflicts.find_conflicts(recorded)
   proposed = if found.any(conflict => conflict.cause is :unexplained) {
+    proof conflicts.unexplained_leaves_no_safe_key(found, calls, lifetime)
     Answers<Proposal> { items: [], end: :complete }
   } else {
+    proof explanations.makes_the_key_safe(recorded, missing, found)
     proposals.propose(recorded, missing, options)
   }
-
-  for proposal in proposed.items { proposals.confirm(calls, lifetime, proposal) }
 
   Report {
     call_count: calls.size,

@@ -5,7 +5,7 @@ import ./groups { Groups }
 import ./labels { Labels }
 import ./recording { Recording }
 import ./replay { Pair }
-import ./rules { are_in_conflict, have_same_inputs, key_parts_make_the_key }
+import ./rules { are_in_conflict, have_same_inputs, is_safe, key_parts_make_the_key }
 
 // Why two calls with the same key had different results. Only the first two can make a cache give
 // a wrong answer.
@@ -65,6 +65,20 @@ spec fn is_listed(found: [Conflict], a: Call, b: Call, lifetime: Duration) -> Bo
   a.key != b.key or a.result == b.result or any each in found {
     each.key == a.key
       and (not are_in_conflict(a, b, lifetime) or each.cause == cause_of(a, b, lifetime))
+  }
+}
+
+pub proof fn unexplained_leaves_no_safe_key(found: [Conflict], calls: [Call], lifetime: Duration) {
+  require every each in found { each.is_true_of(calls, lifetime) }
+  claim every each in found {
+    if each.cause is :unexplained {
+      every key: List<Field> { not is_safe(calls, key, lifetime) }
+    }
+  } by {
+    prove every field: Field {
+      each.cause is not :unexplained
+        or calls[each.earlier].value_of(field) == calls[each.later].value_of(field)
+    }
   }
 }
 

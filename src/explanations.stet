@@ -1,9 +1,11 @@
 // Finds the inputs and context that the current key wrongly ignores.
 
 import ./call { Call, Field }
+import ./conflicts { Conflict, lists_every_conflict }
 import ./recording { Recording }
 import ./rules {
-  are_in_conflict, have_same_inputs, input_fields_make_the_inputs, joins, key_parts_make_the_key,
+  are_in_conflict, have_same_inputs, input_fields_make_the_inputs, is_safe, joins,
+  key_parts_make_the_key,
 }
 import ./search { Answers, Options, Search }
 
@@ -46,6 +48,21 @@ pub fn find_explanations(recording: Recording, options: Options) -> Answers<List
   }
 
   found
+}
+
+// Where no conflict is unexplained, a missing input is all that can make the key unsafe.
+pub proof fn makes_the_key_safe(recording: Recording, missing: [Field], found: [Conflict]) {
+  spec calls = recording.calls
+
+  require supplies_missing(calls, missing, recording.lifetime)
+  require lists_every_conflict(found, calls, recording.lifetime)
+  require every each in found { each.cause is not :unexplained }
+
+  claim recording.is_safe(recording.key_parts + missing)
+
+  key_parts_make_the_key(calls, recording.key_parts)
+  prove is_safe(calls, recording.key_parts + missing, recording.lifetime)
+  recording.safe_by_position(recording.key_parts + missing)
 }
 
 spec fn is_for_missing_inputs(search: Search) -> Bool {

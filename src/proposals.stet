@@ -1,10 +1,9 @@
 // Proposes keys that join no conflicting calls, and that stay close to the current one.
 
-import ./call { Call, Field, Lifetime, in_order }
+import ./call { Call, Field, in_order }
 import ./recording { Recording }
-import ./replay { replay }
-import ./rules { is_safe }
-import ./search { Answers, Options, Search }
+import ./rules { is_safe, recorded_hits }
+import ./search { Answers, Options, ResultCount, Search }
 import ./waste { with_free_parts }
 
 // A key that joins no two recorded calls with different results less than a lifetime apart. That
@@ -19,61 +18,157 @@ pub data Proposal {
   recorded_hits: Size,
 }
 
-// Returns the proposals with the most hits first, and then the fewest changes. Adding `missing` has
-// to make the current key safe, so there's always at least one.
-pub fn propose(recording: Recording, missing: [Field], options: Options) -> Answers<Proposal> {
-  claim every each in result.items { each.recorded_hits == recording.hits_with(each.fields) }
+// Everything that it says is true of these calls.
+pub spec fn Proposal.is_true_of(
+  self,
+  calls: [Call],
+  key_parts: [Field],
+  lifetime: Duration,
+) -> Bool {
+  is_safe(calls, @fields, lifetime)
+    and @recorded_hits == recorded_hits(calls, @fields, lifetime)
+    and @added == @fields.filter(field => not key_parts.has(field))
+    and @dropped == key_parts.filter(part => not @fields.has(part))
+}
 
-  search = Search(recording, [], candidates(recording), :among_equal_results)
+// Returns the proposals with the most hits first, and then the fewest changes.
+pub fn propose(recording: Recording, missing: [Field], options: Options) -> Answers<Proposal> {
+  proved require recording.is_safe(recording.key_parts + missing)
+  proved require every field in missing { field is not :key(_) }
+  claim result.items.size > 0
+  claim every each in result.items {
+    each.is_true_of(recording.calls, recording.key_parts, recording.lifetime)
+  }
+
+  search = safe_key_search(recording, proof_only(recording.key_parts + missing))
   smallest = search.run(options)
   var drafts: List<Proposal> = [draft(recording, recording.key_parts + missing)]
   for fields in smallest.items {
-    drafts.push(draft(recording, closest_key(recording, search, fields)))
+    invariant drafts.size > 0
+    invariant every each in drafts {
+      each.is_true_of(recording.calls, recording.key_parts, recording.lifetime)
+    }
+
+    drafts.push(draft(recording, closest_key(search, fields)))
   }
 
   drafts.sort_by(each => (-each.recorded_hits, each.change_count()))
-  var listed = List<Proposal>()
-  for next in drafts {
-    if listed.size < options.max_results and next.is_worth_listing_after(listed) {
-      listed.push(next)
+  Answers { items: worth_listing(drafts, options.max_results), end: smallest.end }
+}
+
+// Its goal is to keep every conflict apart, which is possible since one key does.
+fn safe_key_search(recording: Recording, safe_key: ProofOnly<List<Field>>) -> Search {
+  from recording
+  proved require recording.is_safe(safe_key)
+  claim identical(result.recording, recording) and is_for_safe_keys(result)
+
+  fields = candidates(recording)
+  prove every a in 0..recording.calls.size {
+    every b in 0..recording.calls.size {
+      if recording.conflict(a, b) { not recording.joins(fields, a, b) }
     }
+  } by {
+    candidates_are_finest(recording, fields, safe_key, a, b)
   }
 
-  Answers { items: listed, end: smallest.end }
+  Search(recording, [], fields, :among_equal_results)
+}
+
+spec fn is_for_safe_keys(search: Search) -> Bool {
+  (every field in search.candidates {
+    field is not :key(_) or search.recording.key_parts.has(field)
+  })
+    and every a in 0..search.recording.calls.size {
+      every b in 0..search.recording.calls.size {
+        search.must_separate(a, b) == search.recording.conflict(a, b)
+      }
+    }
 }
 
 // Every field, except inputs and context that group the calls just as a key part does. A key part
 // is often a copy of an input, and nothing is gained by swapping the two.
 fn candidates(recording: Recording) -> List<Field> {
+  claim every field in result { field is not :key(_) or recording.key_parts.has(field) }
+  claim stand_for_all(recording, result)
+
   parts = recording.key_parts
   parts + recording.input_fields.filter(
     field => not parts.any(part => recording.are_twins(part, field))
   )
 }
 
+spec fn stand_for_all(recording: Recording, fields: [Field]) -> Bool {
+  every field in recording.key_parts + recording.input_fields {
+    fields.has(field) or any each in fields { recording.are_alike(each, field) }
+  }
+}
+
+proof fn candidates_are_finest(
+  recording: Recording,
+  fields: [Field],
+  key: [Field],
+  a: Int,
+  b: Int,
+) {
+  require stand_for_all(recording, fields)
+  claim if recording.joins(fields, a, b) { recording.joins(key, a, b) }
+
+  prove every field in key {
+    recording.agree(field, a, b)
+      or not recording.joins(fields, a, b)
+      or (recording.key_parts + recording.input_fields).has(field)
+  }
+}
+
 // Moves a safe key toward the current one, as far as it can go without losing hits.
-fn closest_key(recording: Recording, search: Search, fields: [Field]) -> List<Field> {
+fn closest_key(search: Search, fields: [Field]) -> List<Field> {
+  proved require is_for_safe_keys(search) and search.is_enough(fields)
+  claim search.recording.is_safe(result) and has_no_new_parts(search.recording, result)
+
   var key = copy fields
   loop {
+    invariant search.meets_goal(key) and has_no_new_parts(search.recording, key)
+    decreases fields.count(field => field is not :key(_) and key.has(field))
+
     // Putting parts back can make an added field needless, and removing that can free more parts.
-    restored = with_free_parts(recording, key)
+    restored = with_free_parts(search.recording, key)
     key = search.without_needless(restored, restored.filter(field => field is not :key(_)))
     if key.size == restored.size { return key }
   }
 }
 
+spec fn has_no_new_parts(recording: Recording, key: [Field]) -> Bool {
+  every field in key { field is not :key(_) or recording.key_parts.has(field) }
+}
+
 fn draft(recording: Recording, key: [Field]) -> Proposal {
-  claim result.recorded_hits == recording.hits_with(result.fields)
+  proved require recording.is_safe(key) and has_no_new_parts(recording, key)
+  claim result.is_true_of(recording.calls, recording.key_parts, recording.lifetime)
 
   fields = in_order(key)
   groups = recording.groups(fields)
   proof recording.hits_are_exact(groups, fields)
+  proof recording.safe_by_position(fields)
   Proposal {
     added: fields.filter(field => field is not :key(_)),
     dropped: recording.key_parts.filter(part => not fields.has(part)),
     recorded_hits: recording.hits(groups),
     fields,
   }
+}
+
+// Takes proposals from best to worst.
+fn worth_listing(drafts: [Proposal], max_results: ResultCount) -> List<Proposal> {
+  claim result.first() == drafts.first() and every each in result { drafts.has(each) }
+
+  var listed = List<Proposal>()
+  for at, next in drafts {
+    invariant listed.first() == drafts[..at].first() and every each in listed { drafts.has(each) }
+
+    if listed.size < max_results and next.is_worth_listing_after(listed) { listed.push(next) }
+  }
+
+  listed
 }
 
 fn Proposal.change_count(self) -> Int { @added.size + @dropped.size }
@@ -88,13 +183,4 @@ fn Proposal.is_worth_listing_after(self, better: [Proposal]) -> Bool {
   not better.any(other => {
     other.added.all(field => @added.has(field)) and other.dropped.all(part => @dropped.has(part))
   })
-}
-
-// The search works on numbered values, and isn't proved. So each proposal is replayed on the calls
-// themselves before anyone sees it.
-pub fn confirm(calls: [Call], lifetime: Lifetime, proposal: Proposal) {
-  claim is_safe(calls, proposal.fields, lifetime)
-
-  outcome = replay(calls, proposal.fields, lifetime)
-  if outcome.conflict is not none { panic("a proposed key joins two conflicting calls") }
 }

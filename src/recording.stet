@@ -10,8 +10,8 @@ import ./hits { Timeline, counts_the_hits }
 import ./labels { Labels }
 import ./replay { Pair }
 import ./rules {
-  are_input_fields, are_key_parts, have_same_inputs, input_fields_make_the_inputs, joins,
-  recorded_hits,
+  are_in_conflict, are_input_fields, are_key_parts, is_safe, have_same_inputs,
+  input_fields_make_the_inputs, joins, recorded_hits,
 }
 
 pub type Recording {
@@ -136,6 +136,22 @@ pub spec fn Recording.conflict(self, a: Int, b: Int) -> Bool {
     and @times[b] - @times[a] < @lifetime
 }
 
+pub spec fn Recording.is_safe(self, fields: [Field]) -> Bool {
+  every a in 0..@calls.size {
+    every b in 0..@calls.size { not (@conflict(a, b) and @joins(fields, a, b)) }
+  }
+}
+
+pub proof fn Recording.safe_by_position(self, fields: [Field]) {
+  claim @is_safe(fields) == is_safe(@calls, fields, @lifetime)
+
+  prove every a, first in @indexes {
+    every b, second in @indexes {
+      @conflict(a, b) == are_in_conflict(@calls[first], @calls[second], @lifetime)
+    }
+  }
+}
+
 pub spec fn Recording.is_in_time_order(self, positions: [Size]) -> Bool {
   every b in 0..positions.size {
     positions[b] < @calls.size and every a in 0..b { positions[a] < positions[b] }
@@ -193,13 +209,15 @@ pub fn Recording.split(self, groups: Groups, field: Field) -> Groups {
   groups.split(@labels([field]))
 }
 
+pub spec fn Recording.are_alike(self, first: Field, second: Field) -> Bool {
+  every a in 0..@calls.size {
+    every b in 0..@calls.size { @agree(first, a, b) == @agree(second, a, b) }
+  }
+}
+
 // Whether the same calls have both fields, and agree on one exactly when they agree on the other.
 pub fn Recording.are_twins(self, first: Field, second: Field) -> Bool {
-  claim if result {
-    every a in @calls {
-      every b in @calls { joins([first], a, b) == joins([second], a, b) }
-    }
-  }
+  claim if result { @are_alike(first, second) }
 
   @columns.are_twins(first, second)
 }

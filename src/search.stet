@@ -70,6 +70,7 @@ pub fn Search.new(
   candidates: [Field],
   counted: CountedHits,
 ) -> Search {
+  from recording
   claim identical(result.recording, recording) and result.fixed == fixed
   claim every field: Field { result.candidates.has(field) == candidates.has(field) }
 

@@ -3,6 +3,7 @@
 import ./call { Field, in_order }
 import ./recording { Recording }
 import ./replay { Replay, replay }
+import ./rules { has_all }
 import ./search { Answers, Options, Search }
 
 // Key parts that can be dropped together for more hits, without adding a conflict. It's judged with
@@ -42,9 +43,15 @@ pub fn find_waste(recording: Recording, missing: [Field], options: Options) -> A
 // Adds back each part of the current key that costs no hits. A tenant or a version may never vary
 // in the recording and still matter, so nothing is dropped unless there's something to gain.
 pub fn with_free_parts(recording: Recording, fields: [Field]) -> List<Field> {
+  claim has_all(result, fields)
+  claim every field in result { fields.has(field) or recording.key_parts.has(field) }
+
   var kept = copy fields, groups = recording.groups(fields)
   hits = recording.hits(groups)
   for part in recording.key_parts {
+    invariant has_all(kept, fields)
+    invariant every field in kept { fields.has(field) or recording.key_parts.has(field) }
+
     if kept.has(part) { continue }
     finer = recording.split(groups, part)
     if recording.hits(finer) == hits {
