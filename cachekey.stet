@@ -67,7 +67,9 @@ pub fn audit(calls: [Call], lifetime: Lifetime, options: Options = Options {}) -
   }
 
   claim result.current.is_exact(calls, result.key_parts, lifetime)
-  claim every each in result.waste { each.replay.is_exact(calls, each.revised_key, lifetime) }
+  claim every each in result.waste {
+    each.is_true_of(calls, result.key_parts, result.explanations.first() else [], lifetime)
+  }
 
   recorded = Recording(calls, lifetime)
   key_parts = recorded.key_parts

@@ -1,7 +1,7 @@
 // A recorded call, and the fields of it that a key can be made from.
 
 import json { Json }
-import ./rules { has_all, has_no_repeats }
+import ./rules { has_all, has_no_repeats, key_of }
 
 // How long a cache may serve a result after storing it.
 pub type Lifetime = Duration where it >= 0s
@@ -79,7 +79,7 @@ pub fn Call.value_of(self, field: Field) -> Text? {
 
 // Returns the key that this call would have if keys were made of these fields.
 pub fn Call.key_from(self, fields: [Field]) -> List<Text?> {
-  claim result.size == fields.size and every at, field in fields { result[at] == @value_of(field) }
+  claim result == key_of(self, fields)
 
   fields.map(field => @value_of(field))
 }

@@ -4,7 +4,7 @@
 // Calls are named by their positions in time order, and two share a key if they're in one class.
 
 import ./call { Call, Field }
-import ./rules { hits_so_far, joins, stored_so_far }
+import ./rules { hits_so_far, key_of, stored_so_far }
 
 pub spec data Timeline { times: [Moment], lifetime: Duration }
 
@@ -116,15 +116,14 @@ pub proof fn Timeline.matches_the_cache(
 
   require every a, first in order {
     every b, second in order {
-      (classes[a] == classes[b])
-        == (calls[first].key_from(fields) == calls[second].key_from(fields))
+      (classes[a] == classes[b]) == (key_of(calls[first], fields) == key_of(calls[second], fields))
     }
   }
 
   spec sources = @sources(classes)
   claim hits_so_far(calls, order, count, fields, @lifetime) == count_hits(sources, count)
   claim every position, index in order {
-    stored = stored_so_far(calls, order, count, fields, @lifetime, calls[index].key_from(fields))
+    stored = stored_so_far(calls, order, count, fields, @lifetime, key_of(calls[index], fields))
     match latest_miss(sources, classes, classes[position], count) {
       some(miss) => stored == order[miss]
       none => stored is none

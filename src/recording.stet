@@ -10,7 +10,7 @@ import ./hits { Timeline, counts_the_hits }
 import ./labels { Labels }
 import ./replay { Pair }
 import ./rules {
-  are_in_conflict, are_input_fields, are_key_parts, is_safe, have_same_inputs,
+  are_in_conflict, are_input_fields, are_key_parts, has_all, is_safe, have_same_inputs,
   input_fields_make_the_inputs, joins, recorded_hits,
 }
 
@@ -311,6 +311,13 @@ pub proof fn Recording.finer_key_earns_no_more(self, fine: [Field], coarse: [Fie
   @classes_give_the_hits(@classes(fine), fine)
   @classes_give_the_hits(@classes(coarse), coarse)
   @timeline().finer_earns_no_more(@classes(fine), @classes(coarse))
+}
+
+pub proof fn Recording.more_fields_earn_no_more(self, more: [Field], fewer: [Field]) {
+  require has_all(more, fewer)
+  claim @hits_with(more) <= @hits_with(fewer)
+
+  @finer_key_earns_no_more(more, fewer)
 }
 
 spec fn Recording.are_classes_of(self, classes: [Int], fields: [Field]) -> Bool {

@@ -6,6 +6,15 @@ pub spec fn joins(fields: [Field], a: Call, b: Call) -> Bool {
   every field in fields { a.value_of(field) == b.value_of(field) }
 }
 
+pub spec fn key_of(call: Call, fields: [Field]) -> [Text?] {
+  opaque
+
+  claim result.size == fields.size
+    and every at, field in fields { result[at] == call.value_of(field) }
+
+  fields.map(field => call.value_of(field))
+}
+
 pub spec fn have_same_inputs(a: Call, b: Call) -> Bool {
   a.inputs == b.inputs and a.context == b.context
 }
@@ -102,7 +111,7 @@ pub spec fn hits_so_far(
   before = hits_so_far(calls, order, count - 1, fields, lifetime)
   index = order.get(count - 1) else return before
   call = calls.get(index) else return before
-  stored = stored_so_far(calls, order, count - 1, fields, lifetime, call.key_from(fields))
+  stored = stored_so_far(calls, order, count - 1, fields, lifetime, key_of(call, fields))
   if is_fresh(calls, stored, call, lifetime) { before + 1 } else { before }
 }
 
@@ -122,7 +131,7 @@ pub spec fn wrong_hits_so_far(
   before = wrong_hits_so_far(calls, order, count - 1, fields, lifetime)
   index = order.get(count - 1) else return before
   call = calls.get(index) else return before
-  stored = stored_so_far(calls, order, count - 1, fields, lifetime, call.key_from(fields))
+  stored = stored_so_far(calls, order, count - 1, fields, lifetime, key_of(call, fields))
   is_wrong = is_fresh(calls, stored, call, lifetime)
     and stored is some(source)
     and calls[source].result != call.result
@@ -136,13 +145,13 @@ pub spec fn stored_so_far(
   count: Int,
   fields: [Field],
   lifetime: Duration,
-  key: List<Text?>,
+  key: [Text?],
 ) -> Size? {
   if count <= 0 { return none }
   before = stored_so_far(calls, order, count - 1, fields, lifetime, key)
   index = order.get(count - 1) else return before
   call = calls.get(index) else return before
-  if call.key_from(fields) == key and not is_fresh(calls, before, call, lifetime) {
+  if key_of(call, fields) == key and not is_fresh(calls, before, call, lifetime) {
     index
   } else {
     before

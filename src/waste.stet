@@ -1,9 +1,9 @@
 // Finds the parts of the current key that only cost hits.
 
-import ./call { Field, in_order }
+import ./call { Call, Field, in_order }
 import ./recording { Recording }
 import ./replay { Replay, replay }
-import ./rules { has_all }
+import ./rules { are_in_conflict, has_all, joins, recorded_hits }
 import ./search { Answers, Options, Search }
 
 // Key parts that can be dropped together for more hits, without adding a conflict. It's judged with
@@ -16,28 +16,131 @@ pub data Waste {
   replay: Replay,
 }
 
+// Everything that it says is true of these calls, once `missing` is added to their key.
+pub spec fn Waste.is_true_of(
+  self,
+  calls: [Call],
+  key_parts: [Field],
+  missing: [Field],
+  lifetime: Duration,
+) -> Bool {
+  repaired = key_parts + missing
+  has_all(repaired, @revised_key)
+    and has_all(@revised_key, missing)
+    and @parts == key_parts.filter(part => not @revised_key.has(part))
+    and @replay.is_exact(calls, @revised_key, lifetime)
+    and adds_no_conflict(calls, @revised_key, repaired, lifetime)
+    and @replay.hits > recorded_hits(calls, repaired, lifetime)
+    and every part in @parts {
+      recorded_hits(calls, @revised_key + [part], lifetime) < @replay.hits
+    }
+}
+
+// Any conflict that the revised key joins was joined before.
+pub spec fn adds_no_conflict(
+  calls: [Call],
+  revised: [Field],
+  before: [Field],
+  lifetime: Duration,
+) -> Bool {
+  every a in calls {
+    every b in calls {
+      if are_in_conflict(a, b, lifetime) and joins(revised, a, b) { joins(before, a, b) }
+    }
+  }
+}
+
+proof fn more_fields_add_no_conflict(
+  calls: [Call],
+  more: [Field],
+  fewer: [Field],
+  before: [Field],
+  lifetime: Duration,
+) {
+  require has_all(more, fewer), adds_no_conflict(calls, fewer, before, lifetime)
+  claim adds_no_conflict(calls, more, before, lifetime)
+}
+
 // Returns alternatives, with the most hits first. Two of them can't always be combined, since each
 // may rely on a part that the other drops.
 pub fn find_waste(recording: Recording, missing: [Field], options: Options) -> Answers<Waste> {
-  claim every waste in result.items {
-    waste.replay.is_exact(recording.calls, waste.revised_key, recording.lifetime)
+  claim every each in result.items {
+    each.is_true_of(recording.calls, recording.key_parts, missing, recording.lifetime)
   }
 
-  parts = recording.key_parts
-  needed = Search(recording, missing, parts, :all).run(options)
+  search = Search(recording, missing, recording.key_parts, :all)
+  needed = search.run(options)
   var found = List<Waste>()
   for fields in needed.items {
-    kept = in_order(with_free_parts(recording, fields + missing))
-    dropped = parts.filter(part => not kept.has(part))
-    if dropped.is_empty() or found.any(waste => waste.parts == dropped) { continue }
-    found.push(Waste {
-      parts: dropped,
-      revised_key: kept,
-      replay: replay(recording.calls, kept, recording.lifetime),
-    })
+    invariant every each in found {
+      each.is_true_of(recording.calls, recording.key_parts, missing, recording.lifetime)
+    }
+
+    proof goal_is_to_add_no_conflict(search, fields)
+    waste = waste_outside(recording, fields, missing) else continue
+    if not found.any(other => other.parts == waste.parts) { found.push(waste) }
   }
 
   Answers { items: found, end: needed.end }
+}
+
+proof fn goal_is_to_add_no_conflict(search: Search, fields: [Field]) {
+  spec recording = search.recording
+
+  require every field: Field {
+    search.candidates.has(field) == recording.key_parts.has(field)
+  }
+
+  claim search.meets_goal(fields) == adds_no_conflict(
+    recording.calls,
+    fields + search.fixed,
+    recording.key_parts + search.fixed,
+    recording.lifetime,
+  )
+
+  prove every a, first in recording.indexes {
+    every b, second in recording.indexes {
+      (search.must_separate(a, b) and recording.joins(fields, a, b))
+        == (are_in_conflict(recording.calls[first], recording.calls[second], recording.lifetime)
+          and joins(fields + search.fixed, recording.calls[first], recording.calls[second])
+          and not joins(
+            recording.key_parts + search.fixed,
+            recording.calls[first],
+            recording.calls[second],
+          ))
+    }
+  }
+}
+
+// Takes the parts that are needed, and returns the others that cost hits, if there are any.
+fn waste_outside(recording: Recording, needed: [Field], missing: [Field]) -> Waste? {
+  spec repaired = recording.key_parts + missing
+  proved require has_all(recording.key_parts, needed)
+  proved require adds_no_conflict(recording.calls, needed + missing, repaired, recording.lifetime)
+  claim if result is some(waste) {
+    waste.is_true_of(recording.calls, recording.key_parts, missing, recording.lifetime)
+  }
+
+  restored = with_free_parts(recording, needed + missing)
+  kept = in_order(restored)
+  parts = recording.key_parts.filter(part => not kept.has(part))
+  if parts.is_empty() { return none }
+  proof recording.more_fields_earn_no_more(restored, kept)
+  prove every part in parts {
+    recording.hits_with(kept + [part]) < recording.hits_with(kept)
+  } by {
+    recording.more_fields_earn_no_more(kept + [part], restored + [part])
+  }
+
+  proof more_fields_add_no_conflict(
+    recording.calls,
+    kept,
+    needed + missing,
+    repaired,
+    recording.lifetime,
+  )
+  proof recording.more_fields_earn_no_more(repaired, kept + [parts[0]])
+  Waste { parts, replay: replay(recording.calls, kept, recording.lifetime), revised_key: kept }
 }
 
 // Adds back each part of the current key that costs no hits. A tenant or a version may never vary
@@ -45,15 +148,29 @@ pub fn find_waste(recording: Recording, missing: [Field], options: Options) -> A
 pub fn with_free_parts(recording: Recording, fields: [Field]) -> List<Field> {
   claim has_all(result, fields)
   claim every field in result { fields.has(field) or recording.key_parts.has(field) }
+  claim recording.hits_with(result) == recording.hits_with(fields)
+  claim lacks_only_costly(recording, result, recording.key_parts)
 
   var kept = copy fields, groups = recording.groups(fields)
   hits = recording.hits(groups)
-  for part in recording.key_parts {
+  proof recording.hits_are_exact(groups, fields)
+  for at, part in recording.key_parts {
     invariant has_all(kept, fields)
     invariant every field in kept { fields.has(field) or recording.key_parts.has(field) }
+    invariant recording.are_groups_of(groups, kept) and recording.hits_with(kept) == hits
+    invariant lacks_only_costly(recording, kept, recording.key_parts[..at])
 
     if kept.has(part) { continue }
     finer = recording.split(groups, part)
+    spec more = kept + [part]
+    proof recording.hits_are_exact(finer, more)
+    proof recording.more_fields_earn_no_more(more, kept)
+    prove every other in recording.key_parts {
+      recording.hits_with(more + [other]) <= recording.hits_with(kept + [other])
+    } by {
+      recording.more_fields_earn_no_more(more + [other], kept + [other])
+    }
+
     if recording.hits(finer) == hits {
       kept.push(part)
       groups = finer
@@ -61,4 +178,11 @@ pub fn with_free_parts(recording: Recording, fields: [Field]) -> List<Field> {
   }
 
   kept
+}
+
+// Adding any of the parts that the key lacks would cost it hits.
+pub spec fn lacks_only_costly(recording: Recording, key: [Field], parts: [Field]) -> Bool {
+  every part in parts {
+    key.has(part) or recording.hits_with(key + [part]) < recording.hits_with(key)
+  }
 }
