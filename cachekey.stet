@@ -35,6 +35,9 @@ pub type Report = report.Report
 // Audits the key that the calls were recorded with, for a cache that serves each result for the
 // given lifetime. The calls can be in any order.
 pub fn audit(calls: [Call], lifetime: Lifetime, options: Options = Options {}) -> Report {
+  claim never panics
+  claim terminates
+
   claim every each in result.proposals { each.is_true_of(calls, result.key_parts, lifetime) }
 
   // There's a proposal unless no key at all is safe.
@@ -103,6 +106,8 @@ pub fn audit(calls: [Call], lifetime: Lifetime, options: Options = Options {}) -
 // Returns what a cache would have done with these calls if its keys were made of these fields. Use
 // it to try a proposal on a recording that the audit hasn't seen.
 pub fn replay(calls: [Call], fields: [Field], lifetime: Lifetime) -> Replay {
+  claim never panics
+  claim terminates
   claim result.hits == recorded_hits(calls, fields, lifetime)
   claim result.wrong_hits == recorded_wrong_hits(calls, fields, lifetime)
   claim (result.conflict is none) == is_safe(calls, fields, lifetime)
@@ -117,6 +122,8 @@ pub fn replay(calls: [Call], fields: [Field], lifetime: Lifetime) -> Replay {
 // Returns the calls that are left once all those with the inputs of an unexplained conflict are
 // removed. Audit these if you've decided not to cache the others.
 pub fn without_unexplained(calls: [Call], lifetime: Lifetime) -> List<Call> {
+  claim never panics
+  claim terminates
   claim result == calls.filter(each => is_stable(calls, each, lifetime))
 
   found = unexplained.find_unexplained(Recording(calls, lifetime))

@@ -89,7 +89,9 @@ pub fn Column.labels(self, call_count: Size) -> Labels {
 // new bound on the labels.
 fn Column.refine(self, edit labels: List<Size>, bound: Size) -> Size {
   proved require @end() <= labels.size and every label in labels { label < bound }
+  proved require bound <= 2 * labels.size + 1
   spec given = old labels
+  claim never panics
   claim labels.size == given.size and every label in labels { label < result }
   claim every a in 0..labels.size {
     every b in 0..labels.size {
@@ -154,6 +156,7 @@ pub spec fn Columns.are_labels_of(self, labels: Labels, fields: [Field]) -> Bool
 
 // Adds a call at the next position.
 pub fn Columns.add(edit self, call: Call) {
+  proved require @call_count < Size.max_items()
   spec before = old self
   claim @call_count == before.call_count + 1
   claim every field: Field { @text_at(before.call_count, field) == call.value_of(field) }
@@ -217,6 +220,13 @@ pub fn Columns.labels(self, fields: [Field]) -> Labels {
 
     // All calls agree on a field that none has.
     column = @by_field.get(field) else continue
+    if bound > 2 * @call_count {
+      // Most of the labels below the bound are out of use, so start from smaller ones.
+      packed = Labels(labels, bound)
+      labels = copy packed.of
+      bound = packed.count
+    }
+
     bound = column.refine(edit labels, bound)
   }
 

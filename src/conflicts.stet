@@ -87,6 +87,7 @@ type Examples = Map<(Size, Cause), Pair>
 
 // Returns one conflict for each key and cause, in order of cause and then of time.
 pub fn find_conflicts(recording: Recording) -> List<Conflict> {
+  claim never panics
   claim every each in result { each.is_true_of(recording.calls, recording.lifetime) }
   claim lists_every_conflict(result, recording.calls, recording.lifetime)
 
@@ -233,6 +234,8 @@ spec fn covers(recording: Recording, keys: Labels, examples: Examples, causes: [
 }
 
 fn describe(recording: Recording, cause: Cause, pair: Pair) -> Conflict {
+  proved require pair.earlier < pair.later < recording.calls.size
+
   later = recording.call_at(pair.later)
   Conflict {
     key: later.key,

@@ -3,7 +3,7 @@
 import ./call { Call, Field, in_order }
 import ./recording { Recording }
 import ./rules { is_safe, recorded_hits }
-import ./search { Answers, Options, ResultCount, Search }
+import ./search { Answers, Options, ResultCount, Search, count_in, one_more_is_counted }
 import ./waste { with_free_parts }
 
 // A key that joins no two recorded calls with different results less than a lifetime apart. That
@@ -123,17 +123,22 @@ proof fn candidates_are_finest(
 // Moves a safe key toward the current one, as far as it can go without losing hits.
 fn closest_key(search: Search, fields: [Field]) -> List<Field> {
   proved require is_for_safe_keys(search) and search.is_enough(fields)
+  claim terminates
   claim search.recording.is_safe(result) and has_no_new_parts(search.recording, result)
 
+  spec added = fields.filter(field => field is not :key(_))
   var key = copy fields
   loop {
     invariant search.meets_goal(key) and has_no_new_parts(search.recording, key)
-    decreases fields.count(field => field is not :key(_) and key.has(field))
+    invariant every field in key { field is :key(_) or added.has(field) }
+    decreases count_in(added, key)
 
     // Putting parts back can make an added field needless, and removing that can free more parts.
+    spec before = key
     restored = with_free_parts(search.recording, key)
     key = search.without_needless(restored, restored.filter(field => field is not :key(_)))
     if key.size == restored.size { return key }
+    proof one_more_is_counted(added, key, before)
   }
 }
 

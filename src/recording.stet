@@ -67,9 +67,11 @@ spec fn holds_values(columns: Columns, calls: [Call], indexes: [Size]) -> Bool {
 }
 
 pub fn Recording.new(calls: [Call], lifetime: Lifetime) -> Recording {
+  claim never panics
   claim identical(result.calls, calls) and result.lifetime == lifetime
 
   indexes = time_order(calls)
+  times = indexes.map(index => calls[index].at)
   var columns = Columns(), results = Column()
   for position, index in indexes {
     invariant columns.call_count == position and results.end() == position
@@ -103,7 +105,7 @@ pub fn Recording.new(calls: [Call], lifetime: Lifetime) -> Recording {
   Recording {
     calls,
     lifetime,
-    times: indexes.map(index => calls[index].at),
+    times,
     indexes,
     key_parts: fields.filter(field => field is :key(_)),
     results: results.labels(calls.size),
@@ -222,7 +224,11 @@ pub fn Recording.are_twins(self, first: Field, second: Field) -> Bool {
   @columns.are_twins(first, second)
 }
 
-pub fn Recording.call_at(self, position: Size) -> read Call { @calls[@indexes[position]] }
+pub fn Recording.call_at(self, position: Size) -> read Call {
+  proved require position < @calls.size
+
+  @calls[@indexes[position]]
+}
 
 pub fn Recording.gap(self, earlier: Size, later: Size) -> Duration {
   @times[later] - @times[earlier]

@@ -358,17 +358,36 @@ proof fn Search.separates_with_a_field(self, goal: [Field], a: Int, b: Int) {
 // Keeps adding the most promising field, and never goes back to try another.
 fn Search.finish_greedily(self, take start: Trial) -> Trial {
   proved require @is_measured(start)
+  claim never panics
+  claim terminates
   claim @is_answer(result.fields)
 
+  spec all = @candidates.keys()
+  prove @is_enough(all) and every field in @candidates { all.has(field) }
   var trial = start
-  prove @is_enough(@candidates.keys())
   while trial.conflicts > 0 {
     invariant @is_measured(trial)
-    decreases @candidates.keys().count(field => not trial.fields.has(field))
+    decreases all.size - count_in(all, trial.fields)
 
-    trial = @extensions(trial.fields, Set()).min_by(next => next.rank())
+    spec before = trial.fields
+    choices = @extensions(trial.fields, Set())
+    prove any_leads_to(choices, all)
+    trial = choices.min_by(next => next.rank())
       else panic("some candidate resolves each separable conflict")
+    spec added = trial.fields[before.size]
+    prove trial.fields.has(added) and @candidates.has(added) and not before.has(added)
+    proof one_more_is_counted(all, before, trial.fields)
   }
 
   @try_set(@without_needless(trial.fields, trial.fields))
+}
+
+// How many of a fixed list of fields are in a set, which shows that a loop makes progress.
+pub spec fn count_in(all: [Field], set: [Field]) -> Int { all.count(field => set.has(field)) }
+
+pub proof fn one_more_is_counted(all: [Field], fewer: [Field], more: [Field]) {
+  require every field in all { more.has(field) or not fewer.has(field) }
+  claim if any field in all { more.has(field) and not fewer.has(field) } {
+    count_in(all, fewer) < count_in(all, more)
+  }
 }
