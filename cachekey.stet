@@ -1,6 +1,11 @@
 // Audits a cache key against a recording of uncached calls.
+//
+// In src/, a function that has a `proved require` is never `pub`. If one were, every program that
+// imports this package would have to prove most of it again.
 
 pub module
+must not panic
+must terminate
 
 import ./src/call
 import ./src/conflicts
@@ -13,7 +18,7 @@ import ./src/rules {
   are_key_parts, have_same_inputs, is_joined_conflict, is_safe, is_stable, joins,
   key_parts_make_the_key, recorded_hits, recorded_wrong_hits,
 }
-import ./src/search { Answers, least_complete }
+import ./src/search { least_complete }
 import ./src/unexplained
 import ./src/waste
 
@@ -41,7 +46,7 @@ pub fn audit(calls: [Call], lifetime: Lifetime, options: Options = Options {}) -
   claim every each in result.proposals { each.is_true_of(calls, result.key_parts, lifetime) }
 
   // There's a proposal unless no key at all is safe.
-  claim result.proposals.is_empty() == any each in result.conflicts { each.cause is :unexplained }
+  claim result.proposals.is_empty() == conflicts.has_unexplained(result.conflicts)
   claim if result.proposals.is_empty() {
     every key: List<Field> { not is_safe(calls, key, lifetime) }
   }
@@ -79,16 +84,18 @@ pub fn audit(calls: [Call], lifetime: Lifetime, options: Options = Options {}) -
   proof key_parts_make_the_key(calls, key_parts)
   explained = explanations.find_explanations(recorded, options)
   missing = explained.items[0]  // This is empty if the key misses nothing.
+  suggested = explained.items.filter(fields => not fields.is_empty())
+  prove missing == (suggested.first() else [])
   wasted = waste.find_waste(recorded, missing, options)
   found = conflicts.find_conflicts(recorded)
-  proposed = if found.any(conflict => conflict.cause is :unexplained) {
-    proof conflicts.unexplained_leaves_no_safe_key(found, calls, lifetime)
-    Answers<Proposal> { items: [], end: :complete }
-  } else {
-    proof explanations.makes_the_key_safe(recorded, missing, found)
-    proposals.propose(recorded, missing, options)
+  proposed = proposals.propose(recorded, missing, options)
+  prove every key: List<Field> {
+    not (conflicts.has_unexplained(found) and is_safe(calls, key, lifetime))
+  } by {
+    conflicts.unexplained_leaves_no_safe_key(found, calls, lifetime, key)
   }
 
+  proof explanations.makes_the_key_safe(recorded, missing, found)
   Report {
     call_count: calls.size,
     lifetime,
@@ -96,7 +103,7 @@ pub fn audit(calls: [Call], lifetime: Lifetime, options: Options = Options {}) -
     key_parts,
     conflicts: found,
     unexplained: unexplained.find_unexplained(recorded),
-    explanations: explained.items.filter(fields => not fields.is_empty()),
+    explanations: suggested,
     waste: wasted.items,
     proposals: proposed.items,
     search_end: least_complete(least_complete(explained.end, wasted.end), proposed.end),

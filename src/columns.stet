@@ -48,7 +48,7 @@ pub spec fn Column.text_at(self, position: Int) -> Text? {
   if 0 <= position < @texts.size { @texts[position] } else { none }
 }
 
-pub fn Column.add(edit self, position: Size, value: Str) {
+internal fn Column.add(edit self, position: Size, value: Str) {
   proved require @end() <= position
   claim @end() == position + 1 and @text_at(position) == value
   claim every other in 0..position { @text_at(other) == (old self).text_at(other) }
@@ -57,7 +57,7 @@ pub fn Column.add(edit self, position: Size, value: Str) {
   @texts = proof_only(range_list(0, position).map(other => (old self).text_at(other)) + [value])
 }
 
-pub fn Column.labels(self, call_count: Size) -> Labels {
+internal fn Column.labels(self, call_count: Size) -> Labels {
   proved require @end() <= call_count
   claim result.of.size == call_count
   claim every a in 0..call_count {
@@ -155,7 +155,7 @@ pub spec fn Columns.are_labels_of(self, labels: Labels, fields: [Field]) -> Bool
 }
 
 // Adds a call at the next position.
-pub fn Columns.add(edit self, call: Call) {
+internal fn Columns.add(edit self, call: Call) {
   proved require @call_count < Size.max_items()
   spec before = old self
   claim @call_count == before.call_count + 1

@@ -68,16 +68,22 @@ spec fn is_listed(found: [Conflict], a: Call, b: Call, lifetime: Duration) -> Bo
   }
 }
 
-pub proof fn unexplained_leaves_no_safe_key(found: [Conflict], calls: [Call], lifetime: Duration) {
+pub spec fn has_unexplained(found: [Conflict]) -> Bool {
+  any each in found { each.cause is :unexplained }
+}
+
+pub proof fn unexplained_leaves_no_safe_key(
+  found: [Conflict],
+  calls: [Call],
+  lifetime: Duration,
+  key: [Field],
+) {
   require every each in found { each.is_true_of(calls, lifetime) }
-  claim every each in found {
-    if each.cause is :unexplained {
-      every key: List<Field> { not is_safe(calls, key, lifetime) }
-    }
-  } by {
-    prove every field: Field {
-      each.cause is not :unexplained
-        or calls[each.earlier].value_of(field) == calls[each.later].value_of(field)
+  claim if has_unexplained(found) { not is_safe(calls, key, lifetime) }
+
+  if found.first_where(each => each.cause is :unexplained) is some(each) {
+    prove every field in key {
+      calls[each.earlier].value_of(field) == calls[each.later].value_of(field)
     }
   }
 }

@@ -1,7 +1,9 @@
 // Finds the inputs and context that the current key wrongly ignores.
 
 import ./call { Call, Field }
-import ./conflicts { Conflict, lists_every_conflict }
+import ./conflicts {
+  Conflict, has_unexplained, lists_every_conflict, unexplained_leaves_no_safe_key,
+}
 import ./recording { Recording }
 import ./rules {
   are_in_conflict, have_same_inputs, input_fields_make_the_inputs, is_safe, joins,
@@ -56,13 +58,17 @@ pub proof fn makes_the_key_safe(recording: Recording, missing: [Field], found: [
 
   require supplies_missing(calls, missing, recording.lifetime)
   require lists_every_conflict(found, calls, recording.lifetime)
-  require every each in found { each.cause is not :unexplained }
 
-  claim recording.is_safe(recording.key_parts + missing)
+  spec repaired = recording.key_parts + missing
+
+  require every each in found { each.is_true_of(calls, recording.lifetime) }
+
+  claim recording.is_safe(repaired) == not has_unexplained(found)
 
   key_parts_make_the_key(calls, recording.key_parts)
-  prove is_safe(calls, recording.key_parts + missing, recording.lifetime)
-  recording.safe_by_position(recording.key_parts + missing)
+  prove has_unexplained(found) or is_safe(calls, repaired, recording.lifetime)
+  unexplained_leaves_no_safe_key(found, calls, recording.lifetime, repaired)
+  recording.safe_by_position(repaired)
 }
 
 spec fn is_for_missing_inputs(search: Search) -> Bool {

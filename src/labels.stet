@@ -6,7 +6,7 @@ pub type Labels { pub readonly of: List<Size>, pub readonly count: Size }
   claim @count <= @of.size and every label in @of { label < @count }
 
 // Renumbers labels that are all below the bound.
-pub fn Labels.new(take labels: List<Size>, bound: Size) -> Labels {
+internal fn Labels.new(take labels: List<Size>, bound: Size) -> Labels {
   proved require every label in labels { label < bound }
   claim result.of.size == (old labels).size
   claim every a in 0..result.of.size {

@@ -3,7 +3,7 @@
 import ./call { Call, Field, in_order }
 import ./recording { Recording }
 import ./rules { is_safe, recorded_hits }
-import ./search { Answers, Options, ResultCount, Search, count_in, one_more_is_counted }
+import ./search { Answers, Options, ResultCount, Search }
 import ./waste { with_free_parts }
 
 // A key that joins no two recorded calls with different results less than a lifetime apart. That
@@ -31,18 +31,19 @@ pub spec fn Proposal.is_true_of(
     and @dropped == key_parts.filter(part => not @fields.has(part))
 }
 
-// Returns the proposals with the most hits first, and then the fewest changes.
+// Returns the proposals with the most hits first, and then the fewest changes. There are none if
+// the current key is unsafe even with `missing` added.
 pub fn propose(recording: Recording, missing: [Field], options: Options) -> Answers<Proposal> {
-  proved require recording.is_safe(recording.key_parts + missing)
-  proved require every field in missing { field is not :key(_) }
-  claim result.items.size > 0
+  claim result.items.is_empty() == not recording.is_safe(recording.key_parts + missing)
   claim every each in result.items {
     each.is_true_of(recording.calls, recording.key_parts, recording.lifetime)
   }
 
-  search = safe_key_search(recording, proof_only(recording.key_parts + missing))
+  repaired = recording.key_parts + missing
+  if recording.joins_a_conflict(repaired) { return Answers { items: [], end: :complete } }
+  search = safe_key_search(recording, proof_only(repaired))
   smallest = search.run(options)
-  var drafts: List<Proposal> = [draft(recording, recording.key_parts + missing)]
+  var drafts: List<Proposal> = [draft(recording, repaired)]
   for fields in smallest.items {
     invariant drafts.size > 0
     invariant every each in drafts {
@@ -75,20 +76,16 @@ fn safe_key_search(recording: Recording, safe_key: ProofOnly<List<Field>>) -> Se
 }
 
 spec fn is_for_safe_keys(search: Search) -> Bool {
-  (every field in search.candidates {
-    field is not :key(_) or search.recording.key_parts.has(field)
-  })
-    and every a in 0..search.recording.calls.size {
-      every b in 0..search.recording.calls.size {
-        search.must_separate(a, b) == search.recording.conflict(a, b)
-      }
+  every a in 0..search.recording.calls.size {
+    every b in 0..search.recording.calls.size {
+      search.must_separate(a, b) == search.recording.conflict(a, b)
     }
+  }
 }
 
 // Every field, except inputs and context that group the calls just as a key part does. A key part
 // is often a copy of an input, and nothing is gained by swapping the two.
 fn candidates(recording: Recording) -> List<Field> {
-  claim every field in result { field is not :key(_) or recording.key_parts.has(field) }
   claim stand_for_all(recording, result)
 
   parts = recording.key_parts
@@ -123,31 +120,23 @@ proof fn candidates_are_finest(
 // Moves a safe key toward the current one, as far as it can go without losing hits.
 fn closest_key(search: Search, fields: [Field]) -> List<Field> {
   proved require is_for_safe_keys(search) and search.is_enough(fields)
-  claim terminates
-  claim search.recording.is_safe(result) and has_no_new_parts(search.recording, result)
+  claim search.recording.is_safe(result)
 
-  spec added = fields.filter(field => field is not :key(_))
-  var key = copy fields
+  var key = copy fields, added = fields.filter(field => field is not :key(_))
   loop {
-    invariant search.meets_goal(key) and has_no_new_parts(search.recording, key)
-    invariant every field in key { field is :key(_) or added.has(field) }
-    decreases count_in(added, key)
+    invariant search.meets_goal(key)
+    decreases added.size
 
     // Putting parts back can make an added field needless, and removing that can free more parts.
-    spec before = key
-    restored = with_free_parts(search.recording, key)
-    key = search.without_needless(restored, restored.filter(field => field is not :key(_)))
-    if key.size == restored.size { return key }
-    proof one_more_is_counted(added, key, before)
+    key = search.without_needless(with_free_parts(search.recording, key), added)
+    still_added = added.filter(field => key.has(field))
+    if still_added.size == added.size { return key }
+    added = still_added
   }
 }
 
-spec fn has_no_new_parts(recording: Recording, key: [Field]) -> Bool {
-  every field in key { field is not :key(_) or recording.key_parts.has(field) }
-}
-
 fn draft(recording: Recording, key: [Field]) -> Proposal {
-  proved require recording.is_safe(key) and has_no_new_parts(recording, key)
+  proved require recording.is_safe(key)
   claim result.is_true_of(recording.calls, recording.key_parts, recording.lifetime)
 
   fields = in_order(key)
@@ -155,7 +144,7 @@ fn draft(recording: Recording, key: [Field]) -> Proposal {
   proof recording.hits_are_exact(groups, fields)
   proof recording.safe_by_position(fields)
   Proposal {
-    added: fields.filter(field => field is not :key(_)),
+    added: fields.filter(field => not recording.key_parts.has(field)),
     dropped: recording.key_parts.filter(part => not fields.has(part)),
     recorded_hits: recording.hits(groups),
     fields,

@@ -224,21 +224,27 @@ pub fn Recording.are_twins(self, first: Field, second: Field) -> Bool {
   @columns.are_twins(first, second)
 }
 
-pub fn Recording.call_at(self, position: Size) -> read Call {
+internal fn Recording.call_at(self, position: Size) -> read Call {
   proved require position < @calls.size
 
   @calls[@indexes[position]]
 }
 
 pub fn Recording.gap(self, earlier: Size, later: Size) -> Duration {
+  require earlier < @calls.size, later < @calls.size
+
   @times[later] - @times[earlier]
 }
 
 pub fn Recording.is_within_lifetime(self, earlier: Size, later: Size) -> Bool {
+  require earlier < @calls.size, later < @calls.size
+
   @gap(earlier, later) < @lifetime
 }
 
 pub fn Recording.results_differ(self, earlier: Size, later: Size) -> Bool {
+  require earlier < @calls.size, later < @calls.size
+
   @results.of[earlier] != @results.of[later]
 }
 
@@ -409,6 +415,12 @@ pub spec fn has_pair_between(pairs: [Pair], groups: Groups, a: Int, b: Int) -> B
   any pair in pairs {
     a <= pair.earlier and pair.later <= b and groups.joins(pair.later, a)
   }
+}
+
+pub fn Recording.joins_a_conflict(self, fields: [Field]) -> Bool {
+  claim result == not @is_safe(fields)
+
+  not @separable_conflicts(@groups(fields), @results).is_empty()
 }
 
 // The two calls share a group and conflict within the lifetime, and the labels would keep them

@@ -52,7 +52,7 @@ pub spec fn with_label(items: [Size], labels: Labels, label: Int) -> [Size] {
 }
 
 // Adds a run for each label that several of the items have, and returns those labels to the proof.
-pub fn Runs.add_by_label(
+internal fn Runs.add_by_label(
   edit self,
   items: [Size],
   labels: Labels,

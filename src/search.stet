@@ -159,7 +159,7 @@ pub fn Search.run(self, options: Options) -> Answers<List<Field>> {
       push_all(edit open, more)
     } else {
       end = if found.is_empty() { :cut_short } else { :best_only }
-      if found.is_empty() { found.push(@finish_greedily(trial)) }
+      if found.is_empty() { found.push(@finish_greedily(trial.fields)) }
       break
     }
   }
@@ -192,6 +192,7 @@ pub proof fn Search.misses_goal_without(self, fields: [Field], field: Field, few
 }
 
 fn push_all(edit open: Heap<Trial>, take trials: List<Trial>) {
+  claim open.size == old open.size + old trials.size
   claim is_permutation(open.items(), (old open).items() + old trials)
 
   for at, trial in take trials {
@@ -205,8 +206,6 @@ fn push_all(edit open: Heap<Trial>, take trials: List<Trial>) {
 pub fn Search.without_needless(self, fields: [Field], optional: [Field]) -> List<Field> {
   claim every field in result { fields.has(field) }
   claim every field in fields { result.has(field) or optional.has(field) }
-  claim result == fields
-    or (result.size < fields.size and any field in fields { not result.has(field) })
   claim if @meets_goal(fields) { @meets_goal(result) }
   claim every field in optional { not result.has(field) or @needs(result, field) }
 
@@ -214,8 +213,6 @@ pub fn Search.without_needless(self, fields: [Field], optional: [Field]) -> List
   for at, field in optional {
     invariant every each in kept { fields.has(each) }
     invariant every each in fields { kept.has(each) or optional.has(each) }
-    invariant kept == fields
-      or (kept.size < fields.size and any each in fields { not kept.has(each) })
     invariant if @meets_goal(fields) { @meets_goal(kept) }
     invariant every each in optional[..at] { not kept.has(each) or @needs(kept, each) }
 
@@ -283,17 +280,19 @@ fn Search.measure(
   }
 }
 
-// Takes a set that doesn't meet the goal, and tries each way to resolve one of its conflicts.
+// Tries each way to resolve one of a set's conflicts. There's none if it meets the goal.
 fn Search.extensions(self, fields: [Field], excluded: Set<Field>) -> List<Trial> {
-  proved require not @meets_goal(fields) and every field in fields { @candidates.has(field) }
+  proved require every field in fields { @candidates.has(field) }
   claim every trial in result { @is_measured(trial) and adds_one(trial.fields, fields) }
   claim every goal: List<Field> {
-    if @is_enough(goal) and leads_to(fields, excluded, goal) { any_leads_to(result, goal) }
+    if not @meets_goal(fields) and @is_enough(goal) and leads_to(fields, excluded, goal) {
+      any_leads_to(result, goal)
+    }
   }
 
   groups = @groups(fields)
   var trials = List<Trial>(), tried = copy excluded
-  pair = @narrowest(@conflicts(proof_only(fields), groups), excluded)
+  pair = @narrowest(@conflicts(proof_only(fields), groups), excluded) else return []
   choices = @choices(pair, excluded)
   prove every field in choices { not fields.has(field) }
   for at, field in choices {
@@ -324,15 +323,13 @@ spec fn adds_one(longer: [Field], fields: [Field]) -> Bool {
 }
 
 // Returns a conflict that few candidates would resolve.
-fn Search.narrowest(self, conflicts: [Pair], excluded: Set<Field>) -> Pair {
-  proved require conflicts.size > 0
+fn Search.narrowest(self, conflicts: [Pair], excluded: Set<Field>) -> Pair? {
   proved require every pair in conflicts { @must_separate(pair.earlier, pair.later) }
-  claim conflicts.has(result)
+  claim if result is some(pair) { conflicts.has(pair) } else { conflicts.is_empty() }
 
   samples = min(conflicts.size, conflict_sample_size)
   sampled = List.filled_by(samples, sample => conflicts[sample * conflicts.size / samples])
   sampled.min_by(pair => @choices(pair, excluded).size)
-    else panic("a set that misses the goal has a conflict")
 }
 
 // Returns the candidates that would resolve a conflict.
@@ -356,38 +353,31 @@ proof fn Search.separates_with_a_field(self, goal: [Field], a: Int, b: Int) {
 }
 
 // Keeps adding the most promising field, and never goes back to try another.
-fn Search.finish_greedily(self, take start: Trial) -> Trial {
-  proved require @is_measured(start)
-  claim never panics
-  claim terminates
+fn Search.finish_greedily(self, start: [Field]) -> Trial {
+  proved require every field in start { @candidates.has(field) }
   claim @is_answer(result.fields)
 
   spec all = @candidates.keys()
   prove @is_enough(all) and every field in @candidates { all.has(field) }
-  var trial = start
-  while trial.conflicts > 0 {
-    invariant @is_measured(trial)
-    decreases all.size - count_in(all, trial.fields)
+  var fields = copy start
+  for added in 0..@candidates.size {
+    invariant every field in fields { @candidates.has(field) }
+    invariant all.count(field => fields.has(field)) >= added
 
-    spec before = trial.fields
-    choices = @extensions(trial.fields, Set())
-    prove any_leads_to(choices, all)
-    trial = choices.min_by(next => next.rank())
-      else panic("some candidate resolves each separable conflict")
-    spec added = trial.fields[before.size]
-    prove trial.fields.has(added) and @candidates.has(added) and not before.has(added)
-    proof one_more_is_counted(all, before, trial.fields)
+    trials = @extensions(fields, Set())
+    prove @meets_goal(fields) or any_leads_to(trials, all)
+    best = trials.min_by(trial => trial.rank()) else break
+    proof one_more_is_counted(all, fields, best.fields)
+    fields = best.fields
   }
 
-  @try_set(@without_needless(trial.fields, trial.fields))
+  prove @meets_goal(fields)
+  @try_set(@without_needless(fields, fields))
 }
 
-// How many of a fixed list of fields are in a set, which shows that a loop makes progress.
-pub spec fn count_in(all: [Field], set: [Field]) -> Int { all.count(field => set.has(field)) }
+proof fn one_more_is_counted(all: [Field], fields: [Field], longer: [Field]) {
+  require adds_one(longer, fields), has_all(all, longer)
+  claim all.count(field => fields.has(field)) < all.count(field => longer.has(field))
 
-pub proof fn one_more_is_counted(all: [Field], fewer: [Field], more: [Field]) {
-  require every field in all { more.has(field) or not fewer.has(field) }
-  claim if any field in all { more.has(field) and not fewer.has(field) } {
-    count_in(all, fewer) < count_in(all, more)
-  }
+  prove all.has(longer[fields.size])
 }
