@@ -79,6 +79,21 @@ pub fn audit(calls: [Call], lifetime: Lifetime, options: Options = Options {}) -
     each.is_true_of(calls, result.key_parts, result.explanations.first() else [], lifetime)
   }
 
+  // A report that doesn't say it was cut short has left out nothing better.
+  claim if result.search_end is not :cut_short and result.proposals.first() is some(best) {
+    proposals.no_safe_key_earns_more(calls, lifetime, best.recorded_hits)
+  }
+
+  claim if result.search_end is not :cut_short {
+    waste.misses_no_waste(
+      result.waste,
+      calls,
+      result.key_parts,
+      result.explanations.first() else [],
+      lifetime,
+    )
+  }
+
   recorded = Recording(calls, lifetime)
   key_parts = recorded.key_parts
   proof key_parts_make_the_key(calls, key_parts)

@@ -65,12 +65,14 @@ pub proof fn counts_the_hits(is_hit: [Bool], sources: [Int], count: Int) {
   if count > 0 { counts_the_hits(is_hit, sources, count - 1) }
 }
 
-// Splitting classes never earns more hits. Each miss under the coarse classes has a source under
-// the fine ones, which is a miss there, and no two of them can share it.
+// Splitting classes never earns more hits, and only calls within a lifetime matter. Each miss under
+// the coarse classes has a source under the fine ones, which is a miss there, and no two share it.
 pub proof fn Timeline.finer_earns_no_more(self, fine: [Int], coarse: [Int]) {
   require @is_sorted(), fine.size == @times.size, coarse.size == @times.size
   require every a in 0..fine.size {
-    every b in 0..fine.size { fine[a] != fine[b] or coarse[a] == coarse[b] }
+    every b in 0..fine.size {
+      if fine[a] == fine[b] and @is_fresh(a, b) { coarse[a] == coarse[b] }
+    }
   }
 
   claim @hits(fine) <= @hits(coarse)

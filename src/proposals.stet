@@ -2,9 +2,9 @@
 
 import ./call { Call, Field, in_order }
 import ./recording { Recording }
-import ./rules { is_safe, recorded_hits }
+import ./rules { has_all, is_safe, recorded_hits }
 import ./search { Answers, Options, ResultCount, Search }
-import ./waste { with_free_parts }
+import ./waste { lacks_only_costly, still_lacks_only_costly, with_free_parts }
 
 // A key that joins no two recorded calls with different results less than a lifetime apart. That
 // says nothing about calls that weren't recorded.
@@ -29,6 +29,15 @@ pub spec fn Proposal.is_true_of(
     and @recorded_hits == recorded_hits(calls, @fields, lifetime)
     and @added == @fields.filter(field => not key_parts.has(field))
     and @dropped == key_parts.filter(part => not @fields.has(part))
+    and every part in @dropped {
+      recorded_hits(calls, @fields + [part], lifetime) < @recorded_hits
+    }
+}
+
+pub spec fn no_safe_key_earns_more(calls: [Call], lifetime: Duration, hits: Int) -> Bool {
+  every key: List<Field> {
+    if is_safe(calls, key, lifetime) { recorded_hits(calls, key, lifetime) <= hits }
+  }
 }
 
 // Returns the proposals with the most hits first, and then the fewest changes. There are none if
@@ -39,13 +48,18 @@ pub fn propose(recording: Recording, missing: [Field], options: Options) -> Answ
     each.is_true_of(recording.calls, recording.key_parts, recording.lifetime)
   }
 
+  claim if result.end is not :cut_short and result.items.first() is some(best) {
+    no_safe_key_earns_more(recording.calls, recording.lifetime, best.recorded_hits)
+  }
+
   repaired = recording.key_parts + missing
   if recording.joins_a_conflict(repaired) { return Answers { items: [], end: :complete } }
   search = safe_key_search(recording, proof_only(repaired))
   smallest = search.run(options)
   var drafts: List<Proposal> = [draft(recording, repaired)]
-  for fields in smallest.items {
-    invariant drafts.size > 0
+  for at, fields in smallest.items {
+    invariant drafts.size == at + 1
+    invariant at == 0 or search.hits_with(smallest.items[0]) <= drafts[1].recorded_hits
     invariant every each in drafts {
       each.is_true_of(recording.calls, recording.key_parts, recording.lifetime)
     }
@@ -53,7 +67,17 @@ pub fn propose(recording: Recording, missing: [Field], options: Options) -> Answ
     drafts.push(draft(recording, closest_key(search, fields)))
   }
 
+  spec reached = drafts[1].recorded_hits
   drafts.sort_by(each => (-each.recorded_hits, each.change_count()))
+  prove reached <= drafts[0].recorded_hits
+  prove every key: List<Field> {
+    if smallest.end is not :cut_short and is_safe(recording.calls, key, recording.lifetime) {
+      recording.hits_with(key) <= reached
+    }
+  } by {
+    safe_key_is_within_limit(search, key, search.hits_with(smallest.items[0]))
+  }
+
   Answers { items: worth_listing(drafts, options.max_results), end: smallest.end }
 }
 
@@ -64,23 +88,37 @@ fn safe_key_search(recording: Recording, safe_key: ProofOnly<List<Field>>) -> Se
   claim identical(result.recording, recording) and is_for_safe_keys(result)
 
   fields = candidates(recording)
-  prove every a in 0..recording.calls.size {
-    every b in 0..recording.calls.size {
-      if recording.conflict(a, b) { not recording.joins(fields, a, b) }
-    }
-  } by {
-    candidates_are_finest(recording, fields, safe_key, a, b)
-  }
-
-  Search(recording, [], fields, :among_equal_results)
+  prove recording.is_safe(stand_ins(recording, fields, safe_key))
+  prove recording.is_safe(fields)
+  search = Search(recording, [], fields, :among_equal_results)
+  prove every field in fields { search.candidates.has(field) }
+  prove has_all(search.candidates.keys(), fields)
+  search
 }
 
 spec fn is_for_safe_keys(search: Search) -> Bool {
-  every a in 0..search.recording.calls.size {
-    every b in 0..search.recording.calls.size {
-      search.must_separate(a, b) == search.recording.conflict(a, b)
+  search.fixed.is_empty()
+    and stand_for_all(search.recording, search.candidates.keys())
+    and every a in 0..search.recording.calls.size {
+      every b in 0..search.recording.calls.size {
+        search.must_separate(a, b) == search.recording.conflict(a, b)
+      }
     }
-  }
+}
+
+// Any safe key groups the calls just as some set of candidates does.
+proof fn safe_key_is_within_limit(search: Search, key: [Field], limit: Int) {
+  spec recording = search.recording
+
+  require is_for_safe_keys(search), search.is_hit_limit([], limit)
+  require is_safe(recording.calls, key, recording.lifetime)
+
+  claim recording.hits_with(key) <= limit
+
+  spec goal = stand_ins(recording, search.candidates.keys(), key)
+  recording.safe_by_position(key)
+  recording.finer_key_earns_no_more(key, search.fixed + goal)
+  prove search.counts_all_hits() and search.is_enough(goal)
 }
 
 // Every field, except inputs and context that group the calls just as a key part does. A key part
@@ -100,35 +138,42 @@ spec fn stand_for_all(recording: Recording, fields: [Field]) -> Bool {
   }
 }
 
-proof fn candidates_are_finest(
-  recording: Recording,
-  fields: [Field],
-  key: [Field],
-  a: Int,
-  b: Int,
-) {
-  require stand_for_all(recording, fields)
-  claim if recording.joins(fields, a, b) { recording.joins(key, a, b) }
+// The fields among these that make the same key.
+spec fn stand_ins(recording: Recording, fields: [Field], key: [Field]) -> [Field] {
+  opaque
 
-  prove every field in key {
-    recording.agree(field, a, b)
-      or not recording.joins(fields, a, b)
-      or (recording.key_parts + recording.input_fields).has(field)
+  require stand_for_all(recording, fields)
+  claim has_all(fields, result)
+  claim every a in 0..recording.calls.size {
+    every b in 0..recording.calls.size {
+      recording.joins(result, a, b) == recording.joins(key, a, b)
+    }
+  } by {
+    prove every field in key {
+      recording.agree(field, a, b) or (recording.key_parts + recording.input_fields).has(field)
+    }
   }
+
+  fields.filter(each => key.has(each) or any field in key { recording.are_alike(each, field) })
 }
 
 // Moves a safe key toward the current one, as far as it can go without losing hits.
 fn closest_key(search: Search, fields: [Field]) -> List<Field> {
   proved require is_for_safe_keys(search) and search.is_enough(fields)
-  claim search.recording.is_safe(result)
+  spec recording = search.recording
+  claim recording.is_safe(result) and lacks_only_costly(recording, result, recording.key_parts)
+  claim recording.hits_with(fields) <= recording.hits_with(result)
 
   var key = copy fields, added = fields.filter(field => field is not :key(_))
   loop {
-    invariant search.meets_goal(key)
+    invariant search.meets_goal(key) and recording.hits_with(fields) <= recording.hits_with(key)
     decreases added.size
 
     // Putting parts back can make an added field needless, and removing that can free more parts.
-    key = search.without_needless(with_free_parts(search.recording, key), added)
+    restored = with_free_parts(search.recording, key)
+    key = search.without_needless(restored, added)
+    proof recording.more_fields_earn_no_more(restored, key)
+    proof still_lacks_only_costly(recording, restored, key)
     still_added = added.filter(field => key.has(field))
     if still_added.size == added.size { return key }
     added = still_added
@@ -136,13 +181,16 @@ fn closest_key(search: Search, fields: [Field]) -> List<Field> {
 }
 
 fn draft(recording: Recording, key: [Field]) -> Proposal {
-  proved require recording.is_safe(key)
+  proved require recording.is_safe(key) and lacks_only_costly(recording, key, recording.key_parts)
+  claim recording.hits_with(key) <= result.recorded_hits
   claim result.is_true_of(recording.calls, recording.key_parts, recording.lifetime)
 
   fields = in_order(key)
   groups = recording.groups(fields)
   proof recording.hits_are_exact(groups, fields)
   proof recording.safe_by_position(fields)
+  proof recording.more_fields_earn_no_more(key, fields)
+  proof still_lacks_only_costly(recording, key, fields)
   Proposal {
     added: fields.filter(field => not recording.key_parts.has(field)),
     dropped: recording.key_parts.filter(part => not fields.has(part)),

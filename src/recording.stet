@@ -325,6 +325,33 @@ pub proof fn Recording.finer_key_earns_no_more(self, fine: [Field], coarse: [Fie
   @timeline().finer_earns_no_more(@classes(fine), @classes(coarse))
 }
 
+pub proof fn Recording.finer_groups_earn_no_more(self, groups: Groups, key: [Field]) {
+  require groups.item_count == @calls.size
+  require every a in 0..@calls.size {
+    every b in 0..@calls.size { not groups.joins(a, b) or @joins(key, a, b) }
+  }
+
+  claim @timeline().hits(groups.classes) <= @hits_with(key)
+
+  @classes_give_the_hits(@classes(key), key)
+  @timeline().finer_earns_no_more(groups.classes, @classes(key))
+}
+
+// The groups may split the calls that the key joins, but only where those are a lifetime apart.
+pub proof fn Recording.coarser_groups_earn_no_less(self, groups: Groups, key: [Field]) {
+  require groups.item_count == @calls.size
+  require every b in 0..@calls.size {
+    every a in 0..b {
+      if @joins(key, a, b) and @is_within_lifetime(a, b) { groups.joins(a, b) }
+    }
+  }
+
+  claim @hits_with(key) <= @timeline().hits(groups.classes)
+
+  @classes_give_the_hits(@classes(key), key)
+  @timeline().finer_earns_no_more(@classes(key), groups.classes)
+}
+
 pub proof fn Recording.more_fields_earn_no_more(self, more: [Field], fewer: [Field]) {
   require has_all(more, fewer)
   claim @hits_with(more) <= @hits_with(fewer)

@@ -50,7 +50,7 @@ pub type Search {
   pub readonly fixed: List<Field>,
   pub readonly candidates: Set<Field>,
   finest: Labels,
-  counted: CountedHits,
+  pub readonly counted: CountedHits,
 }
   claim @finest.of.size == @recording.calls.size
   claim every a in 0..@finest.of.size {
@@ -71,7 +71,9 @@ pub fn Search.new(
   counted: CountedHits,
 ) -> Search {
   from recording
-  claim identical(result.recording, recording) and result.fixed == fixed
+  claim identical(result.recording, recording)
+    and result.fixed == fixed
+    and result.counted == counted
   claim every field: Field { result.candidates.has(field) == candidates.has(field) }
 
   Search {
@@ -117,9 +119,27 @@ pub spec fn Search.is_answer(self, fields: [Field]) -> Bool {
   @is_enough(fields) and every field in fields { @needs(fields, field) }
 }
 
+pub spec fn Search.hits_with(self, fields: [Field]) -> Int { @recording.hits_with(@fixed + fields) }
+
+// All the hits of a set that meets the goal are counted, if only because it's safe.
+pub spec fn Search.counts_all_hits(self) -> Bool {
+  @counted is :all or every a in 0..@recording.calls.size {
+    every b in 0..@recording.calls.size { @must_separate(a, b) or not @recording.conflict(a, b) }
+  }
+}
+
+// No set that meets the goal and has these fields earns more than this.
+pub spec fn Search.is_hit_limit(self, fields: [Field], limit: Int) -> Bool {
+  not @counts_all_hits() or every goal: List<Field> {
+    if @is_enough(goal) and has_all(goal, fields) { @hits_with(goal) <= limit }
+  }
+}
+
 spec fn Search.is_measured(self, trial: Trial) -> Bool {
   (trial.conflicts == 0) == @meets_goal(trial.fields)
-    and every field in trial.fields { @candidates.has(field) }
+    and (every field in trial.fields { @candidates.has(field) })
+    and trial.hits <= @hits_with(trial.fields)
+    and @is_hit_limit(trial.fields, trial.hits)
 }
 
 // The goal set can be reached by adding fields that aren't excluded.
@@ -136,13 +156,16 @@ spec fn any_leads_to(trials: [Trial], goal: [Field]) -> Bool {
 // and mostly keep calls apart by chance.
 pub fn Search.run(self, options: Options) -> Answers<List<Field>> {
   claim result.items.size > 0 and every fields in result.items { @is_answer(fields) }
+  claim if result.end is not :cut_short { @is_hit_limit([], @hits_with(result.items[0])) }
 
   var open = Heap<Trial>(), found = List<Trial>(), trials = 0, end: SearchEnd = :complete
   open.push(@try_set([]), ranks_above)
   prove @is_enough(@candidates.keys())
   while found.size < options.max_results and open.pop(ranks_above) is some(trial) {
     invariant every each in open.items() { @is_measured(each) }
-    invariant every answer in found { @is_answer(answer.fields) }
+    invariant is_heap(open.items(), ranks_above)
+    invariant every answer in found { @is_answer(answer.fields) and @is_measured(answer) }
+    invariant if found.first() is some(best) { @is_hit_limit([], best.hits) }
     invariant if found.is_empty() {
       every goal: List<Field> { not @is_enough(goal) or any_leads_to(open.items(), goal) }
     }
@@ -152,7 +175,8 @@ pub fn Search.run(self, options: Options) -> Answers<List<Field>> {
     if found.any(answer => trial.hits * 2 < answer.hits) { break }
     if found.any(answer => answer.fields.all(field => trial.fields.has(field))) { continue }
     if trial.conflicts == 0 {
-      found.push(@try_set(@without_needless(trial.fields, trial.fields)))
+      prove if found.is_empty() { @is_hit_limit([], trial.hits) }
+      found.push(@trim(trial.fields))
     } else if trials < options.max_trials {
       more = @extensions(trial.fields, trial.excluded)
       trials += more.size
@@ -171,10 +195,21 @@ pub fn Search.run(self, options: Options) -> Answers<List<Field>> {
   Answers { items: found.map(answer => @listed(answer.fields)), end }
 }
 
+// Makes an answer of a set that meets the goal.
+fn Search.trim(self, fields: [Field]) -> Trial {
+  proved require @is_enough(fields)
+  claim @is_answer(result.fields) and @is_measured(result)
+  claim if @counts_all_hits() { @hits_with(fields) <= result.hits }
+
+  @try_set(@without_needless(fields, fields))
+}
+
 fn Search.listed(self, fields: [Field]) -> List<Field> {
   claim if @is_answer(fields) { @is_answer(result) }
+  claim @hits_with(fields) <= @hits_with(result)
 
   sorted = in_order(fields)
+  proof @recording.more_fields_earn_no_more(@fixed + fields, @fixed + sorted)
   prove every field in sorted { not @needs(fields, field) or @needs(sorted, field) } by {
     @still_needs(fields, sorted, field)
   }
@@ -194,9 +229,11 @@ pub proof fn Search.misses_goal_without(self, fields: [Field], field: Field, few
 fn push_all(edit open: Heap<Trial>, take trials: List<Trial>) {
   claim open.size == old open.size + old trials.size
   claim is_permutation(open.items(), (old open).items() + old trials)
+  claim if is_heap((old open).items(), ranks_above) { is_heap(open.items(), ranks_above) }
 
   for at, trial in take trials {
     invariant is_permutation(open.items(), (old open).items() + (old trials)[..at])
+    invariant if is_heap((old open).items(), ranks_above) { is_heap(open.items(), ranks_above) }
 
     open.push(trial, ranks_above)
   }
@@ -269,15 +306,51 @@ fn Search.measure(
   claim @is_measured(result) and result.fields == old fields
   claim identical(result.excluded, old excluded)
 
-  Trial {
-    hits: match @counted {
-      :all => @recording.hits(groups)
-      :among_equal_results => @recording.hits(groups.split(@recording.results))
-    },
-    conflicts: @conflicts(proof_only(fields), groups).size,
-    fields,
-    excluded,
+  conflicts = @conflicts(proof_only(fields), groups).size
+  hits = match @counted {
+    :all => @count_hits(proof_only(fields), groups)
+    :among_equal_results => @count_hits(proof_only(fields), groups.split(@recording.results))
   }
+
+  Trial { fields, excluded, hits, conflicts }
+}
+
+fn Search.count_hits(self, fields: ProofOnly<List<Field>>, groups: Groups) -> Size {
+  proved require @are_counted_groups_of(groups, fields)
+  claim result <= @hits_with(fields) and @is_hit_limit(fields, result)
+
+  hits = @recording.hits(groups)
+  proof @recording.finer_groups_earn_no_more(groups, @fixed + fields)
+  prove every goal: List<Field> {
+    if @counts_all_hits() and @is_enough(goal) and has_all(goal, fields) {
+      @hits_with(goal) <= hits
+    }
+  } by {
+    @goal_earns_no_more(groups, fields, goal)
+  }
+
+  hits
+}
+
+spec fn Search.are_counted_groups_of(self, groups: Groups, fields: [Field]) -> Bool {
+  groups.item_count == @recording.calls.size and every a, a_result in @recording.results.of {
+    every b, b_result in @recording.results.of {
+      groups.joins(a, b)
+        == (@recording.joins(@fixed, a, b)
+          and @recording.joins(fields, a, b)
+          and (@counted is :all or a_result == b_result))
+    }
+  }
+}
+
+proof fn Search.goal_earns_no_more(self, groups: Groups, fields: [Field], goal: [Field]) {
+  require @are_counted_groups_of(groups, fields),
+    @counts_all_hits(),
+    @meets_goal(goal),
+    has_all(goal, fields)
+  claim @hits_with(goal) <= @recording.timeline().hits(groups.classes)
+
+  @recording.coarser_groups_earn_no_less(groups, @fixed + goal)
 }
 
 // Tries each way to resolve one of a set's conflicts. There's none if it meets the goal.
@@ -355,7 +428,7 @@ proof fn Search.separates_with_a_field(self, goal: [Field], a: Int, b: Int) {
 // Keeps adding the most promising field, and never goes back to try another.
 fn Search.finish_greedily(self, start: [Field]) -> Trial {
   proved require every field in start { @candidates.has(field) }
-  claim @is_answer(result.fields)
+  claim @is_answer(result.fields) and @is_measured(result)
 
   spec all = @candidates.keys()
   prove @is_enough(all) and every field in @candidates { all.has(field) }
@@ -371,8 +444,7 @@ fn Search.finish_greedily(self, start: [Field]) -> Trial {
     fields = best.fields
   }
 
-  prove @meets_goal(fields)
-  @try_set(@without_needless(fields, fields))
+  @trim(fields)
 }
 
 proof fn one_more_is_counted(all: [Field], fields: [Field], longer: [Field]) {

@@ -36,6 +36,24 @@ pub spec fn Waste.is_true_of(
     }
 }
 
+// No choice of parts that adds no conflict earns more than the first entry, or than the whole key
+// if there's no entry.
+pub spec fn misses_no_waste(
+  found: [Waste],
+  calls: [Call],
+  key_parts: [Field],
+  missing: [Field],
+  lifetime: Duration,
+) -> Bool {
+  most = found.first()?.replay.hits else recorded_hits(calls, key_parts + missing, lifetime)
+  every kept: List<Field> {
+    if has_all(key_parts, kept)
+        and adds_no_conflict(calls, kept + missing, key_parts + missing, lifetime) {
+      recorded_hits(calls, kept + missing, lifetime) <= most
+    }
+  }
+}
+
 // Any conflict that the revised key joins was joined before.
 pub spec fn adds_no_conflict(
   calls: [Call],
@@ -68,17 +86,43 @@ pub fn find_waste(recording: Recording, missing: [Field], options: Options) -> A
     each.is_true_of(recording.calls, recording.key_parts, missing, recording.lifetime)
   }
 
+  claim if result.end is not :cut_short {
+    misses_no_waste(result.items, recording.calls, recording.key_parts, missing, recording.lifetime)
+  }
+
   search = Search(recording, missing, recording.key_parts, :all)
   needed = search.run(options)
   var found = List<Waste>()
-  for fields in needed.items {
+  spec before = recording.hits_with(recording.key_parts + missing)
+  for at, fields in needed.items {
+    invariant at > 0 or found.is_empty()
+    invariant at == 0
+      or search.hits_with(needed.items[0]) <= (found.first()?.replay.hits else before)
     invariant every each in found {
       each.is_true_of(recording.calls, recording.key_parts, missing, recording.lifetime)
     }
 
     proof goal_is_to_add_no_conflict(search, fields)
+    proof recording.more_fields_earn_no_more(missing + fields, fields + missing)
     waste = waste_outside(recording, fields, missing) else continue
     if not found.any(other => other.parts == waste.parts) { found.push(waste) }
+  }
+
+  prove every kept: List<Field> {
+    if needed.end is not :cut_short
+        and has_all(recording.key_parts, kept)
+        and adds_no_conflict(
+          recording.calls,
+          kept + missing,
+          recording.key_parts + missing,
+          recording.lifetime,
+        ) {
+      recording.hits_with(kept + missing) <= search.hits_with(needed.items[0])
+    }
+  } by {
+    goal_is_to_add_no_conflict(search, kept)
+    recording.more_fields_earn_no_more(kept + missing, missing + kept)
+    prove search.is_enough(kept)
   }
 
   Answers { items: found, end: needed.end }
@@ -121,17 +165,19 @@ fn waste_outside(recording: Recording, needed: [Field], missing: [Field]) -> Was
     waste.is_true_of(recording.calls, recording.key_parts, missing, recording.lifetime)
   }
 
+  claim recording.hits_with(needed + missing)
+    <= (result?.replay.hits else recording.hits_with(repaired))
+
   restored = with_free_parts(recording, needed + missing)
   kept = in_order(restored)
   parts = recording.key_parts.filter(part => not kept.has(part))
-  if parts.is_empty() { return none }
   proof recording.more_fields_earn_no_more(restored, kept)
-  prove every part in parts {
-    recording.hits_with(kept + [part]) < recording.hits_with(kept)
-  } by {
-    recording.more_fields_earn_no_more(kept + [part], restored + [part])
+  if parts.is_empty() {
+    proof recording.more_fields_earn_no_more(restored, repaired)
+    return none
   }
 
+  proof still_lacks_only_costly(recording, restored, kept)
   proof more_fields_add_no_conflict(
     recording.calls,
     kept,
@@ -184,5 +230,19 @@ pub fn with_free_parts(recording: Recording, fields: [Field]) -> List<Field> {
 pub spec fn lacks_only_costly(recording: Recording, key: [Field], parts: [Field]) -> Bool {
   every part in parts {
     key.has(part) or recording.hits_with(key + [part]) < recording.hits_with(key)
+  }
+}
+
+pub proof fn still_lacks_only_costly(recording: Recording, key: [Field], same: [Field]) {
+  require lacks_only_costly(recording, key, recording.key_parts), has_all(key, same)
+  claim if has_all(same, key) { lacks_only_costly(recording, same, recording.key_parts) }
+
+  if has_all(same, key) {
+    recording.more_fields_earn_no_more(key, same)
+    prove every part in recording.key_parts {
+      recording.hits_with(same + [part]) <= recording.hits_with(key + [part])
+    } by {
+      recording.more_fields_earn_no_more(same + [part], key + [part])
+    }
   }
 }
