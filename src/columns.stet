@@ -69,17 +69,12 @@ internal fn Column.labels(self, call_count: Size) -> Labels {
   missing: Size = @numbers.size
   var labels = List.filled(call_count, missing)
   for at, cell in @cells {
-    invariant labels.size == call_count
     invariant every done in 0..at { labels[@cells[done].position] == @cells[done].value }
     invariant every position in 0..call_count {
       @text_at(position) is not none or labels[position] == missing
     }
 
     labels[cell.position] = cell.value
-  }
-
-  prove every position in 0..call_count {
-    if @text_at(position) is some(text) { @numbers.get(text) == labels[position] }
   }
 
   Labels(labels, missing + 1)
@@ -117,13 +112,6 @@ fn Column.refine(self, edit labels: List<Size>, bound: Size) -> Size {
 
     edit label = labels[cell.position]
     label = new_labels.get_or_insert((label, cell.value), bound + new_labels.size)
-  }
-
-  prove every position in 0..labels.size {
-    if @text_at(position) is some(text) {
-      @numbers.get(text) is some(number)
-        and new_labels.get((given[position], number)) == labels[position]
-    }
   }
 
   bound + new_labels.size

@@ -66,7 +66,6 @@ pub fn Groups.split(self, labels: Labels) -> Groups {
   spec finer = refined(@classes, labels.of)
   var runs = Runs.empty(), scratch = Scratch(labels.count)
   for number in 0..@count() {
-    invariant scratch.label_count() == labels.count
     invariant are_classes(runs, finer)
     invariant every made in 0..runs.count() {
       every left in number..@count() { not @joins(runs.run(made)[0], @group(left)[0]) }
@@ -79,9 +78,7 @@ pub fn Groups.split(self, labels: Labels) -> Groups {
     spec before = runs
     group = @at(number)
     added = runs.add_by_label(group, labels, edit scratch)
-    prove every label in added { is_class(with_label(group, labels, label), finer) } by {
-      label_is_class(group, @classes, labels, finer, label)
-    }
+    prove every label in added { is_class(with_label(group, labels, label), finer) }
 
     prove every made in before.count()..runs.count() {
       label = added[made - before.count()]

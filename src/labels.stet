@@ -18,9 +18,7 @@ internal fn Labels.new(take labels: List<Size>, bound: Size) -> Labels {
   spec given = labels
   var renamed = List<Size?>.filled(bound, none), count: Size = 0
   for item, edit label in labels {
-    invariant count <= item and renamed.size == bound and labels.size == given.size
     invariant every done in 0..item { renamed[given[done]] == labels[done] }
-    invariant every later in item..labels.size { labels[later] == given[later] }
     invariant every a in 0..bound {
       if renamed[a] is some(new) {
         new < count and every b in 0..bound { a == b or renamed[b] != new }

@@ -58,7 +58,6 @@ pub fn propose(recording: Recording, missing: [Field], options: Options) -> Answ
   smallest = search.run(options)
   var drafts: List<Proposal> = [draft(recording, repaired)]
   for at, fields in smallest.items {
-    invariant drafts.size == at + 1
     invariant at == 0 or search.hits_with(smallest.items[0]) <= drafts[1].recorded_hits
     invariant every each in drafts {
       each.is_true_of(recording.calls, recording.key_parts, recording.lifetime)
@@ -204,9 +203,7 @@ fn worth_listing(drafts: [Proposal], max_results: ResultCount) -> List<Proposal>
   claim result.first() == drafts.first() and every each in result { drafts.has(each) }
 
   var listed = List<Proposal>()
-  for at, next in drafts {
-    invariant listed.first() == drafts[..at].first() and every each in listed { drafts.has(each) }
-
+  for next in drafts {
     if listed.size < max_results and next.is_worth_listing_after(listed) { listed.push(next) }
   }
 

@@ -146,12 +146,6 @@ pub spec fn Recording.is_safe(self, fields: [Field]) -> Bool {
 
 pub proof fn Recording.safe_by_position(self, fields: [Field]) {
   claim @is_safe(fields) == is_safe(@calls, fields, @lifetime)
-
-  prove every a, first in @indexes {
-    every b, second in @indexes {
-      @conflict(a, b) == are_in_conflict(@calls[first], @calls[second], @lifetime)
-    }
-  }
 }
 
 pub spec fn Recording.is_in_time_order(self, positions: [Size]) -> Bool {
@@ -320,6 +314,7 @@ pub proof fn Recording.finer_key_earns_no_more(self, fine: [Field], coarse: [Fie
 
   claim @hits_with(fine) <= @hits_with(coarse)
 
+  // Each key's hits are those of its classes, and the classes can be compared.
   @classes_give_the_hits(@classes(fine), fine)
   @classes_give_the_hits(@classes(coarse), coarse)
   @timeline().finer_earns_no_more(@classes(fine), @classes(coarse))
@@ -407,7 +402,6 @@ pub fn Recording.changes(self, groups: Groups) -> List<Pair> {
     group = groups.at(number)
     for at in 1..group.size {
       invariant before.is_prefix_of(pairs)
-      invariant every pair in pairs { @is_change(groups, pair.earlier, pair.later) }
       invariant every b in 0..at {
         every a in 0..b {
           if @results_differ(group[a], group[b]) {
@@ -516,7 +510,6 @@ fn Recording.add_separable_conflicts(self, group: [Size], labels: Labels, edit p
   // last one before it with another result, or the last one with another label.
   var other_result = group[0], other_label = group[0]
   for at in 1..group.size {
-    invariant (old pairs).is_prefix_of(pairs)
     invariant every new in first..pairs.size { @is_separable_in(group, labels, pairs[new]) }
     invariant is_last_unlike(group[..at], @results, other_result)
     invariant is_last_unlike(group[..at], labels, other_label)

@@ -103,12 +103,9 @@ fn count_labels(items: [Size], labels: Labels, edit counts: List<Size>, edit use
   claim lists_used(used, counts)
 
   for at, item in items {
-    invariant counts.size == labels.count
     invariant every each in 0..counts.size {
       counts[each] == with_label(items[..at], labels, each).size
     }
-
-    invariant lists_used(used, counts)
 
     label = labels.of[item]
     if counts[label] == 0 { used.push(label) }
@@ -140,14 +137,11 @@ fn make_room(
 
   spec var shared = List<Size>()
   for done, label in used {
-    invariant next_slots.size == counts.size and are_ends(ends, members.size)
-    invariant (old members).is_prefix_of(members) and (old ends).is_prefix_of(ends)
-    invariant ends.size == first + shared.size and has_no_repeats(shared)
-    invariant every at in 0..done { counts[used[at]] == 1 or shared.has(used[at]) }
     invariant every each in shared {
       every at in done..used.size { used[at] != each }
     }
 
+    // Each shared label points at the start of a run that's just long enough for its items.
     invariant every at, each in shared {
       each < counts.size
         and counts[each] > 1
@@ -205,8 +199,6 @@ fn place(
   }
 
   for at, item in items {
-    invariant next_slots.size == counts.size and members.size == (old members).size
-    invariant every slot in 0..base { members[slot] == (old members)[slot] }
     invariant every each in 0..counts.size {
       if counts[each] > 1 {
         next_slots[each] == starts[each] + with_label(items[..at], labels, each).size
@@ -221,7 +213,6 @@ fn place(
     }
 
     label = labels.of[item]
-    prove with_label(items[..at], labels, label).size < counts[label]
     if counts[label] == 1 { continue }
     members[next_slots[label]] = item
     next_slots[label] += 1

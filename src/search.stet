@@ -233,7 +233,6 @@ fn push_all(edit open: Heap<Trial>, take trials: List<Trial>) {
 
   for at, trial in take trials {
     invariant is_permutation(open.items(), (old open).items() + (old trials)[..at])
-    invariant if is_heap((old open).items(), ranks_above) { is_heap(open.items(), ranks_above) }
 
     open.push(trial, ranks_above)
   }
@@ -369,7 +368,6 @@ fn Search.extensions(self, fields: [Field], excluded: Set<Field>) -> List<Trial>
   choices = @choices(pair, excluded)
   prove every field in choices { not fields.has(field) }
   for at, field in choices {
-    invariant every trial in trials { @is_measured(trial) and adds_one(trial.fields, fields) }
     invariant every each in choices[..at] { tried.has(each) }
     invariant every each in excluded { tried.has(each) }
     invariant every goal: List<Field> {
@@ -450,6 +448,4 @@ fn Search.finish_greedily(self, start: [Field]) -> Trial {
 proof fn one_more_is_counted(all: [Field], fields: [Field], longer: [Field]) {
   require adds_one(longer, fields), has_all(all, longer)
   claim all.count(field => fields.has(field)) < all.count(field => longer.has(field))
-
-  prove all.has(longer[fields.size])
 }

@@ -126,6 +126,7 @@ fn closest_change(recording: Recording, group: [Size]) -> Pair? {
 
   var closest: Pair? = none
   for at in 1..group.size {
+    // It's the closest of all the pairs so far, and not just of the neighbors.
     invariant is_closest_change(recording, group, min(at, group.size), closest)
 
     (earlier, later) = (group[at - 1], group[at])
@@ -171,12 +172,6 @@ pub proof fn lists_the_unstable(
   require lists_every_unexplained(found, calls, lifetime)
   claim (any each in found { each.calls.has(index) })
     == not is_stable(calls, calls[index], lifetime)
-
-  prove every each in found {
-    if each.calls.has(index) { not is_stable(calls, calls[index], lifetime) }
-  } by {
-    prove have_same_inputs(calls[index], calls[each.earlier])
-  }
 
   prove every i, a in calls {
     every each in found {

@@ -95,12 +95,8 @@ pub fn find_waste(recording: Recording, missing: [Field], options: Options) -> A
   var found = List<Waste>()
   spec before = recording.hits_with(recording.key_parts + missing)
   for at, fields in needed.items {
-    invariant at > 0 or found.is_empty()
     invariant at == 0
       or search.hits_with(needed.items[0]) <= (found.first()?.replay.hits else before)
-    invariant every each in found {
-      each.is_true_of(recording.calls, recording.key_parts, missing, recording.lifetime)
-    }
 
     proof goal_is_to_add_no_conflict(search, fields)
     proof recording.more_fields_earn_no_more(missing + fields, fields + missing)
@@ -122,7 +118,6 @@ pub fn find_waste(recording: Recording, missing: [Field], options: Options) -> A
   } by {
     goal_is_to_add_no_conflict(search, kept)
     recording.more_fields_earn_no_more(kept + missing, missing + kept)
-    prove search.is_enough(kept)
   }
 
   Answers { items: found, end: needed.end }
@@ -238,7 +233,6 @@ pub proof fn still_lacks_only_costly(recording: Recording, key: [Field], same: [
   claim if has_all(same, key) { lacks_only_costly(recording, same, recording.key_parts) }
 
   if has_all(same, key) {
-    recording.more_fields_earn_no_more(key, same)
     prove every part in recording.key_parts {
       recording.hits_with(same + [part]) <= recording.hits_with(key + [part])
     } by {
