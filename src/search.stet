@@ -11,6 +11,8 @@ import ./recording { Recording }
 import ./replay { Pair }
 import ./rules { has_all }
 
+part search/proofs
+
 // How many of a set's conflicts are looked at to choose the one to resolve. It only affects speed.
 const conflict_sample_size = 256
 
@@ -135,22 +137,6 @@ pub spec fn Search.is_hit_limit(self, fields: [Field], limit: Int) -> Bool {
   }
 }
 
-spec fn Search.is_measured(self, trial: Trial) -> Bool {
-  (trial.conflicts == 0) == @meets_goal(trial.fields)
-    and (every field in trial.fields { @candidates.has(field) })
-    and trial.hits <= @hits_with(trial.fields)
-    and @is_hit_limit(trial.fields, trial.hits)
-}
-
-// The goal set can be reached by adding fields that aren't excluded.
-spec fn leads_to(fields: [Field], excluded: Set<Field>, goal: [Field]) -> Bool {
-  (every field in fields { goal.has(field) }) and every field in goal { not excluded.has(field) }
-}
-
-spec fn any_leads_to(trials: [Trial], goal: [Field]) -> Bool {
-  any trial in trials { leads_to(trial.fields, trial.excluded, goal) }
-}
-
 // Returns at least one set that meets the goal, with the most hits first. No field can be left out
 // of any of them. Sets with under half the hits of the best aren't looked for, since they're many
 // and mostly keep calls apart by chance.
@@ -217,15 +203,6 @@ fn Search.listed(self, fields: [Field]) -> List<Field> {
   sorted
 }
 
-pub proof fn Search.still_needs(self, fields: [Field], fewer: [Field], field: Field) {
-  claim if has_all(fields, fewer) and @needs(fields, field) { @needs(fewer, field) }
-}
-
-pub proof fn Search.misses_goal_without(self, fields: [Field], field: Field, fewer: [Field]) {
-  require @needs(fields, field), has_all(fields, fewer), not fewer.has(field)
-  claim not @meets_goal(fewer)
-}
-
 fn push_all(edit open: Heap<Trial>, take trials: List<Trial>) {
   claim open.size == old open.size + old trials.size
   claim is_permutation(open.items(), (old open).items() + old trials)
@@ -262,14 +239,6 @@ pub fn Search.without_needless(self, fields: [Field], optional: [Field]) -> List
 fn ranks_above(a: Trial, b: Trial) -> Bool { a.rank() < b.rank() }
 
 fn Trial.rank(self) -> (Int, Int, Int) { (-@hits, @conflicts, @fields.size) }
-
-spec fn Search.are_groups_of(self, groups: Groups, fields: [Field]) -> Bool {
-  groups.item_count == @recording.calls.size and every a in 0..groups.item_count {
-    every b in 0..groups.item_count {
-      groups.joins(a, b) == (@recording.joins(@fixed, a, b) and @recording.joins(fields, a, b))
-    }
-  }
-}
 
 fn Search.groups(self, fields: [Field]) -> Groups {
   claim @are_groups_of(result, fields)
@@ -331,27 +300,6 @@ fn Search.count_hits(self, fields: ProofOnly<List<Field>>, groups: Groups) -> Si
   hits
 }
 
-spec fn Search.are_counted_groups_of(self, groups: Groups, fields: [Field]) -> Bool {
-  groups.item_count == @recording.calls.size and every a, a_result in @recording.results.of {
-    every b, b_result in @recording.results.of {
-      groups.joins(a, b)
-        == (@recording.joins(@fixed, a, b)
-          and @recording.joins(fields, a, b)
-          and (@counted is :all or a_result == b_result))
-    }
-  }
-}
-
-proof fn Search.goal_earns_no_more(self, groups: Groups, fields: [Field], goal: [Field]) {
-  require @are_counted_groups_of(groups, fields),
-    @counts_all_hits(),
-    @meets_goal(goal),
-    has_all(goal, fields)
-  claim @hits_with(goal) <= @recording.timeline().hits(groups.classes)
-
-  @recording.coarser_groups_earn_no_less(groups, @fixed + goal)
-}
-
 // Tries each way to resolve one of a set's conflicts. There's none if it meets the goal.
 fn Search.extensions(self, fields: [Field], excluded: Set<Field>) -> List<Trial> {
   proved require every field in fields { @candidates.has(field) }
@@ -389,10 +337,6 @@ fn Search.extensions(self, fields: [Field], excluded: Set<Field>) -> List<Trial>
   trials
 }
 
-spec fn adds_one(longer: [Field], fields: [Field]) -> Bool {
-  longer.last() is some(added) and longer == fields + [added] and not fields.has(added)
-}
-
 // Returns a conflict that few candidates would resolve.
 fn Search.narrowest(self, conflicts: [Pair], excluded: Set<Field>) -> Pair? {
   proved require every pair in conflicts { @must_separate(pair.earlier, pair.later) }
@@ -418,11 +362,6 @@ fn Search.choices(self, pair: Pair, excluded: Set<Field>) -> List<Field> {
     .filter(field => @candidates.has(field) and not excluded.has(field))
 }
 
-proof fn Search.separates_with_a_field(self, goal: [Field], a: Int, b: Int) {
-  require @is_enough(goal), @must_separate(a, b)
-  claim any field in goal { @candidates.has(field) and not @recording.agree(field, a, b) }
-}
-
 // Keeps adding the most promising field, and never goes back to try another.
 fn Search.finish_greedily(self, start: [Field]) -> Trial {
   proved require every field in start { @candidates.has(field) }
@@ -443,9 +382,4 @@ fn Search.finish_greedily(self, start: [Field]) -> Trial {
   }
 
   @trim(fields)
-}
-
-proof fn one_more_is_counted(all: [Field], fields: [Field], longer: [Field]) {
-  require adds_one(longer, fields), has_all(all, longer)
-  claim all.count(field => fields.has(field)) < all.count(field => longer.has(field))
 }
