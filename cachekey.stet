@@ -42,6 +42,7 @@ pub type Report = report.Report
 pub fn audit(calls: [Call], lifetime: Lifetime, options: Options = Options {}) -> Report {
   claim never panics
   claim terminates
+  claim result.call_count == calls.size and result.lifetime == lifetime
 
   claim every each in result.proposals { each.is_true_of(calls, result.key_parts, lifetime) }
 

@@ -51,6 +51,7 @@ test "the conflicts agree with the model" (seed: u64) {
   calls = samples.generated(seed, each(Shape.all))
   for lifetime in [0s, 1s, 3s, 7s, 1h] {
     conflicts = audit(calls, lifetime).conflicts
+    expect conflicts.map(found => (Int(found.cause), calls[found.later].at)).is_sorted()
     for found in conflicts {
       (a, b) = (calls[found.earlier], calls[found.later])
       expect a.key == found.key and b.key == found.key and a.result != b.result and a.at <= b.at

@@ -67,6 +67,7 @@ test "the explanations agree with trying every set of fields" (seed: u64, max_tr
     hurried = audit(calls, lifetime, Options { max_trials: max_trials % 4 })
     for found in [report.explanations, hurried.explanations] {
       expect found.is_empty() == smallest.is_empty()
+      expect found.map(set => -deserved_hits(calls, set, lifetime)).is_sorted()
       expect found.all(set => smallest.has(set)) and Set.of(found).size == found.size
     }
 

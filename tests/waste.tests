@@ -59,6 +59,8 @@ test "the waste agrees with trying every set of key parts" (seed: u64, max_trial
       missing = report.explanations.first() else []
       repaired = key_parts + missing
       hits_before = model.hits(calls, repaired, lifetime).0
+      expect report.waste.map(waste => -waste.replay.hits).is_sorted()
+      expect Set.of(report.waste.map(waste => waste.parts)).size == report.waste.size
       for waste in report.waste {
         kept = waste.revised_key
         expect kept == report.key_parts.filter(part => not waste.parts.has(part)) + missing
