@@ -81,14 +81,24 @@ No key can keep apart two calls with the same inputs, context and key, so **ther
 The cache that's modeled starts empty, never runs out of room and stores a result the moment that a call misses. An audit of a million calls with 17 fields each took 15 to 25 seconds and 3.3 GB, including the calls themselves.
 
 ## What's proved and what's tested
-**Proved,** for calls that return:
-- `replay` counts exactly the hits of that cache. It reports a conflict exactly when the key joins two calls with different results less than a lifetime apart, and if it reports none, it reports no wrong hits.
-- The report's count of current hits is exact for the key parts that it lists. Collecting those parts is only tested.
+Two calls *conflict* if they have different results less than a lifetime apart, and a key is *safe* if it joins no two that do. The claims are in cachekey.stet, and the definitions that they share are in src/rules.stet.
 
-**Checked on every audit:** no proposal joins two conflicting calls, and its `recorded_hits` is exact. The search isn't proved, but it's proved that `audit` returns no proposal that breaks either rule, since it replays each one and would panic.
+**Proved,** for every recording, lifetime and choice of options:
+- **It finishes.** Nothing in the package panics or loops forever, unless memory runs out. That doesn't limit how long it takes.
+- **Proposals.** Each is safe, and its `recorded_hits`, `added` and `dropped` are exact. It only drops a key part that would cost it hits. There's at least one unless a conflict's cause is `:unexplained`, and in that case no key is safe.
+- **Conflicts.** Every key that maps to different results is reported, with `:missing_input` and `:unexplained` whenever it has them. Each entry names two calls that have that key and different results, with the cause that the table above gives them and exactly the fields on which they differ. So a result that only expired is never blamed on a missing input.
+- **Unexplained.** Any two conflicting calls with identical inputs and context are listed together. Each entry lists exactly the calls with those inputs, and names the closest two that conflict. `without_unexplained` removes exactly the listed calls.
+- **Explanations.** Each keeps apart all conflicting calls that share the current key and differ in an input or in context, and needs every one of its fields to do so. There's at least one exactly when there are such calls.
+- **Waste.** Compared with the current key plus the first explanation, each entry's key earns more hits and joins no new conflict. Each part that it drops would cost it hits.
+- **Hit counts.** The hits and wrong hits in `current`, in `waste` and from `replay` are exactly those of the modeled cache. Each of these names two conflicting calls that its key joins, unless there are none. `key_parts` joins exactly the calls whose recorded keys are equal.
+- **Nothing better is left out,** unless `search_end` is `:cut_short`. No safe key earns more hits than the first proposal. No other choice of parts to drop without a new conflict earns more than the first entry in `waste`, or gains anything if there's no entry.
+
+The proofs stop at the `Report`, and are about the calls that you pass in. They can't tell whether those were recorded faithfully, or whether your cache acts like the model. None of these rules relies on a check at run time. `stet add` proves the package again to confirm that it can't panic, which takes a minute or two.
 
 **Only tested,** by examples and against a model that compares every pair of calls and tries every set of fields:
-- The conflicts and their causes, the unexplained conflicts, the explanations, the waste and the number of wrong hits.
-- There's a proposal whenever a safe key exists. Unless the search was cut short, no safe key made of recorded fields earns more hits than the first.
-
-The summary's wording and its closing caveat are tested too.
+- That a search with enough trials isn't cut short, and which runners-up it finds.
+- The order of each list, apart from the first proposal and the first entry in `waste`. That includes which explanation comes first.
+- That no entry is repeated, and that `max_results` is obeyed.
+- That a proposal adds no field that it could do without.
+- When a key is reported as `:expiry` or `:undecided`. It's only proved that such an entry is true, and that the key has some entry.
+- The summary's wording, including its closing caveat and its warning that a search was cut short, and reading calls from JSON.
