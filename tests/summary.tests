@@ -36,3 +36,10 @@ test "a field's name can't add a line to a summary" {
   expect "{Field.context("accept-language")}" == "context.accept-language"
   expect "{Field.input("a\nb")}" == `input."a\nb"`
 }
+
+test "a key from a query string can't clear the terminal or reverse a line" {
+  calls = ["a", "b"].map(result => call(0, "q=\u{9b}2J\u{202e}", "\u{2028}={result}", result))
+  expect audit(calls, 1m)
+    .summary()
+    .contains(`{"q":"\u009b2J\u202e"}: calls 0 and 1 differ in [input."\u2028"]`)
+}
