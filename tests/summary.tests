@@ -1,4 +1,5 @@
-import cachekey { Field, Options, audit }
+import cachekey { Call, Field, Options, audit }
+import json
 import ./samples { Shape, call }
 
 const caveat = "All of this holds for the recorded calls only, and isn't proven for any others."
@@ -42,4 +43,23 @@ test "a key from a query string can't clear the terminal or reverse a line" {
   expect audit(calls, 1m)
     .summary()
     .contains(`{"q":"\u009b2J\u202e"}: calls 0 and 1 differ in [input."\u2028"]`)
+}
+
+test "any name or value is shown in full, with nothing that a terminal would act on" (text: Text) {
+  for odd in [0x0a, 0x1b, 0x7f, 0x85, 0x61c, 0x2029, 0x2066, 0x10fe80] {
+    name = "{text}{Char.of(u32(odd)) else panic("it's a character")}"
+    calls = ["a", "b"].map(result => Call {
+      at: Moment.epoch(),
+      inputs: Map.of_pairs([(name, result)]),
+      key: Map.of_pairs([(name, name)]),
+      result,
+    })
+
+    summary = audit(calls, 1m).summary()
+    expect not summary.char_list().any(char => char != '\n' and char.is_unsafe_to_print())
+    key_line = summary.lines()[4]
+    expect json.decode<Map<Text, Text>>(key_line.trim().cut_text(": calls 0 and 1 d").0)
+      == calls[0].key
+    expect json.decode<Text>("{Field.input(name)}".trim_prefix("input.")) == name
+  }
 }
