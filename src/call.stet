@@ -1,6 +1,7 @@
 // A recorded call, and the fields of it that a key can be made from.
 
 import json { Json }
+import ./printing { printable_json }
 import ./rules { has_all, has_no_repeats, key_of }
 
 // How long a cache may serve a result after storing it.
@@ -36,7 +37,7 @@ Field is Shown {
 fn printable(name: Str) -> Text {
   is_plain = not name.is_empty()
     and name.bytes.all(byte => byte.is_letter() or byte.is_digit() or byte is '_' | '-' | '.')
-  if is_plain { name } else { json.quote(name) }
+  if is_plain { name } else { printable_json(name) }
 }
 
 // Fields are listed with key parts first, then inputs, then context, and each kind by name.

@@ -1,8 +1,8 @@
 // What an audit found, as data and in words.
 
-import json
 import ./call { Field, Lifetime }
 import ./conflicts { Cause, Conflict }
+import ./printing { printable_json }
 import ./proposals { Proposal }
 import ./replay { Replay }
 import ./search { SearchEnd }
@@ -107,7 +107,7 @@ fn hits_text(replay: Replay) -> Text {
 }
 
 fn conflict_line(conflict: Conflict) -> Text {
-  calls = "{json.encode(conflict.key)}: calls {conflict.earlier} and {conflict.later}"
+  calls = "{printable_json(conflict.key)}: calls {conflict.earlier} and {conflict.later}"
   if conflict.differing.is_empty() {
     calls
   } else {

@@ -57,9 +57,9 @@ test "any name or value is shown in full, with nothing that a terminal would act
 
     summary = audit(calls, 1m).summary()
     expect not summary.char_list().any(char => char != '\n' and char.is_unsafe_to_print())
-    key_line = summary.lines()[4]
-    expect json.decode<Map<Text, Text>>(key_line.trim().cut_text(": calls 0 and 1 d").0)
-      == calls[0].key
-    expect json.decode<Text>("{Field.input(name)}".trim_prefix("input.")) == name
+    field = "{Field.input(name)}"
+    key = summary.lines()[4].trim_suffix(": calls 0 and 1 differ in [{field}]")
+    expect json.decode<Map<Text, Text>>(key) == calls[0].key
+    expect json.decode<Text>(field.trim_prefix("input.")) == name
   }
 }
