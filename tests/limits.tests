@@ -1,0 +1,27 @@
+import cachekey { audit }
+import ./samples { call }
+
+test "the likeliest explanation comes first, however many others keep as many hits" {
+  calls = [(1, "en", 1), (1, "fr", 2), (2, "en", 3), (3, "fr", 4)].map(((session, lang, n)) => {
+    others = "agent={n} cookie={n} device={n} etag={n} ip={n} port={n} referer={n} screen={n}"
+    call(n, "session={session}", "", lang, "{others} lang={lang}")
+  })
+
+  report = audit(calls, 1m)
+  expect report.explanations[0] == [:context("lang")]
+  expect report.waste.map(waste => waste.parts) == [[:key("session")]]
+}
+
+test "key parts that say the same thing don't crowd out a runner-up" {
+  calls = [(1, 1, "a"), (1, 2, "a"), (1, 4, "a"), (2, 1, "a"), (3, 3, "b")].map(
+    ((user, zone, result)) => {
+      key = "email={user} id={user} login={user} name={user} token={user} zone={zone}"
+      call(0, key, "page={result}", result)
+    }
+  )
+
+  report = audit(calls, 1m)
+  expect report.search_end == :complete
+  expect report.waste.map(waste => waste.replay.hits) == [2, 1]
+  expect report.proposals.map(proposal => proposal.recorded_hits) == [3, 2, 1]
+}
