@@ -67,15 +67,25 @@ test "the explanations agree with trying every set of fields" (seed: u64, max_tr
     hurried = audit(calls, lifetime, Options { max_trials: max_trials % 4 })
     for found in [report.explanations, hurried.explanations] {
       expect found.is_empty() == smallest.is_empty()
-      expect found.map(set => -deserved_hits(calls, set, lifetime)).is_sorted()
+      expect found.map(set => rank(calls, set, lifetime)).is_sorted()
       expect found.all(set => smallest.has(set)) and Set.of(found).size == found.size
     }
+
+    only = audit(calls, lifetime, Options { max_results: 1 }).explanations.first()
+    expect only.map(set => rank(calls, set, lifetime))
+      == smallest.map(set => rank(calls, set, lifetime)).min()
 
     for set in smallest.filter(each => not report.explanations.has(each)) {
       best = report.explanations[0]
       expect deserved_hits(calls, set, lifetime) * 2 < deserved_hits(calls, best, lifetime)
     }
   }
+}
+
+// The most hits come first, then the fewest distinct values, and then the fewest fields.
+fn rank(calls: [Call], added: [Field], lifetime: Duration) -> (Int, Int, Int) {
+  values = Set.of(calls.map(each => each.key_from(added)))
+  (-deserved_hits(calls, added, lifetime), values.size, added.size)
 }
 
 // The hits with these fields added to the key, among calls that have equal results.

@@ -1,5 +1,5 @@
-import cachekey { audit }
-import ./samples { call }
+import cachekey { Options, audit }
+import ./samples { Shape, call }
 
 test "the likeliest explanation comes first, however many others keep as many hits" {
   calls = [(1, "en", 1), (1, "fr", 2), (2, "en", 3), (3, "fr", 4)].map(((session, lang, n)) => {
@@ -24,4 +24,18 @@ test "key parts that say the same thing don't crowd out a runner-up" {
   expect report.search_end == :complete
   expect report.waste.map(waste => waste.replay.hits) == [2, 1]
   expect report.proposals.map(proposal => proposal.recorded_hits) == [3, 2, 1]
+}
+
+test "max_results only shortens the lists" (seed: u64) {
+  calls = samples.generated(seed, each(Shape.all))
+  for lifetime in [1s, 3s, 1h] {
+    full = audit(calls, lifetime, Options { max_results: 1000 })
+    for max_results in 1..=3 {
+      report = audit(calls, lifetime, Options { max_results })
+      expect report.search_end == :complete
+      expect report.explanations == full.explanations.first_items(max_results)
+      expect report.waste == full.waste.first_items(max_results)
+      expect report.proposals == full.proposals.first_items(max_results)
+    }
+  }
 }
