@@ -43,6 +43,7 @@
   the first explanation is always considered as a proposal.
 - A runner-up isn't proposed if it makes every change that a higher one does, or if it has fewer
   hits than the best and either earns none or changes nothing.
+- `max_results` only shortens the lists, after they're ranked. It's `max_trials` that ends a search.
 - A search that reaches `max_trials` with no answer goes on greedily until it has one.
 - A summary shows the values of conflicting keys, but no other values and no results. It writes
   them, and any odd name, as JSON in which every character that's unsafe to print is escaped.

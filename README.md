@@ -67,7 +67,7 @@ A field is `:key(name)`, `:input(name)` or `:context(name)`, and a call is named
 | `explanations` | Small sets of fields, any one of which supplies what the key is missing |
 | `waste` | Key parts that only cost hits, once the first explanation is in the key |
 | `proposals` | Revised keys, best first, with `fields`, `added`, `dropped` and `recorded_hits` |
-| `search_end` | `:complete`, or `:best_only` if runners-up may be missing, or `:cut_short` if better answers may be |
+| `search_end` | `:complete`, or `:best_only` if ties and runners-up may be missing, or `:cut_short` if better answers may be |
 
 | Two calls with one key and different results | Inputs or context differ | They're identical |
 |-|-|-|
@@ -76,7 +76,7 @@ A field is `:key(name)`, `:input(name)` or `:context(name)`, and a call is named
 
 No key can keep apart two calls with the same inputs, context and key, so **there are no proposals while a conflict's cause is `:unexplained`.** Record more context, or audit with a lifetime no longer than the smallest `gap` in `unexplained`, or stop caching those calls and audit `without_unexplained(calls, lifetime)`.
 
-`replay(calls, fields, lifetime)` tries any key on any recording, so use it to test a proposal on another day's calls. `call.key_from(fields)` gives a call's key. `audit` also takes `Options { max_results: 5, max_trials: 1000 }`, which limit each search's answers and work.
+`replay(calls, fields, lifetime)` tries any key on any recording, so use it to test a proposal on another day's calls. `call.key_from(fields)` gives a call's key. `audit` also takes `Options { max_results: 5, max_trials: 1000 }`, which limit the length of each of the three ranked lists, and the sets of fields that each search tries.
 
 The cache that's modeled starts empty, never runs out of room and stores a result the moment that a call misses. An audit of a million calls with 17 fields each took 15 to 25 seconds and 3.3 GB, including the calls themselves.
 

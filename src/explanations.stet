@@ -49,7 +49,7 @@ pub fn find_explanations(recording: Recording, options: Options) -> Answers<List
     answer_explains(search, fields)
   }
 
-  found
+  Answers { items: copy found.items.first_items(options.max_results), end: found.end }
 }
 
 // Where no conflict is unexplained, a missing input is all that can make the key unsafe.

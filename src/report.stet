@@ -67,7 +67,8 @@ pub fn Report.summary(self, max_examples: Size = 3) -> Text {
 
   match @search_end {
     :complete => {}
-    :best_only => lines.push("A search reached max_trials, so some runners-up may be missing.")
+    :best_only =>
+      lines.push("A search reached max_trials, so some ties and runners-up may be missing.")
     :cut_short =>
       lines.push("A search reached max_trials, so there may be better answers than these.")
   }

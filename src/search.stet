@@ -19,7 +19,7 @@ const conflict_sample_size = 256
 pub type ResultCount = Int where it >= 1
 
 pub data Options {
-  // The most answers that each search returns.
+  // The most explanations, entries of waste and proposals that a report lists.
   max_results: ResultCount = 5,
   // How many sets of fields each search tries before it settles for what it has. A trial takes one
   // pass over the recording. There can be exponentially many sets, so there has to be a limit.
@@ -30,7 +30,7 @@ pub data Options {
 pub type SearchEnd =
   // It didn't need more trials.
   | complete
-  // The first answer is the best, but some runners-up may be missing.
+  // No answer has more hits than the first, but some ties and runners-up may be missing.
   | best_only
   // There may be better answers than any that was found.
   | cut_short
@@ -140,6 +140,9 @@ pub spec fn Search.is_hit_limit(self, fields: [Field], limit: Int) -> Bool {
 // Returns at least one set that meets the goal, with the most hits first. No field can be left out
 // of any of them. Sets with under half the hits of the best aren't looked for, since they're many
 // and mostly keep calls apart by chance.
+//
+// It doesn't stop at max_results while it has trials left. Ties can only be ranked once they're all
+// found, and many sets may come to one entry in the report.
 pub fn Search.run(self, options: Options) -> Answers<List<Field>> {
   claim result.items.size > 0 and every fields in result.items { @is_answer(fields) }
   claim if result.end is not :cut_short { @is_hit_limit([], @hits_with(result.items[0])) }
@@ -147,7 +150,7 @@ pub fn Search.run(self, options: Options) -> Answers<List<Field>> {
   var open = Heap<Trial>(), found = List<Trial>(), trials = 0, end: SearchEnd = :complete
   open.push(@try_set([]), ranks_above)
   prove @is_enough(@candidates.keys())
-  while found.size < options.max_results and open.pop(ranks_above) is some(trial) {
+  while open.pop(ranks_above) is some(trial) {
     invariant every each in open.items() { @is_measured(each) }
     invariant is_heap(open.items(), ranks_above)
     invariant every answer in found { @is_answer(answer.fields) and @is_measured(answer) }
@@ -160,10 +163,12 @@ pub fn Search.run(self, options: Options) -> Answers<List<Field>> {
 
     if found.any(answer => trial.hits * 2 < answer.hits) { break }
     if found.any(answer => answer.fields.all(field => trial.fields.has(field))) { continue }
-    if trial.conflicts == 0 {
+    has_trials_left = trials < options.max_trials
+    if trial.conflicts == 0 and (has_trials_left or found.size < options.max_results) {
       prove if found.is_empty() { @is_hit_limit([], trial.hits) }
       found.push(@trim(trial.fields))
-    } else if trials < options.max_trials {
+      if has_trials_left { trials += trial.fields.size }  // It's tried without each of its fields.
+    } else if has_trials_left {
       more = @extensions(trial.fields, trial.excluded)
       trials += more.size
       push_all(edit open, more)

@@ -98,6 +98,7 @@ pub fn find_waste(recording: Recording, missing: [Field], options: Options) -> A
     invariant at == 0
       or search.hits_with(needed.items[0]) <= (found.first()?.replay.hits else before)
 
+    if found.size == options.max_results { break }
     proof goal_is_to_add_no_conflict(search, fields)
     proof recording.more_fields_earn_no_more(missing + fields, fields + missing)
     waste = waste_outside(recording, fields, missing) else continue

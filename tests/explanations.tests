@@ -47,7 +47,7 @@ test "four causes are found among 26 fields of noise, and the search says how fa
   causes = List.filled_by(4, flag => Field.context("f{flag}"))
   report = audit(calls, 1h, Options { max_trials: 100 })
   expect report.explanations[0] == causes and report.search_end == :best_only
-  expect audit(calls, 1h, Options { max_results: 1 }).search_end == :complete
+  expect audit(calls, 1h, Options { max_trials: 100_000 }).search_end == :complete
 
   hurried = audit(calls, 1h, Options { max_trials: 0 })
   expect hurried.explanations == [causes] and hurried.search_end == :cut_short

@@ -1,4 +1,4 @@
-import cachekey { Options, audit }
+import cachekey { Call, Options, audit }
 import ./samples { Shape, call }
 
 test "the likeliest explanation comes first, however many others keep as many hits" {
@@ -16,18 +16,25 @@ test "key parts that say the same thing don't crowd out a runner-up" {
   calls = [(1, 1, "a"), (1, 2, "a"), (1, 4, "a"), (2, 1, "a"), (3, 3, "b")].map(
     ((user, zone, result)) => {
       key = "email={user} id={user} login={user} name={user} token={user} zone={zone}"
-      call(0, key, "page={result}", result)
+      call(0, key, "user={user} zone={zone}", result)
     }
   )
 
   report = audit(calls, 1m)
   expect report.search_end == :complete
   expect report.waste.map(waste => waste.replay.hits) == [2, 1]
-  expect report.proposals.map(proposal => proposal.recorded_hits) == [3, 2, 1]
+  expect report.proposals.map(proposal => proposal.recorded_hits) == [2, 1]
 }
 
 test "max_results only shortens the lists" (seed: u64) {
-  calls = samples.generated(seed, each(Shape.all))
+  expect_only_shortened(samples.generated(seed, each(Shape.all)))
+}
+
+test "a runner-up is found that only gains its hits as it's moved toward the current key" {
+  expect_only_shortened(samples.generated(14239587686771512567, :short))
+}
+
+fn expect_only_shortened(calls: [Call]) {
   for lifetime in [1s, 3s, 1h] {
     full = audit(calls, lifetime, Options { max_results: 1000 })
     for max_results in 1..=3 {
