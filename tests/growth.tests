@@ -1,6 +1,7 @@
 // Each pass over a recording allocates, so the bytes that an audit asks for also measure its work.
 
 import cachekey { Call, audit }
+import random
 import sim
 import ./samples { call }
 
@@ -15,4 +16,29 @@ test "cache busters in the key don't make an audit quadratic" {
   })
 
   expect bytes_to_audit(calls, 10m) < 6 * bytes_to_audit(calls[..500], 10m)
+}
+
+// Where a recording has the names that only a few of its calls have.
+type Place = key | inputs | context | everywhere
+
+test "work grows with the recording, and not with its size times its names" (seed: u64) {
+  place = each(Place.all)
+  var rng = random.new(seed)
+  (page_count, calls_per_name) = (rng.between(1, 30), rng.between(1, 3))
+  calls = List.filled_by(800, second => {
+    (page, name) = ("{rng.below(page_count)}", "{second / (4 * calls_per_name)}")
+    var next = call(second, "page={page}", "page={page}", page)
+    if second % 4 == 1 {
+      if place is :key | :everywhere { next.key[name] = "" }
+      if place is :inputs | :everywhere { next.inputs[name] = "" }
+      if place is :context | :everywhere { next.context[name] = "" }
+    }
+
+    next
+  })
+
+  // Almost every call misses with the first lifetime, and hits with the second.
+  for lifetime in [1s, 1h] {
+    expect bytes_to_audit(calls, lifetime) < 6 * bytes_to_audit(calls[..200], lifetime)
+  }
 }
