@@ -115,7 +115,7 @@ pub fn audit(calls: [Call], lifetime: Lifetime, options: Options = Options {}) -
   Report {
     call_count: calls.size,
     lifetime,
-    current: replay(calls, key_parts, lifetime),
+    current: replays.replay(recorded, key_parts),
     key_parts,
     conflicts: found,
     unexplained: unexplained.find_unexplained(recorded),
@@ -139,7 +139,7 @@ pub fn replay(calls: [Call], fields: [Field], lifetime: Lifetime) -> Replay {
     is_joined_conflict(calls, fields, lifetime, pair.earlier, pair.later)
   }
 
-  replays.replay(calls, fields, lifetime)
+  replays.replay(Recording(calls, lifetime), fields)
 }
 
 // Returns the calls that are left once all those with the inputs of an unexplained conflict are

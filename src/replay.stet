@@ -1,8 +1,9 @@
 // Runs a recording through a cache, to see what a key would have earned and whether it's safe.
 
-import ./call { Call, Field, Lifetime, time_order }
+import ./call { Call, Field }
+import ./recording { Recording }
 import ./rules {
-  are_in_conflict, hits_so_far, is_joined_conflict, is_safe, recorded_hits, recorded_wrong_hits,
+  hits_so_far, is_joined_conflict, is_safe, key_of, recorded_hits, recorded_wrong_hits,
   stored_so_far, wrong_hits_so_far,
 }
 
@@ -31,97 +32,83 @@ pub spec fn Replay.is_exact(self, calls: [Call], fields: [Field], lifetime: Dura
     }
 }
 
-// The call whose result is in the cache under a key, and the latest call that had the key.
+// The positions of the call whose result is in the cache under a key, and of the latest call that
+// had the key.
 type Entry { stored: Size, latest: Size }
 
 // Replays the calls in time order, with a key that's made of these fields.
-pub fn replay(calls: [Call], fields: [Field], lifetime: Lifetime) -> Replay {
+pub fn replay(recording: Recording, fields: [Field]) -> Replay {
+  spec calls = recording.calls
+  spec lifetime = recording.lifetime
   claim result.is_exact(calls, fields, lifetime)
 
-  var cache = Map<List<Text?>, Entry>(), outcome = Replay { hits: 0, wrong_hits: 0, conflict: none }
-  order = time_order(calls)
-  for position, index in order {
+  order = recording.indexes
+  keys = recording.labels(fields)
+  var cache = Map<Size, Entry>(), outcome = Replay { hits: 0, wrong_hits: 0, conflict: none }
+  prove every a, first in order {
+    every b, second in order {
+      (keys.of[a] == keys.of[b]) == (key_of(calls[first], fields) == key_of(calls[second], fields))
+    }
+  }
+
+  for position, key in keys.of {
     invariant if outcome.conflict is some(pair) {
       is_joined_conflict(calls, fields, lifetime, pair.earlier, pair.later)
     }
 
-    invariant every key, entry in cache {
-      entry.stored < calls.size
-        and entry.latest < calls.size
-        and calls[entry.latest].key_from(fields) == key
-        and every p in position..order.size { calls[entry.latest].at <= calls[order[p]].at }
+    invariant every each, entry in cache {
+      entry.stored <= entry.latest < position and keys.of[entry.latest] == each
     }
 
     invariant if outcome.conflict is none {
-      every p in 0..position {
-        cache.get(calls[order[p]].key_from(fields)) is some(entry)
-          and calls[order[p]].at <= calls[entry.latest].at
-          and not are_in_conflict(calls[order[p]], calls[entry.latest], lifetime)
+      every done in 0..position {
+        cache.get(keys.of[done]) is some(entry)
+          and done <= entry.latest
+          and not recording.conflict(done, entry.latest)
       }
     }
 
     invariant if outcome.conflict is none {
-      is_safe_so_far(calls, order, position, fields, lifetime)
+      every b in 0..position {
+        every a in 0..b { keys.of[a] != keys.of[b] or not recording.conflict(a, b) }
+      }
     }
 
     invariant if outcome.conflict is none {
-      outcome.wrong_hits == 0 and every _, entry in cache {
-        calls[entry.stored].at <= calls[entry.latest].at
-          and calls[entry.stored].result == calls[entry.latest].result
-      }
+      outcome.wrong_hits == 0
+        and every _, entry in cache { not recording.results_differ(entry.stored, entry.latest) }
     }
 
     invariant outcome.hits == hits_so_far(calls, order, position, fields, lifetime)
     invariant outcome.wrong_hits == wrong_hits_so_far(calls, order, position, fields, lifetime)
-    invariant every key: List<Text?> {
-      cache.get(key)?.stored == stored_so_far(calls, order, position, fields, lifetime, key)
+    invariant every other, index in order {
+      stored = stored_so_far(calls, order, position, fields, lifetime, key_of(calls[index], fields))
+      if cache.get(keys.of[other]) is some(entry) {
+        stored == order[entry.stored]
+      } else {
+        stored is none
+      }
     }
 
-    call = calls[index]
-    key = call.key_from(fields)
-    var stored = index
+    var stored: Size = position
     if cache.get(key) is some(entry) {
       // Wherever two calls conflict, so do two neighbors between them.
-      latest = calls[entry.latest]
       if outcome.conflict is none
-          and call.at - latest.at < lifetime
-          and call.result != latest.result {
-        outcome.conflict = Pair { earlier: entry.latest, later: index }
+          and recording.is_within_lifetime(entry.latest, position)
+          and recording.results_differ(entry.latest, position) {
+        outcome.conflict = Pair { earlier: order[entry.latest], later: order[position] }
       }
 
-      if call.at - calls[entry.stored].at < lifetime {
+      if recording.is_within_lifetime(entry.stored, position) {
         stored = entry.stored
         outcome.hits += 1
-        if call.result != calls[stored].result { outcome.wrong_hits += 1 }
+        if recording.results_differ(stored, position) { outcome.wrong_hits += 1 }
       }
     }
 
-    cache.put(key, Entry { stored, latest: index })
+    cache.put(key, Entry { stored, latest: position })
   }
 
-  proof every_pair_is_covered(calls, order, fields, lifetime)
+  proof recording.safe_by_position(fields)
   outcome
-}
-
-spec fn is_safe_so_far(
-  calls: [Call],
-  order: [Size],
-  count: Int,
-  fields: [Field],
-  lifetime: Duration,
-) -> Bool {
-  every p in 0..count {
-    every q in 0..p {
-      calls[order[p]].key_from(fields) != calls[order[q]].key_from(fields)
-        or not are_in_conflict(calls[order[q]], calls[order[p]], lifetime)
-    }
-  }
-}
-
-proof fn every_pair_is_covered(calls: [Call], order: [Size], fields: [Field], lifetime: Duration) {
-  require every index in order { index < calls.size }
-  require every index in 0..calls.size { order.has(index) }
-  claim if is_safe_so_far(calls, order, order.size, fields, lifetime) {
-    is_safe(calls, fields, lifetime)
-  }
 }

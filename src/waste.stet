@@ -182,7 +182,7 @@ fn waste_outside(recording: Recording, needed: [Field], missing: [Field]) -> Was
     recording.lifetime,
   )
   proof recording.more_fields_earn_no_more(repaired, kept + [parts[0]])
-  Waste { parts, replay: replay(recording.calls, kept, recording.lifetime), revised_key: kept }
+  Waste { parts, replay: replay(recording, kept), revised_key: kept }
 }
 
 // Adds back each part of the current key that costs no hits. A tenant or a version may never vary
