@@ -55,6 +55,14 @@ pub fn in_order(fields: [Field]) -> List<Field> {
   fields.sorted_by(field => field.sort_key())
 }
 
+// Returns the fields that aren't among the others. A key can have as many parts as there are calls.
+pub fn without(fields: [Field], others: [Field]) -> List<Field> {
+  claim result == fields.filter(field => not others.has(field))
+
+  left_out = Set.of(others)
+  fields.filter(field => not left_out.has(field))
+}
+
 // Each field that the call has, once.
 internal fn Call.fields(self) -> List<Field> {
   claim every field: Field { result.has(field) == (@value_of(field) is not none) }

@@ -191,6 +191,10 @@ pub fn Columns.fields(self) -> List<Field> {
 // How many calls have the field.
 pub fn Columns.count(self, field: Field) -> Size { @by_field.get(field)?.cells.size else 0 }
 
+pub fn Columns.first_with(self, field: Field) -> Size? {
+  @by_field.get(field)?.cells.first()?.position
+}
+
 // Gives two calls the same label if they agree on all of these fields.
 pub fn Columns.labels(self, fields: [Field]) -> Labels {
   claim @are_labels_of(result, fields)

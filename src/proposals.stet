@@ -1,6 +1,6 @@
 // Proposes keys that join no conflicting calls, and that stay close to the current one.
 
-import ./call { Call, Field, in_order }
+import ./call { Call, Field, in_order, without }
 import ./recording { Recording }
 import ./rules { has_all, is_safe, recorded_hits }
 import ./search { Answers, Options, ResultCount, Search }
@@ -126,9 +126,21 @@ fn candidates(recording: Recording) -> List<Field> {
   claim stand_for_all(recording, result)
 
   parts = recording.key_parts
-  parts + recording.input_fields.filter(
-    field => not parts.any(part => recording.are_twins(part, field))
-  )
+  by_first_call = parts.group_by(part => recording.first_with(part))
+  prove every _, rivals in by_first_call { has_all(parts, rivals) }
+  var fields = copy parts
+  for at, field in recording.input_fields {
+    invariant has_all(fields, parts)
+    invariant every done in recording.input_fields[..at] {
+      fields.has(done) or any part in parts { recording.are_alike(part, done) }
+    }
+
+    has_twin = by_first_call.get(recording.first_with(field)) is some(rivals)
+      and rivals.any(part => recording.are_twins(part, field))
+    if not has_twin { fields.push(field) }
+  }
+
+  fields
 }
 
 spec fn stand_for_all(recording: Recording, fields: [Field]) -> Bool {
@@ -191,8 +203,8 @@ fn draft(recording: Recording, key: [Field]) -> Proposal {
   proof recording.more_fields_earn_no_more(key, fields)
   proof still_lacks_only_costly(recording, key, fields)
   Proposal {
-    added: fields.filter(field => not recording.key_parts.has(field)),
-    dropped: recording.key_parts.filter(part => not fields.has(part)),
+    added: without(fields, recording.key_parts),
+    dropped: without(recording.key_parts, fields),
     recorded_hits: recording.hits(groups),
     fields,
   }
@@ -220,6 +232,6 @@ fn Proposal.is_worth_listing_after(self, better: [Proposal]) -> Bool {
   }
 
   not better.any(other => {
-    other.added.all(field => @added.has(field)) and other.dropped.all(part => @dropped.has(part))
+    without(other.added, @added).is_empty() and without(other.dropped, @dropped).is_empty()
   })
 }

@@ -220,6 +220,9 @@ pub fn Recording.are_twins(self, first: Field, second: Field) -> Bool {
   @columns.are_twins(first, second)
 }
 
+// The position of the first call that has the field, if any does.
+pub fn Recording.first_with(self, field: Field) -> Size? { @columns.first_with(field) }
+
 internal fn Recording.call_at(self, position: Size) -> read Call {
   proved require position < @calls.size
 

@@ -1,6 +1,6 @@
 // Finds the parts of the current key that only cost hits.
 
-import ./call { Call, Field, in_order }
+import ./call { Call, Field, in_order, without }
 import ./recording { Recording }
 import ./replay { Replay, replay }
 import ./rules { are_in_conflict, has_all, joins, recorded_hits }
@@ -166,7 +166,7 @@ fn waste_outside(recording: Recording, needed: [Field], missing: [Field]) -> Was
 
   restored = with_free_parts(recording, needed + missing)
   kept = in_order(restored)
-  parts = recording.key_parts.filter(part => not kept.has(part))
+  parts = without(recording.key_parts, kept)
   proof recording.more_fields_earn_no_more(restored, kept)
   if parts.is_empty() {
     proof recording.more_fields_earn_no_more(restored, repaired)
