@@ -210,19 +210,46 @@ pub fn Columns.labels(self, fields: [Field]) -> Labels {
       every b in 0..@call_count { (labels[a] == labels[b]) == @agree(fields[..at], a, b) }
     }
 
-    // All calls agree on a field that none has.
-    column = @by_field.get(field) else continue
-    if bound > 2 * @call_count {
-      // Most of the labels below the bound are out of use, so start from smaller ones.
-      packed = Labels(labels, bound)
-      labels = copy packed.of
-      bound = packed.count
-    }
-
-    bound = column.refine(edit labels, bound)
+    bound = @refine(edit labels, bound, field)
   }
 
   Labels(labels, bound)
+}
+
+// Changes the labels so that they also keep apart calls that disagree on the field. Returns the new
+// bound on them.
+internal fn Columns.refine(self, edit labels: List<Size>, bound: Size, field: Field) -> Size {
+  proved require labels.size == @call_count and every label in labels { label < bound }
+  spec given = old labels
+  claim labels.size == @call_count and every label in labels { label < result }
+  claim every a in 0..@call_count {
+    every b in 0..@call_count {
+      (labels[a] == labels[b])
+        == (given[a] == given[b] and @text_at(a, field) == @text_at(b, field))
+    }
+  }
+
+  // All calls agree on a field that none has.
+  column = @by_field.get(field) else return bound
+  if bound <= 2 * @call_count { return column.refine(edit labels, bound) }
+
+  // Most of the labels below the bound are out of use, so start from smaller ones.
+  packed = Labels(labels, bound)
+  labels = copy packed.of
+  column.refine(edit labels, packed.count)
+}
+
+// Numbers the field's value at each position that has one.
+pub fn Columns.values(self, field: Field) -> Map<Size, Size> {
+  claim every position, _ in result { position < @call_count }
+  claim every a in 0..@call_count {
+    result.has(a) == (@text_at(a, field) is not none) and every b in 0..@call_count {
+      (result.get(a) == result.get(b)) == (@text_at(a, field) == @text_at(b, field))
+    }
+  }
+
+  column = @by_field.get(field) else return Map()
+  Map.of(column.cells, cell => (cell.position, cell.value))
 }
 
 // Whether the same calls have both fields, and agree on one exactly when they agree on the other.

@@ -88,6 +88,72 @@ pub proof fn Timeline.finer_earns_no_more(self, fine: [Int], coarse: [Int]) {
   pigeonhole(coarse_misses, miss => fine_sources.get(miss) else 0, fine_misses)
 }
 
+// If a call's fine class has none of the coarse misses, it needs one more miss of its own.
+pub proof fn Timeline.parting_hits_costs(self, fine: [Int], coarse: [Int], parted: Int) {
+  require @is_sorted(), fine.size == @times.size, coarse.size == @times.size
+  require every a in 0..fine.size {
+    every b in 0..fine.size { fine[a] != fine[b] or coarse[a] == coarse[b] }
+  }
+
+  require 0 <= parted < fine.size
+  require every a, source in @sources(coarse) { fine[a] != fine[parted] or source != a }
+  claim @hits(fine) < @hits(coarse)
+
+  spec fine_sources = @sources(fine)
+  spec apart = misses(@sources(coarse)) + [parted]
+  prove every a in apart {
+    every b in apart { a == b or fine_sources[a] != fine_sources[b] }
+  }
+
+  pigeonhole(apart, each => fine_sources.get(each) else 0, misses(fine_sources))
+}
+
+// A call that isn't among these misses under both sets of classes, or under neither.
+pub proof fn Timeline.others_miss_alike(
+  self,
+  fine: [Int],
+  coarse: [Int],
+  positions: [Int],
+  count: Int,
+) {
+  require fine.size == @times.size, coarse.size == @times.size, 0 <= count <= @times.size
+  require every b in 0..fine.size {
+    every a in 0..b {
+      if @is_fresh(a, b) and not positions.has(b) {
+        (fine[a] == fine[b]) == (coarse[a] == coarse[b])
+          and not (coarse[a] == coarse[b] and positions.has(a))
+      }
+    }
+  }
+
+  claim every a in 0..count {
+    positions.has(a) or (@sources(fine)[a] == a) == (@sources(coarse)[a] == a)
+  }
+
+  if count > 0 { @others_miss_alike(fine, coarse, positions, count - 1) }
+}
+
+pub spec fn count_misses(sources: [Int], positions: [Size]) -> Int {
+  positions.count(position => sources.get(position) == position)
+}
+
+pub proof fn only_these_count(first: [Int], second: [Int], positions: [Size], count: Int) {
+  require 0 <= count <= first.size, count <= second.size
+  require every b, position in positions {
+    position < count and every a in 0..b { positions[a] < position }
+  }
+
+  require every a in 0..count { positions.has(a) or (first[a] == a) == (second[a] == a) }
+  claim count_hits(first, count) + count_misses(first, positions)
+    == count_hits(second, count) + count_misses(second, positions)
+
+  if positions.last() == count - 1 {
+    only_these_count(first, second, positions[..positions.size - 1], count - 1)
+  } else if count > 0 {
+    only_these_count(first, second, positions, count - 1)
+  }
+}
+
 spec fn misses(sources: [Int]) -> [Int] {
   opaque
 

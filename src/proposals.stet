@@ -4,7 +4,7 @@ import ./call { Call, Field, in_order, without }
 import ./recording { Recording }
 import ./rules { has_all, is_safe, recorded_hits }
 import ./search { Answers, Options, ResultCount, Search }
-import ./waste { lacks_only_costly, still_lacks_only_costly, with_free_parts }
+import ./waste { with_free_parts }
 
 // A key that joins no two recorded calls with different results less than a lifetime apart. That
 // says nothing about calls that weren't recorded.
@@ -172,7 +172,7 @@ spec fn stand_ins(recording: Recording, fields: [Field], key: [Field]) -> [Field
 fn closest_key(search: Search, fields: [Field]) -> List<Field> {
   proved require is_for_safe_keys(search) and search.is_enough(fields)
   spec recording = search.recording
-  claim recording.is_safe(result) and lacks_only_costly(recording, result, recording.key_parts)
+  claim recording.is_safe(result) and recording.lacks_only_costly(result, recording.key_parts)
   claim recording.hits_with(fields) <= recording.hits_with(result)
 
   var key = copy fields, added = fields.filter(field => field is not :key(_))
@@ -184,7 +184,7 @@ fn closest_key(search: Search, fields: [Field]) -> List<Field> {
     restored = with_free_parts(search.recording, key)
     key = search.without_needless(restored, added)
     proof recording.more_fields_earn_no_more(restored, key)
-    proof still_lacks_only_costly(recording, restored, key)
+    proof recording.more_fields_lack_only_costly(key, restored, recording.key_parts)
     still_added = added.filter(field => key.has(field))
     if still_added.size == added.size { return key }
     added = still_added
@@ -192,7 +192,7 @@ fn closest_key(search: Search, fields: [Field]) -> List<Field> {
 }
 
 fn draft(recording: Recording, key: [Field]) -> Proposal {
-  proved require recording.is_safe(key) and lacks_only_costly(recording, key, recording.key_parts)
+  proved require recording.is_safe(key) and recording.lacks_only_costly(key, recording.key_parts)
   claim recording.hits_with(key) <= result.recorded_hits
   claim result.is_true_of(recording.calls, recording.key_parts, recording.lifetime)
 
@@ -201,7 +201,7 @@ fn draft(recording: Recording, key: [Field]) -> Proposal {
   proof recording.hits_are_exact(groups, fields)
   proof recording.safe_by_position(fields)
   proof recording.more_fields_earn_no_more(key, fields)
-  proof still_lacks_only_costly(recording, key, fields)
+  proof recording.more_fields_lack_only_costly(fields, key, recording.key_parts)
   Proposal {
     added: without(fields, recording.key_parts),
     dropped: without(recording.key_parts, fields),

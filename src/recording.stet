@@ -6,7 +6,7 @@
 import ./call { Call, Field, Lifetime, time_order }
 import ./columns { Column, Columns }
 import ./groups { Groups }
-import ./hits { Timeline, counts_the_hits }
+import ./hits { Timeline, count_misses, counts_the_hits, only_these_count }
 import ./labels { Labels }
 import ./replay { Pair }
 import ./rules {
@@ -14,7 +14,7 @@ import ./rules {
   input_fields_make_the_inputs, joins, recorded_hits,
 }
 
-part recording/counting, recording/pairs
+part recording/counting, recording/pairs, recording/rare_fields
 
 pub type Recording {
   pub readonly calls: [Call],
@@ -179,7 +179,7 @@ pub fn Recording.labels(self, fields: [Field]) -> Labels {
 pub fn Recording.groups(self, fields: [Field]) -> Groups {
   claim @are_groups_of(result, fields)
 
-  rare = fields.filter(field => not @common_labels.has(field))
+  rare = fields.filter(field => @is_rare(field))
   var groups = Groups(@columns.labels(rare))
   for at, field in fields {
     invariant groups.item_count == @calls.size

@@ -173,7 +173,7 @@ fn waste_outside(recording: Recording, needed: [Field], missing: [Field]) -> Was
     return none
   }
 
-  proof still_lacks_only_costly(recording, restored, kept)
+  proof recording.more_fields_lack_only_costly(kept, restored, recording.key_parts)
   proof more_fields_add_no_conflict(
     recording.calls,
     kept,
@@ -191,53 +191,31 @@ pub fn with_free_parts(recording: Recording, fields: [Field]) -> List<Field> {
   claim has_all(result, fields)
   claim every field in result { fields.has(field) or recording.key_parts.has(field) }
   claim recording.hits_with(result) == recording.hits_with(fields)
-  claim lacks_only_costly(recording, result, recording.key_parts)
+  claim recording.lacks_only_costly(result, recording.key_parts)
 
+  lacking = without(recording.key_parts, fields)
+  common = lacking.filter(part => not recording.is_rare(part))
   var kept = copy fields, groups = recording.groups(fields)
   hits = recording.hits(groups)
   proof recording.hits_are_exact(groups, fields)
-  for at, part in recording.key_parts {
+  for at, part in common {
     invariant has_all(kept, fields)
     invariant every field in kept { fields.has(field) or recording.key_parts.has(field) }
     invariant recording.are_groups_of(groups, kept) and recording.hits_with(kept) == hits
-    invariant lacks_only_costly(recording, kept, recording.key_parts[..at])
+    invariant recording.lacks_only_costly(kept, common[..at])
 
-    if kept.has(part) { continue }
     finer = recording.split(groups, part)
     spec more = kept + [part]
     proof recording.hits_are_exact(finer, more)
     proof recording.more_fields_earn_no_more(more, kept)
-    prove every other in recording.key_parts {
-      recording.hits_with(more + [other]) <= recording.hits_with(kept + [other])
-    } by {
-      recording.more_fields_earn_no_more(more + [other], kept + [other])
-    }
-
+    proof recording.more_fields_lack_only_costly(more, kept, common[..at])
     if recording.hits(finer) == hits {
       kept.push(part)
       groups = finer
     }
   }
 
-  kept
-}
-
-// Adding any of the parts that the key lacks would cost it hits.
-pub spec fn lacks_only_costly(recording: Recording, key: [Field], parts: [Field]) -> Bool {
-  every part in parts {
-    key.has(part) or recording.hits_with(key + [part]) < recording.hits_with(key)
-  }
-}
-
-pub proof fn still_lacks_only_costly(recording: Recording, key: [Field], same: [Field]) {
-  require lacks_only_costly(recording, key, recording.key_parts), has_all(key, same)
-  claim if has_all(same, key) { lacks_only_costly(recording, same, recording.key_parts) }
-
-  if has_all(same, key) {
-    prove every part in recording.key_parts {
-      recording.hits_with(same + [part]) <= recording.hits_with(key + [part])
-    } by {
-      recording.more_fields_earn_no_more(same + [part], key + [part])
-    }
-  }
+  restored = recording.with_free_rare(kept, lacking.filter(part => recording.is_rare(part)))
+  proof recording.more_fields_lack_only_costly(restored, kept, common)
+  restored
 }

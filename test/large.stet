@@ -37,6 +37,11 @@ fn cache_busters(call_count: Int) -> List<Call> {
   })
 }
 
+// The same, but the key takes in the whole query, so each of those names is a part of it.
+fn busted_key(call_count: Int) -> List<Call> {
+  cache_busters(call_count).map(call => Call { ..call, key: call.inputs })
+}
+
 fn expect_best_key(shape: Str, calls: [Call], fields: [Field]) {
   start = Clock.monotonic()
   report = cachekey.audit(calls, 10m)
@@ -59,4 +64,5 @@ fn main() {
     :context("language"),
   ])
   expect_best_key("cache busters", cache_busters(call_count), [:key("site"), :input("page")])
+  expect_best_key("busted key", busted_key(call_count), [:key("page")])
 }

@@ -1,4 +1,5 @@
 import cachekey { Options, Replay, Waste, audit }
+import random
 import ./model
 import ./samples { Shape, call, key_parts }
 
@@ -81,6 +82,24 @@ test "the waste agrees with trying every set of key parts" (seed: u64, max_trial
       if report.search_end is not :cut_short {
         expect most_hits == (report.waste.first()?.replay.hits else hits_before)
       }
+    }
+  }
+}
+
+test "a part that few calls have is dropped exactly if it costs hits" (seed: u64) {
+  var rng = random.new(seed)
+  calls = List.filled_by(50, _ => {
+    page = rng.below(3)
+    buster = if rng.chance(0.4) { "n{rng.below(15)}={rng.below(2)}" } else { "" }
+    call(rng.below(100), "page={page} {buster}", "page={page}", "{page}")
+  })
+
+  for lifetime in [3s, 10s, 1h] {
+    report = audit(calls, lifetime)
+    kept = report.waste.first()?.revised_key else report.key_parts
+    most_hits = model.hits(calls, [:key("page")], lifetime).0
+    for part in report.key_parts {
+      expect (model.hits(calls, kept + [part], lifetime).0 == most_hits) == kept.has(part)
     }
   }
 }

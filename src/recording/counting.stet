@@ -114,6 +114,30 @@ pub proof fn Recording.more_fields_earn_no_more(self, more: [Field], fewer: [Fie
   @finer_key_earns_no_more(more, fewer)
 }
 
+// Adding any of the parts that the key lacks would cost it hits.
+pub spec fn Recording.lacks_only_costly(self, key: [Field], parts: [Field]) -> Bool {
+  every part in parts { key.has(part) or @hits_with(key + [part]) < @hits_with(key) }
+}
+
+pub proof fn Recording.more_fields_lack_only_costly(
+  self,
+  more: [Field],
+  key: [Field],
+  parts: [Field],
+) {
+  claim if has_all(more, key)
+      and @hits_with(key) <= @hits_with(more)
+      and @lacks_only_costly(key, parts) {
+    @lacks_only_costly(more, parts)
+  }
+
+  if has_all(more, key) {
+    prove every part in parts { @hits_with(more + [part]) <= @hits_with(key + [part]) } by {
+      @more_fields_earn_no_more(more + [part], key + [part])
+    }
+  }
+}
+
 spec fn Recording.are_classes_of(self, classes: [Int], fields: [Field]) -> Bool {
   classes.size == @calls.size and every a in 0..@calls.size {
     every b in 0..@calls.size { (classes[a] == classes[b]) == @joins(fields, a, b) }
@@ -124,7 +148,7 @@ spec fn Recording.are_classes_of(self, classes: [Int], fields: [Field]) -> Bool 
 spec fn Recording.classes(self, fields: [Field]) -> [Int] {
   opaque
 
-  claim @are_classes_of(result, fields)
+  claim @are_classes_of(result, fields) and every class in result { 0 <= class < @calls.size }
 
   positions = range_list(0, @calls.size)
   positions.map(a => positions.find_where(b => @joins(fields, a, b)) else a)

@@ -1,0 +1,284 @@
+// Finds which fields a key can gain without losing hits, where each is in only a few calls. A cache
+// buster is a field of its own, so there can be too many to give each a pass over the recording.
+
+part of recording
+
+pub fn Recording.is_rare(self, field: Field) -> Bool { not @common_labels.has(field) }
+
+// Adds each of the fields to the key in turn, unless it would cost hits.
+pub fn Recording.with_free_rare(self, key: [Field], fields: [Field]) -> List<Field> {
+  claim has_all(result, key) and every field in result { key.has(field) or fields.has(field) }
+  claim @hits_with(result) == @hits_with(key)
+  claim @lacks_only_costly(result, fields)
+
+  if fields.is_empty() { return copy key }
+  start = @labels(key)
+  baseline = @baseline(start, proof_only(key))
+  var kept = copy key, labels = copy start.of, bound = start.count
+  for at, field in fields {
+    invariant has_all(kept, key) and every each in kept { key.has(each) or fields.has(each) }
+    invariant @label_alike(labels, kept) and every label in labels { label < bound }
+    invariant @hits_with(kept) == @hits_with(key)
+    invariant @lacks_only_costly(kept, fields[..at])
+
+    if not @costs_hits(field, baseline, labels, proof_only(kept)) {
+      proof @more_fields_earn_no_more(kept + [field], kept)
+      proof @more_fields_lack_only_costly(kept + [field], kept, fields[..at])
+      kept.push(field)
+      bound = @columns.refine(edit labels, bound, field)
+    }
+  }
+
+  kept
+}
+
+// What the cache did under the key, before any field was added.
+type Baseline {
+  key: ProofOnly<List<Field>>,
+  misses: Set<Size>,
+  // The number of each call's burst, and the calls that have each number.
+  bursts: List<Size>,
+  by_burst: Map<Size, List<Size>>,
+}
+  claim every position, burst in @bursts {
+    @by_burst.get(burst) is some(members) and members.has(position)
+  }
+  claim every burst, members in @by_burst {
+    every position in members { @bursts.get(position) == burst }
+  }
+
+fn Recording.baseline(self, labels: Labels, key: ProofOnly<List<Field>>) -> Baseline {
+  proved require @are_labels_of(labels, key)
+  claim @is_baseline(result) and result.key == key
+
+  positions = List.filled_by(@calls.size, position => Size(position))
+  prove every position in 0..@calls.size { positions.has(position) }
+  bursts = @bursts(labels)
+  Baseline {
+    key,
+    misses: Set.of(@misses_among(positions, labels.of, Map(), key)),
+    by_burst: positions.group_by(position => bursts[position]),
+    bursts,
+  }
+}
+
+spec fn Recording.is_baseline(self, baseline: Baseline) -> Bool {
+  baseline.bursts.size == @calls.size
+    and (every position in 0..@calls.size {
+      baseline.misses.has(position) == (@sources(baseline.key)[position] == position)
+    })
+    and every b in 0..@calls.size {
+      every a in 0..b {
+        if @joins(baseline.key, a, b) and @is_within_lifetime(a, b) {
+          baseline.bursts[a] == baseline.bursts[b]
+        }
+      }
+    }
+}
+
+spec fn Recording.label_alike(self, labels: [Size], key: [Field]) -> Bool {
+  labels.size == @calls.size and every a in 0..@calls.size {
+    every b in 0..@calls.size { (labels[a] == labels[b]) == @joins(key, a, b) }
+  }
+}
+
+// Takes the labels of a key that has the baseline's fields, and earns as many hits.
+fn Recording.costs_hits(
+  self,
+  field: Field,
+  baseline: Baseline,
+  labels: [Size],
+  key: ProofOnly<List<Field>>,
+) -> Bool {
+  proved require @is_baseline(baseline) and @label_alike(labels, key)
+  proved require has_all(key, baseline.key) and @hits_with(key) == @hits_with(baseline.key)
+  spec more = key + [field]
+  claim result == (@hits_with(more) < @hits_with(key))
+
+  values = @columns.values(field)
+  having = values.keys()
+  prove every a in 0..@calls.size {
+    every b in 0..@calls.size {
+      @joins(more, a, b) == (@joins(key, a, b) and values.get(a) == values.get(b))
+    }
+  }
+
+  // If all of the field's calls were hits, the first of them would now miss.
+  if not having.is_empty() and not having.any(position => baseline.misses.has(position)) {
+    proof @parting_hits_costs(baseline.key, more, having[0])
+    return true
+  }
+
+  affected = baseline.whole_bursts(having)
+  prove @are_whole_bursts(affected, key)
+  prove every position in 0..@calls.size { affected.has(position) or values.get(position) is none }
+  proof @only_these_change(key, more, affected)
+  before = @misses_among(affected, labels, Map(), key)
+  after = @misses_among(affected, labels, values, proof_only(more))
+  prove before.size == count_misses(@sources(key), affected)
+  prove after.size == count_misses(@sources(more), affected)
+  after.size > before.size
+}
+
+// Returns the calls that share a burst with any of these, in time order.
+fn Baseline.whole_bursts(self, positions: [Size]) -> List<Size> {
+  proved require every position in positions { position < @bursts.size }
+  claim every b, position in result {
+    position < @bursts.size and every a in 0..b { result[a] < position }
+  }
+
+  claim every position in positions { result.has(position) }
+  claim every a, first in @bursts {
+    every b, second in @bursts { first != second or result.has(a) == result.has(b) }
+  }
+
+  touched = Set.of(positions.map(position => @bursts[position]))
+  var members = touched.keys().flat_map(burst => @by_burst.get(burst) else [])
+  prove every position in members { position < @bursts.size }
+  prove every position, burst in @bursts { members.has(position) == touched.has(burst) }
+  members.sort()
+  members.dedup()
+  members
+}
+
+// Numbers each call by its burst, which is a run of calls with one label that are each less than a
+// lifetime after the last. No call affects a hit outside its burst.
+fn Recording.bursts(self, labels: Labels) -> List<Size> {
+  proved require labels.of.size == @calls.size
+  claim result.size == @calls.size and every b in 0..@calls.size {
+    every a in 0..b {
+      if labels.of[a] == labels.of[b] and @is_within_lifetime(a, b) { result[a] == result[b] }
+    }
+  }
+
+  var bursts = List<Size>(), latest = Map<Size, Size>()
+  for position, label in labels.of {
+    invariant bursts.size == position
+    invariant every each, last in latest { last < position and labels.of[last] == each }
+    invariant every done in 0..position {
+      latest.get(labels.of[done]) is some(last) and done <= last
+    }
+
+    invariant every b in 0..position {
+      every a in 0..b {
+        if labels.of[a] == labels.of[b] and @is_within_lifetime(a, b) { bursts[a] == bursts[b] }
+      }
+    }
+
+    if latest.get(label) is some(last) and @is_within_lifetime(last, position) {
+      bursts.push(bursts[last])
+    } else {
+      bursts.push(position)
+    }
+
+    latest[label] = position
+  }
+
+  bursts
+}
+
+// Returns those of the calls that miss, where a call's key is its label and its value, if it has
+// one.
+fn Recording.misses_among(
+  self,
+  positions: [Size],
+  labels: [Size],
+  values: Map<Size, Size>,
+  key: ProofOnly<List<Field>>,
+) -> List<Size> {
+  proved require labels.size == @calls.size and @are_whole_bursts(positions, key)
+  proved require every a in 0..@calls.size {
+    every b in 0..@calls.size {
+      @joins(key, a, b) == (labels[a] == labels[b] and values.get(a) == values.get(b))
+    }
+  }
+
+  spec sources = @sources(key)
+  claim result == positions.filter(position => sources.get(position) == position)
+  claim result.size == count_misses(sources, positions)
+
+  var stored = Map<(Size, Size?), Size>(), misses = List<Size>()
+  for at, position in positions {
+    invariant misses == positions[..at].filter(done => sources.get(done) == done)
+    invariant every entry, source in stored {
+      positions[..at].has(source)
+        and sources[source] == source
+        and entry == (labels[source], values.get(source))
+    }
+
+    invariant every done in positions[..at] {
+      sources[done] != done
+        or (stored.get((labels[done], values.get(done))) is some(source) and done <= source)
+    }
+
+    entry = (labels[position], values.get(position))
+    is_hit = stored.get(entry) is some(source) and @is_within_lifetime(source, position)
+    prove is_hit == (sources[position] != position) by {
+      prove sources[position] == position or positions[..at].has(sources[position])
+    }
+
+    if not is_hit {
+      stored[entry] = position
+      misses.push(position)
+    }
+  }
+
+  misses
+}
+
+spec fn Recording.sources(self, key: [Field]) -> [Int] { @timeline().sources(@classes(key)) }
+
+// The calls are in time order, and include each that could give one of them a hit or get one from
+// it.
+spec fn Recording.are_whole_bursts(self, positions: [Size], key: [Field]) -> Bool {
+  @is_in_time_order(positions) and every b in 0..@calls.size {
+    every a in 0..b {
+      if @joins(key, a, b) and @is_within_lifetime(a, b) { positions.has(a) == positions.has(b) }
+    }
+  }
+}
+
+// The finer key parts this call from every call that missed.
+proof fn Recording.parting_hits_costs(self, key: [Field], finer: [Field], position: Size) {
+  require has_all(finer, key), position < @calls.size
+  require every other in 0..@calls.size {
+    not @joins(finer, position, other) or @sources(key)[other] != other
+  }
+
+  claim @hits_with(finer) < @hits_with(key)
+
+  @classes_give_the_hits(@classes(key), key)
+  @classes_give_the_hits(@classes(finer), finer)
+  @timeline().parting_hits_costs(@classes(finer), @classes(key), position)
+}
+
+// The finer key only parts calls that are among these, so it's only their hits that can change.
+proof fn Recording.only_these_change(self, key: [Field], finer: [Field], positions: [Size]) {
+  require has_all(finer, key), @are_whole_bursts(positions, key)
+  require every b in 0..@calls.size {
+    every a in 0..b {
+      positions.has(a) or positions.has(b) or @joins(finer, a, b) == @joins(key, a, b)
+    }
+  }
+
+  claim @hits_with(finer) + count_misses(@sources(finer), positions)
+    == @hits_with(key) + count_misses(@sources(key), positions)
+
+  @classes_give_the_hits(@classes(key), key)
+  @classes_give_the_hits(@classes(finer), finer)
+  spec fine = @classes(finer)
+  spec coarse = @classes(key)
+  prove every b in 0..@calls.size {
+    every a in 0..b {
+      if @is_within_lifetime(a, b) and not positions.has(b) {
+        (fine[a] == fine[b]) == (coarse[a] == coarse[b])
+          and not (coarse[a] == coarse[b] and positions.has(a))
+      }
+    }
+  } by {
+    cases @joins(key, a, b)
+  }
+
+  @timeline().others_miss_alike(@classes(finer), @classes(key), positions, @calls.size)
+  only_these_count(@sources(finer), @sources(key), positions, @calls.size)
+}
