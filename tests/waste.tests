@@ -103,3 +103,13 @@ test "a part that few calls have is dropped exactly if it costs hits" (seed: u64
     }
   }
 }
+
+test "the cache busters are the waste, and not the page, when every call has one" {
+  var rng = random.new(1)
+  calls = List.filled_by(600, second => {
+    page = rng.below(50)
+    call(second, "page={page} {second}=", "page={page}", "{page}")
+  })
+
+  expect audit(calls, 1h).waste.first()?.revised_key == [:key("page")]
+}
