@@ -113,3 +113,19 @@ test "the cache busters are the waste, and not the page, when every call has one
 
   expect audit(calls, 1h).waste.first()?.revised_key == [:key("page")]
 }
+
+test "the parts that the results depend on are found among any amount of noise" (seed: u64) {
+  var rng = random.new(seed)
+  (noise_count, has_busters) = (rng.below(40), rng.chance(0.5))
+  calls = List.filled_by(120, second => {
+    causes = "language={rng.below(2)} page={rng.below(12)}"
+    var others = List.filled_by(noise_count, noise => "noise{noise}={rng.below(2)}")
+    if has_busters { others.push("{second}=") }
+    call(second, "{causes} {others.join(" ")}", causes, causes)
+  })
+
+  report = audit(calls, 1h, Options { max_trials: 200 })
+  expect report.search_end is not :cut_short
+  expect (report.waste.first()?.replay.hits else report.current.hits)
+    == model.hits(calls, [:key("language"), :key("page")], 1h).0
+}
