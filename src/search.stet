@@ -126,7 +126,9 @@ pub spec fn Search.hits_with(self, fields: [Field]) -> Int { @recording.hits_wit
 // All the hits of a set that meets the goal are counted, if only because it's safe.
 pub spec fn Search.counts_all_hits(self) -> Bool {
   @counted is :all or every a in 0..@recording.calls.size {
-    every b in 0..@recording.calls.size { @must_separate(a, b) or not @recording.conflict(a, b) }
+    every b in 0..@recording.calls.size {
+      @must_separate(a, b) or not (@recording.conflict(a, b) and @recording.joins(@fixed, a, b))
+    }
   }
 }
 

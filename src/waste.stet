@@ -4,7 +4,7 @@ import ./call { Call, Field, in_order, without }
 import ./recording { Recording }
 import ./replay { Replay, replay }
 import ./rules { are_in_conflict, has_all, joins, recorded_hits }
-import ./search { Answers, Options, Search }
+import ./search { Answers, CountedHits, Options, Search }
 
 // Key parts that can be dropped together for more hits, without adding a conflict. It's judged with
 // the report's first explanation added to the key, if there is one. Otherwise a missing input would
@@ -90,7 +90,12 @@ pub fn find_waste(recording: Recording, missing: [Field], options: Options) -> A
     misses_no_waste(result.items, recording.calls, recording.key_parts, missing, recording.lifetime)
   }
 
-  search = Search(recording, missing, recording.key_parts, :all)
+  // A key that joins a conflict may have hits among different results, so then they all have to
+  // count.
+  is_unsafe = recording.joins_a_conflict(recording.key_parts + missing)
+  counted: CountedHits = if is_unsafe { :all } else { :among_equal_results }
+  search = Search(recording, missing, recording.key_parts, counted)
+  prove search.counts_all_hits()
   needed = search.run(options)
   var found = List<Waste>()
   spec before = recording.hits_with(recording.key_parts + missing)
