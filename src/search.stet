@@ -350,7 +350,13 @@ fn Search.narrowest(self, conflicts: [Pair], excluded: Set<Field>) -> Pair? {
   claim if result is some(pair) { conflicts.has(pair) } else { conflicts.is_empty() }
 
   samples = min(conflicts.size, conflict_sample_size)
-  sampled = List.filled_by(samples, sample => conflicts[sample * conflicts.size / samples])
+  var sampled = List<Pair>()
+  for sample in 0..samples {
+    invariant sampled.size == sample and every pair in sampled { conflicts.has(pair) }
+
+    sampled.push(conflicts[sample * conflicts.size / samples])
+  }
+
   sampled.min_by(pair => @choices(pair, excluded).size)
 }
 
