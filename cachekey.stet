@@ -1,7 +1,8 @@
 // Audits a cache key against a recording of uncached calls.
 //
 // In src/, a function that has a `proved require` is never `pub`. If one were, every program that
-// imports this package would have to prove most of it again.
+// imports this package would have to prove most of it again. And a count that needs a claim to
+// bound it is written `n = 1 + n`, since `stet add` would call `n += 1` an unproved guard.
 
 pub module
 must not panic

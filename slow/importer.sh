@@ -1,5 +1,5 @@
 #!/bin/sh
-# Adds this package to a new program that must not panic, and proves that program. An importer isn't
+# Adds this package to a new program that claims never to panic, and proves that program. An importer isn't
 # given proofs/, so this also shows that the claims can be proved without it.
 set -e
 package=$(cd "$(dirname "$0")/.." && pwd)
@@ -9,13 +9,14 @@ trap 'rm -rf "$work"' EXIT
 cd "$work"
 stet new app tool empty
 cd app
-stet add "$package" local/cachekey
+stet add "$package" local/cachekey > added.txt 2>&1
+if grep unproved added.txt; then exit 1; fi
 cat > src/main.stet <<'END'
-must not panic
-
 import local/cachekey { Call }
 
 fn main() {
+  claim never panics
+
   calls = [Call { at: Moment.epoch(), key: Map(), result: "a" }]
   report = cachekey.audit(cachekey.without_unexplained(calls, 1m), 1m)
   Console.print(report.summary())

@@ -153,7 +153,7 @@ internal fn Columns.add(edit self, call: Call) {
   }
 
   position = @call_count
-  @call_count += 1
+  @call_count = position + 1
   fields = call.fields()
   for at, field in fields {
     invariant @call_count == position + 1

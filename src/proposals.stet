@@ -163,6 +163,10 @@ spec fn stand_ins(recording: Recording, fields: [Field], key: [Field]) -> [Field
     prove every field in key {
       recording.agree(field, a, b) or (recording.key_parts + recording.input_fields).has(field)
     }
+
+    prove every field in key {
+      recording.agree(field, a, b) or any each in result { not recording.agree(each, a, b) }
+    }
   }
 
   fields.filter(each => key.has(each) or any field in key { recording.are_alike(each, field) })

@@ -109,7 +109,7 @@ fn count_labels(items: [Size], labels: Labels, edit counts: List<Size>, edit use
 
     label = labels.of[item]
     if counts[label] == 0 { used.push(label) }
-    counts[label] += 1
+    counts[label] = 1 + counts[label]
   }
 }
 

@@ -261,7 +261,12 @@ fn Search.conflicts(self, fields: ProofOnly<List<Field>>, groups: Groups) -> Lis
     @must_separate(pair.earlier, pair.later) and @recording.joins(fields, pair.earlier, pair.later)
   }
 
-  @recording.separable_conflicts(groups, @finest)
+  pairs = @recording.separable_conflicts(groups, @finest)
+  prove if pairs.first() is some(pair) {
+    @must_separate(pair.earlier, pair.later) and @recording.joins(fields, pair.earlier, pair.later)
+  }
+
+  pairs
 }
 
 fn Search.try_set(self, fields: [Field]) -> Trial {

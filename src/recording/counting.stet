@@ -45,7 +45,7 @@ pub fn Recording.hits(self, groups: Groups) -> Size {
       if @is_within_lifetime(stored, position) {
         prove not counted[position]
         spec counted = counted.with_item_at(position, true)
-        hits += 1
+        hits = 1 + hits
       } else {
         stored = position
       }
