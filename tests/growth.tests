@@ -1,12 +1,12 @@
 // Each pass over a recording allocates, so the bytes that an audit asks for also measure its work.
 
-import cachekey { Call, audit }
+import cachekey { Call, Options, audit }
 import random
 import sim
 import ./samples { call }
 
 fn bytes_to_audit(calls: [Call], lifetime: Duration) -> Int {
-  sim.bytes_allocated(() => { _ = audit(calls, lifetime) })
+  sim.bytes_allocated(() => { _ = audit(calls, lifetime, Options { max_trials: 10 }) })
 }
 
 test "cache busters in the key don't make an audit quadratic" {
@@ -16,6 +16,15 @@ test "cache busters in the key don't make an audit quadratic" {
   })
 
   expect bytes_to_audit(calls, 10m) < 6 * bytes_to_audit(calls[..500], 10m)
+}
+
+test "cache busters don't make an audit quadratic when pages change within the lifetime" {
+  calls = List.filled_by(2000, second => {
+    query = if second % 5 == 0 { "page={second % 7} {second}=" } else { "page={second % 7}" }
+    call(second, "page={second % 7}", query, "{second % 7} edition {second / 50}")
+  })
+
+  expect bytes_to_audit(calls, 1m) < 6 * bytes_to_audit(calls[..500], 1m)
 }
 
 // Where a recording has the names that only a few of its calls have.
