@@ -30,13 +30,23 @@ test "cache busters don't make an audit quadratic when pages change within the l
 // Where a recording has the names that only a few of its calls have.
 type Place = key | inputs | context | everywhere
 
+// What the results depend on, besides the page.
+type Cause = nothing | time | name
+
 test "work grows with the recording, and not with its size times its names" (seed: u64) {
   place = each(Place.all)
   var rng = random.new(seed)
   (page_count, calls_per_name) = (rng.between(1, 30), rng.between(1, 3))
+  cause = each(Cause.all)
   calls = List.filled_by(800, second => {
     (page, name) = ("{rng.below(page_count)}", "{second / (4 * calls_per_name)}")
-    var next = call(second, "page={page}", "page={page}", page)
+    result = match cause {
+      :nothing => page
+      :time => "{page} edition {second / 20}"
+      :name => if second % 4 == 1 { "{page} for {name}" } else { page }
+    }
+
+    var next = call(second, "page={page}", "page={page}", result)
     if second % 4 == 1 {
       if place is :key | :everywhere { next.key[name] = "" }
       if place is :inputs | :everywhere { next.inputs[name] = "" }
