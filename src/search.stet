@@ -4,17 +4,20 @@
 // takes a set that still joins a conflict, and tries adding each such field in turn. Adding a field
 // never earns more hits, so by always extending the set with the most, it finds the best one first.
 
-import ./call { Field, differences, in_order }
+import ./call { Field, differences, in_order, without }
 import ./groups { Groups }
 import ./labels { Labels }
 import ./recording { Recording }
 import ./replay { Pair }
 import ./rules { has_all }
 
-part search/proofs
+part search/proofs, search/rare_fields
 
 // How many of a set's conflicts are looked at to choose the one to resolve. It only affects speed.
 const conflict_sample_size = 256
+
+// How many fields a greedy search adds one at a time, before it adds all the local ones at once.
+const max_careful_steps = 32
 
 pub type ResultCount = Int where it >= 1
 
@@ -229,12 +232,14 @@ pub fn Search.without_needless(self, fields: [Field], optional: [Field]) -> List
   claim if @meets_goal(fields) { @meets_goal(result) }
   claim every field in optional { not result.has(field) or @needs(result, field) }
 
-  var kept = copy fields
-  for at, field in optional {
+  local = optional.filter(field => @recording.is_local(field))
+  others = without(optional, local)
+  var kept = @without_needless_local(fields, local)
+  for at, field in others {
     invariant every each in kept { fields.has(each) }
     invariant every each in fields { kept.has(each) or optional.has(each) }
     invariant if @meets_goal(fields) { @meets_goal(kept) }
-    invariant every each in optional[..at] { not kept.has(each) or @needs(kept, each) }
+    invariant every each in local + others[..at] { not kept.has(each) or @needs(kept, each) }
 
     fewer = kept.filter(other => other != field)
     if @conflicts(proof_only(fewer), @groups(fewer)).is_empty() { kept = fewer }
@@ -380,15 +385,30 @@ fn Search.choices(self, pair: Pair, excluded: Set<Field>) -> List<Field> {
     .filter(field => @candidates.has(field) and not excluded.has(field))
 }
 
-// Keeps adding the most promising field, and never goes back to try another.
+// Makes an answer of a set that doesn't meet the goal yet, in a bounded number of passes.
 fn Search.finish_greedily(self, start: [Field]) -> Trial {
   proved require every field in start { @candidates.has(field) }
   claim @is_answer(result.fields) and @is_measured(result)
 
+  var fields = @extend_greedily(start, max_careful_steps)
+  if not @conflicts(proof_only(fields), @groups(fields)).is_empty() {
+    local = without(@candidates.keys(), fields).filter(field => @recording.is_local(field))
+    fields = @extend_greedily(fields + local, @candidates.size)
+  }
+
+  @trim(fields)
+}
+
+// Keeps adding the most promising field, and never goes back to try another.
+fn Search.extend_greedily(self, start: [Field], max_steps: Size) -> List<Field> {
+  proved require every field in start { @candidates.has(field) }
+  claim every field in result { @candidates.has(field) }
+  claim if max_steps >= @candidates.size { @meets_goal(result) }
+
   spec all = @candidates.keys()
   prove @is_enough(all) and every field in @candidates { all.has(field) }
   var fields = copy start
-  for added in 0..@candidates.size {
+  for added in 0..max_steps {
     invariant every field in fields { @candidates.has(field) }
     invariant all.count(field => fields.has(field)) >= added
 
@@ -399,5 +419,5 @@ fn Search.finish_greedily(self, start: [Field]) -> Trial {
     fields = best.fields
   }
 
-  @trim(fields)
+  fields
 }

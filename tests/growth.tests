@@ -34,11 +34,10 @@ type Place = key | inputs | context | everywhere
 type Cause = nothing | time | name
 
 test "work grows with the recording, and not with its size times its names" (seed: u64) {
-  place = each(Place.all)
   var rng = random.new(seed)
   (page_count, calls_per_name) = (rng.between(1, 30), rng.between(1, 3))
-  cause = each(Cause.all)
-  calls = List.filled_by(800, second => {
+  (place, cause) = (Place.all[rng.below(Place.all.size)], Cause.all[rng.below(Cause.all.size)])
+  calls = List.filled_by(2400, second => {
     (page, name) = ("{rng.below(page_count)}", "{second / (4 * calls_per_name)}")
     result = match cause {
       :nothing => page
@@ -56,8 +55,9 @@ test "work grows with the recording, and not with its size times its names" (see
     next
   })
 
+  // The smaller recording still has more names than a greedy search adds one at a time.
   // Almost every call misses with the first lifetime, and hits with the second.
   for lifetime in [1s, 1h] {
-    expect bytes_to_audit(calls, lifetime) < 6 * bytes_to_audit(calls[..200], lifetime)
+    expect bytes_to_audit(calls, lifetime) < 6 * bytes_to_audit(calls[..600], lifetime)
   }
 }

@@ -5,6 +5,44 @@ part of recording
 
 pub fn Recording.is_rare(self, field: Field) -> Bool { not @common_labels.has(field) }
 
+// Whether it's cheaper to look at the window around each call that has the field than to make a
+// pass over the recording, which does several times the work for each call.
+pub fn Recording.is_local(self, field: Field) -> Bool {
+  if not @is_rare(field) { return false }
+  var left = 8 * @calls.size
+  for position in @positions_with(field) {
+    (from, to) = @window(position)
+    left -= to - from
+    if left < 0 { return false }
+  }
+
+  true
+}
+
+pub fn Recording.positions_with(self, field: Field) -> List<Size> {
+  claim every position in result { position < @calls.size }
+  claim every a in 0..@calls.size {
+    every b in 0..@calls.size { @agree(field, a, b) or result.has(a) or result.has(b) }
+  }
+
+  @columns.values(field).keys()
+}
+
+// Returns the range of the calls that are less than a lifetime from this one, before it or after.
+pub fn Recording.window(self, position: Size) -> (Size, Size) {
+  require position < @calls.size
+  claim result.0 <= result.1 <= @calls.size
+  claim every other in 0..@calls.size {
+    @conflict(position, other)
+      == (result.0 <= other < result.1 and @results.of[position] != @results.of[other])
+  }
+
+  now = @times[position]
+  from = @times.partition_point(time => now - time >= @lifetime)
+  to = @times.partition_point(time => time - now < @lifetime)
+  (from, max(from, to))
+}
+
 // Adds each of the fields to the key in turn, unless it would cost hits.
 pub fn Recording.with_free_rare(self, key: [Field], fields: [Field]) -> List<Field> {
   claim has_all(result, key) and every field in result { key.has(field) or fields.has(field) }
