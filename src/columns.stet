@@ -205,7 +205,6 @@ pub fn Columns.labels(self, fields: [Field]) -> Labels {
 
   var labels = List.filled(@call_count, Size(0)), bound: Size = 1
   for at, field in fields {
-    invariant labels.size == @call_count and every label in labels { label < bound }
     invariant every a in 0..@call_count {
       every b in 0..@call_count { (labels[a] == labels[b]) == @agree(fields[..at], a, b) }
     }

@@ -78,7 +78,6 @@ pub fn Groups.split(self, labels: Labels) -> Groups {
     spec before = runs
     group = @at(number)
     added = runs.add_by_label(group, labels, edit scratch)
-    prove every label in added { is_class(with_label(group, labels, label), finer) }
 
     prove every made in before.count()..runs.count() {
       label = added[made - before.count()]

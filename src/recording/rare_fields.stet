@@ -149,12 +149,9 @@ fn Recording.costs_hits(
 
   affected = baseline.whole_bursts(having)
   prove @are_whole_bursts(affected, key)
-  prove every position in 0..@calls.size { affected.has(position) or values.get(position) is none }
   proof @only_these_change(key, more, affected)
   before = @misses_among(affected, labels, Map(), key)
   after = @misses_among(affected, labels, values, proof_only(more))
-  prove before.size == count_misses(@sources(key), affected)
-  prove after.size == count_misses(@sources(more), affected)
   after.size > before.size
 }
 
@@ -285,6 +282,7 @@ proof fn Recording.parting_hits_costs(self, key: [Field], finer: [Field], positi
 
   claim @hits_with(finer) < @hits_with(key)
 
+  // Each key's hits are those of its classes, and the classes can be compared.
   @classes_give_the_hits(@classes(key), key)
   @classes_give_the_hits(@classes(finer), finer)
   @timeline().parting_hits_costs(@classes(finer), @classes(key), position)
