@@ -189,7 +189,8 @@ fn closest_key(search: Search, fields: [Field]) -> List<Field> {
     key = search.without_needless(restored, added)
     proof recording.more_fields_earn_no_more(restored, key)
     proof recording.more_fields_lack_only_costly(key, restored, recording.key_parts)
-    still_added = without(added, without(added, key))
+    removed = without(added, key)
+    still_added = without(added, removed)
     if still_added.size == added.size { return key }
     added = still_added
   }

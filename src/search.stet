@@ -385,7 +385,8 @@ fn Search.choices(self, pair: Pair, excluded: Set<Field>) -> List<Field> {
     .filter(field => @candidates.has(field) and not excluded.has(field))
 }
 
-// Makes an answer of a set that doesn't meet the goal yet, in a bounded number of passes.
+// Makes an answer of a set that doesn't meet the goal yet. It may need too many local fields to
+// give each a step of its own.
 fn Search.finish_greedily(self, start: [Field]) -> Trial {
   proved require every field in start { @candidates.has(field) }
   claim @is_answer(result.fields) and @is_measured(result)

@@ -1,5 +1,5 @@
-// Finds which fields a key can gain without losing hits, where each is in only a few calls. A cache
-// buster is a field of its own, so there can be too many to give each a pass over the recording.
+// Judges a field that few calls have by the calls near those. A cache buster is a field of its own,
+// so there can be too many to give each a pass over the recording.
 
 part of recording
 
@@ -55,7 +55,7 @@ pub fn Recording.with_free_rare(self, key: [Field], fields: [Field]) -> List<Fie
   var kept = copy key, labels = copy start.of, bound = start.count
   for at, field in fields {
     invariant has_all(kept, key) and every each in kept { key.has(each) or fields.has(each) }
-    invariant @label_alike(labels, kept) and every label in labels { label < bound }
+    invariant @are_numbers_for(labels, kept) and every label in labels { label < bound }
     invariant @hits_with(kept) == @hits_with(key)
     invariant @lacks_only_costly(kept, fields[..at])
 
@@ -114,7 +114,7 @@ spec fn Recording.is_baseline(self, baseline: Baseline) -> Bool {
     }
 }
 
-spec fn Recording.label_alike(self, labels: [Size], key: [Field]) -> Bool {
+spec fn Recording.are_numbers_for(self, labels: [Size], key: [Field]) -> Bool {
   labels.size == @calls.size and every a in 0..@calls.size {
     every b in 0..@calls.size { (labels[a] == labels[b]) == @joins(key, a, b) }
   }
@@ -128,7 +128,7 @@ fn Recording.costs_hits(
   labels: [Size],
   key: ProofOnly<List<Field>>,
 ) -> Bool {
-  proved require @is_baseline(baseline) and @label_alike(labels, key)
+  proved require @is_baseline(baseline) and @are_numbers_for(labels, key)
   proved require has_all(key, baseline.key) and @hits_with(key) == @hits_with(baseline.key)
   spec more = key + [field]
   claim result == (@hits_with(more) < @hits_with(key))

@@ -3,7 +3,7 @@
 
 part of search
 
-// Takes a set that meets the goal, and removes each local field that it can do without.
+// Removes each of the local fields that the set can do without.
 fn Search.without_needless_local(self, fields: [Field], local: [Field]) -> List<Field> {
   claim has_all(fields, result) and every field in fields { result.has(field) or local.has(field) }
   claim if @meets_goal(fields) { @meets_goal(result) }
