@@ -9,7 +9,19 @@
   does. The lifetime runs from when a result is stored, and a hit doesn't renew it.
 - **What are "identical recorded inputs"?** We take them to be the inputs and the context. The key
   isn't among them, so a conflict is unexplained even if something in the key, such as a nonce,
-  happens to keep the two calls apart.
+  happens to keep the two calls apart. So if the user is recorded only in the key, two users' calls
+  are unexplained, and `without_unexplained` removes them all. The alternative is to count the key's
+  parts as inputs, which would hide a random result behind a nonce.
+- **Should a result that changed over time be blamed on an input?** Say that a price is $4 at 0 s for
+  browser A and at 50 s for B, and $5 at 70 s for A and at 130 s for B, with a lifetime of 60 s. We
+  report the expiry, but also a missing input, and propose adding the browser, since the spec forbids
+  joining the calls at 50 s and 70 s. A random result can likewise make a harmless field look needed,
+  and with cache busters an explanation can have thousands of fields. The alternative is to suggest
+  a shorter lifetime wherever time alone would explain the conflicts.
+- **Is a part waste if the hits that it costs would be wrong?** With an unexplained conflict, dropping
+  a part can move an expiry, so that a conflict which the key already joined is now served. One
+  recording goes from 3 hits, all right, to 4 hits, 3 of them wrong. We list it, with its wrong hits.
+  The alternative is to list no waste that adds a wrong hit.
 
 ## Rules that must always hold
 1. A proposed key never joins two recorded calls that had different results less than a lifetime
@@ -35,7 +47,7 @@
 - Explanations are ranked by the hits that they keep among calls with equal results, then by having
   fewer distinct values, and then by size. Proposals are ranked by hits, and then by fewer changes.
 - An explanation covers every conflict between calls whose inputs differ, even if one of those calls
-  is also in an unexplained conflict. So an unstable result can make a harmless field look needed.
+  is also in an unexplained conflict.
 - A key part that costs no hits is never dropped or called waste, even if the recording never
   needed it.
 - Entries in `waste` are alternatives, and can't always be combined.

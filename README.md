@@ -52,6 +52,7 @@ demo/main.stet is a longer example, which `stet build demo/main.stet -o tmp/demo
 
 ### Recording calls
 - Give the key in named parts. One that can't be taken apart, such as a hash, is a single part.
+- Whatever the key is made from belongs in `inputs` or `context` too. Calls that differ only in their keys count as identical.
 - Values are text, and are compared exactly. Use a digest for a large or binary result.
 - Leave request ids and timestamps out of `inputs` and `context`. They make every call different, so they seem to explain any conflict, and none can be recognized as unexplained or as expiry.
 - `json.decode_strict<List<Call>>(text)` reads calls such as `{"at":"2027-01-08T09:00:00Z","inputs":{"id":"1"},"context":{},"key":{"id":"1"},"result":"ok"}`.
@@ -74,11 +75,13 @@ A field is `:key(name)`, `:input(name)` or `:context(name)`, and a call is named
 | Less than a lifetime apart | `:missing_input` | `:unexplained` |
 | At least a lifetime apart, which does no harm | `:undecided` | `:expiry` |
 
+A result that changes within the lifetime, such as a price, shows as `:missing_input` if the calls on each side of the change happen to differ. So before you add a field, try a shorter lifetime.
+
 No key can keep apart two calls with the same inputs, context and key, so **there are no proposals while a conflict's cause is `:unexplained`.** Record more context, or audit with a lifetime no longer than the smallest `gap` in `unexplained`, or stop caching those calls and audit `without_unexplained(calls, lifetime)`.
 
 `replay(calls, fields, lifetime)` tries any key on any recording, so use it to test a proposal on another day's calls. `call.key_from(fields)` gives a call's key. `audit` also takes `Options { max_results: 5, max_trials: 1000 }`, which limit the length of each of the three ranked lists, and the sets of fields that each search tries.
 
-The cache that's modeled starts empty, never runs out of room and stores a result the moment that a call misses. An audit of a million calls with 17 fields each took 15 to 25 seconds and 3.3 GB, including the calls themselves.
+The cache that's modeled starts empty, never runs out of room and stores a result the moment that a call misses. An audit of a million calls with 17 fields each took 15 to 25 seconds and 3.3 GB, including the calls themselves. A search that uses all of its trials adds a minute or more at that size.
 
 ## What's proved and what's tested
 Two calls *conflict* if they have different results less than a lifetime apart, and a key is *safe* if it joins no two that do. The claims are in cachekey.stet, and the definitions that they share are in src/rules.stet.
@@ -89,16 +92,17 @@ Two calls *conflict* if they have different results less than a lifetime apart, 
 - **Conflicts.** Every key that maps to different results is reported, with `:missing_input` and `:unexplained` whenever it has them. Each entry names two calls that have that key and different results, with the cause that the table above gives them and exactly the fields on which they differ. So a result that only expired is never blamed on a missing input.
 - **Unexplained.** Any two conflicting calls with identical inputs and context are listed together. Each entry lists exactly the calls with those inputs, and names the closest two that conflict. `without_unexplained` removes exactly the listed calls.
 - **Explanations.** Each keeps apart all conflicting calls that share the current key and differ in an input or in context, and needs every one of its fields to do so. There's at least one exactly when there are such calls.
-- **Waste.** Compared with the current key plus the first explanation, each entry's key earns more hits and joins no new conflict. Each part that it drops would cost it hits.
+- **Waste.** Compared with the current key plus the first explanation, each entry's key earns more hits and joins no new conflict. Each part that it drops would cost it hits. If a conflict's cause is `:unexplained`, the entry may also have more wrong hits, so check its `replay`.
 - **Hit counts.** The hits and wrong hits in `current`, in `waste` and from `replay` are exactly those of the modeled cache. Each of these names two conflicting calls that its key joins, unless there are none. `key_parts` joins exactly the calls whose recorded keys are equal.
 - **Nothing better is left out,** unless `search_end` is `:cut_short`. No safe key earns more hits than the first proposal. No other choice of parts to drop without a new conflict earns more than the first entry in `waste`, or gains anything if there's no entry.
 
-The proofs stop at the `Report`, and are about the calls that you pass in. They can't tell whether those were recorded faithfully, or whether your cache acts like the model. None of these rules relies on a check at run time. `stet add` proves the package again to confirm that it can't panic, which takes a minute or two.
+The proofs stop at the `Report`, and are about the calls that you pass in. They can't tell whether those were recorded faithfully, or whether your cache acts like the model. None of these rules relies on a check at run time. `stet add` proves the package again to confirm that it can't panic, which takes a minute or two. To prove the same of your own code, write `claim never panics` in the function that calls it, since Stet refuses these calls under `must not panic`. slow/importer.sh tries that.
 
 **Only tested,** by examples and against a model that compares every pair of calls and tries every set of fields:
 - That a search with enough trials isn't cut short, and which runners-up it finds.
-- The order of each list, apart from the first proposal and the first entry in `waste`. That includes which explanation comes first.
-- That no entry is repeated, and that `max_results` is obeyed.
+- The order of each list, apart from the hits of the first proposal and of the first entry in `waste`. That includes which explanation comes first.
+- That no entry is repeated, and that `max_results` only shortens the lists.
+- That work grows in step with the recording, even with many names that few calls have, such as cache busters. It can still grow faster if one key is busy throughout and they're on the calls that miss, or if many calls share each name and the lifetime spans much of the recording.
 - That a proposal adds no field that it could do without.
 - When a key is reported as `:expiry` or `:undecided`. It's only proved that such an entry is true, and that the key has some entry.
-- The summary's wording, including its closing caveat and its warning that a search was cut short, and reading calls from JSON.
+- The summary's wording, including its closing caveat and its warning that a search was cut short, its escaping of recorded text, and reading calls from JSON.
