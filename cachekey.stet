@@ -12,6 +12,7 @@ import ./src/call
 import ./src/conflicts
 import ./src/explanations
 import ./src/proposals
+import ./src/purge
 import ./src/recording { Recording }
 import ./src/replay as replays
 import ./src/report
@@ -26,6 +27,7 @@ import ./src/waste
 pub type Call = call.Call
 pub type Field = call.Field
 pub type Lifetime = call.Lifetime
+pub type Purge = purge.Purge
 pub type Pair = replays.Pair
 pub type Replay = replays.Replay
 pub type Cause = conflicts.Cause

@@ -1,6 +1,7 @@
 // The definitions that the package's claims are written in. None of them is compiled.
 
 import ./call { Call, Field, time_order }
+import ./purge { Purge }
 
 pub spec fn joins(fields: [Field], a: Call, b: Call) -> Bool {
   every field in fields { a.value_of(field) == b.value_of(field) }
@@ -56,6 +57,29 @@ pub proof fn input_fields_make_the_inputs(calls: [Call], fields: [Field]) {
       prove every name: Text { a.value_of(:context(name)) == b.value_of(:context(name)) }
     }
   }
+}
+
+pub spec fn names(purge: Purge, field: Field) -> Bool {
+  field is :key(name) and purge.key.has(name)
+}
+
+pub spec fn covers(purge: Purge, call: Call) -> Bool {
+  every name, value in purge.key { call.key.get(name) == value }
+}
+
+// The purge covers the call and comes after it. It comes before a call with the same time.
+pub spec fn follows(purge: Purge, call: Call) -> Bool { covers(purge, call) and call.at < purge.at }
+
+// It's the index of the first purge that follows the call, or none if none does. Purges with the
+// same time act in the order given.
+pub spec fn is_next_purge(purges: [Purge], call: Call, next: Size?) -> Bool {
+  (if next is some(first) { first < purges.size and follows(purges[first], call) })
+    and every index, purge in purges {
+      if follows(purge, call) {
+        next is some(first)
+          and (purges[first].at < purge.at or (purges[first].at == purge.at and first <= index))
+      }
+    }
 }
 
 pub spec fn are_in_conflict(a: Call, b: Call, lifetime: Duration) -> Bool {
