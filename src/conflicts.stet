@@ -120,7 +120,8 @@ pub fn find_conflicts(recording: Recording) -> List<Conflict> {
     prove if recording.call_at(a).key == recording.call_at(b).key
         and recording.results_differ(a, b) {
       any entry, pair in examples {
-        entry.0 == key and (not recording.conflict(a, b) or entry.1 == cause_at(recording, a, b))
+        entry.0 == key
+          and (not recording.would_conflict(a, b) or entry.1 == cause_at(recording, a, b))
       }
     }
   }
@@ -198,7 +199,7 @@ fn find_examples(recording: Recording, keys: Labels) -> Examples {
 // Takes the positions of two calls with different results.
 spec fn cause_at(recording: Recording, a: Int, b: Int) -> Cause {
   is_identical = recording.inputs.of.get(a) == recording.inputs.of.get(b)
-  if recording.conflict(a, b) {
+  if recording.would_conflict(a, b) {
     if is_identical { :unexplained } else { :missing_input }
   } else {
     if is_identical { :expiry } else { :undecided }
@@ -233,7 +234,11 @@ spec fn covers(recording: Recording, keys: Labels, examples: Examples, causes: [
     every b in 0..keys.of.size {
       cause = cause_at(recording, a, b)
       if is_change(recording, keys, a, b) and causes.has(cause) {
-        if recording.conflict(a, b) { examples.has((key, cause)) } else { has_key(examples, key) }
+        if recording.would_conflict(a, b) {
+          examples.has((key, cause))
+        } else {
+          has_key(examples, key)
+        }
       }
     }
   }

@@ -90,7 +90,7 @@ proof fn must_separate_missing_inputs(search: Search, a: Int, b: Int) {
 
   key_parts_make_the_key(recording.calls, recording.key_parts)
   input_fields_make_the_inputs(recording.calls, recording.input_fields)
-  prove recording.conflict(a, b) == are_in_conflict(first, second, recording.lifetime)
+  prove recording.would_conflict(a, b) == are_in_conflict(first, second, recording.lifetime)
   prove recording.joins(search.fixed, a, b) == (first.key == second.key)
   prove joins(recording.input_fields, first, second) == have_same_inputs(first, second)
   prove joins(recording.input_fields, first, second)

@@ -100,7 +100,7 @@ spec fn is_for_safe_keys(search: Search) -> Bool {
     and stand_for_all(search.recording, search.candidates.keys())
     and every a in 0..search.recording.calls.size {
       every b in 0..search.recording.calls.size {
-        search.must_separate(a, b) == search.recording.conflict(a, b)
+        search.must_separate(a, b) == search.recording.would_conflict(a, b)
       }
     }
 }

@@ -132,7 +132,7 @@ pub spec fn Recording.agree(self, field: Field, a: Int, b: Int) -> Bool {
 }
 
 // The calls at these positions have different results, less than a lifetime apart.
-pub spec fn Recording.conflict(self, a: Int, b: Int) -> Bool {
+pub spec fn Recording.would_conflict(self, a: Int, b: Int) -> Bool {
   0 <= a < @calls.size
     and 0 <= b < @calls.size
     and @results.of[a] != @results.of[b]
@@ -142,7 +142,7 @@ pub spec fn Recording.conflict(self, a: Int, b: Int) -> Bool {
 
 pub spec fn Recording.is_safe(self, fields: [Field]) -> Bool {
   every a in 0..@calls.size {
-    every b in 0..@calls.size { not (@conflict(a, b) and @joins(fields, a, b)) }
+    every b in 0..@calls.size { not (@would_conflict(a, b) and @joins(fields, a, b)) }
   }
 }
 

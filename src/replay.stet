@@ -64,13 +64,15 @@ pub fn replay(recording: Recording, fields: [Field]) -> Replay {
       every done in 0..position {
         cache.get(keys.of[done]) is some(entry)
           and done <= entry.latest
-          and not recording.conflict(done, entry.latest)
+          and not recording.would_conflict(done, entry.latest)
       }
     }
 
     invariant if outcome.conflict is none {
       every b in 0..position {
-        every a in 0..b { keys.of[a] != keys.of[b] or not recording.conflict(a, b) }
+        every a in 0..b {
+          keys.of[a] != keys.of[b] or not recording.would_conflict(a, b)
+        }
       }
     }
 

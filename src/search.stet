@@ -92,7 +92,7 @@ pub fn Search.new(
 
 // The calls at these positions conflict, the fixed fields join them, and some candidate doesn't.
 pub spec fn Search.must_separate(self, a: Int, b: Int) -> Bool {
-  @recording.conflict(a, b)
+  @recording.would_conflict(a, b)
     and @recording.joins(@fixed, a, b)
     and any field in @candidates { not @recording.agree(field, a, b) }
 }
@@ -130,7 +130,8 @@ pub spec fn Search.hits_with(self, fields: [Field]) -> Int { @recording.hits_wit
 pub spec fn Search.counts_all_hits(self) -> Bool {
   @counted is :all or every a in 0..@recording.calls.size {
     every b in 0..@recording.calls.size {
-      @must_separate(a, b) or not (@recording.conflict(a, b) and @recording.joins(@fixed, a, b))
+      @must_separate(a, b)
+        or not (@recording.would_conflict(a, b) and @recording.joins(@fixed, a, b))
     }
   }
 }

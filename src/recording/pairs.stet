@@ -76,7 +76,7 @@ pub spec fn Recording.is_separable(self, groups: Groups, labels: Labels, a: Int,
 }
 
 spec fn Recording.labels_split_conflict(self, labels: Labels, a: Int, b: Int) -> Bool {
-  @conflict(a, b) and labels.of.get(a) != labels.of.get(b)
+  @would_conflict(a, b) and labels.of.get(a) != labels.of.get(b)
 }
 
 // Doesn't list every separable pair, but has one from each group that has any.

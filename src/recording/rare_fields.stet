@@ -33,7 +33,7 @@ pub fn Recording.window(self, position: Size) -> (Size, Size) {
   require position < @calls.size
   claim result.0 <= result.1 <= @calls.size
   claim every other in 0..@calls.size {
-    @conflict(position, other)
+    @would_conflict(position, other)
       == (result.0 <= other < result.1 and @results.of[position] != @results.of[other])
   }
 
