@@ -17,7 +17,7 @@ import ./src/recording { Recording }
 import ./src/replay as replays
 import ./src/report
 import ./src/rules {
-  are_key_parts, have_same_inputs, is_joined_conflict, is_safe, is_stable, joins,
+  Policy, are_key_parts, have_same_inputs, is_joined_conflict, is_safe, is_stable, joins,
   key_parts_make_the_key, recorded_hits, recorded_wrong_hits,
 }
 import ./src/search { least_complete }
@@ -43,20 +43,24 @@ pub type Report = report.Report
 // Audits the key that the calls were recorded with, for a cache that serves each result for the
 // given lifetime. The calls can be in any order.
 pub fn audit(calls: [Call], lifetime: Lifetime, options: Options = Options {}) -> Report {
+  spec purges = List<Purge>()
+  spec policy = Policy { lifetime, purges }
   claim never panics
   claim terminates
   claim result.call_count == calls.size and result.lifetime == lifetime
 
-  claim every each in result.proposals { each.is_true_of(calls, result.key_parts, lifetime) }
+  claim every each in result.proposals {
+    each.is_true_with(calls, result.key_parts, lifetime, purges)
+  }
 
   // There's a proposal unless no key at all is safe.
   claim result.proposals.is_empty() == conflicts.has_unexplained(result.conflicts)
   claim if result.proposals.is_empty() {
-    every key: List<Field> { not is_safe(calls, key, lifetime) }
+    every key: List<Field> { not is_safe(calls, key, policy) }
   }
 
-  claim every each in result.conflicts { each.is_true_of(calls, lifetime) }
-  claim conflicts.lists_every_conflict(result.conflicts, calls, lifetime)
+  claim every each in result.conflicts { each.is_true_with(calls, lifetime, purges) }
+  claim conflicts.lists_every_conflict(result.conflicts, calls, policy)
 
   // Nobody is sent to look for a missing input when a result only expired, or when no input
   // differs.
@@ -67,25 +71,31 @@ pub fn audit(calls: [Call], lifetime: Lifetime, options: Options = Options {}) -
     }
   }
 
-  claim every each in result.unexplained { each.is_true_of(calls, lifetime) }
-  claim unexplained.lists_every_unexplained(result.unexplained, calls, lifetime)
+  claim every each in result.unexplained { each.is_true_with(calls, lifetime, purges) }
+  claim unexplained.lists_every_unexplained(result.unexplained, calls, policy)
 
-  claim every fields in result.explanations { explanations.is_explanation(calls, fields, lifetime) }
-  claim result.explanations.is_empty() == explanations.supplies_missing(calls, [], lifetime)
+  claim every fields in result.explanations { explanations.is_explanation(calls, fields, policy) }
+  claim result.explanations.is_empty() == explanations.supplies_missing(calls, [], policy)
 
   claim are_key_parts(calls, result.key_parts)
   claim every a in calls {
     every b in calls { joins(result.key_parts, a, b) == (a.key == b.key) }
   }
 
-  claim result.current.is_exact(calls, result.key_parts, lifetime)
+  claim result.current.is_exact_with(calls, result.key_parts, lifetime, purges)
   claim every each in result.waste {
-    each.is_true_of(calls, result.key_parts, result.explanations.first() else [], lifetime)
+    each.is_true_with(
+      calls,
+      result.key_parts,
+      result.explanations.first() else [],
+      lifetime,
+      purges,
+    )
   }
 
   // A report that doesn't say it was cut short has left out nothing better.
   claim if result.search_end is not :cut_short and result.proposals.first() is some(best) {
-    proposals.no_safe_key_earns_more(calls, lifetime, best.recorded_hits)
+    proposals.no_safe_key_earns_more(calls, policy, best.recorded_hits)
   }
 
   claim if result.search_end is not :cut_short {
@@ -94,11 +104,11 @@ pub fn audit(calls: [Call], lifetime: Lifetime, options: Options = Options {}) -
       calls,
       result.key_parts,
       result.explanations.first() else [],
-      lifetime,
+      policy,
     )
   }
 
-  recorded = Recording(calls, lifetime)
+  recorded = Recording(calls, lifetime, [])
   key_parts = recorded.key_parts
   proof key_parts_make_the_key(calls, key_parts)
   explained = explanations.find_explanations(recorded, options)
@@ -109,9 +119,9 @@ pub fn audit(calls: [Call], lifetime: Lifetime, options: Options = Options {}) -
   found = conflicts.find_conflicts(recorded)
   proposed = proposals.propose(recorded, missing, options)
   prove every key: List<Field> {
-    not (conflicts.has_unexplained(found) and is_safe(calls, key, lifetime))
+    not (conflicts.has_unexplained(found) and is_safe(calls, key, policy))
   } by {
-    conflicts.unexplained_leaves_no_safe_key(found, calls, lifetime, key)
+    conflicts.unexplained_leaves_no_safe_key(found, calls, policy, key)
   }
 
   proof explanations.makes_the_key_safe(recorded, missing, found)
@@ -130,39 +140,41 @@ pub fn audit(calls: [Call], lifetime: Lifetime, options: Options = Options {}) -
 }
 
 // Returns what a cache would have done with these calls if its keys were made of these fields. Use
-// it to try a proposal on a recording that the audit hasn't seen.
-pub fn replay(calls: [Call], fields: [Field], lifetime: Lifetime) -> Replay {
+// it to try a proposal on a recording that the audit hasn't seen. A purge does nothing if it names
+// a key part that isn't among the fields.
+pub fn replay(calls: [Call], fields: [Field], lifetime: Lifetime, purges: [Purge] = []) -> Replay {
+  spec policy = Policy { lifetime, purges }.under(fields)
   claim never panics
   claim terminates
-  claim result.hits == recorded_hits(calls, fields, lifetime)
-  claim result.wrong_hits == recorded_wrong_hits(calls, fields, lifetime)
-  claim (result.conflict is none) == is_safe(calls, fields, lifetime)
+  claim result.hits == recorded_hits(calls, fields, policy)
+  claim result.wrong_hits == recorded_wrong_hits(calls, fields, policy)
+  claim (result.conflict is none) == is_safe(calls, fields, policy)
   claim if result.conflict is none { result.wrong_hits == 0 }
   claim if result.conflict is some(pair) {
-    is_joined_conflict(calls, fields, lifetime, pair.earlier, pair.later)
+    is_joined_conflict(calls, fields, policy, pair.earlier, pair.later)
   }
 
-  replays.replay(Recording(calls, lifetime), fields)
+  working = purge.working_under(fields, purges)
+  replays.replay(Recording(calls, lifetime, working), fields)
 }
 
 // Returns the calls that are left once all those with the inputs of an unexplained conflict are
 // removed. Audit these if you've decided not to cache the others.
 pub fn without_unexplained(calls: [Call], lifetime: Lifetime) -> List<Call> {
+  spec policy = Policy { lifetime, purges: [] }
   claim never panics
   claim terminates
-  claim result == calls.filter(each => is_stable(calls, each, lifetime))
+  claim result == calls.filter(each => is_stable(calls, each, policy))
 
-  found = unexplained.find_unexplained(Recording(calls, lifetime))
+  found = unexplained.find_unexplained(Recording(calls, lifetime, []))
   removed = Set.of(found.flat_map(each => each.calls))
   var kept = List<Call>()
-  prove every index, each in calls {
-    removed.has(index) == not is_stable(calls, each, lifetime)
-  } by {
-    unexplained.lists_the_unstable(found, calls, lifetime, index)
+  prove every index, each in calls { removed.has(index) == not is_stable(calls, each, policy) } by {
+    unexplained.lists_the_unstable(found, calls, policy, index)
   }
 
   for index, each in calls {
-    invariant kept == calls[..index].filter(other => is_stable(calls, other, lifetime))
+    invariant kept == calls[..index].filter(other => is_stable(calls, other, policy))
 
     if not removed.has(index) { kept.push(each) }
   }

@@ -203,10 +203,30 @@ pub fn Columns.labels(self, fields: [Field]) -> Labels {
     return column.labels(@call_count)
   }
 
-  var labels = List.filled(@call_count, Size(0)), bound: Size = 1
+  @split(List.filled(@call_count, 0), 1, fields)
+}
+
+// Takes labels that are all below a bound, and also keeps apart calls that disagree on any field.
+internal fn Columns.split(
+  self,
+  take start: List<Size>,
+  start_bound: Size,
+  fields: [Field],
+) -> Labels {
+  proved require start.size == @call_count and every label in start { label < start_bound }
+  spec given = old start
+  claim result.of.size == @call_count and every a in 0..@call_count {
+    every b in 0..@call_count {
+      (result.of[a] == result.of[b]) == (given[a] == given[b] and @agree(fields, a, b))
+    }
+  }
+
+  var labels = start, bound = start_bound
   for at, field in fields {
     invariant every a in 0..@call_count {
-      every b in 0..@call_count { (labels[a] == labels[b]) == @agree(fields[..at], a, b) }
+      every b in 0..@call_count {
+        (labels[a] == labels[b]) == (given[a] == given[b] and @agree(fields[..at], a, b))
+      }
     }
 
     bound = @refine(edit labels, bound, field)

@@ -3,9 +3,10 @@
 import ./call { Call, Field, differences }
 import ./groups { Groups }
 import ./labels { Labels }
+import ./purge { Purge }
 import ./recording { Recording }
 import ./replay { Pair }
-import ./rules { are_in_conflict, have_same_inputs, is_safe, key_parts_make_the_key }
+import ./rules { Policy, are_in_conflict, have_same_inputs, is_safe, key_parts_make_the_key }
 
 // Why two calls with the same key had different results. Only the first two can make a cache give
 // a wrong answer.
@@ -32,22 +33,33 @@ pub data Conflict {
 }
 
 // Everything that it says is true of these calls.
-pub spec fn Conflict.is_true_of(self, calls: [Call], lifetime: Duration) -> Bool {
+pub spec fn Conflict.is_true_with(
+  self,
+  calls: [Call],
+  lifetime: Duration,
+  purges: [Purge],
+) -> Bool {
+  policy = Policy { lifetime, purges }
   a = calls.get(@earlier) else return false
   b = calls.get(@later) else return false
   a.key == @key
     and b.key == @key
     and a.result != b.result
     and a.at <= b.at
-    and @cause == cause_of(a, b, lifetime)
+    and @cause == cause_of(a, b, policy)
     and every field: Field {
       @differing.has(field) == (a.value_of(field) != b.value_of(field))
     }
 }
 
+// The same with no purges, for importers' claims.
+pub spec fn Conflict.is_true_of(self, calls: [Call], lifetime: Duration) -> Bool {
+  @is_true_with(calls, lifetime, [])
+}
+
 // Takes two calls with different results.
-pub spec fn cause_of(a: Call, b: Call, lifetime: Duration) -> Cause {
-  if are_in_conflict(a, b, lifetime) {
+pub spec fn cause_of(a: Call, b: Call, policy: Policy) -> Cause {
+  if are_in_conflict(a, b, policy) {
     if have_same_inputs(a, b) { :unexplained } else { :missing_input }
   } else {
     if have_same_inputs(a, b) { :expiry } else { :undecided }
@@ -55,16 +67,16 @@ pub spec fn cause_of(a: Call, b: Call, lifetime: Duration) -> Cause {
 }
 
 // Every key that maps to different results is listed, and with each harmful cause that it has.
-pub spec fn lists_every_conflict(found: [Conflict], calls: [Call], lifetime: Duration) -> Bool {
+pub spec fn lists_every_conflict(found: [Conflict], calls: [Call], policy: Policy) -> Bool {
   every a in calls {
-    every b in calls { is_listed(found, a, b, lifetime) }
+    every b in calls { is_listed(found, a, b, policy) }
   }
 }
 
-spec fn is_listed(found: [Conflict], a: Call, b: Call, lifetime: Duration) -> Bool {
+spec fn is_listed(found: [Conflict], a: Call, b: Call, policy: Policy) -> Bool {
   a.key != b.key or a.result == b.result or any each in found {
     each.key == a.key
-      and (not are_in_conflict(a, b, lifetime) or each.cause == cause_of(a, b, lifetime))
+      and (not are_in_conflict(a, b, policy) or each.cause == cause_of(a, b, policy))
   }
 }
 
@@ -75,11 +87,11 @@ pub spec fn has_unexplained(found: [Conflict]) -> Bool {
 pub proof fn unexplained_leaves_no_safe_key(
   found: [Conflict],
   calls: [Call],
-  lifetime: Duration,
+  policy: Policy,
   key: [Field],
 ) {
-  require every each in found { each.is_true_of(calls, lifetime) }
-  claim if has_unexplained(found) { not is_safe(calls, key, lifetime) }
+  require every each in found { each.is_true_with(calls, policy.lifetime, policy.purges) }
+  claim if has_unexplained(found) { not is_safe(calls, key, policy) }
 
   if found.first_where(each => each.cause is :unexplained) is some(each) {
     prove every field in key {
@@ -94,10 +106,13 @@ type Examples = Map<(Size, Cause), Pair>
 // Returns one conflict for each key and cause, in order of cause and then of time.
 pub fn find_conflicts(recording: Recording) -> List<Conflict> {
   claim never panics
-  claim every each in result { each.is_true_of(recording.calls, recording.lifetime) }
-  claim lists_every_conflict(result, recording.calls, recording.lifetime)
+  claim every each in result {
+    each.is_true_with(recording.calls, recording.lifetime, recording.purges)
+  }
 
-  keys = recording.labels(recording.key_parts)
+  claim lists_every_conflict(result, recording.calls, recording.policy())
+
+  keys = recording.value_labels(recording.key_parts)
   proof key_parts_make_the_key(recording.calls, recording.key_parts)
   examples = find_examples(recording, keys)
   found = examples
@@ -113,7 +128,7 @@ pub fn find_conflicts(recording: Recording) -> List<Conflict> {
 
   prove every b in 0..recording.calls.size {
     every a in 0..b {
-      is_listed(found, recording.call_at(a), recording.call_at(b), recording.lifetime)
+      is_listed(found, recording.call_at(a), recording.call_at(b), recording.policy())
     }
   } by {
     spec key = keys.of[a]
@@ -135,23 +150,23 @@ proof fn positions_cover_calls(found: [Conflict], recording: Recording) {
 
   require every b, second in recording.indexes {
     every a in 0..b {
-      is_listed(found, calls[recording.indexes[a]], calls[second], recording.lifetime)
+      is_listed(found, calls[recording.indexes[a]], calls[second], recording.policy())
     }
   }
 
-  claim lists_every_conflict(found, calls, recording.lifetime)
+  claim lists_every_conflict(found, calls, recording.policy())
 
   prove every first in recording.indexes {
     every second in recording.indexes {
-      is_listed(found, calls[first], calls[second], recording.lifetime)
+      is_listed(found, calls[first], calls[second], recording.policy())
     }
   } by {
-    listed_either_way(found, calls[first], calls[second], recording.lifetime)
+    listed_either_way(found, calls[first], calls[second], recording.policy())
   }
 }
 
-proof fn listed_either_way(found: [Conflict], a: Call, b: Call, lifetime: Duration) {
-  claim if is_listed(found, b, a, lifetime) { is_listed(found, a, b, lifetime) }
+proof fn listed_either_way(found: [Conflict], a: Call, b: Call, policy: Policy) {
+  claim if is_listed(found, b, a, policy) { is_listed(found, a, b, policy) }
 }
 
 fn find_examples(recording: Recording, keys: Labels) -> Examples {

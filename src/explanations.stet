@@ -6,45 +6,43 @@ import ./conflicts {
 }
 import ./recording { Recording }
 import ./rules {
-  are_in_conflict, have_same_inputs, input_fields_make_the_inputs, is_safe, joins,
+  Policy, are_in_conflict, have_same_inputs, input_fields_make_the_inputs, is_safe, joins,
   key_parts_make_the_key,
 }
 import ./search { Answers, Options, Search }
 
-spec fn is_missing_input(a: Call, b: Call, lifetime: Duration) -> Bool {
-  a.key == b.key and are_in_conflict(a, b, lifetime) and not have_same_inputs(a, b)
+spec fn is_missing_input(a: Call, b: Call, policy: Policy) -> Bool {
+  a.key == b.key and are_in_conflict(a, b, policy) and not have_same_inputs(a, b)
 }
 
 // With these fields added, the key joins no two conflicting calls whose inputs or context differ.
-pub spec fn supplies_missing(calls: [Call], fields: [Field], lifetime: Duration) -> Bool {
+pub spec fn supplies_missing(calls: [Call], fields: [Field], policy: Policy) -> Bool {
   every a in calls {
-    every b in calls {
-      not (is_missing_input(a, b, lifetime) and joins(fields, a, b))
-    }
+    every b in calls { not (is_missing_input(a, b, policy) and joins(fields, a, b)) }
   }
 }
 
 // The fields are inputs and context that supply what's missing, and each of them is needed.
-pub spec fn is_explanation(calls: [Call], fields: [Field], lifetime: Duration) -> Bool {
-  supplies_missing(calls, fields, lifetime) and every field in fields {
+pub spec fn is_explanation(calls: [Call], fields: [Field], policy: Policy) -> Bool {
+  supplies_missing(calls, fields, policy) and every field in fields {
     field is not :key(_)
-      and not supplies_missing(calls, fields.filter(other => other != field), lifetime)
+      and not supplies_missing(calls, fields.filter(other => other != field), policy)
   }
 }
 
 // Returns at least one set. If the key misses nothing, that's the empty set.
 pub fn find_explanations(recording: Recording, options: Options) -> Answers<List<Field>> {
   claim result.items.size > 0
-  claim every fields in result.items { is_explanation(recording.calls, fields, recording.lifetime) }
+  claim every fields in result.items { is_explanation(recording.calls, fields, recording.policy()) }
   claim every fields in result.items {
-    fields.is_empty() == supplies_missing(recording.calls, [], recording.lifetime)
+    fields.is_empty() == supplies_missing(recording.calls, [], recording.policy())
   }
 
   search = Search(recording, recording.key_parts, recording.input_fields, :among_equal_results)
   found = search.run(options)
   prove every fields in found.items {
-    is_explanation(recording.calls, fields, recording.lifetime)
-      and fields.is_empty() == supplies_missing(recording.calls, [], recording.lifetime)
+    is_explanation(recording.calls, fields, recording.policy())
+      and fields.is_empty() == supplies_missing(recording.calls, [], recording.policy())
   } by {
     answer_explains(search, fields)
   }
@@ -56,18 +54,20 @@ pub fn find_explanations(recording: Recording, options: Options) -> Answers<List
 pub proof fn makes_the_key_safe(recording: Recording, missing: [Field], found: [Conflict]) {
   spec calls = recording.calls
 
-  require supplies_missing(calls, missing, recording.lifetime)
-  require lists_every_conflict(found, calls, recording.lifetime)
+  require supplies_missing(calls, missing, recording.policy())
+  require lists_every_conflict(found, calls, recording.policy())
 
   spec repaired = recording.key_parts + missing
 
-  require every each in found { each.is_true_of(calls, recording.lifetime) }
+  require every each in found {
+    each.is_true_with(calls, recording.lifetime, recording.purges)
+  }
 
   claim recording.is_safe(repaired) == not has_unexplained(found)
 
   key_parts_make_the_key(calls, recording.key_parts)
-  prove has_unexplained(found) or is_safe(calls, repaired, recording.lifetime)
-  unexplained_leaves_no_safe_key(found, calls, recording.lifetime, repaired)
+  prove has_unexplained(found) or is_safe(calls, repaired, recording.policy())
+  unexplained_leaves_no_safe_key(found, calls, recording.policy(), repaired)
   recording.safe_by_position(repaired)
 }
 
@@ -86,11 +86,11 @@ proof fn must_separate_missing_inputs(search: Search, a: Int, b: Int) {
 
   spec first = recording.calls[recording.indexes[a]]
   spec second = recording.calls[recording.indexes[b]]
-  claim search.must_separate(a, b) == is_missing_input(first, second, recording.lifetime)
+  claim search.must_separate(a, b) == is_missing_input(first, second, recording.policy())
 
   key_parts_make_the_key(recording.calls, recording.key_parts)
   input_fields_make_the_inputs(recording.calls, recording.input_fields)
-  prove recording.would_conflict(a, b) == are_in_conflict(first, second, recording.lifetime)
+  prove recording.would_conflict(a, b) == are_in_conflict(first, second, recording.policy())
   prove recording.joins(search.fixed, a, b) == (first.key == second.key)
   prove joins(recording.input_fields, first, second) == have_same_inputs(first, second)
   prove joins(recording.input_fields, first, second)
@@ -102,12 +102,12 @@ proof fn goal_is_to_supply_missing(search: Search, fields: [Field]) {
 
   require is_for_missing_inputs(search)
 
-  claim search.meets_goal(fields) == supplies_missing(recording.calls, fields, recording.lifetime)
+  claim search.meets_goal(fields) == supplies_missing(recording.calls, fields, recording.policy())
 
   prove every a, first in recording.indexes {
     every b, second in recording.indexes {
       search.must_separate(a, b)
-        == is_missing_input(recording.calls[first], recording.calls[second], recording.lifetime)
+        == is_missing_input(recording.calls[first], recording.calls[second], recording.policy())
     }
   } by {
     must_separate_missing_inputs(search, a, b)
@@ -116,18 +116,18 @@ proof fn goal_is_to_supply_missing(search: Search, fields: [Field]) {
 
 proof fn answer_explains(search: Search, fields: [Field]) {
   spec calls = search.recording.calls
-  spec lifetime = search.recording.lifetime
+  spec policy = search.recording.policy()
 
   require is_for_missing_inputs(search), search.is_answer(fields)
 
-  claim is_explanation(calls, fields, lifetime)
-  claim fields.is_empty() == supplies_missing(calls, [], lifetime)
+  claim is_explanation(calls, fields, policy)
+  claim fields.is_empty() == supplies_missing(calls, [], policy)
 
   goal_is_to_supply_missing(search, fields)
   goal_is_to_supply_missing(search, [])
   prove if fields.size > 0 { search.needs(fields, fields[0]) }
   prove every field in fields {
-    not supplies_missing(calls, fields.filter(other => other != field), lifetime)
+    not supplies_missing(calls, fields.filter(other => other != field), policy)
   } by {
     spec fewer = fields.filter(other => other != field)
     goal_is_to_supply_missing(search, fewer)

@@ -4,7 +4,8 @@
 // Calls are named by their positions in time order, and two share a key if they're in one class.
 
 import ./call { Call, Field }
-import ./rules { hits_so_far, key_of, stored_so_far }
+import ./purge { Purge }
+import ./rules { Policy, hits_so_far, key_of, stored_so_far }
 
 pub spec data Timeline { times: [Moment], lifetime: Duration }
 
@@ -174,6 +175,7 @@ pub proof fn Timeline.matches_the_cache(
   calls: [Call],
   order: [Size],
   fields: [Field],
+  purges: [Purge],
   count: Int,
 ) {
   require @is_sorted(), @times.size == order.size, classes.size == order.size
@@ -189,9 +191,10 @@ pub proof fn Timeline.matches_the_cache(
   }
 
   spec sources = @sources(classes)
-  claim hits_so_far(calls, order, count, fields, @lifetime) == count_hits(sources, count)
+  spec policy = Policy { lifetime: @lifetime, purges }
+  claim hits_so_far(calls, order, count, fields, policy) == count_hits(sources, count)
   claim every position, index in order {
-    stored = stored_so_far(calls, order, count, fields, @lifetime, key_of(calls[index], fields))
+    stored = stored_so_far(calls, order, count, fields, policy, key_of(calls[index], fields))
     match latest_miss(sources, classes, classes[position], count) {
       some(miss) => stored == order[miss]
       none => stored is none
@@ -199,7 +202,7 @@ pub proof fn Timeline.matches_the_cache(
   }
 
   if count > 0 {
-    @matches_the_cache(classes, calls, order, fields, count - 1)
+    @matches_the_cache(classes, calls, order, fields, purges, count - 1)
     last = count - 1
     prove (sources[last] != last)
       == (latest_miss(sources, classes, classes[last], last) is some(miss)

@@ -1,8 +1,9 @@
 // Proposes keys that join no conflicting calls, and that stay close to the current one.
 
 import ./call { Call, Field, in_order, without }
+import ./purge { Purge }
 import ./recording { Recording }
-import ./rules { has_all, is_safe, recorded_hits }
+import ./rules { Policy, has_all, is_safe, recorded_hits }
 import ./search { Answers, Options, ResultCount, Search }
 import ./waste { with_free_parts }
 
@@ -19,24 +20,36 @@ pub data Proposal {
 }
 
 // Everything that it says is true of these calls.
+pub spec fn Proposal.is_true_with(
+  self,
+  calls: [Call],
+  key_parts: [Field],
+  lifetime: Duration,
+  purges: [Purge],
+) -> Bool {
+  policy = Policy { lifetime, purges }
+  is_safe(calls, @fields, policy)
+    and @recorded_hits == recorded_hits(calls, @fields, policy)
+    and @added == @fields.filter(field => not key_parts.has(field))
+    and @dropped == key_parts.filter(part => not @fields.has(part))
+    and every part in @dropped {
+      recorded_hits(calls, @fields + [part], policy) < @recorded_hits
+    }
+}
+
+// The same with no purges, for importers' claims.
 pub spec fn Proposal.is_true_of(
   self,
   calls: [Call],
   key_parts: [Field],
   lifetime: Duration,
 ) -> Bool {
-  is_safe(calls, @fields, lifetime)
-    and @recorded_hits == recorded_hits(calls, @fields, lifetime)
-    and @added == @fields.filter(field => not key_parts.has(field))
-    and @dropped == key_parts.filter(part => not @fields.has(part))
-    and every part in @dropped {
-      recorded_hits(calls, @fields + [part], lifetime) < @recorded_hits
-    }
+  @is_true_with(calls, key_parts, lifetime, [])
 }
 
-pub spec fn no_safe_key_earns_more(calls: [Call], lifetime: Duration, hits: Int) -> Bool {
+pub spec fn no_safe_key_earns_more(calls: [Call], policy: Policy, hits: Int) -> Bool {
   every key: List<Field> {
-    if is_safe(calls, key, lifetime) { recorded_hits(calls, key, lifetime) <= hits }
+    if is_safe(calls, key, policy) { recorded_hits(calls, key, policy) <= hits }
   }
 }
 
@@ -45,11 +58,11 @@ pub spec fn no_safe_key_earns_more(calls: [Call], lifetime: Duration, hits: Int)
 pub fn propose(recording: Recording, missing: [Field], options: Options) -> Answers<Proposal> {
   claim result.items.is_empty() == not recording.is_safe(recording.key_parts + missing)
   claim every each in result.items {
-    each.is_true_of(recording.calls, recording.key_parts, recording.lifetime)
+    each.is_true_with(recording.calls, recording.key_parts, recording.lifetime, recording.purges)
   }
 
   claim if result.end is not :cut_short and result.items.first() is some(best) {
-    no_safe_key_earns_more(recording.calls, recording.lifetime, best.recorded_hits)
+    no_safe_key_earns_more(recording.calls, recording.policy(), best.recorded_hits)
   }
 
   repaired = recording.key_parts + missing
@@ -60,7 +73,7 @@ pub fn propose(recording: Recording, missing: [Field], options: Options) -> Answ
   for at, fields in smallest.items {
     invariant at == 0 or search.hits_with(smallest.items[0]) <= drafts[1].recorded_hits
     invariant every each in drafts {
-      each.is_true_of(recording.calls, recording.key_parts, recording.lifetime)
+      each.is_true_with(recording.calls, recording.key_parts, recording.lifetime, recording.purges)
     }
 
     drafts.push(draft(recording, closest_key(search, fields)))
@@ -70,7 +83,7 @@ pub fn propose(recording: Recording, missing: [Field], options: Options) -> Answ
   drafts.sort_by(each => (-each.recorded_hits, each.change_count()))
   prove reached <= drafts[0].recorded_hits
   prove every key: List<Field> {
-    if smallest.end is not :cut_short and is_safe(recording.calls, key, recording.lifetime) {
+    if smallest.end is not :cut_short and is_safe(recording.calls, key, recording.policy()) {
       recording.hits_with(key) <= reached
     }
   } by {
@@ -110,7 +123,7 @@ proof fn safe_key_is_within_limit(search: Search, key: [Field], limit: Int) {
   spec recording = search.recording
 
   require is_for_safe_keys(search), search.is_hit_limit([], limit)
-  require is_safe(recording.calls, key, recording.lifetime)
+  require is_safe(recording.calls, key, recording.policy())
 
   claim recording.hits_with(key) <= limit
 
@@ -199,7 +212,9 @@ fn closest_key(search: Search, fields: [Field]) -> List<Field> {
 fn draft(recording: Recording, key: [Field]) -> Proposal {
   proved require recording.is_safe(key) and recording.lacks_only_costly(key, recording.key_parts)
   claim recording.hits_with(key) <= result.recorded_hits
-  claim result.is_true_of(recording.calls, recording.key_parts, recording.lifetime)
+  claim result.is_true_with(
+    recording.calls, recording.key_parts, recording.lifetime, recording.purges,
+  )
 
   fields = in_order(key)
   groups = recording.groups(fields)

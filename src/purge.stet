@@ -2,7 +2,7 @@
 
 import json { Json }
 import ./call { Call, Field, in_order }
-import ./rules { is_next_purge, names }
+import ./rules { is_next_purge, names, works_under }
 
 // At its time, it removes the stored result of every call whose recorded key has each of these
 // parts with exactly that value. With no parts, it removes them all.
@@ -18,6 +18,24 @@ fn Purge.parts(self) -> List<Field> {
 // What a covered call has for those parts.
 fn Purge.values(self) -> List<Text?> {
   @parts().map(part => if part is :key(name) { @key.get(name) } else { none })
+}
+
+// Returns the fields that any of the purges names.
+pub fn named_among(fields: [Field], purges: [Purge]) -> List<Field> {
+  claim every field: Field {
+    result.has(field) == (fields.has(field) and any purge in purges { names(purge, field) })
+  }
+
+  named = Set.of(purges.flat_map(purge => purge.parts()))
+  fields.filter(field => named.has(field))
+}
+
+// A purge finds results by their key, so it only works if the key has every part that it names.
+pub fn working_under(fields: [Field], purges: [Purge]) -> List<Purge> {
+  claim identical(result, purges.filter(purge => works_under(purge, fields)))
+
+  parts = Set.of(fields)
+  purges.filter(purge => purge.key.all((name, _) => parts.has(:key(name))))
 }
 
 // A purge's time and its index in the caller's list. Purges act in this order.

@@ -2,16 +2,22 @@
 //
 // A call's *index* is its place in the caller's list, and its *position* is its place in time
 // order. Labels, groups and pairs hold positions until they're reported.
+//
+// A *span* is the calls that agree on every part that purges name, from one purge that covers them
+// to the next. Only keys that have those parts are of use, and none of them shares a result between
+// spans. So every key is tried as if the span were a part of it, and the searches needn't know
+// about purges. Nor do they ever drop such a part, since it then costs no hits.
 
-import ./call { Call, Field, Lifetime, time_order }
+import ./call { Call, Field, Lifetime, time_order, without }
 import ./columns { Column, Columns }
 import ./groups { Groups }
 import ./hits { Timeline, count_misses, counts_the_hits, only_these_count }
 import ./labels { Labels }
+import ./purge { Purge, Schedule, named_among }
 import ./replay { Pair }
 import ./rules {
-  are_in_conflict, are_input_fields, are_key_parts, has_all, is_safe, have_same_inputs,
-  input_fields_make_the_inputs, joins, recorded_hits,
+  Policy, are_in_conflict, are_input_fields, are_key_parts, are_purged_parts, has_all, is_safe,
+  have_same_inputs, input_fields_make_the_inputs, is_next_purge, joins, recorded_hits,
 }
 
 part recording/counting, recording/pairs, recording/rare_fields
@@ -19,15 +25,21 @@ part recording/counting, recording/pairs, recording/rare_fields
 pub type Recording {
   pub readonly calls: [Call],
   pub readonly lifetime: Lifetime,
+  pub readonly purges: [Purge],
   // The index of the call at each position.
   pub readonly indexes: List<Size>,
   // The parts of the current key, by name.
   pub readonly key_parts: List<Field>,
+  // Those of them that any purge names.
+  pub readonly purged_parts: List<Field>,
   // The inputs and context that any call has.
   pub readonly input_fields: List<Field>,
   pub readonly results: Labels,
   // Calls with identical inputs and context have the same label.
   pub readonly inputs: Labels,
+  pub readonly spans: Labels,
+  // The index of the first purge that covers each call and comes after it.
+  next_purges: List<Size?>,
   times: List<Moment>,
   columns: Columns,
   // The labels of each field that many calls have, since the search asks for them over and over.
@@ -58,6 +70,18 @@ pub type Recording {
       (@inputs.of[a] == @inputs.of[b]) == have_same_inputs(@calls[first], @calls[second])
     }
   }
+  claim are_purged_parts(@calls, @purges, @purged_parts)
+  claim @next_purges.size == @calls.size and @spans.of.size == @calls.size
+  claim every position, index in @indexes {
+    is_next_purge(@purges, @calls[index], @next_purges[position])
+  }
+  claim every a, first in @indexes {
+    every b, second in @indexes {
+      (@spans.of[a] == @spans.of[b])
+        == (@next_purges[a] == @next_purges[b]
+          and joins(@purged_parts, @calls[first], @calls[second]))
+    }
+  }
   claim every field, labels in @common_labels { @columns.are_labels_of(labels, [field]) }
 
 spec fn holds_values(columns: Columns, calls: [Call], indexes: [Size]) -> Bool {
@@ -68,9 +92,10 @@ spec fn holds_values(columns: Columns, calls: [Call], indexes: [Size]) -> Bool {
   }
 }
 
-pub fn Recording.new(calls: [Call], lifetime: Lifetime) -> Recording {
+pub fn Recording.new(calls: [Call], lifetime: Lifetime, purges: [Purge]) -> Recording {
   claim never panics
   claim identical(result.calls, calls) and result.lifetime == lifetime
+  claim identical(result.purges, purges)
 
   indexes = time_order(calls)
   times = indexes.map(index => calls[index].at)
@@ -104,9 +129,20 @@ pub fn Recording.new(calls: [Call], lifetime: Lifetime) -> Recording {
     }
   }
 
+  schedule = Schedule(purges)
+  next_purges = indexes.map(index => schedule.next_purge(calls[index]))
+  purged_parts = named_among(fields, purges)
   Recording {
     calls,
     lifetime,
+    purges,
+    purged_parts,
+    spans: columns.split(
+      next_purges.map(next => next else purges.size),
+      purges.size + 1,
+      purged_parts,
+    ),
+    next_purges,
     times,
     indexes,
     key_parts: fields.filter(field => field is :key(_)),
@@ -118,10 +154,13 @@ pub fn Recording.new(calls: [Call], lifetime: Lifetime) -> Recording {
   }
 }
 
-// The calls at these positions would share a key made of these fields.
+pub spec fn Recording.policy(self) -> Policy { Policy { lifetime: @lifetime, purges: @purges } }
+
+// The calls at these positions are in one span, and would share a key made of these fields.
 pub spec fn Recording.joins(self, fields: [Field], a: Int, b: Int) -> Bool {
   0 <= a < @calls.size
     and 0 <= b < @calls.size
+    and @spans.of[a] == @spans.of[b]
     and joins(fields, @calls[@indexes[a]], @calls[@indexes[b]])
 }
 
@@ -131,7 +170,8 @@ pub spec fn Recording.agree(self, field: Field, a: Int, b: Int) -> Bool {
     and @calls[@indexes[a]].value_of(field) == @calls[@indexes[b]].value_of(field)
 }
 
-// The calls at these positions have different results, less than a lifetime apart.
+// The calls at these positions have different results, less than a lifetime apart. So they conflict
+// unless a purge comes between them, which it can't within a span.
 pub spec fn Recording.would_conflict(self, a: Int, b: Int) -> Bool {
   0 <= a < @calls.size
     and 0 <= b < @calls.size
@@ -147,7 +187,7 @@ pub spec fn Recording.is_safe(self, fields: [Field]) -> Bool {
 }
 
 pub proof fn Recording.safe_by_position(self, fields: [Field]) {
-  claim @is_safe(fields) == is_safe(@calls, fields, @lifetime)
+  claim if has_all(fields, @purged_parts) { @is_safe(fields) == is_safe(@calls, fields, @policy()) }
 }
 
 pub spec fn Recording.is_in_time_order(self, positions: [Size]) -> Bool {
@@ -168,24 +208,36 @@ pub spec fn Recording.are_groups_of(self, groups: Groups, fields: [Field]) -> Bo
   }
 }
 
-// Gives two calls the same label if they agree on all of these fields.
-pub fn Recording.labels(self, fields: [Field]) -> Labels {
-  claim @are_labels_of(result, fields)
+// Gives two calls the same label if they agree on all of these fields, whatever their spans.
+pub fn Recording.value_labels(self, fields: [Field]) -> Labels {
+  claim result.of.size == @calls.size and every a, first in @indexes {
+    every b, second in @indexes {
+      (result.of[a] == result.of[b]) == joins(fields, @calls[first], @calls[second])
+    }
+  }
 
   @columns.labels(fields)
 }
 
-// The calls that would share a key made of these fields.
+// Gives two calls the same label if they're in one span, and agree on all of these fields.
+pub fn Recording.labels(self, fields: [Field]) -> Labels {
+  claim @are_labels_of(result, fields)
+
+  if @spans.count <= 1 { return @columns.labels(fields) }
+  @columns.split(copy @spans.of, @spans.count, without(fields, @purged_parts))
+}
+
+// The calls in each span that would share a key made of these fields.
 pub fn Recording.groups(self, fields: [Field]) -> Groups {
   claim @are_groups_of(result, fields)
 
   rare = fields.filter(field => @is_rare(field))
-  var groups = Groups(@columns.labels(rare))
+  var groups = Groups(@labels(rare))
   for at, field in fields {
     invariant groups.item_count == @calls.size
     invariant every a in 0..@calls.size {
       every b in 0..@calls.size {
-        groups.joins(a, b) == (@columns.agree(rare, a, b) and @columns.agree(fields[..at], a, b))
+        groups.joins(a, b) == (@joins(rare, a, b) and @columns.agree(fields[..at], a, b))
       }
     }
 
@@ -199,12 +251,12 @@ pub fn Recording.split(self, groups: Groups, field: Field) -> Groups {
   require groups.item_count == @calls.size
   claim result.item_count == @calls.size and every a in 0..@calls.size {
     every b in 0..@calls.size {
-      result.joins(a, b) == (groups.joins(a, b) and @joins([field], a, b))
+      result.joins(a, b) == (groups.joins(a, b) and @agree(field, a, b))
     }
   }
 
   if @common_labels.get(field) is some(labels) { return groups.split(labels) }
-  groups.split(@labels([field]))
+  groups.split(@columns.labels([field]))
 }
 
 pub spec fn Recording.are_alike(self, first: Field, second: Field) -> Bool {

@@ -1,9 +1,10 @@
 // Runs a recording through a cache, to see what a key would have earned and whether it's safe.
 
 import ./call { Call, Field }
+import ./purge { Purge }
 import ./recording { Recording }
 import ./rules {
-  hits_so_far, is_joined_conflict, is_safe, key_of, recorded_hits, recorded_wrong_hits,
+  Policy, hits_so_far, is_joined_conflict, is_safe, key_of, recorded_hits, recorded_wrong_hits,
   stored_so_far, wrong_hits_so_far,
 }
 
@@ -16,20 +17,33 @@ pub data Replay {
   hits: Size,
   // The hits whose answer isn't the recorded result.
   wrong_hits: Size,
-  // Two calls with one key and different results, less than a lifetime apart, if there are any.
-  // There may be some even with no wrong hits, if an entry happened to expire between them.
+  // Two calls with one key and different results, less than a lifetime apart and with no purge of
+  // the key between them, if there are any. There may be some even with no wrong hits, if an entry
+  // happened to expire between them.
   conflict: Pair?,
 }
 
 // Everything in it is true of these calls, under a key that's made of these fields.
-pub spec fn Replay.is_exact(self, calls: [Call], fields: [Field], lifetime: Duration) -> Bool {
-  @hits == recorded_hits(calls, fields, lifetime)
-    and @wrong_hits == recorded_wrong_hits(calls, fields, lifetime)
-    and (@conflict is none) == is_safe(calls, fields, lifetime)
+pub spec fn Replay.is_exact_with(
+  self,
+  calls: [Call],
+  fields: [Field],
+  lifetime: Duration,
+  purges: [Purge],
+) -> Bool {
+  policy = Policy { lifetime, purges }
+  @hits == recorded_hits(calls, fields, policy)
+    and @wrong_hits == recorded_wrong_hits(calls, fields, policy)
+    and (@conflict is none) == is_safe(calls, fields, policy)
     and match @conflict {
-      some(pair) => is_joined_conflict(calls, fields, lifetime, pair.earlier, pair.later)
+      some(pair) => is_joined_conflict(calls, fields, policy, pair.earlier, pair.later)
       none => @wrong_hits == 0
     }
+}
+
+// The same with no purges, for importers' claims.
+pub spec fn Replay.is_exact(self, calls: [Call], fields: [Field], lifetime: Duration) -> Bool {
+  @is_exact_with(calls, fields, lifetime, [])
 }
 
 // The positions of the call whose result is in the cache under a key, and of the latest call that
@@ -39,8 +53,8 @@ type Entry { stored: Size, latest: Size }
 // Replays the calls in time order, with a key that's made of these fields.
 pub fn replay(recording: Recording, fields: [Field]) -> Replay {
   spec calls = recording.calls
-  spec lifetime = recording.lifetime
-  claim result.is_exact(calls, fields, lifetime)
+  spec policy = recording.policy()
+  claim result.is_exact_with(calls, fields, policy.lifetime, policy.purges)
 
   order = recording.indexes
   keys = recording.labels(fields)
@@ -53,7 +67,7 @@ pub fn replay(recording: Recording, fields: [Field]) -> Replay {
 
   for position, key in keys.of {
     invariant if outcome.conflict is some(pair) {
-      is_joined_conflict(calls, fields, lifetime, pair.earlier, pair.later)
+      is_joined_conflict(calls, fields, policy, pair.earlier, pair.later)
     }
 
     invariant every each, entry in cache {
@@ -81,10 +95,10 @@ pub fn replay(recording: Recording, fields: [Field]) -> Replay {
         and every _, entry in cache { not recording.results_differ(entry.stored, entry.latest) }
     }
 
-    invariant outcome.hits == hits_so_far(calls, order, position, fields, lifetime)
-    invariant outcome.wrong_hits == wrong_hits_so_far(calls, order, position, fields, lifetime)
+    invariant outcome.hits == hits_so_far(calls, order, position, fields, policy)
+    invariant outcome.wrong_hits == wrong_hits_so_far(calls, order, position, fields, policy)
     invariant every other, index in order {
-      stored = stored_so_far(calls, order, position, fields, lifetime, key_of(calls[index], fields))
+      stored = stored_so_far(calls, order, position, fields, policy, key_of(calls[index], fields))
       if cache.get(keys.of[other]) is some(entry) {
         stored == order[entry.stored]
       } else {

@@ -3,6 +3,9 @@
 import ./call { Call, Field, time_order }
 import ./purge { Purge }
 
+// What ends a stored result's life.
+pub spec data Policy { lifetime: Duration, purges: [Purge] }
+
 pub spec fn joins(fields: [Field], a: Call, b: Call) -> Bool {
   every field in fields { a.value_of(field) == b.value_of(field) }
 }
@@ -82,15 +85,46 @@ pub spec fn is_next_purge(purges: [Purge], call: Call, next: Size?) -> Bool {
     }
 }
 
-pub spec fn are_in_conflict(a: Call, b: Call, lifetime: Duration) -> Bool {
-  a.result != b.result and a.at - b.at < lifetime and b.at - a.at < lifetime
+// A purge that covers the earlier call comes between the two.
+pub spec fn is_purged_between(purges: [Purge], earlier: Call, later: Call) -> Bool {
+  any purge in purges { follows(purge, earlier) and purge.at <= later.at }
+}
+
+// The key has every part that the purge names.
+pub spec fn works_under(purge: Purge, fields: [Field]) -> Bool {
+  every name, _ in purge.key { fields.has(:key(name)) }
+}
+
+// The policy of a cache with this key, in which the other purges do nothing.
+pub spec fn Policy.under(self, fields: [Field]) -> Policy {
+  Policy { lifetime: @lifetime, purges: @purges.filter(purge => works_under(purge, fields)) }
+}
+
+// The fields are the parts of the key that any of the calls has and any of the purges names.
+pub spec fn are_purged_parts(calls: [Call], purges: [Purge], fields: [Field]) -> Bool {
+  every field: Field {
+    fields.has(field)
+      == ((any purge in purges { names(purge, field) })
+        and any call in calls { call.value_of(field) is not none })
+  }
+}
+
+pub spec fn are_within(a: Call, b: Call, lifetime: Duration) -> Bool {
+  a.at - b.at < lifetime and b.at - a.at < lifetime
+}
+
+pub spec fn are_in_conflict(a: Call, b: Call, policy: Policy) -> Bool {
+  a.result != b.result
+    and are_within(a, b, policy.lifetime)
+    and not is_purged_between(policy.purges, a, b)
+    and not is_purged_between(policy.purges, b, a)
 }
 
 // No two calls with this one's inputs and context conflict.
-pub spec fn is_stable(calls: [Call], call: Call, lifetime: Duration) -> Bool {
+pub spec fn is_stable(calls: [Call], call: Call, policy: Policy) -> Bool {
   every a in calls {
     every b in calls {
-      not (have_same_inputs(call, a) and have_same_inputs(a, b) and are_in_conflict(a, b, lifetime))
+      not (have_same_inputs(call, a) and have_same_inputs(a, b) and are_in_conflict(a, b, policy))
     }
   }
 }
@@ -99,7 +133,7 @@ pub spec fn is_stable(calls: [Call], call: Call, lifetime: Duration) -> Bool {
 pub spec fn is_joined_conflict(
   calls: [Call],
   fields: [Field],
-  lifetime: Duration,
+  policy: Policy,
   earlier: Size,
   later: Size,
 ) -> Bool {
@@ -107,21 +141,21 @@ pub spec fn is_joined_conflict(
     and later < calls.size
     and calls[earlier].at <= calls[later].at
     and joins(fields, calls[earlier], calls[later])
-    and are_in_conflict(calls[earlier], calls[later], lifetime)
+    and are_in_conflict(calls[earlier], calls[later], policy)
 }
 
 // A key made of these fields joins no two calls whose results conflict within the lifetime.
-pub spec fn is_safe(calls: [Call], fields: [Field], lifetime: Duration) -> Bool {
+pub spec fn is_safe(calls: [Call], fields: [Field], policy: Policy) -> Bool {
   every i in 0..calls.size {
     every j in 0..calls.size {
-      not (joins(fields, calls[i], calls[j]) and are_in_conflict(calls[i], calls[j], lifetime))
+      not (joins(fields, calls[i], calls[j]) and are_in_conflict(calls[i], calls[j], policy))
     }
   }
 }
 
 // The hits of a cache that starts empty, and is given the calls in time order.
-pub spec fn recorded_hits(calls: [Call], fields: [Field], lifetime: Duration) -> Int {
-  hits_so_far(calls, time_order(calls), calls.size, fields, lifetime)
+pub spec fn recorded_hits(calls: [Call], fields: [Field], policy: Policy) -> Int {
+  hits_so_far(calls, time_order(calls), calls.size, fields, policy)
 }
 
 pub spec fn hits_so_far(
@@ -129,19 +163,19 @@ pub spec fn hits_so_far(
   order: [Size],
   count: Int,
   fields: [Field],
-  lifetime: Duration,
+  policy: Policy,
 ) -> Int {
   if count <= 0 { return 0 }
-  before = hits_so_far(calls, order, count - 1, fields, lifetime)
+  before = hits_so_far(calls, order, count - 1, fields, policy)
   index = order.get(count - 1) else return before
   call = calls.get(index) else return before
-  stored = stored_so_far(calls, order, count - 1, fields, lifetime, key_of(call, fields))
-  if is_fresh(calls, stored, call, lifetime) { before + 1 } else { before }
+  stored = stored_so_far(calls, order, count - 1, fields, policy, key_of(call, fields))
+  if is_fresh(calls, stored, call, policy) { before + 1 } else { before }
 }
 
 // The hits of that cache whose answer isn't the call's recorded result.
-pub spec fn recorded_wrong_hits(calls: [Call], fields: [Field], lifetime: Duration) -> Int {
-  wrong_hits_so_far(calls, time_order(calls), calls.size, fields, lifetime)
+pub spec fn recorded_wrong_hits(calls: [Call], fields: [Field], policy: Policy) -> Int {
+  wrong_hits_so_far(calls, time_order(calls), calls.size, fields, policy)
 }
 
 pub spec fn wrong_hits_so_far(
@@ -149,41 +183,45 @@ pub spec fn wrong_hits_so_far(
   order: [Size],
   count: Int,
   fields: [Field],
-  lifetime: Duration,
+  policy: Policy,
 ) -> Int {
   if count <= 0 { return 0 }
-  before = wrong_hits_so_far(calls, order, count - 1, fields, lifetime)
+  before = wrong_hits_so_far(calls, order, count - 1, fields, policy)
   index = order.get(count - 1) else return before
   call = calls.get(index) else return before
-  stored = stored_so_far(calls, order, count - 1, fields, lifetime, key_of(call, fields))
-  is_wrong = is_fresh(calls, stored, call, lifetime)
+  stored = stored_so_far(calls, order, count - 1, fields, policy, key_of(call, fields))
+  is_wrong = is_fresh(calls, stored, call, policy)
     and stored is some(source)
     and calls[source].result != call.result
   if is_wrong { before + 1 } else { before }
 }
 
-// The call whose result is stored under a key after the first few calls. Only a miss stores one.
+// The last of the first few calls to store its result under a key. Only a miss stores one.
 pub spec fn stored_so_far(
   calls: [Call],
   order: [Size],
   count: Int,
   fields: [Field],
-  lifetime: Duration,
+  policy: Policy,
   key: [Text?],
 ) -> Size? {
   if count <= 0 { return none }
-  before = stored_so_far(calls, order, count - 1, fields, lifetime, key)
+  before = stored_so_far(calls, order, count - 1, fields, policy, key)
   index = order.get(count - 1) else return before
   call = calls.get(index) else return before
-  if key_of(call, fields) == key and not is_fresh(calls, before, call, lifetime) {
+  if key_of(call, fields) == key and not is_fresh(calls, before, call, policy) {
     index
   } else {
     before
   }
 }
 
-spec fn is_fresh(calls: [Call], stored: Size?, call: Call, lifetime: Duration) -> Bool {
-  stored is some(index) and index < calls.size and call.at - calls[index].at < lifetime
+// The stored result has neither expired nor been purged by the time of this call.
+pub spec fn is_fresh(calls: [Call], stored: Size?, call: Call, policy: Policy) -> Bool {
+  stored is some(index)
+    and index < calls.size
+    and call.at - calls[index].at < policy.lifetime
+    and not is_purged_between(policy.purges, calls[index], call)
 }
 
 pub spec fn has_no_repeats<Item: Exact>(items: [Item]) -> Bool {

@@ -187,7 +187,7 @@ pub fn Search.run(self, options: Options) -> Answers<List<Field>> {
 
   // Among sets with the same hits, one with fewer values is less likely to work only by chance.
   found.sort_by(
-    answer => (-answer.hits, @recording.labels(answer.fields).count, answer.fields.size)
+    answer => (-answer.hits, @recording.value_labels(answer.fields).count, answer.fields.size)
   )
   Answers { items: found.map(answer => @listed(answer.fields)), end }
 }

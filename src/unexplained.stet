@@ -2,9 +2,10 @@
 
 import ./call { Call }
 import ./groups { Groups }
+import ./purge { Purge }
 import ./recording { Recording }
 import ./replay { Pair }
-import ./rules { are_in_conflict, have_same_inputs, is_stable }
+import ./rules { Policy, are_in_conflict, have_same_inputs, is_stable }
 
 // Calls with identical inputs and context, two of which had different results less than a lifetime
 // apart. The result is random, or changes too often, or depends on something that wasn't recorded.
@@ -19,11 +20,17 @@ pub data Unexplained {
 }
 
 // Everything that it says is true of these calls.
-pub spec fn Unexplained.is_true_of(self, calls: [Call], lifetime: Duration) -> Bool {
+pub spec fn Unexplained.is_true_with(
+  self,
+  calls: [Call],
+  lifetime: Duration,
+  purges: [Purge],
+) -> Bool {
+  policy = Policy { lifetime, purges }
   @earlier < calls.size
     and @later < calls.size
     and have_same_inputs(calls[@earlier], calls[@later])
-    and are_in_conflict(calls[@earlier], calls[@later], lifetime)
+    and are_in_conflict(calls[@earlier], calls[@later], policy)
     and 0s <= @gap
     and @gap == calls[@later].at - calls[@earlier].at
     and (every index in @calls { index < calls.size })
@@ -31,19 +38,22 @@ pub spec fn Unexplained.is_true_of(self, calls: [Call], lifetime: Duration) -> B
       @calls.has(index) == have_same_inputs(call, calls[@earlier])
     })
     and every a in @calls {
-      every b in @calls { not are_in_conflict(calls[a], calls[b], @gap) }
+      every b in @calls {
+        not are_in_conflict(calls[a], calls[b], Policy { ..policy, lifetime: @gap })
+      }
     }
 }
 
+// The same with no purges, for importers' claims.
+pub spec fn Unexplained.is_true_of(self, calls: [Call], lifetime: Duration) -> Bool {
+  @is_true_with(calls, lifetime, [])
+}
+
 // Any two calls that conflict with identical inputs and context are listed together.
-pub spec fn lists_every_unexplained(
-  found: [Unexplained],
-  calls: [Call],
-  lifetime: Duration,
-) -> Bool {
+pub spec fn lists_every_unexplained(found: [Unexplained], calls: [Call], policy: Policy) -> Bool {
   every i, a in calls {
     every j, b in calls {
-      if have_same_inputs(a, b) and are_in_conflict(a, b, lifetime) {
+      if have_same_inputs(a, b) and are_in_conflict(a, b, policy) {
         any each in found { each.calls.has(i) and each.calls.has(j) }
       }
     }
@@ -52,13 +62,19 @@ pub spec fn lists_every_unexplained(
 
 // Returns one for each set of inputs, whatever keys its calls had, in order of their first calls.
 pub fn find_unexplained(recording: Recording) -> List<Unexplained> {
-  claim every each in result { each.is_true_of(recording.calls, recording.lifetime) }
-  claim lists_every_unexplained(result, recording.calls, recording.lifetime)
+  claim every each in result {
+    each.is_true_with(recording.calls, recording.lifetime, recording.purges)
+  }
+
+  claim lists_every_unexplained(result, recording.calls, recording.policy())
 
   groups = Groups(recording.inputs)
   var found = List<Unexplained>()
   for number in 0..groups.count() {
-    invariant every each in found { each.is_true_of(recording.calls, recording.lifetime) }
+    invariant every each in found {
+      each.is_true_with(recording.calls, recording.lifetime, recording.purges)
+    }
+
     invariant every done in 0..number {
       every a in groups.group(done) {
         every b in groups.group(done) {
@@ -97,7 +113,7 @@ fn unexplained_in(recording: Recording, group: [Size]) -> Unexplained? {
   }
 
   claim if result is some(found) {
-    found.is_true_of(recording.calls, recording.lifetime)
+    found.is_true_with(recording.calls, recording.lifetime, recording.purges)
       and every position in group { found.calls.has(recording.indexes[position]) }
   }
 
@@ -161,17 +177,11 @@ spec fn is_closest_change(recording: Recording, group: [Size], count: Int, close
     }
 }
 
-pub proof fn lists_the_unstable(
-  found: [Unexplained],
-  calls: [Call],
-  lifetime: Duration,
-  index: Size,
-) {
+pub proof fn lists_the_unstable(found: [Unexplained], calls: [Call], policy: Policy, index: Size) {
   require index < calls.size
-  require every each in found { each.is_true_of(calls, lifetime) }
-  require lists_every_unexplained(found, calls, lifetime)
-  claim (any each in found { each.calls.has(index) })
-    == not is_stable(calls, calls[index], lifetime)
+  require every each in found { each.is_true_with(calls, policy.lifetime, policy.purges) }
+  require lists_every_unexplained(found, calls, policy)
+  claim (any each in found { each.calls.has(index) }) == not is_stable(calls, calls[index], policy)
 
   prove every i, a in calls {
     every each in found {

@@ -1,9 +1,10 @@
 // Finds the parts of the current key that only cost hits.
 
 import ./call { Call, Field, in_order, without }
+import ./purge { Purge }
 import ./recording { Recording }
 import ./replay { Replay, replay }
-import ./rules { are_in_conflict, has_all, joins, recorded_hits }
+import ./rules { Policy, are_in_conflict, has_all, joins, recorded_hits }
 import ./search { Answers, CountedHits, Options, Search }
 
 // Key parts that can be dropped together for more hits, without adding a conflict. It's judged with
@@ -17,6 +18,28 @@ pub data Waste {
 }
 
 // Everything that it says is true of these calls, once `missing` is added to their key.
+pub spec fn Waste.is_true_with(
+  self,
+  calls: [Call],
+  key_parts: [Field],
+  missing: [Field],
+  lifetime: Duration,
+  purges: [Purge],
+) -> Bool {
+  policy = Policy { lifetime, purges }
+  repaired = key_parts + missing
+  has_all(repaired, @revised_key)
+    and has_all(@revised_key, missing)
+    and @parts == key_parts.filter(part => not @revised_key.has(part))
+    and @replay.is_exact_with(calls, @revised_key, lifetime, purges)
+    and adds_no_conflict(calls, @revised_key, repaired, policy)
+    and @replay.hits > recorded_hits(calls, repaired, policy)
+    and every part in @parts {
+      recorded_hits(calls, @revised_key + [part], policy) < @replay.hits
+    }
+}
+
+// The same with no purges, for importers' claims.
 pub spec fn Waste.is_true_of(
   self,
   calls: [Call],
@@ -24,16 +47,7 @@ pub spec fn Waste.is_true_of(
   missing: [Field],
   lifetime: Duration,
 ) -> Bool {
-  repaired = key_parts + missing
-  has_all(repaired, @revised_key)
-    and has_all(@revised_key, missing)
-    and @parts == key_parts.filter(part => not @revised_key.has(part))
-    and @replay.is_exact(calls, @revised_key, lifetime)
-    and adds_no_conflict(calls, @revised_key, repaired, lifetime)
-    and @replay.hits > recorded_hits(calls, repaired, lifetime)
-    and every part in @parts {
-      recorded_hits(calls, @revised_key + [part], lifetime) < @replay.hits
-    }
+  @is_true_with(calls, key_parts, missing, lifetime, [])
 }
 
 // No choice of parts that adds no conflict earns more than the first entry, or than the whole key
@@ -43,13 +57,13 @@ pub spec fn misses_no_waste(
   calls: [Call],
   key_parts: [Field],
   missing: [Field],
-  lifetime: Duration,
+  policy: Policy,
 ) -> Bool {
-  most = found.first()?.replay.hits else recorded_hits(calls, key_parts + missing, lifetime)
+  most = found.first()?.replay.hits else recorded_hits(calls, key_parts + missing, policy)
   every kept: List<Field> {
     if has_all(key_parts, kept)
-        and adds_no_conflict(calls, kept + missing, key_parts + missing, lifetime) {
-      recorded_hits(calls, kept + missing, lifetime) <= most
+        and adds_no_conflict(calls, kept + missing, key_parts + missing, policy) {
+      recorded_hits(calls, kept + missing, policy) <= most
     }
   }
 }
@@ -59,11 +73,11 @@ pub spec fn adds_no_conflict(
   calls: [Call],
   revised: [Field],
   before: [Field],
-  lifetime: Duration,
+  policy: Policy,
 ) -> Bool {
   every a in calls {
     every b in calls {
-      if are_in_conflict(a, b, lifetime) and joins(revised, a, b) { joins(before, a, b) }
+      if are_in_conflict(a, b, policy) and joins(revised, a, b) { joins(before, a, b) }
     }
   }
 }
@@ -73,21 +87,23 @@ proof fn more_fields_add_no_conflict(
   more: [Field],
   fewer: [Field],
   before: [Field],
-  lifetime: Duration,
+  policy: Policy,
 ) {
-  require has_all(more, fewer), adds_no_conflict(calls, fewer, before, lifetime)
-  claim adds_no_conflict(calls, more, before, lifetime)
+  require has_all(more, fewer), adds_no_conflict(calls, fewer, before, policy)
+  claim adds_no_conflict(calls, more, before, policy)
 }
 
 // Returns alternatives, with the most hits first. Two of them can't always be combined, since each
 // may rely on a part that the other drops.
 pub fn find_waste(recording: Recording, missing: [Field], options: Options) -> Answers<Waste> {
   claim every each in result.items {
-    each.is_true_of(recording.calls, recording.key_parts, missing, recording.lifetime)
+    each.is_true_with(
+      recording.calls, recording.key_parts, missing, recording.lifetime, recording.purges,
+    )
   }
 
   claim if result.end is not :cut_short {
-    misses_no_waste(result.items, recording.calls, recording.key_parts, missing, recording.lifetime)
+    misses_no_waste(result.items, recording.calls, recording.key_parts, missing, recording.policy())
   }
 
   // A key that joins a conflict may have hits among different results, so then they all have to
@@ -117,7 +133,7 @@ pub fn find_waste(recording: Recording, missing: [Field], options: Options) -> A
           recording.calls,
           kept + missing,
           recording.key_parts + missing,
-          recording.lifetime,
+          recording.policy(),
         ) {
       recording.hits_with(kept + missing) <= search.hits_with(needed.items[0])
     }
@@ -140,13 +156,13 @@ proof fn goal_is_to_add_no_conflict(search: Search, fields: [Field]) {
     recording.calls,
     fields + search.fixed,
     recording.key_parts + search.fixed,
-    recording.lifetime,
+    recording.policy(),
   )
 
   prove every a, first in recording.indexes {
     every b, second in recording.indexes {
       (search.must_separate(a, b) and recording.joins(fields, a, b))
-        == (are_in_conflict(recording.calls[first], recording.calls[second], recording.lifetime)
+        == (are_in_conflict(recording.calls[first], recording.calls[second], recording.policy())
           and joins(fields + search.fixed, recording.calls[first], recording.calls[second])
           and not joins(
             recording.key_parts + search.fixed,
@@ -161,9 +177,11 @@ proof fn goal_is_to_add_no_conflict(search: Search, fields: [Field]) {
 fn waste_outside(recording: Recording, needed: [Field], missing: [Field]) -> Waste? {
   spec repaired = recording.key_parts + missing
   proved require has_all(recording.key_parts, needed)
-  proved require adds_no_conflict(recording.calls, needed + missing, repaired, recording.lifetime)
+  proved require adds_no_conflict(recording.calls, needed + missing, repaired, recording.policy())
   claim if result is some(waste) {
-    waste.is_true_of(recording.calls, recording.key_parts, missing, recording.lifetime)
+    waste.is_true_with(
+      recording.calls, recording.key_parts, missing, recording.lifetime, recording.purges,
+    )
   }
 
   claim recording.hits_with(needed + missing)
@@ -184,7 +202,7 @@ fn waste_outside(recording: Recording, needed: [Field], missing: [Field]) -> Was
     kept,
     needed + missing,
     repaired,
-    recording.lifetime,
+    recording.policy(),
   )
   proof recording.more_fields_earn_no_more(repaired, kept + [parts[0]])
   Waste { parts, replay: replay(recording, kept), revised_key: kept }

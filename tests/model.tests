@@ -1,7 +1,7 @@
 // A slow model of the rules, which compares every pair of calls and calls none of the package's
 // code.
 
-import cachekey { Call, Cause, Field }
+import cachekey { Call, Cause, Field, Purge }
 
 pub fn agree_on(a: Call, b: Call, field: Field) -> Bool {
   match field {
@@ -15,28 +15,75 @@ pub fn joins(fields: [Field], a: Call, b: Call) -> Bool {
   fields.all(field => agree_on(a, b, field))
 }
 
-pub fn conflict(a: Call, b: Call, lifetime: Duration) -> Bool {
-  a.result != b.result and (a.at - b.at).abs() < lifetime
+fn covers(purge: Purge, call: Call) -> Bool {
+  purge.key.all((name, value) => call.key.get(name) == value)
 }
 
-pub fn is_safe(calls: [Call], fields: [Field], lifetime: Duration) -> Bool {
-  not calls.any(a => calls.any(b => conflict(a, b, lifetime) and joins(fields, a, b)))
+// Whether a purge that covers the earlier of the two calls comes between them.
+pub fn is_purged(a: Call, b: Call, purges: [Purge]) -> Bool {
+  purges.any(purge => {
+    (a.at < purge.at <= b.at and covers(purge, a)) or (b.at < purge.at <= a.at and covers(purge, b))
+  })
+}
+
+pub fn conflict(a: Call, b: Call, lifetime: Duration, purges: [Purge] = []) -> Bool {
+  a.result != b.result and (a.at - b.at).abs() < lifetime and not is_purged(a, b, purges)
+}
+
+fn works(purge: Purge, fields: [Field]) -> Bool {
+  purge.key.all((name, _) => fields.has(:key(name)))
+}
+
+// The purges that do something under this key.
+pub fn working(purges: [Purge], fields: [Field]) -> List<Purge> {
+  purges.filter(purge => works(purge, fields))
+}
+
+pub fn is_safe(calls: [Call], fields: [Field], lifetime: Duration, purges: [Purge] = []) -> Bool {
+  acting = working(purges, fields)
+  not calls.any(a => calls.any(b => conflict(a, b, lifetime, acting) and joins(fields, a, b)))
 }
 
 // Returns the hits, and how many of them are wrong.
-pub fn hits(calls: [Call], fields: [Field], lifetime: Duration) -> (Int, Int) {
-  var cache = List<Call>(), all = 0, wrong = 0
-  for call in calls.sorted_by(each => each.at) {
-    cache.retain(entry => call.at - entry.at < lifetime)
-    if cache.first_where(entry => joins(fields, entry, call)) is some(entry) {
-      all += 1
-      if entry.result != call.result { wrong += 1 }
-    } else {
-      cache.push(call)
+pub fn hits(
+  calls: [Call],
+  fields: [Field],
+  lifetime: Duration,
+  purges: [Purge] = [],
+) -> (Int, Int) {
+  outcome = run(calls, fields, lifetime, purges)
+  (outcome.hits, outcome.wrong_hits)
+}
+
+pub data Outcome { hits: Int, wrong_hits: Int, removed: List<Int> }
+
+// Purges come before calls with the same time.
+type Event = purge(Int) | call(Int)
+
+// Runs a cache through the calls and the purges.
+pub fn run(calls: [Call], fields: [Field], lifetime: Duration, purges: [Purge]) -> Outcome {
+  events = List.filled_by(purges.size, index => (purges[index].at, Event.purge(index)))
+    + List.filled_by(calls.size, index => (calls[index].at, Event.call(index)))
+  var cache = List<Call>()
+  var outcome = Outcome { hits: 0, wrong_hits: 0, removed: List.filled(purges.size, 0) }
+  for (now, event) in events.sorted_by(each => each.0) {
+    cache.retain(entry => now - entry.at < lifetime)
+    match event {
+      :purge(index) => if works(purges[index], fields) {
+        outcome.removed[index] = cache.count(entry => covers(purges[index], entry))
+        cache.retain(entry => not covers(purges[index], entry))
+      }
+      :call(index) => if cache.first_where(entry => joins(fields, entry, calls[index]))
+          is some(entry) {
+        outcome.hits += 1
+        if entry.result != calls[index].result { outcome.wrong_hits += 1 }
+      } else {
+        cache.push(calls[index])
+      }
     }
   }
 
-  (all, wrong)
+  outcome
 }
 
 pub fn same_inputs(a: Call, b: Call) -> Bool { a.inputs == b.inputs and a.context == b.context }

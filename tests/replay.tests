@@ -1,7 +1,7 @@
-import cachekey { Call, Pair, Replay, replay }
+import cachekey { Call, Field, Pair, Replay, replay }
 import json
 import ./model
-import ./samples { Shape, call }
+import ./samples { Shape, call, edited, purge }
 
 test "an entry is served until its lifetime is up, and a hit doesn't renew it" {
   calls = [0, 9, 10, 19, 20].map(second => call(second, "k=1", "", "r"))
@@ -31,17 +31,34 @@ test "calls can be read from JSON" {
   expect json.decode<List<Call>>(text) == [call(7, "k=1", "id=1", "r")]
 }
 
+test "a purge only works under a key that has the parts that it names" {
+  purges = [purge(30, "path=/tea")]
+  expect replay(edited(), [:key("path")], 1m, purges)
+    == Replay { hits: 0, wrong_hits: 0, conflict: none }
+  for fields in [List<Field>(), [:input("path")]] {
+    expect replay(edited(), fields, 1m, purges)
+      == Replay { hits: 1, wrong_hits: 1, conflict: Pair { earlier: 0, later: 1 } }
+  }
+}
+
+test "a result that's stored after a purge gets a whole lifetime" {
+  calls = [0, 5, 14, 15].map(second => call(second, "k=1", "", "r"))
+  expect replay(calls, [:key("k")], 10s, [purge(5, "")]).hits == 1
+}
+
 test "a replay agrees with the model" (seed: u64) {
   calls = samples.generated(seed, each(Shape.all))
+  purges = samples.purges_for(calls, seed, has_purges: each(false, true))
   for lifetime in [0s, 1s, 7s, 1h] {
     for bits in 0..1 << samples.all_fields.size by 5 {
       fields = samples.some_fields(bits)
-      outcome = replay(calls, fields, lifetime)
-      expect (outcome.hits, outcome.wrong_hits) == model.hits(calls, fields, lifetime)
-      expect (outcome.conflict is none) == model.is_safe(calls, fields, lifetime)
+      outcome = replay(calls, fields, lifetime, purges)
+      expect (outcome.hits, outcome.wrong_hits) == model.hits(calls, fields, lifetime, purges)
+      expect (outcome.conflict is none) == model.is_safe(calls, fields, lifetime, purges)
       if outcome.conflict is some(pair) {
         (a, b) = (calls[pair.earlier], calls[pair.later])
-        expect a.at <= b.at and model.joins(fields, a, b) and model.conflict(a, b, lifetime)
+        expect a.at <= b.at and model.joins(fields, a, b)
+        expect model.conflict(a, b, lifetime, model.working(purges, fields))
       }
     }
   }

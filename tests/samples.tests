@@ -1,6 +1,6 @@
 // Recordings for the tests, written by hand or generated.
 
-import cachekey { Call, Field }
+import cachekey { Call, Field, Purge }
 import random
 
 // Reads pairs such as "path=/a lang=en".
@@ -22,6 +22,15 @@ pub fn call(second: Int, key: Str, inputs: Str, result: Str, context: Str = "") 
     key: values(key),
     result,
   }
+}
+
+pub fn purge(second: Int, key: Str) -> Purge {
+  Purge { at: Moment.from_seconds(second), key: values(key) }
+}
+
+// A price that's edited between two calls.
+pub fn edited(second: Int = 30) -> List<Call> {
+  [call(0, "path=/tea", "path=/tea", "$4"), call(second, "path=/tea", "path=/tea", "$5")]
 }
 
 // Every field that a generated recording can have.
@@ -76,6 +85,25 @@ pub fn generated(seed: u64, shape: Shape) -> List<Call> {
   }
 
   calls
+}
+
+// Purges for a generated recording, in no order. Many share their time with a call or with each
+// other, and some repeat, fall outside the recording or name a part that no key has.
+pub fn purges_for(calls: [Call], seed: u64, has_purges: Bool) -> List<Purge> {
+  if not has_purges { return [] }
+  var rng = random.new(~seed), purges = List<Purge>()
+  names = ["a", "b", "c", "d"].filter(_ => rng.chance(0.45))
+  for _ in 0..rng.between(1, 8) {
+    near = rng.choice(calls) else call(0, "", "", "")
+    offset = [0s, 0s, 0s, 1us, -1us, 1s, 3s, -1h, 1h][rng.below(9)]
+    var key = if rng.chance(0.8) { copy near.key } else { some_values(edit rng, names, :short) }
+    key.retain((name, _) => names.has(name) and rng.chance(0.8))
+    purges.push(Purge { at: near.at + offset, key })
+    if rng.chance(0.1) { purges.push(Purge { at: near.at + offset, key }) }
+    if rng.chance(0.1) { purges.push(Purge { at: near.at + offset, key: Map() }) }
+  }
+
+  purges
 }
 
 // The fields whose bits are set.

@@ -4,9 +4,9 @@ part of recording
 
 pub spec fn Recording.timeline(self) -> Timeline { Timeline { times: @times, lifetime: @lifetime } }
 
-// The hits of a cache whose keys are made of these fields.
+// The hits of a cache whose keys are made of these fields and the parts that purges name.
 pub spec fn Recording.hits_with(self, fields: [Field]) -> Int {
-  recorded_hits(@calls, fields, @lifetime)
+  recorded_hits(@calls, fields + @purged_parts, @policy())
 }
 
 // Returns the hits of a cache that has one entry for each group.
@@ -158,5 +158,6 @@ proof fn Recording.classes_give_the_hits(self, classes: [Int], fields: [Field]) 
   require @are_classes_of(classes, fields)
   claim @timeline().hits(classes) == @hits_with(fields)
 
-  @timeline().matches_the_cache(classes, @calls, @indexes, fields, @calls.size)
+  @timeline()
+    .matches_the_cache(classes, @calls, @indexes, fields + @purged_parts, @purges, @calls.size)
 }
