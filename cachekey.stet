@@ -160,13 +160,13 @@ pub fn replay(calls: [Call], fields: [Field], lifetime: Lifetime, purges: [Purge
 
 // Returns the calls that are left once all those with the inputs of an unexplained conflict are
 // removed. Audit these if you've decided not to cache the others.
-pub fn without_unexplained(calls: [Call], lifetime: Lifetime) -> List<Call> {
-  spec policy = Policy { lifetime, purges: [] }
+pub fn without_unexplained(calls: [Call], lifetime: Lifetime, purges: [Purge] = []) -> List<Call> {
+  spec policy = Policy { lifetime, purges }
   claim never panics
   claim terminates
   claim result == calls.filter(each => is_stable(calls, each, policy))
 
-  found = unexplained.find_unexplained(Recording(calls, lifetime, []))
+  found = unexplained.find_unexplained(Recording(calls, lifetime, purges))
   removed = Set.of(found.flat_map(each => each.calls))
   var kept = List<Call>()
   prove every index, each in calls { removed.has(index) == not is_stable(calls, each, policy) } by {

@@ -180,6 +180,10 @@ pub spec fn Recording.would_conflict(self, a: Int, b: Int) -> Bool {
     and @times[b] - @times[a] < @lifetime
 }
 
+pub spec fn Recording.conflict(self, a: Int, b: Int) -> Bool {
+  @would_conflict(a, b) and not @is_purged(a, b) and not @is_purged(b, a)
+}
+
 pub spec fn Recording.is_safe(self, fields: [Field]) -> Bool {
   every a in 0..@calls.size {
     every b in 0..@calls.size { not (@would_conflict(a, b) and @joins(fields, a, b)) }
@@ -291,6 +295,13 @@ pub fn Recording.is_within_lifetime(self, earlier: Size, later: Size) -> Bool {
   require earlier < @calls.size, later < @calls.size
 
   @gap(earlier, later) < @lifetime
+}
+
+// Whether a purge that covers the earlier call comes between the two.
+pub fn Recording.is_purged(self, earlier: Size, later: Size) -> Bool {
+  require earlier < @calls.size, later < @calls.size
+
+  @next_purges[earlier] is some(next) and @purges[next].at <= @times[later]
 }
 
 pub fn Recording.results_differ(self, earlier: Size, later: Size) -> Bool {

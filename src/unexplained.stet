@@ -8,7 +8,8 @@ import ./replay { Pair }
 import ./rules { Policy, are_in_conflict, have_same_inputs, is_stable }
 
 // Calls with identical inputs and context, two of which had different results less than a lifetime
-// apart. The result is random, or changes too often, or depends on something that wasn't recorded.
+// apart, with no purge of the earlier one between them. The result is random, or changes too often,
+// or depends on something that wasn't recorded.
 pub data Unexplained {
   // The indexes of the two conflicting calls that are closest in time.
   earlier: Size,
@@ -78,7 +79,7 @@ pub fn find_unexplained(recording: Recording) -> List<Unexplained> {
     invariant every done in 0..number {
       every a in groups.group(done) {
         every b in groups.group(done) {
-          if recording.would_conflict(a, b) {
+          if recording.conflict(a, b) {
             any each in found {
               each.calls.has(recording.indexes[a]) and each.calls.has(recording.indexes[b])
             }
@@ -92,7 +93,7 @@ pub fn find_unexplained(recording: Recording) -> List<Unexplained> {
 
   prove every a in 0..recording.calls.size {
     every b in 0..recording.calls.size {
-      if groups.joins(a, b) and recording.would_conflict(a, b) {
+      if groups.joins(a, b) and recording.conflict(a, b) {
         any each in found {
           each.calls.has(recording.indexes[a]) and each.calls.has(recording.indexes[b])
         }
@@ -119,7 +120,7 @@ fn unexplained_in(recording: Recording, group: [Size]) -> Unexplained? {
 
   claim if result is none {
     every a in group {
-      every b in group { not recording.would_conflict(a, b) }
+      every b in group { not recording.conflict(a, b) }
     }
   }
 
@@ -135,18 +136,23 @@ fn unexplained_in(recording: Recording, group: [Size]) -> Unexplained? {
   }
 }
 
-// Returns the two calls with different results that are closest in time, which are neighbors.
+// Returns the two calls with different results and no purge between them that are closest in time.
+// They needn't be neighbors, since the calls' keys may differ, and a purge may only cover some.
 fn closest_change(recording: Recording, group: [Size]) -> Pair? {
   proved require recording.is_in_time_order(group)
   claim is_closest_change(recording, group, group.size, result)
 
-  var closest: Pair? = none
+  // The calls from run_start on all have one result.
+  var closest: Pair? = none, run_start: Size = 0
   for at in 1..group.size {
     // It's the closest of all the pairs so far, and not just of the neighbors.
     invariant is_closest_change(recording, group, min(at, group.size), closest)
 
-    (earlier, later) = (group[at - 1], group[at])
-    if not recording.results_differ(earlier, later) { continue }
+    later = group[at]
+    if not recording.results_differ(group[at - 1], later) { continue }
+    run = group[run_start..at]
+    run_start = at
+    earlier = run.last_where(each => not recording.is_purged(each, later)) else continue
     if closest is some(pair)
         and recording.gap(pair.earlier, pair.later) <= recording.gap(earlier, later) {
       continue
@@ -166,10 +172,12 @@ spec fn is_closest_change(recording: Recording, group: [Size], count: Int, close
       and group.has(pair.later)
       and pair.earlier < pair.later
       and recording.results_differ(pair.earlier, pair.later)
+      and not recording.is_purged(pair.earlier, pair.later)
   })
     and every b in 0..count {
       every a in 0..b {
-        if recording.results_differ(group[a], group[b]) {
+        if recording.results_differ(group[a], group[b])
+            and not recording.is_purged(group[a], group[b]) {
           closest is some(pair)
             and recording.gap(pair.earlier, pair.later) <= recording.gap(group[a], group[b])
         }

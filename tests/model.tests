@@ -88,6 +88,12 @@ pub fn run(calls: [Call], fields: [Field], lifetime: Duration, purges: [Purge]) 
 
 pub fn same_inputs(a: Call, b: Call) -> Bool { a.inputs == b.inputs and a.context == b.context }
 
+// Whether no two of the calls with this one's inputs and context conflict.
+pub fn is_stable(calls: [Call], call: Call, lifetime: Duration, purges: [Purge]) -> Bool {
+  same = calls.filter(other => same_inputs(call, other))
+  not same.any(a => same.any(b => conflict(a, b, lifetime, purges)))
+}
+
 // Why two calls with different results have them.
 pub fn cause(a: Call, b: Call, lifetime: Duration) -> Cause {
   if conflict(a, b, lifetime) {

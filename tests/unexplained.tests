@@ -1,6 +1,6 @@
 import cachekey { Unexplained, audit, without_unexplained }
 import ./model
-import ./samples { Shape, call }
+import ./samples { Shape, call, edited, purge }
 
 test "identical calls that conflict are reported with the closest two" {
   calls = [
@@ -26,6 +26,20 @@ test "a nonce in the key doesn't explain a conflict" {
 test "the order in which inputs were recorded doesn't matter" {
   calls = [call(0, "k=1", "x=1 y=2", "a"), call(1, "k=1", "y=2 x=1", "b")]
   expect audit(calls, 10s).unexplained.size == 1
+}
+
+test "calls are kept if a purge of the earlier one comes between them" {
+  expect without_unexplained(edited(), 1m, [purge(30, "path=/tea")]) == edited()
+  expect without_unexplained(edited(), 1m, [purge(each(0, 31), "path=/tea")]).is_empty()
+}
+
+test "the calls that are kept agree with the model" (seed: u64) {
+  calls = samples.generated(seed, each(Shape.all))
+  purges = samples.purges_for(calls, seed, has_purges: true)
+  for lifetime in [1s, 7s, 1h] {
+    expect without_unexplained(calls, lifetime, purges)
+      == calls.filter(each => model.is_stable(calls, each, lifetime, purges))
+  }
 }
 
 test "the unexplained conflicts agree with the model" (seed: u64) {
