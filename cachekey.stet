@@ -41,9 +41,13 @@ pub type SearchEnd = search.SearchEnd
 pub type Report = report.Report
 
 // Audits the key that the calls were recorded with, for a cache that serves each result for the
-// given lifetime. The calls can be in any order.
-pub fn audit(calls: [Call], lifetime: Lifetime, options: Options = Options {}) -> Report {
-  spec purges = List<Purge>()
+// given lifetime, or until a purge removes it. The calls and the purges can be in any order.
+pub fn audit(
+  calls: [Call],
+  lifetime: Lifetime,
+  options: Options = Options {},
+  purges: [Purge] = [],
+) -> Report {
   spec policy = Policy { lifetime, purges }
   claim never panics
   claim terminates
@@ -95,7 +99,7 @@ pub fn audit(calls: [Call], lifetime: Lifetime, options: Options = Options {}) -
 
   // A report that doesn't say it was cut short has left out nothing better.
   claim if result.search_end is not :cut_short and result.proposals.first() is some(best) {
-    proposals.no_safe_key_earns_more(calls, policy, best.recorded_hits)
+    proposals.no_safe_key_earns_more(calls, result.kept_for_purges, policy, best.recorded_hits)
   }
 
   claim if result.search_end is not :cut_short {
@@ -103,12 +107,13 @@ pub fn audit(calls: [Call], lifetime: Lifetime, options: Options = Options {}) -
       result.waste,
       calls,
       result.key_parts,
+      result.kept_for_purges,
       result.explanations.first() else [],
       policy,
     )
   }
 
-  recorded = Recording(calls, lifetime, [])
+  recorded = Recording(calls, lifetime, purges)
   key_parts = recorded.key_parts
   proof key_parts_make_the_key(calls, key_parts)
   explained = explanations.find_explanations(recorded, options)
@@ -136,6 +141,7 @@ pub fn audit(calls: [Call], lifetime: Lifetime, options: Options = Options {}) -
     waste: wasted.items,
     proposals: proposed.items,
     search_end: least_complete(least_complete(explained.end, wasted.end), proposed.end),
+    kept_for_purges: recorded.purged_parts,
   }
 }
 

@@ -6,19 +6,26 @@ import ./labels { Labels }
 import ./purge { Purge }
 import ./recording { Recording }
 import ./replay { Pair }
-import ./rules { Policy, are_in_conflict, have_same_inputs, is_safe, key_parts_make_the_key }
+import ./rules {
+  Policy, are_in_conflict, are_within, have_same_inputs, is_safe, key_parts_make_the_key,
+}
 
 // Why two calls with the same key had different results. Only the first two can make a cache give
 // a wrong answer.
 pub type Cause =
-  // They're less than a lifetime apart, and differ in an input or in context.
+  // They're less than a lifetime apart with no purge between them, and differ in an input or in
+  // context.
   | missing_input
-  // They're less than a lifetime apart, and have identical inputs and context.
+  // They're less than a lifetime apart with no purge between them, and have identical inputs and
+  // context.
   | unexplained
   // They're at least a lifetime apart, and have identical inputs and context.
   | expiry
-  // They're at least a lifetime apart, and also differ in an input or in context, so the recording
-  // can't say which mattered. It's only reported for a key that has no other cause.
+  // They're less than a lifetime apart and have identical inputs and context, but their key was
+  // purged between them.
+  | purged
+  // A lifetime or a purge separates them, and they also differ in an input or in context, so the
+  // recording can't say which mattered. It's only reported for a key that has no other cause.
   | undecided
 
 // A key that maps to different results, with the two calls that show it.
@@ -61,8 +68,10 @@ pub spec fn Conflict.is_true_of(self, calls: [Call], lifetime: Duration) -> Bool
 pub spec fn cause_of(a: Call, b: Call, policy: Policy) -> Cause {
   if are_in_conflict(a, b, policy) {
     if have_same_inputs(a, b) { :unexplained } else { :missing_input }
+  } else if have_same_inputs(a, b) {
+    if are_within(a, b, policy.lifetime) { :purged } else { :expiry }
   } else {
-    if have_same_inputs(a, b) { :expiry } else { :undecided }
+    :undecided
   }
 }
 
@@ -135,8 +144,7 @@ pub fn find_conflicts(recording: Recording) -> List<Conflict> {
     prove if recording.call_at(a).key == recording.call_at(b).key
         and recording.results_differ(a, b) {
       any entry, pair in examples {
-        entry.0 == key
-          and (not recording.would_conflict(a, b) or entry.1 == cause_at(recording, a, b))
+        entry.0 == key and (not recording.conflict(a, b) or entry.1 == cause_at(recording, a, b))
       }
     }
   }
@@ -176,7 +184,7 @@ fn find_examples(recording: Recording, keys: Labels) -> Examples {
 
   by_key = Groups(keys)
   var examples = Examples()
-  missing = recording.separable_conflicts(by_key, recording.inputs)
+  missing = recording.separable_conflicts(by_key.split(recording.spans), recording.inputs)
   for at, pair in missing {
     invariant are_examples(recording, keys, examples)
     invariant every done in missing[..at] { examples.has((keys.of[done.later], :missing_input)) }
@@ -193,15 +201,21 @@ fn find_examples(recording: Recording, keys: Labels) -> Examples {
       examples.has((keys.of[done.later], cause_at(recording, done.earlier, done.later)))
     }
 
-    is_soon = recording.is_within_lifetime(pair.earlier, pair.later)
-    cause: Cause = if is_soon { :unexplained } else { :expiry }
+    cause: Cause = if not recording.is_within_lifetime(pair.earlier, pair.later) {
+      :expiry
+    } else if recording.is_purged(pair.earlier, pair.later) {
+      :purged
+    } else {
+      :unexplained
+    }
+
     _ = examples.get_or_insert((keys.of[pair.later], cause), pair)
   }
 
   changes = recording.changes(by_key)
   for at, pair in changes {
     invariant are_examples(recording, keys, examples)
-    invariant covers(recording, keys, examples, [:missing_input, :unexplained, :expiry])
+    invariant covers(recording, keys, examples, [:missing_input, :unexplained, :expiry, :purged])
     invariant every done in changes[..at] { has_key(examples, keys.of[done.later]) }
 
     key = keys.of[pair.later]
@@ -214,10 +228,12 @@ fn find_examples(recording: Recording, keys: Labels) -> Examples {
 // Takes the positions of two calls with different results.
 spec fn cause_at(recording: Recording, a: Int, b: Int) -> Cause {
   is_identical = recording.inputs.of.get(a) == recording.inputs.of.get(b)
-  if recording.would_conflict(a, b) {
+  if recording.conflict(a, b) {
     if is_identical { :unexplained } else { :missing_input }
+  } else if is_identical {
+    if recording.would_conflict(a, b) { :purged } else { :expiry }
   } else {
-    if is_identical { :expiry } else { :undecided }
+    :undecided
   }
 }
 
@@ -239,6 +255,7 @@ spec fn has_key(examples: Examples, key: Size) -> Bool {
   examples.has((key, :missing_input))
     or examples.has((key, :unexplained))
     or examples.has((key, :expiry))
+    or examples.has((key, :purged))
     or examples.has((key, :undecided))
 }
 
@@ -249,11 +266,7 @@ spec fn covers(recording: Recording, keys: Labels, examples: Examples, causes: [
     every b in 0..keys.of.size {
       cause = cause_at(recording, a, b)
       if is_change(recording, keys, a, b) and causes.has(cause) {
-        if recording.would_conflict(a, b) {
-          examples.has((key, cause))
-        } else {
-          has_key(examples, key)
-        }
+        if recording.conflict(a, b) { examples.has((key, cause)) } else { has_key(examples, key) }
       }
     }
   }

@@ -7,8 +7,8 @@ import ./rules { Policy, has_all, is_safe, recorded_hits }
 import ./search { Answers, Options, ResultCount, Search }
 import ./waste { with_free_parts }
 
-// A key that joins no two recorded calls with different results less than a lifetime apart. That
-// says nothing about calls that weren't recorded.
+// A key that joins no two recorded calls with different results less than a lifetime apart, unless
+// a purge comes between them. That says nothing about calls that weren't recorded.
 pub data Proposal {
   // The whole key.
   fields: List<Field>,
@@ -47,9 +47,17 @@ pub spec fn Proposal.is_true_of(
   @is_true_with(calls, key_parts, lifetime, [])
 }
 
-pub spec fn no_safe_key_earns_more(calls: [Call], policy: Policy, hits: Int) -> Bool {
+// It's about the keys that have all of the kept parts.
+pub spec fn no_safe_key_earns_more(
+  calls: [Call],
+  kept: [Field],
+  policy: Policy,
+  hits: Int,
+) -> Bool {
   every key: List<Field> {
-    if is_safe(calls, key, policy) { recorded_hits(calls, key, policy) <= hits }
+    if has_all(key, kept) and is_safe(calls, key, policy) {
+      recorded_hits(calls, key, policy) <= hits
+    }
   }
 }
 
@@ -62,7 +70,12 @@ pub fn propose(recording: Recording, missing: [Field], options: Options) -> Answ
   }
 
   claim if result.end is not :cut_short and result.items.first() is some(best) {
-    no_safe_key_earns_more(recording.calls, recording.policy(), best.recorded_hits)
+    no_safe_key_earns_more(
+      recording.calls,
+      recording.purged_parts,
+      recording.policy(),
+      best.recorded_hits,
+    )
   }
 
   repaired = recording.key_parts + missing

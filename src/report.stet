@@ -30,6 +30,9 @@ pub data Report {
   proposals: List<Proposal>,
   // How far the least complete of the searches got.
   search_end: SearchEnd,
+  // The parts of the current key that any purge names. Every revised key keeps them, since a purge
+  // finds results by their key.
+  kept_for_purges: List<Field> = [],
 }
 
 // Describes the report for a person, with at most max_examples of each kind of conflict. It shows
@@ -81,6 +84,7 @@ table cause_heading(cause: Cause) -> Str {
   :missing_input => "Missing input: different inputs had different results within the lifetime"
   :unexplained   => "Unexplained: identical inputs had different results within the lifetime"
   :expiry        => "Expiry: identical inputs had different results after the lifetime"
+  :purged        => "Purged: identical inputs had different results after a purge"
   :undecided     => "Undecided: different inputs had different results after the lifetime"
 }
 

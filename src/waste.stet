@@ -50,18 +50,20 @@ pub spec fn Waste.is_true_of(
   @is_true_with(calls, key_parts, missing, lifetime, [])
 }
 
-// No choice of parts that adds no conflict earns more than the first entry, or than the whole key
-// if there's no entry.
+// No choice of parts that has those that purges need, and adds no conflict, earns more than the
+// first entry, or than the whole key if there's no entry.
 pub spec fn misses_no_waste(
   found: [Waste],
   calls: [Call],
   key_parts: [Field],
+  purged_parts: [Field],
   missing: [Field],
   policy: Policy,
 ) -> Bool {
   most = found.first()?.replay.hits else recorded_hits(calls, key_parts + missing, policy)
   every kept: List<Field> {
     if has_all(key_parts, kept)
+        and has_all(kept, purged_parts)
         and adds_no_conflict(calls, kept + missing, key_parts + missing, policy) {
       recorded_hits(calls, kept + missing, policy) <= most
     }
@@ -103,7 +105,14 @@ pub fn find_waste(recording: Recording, missing: [Field], options: Options) -> A
   }
 
   claim if result.end is not :cut_short {
-    misses_no_waste(result.items, recording.calls, recording.key_parts, missing, recording.policy())
+    misses_no_waste(
+      result.items,
+      recording.calls,
+      recording.key_parts,
+      recording.purged_parts,
+      missing,
+      recording.policy(),
+    )
   }
 
   // A key that joins a conflict may have hits among different results, so then they all have to

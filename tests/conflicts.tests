@@ -49,27 +49,46 @@ test "an empty recording has nothing to report" {
 
 test "the conflicts agree with the model" (seed: u64) {
   calls = samples.generated(seed, each(Shape.all))
+  purges = samples.purges_for(calls, seed, has_purges: each(false, true))
   for lifetime in [0s, 1s, 3s, 7s, 1h] {
-    conflicts = audit(calls, lifetime).conflicts
+    conflicts = audit(calls, lifetime, purges: purges).conflicts
     expect conflicts.map(found => (Int(found.cause), calls[found.later].at)).is_sorted()
     for found in conflicts {
       (a, b) = (calls[found.earlier], calls[found.later])
       expect a.key == found.key and b.key == found.key and a.result != b.result and a.at <= b.at
-      expect found.cause == model.cause(a, b, lifetime)
+      expect found.cause == model.cause(a, b, lifetime, purges)
       expect found.differing == samples.all_fields.filter(field => not model.agree_on(a, b, field))
       expect conflicts.count(other => other.key == found.key and other.cause == found.cause) == 1
       if found.cause is :undecided { expect conflicts.count(other => other.key == found.key) == 1 }
     }
 
+    // These three causes are given exactly where the result changed between successive calls.
+    var changes = Set<(List<Text?>, Cause)>()
+    in_order = calls.sorted_by(each => each.at)
+    for at, b in in_order {
+      a = in_order[..at].last_where(each => each.key == b.key and model.same_inputs(each, b))
+        else continue
+      if a.result != b.result {
+        changes.add((b.key_from(samples.key_parts), model.cause(a, b, lifetime, purges)))
+      }
+    }
+
+    expect changes == Set.of(
+      conflicts
+        .filter(found => found.differing.is_empty())
+        .map(found => (calls[found.later].key_from(samples.key_parts), found.cause))
+    )
+
     for a in calls {
       for b in calls {
         if a.key != b.key or a.result == b.result { continue }
         reported = conflicts.filter(found => found.key == a.key).map(found => found.cause)
-        cause = model.cause(a, b, lifetime)
+        cause = model.cause(a, b, lifetime, purges)
         expect match cause {
           :missing_input | :unexplained => reported.has(cause)
           // Calls between these two may show that the result changed within a lifetime.
-          :expiry => reported.has(:expiry) or reported.has(:unexplained)
+          :expiry => reported.has(:expiry) or reported.has(:unexplained) or reported.has(:purged)
+          :purged => reported.has(:purged) or reported.has(:unexplained)
           :undecided => not reported.is_empty()
         }
       }

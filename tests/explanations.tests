@@ -1,4 +1,4 @@
-import cachekey { Call, Field, Options, audit }
+import cachekey { Call, Field, Options, Purge, audit }
 import ./model
 import ./samples { Shape, all_fields, call, key_parts }
 
@@ -55,43 +55,45 @@ test "four causes are found among 26 fields of noise, and the search says how fa
 
 test "the explanations agree with trying every set of fields" (seed: u64, max_trials: u8) {
   calls = samples.generated(seed, each(Shape.all))
+  purges = samples.purges_for(calls, seed, has_purges: each(false, true))
   for lifetime in [3s, 1h] {
     enough = samples.subsets(all_fields[key_parts.size..])
-      .filter(set => model.separates_like(calls, key_parts + set, all_fields, lifetime))
+      .filter(set => model.separates_like(calls, key_parts + set, all_fields, lifetime, purges))
 
     smallest = enough.filter(set => {
       not set.is_empty() and set.all(field => not enough.has(set.filter(other => other != field)))
     })
 
-    report = audit(calls, lifetime, Options { max_results: 100 })
-    hurried = audit(calls, lifetime, Options { max_trials: max_trials % 4 })
+    report = audit(calls, lifetime, Options { max_results: 100 }, purges)
+    hurried = audit(calls, lifetime, Options { max_trials: max_trials % 4 }, purges)
     for found in [report.explanations, hurried.explanations] {
       expect found.is_empty() == smallest.is_empty()
-      expect found.map(set => rank(calls, set, lifetime)).is_sorted()
+      expect found.map(set => rank(calls, set, lifetime, purges)).is_sorted()
       expect found.all(set => smallest.has(set)) and Set.of(found).size == found.size
     }
 
-    only = audit(calls, lifetime, Options { max_results: 1 }).explanations.first()
-    expect only.map(set => rank(calls, set, lifetime))
-      == smallest.map(set => rank(calls, set, lifetime)).min()
+    only = audit(calls, lifetime, Options { max_results: 1 }, purges).explanations.first()
+    expect only.map(set => rank(calls, set, lifetime, purges))
+      == smallest.map(set => rank(calls, set, lifetime, purges)).min()
 
     for set in smallest.filter(each => not report.explanations.has(each)) {
       best = report.explanations[0]
-      expect deserved_hits(calls, set, lifetime) * 2 < deserved_hits(calls, best, lifetime)
+      expect deserved_hits(calls, set, lifetime, purges) * 2
+        < deserved_hits(calls, best, lifetime, purges)
     }
   }
 }
 
 // The most hits come first, then the fewest distinct values, and then the fewest fields.
-fn rank(calls: [Call], added: [Field], lifetime: Duration) -> (Int, Int, Int) {
+fn rank(calls: [Call], added: [Field], lifetime: Duration, purges: [Purge]) -> (Int, Int, Int) {
   values = Set.of(calls.map(each => each.key_from(added)))
-  (-deserved_hits(calls, added, lifetime), values.size, added.size)
+  (-deserved_hits(calls, added, lifetime, purges), values.size, added.size)
 }
 
 // The hits with these fields added to the key, among calls that have equal results.
-fn deserved_hits(calls: [Call], added: [Field], lifetime: Duration) -> Int {
+fn deserved_hits(calls: [Call], added: [Field], lifetime: Duration, purges: [Purge]) -> Int {
   results = Set.of(calls.map(each => each.result)).keys()
   results.sum(result => {
-    model.hits(calls.filter(each => each.result == result), key_parts + added, lifetime).0
+    model.hits(calls.filter(each => each.result == result), key_parts + added, lifetime, purges).0
   })
 }

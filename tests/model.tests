@@ -39,6 +39,12 @@ pub fn working(purges: [Purge], fields: [Field]) -> List<Purge> {
   purges.filter(purge => works(purge, fields))
 }
 
+// The parts of the recorded keys that the purges name, by name.
+pub fn kept_parts(calls: [Call], purges: [Purge]) -> List<Field> {
+  named = Set.of(purges.flat_map(purge => purge.key.keys())).keys().sorted()
+  named.filter(name => calls.any(call => call.key.has(name))).map(name => Field.key(name))
+}
+
 pub fn is_safe(calls: [Call], fields: [Field], lifetime: Duration, purges: [Purge] = []) -> Bool {
   acting = working(purges, fields)
   not calls.any(a => calls.any(b => conflict(a, b, lifetime, acting) and joins(fields, a, b)))
@@ -95,17 +101,25 @@ pub fn is_stable(calls: [Call], call: Call, lifetime: Duration, purges: [Purge])
 }
 
 // Why two calls with different results have them.
-pub fn cause(a: Call, b: Call, lifetime: Duration) -> Cause {
-  if conflict(a, b, lifetime) {
+pub fn cause(a: Call, b: Call, lifetime: Duration, purges: [Purge]) -> Cause {
+  if conflict(a, b, lifetime, purges) {
     if same_inputs(a, b) { :unexplained } else { :missing_input }
+  } else if same_inputs(a, b) {
+    if (a.at - b.at).abs() < lifetime { :purged } else { :expiry }
   } else {
-    if same_inputs(a, b) { :expiry } else { :undecided }
+    :undecided
   }
 }
 
 // Whether these fields keep apart every conflict that the finer ones do.
-pub fn separates_like(calls: [Call], fields: [Field], finer: [Field], lifetime: Duration) -> Bool {
+pub fn separates_like(
+  calls: [Call],
+  fields: [Field],
+  finer: [Field],
+  lifetime: Duration,
+  purges: [Purge],
+) -> Bool {
   not calls.any(a => calls.any(b => {
-    conflict(a, b, lifetime) and joins(fields, a, b) and not joins(finer, a, b)
+    conflict(a, b, lifetime, purges) and joins(fields, a, b) and not joins(finer, a, b)
   }))
 }

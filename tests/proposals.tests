@@ -1,4 +1,4 @@
-import cachekey { Call, Field, Options, Proposal, audit, without_unexplained }
+import cachekey { Call, Field, Options, Proposal, Purge, audit, without_unexplained }
 import ./model
 import ./samples { Shape, all_fields, call, key_parts }
 
@@ -59,31 +59,34 @@ test "an empty recording leaves the key empty" {
     == [Proposal { fields: [], added: [], dropped: [], recorded_hits: 0 }]
 }
 
-fn hits(calls: [Call], fields: [Field], lifetime: Duration) -> Int {
-  model.hits(calls, fields, lifetime).0
+fn hits(calls: [Call], fields: [Field], lifetime: Duration, purges: [Purge]) -> Int {
+  model.hits(calls, fields, lifetime, purges).0
 }
 
 test "every proposal is safe, exact and without a needless change" (seed: u64, max_trials: u8) {
   calls = samples.generated(seed, each(Shape.all))
+  purges = samples.purges_for(calls, seed, has_purges: each(false, true))
   for lifetime in [0s, 1s, 3s, 1h] {
     for options in [Options {}, Options { max_trials: max_trials % 4, max_results: 2 }] {
-      report = audit(calls, lifetime, options)
-      expect report.proposals.is_empty() == not model.is_safe(calls, all_fields, lifetime)
+      report = audit(calls, lifetime, options, purges)
+      expect report.proposals.is_empty() == not model.is_safe(calls, all_fields, lifetime, purges)
       expect report.proposals.size <= options.max_results
       expect report.proposals.map(proposal => -proposal.recorded_hits).is_sorted()
+      expect report.kept_for_purges == model.kept_parts(calls, purges)
       for proposal in report.proposals {
         fields = proposal.fields
-        expect model.is_safe(calls, fields, lifetime)
-        expect model.hits(calls, fields, lifetime) == (proposal.recorded_hits, 0)
+        expect report.kept_for_purges.all(part => fields.has(part))
+        expect model.is_safe(calls, fields, lifetime, purges)
+        expect model.hits(calls, fields, lifetime, purges) == (proposal.recorded_hits, 0)
         expect fields
           == report.key_parts.filter(part => not proposal.dropped.has(part)) + proposal.added
         expect report.proposals.count(other => other.fields == fields) == 1
         for part in proposal.dropped {
-          expect hits(calls, fields + [part], lifetime) < proposal.recorded_hits
+          expect hits(calls, fields + [part], lifetime, purges) < proposal.recorded_hits
         }
 
         for field in proposal.added {
-          expect not model.is_safe(calls, fields.filter(other => other != field), lifetime)
+          expect not model.is_safe(calls, fields.filter(other => other != field), lifetime, purges)
         }
       }
     }
@@ -92,17 +95,19 @@ test "every proposal is safe, exact and without a needless change" (seed: u64, m
 
 test "no safe key earns more hits than the first proposal" (seed: u64, max_trials: u8) {
   calls = samples.generated(seed, each(Shape.all))
+  purges = samples.purges_for(calls, seed, has_purges: each(false, true))
   for lifetime in [3s, 1h] {
     most_hits = samples.subsets(all_fields)
-      .filter(fields => model.is_safe(calls, fields, lifetime))
-      .map(fields => hits(calls, fields, lifetime))
+      .filter(fields => model.kept_parts(calls, purges).all(part => fields.has(part)))
+      .filter(fields => model.is_safe(calls, fields, lifetime, purges))
+      .map(fields => hits(calls, fields, lifetime, purges))
       .max()
 
     for options in [Options {}, Options { max_trials: max_trials % 8, max_results: 2 }] {
-      report = audit(calls, lifetime, options)
+      report = audit(calls, lifetime, options, purges)
       best = report.proposals.first() else continue
       if report.search_end is not :cut_short { expect most_hits == best.recorded_hits }
-      if model.is_safe(calls, key_parts, lifetime) {
+      if model.is_safe(calls, key_parts, lifetime, purges) {
         expect best.recorded_hits > report.current.hits or best.fields == report.key_parts
       }
     }

@@ -44,23 +44,26 @@ test "the calls that are kept agree with the model" (seed: u64) {
 
 test "the unexplained conflicts agree with the model" (seed: u64) {
   calls = samples.generated(seed, each(Shape.all))
+  purges = samples.purges_for(calls, seed, has_purges: each(false, true))
   for lifetime in [0s, 1s, 7s, 1h] {
-    found = audit(calls, lifetime).unexplained
+    found = audit(calls, lifetime, purges: purges).unexplained
     for each in found {
       (a, b) = (calls[each.earlier], calls[each.later])
-      expect model.same_inputs(a, b) and model.conflict(a, b, lifetime) and each.gap == b.at - a.at
+      expect model.same_inputs(a, b)
+        and model.conflict(a, b, lifetime, purges)
+        and each.gap == b.at - a.at
       same = calls.filter(other => model.same_inputs(a, other)).sorted_by(other => other.at)
       expect each.calls.map(index => calls[index]) == same
-      expect model.is_safe(same, [], each.gap)
+      expect model.is_stable(calls, a, each.gap, purges)
     }
 
     for index, a in calls {
-      is_stable = model.is_safe(calls.filter(b => model.same_inputs(a, b)), [], lifetime)
+      is_stable = model.is_stable(calls, a, lifetime, purges)
       expect found.count(each => each.calls.has(index)) == if is_stable { 0 } else { 1 }
     }
 
-    rest = without_unexplained(calls, lifetime)
+    rest = without_unexplained(calls, lifetime, purges)
     expect rest.size == calls.size - found.sum(each => each.calls.size)
-    expect audit(rest, lifetime).unexplained.is_empty()
+    expect audit(rest, lifetime, purges: purges).unexplained.is_empty()
   }
 }

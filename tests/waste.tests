@@ -54,28 +54,32 @@ test "a missing input doesn't hide a wasteful part" {
 
 test "the waste agrees with trying every set of key parts" (seed: u64, max_trials: u8) {
   calls = samples.generated(seed, each(Shape.all))
+  purges = samples.purges_for(calls, seed, has_purges: each(false, true))
   for lifetime in [0s, 3s, 1h] {
     for options in [Options {}, Options { max_trials: max_trials % 4 }] {
-      report = audit(calls, lifetime, options)
+      report = audit(calls, lifetime, options, purges)
       missing = report.explanations.first() else []
       repaired = key_parts + missing
-      hits_before = model.hits(calls, repaired, lifetime).0
+      hits_before = model.hits(calls, repaired, lifetime, purges).0
       expect report.waste.map(waste => -waste.replay.hits).is_sorted()
       expect Set.of(report.waste.map(waste => waste.parts)).size == report.waste.size
       for waste in report.waste {
         kept = waste.revised_key
+        expect model.kept_parts(calls, purges).all(part => kept.has(part))
         expect kept == report.key_parts.filter(part => not waste.parts.has(part)) + missing
-        expect model.separates_like(calls, kept, repaired, lifetime)
-        expect (waste.replay.hits, waste.replay.wrong_hits) == model.hits(calls, kept, lifetime)
+        expect model.separates_like(calls, kept, repaired, lifetime, purges)
+        expect (waste.replay.hits, waste.replay.wrong_hits)
+          == model.hits(calls, kept, lifetime, purges)
         expect waste.replay.hits > hits_before
         expect waste.parts.all(
-          part => model.hits(calls, kept + [part], lifetime).0 < waste.replay.hits
+          part => model.hits(calls, kept + [part], lifetime, purges).0 < waste.replay.hits
         )
       }
 
       most_hits = samples.subsets(key_parts)
-        .filter(set => model.separates_like(calls, set + missing, repaired, lifetime))
-        .map(set => model.hits(calls, set + missing, lifetime).0)
+        .filter(set => model.kept_parts(calls, purges).all(part => set.has(part)))
+        .filter(set => model.separates_like(calls, set + missing, repaired, lifetime, purges))
+        .map(set => model.hits(calls, set + missing, lifetime, purges).0)
         .max()
 
       if options == Options {} { expect report.search_end == :complete }

@@ -1,0 +1,95 @@
+import cachekey { Call, Cause, Proposal, Purge, Report, Unexplained, audit }
+import ./samples { call, edited, purge }
+
+fn causes(report: Report) -> List<Cause> { report.conflicts.map(conflict => conflict.cause) }
+
+fn unchanged(report: Report, hits: Size) -> List<Proposal> {
+  [Proposal { fields: report.key_parts, added: [], dropped: [], recorded_hits: hits }]
+}
+
+fn tea(second: Int, result: Str, context: Str) -> Call {
+  call(second, "path=/tea", "path=/tea", result, context)
+}
+
+test "a price that was purged isn't blamed on the browser" {
+  calls = [(0, "$4", "A"), (10, "$4", "B"), (30, "$5", "C"), (40, "$5", "D")].map(
+    ((second, price, browser)) => tea(second, price, "browser={browser}")
+  )
+  report = audit(calls, 1m, purges: [purge(20, "path=/tea")])
+  expect report.current.hits == 2 and report.current.wrong_hits == 0
+  expect causes(report) == [:undecided] and report.explanations.is_empty()
+  expect report.proposals == unchanged(report, 2)
+
+  unpurged = audit(calls, 1m)
+  expect unpurged.current.hits == 3 and unpurged.current.wrong_hits == 2
+  expect unpurged.explanations == [[:context("browser")]]
+}
+
+test "a purge comes before a call with the same time" {
+  report = audit(edited(), 1m, purges: [purge(30, "path=/tea")])
+  expect causes(report) == [:purged] and report.unexplained.is_empty()
+  expect report.proposals == unchanged(report, 0)
+}
+
+test "a purge that isn't between two calls doesn't account for their change" {
+  report = audit(edited(), 1m, purges: [purge(each(0, 31), "path=/tea")])
+  expect causes(report) == [:unexplained] and report.proposals.is_empty()
+  expect report.current.hits == 1 and report.current.wrong_hits == 1
+}
+
+test "a change after a lifetime is expiry, even across a purge" {
+  expect causes(audit(edited(60), 1m, purges: [purge(30, "path=/tea")])) == [:expiry]
+}
+
+test "a purge doesn't hide a missing input" {
+  calls = [
+    tea(0, "Tea $4", "language=en"),
+    tea(5, "Thé $4", "language=fr"),
+    tea(30, "Tea $5", "language=en"),
+    tea(35, "Thé $5", "language=fr"),
+    tea(40, "Tea $5", "language=en"),
+  ]
+
+  report = audit(calls, 1m, purges: [purge(20, "path=/tea")])
+  expect report.current.hits == 3 and report.current.wrong_hits == 2
+  expect causes(report) == [:missing_input, :purged]
+  expect report.explanations == [[:context("language")]]
+  expect report.proposals[0].fields == [:key("path"), :context("language")]
+  expect report.proposals[0].recorded_hits == 1
+}
+
+fn campaigns() -> List<Call> {
+  [(0, "a"), (1, "b"), (2, "a"), (3, "b")].map(((second, campaign)) => {
+    key = "path=/tea campaign={campaign}"
+    call(second, key, key, "Tea")
+  })
+}
+
+test "a part that no purge names can still be waste" {
+  report = audit(campaigns(), 1m, purges: [purge(2, "path=/tea")])
+  expect report.current.hits == 0
+  expect report.waste.map(waste => (waste.parts, waste.revised_key, waste.replay.hits))
+    == [([:key("campaign")], [:key("path")], 2)]
+}
+
+test "a part that a purge names is kept, even if that purge covers no call" {
+  report = audit(campaigns(), 1m, purges: [purge(2, each("campaign=c", "campaign=a unknown=1"))])
+  expect report.current.hits == 2 and report.waste.is_empty()
+  expect report.kept_for_purges == [:key("campaign")]
+  expect report.proposals == unchanged(report, 2)
+}
+
+test "it's the earlier call that a purge has to cover" {
+  calls = [call(0, "version=7", "path=/tea", "old"), call(30, "version=8", "path=/tea", "new")]
+  expect audit(calls, 1m, purges: [purge(20, "version=7")]).unexplained.is_empty()
+  expect audit(calls, 1m, purges: [purge(20, "version=8")]).unexplained
+    == [Unexplained { earlier: 0, later: 1, gap: 30s, calls: [0, 1] }]
+}
+
+test "a purge of the call between two others doesn't hide their conflict" {
+  calls = [(0, 7, "old"), (10, 8, "old"), (30, 9, "new")].map(
+    ((second, version, result)) => call(second, "version={version}", "path=/tea", result)
+  )
+  expect audit(calls, 1m, purges: [purge(20, "version=8")]).unexplained
+    == [Unexplained { earlier: 0, later: 2, gap: 30s, calls: [0, 1, 2] }]
+}
