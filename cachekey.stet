@@ -142,6 +142,7 @@ pub fn audit(
     proposals: proposed.items,
     search_end: least_complete(least_complete(explained.end, wasted.end), proposed.end),
     kept_for_purges: recorded.purged_parts,
+    removed_by_purges: recorded.removed_by_purges(),
   }
 }
 

@@ -20,7 +20,7 @@ import ./rules {
   have_same_inputs, input_fields_make_the_inputs, is_next_purge, joins, recorded_hits,
 }
 
-part recording/counting, recording/pairs, recording/rare_fields
+part recording/counting, recording/pairs, recording/purging, recording/rare_fields
 
 pub type Recording {
   pub readonly calls: [Call],

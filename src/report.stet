@@ -33,6 +33,9 @@ pub data Report {
   // The parts of the current key that any purge names. Every revised key keeps them, since a purge
   // finds results by their key.
   kept_for_purges: List<Field> = [],
+  // For each purge, in the order given, how many unexpired results it removed under the current
+  // key.
+  removed_by_purges: List<Size> = [],
 }
 
 // Describes the report for a person, with at most max_examples of each kind of conflict. It shows

@@ -1,5 +1,6 @@
 import cachekey { Call, Cause, Proposal, Purge, Report, Unexplained, audit }
-import ./samples { call, edited, purge }
+import ./model
+import ./samples { Shape, call, edited, purge }
 
 fn causes(report: Report) -> List<Cause> { report.conflicts.map(conflict => conflict.cause) }
 
@@ -18,7 +19,7 @@ test "a price that was purged isn't blamed on the browser" {
   report = audit(calls, 1m, purges: [purge(20, "path=/tea")])
   expect report.current.hits == 2 and report.current.wrong_hits == 0
   expect causes(report) == [:undecided] and report.explanations.is_empty()
-  expect report.proposals == unchanged(report, 2)
+  expect report.proposals == unchanged(report, 2) and report.removed_by_purges == [1]
 
   unpurged = audit(calls, 1m)
   expect unpurged.current.hits == 3 and unpurged.current.wrong_hits == 2
@@ -32,7 +33,9 @@ test "a purge comes before a call with the same time" {
 }
 
 test "a purge that isn't between two calls doesn't account for their change" {
-  report = audit(edited(), 1m, purges: [purge(each(0, 31), "path=/tea")])
+  (second, removed) = each((0, 0), (31, 1))
+  report = audit(edited(), 1m, purges: [purge(second, "path=/tea")])
+  expect report.removed_by_purges[0] == removed
   expect causes(report) == [:unexplained] and report.proposals.is_empty()
   expect report.current.hits == 1 and report.current.wrong_hits == 1
 }
@@ -67,7 +70,7 @@ fn campaigns() -> List<Call> {
 
 test "a part that no purge names can still be waste" {
   report = audit(campaigns(), 1m, purges: [purge(2, "path=/tea")])
-  expect report.current.hits == 0
+  expect report.current.hits == 0 and report.removed_by_purges == [2]
   expect report.waste.map(waste => (waste.parts, waste.revised_key, waste.replay.hits))
     == [([:key("campaign")], [:key("path")], 2)]
 }
@@ -75,7 +78,7 @@ test "a part that no purge names can still be waste" {
 test "a part that a purge names is kept, even if that purge covers no call" {
   report = audit(campaigns(), 1m, purges: [purge(2, each("campaign=c", "campaign=a unknown=1"))])
   expect report.current.hits == 2 and report.waste.is_empty()
-  expect report.kept_for_purges == [:key("campaign")]
+  expect report.kept_for_purges == [:key("campaign")] and report.removed_by_purges == [0]
   expect report.proposals == unchanged(report, 2)
 }
 
@@ -92,4 +95,25 @@ test "a purge of the call between two others doesn't hide their conflict" {
   )
   expect audit(calls, 1m, purges: [purge(20, "version=8")]).unexplained
     == [Unexplained { earlier: 0, later: 2, gap: 30s, calls: [0, 1, 2] }]
+}
+
+test "each purge is credited with the unexpired results that it was the first to remove" {
+  keys = ["path=/tea", "path=/tea q=", "path=/pot"]
+  calls = [0, 15].flat_map(second => keys.map(key => call(second, key, key, "ok")))
+    + [call(40, "path=/pot", "path=/pot", "ok")]
+  purges = [purge(20, ""), purge(10, "q="), purge(10, "q="), purge(5, "Path=/tea"), purge(100, "")]
+  report = audit(calls, 1m, purges: purges)
+  expect report.removed_by_purges == [3, 1, 0, 0, 0]
+  expect report.current.hits == 2 and report.kept_for_purges == [:key("q")]
+}
+
+test "what the purges removed agrees with the model" (seed: u64) {
+  calls = samples.generated(seed, each(Shape.all))
+  purges = samples.purges_for(calls, seed, has_purges: true)
+  for lifetime in [0s, 1s, 3s, 1h] {
+    report = audit(calls, lifetime, purges: purges)
+    outcome = model.run(calls, samples.key_parts, lifetime, purges)
+    expect report.removed_by_purges.map(count => Int(count)) == outcome.removed
+    expect (report.current.hits, report.current.wrong_hits) == (outcome.hits, outcome.wrong_hits)
+  }
 }
