@@ -46,9 +46,11 @@ pub fn Report.summary(self, max_examples: Size = 3) -> Text {
     "The current key {listed(@key_parts)} earns {hits_text(@current)}.",
   ]
 
+  has_purges = not @removed_by_purges.is_empty()
+  if has_purges { lines += @purge_lines() }
   for cause in Cause.all {
     found = @conflicts.filter(conflict => conflict.cause == cause)
-    heading = "{cause_heading(cause)} ({found.size.with_noun("key")}):"
+    heading = "{cause_heading(cause, has_purges)} ({found.size.with_noun("key")}):"
     lines += section(heading, found.map(conflict_line), max_examples)
   }
 
@@ -83,12 +85,24 @@ pub fn Report.summary(self, max_examples: Size = 3) -> Text {
   lines.join("\n")
 }
 
-table cause_heading(cause: Cause) -> Str {
-  :missing_input => "Missing input: different inputs had different results within the lifetime"
-  :unexplained   => "Unexplained: identical inputs had different results within the lifetime"
-  :expiry        => "Expiry: identical inputs had different results after the lifetime"
-  :purged        => "Purged: identical inputs had different results after a purge"
-  :undecided     => "Undecided: different inputs had different results after the lifetime"
+table cause_heading(cause: Cause, has_purges: Bool) -> Str {
+  :missing_input | _     => "Missing input: different inputs had different results within the lifetime"
+  :unexplained   | _     => "Unexplained: identical inputs had different results within the lifetime"
+  :expiry        | _     => "Expiry: identical inputs had different results after the lifetime"
+  :purged        | _     => "Purged: identical inputs had different results after a purge"
+  :undecided     | false => "Undecided: different inputs had different results after the lifetime"
+  :undecided     | true  => "Undecided: different inputs had different results after the lifetime or a purge"
+}
+
+fn Report.purge_lines(self) -> List<Text> {
+  idle = @removed_by_purges.count(removed => removed == 0)
+  kept = if @kept_for_purges.is_empty() { "none" } else { listed(@kept_for_purges) }
+  [
+    "",
+    "These findings assume that every purge is carried out.",
+    "{idle.with_commas()} of the {@removed_by_purges.size.with_noun("purge")} removed nothing.",
+    "Key parts that are kept for purges: {kept}",
+  ]
 }
 
 fn section(heading: Str, items: [Text], max_items: Size? = none) -> List<Text> {

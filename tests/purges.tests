@@ -105,6 +105,7 @@ test "each purge is credited with the unexpired results that it was the first to
   report = audit(calls, 1m, purges: purges)
   expect report.removed_by_purges == [3, 1, 0, 0, 0]
   expect report.current.hits == 2 and report.kept_for_purges == [:key("q")]
+  expect report.summary().contains("\n3 of the 5 purges removed nothing.\n")
 }
 
 test "what the purges removed agrees with the model" (seed: u64) {

@@ -1,6 +1,6 @@
 import cachekey { Call, Field, Options, audit }
 import json
-import ./samples { Shape, call }
+import ./samples { Shape, call, edited, purge }
 
 const caveat = "All of this holds for the recorded calls only, and isn't proven for any others."
 
@@ -30,7 +30,40 @@ test "a summary says that a search was cut short" {
 }
 
 test "every summary ends by saying that it only covers the recording" (seed: u64) {
-  expect audit(samples.generated(seed, each(Shape.all)), 5s).summary().lines().last() == caveat
+  calls = samples.generated(seed, each(Shape.all))
+  purges = samples.purges_for(calls, seed, has_purges: each(false, true))
+  summary = audit(calls, 5s, purges: purges).summary()
+  expect summary.lines().last() == caveat
+  expect summary.lower_ascii().contains("purge") == not purges.is_empty()
+}
+
+test "a summary says what the purges did, and that one may be why a change is undecided" {
+  calls = edited() + [call(0, "path=/pot", "x=1", "a"), call(9, "path=/pot", "x=2", "b")]
+  purges = [purge(30, "path=/tea"), purge(5, "path=/pot"), purge(5, "path=/jam")]
+  expect audit(calls, 1m, purges: purges).summary() == """
+    Audited 4 calls with a lifetime of 60s.
+    The current key [key.path] earns 0 hits.
+
+    These findings assume that every purge is carried out.
+    1 of the 3 purges removed nothing.
+    Key parts that are kept for purges: [key.path]
+
+    Purged: identical inputs had different results after a purge (1 key):
+      \{"path":"/tea"}: calls 0 and 1
+
+    Undecided: different inputs had different results after the lifetime or a purge (1 key):
+      \{"path":"/pot"}: calls 2 and 3 differ in [input.x]
+
+    Proposed keys:
+      [key.path]: 0 hits on the recording, unchanged
+
+    {caveat}
+    """
+
+  expect audit(calls, 1m, purges: [purge(5, "")]).summary().contains("kept for purges: none\n")
+  expect audit(calls, 5s)
+    .summary()
+    .contains("different inputs had different results after the lifetime (1 key):")
 }
 
 test "a field's name can't add a line to a summary" {
