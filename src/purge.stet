@@ -1,7 +1,7 @@
 // A purge, and how to find the one that removes a call's result.
 
 import json { Json }
-import ./call { Call, Field, in_order }
+import ./call { Call, Field }
 import ./rules { is_next_purge, names, works_under }
 
 // At its time, it removes the stored result of every call whose recorded key has each of these
@@ -12,12 +12,11 @@ pub data Purge is Json { at: Moment, key: Map<Text, Text> }
 fn Purge.parts(self) -> List<Field> {
   claim every field: Field { result.has(field) == names(self, field) }
 
-  in_order(@key.map((name, _) => Field.key(name)))
+  @key.keys().sorted().map(name => Field.key(name))
 }
 
-// What a covered call has for those parts.
-fn Purge.values(self) -> List<Text?> {
-  @parts().map(part => if part is :key(name) { @key.get(name) } else { none })
+fn Purge.value_of(self, field: Field) -> Text? {
+  if field is :key(name) { @key.get(name) } else { none }
 }
 
 // Returns the fields that any of the purges names.
@@ -26,8 +25,12 @@ pub fn named_among(fields: [Field], purges: [Purge]) -> List<Field> {
     result.has(field) == (fields.has(field) and any purge in purges { names(purge, field) })
   }
 
-  named = Set.of(purges.flat_map(purge => purge.parts()))
-  fields.filter(field => named.has(field))
+  var named = Set<Text>()
+  for purge in purges {
+    for name, _ in purge.key { named.add(name) }
+  }
+
+  fields.filter(field => field is :key(name) and named.has(name))
 }
 
 // A purge finds results by their key, so it only works if the key has every part that it names.
@@ -39,14 +42,17 @@ pub fn working_under(fields: [Field], purges: [Purge]) -> List<Purge> {
 }
 
 // A purge's time and its index in the caller's list. Purges act in this order.
-type Turn = (Moment, Size)
+pub type Turn = (Moment, Size)
 
 // The purges that name one set of parts, by their values. Each list is in order.
 type Batch { parts: List<Field>, turns: Map<List<Text?>, List<Turn>> }
 
 fn Batch.new(purges: [Purge], parts: [Field], indexes: [Size]) -> Batch {
   turns: List<Turn> = indexes.map(index => (purges[index].at, index))
-  Batch { parts, turns: turns.sorted().group_by(turn => purges[turn.1].values()) }
+  Batch {
+    parts,
+    turns: turns.sorted().group_by(turn => parts.map(part => purges[turn.1].value_of(part))),
+  }
 }
 
 fn Batch.next_turn(self, call: Call) -> Turn? {
@@ -74,16 +80,16 @@ pub fn Schedule.new(purges: [Purge]) -> Schedule {
   }
 }
 
-// Returns the index of the first purge after the call that covers it.
-pub fn Schedule.next_purge(self, call: Call) -> Size? {
-  var next = @next_turn(none, call, none)
-  for name, _ in call.key { next = @next_turn(:key(name), call, next) }
+// Returns the first purge after the call that covers it.
+pub fn Schedule.next_turn(self, call: Call) -> Turn? {
+  var next = @earliest_under(none, call, none)
+  for name, _ in call.key { next = @earliest_under(:key(name), call, next) }
 
-  next.map(turn => turn.1)
+  next
 }
 
 // Looks among the batches that are filed under this part, for a turn before the earliest so far.
-fn Schedule.next_turn(self, part: Field?, call: Call, earliest: Turn?) -> Turn? {
+fn Schedule.earliest_under(self, part: Field?, call: Call, earliest: Turn?) -> Turn? {
   batches = @batches.get(part) else return earliest
   var next = earliest
   for batch in batches {

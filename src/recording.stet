@@ -3,22 +3,23 @@
 // A call's *index* is its place in the caller's list, and its *position* is its place in time
 // order. Labels, groups and pairs hold positions until they're reported.
 //
-// A *span* is the calls that agree on every part that purges name, from one purge that covers them
-// to the next. Only keys that have those parts are of use, and none of them shares a result between
-// spans. So every key is tried as if the span were a part of it, and the searches needn't know
-// about purges. Nor do they ever drop such a part, since it then costs no hits.
+// Only keys that have the parts which purges name are of use, and none of them shares a result
+// between two spans (see spans.stet). So every key is tried as if the span were a part of it, and
+// the searches needn't know about purges. Nor do they drop such a part, since it then costs no
+// hits.
 
 import ./call { Call, Field, Lifetime, time_order, without }
 import ./columns { Column, Columns }
 import ./groups { Groups }
 import ./hits { Timeline, count_misses, counts_the_hits, only_these_count }
 import ./labels { Labels }
-import ./purge { Purge, Schedule, named_among }
+import ./purge { Purge, named_among }
 import ./replay { Pair }
 import ./rules {
   Policy, are_in_conflict, are_input_fields, are_key_parts, are_purged_parts, has_all, is_safe,
   have_same_inputs, input_fields_make_the_inputs, is_next_purge, joins, recorded_hits,
 }
+import ./spans { Spans }
 
 part recording/counting, recording/pairs, recording/purging, recording/rare_fields
 
@@ -129,20 +130,15 @@ pub fn Recording.new(calls: [Call], lifetime: Lifetime, purges: [Purge]) -> Reco
     }
   }
 
-  schedule = Schedule(purges)
-  next_purges = indexes.map(index => schedule.next_purge(calls[index]))
   purged_parts = named_among(fields, purges)
+  spans = Spans(calls, indexes, times, purges, columns.labels(purged_parts))
   Recording {
     calls,
     lifetime,
     purges,
     purged_parts,
-    spans: columns.split(
-      next_purges.map(next => next else purges.size),
-      purges.size + 1,
-      purged_parts,
-    ),
-    next_purges,
+    spans: spans.labels,
+    next_purges: spans.next_purges,
     times,
     indexes,
     key_parts: fields.filter(field => field is :key(_)),
