@@ -1,6 +1,6 @@
 // Audits large recordings of awkward shapes, checks what's found and prints how long each took.
 // An argument sets the number of calls.
-import cachekey { Call, Field }
+import cachekey { Call, Field, Purge }
 import random
 
 data WrongAnswer { shape: Text }
@@ -42,9 +42,27 @@ fn busted_key(call_count: Int) -> List<Call> {
   cache_busters(call_count).map(call => Call { ..call, key: call.inputs })
 }
 
-fn expect_best_key(shape: Str, calls: [Call], fields: [Field]) {
+// The shop again, but there's an edit of a page for every ten calls, and each is purged by its
+// path.
+fn edited_shop(call_count: Int) -> (List<Call>, List<Purge>) {
+  var rng = random.new(2), calls = shop(call_count)
+  purges = List.filled_by(call_count / 10, _ => Purge {
+    at: Moment.from_ms(rng.below(call_count * 10)),
+    key: Map.of_pairs([("path", "/{rng.below(2000)}")]),
+  })
+
+  edits = purges.group_by(purge => purge.key.get("path"))
+  for edit call in calls {
+    of_page = edits.get(call.key.get("path")) else continue
+    call.result += " edition {of_page.count(purge => purge.at <= call.at)}"
+  }
+
+  (calls, purges)
+}
+
+fn expect_best_key(shape: Str, calls: [Call], fields: [Field], purges: [Purge] = []) {
   start = Clock.monotonic()
-  report = cachekey.audit(calls, 10m)
+  report = cachekey.audit(calls, 10m, purges: purges)
   Console.print("{shape}: {calls.size} calls in {Clock.monotonic() - start}, {report.search_end}")
   if report.search_end is :cut_short or report.proposals[0].fields != fields {
     fail WrongAnswer { shape }
@@ -57,12 +75,15 @@ fn main() {
     else => 50_000
   }
 
-  expect_best_key("shop", shop(call_count), [
+  shop_key: List<Field> = [
     :key("path"),
     :key("version"),
     :context("currency"),
     :context("language"),
-  ])
+  ]
+  expect_best_key("shop", shop(call_count), shop_key)
+  (edited, purges) = edited_shop(call_count)
+  expect_best_key("edited shop", edited, shop_key, purges)
   expect_best_key("cache busters", cache_busters(call_count), [:key("site"), :input("page")])
   expect_best_key("busted key", busted_key(call_count), [:key("page")])
 }

@@ -1,12 +1,14 @@
 // Each pass over a recording allocates, so the bytes that an audit asks for also measure its work.
 
-import cachekey { Call, Options, audit }
+import cachekey { Call, Options, Purge, audit }
 import random
 import sim
-import ./samples { call }
+import ./samples { call, purge }
 
-fn bytes_to_audit(calls: [Call], lifetime: Duration) -> Int {
-  sim.bytes_allocated(() => { _ = audit(calls, lifetime, Options { max_trials: 10 }) })
+fn bytes_to_audit(calls: [Call], lifetime: Duration, purges: [Purge] = []) -> Int {
+  sim.bytes_allocated(() => {
+    _ = audit(calls, lifetime, Options { max_trials: 10 }, purges)
+  })
 }
 
 test "cache busters in the key don't make an audit quadratic" {
@@ -25,6 +27,29 @@ test "cache busters don't make an audit quadratic when pages change within the l
   })
 
   expect bytes_to_audit(calls, 1m) < 6 * bytes_to_audit(calls[..500], 1m)
+}
+
+test "a purge by path for every ten calls doesn't double an audit's work" {
+  path_count = each(1, 50, 2000)
+  calls = List.filled_by(2000, second => {
+    path = "path={second % path_count}"
+    call(second, path, path, path)
+  })
+
+  purges = List.filled_by(200, at => purge(at * 10, "path={at * 7 % path_count}"))
+  expect bytes_to_audit(calls, 10m, purges) < 2 * bytes_to_audit(calls, 10m)
+}
+
+test "purges that name cache busters, or that cover everything, don't make an audit quadratic" {
+  calls = List.filled_by(2000, second => {
+    query = if second % 5 == 0 { "page={second % 7} x{second}=" } else { "page={second % 7}" }
+    call(second, query, query, "{second % 7}")
+  })
+
+  is_by_key = each(true, false)
+  purges =
+    calls.map(each => Purge { at: each.at + 30s, key: if is_by_key { each.key } else { Map() } })
+  expect bytes_to_audit(calls, 10m, purges) < 6 * bytes_to_audit(calls[..500], 10m, purges[..500])
 }
 
 // Where a recording has the names that only a few of its calls have.
