@@ -17,8 +17,9 @@ import ./src/recording { Recording }
 import ./src/replay as replays
 import ./src/report
 import ./src/rules {
-  Policy, are_key_parts, have_same_inputs, is_joined_conflict, is_safe, is_stable, joins,
-  key_parts_make_the_key, recorded_hits, recorded_wrong_hits,
+  Policy, are_key_parts, are_purged_parts, has_all, have_same_inputs, is_joined_conflict,
+  is_purged_between, is_safe, is_stable, joins, keeps_purges_working, key_parts_make_the_key,
+  purged_parts_keep_purges_working, recorded_hits, recorded_removals, recorded_wrong_hits,
 }
 import ./src/search { least_complete }
 import ./src/unexplained
@@ -97,6 +98,27 @@ pub fn audit(
     )
   }
 
+  // No revised key breaks a purge.
+  claim are_purged_parts(calls, purges, result.kept_for_purges)
+  claim every each in result.proposals { keeps_purges_working(calls, purges, each.fields) }
+  claim every each in result.waste { keeps_purges_working(calls, purges, each.revised_key) }
+
+  // Nobody is sent to look for a fault when the cache would have dropped the old result in time.
+  claim every each in result.conflicts {
+    if each.cause is :missing_input | :unexplained {
+      not is_purged_between(purges, calls[each.earlier], calls[each.later])
+    }
+  }
+
+  claim every each in result.unexplained {
+    not is_purged_between(purges, calls[each.earlier], calls[each.later])
+  }
+
+  claim result.removed_by_purges.size == purges.size
+  claim every index, count in result.removed_by_purges {
+    count == recorded_removals(calls, result.key_parts, policy, index)
+  }
+
   // A report that doesn't say it was cut short has left out nothing better.
   claim if result.search_end is not :cut_short and result.proposals.first() is some(best) {
     proposals.no_safe_key_earns_more(calls, result.kept_for_purges, policy, best.recorded_hits)
@@ -127,6 +149,12 @@ pub fn audit(
     not (conflicts.has_unexplained(found) and is_safe(calls, key, policy))
   } by {
     conflicts.unexplained_leaves_no_safe_key(found, calls, policy, key)
+  }
+
+  prove every key: List<Field> {
+    if has_all(key, recorded.purged_parts) { keeps_purges_working(calls, purges, key) }
+  } by {
+    purged_parts_keep_purges_working(calls, purges, recorded.purged_parts, key)
   }
 
   proof explanations.makes_the_key_safe(recorded, missing, found)
@@ -162,7 +190,9 @@ pub fn replay(calls: [Call], fields: [Field], lifetime: Lifetime, purges: [Purge
   }
 
   working = purge.working_under(fields, purges)
-  replays.replay(Recording(calls, lifetime, working), fields)
+  recorded = Recording(calls, lifetime, working)
+  prove has_all(fields, recorded.purged_parts)
+  replays.replay(recorded, fields)
 }
 
 // Returns the calls that are left once all those with the inputs of an unexplained conflict are

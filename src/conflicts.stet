@@ -7,7 +7,7 @@ import ./purge { Purge }
 import ./recording { Recording }
 import ./replay { Pair }
 import ./rules {
-  Policy, are_in_conflict, are_within, have_same_inputs, is_safe, key_parts_make_the_key,
+  Policy, are_in_conflict, are_within, have_same_inputs, is_safe, joins, key_parts_make_the_key,
 }
 
 // Why two calls with the same key had different results. Only the first two can make a cache give
@@ -123,6 +123,7 @@ pub fn find_conflicts(recording: Recording) -> List<Conflict> {
 
   keys = recording.value_labels(recording.key_parts)
   proof key_parts_make_the_key(recording.calls, recording.key_parts)
+  proof purges_divide_keys(recording, keys)
   examples = find_examples(recording, keys)
   found = examples
     .map((entry, pair) => (entry.1, pair))
@@ -141,6 +142,7 @@ pub fn find_conflicts(recording: Recording) -> List<Conflict> {
     }
   } by {
     spec key = keys.of[a]
+    causes_by_position(recording, a, b)
     prove if recording.call_at(a).key == recording.call_at(b).key
         and recording.results_differ(a, b) {
       any entry, pair in examples {
@@ -151,6 +153,17 @@ pub fn find_conflicts(recording: Recording) -> List<Conflict> {
 
   proof positions_cover_calls(found, recording)
   found
+}
+
+proof fn causes_by_position(recording: Recording, a: Size, b: Size) {
+  require a < b < recording.calls.size
+
+  spec first = recording.calls[recording.indexes[a]]
+  spec second = recording.calls[recording.indexes[b]]
+  claim recording.conflict(a, b) == are_in_conflict(first, second, recording.policy())
+  claim if first.result != second.result {
+    cause_at(recording, a, b) == cause_of(first, second, recording.policy())
+  }
 }
 
 proof fn positions_cover_calls(found: [Conflict], recording: Recording) {
@@ -177,8 +190,47 @@ proof fn listed_either_way(found: [Conflict], a: Call, b: Call, policy: Policy) 
   claim if is_listed(found, b, a, policy) { is_listed(found, a, b, policy) }
 }
 
+// Calls with one key only conflict within a span, which is an unbroken run of that key's calls.
+spec fn are_divided_by_spans(recording: Recording, keys: Labels) -> Bool {
+  every a, key in keys.of {
+    every b, other in keys.of {
+      if key == other {
+        recording.conflict(a, b) == (recording.would_conflict(a, b) and recording.joins([], a, b))
+          and every between in a..=b {
+            if keys.of[between] == key and recording.joins([], a, b) {
+              recording.joins([], a, between)
+            }
+          }
+      }
+    }
+  }
+}
+
+proof fn purges_divide_keys(recording: Recording, keys: Labels) {
+  require keys.of.size == recording.calls.size
+  require every a, first in recording.indexes {
+    every b, second in recording.indexes {
+      (keys.of[a] == keys.of[b])
+        == joins(recording.key_parts, recording.calls[first], recording.calls[second])
+    }
+  }
+
+  claim are_divided_by_spans(recording, keys)
+
+  recording.spans_end_at_purges()
+  prove every a, key in keys.of {
+    every b in 0..keys.of.size {
+      every between in a..=b {
+        if keys.of[between] == key and recording.joins([], a, b) { recording.joins([], a, between) }
+      }
+    }
+  } by {
+    recording.span_is_unbroken(a, between, b)
+  }
+}
+
 fn find_examples(recording: Recording, keys: Labels) -> Examples {
-  proved require keys.of.size == recording.calls.size
+  proved require keys.of.size == recording.calls.size and are_divided_by_spans(recording, keys)
   claim are_examples(recording, keys, result)
   claim covers(recording, keys, result, Cause.all)
 
@@ -201,6 +253,9 @@ fn find_examples(recording: Recording, keys: Labels) -> Examples {
       examples.has((keys.of[done.later], cause_at(recording, done.earlier, done.later)))
     }
 
+    prove recording.conflict(pair.earlier, pair.later)
+      == (recording.would_conflict(pair.earlier, pair.later)
+        and not recording.is_purged(pair.earlier, pair.later))
     cause: Cause = if not recording.is_within_lifetime(pair.earlier, pair.later) {
       :expiry
     } else if recording.is_purged(pair.earlier, pair.later) {
@@ -210,6 +265,35 @@ fn find_examples(recording: Recording, keys: Labels) -> Examples {
     }
 
     _ = examples.get_or_insert((keys.of[pair.later], cause), pair)
+  }
+
+  prove every a, key in keys.of {
+    every b in 0..keys.of.size {
+      if is_change(recording, keys, a, b) and cause_at(recording, a, b) is :unexplained {
+        examples.has((key, :unexplained))
+      }
+    }
+  } by {
+    prove if is_change(recording, keys, a, b) and cause_at(recording, a, b) is :unexplained {
+      any pair in identical_changes {
+        a <= pair.earlier
+          and pair.later <= b
+          and keys.of[pair.later] == key
+          and recording.inputs.of[pair.earlier] == recording.inputs.of[pair.later]
+      }
+    }
+
+    prove every pair in identical_changes {
+      if is_change(recording, keys, a, b)
+          and recording.conflict(a, b)
+          and a <= pair.earlier
+          and pair.later <= b
+          and keys.of[pair.later] == key {
+        recording.joins([], a, pair.earlier)
+          and recording.joins([], a, pair.later)
+          and recording.conflict(pair.earlier, pair.later)
+      }
+    }
   }
 
   changes = recording.changes(by_key)

@@ -90,8 +90,9 @@ proof fn must_separate_missing_inputs(search: Search, a: Int, b: Int) {
 
   key_parts_make_the_key(recording.calls, recording.key_parts)
   input_fields_make_the_inputs(recording.calls, recording.input_fields)
-  prove recording.would_conflict(a, b) == are_in_conflict(first, second, recording.policy())
-  prove recording.joins(search.fixed, a, b) == (first.key == second.key)
+  recording.conflicts_by_position()
+  prove (recording.would_conflict(a, b) and recording.joins(search.fixed, a, b))
+    == (are_in_conflict(first, second, recording.policy()) and first.key == second.key)
   prove joins(recording.input_fields, first, second) == have_same_inputs(first, second)
   prove joins(recording.input_fields, first, second)
     == every field in search.candidates { recording.agree(field, a, b) }

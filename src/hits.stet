@@ -5,7 +5,9 @@
 
 import ./call { Call, Field }
 import ./purge { Purge }
-import ./rules { Policy, hits_so_far, key_of, stored_so_far }
+import ./rules {
+  Policy, hits_so_far, is_fresh, is_purged_between, key_of, stays_purged, stored_so_far,
+}
 
 pub spec data Timeline { times: [Moment], lifetime: Duration }
 
@@ -184,20 +186,23 @@ pub proof fn Timeline.matches_the_cache(
     index < calls.size and @times[position] == calls[index].at
   }
 
-  require every a, first in order {
-    every b, second in order {
-      (classes[a] == classes[b]) == (key_of(calls[first], fields) == key_of(calls[second], fields))
+  require every b, second in order {
+    every a in 0..=b {
+      (classes[a] == classes[b])
+        == (key_of(calls[order[a]], fields) == key_of(calls[second], fields)
+          and not is_purged_between(purges, calls[order[a]], calls[second]))
     }
   }
 
   spec sources = @sources(classes)
   spec policy = Policy { lifetime: @lifetime, purges }
   claim hits_so_far(calls, order, count, fields, policy) == count_hits(sources, count)
-  claim every position, index in order {
-    stored = stored_so_far(calls, order, count, fields, policy, key_of(calls[index], fields))
+  claim every position in count..order.size {
+    call = calls[order[position]]
+    stored = stored_so_far(calls, order, count, fields, policy, key_of(call, fields))
     match latest_miss(sources, classes, classes[position], count) {
       some(miss) => stored == order[miss]
-      none => stored is none
+      none => not is_fresh(calls, stored, call, policy)
     }
   }
 
@@ -207,6 +212,24 @@ pub proof fn Timeline.matches_the_cache(
     prove (sources[last] != last)
       == (latest_miss(sources, classes, classes[last], last) is some(miss)
         and @is_fresh(miss, last))
+
+    spec call = calls[order[last]]
+    prove (sources[last] != last) == is_fresh(
+      calls,
+      stored_so_far(calls, order, last, fields, policy, key_of(call, fields)),
+      call,
+      policy,
+    )
+    prove every later in count..order.size {
+      every earlier in 0..last {
+        if classes[earlier] == classes[later]
+            and key_of(call, fields) == key_of(calls[order[later]], fields) {
+          classes[last] == classes[later]
+        }
+      }
+    } by {
+      stays_purged(purges, calls[order[earlier]], call, calls[order[later]])
+    }
   }
 }
 

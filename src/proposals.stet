@@ -65,6 +65,7 @@ pub spec fn no_safe_key_earns_more(
 // the current key is unsafe even with `missing` added.
 pub fn propose(recording: Recording, missing: [Field], options: Options) -> Answers<Proposal> {
   claim result.items.is_empty() == not recording.is_safe(recording.key_parts + missing)
+  claim every each in result.items { has_all(each.fields, recording.purged_parts) }
   claim every each in result.items {
     each.is_true_with(recording.calls, recording.key_parts, recording.lifetime, recording.purges)
   }
@@ -85,6 +86,7 @@ pub fn propose(recording: Recording, missing: [Field], options: Options) -> Answ
   var drafts: List<Proposal> = [draft(recording, repaired)]
   for at, fields in smallest.items {
     invariant at == 0 or search.hits_with(smallest.items[0]) <= drafts[1].recorded_hits
+    invariant every each in drafts { has_all(each.fields, recording.purged_parts) }
     invariant every each in drafts {
       each.is_true_with(recording.calls, recording.key_parts, recording.lifetime, recording.purges)
     }
@@ -96,7 +98,9 @@ pub fn propose(recording: Recording, missing: [Field], options: Options) -> Answ
   drafts.sort_by(each => (-each.recorded_hits, each.change_count()))
   prove reached <= drafts[0].recorded_hits
   prove every key: List<Field> {
-    if smallest.end is not :cut_short and is_safe(recording.calls, key, recording.policy()) {
+    if smallest.end is not :cut_short
+        and has_all(key, recording.purged_parts)
+        and is_safe(recording.calls, key, recording.policy()) {
       recording.hits_with(key) <= reached
     }
   } by {
@@ -126,7 +130,8 @@ spec fn is_for_safe_keys(search: Search) -> Bool {
     and stand_for_all(search.recording, search.candidates.keys())
     and every a in 0..search.recording.calls.size {
       every b in 0..search.recording.calls.size {
-        search.must_separate(a, b) == search.recording.would_conflict(a, b)
+        search.must_separate(a, b)
+          == (search.recording.would_conflict(a, b) and search.recording.joins([], a, b))
       }
     }
 }
@@ -136,7 +141,7 @@ proof fn safe_key_is_within_limit(search: Search, key: [Field], limit: Int) {
   spec recording = search.recording
 
   require is_for_safe_keys(search), search.is_hit_limit([], limit)
-  require is_safe(recording.calls, key, recording.policy())
+  require is_safe(recording.calls, key, recording.policy()), has_all(key, recording.purged_parts)
 
   claim recording.hits_with(key) <= limit
 
@@ -225,6 +230,7 @@ fn closest_key(search: Search, fields: [Field]) -> List<Field> {
 fn draft(recording: Recording, key: [Field]) -> Proposal {
   proved require recording.is_safe(key) and recording.lacks_only_costly(key, recording.key_parts)
   claim recording.hits_with(key) <= result.recorded_hits
+  claim has_all(result.fields, recording.purged_parts)
   claim result.is_true_with(
     recording.calls, recording.key_parts, recording.lifetime, recording.purges,
   )
@@ -235,6 +241,7 @@ fn draft(recording: Recording, key: [Field]) -> Proposal {
   proof recording.safe_by_position(fields)
   proof recording.more_fields_earn_no_more(key, fields)
   proof recording.more_fields_lack_only_costly(fields, key, recording.key_parts)
+  proof recording.purged_parts_are_free(fields)
   Proposal {
     added: without(fields, recording.key_parts),
     dropped: without(recording.key_parts, fields),

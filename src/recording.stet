@@ -16,8 +16,10 @@ import ./labels { Labels }
 import ./purge { Purge, named_among }
 import ./replay { Pair }
 import ./rules {
-  Policy, are_in_conflict, are_input_fields, are_key_parts, are_purged_parts, has_all, is_safe,
-  have_same_inputs, input_fields_make_the_inputs, is_next_purge, joins, recorded_hits,
+  Policy, are_covered_alike, are_in_conflict, are_input_fields, are_key_parts, are_purged_parts,
+  has_all, have_same_inputs, input_fields_make_the_inputs, is_next_purge, is_purged_between,
+  is_removed, is_safe, joins, key_of, purged_parts_decide_cover, recorded_hits, recorded_removals,
+  stays_purged,
 }
 import ./spans { Spans }
 
@@ -71,18 +73,9 @@ pub type Recording {
       (@inputs.of[a] == @inputs.of[b]) == have_same_inputs(@calls[first], @calls[second])
     }
   }
-  claim are_purged_parts(@calls, @purges, @purged_parts)
+  claim are_purged_parts(@calls, @purges, @purged_parts) and has_all(@key_parts, @purged_parts)
   claim @next_purges.size == @calls.size and @spans.of.size == @calls.size
-  claim every position, index in @indexes {
-    is_next_purge(@purges, @calls[index], @next_purges[position])
-  }
-  claim every a, first in @indexes {
-    every b, second in @indexes {
-      (@spans.of[a] == @spans.of[b])
-        == (@next_purges[a] == @next_purges[b]
-          and joins(@purged_parts, @calls[first], @calls[second]))
-    }
-  }
+  claim are_spans(@spans, @next_purges, @calls, @indexes, @purges, @purged_parts)
   claim every field, labels in @common_labels { @columns.are_labels_of(labels, [field]) }
 
 spec fn holds_values(columns: Columns, calls: [Call], indexes: [Size]) -> Bool {
@@ -131,7 +124,15 @@ pub fn Recording.new(calls: [Call], lifetime: Lifetime, purges: [Purge]) -> Reco
   }
 
   purged_parts = named_among(fields, purges)
-  spans = Spans(calls, indexes, times, purges, columns.labels(purged_parts))
+  prove are_purged_parts(calls, purges, purged_parts)
+  spans = find_spans(
+    calls,
+    indexes,
+    times,
+    purges,
+    proof_only(purged_parts),
+    columns.labels(purged_parts),
+  )
   Recording {
     calls,
     lifetime,
@@ -177,7 +178,9 @@ pub spec fn Recording.would_conflict(self, a: Int, b: Int) -> Bool {
 }
 
 pub spec fn Recording.conflict(self, a: Int, b: Int) -> Bool {
-  @would_conflict(a, b) and not @is_purged(a, b) and not @is_purged(b, a)
+  @would_conflict(a, b)
+    and not is_purged_between(@purges, @calls[@indexes[a]], @calls[@indexes[b]])
+    and not is_purged_between(@purges, @calls[@indexes[b]], @calls[@indexes[a]])
 }
 
 pub spec fn Recording.is_safe(self, fields: [Field]) -> Bool {
@@ -188,6 +191,17 @@ pub spec fn Recording.is_safe(self, fields: [Field]) -> Bool {
 
 pub proof fn Recording.safe_by_position(self, fields: [Field]) {
   claim if has_all(fields, @purged_parts) { @is_safe(fields) == is_safe(@calls, fields, @policy()) }
+
+  @conflicts_by_position()
+  prove every a, first in @indexes {
+    every b, second in @indexes {
+      if has_all(fields, @purged_parts) {
+        (@would_conflict(a, b) and @joins(fields, a, b))
+          == (joins(fields, @calls[first], @calls[second])
+            and are_in_conflict(@calls[first], @calls[second], @policy()))
+      }
+    }
+  }
 }
 
 pub spec fn Recording.is_in_time_order(self, positions: [Size]) -> Bool {
@@ -223,6 +237,7 @@ pub fn Recording.value_labels(self, fields: [Field]) -> Labels {
 pub fn Recording.labels(self, fields: [Field]) -> Labels {
   claim @are_labels_of(result, fields)
 
+  proof @spans_end_at_purges()
   if @spans.count <= 1 { return @columns.labels(fields) }
   @columns.split(copy @spans.of, @spans.count, without(fields, @purged_parts))
 }
@@ -296,7 +311,9 @@ pub fn Recording.is_within_lifetime(self, earlier: Size, later: Size) -> Bool {
 // Whether a purge that covers the earlier call comes between the two.
 pub fn Recording.is_purged(self, earlier: Size, later: Size) -> Bool {
   require earlier < @calls.size, later < @calls.size
+  claim result == is_purged_between(@purges, @calls[@indexes[earlier]], @calls[@indexes[later]])
 
+  prove is_next_purge(@purges, @calls[@indexes[earlier]], @next_purges[earlier])
   @next_purges[earlier] is some(next) and @purges[next].at <= @times[later]
 }
 

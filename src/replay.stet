@@ -4,8 +4,8 @@ import ./call { Call, Field }
 import ./purge { Purge }
 import ./recording { Recording }
 import ./rules {
-  Policy, hits_so_far, is_joined_conflict, is_safe, key_of, recorded_hits, recorded_wrong_hits,
-  stored_so_far, wrong_hits_so_far,
+  Policy, has_all, hits_so_far, is_fresh, is_joined_conflict, is_purged_between, is_safe, key_of,
+  recorded_hits, recorded_wrong_hits, stays_purged, stored_so_far, wrong_hits_so_far,
 }
 
 // Two calls, by their indexes in the recording.
@@ -50,28 +50,41 @@ pub spec fn Replay.is_exact(self, calls: [Call], fields: [Field], lifetime: Dura
 // had the key.
 type Entry { stored: Size, latest: Size }
 
-// Replays the calls in time order, with a key that's made of these fields.
+// Replays the calls in time order, with a key that's made of these fields. They have to include
+// the parts that the recording's purges name.
 pub fn replay(recording: Recording, fields: [Field]) -> Replay {
   spec calls = recording.calls
   spec policy = recording.policy()
-  claim result.is_exact_with(calls, fields, policy.lifetime, policy.purges)
+  spec works = has_all(fields, recording.purged_parts)
+  claim if works {
+    result.is_exact_with(calls, fields, recording.lifetime, recording.purges)
+  }
 
   order = recording.indexes
   keys = recording.labels(fields)
   var cache = Map<Size, Entry>(), outcome = Replay { hits: 0, wrong_hits: 0, conflict: none }
-  prove every a, first in order {
+  proof recording.joins_until_purged(fields)
+  proof recording.conflicts_by_position()
+  prove if works {
     every b, second in order {
-      (keys.of[a] == keys.of[b]) == (key_of(calls[first], fields) == key_of(calls[second], fields))
+      every a in 0..=b {
+        (keys.of[a] == keys.of[b])
+          == (key_of(calls[order[a]], fields) == key_of(calls[second], fields)
+            and not is_purged_between(policy.purges, calls[order[a]], calls[second]))
+      }
     }
   }
 
   for position, key in keys.of {
+    invariant outcome.wrong_hits <= outcome.hits <= position
     invariant if outcome.conflict is some(pair) {
       is_joined_conflict(calls, fields, policy, pair.earlier, pair.later)
     }
 
     invariant every each, entry in cache {
-      entry.stored <= entry.latest < position and keys.of[entry.latest] == each
+      entry.stored <= entry.latest < position
+        and keys.of[entry.latest] == each
+        and keys.of[entry.stored] == each
     }
 
     invariant if outcome.conflict is none {
@@ -95,15 +108,41 @@ pub fn replay(recording: Recording, fields: [Field]) -> Replay {
         and every _, entry in cache { not recording.results_differ(entry.stored, entry.latest) }
     }
 
-    invariant outcome.hits == hits_so_far(calls, order, position, fields, policy)
-    invariant outcome.wrong_hits == wrong_hits_so_far(calls, order, position, fields, policy)
-    invariant every other, index in order {
-      stored = stored_so_far(calls, order, position, fields, policy, key_of(calls[index], fields))
-      if cache.get(keys.of[other]) is some(entry) {
-        stored == order[entry.stored]
-      } else {
-        stored is none
+    invariant if works {
+      outcome.hits == hits_so_far(calls, order, position, fields, policy)
+    }
+
+    invariant if works {
+      outcome.wrong_hits == wrong_hits_so_far(calls, order, position, fields, policy)
+    }
+
+    invariant if works {
+      every other in position..order.size {
+        call = calls[order[other]]
+        stored = stored_so_far(calls, order, position, fields, policy, key_of(call, fields))
+        if cache.get(keys.of[other]) is some(entry) {
+          stored == order[entry.stored]
+        } else {
+          not is_fresh(calls, stored, call, policy)
+        }
       }
+    }
+
+    // If a later call has this one's key but is in another span, nothing is stored for that yet.
+    prove every later in position..order.size {
+      if works
+          and key_of(calls[order[position]], fields) == key_of(calls[order[later]], fields)
+          and cache.has(keys.of[later]) {
+        keys.of[later] == key
+      }
+    } by {
+      spec earlier = cache.get(keys.of[later])?.latest else position
+      stays_purged(
+        policy.purges,
+        calls[order[earlier]],
+        calls[order[position]],
+        calls[order[later]],
+      )
     }
 
     var stored: Size = position

@@ -76,6 +76,7 @@ pub spec fn follows(purge: Purge, call: Call) -> Bool { covers(purge, call) and 
 // It's the index of the first purge that follows the call, or none if none does. Purges with the
 // same time act in the order given.
 pub spec fn is_next_purge(purges: [Purge], call: Call, next: Size?) -> Bool {
+  opaque
   (if next is some(first) { first < purges.size and follows(purges[first], call) })
     and every index, purge in purges {
       if follows(purge, call) {
@@ -87,12 +88,40 @@ pub spec fn is_next_purge(purges: [Purge], call: Call, next: Size?) -> Bool {
 
 // A purge that covers the earlier call comes between the two.
 pub spec fn is_purged_between(purges: [Purge], earlier: Call, later: Call) -> Bool {
+  opaque
   any purge in purges { follows(purge, earlier) and purge.at <= later.at }
 }
 
 // The key has every part that the purge names.
 pub spec fn works_under(purge: Purge, fields: [Field]) -> Bool {
   every name, _ in purge.key { fields.has(:key(name)) }
+}
+
+// The key has each part of the recorded keys that any purge names.
+pub spec fn keeps_purges_working(calls: [Call], purges: [Purge], fields: [Field]) -> Bool {
+  every purge in purges {
+    every name, _ in purge.key {
+      fields.has(:key(name)) or every call in calls { not call.key.has(name) }
+    }
+  }
+}
+
+pub proof fn purged_parts_keep_purges_working(
+  calls: [Call],
+  purges: [Purge],
+  parts: [Field],
+  fields: [Field],
+) {
+  require are_purged_parts(calls, purges, parts), has_all(fields, parts)
+  claim keeps_purges_working(calls, purges, fields)
+
+  prove every purge in purges {
+    every name, _ in purge.key {
+      every call in calls {
+        not call.key.has(name) or (call.value_of(:key(name)) is not none and parts.has(:key(name)))
+      }
+    }
+  }
 }
 
 // The policy of a cache with this key, in which the other purges do nothing.
@@ -102,11 +131,47 @@ pub spec fn Policy.under(self, fields: [Field]) -> Policy {
 
 // The fields are the parts of the key that any of the calls has and any of the purges names.
 pub spec fn are_purged_parts(calls: [Call], purges: [Purge], fields: [Field]) -> Bool {
+  opaque
   every field: Field {
     fields.has(field)
       == ((any purge in purges { names(purge, field) })
         and any call in calls { call.value_of(field) is not none })
   }
+}
+
+pub spec fn are_covered_alike(purges: [Purge], a: Call, b: Call) -> Bool {
+  opaque
+  every purge in purges { covers(purge, a) == covers(purge, b) }
+}
+
+pub proof fn purged_parts_decide_cover(
+  calls: [Call],
+  purges: [Purge],
+  fields: [Field],
+  a: Size,
+  b: Size,
+) {
+  require are_purged_parts(calls, purges, fields), a < calls.size, b < calls.size
+  claim if joins(fields, calls[a], calls[b]) { are_covered_alike(purges, calls[a], calls[b]) } by {
+    prove every purge in purges {
+      every name, _ in purge.key {
+        names(purge, :key(name)) and calls[a].value_of(:key(name)) == calls[b].value_of(:key(name))
+      }
+    }
+  }
+}
+
+// Takes three calls in time order.
+pub proof fn purge_falls_on_one_side(purges: [Purge], a: Call, b: Call, c: Call) {
+  claim if a.at <= b.at <= c.at and are_covered_alike(purges, a, b) {
+    is_purged_between(purges, a, c)
+      == (is_purged_between(purges, a, b) or is_purged_between(purges, b, c))
+  }
+}
+
+// A purge stays between two calls if the later one is moved later.
+pub proof fn stays_purged(purges: [Purge], a: Call, b: Call, c: Call) {
+  claim if b.at <= c.at and is_purged_between(purges, a, b) { is_purged_between(purges, a, c) }
 }
 
 pub spec fn are_within(a: Call, b: Call, lifetime: Duration) -> Bool {
@@ -194,6 +259,30 @@ pub spec fn wrong_hits_so_far(
     and stored is some(source)
     and calls[source].result != call.result
   if is_wrong { before + 1 } else { before }
+}
+
+// How many results the purge with this index removes from that cache before they expire.
+pub spec fn recorded_removals(calls: [Call], fields: [Field], policy: Policy, purge: Size) -> Int {
+  range_list(0, calls.size)
+    .count(position => is_removed(calls, time_order(calls), position, fields, policy, purge))
+}
+
+// The call misses and so stores its result, and this purge is the first to cover it.
+pub spec fn is_removed(
+  calls: [Call],
+  order: [Size],
+  position: Int,
+  fields: [Field],
+  policy: Policy,
+  purge: Size,
+) -> Bool {
+  index = order.get(position) else return false
+  call = calls.get(index) else return false
+  stored = stored_so_far(calls, order, position, fields, policy, key_of(call, fields))
+  not is_fresh(calls, stored, call, policy)
+    and is_next_purge(policy.purges, call, purge)
+    and purge < policy.purges.size
+    and policy.purges[purge].at - call.at < policy.lifetime
 }
 
 // The last of the first few calls to store its result under a key. Only a miss stores one.

@@ -147,6 +147,13 @@ fn closest_change(recording: Recording, group: [Size]) -> Pair? {
   for at in 1..group.size {
     // It's the closest of all the pairs so far, and not just of the neighbors.
     invariant is_closest_change(recording, group, min(at, group.size), closest)
+    invariant run_start < at and every each in run_start..min(at, group.size) {
+      not recording.results_differ(group[run_start], group[each])
+    }
+
+    invariant run_start == 0
+      or (run_start < group.size
+        and recording.results_differ(group[run_start - 1], group[run_start]))
 
     later = group[at]
     if not recording.results_differ(group[at - 1], later) { continue }

@@ -84,20 +84,39 @@ pub spec fn adds_no_conflict(
   }
 }
 
-proof fn more_fields_add_no_conflict(
-  calls: [Call],
-  more: [Field],
-  fewer: [Field],
-  before: [Field],
-  policy: Policy,
-) {
-  require has_all(more, fewer), adds_no_conflict(calls, fewer, before, policy)
-  claim adds_no_conflict(calls, more, before, policy)
+// The same, within each span.
+spec fn adds_none_in_spans(recording: Recording, revised: [Field], before: [Field]) -> Bool {
+  every a in 0..recording.calls.size {
+    every b in 0..recording.calls.size {
+      if recording.would_conflict(a, b) and recording.joins(revised, a, b) {
+        recording.joins(before, a, b)
+      }
+    }
+  }
+}
+
+proof fn spans_hold_the_conflicts(recording: Recording, revised: [Field], before: [Field]) {
+  require has_all(revised, recording.purged_parts)
+  claim adds_none_in_spans(recording, revised, before)
+    == adds_no_conflict(recording.calls, revised, before, recording.policy())
+
+  recording.conflicts_by_position()
+  prove every a, first in recording.indexes {
+    every b, second in recording.indexes {
+      (recording.would_conflict(a, b)
+          and recording.joins(revised, a, b)
+          and not recording.joins(before, a, b))
+        == (are_in_conflict(recording.calls[first], recording.calls[second], recording.policy())
+          and joins(revised, recording.calls[first], recording.calls[second])
+          and not joins(before, recording.calls[first], recording.calls[second]))
+    }
+  }
 }
 
 // Returns alternatives, with the most hits first. Two of them can't always be combined, since each
 // may rely on a part that the other drops.
 pub fn find_waste(recording: Recording, missing: [Field], options: Options) -> Answers<Waste> {
+  claim every each in result.items { has_all(each.revised_key, recording.purged_parts) }
   claim every each in result.items {
     each.is_true_with(
       recording.calls, recording.key_parts, missing, recording.lifetime, recording.purges,
@@ -138,6 +157,7 @@ pub fn find_waste(recording: Recording, missing: [Field], options: Options) -> A
   prove every kept: List<Field> {
     if needed.end is not :cut_short
         and has_all(recording.key_parts, kept)
+        and has_all(kept, recording.purged_parts)
         and adds_no_conflict(
           recording.calls,
           kept + missing,
@@ -148,6 +168,7 @@ pub fn find_waste(recording: Recording, missing: [Field], options: Options) -> A
     }
   } by {
     goal_is_to_add_no_conflict(search, kept)
+    spans_hold_the_conflicts(recording, kept + missing, recording.key_parts + missing)
     recording.more_fields_earn_no_more(kept + missing, missing + kept)
   }
 
@@ -161,23 +182,15 @@ proof fn goal_is_to_add_no_conflict(search: Search, fields: [Field]) {
     search.candidates.has(field) == recording.key_parts.has(field)
   }
 
-  claim search.meets_goal(fields) == adds_no_conflict(
-    recording.calls,
-    fields + search.fixed,
-    recording.key_parts + search.fixed,
-    recording.policy(),
-  )
+  claim search.meets_goal(fields)
+    == adds_none_in_spans(recording, fields + search.fixed, recording.key_parts + search.fixed)
 
-  prove every a, first in recording.indexes {
-    every b, second in recording.indexes {
+  prove every a in 0..recording.calls.size {
+    every b in 0..recording.calls.size {
       (search.must_separate(a, b) and recording.joins(fields, a, b))
-        == (are_in_conflict(recording.calls[first], recording.calls[second], recording.policy())
-          and joins(fields + search.fixed, recording.calls[first], recording.calls[second])
-          and not joins(
-            recording.key_parts + search.fixed,
-            recording.calls[first],
-            recording.calls[second],
-          ))
+        == (recording.would_conflict(a, b)
+          and recording.joins(fields + search.fixed, a, b)
+          and not recording.joins(recording.key_parts + search.fixed, a, b))
     }
   }
 }
@@ -186,7 +199,8 @@ proof fn goal_is_to_add_no_conflict(search: Search, fields: [Field]) {
 fn waste_outside(recording: Recording, needed: [Field], missing: [Field]) -> Waste? {
   spec repaired = recording.key_parts + missing
   proved require has_all(recording.key_parts, needed)
-  proved require adds_no_conflict(recording.calls, needed + missing, repaired, recording.policy())
+  proved require adds_none_in_spans(recording, needed + missing, repaired)
+  claim if result is some(waste) { has_all(waste.revised_key, recording.purged_parts) }
   claim if result is some(waste) {
     waste.is_true_with(
       recording.calls, recording.key_parts, missing, recording.lifetime, recording.purges,
@@ -206,13 +220,9 @@ fn waste_outside(recording: Recording, needed: [Field], missing: [Field]) -> Was
   }
 
   proof recording.more_fields_lack_only_costly(kept, restored, recording.key_parts)
-  proof more_fields_add_no_conflict(
-    recording.calls,
-    kept,
-    needed + missing,
-    repaired,
-    recording.policy(),
-  )
+  proof recording.purged_parts_are_free(kept)
+  prove adds_none_in_spans(recording, kept, repaired)
+  proof spans_hold_the_conflicts(recording, kept, repaired)
   proof recording.more_fields_earn_no_more(repaired, kept + [parts[0]])
   Waste { parts, replay: replay(recording, kept), revised_key: kept }
 }

@@ -6,7 +6,16 @@ pub spec fn Recording.timeline(self) -> Timeline { Timeline { times: @times, lif
 
 // The hits of a cache whose keys are made of these fields and the parts that purges name.
 pub spec fn Recording.hits_with(self, fields: [Field]) -> Int {
-  recorded_hits(@calls, fields + @purged_parts, @policy())
+  opaque
+
+  claim if has_all(fields, @purged_parts) {
+    result == recorded_hits(@calls, fields, @policy())
+  } by {
+    @joins_until_purged(fields)
+    @timeline().matches_the_cache(@classes(fields), @calls, @indexes, fields, @purges, @calls.size)
+  }
+
+  @timeline().hits(@classes(fields))
 }
 
 // Returns the hits of a cache that has one entry for each group.
@@ -158,6 +167,6 @@ proof fn Recording.classes_give_the_hits(self, classes: [Int], fields: [Field]) 
   require @are_classes_of(classes, fields)
   claim @timeline().hits(classes) == @hits_with(fields)
 
-  @timeline()
-    .matches_the_cache(classes, @calls, @indexes, fields + @purged_parts, @purges, @calls.size)
+  @timeline().finer_earns_no_more(classes, @classes(fields))
+  @timeline().finer_earns_no_more(@classes(fields), classes)
 }
