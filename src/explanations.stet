@@ -131,7 +131,6 @@ proof fn answer_explains(search: Search, fields: [Field]) {
     not supplies_missing(calls, fields.filter(other => other != field), policy)
   } by {
     spec fewer = fields.filter(other => other != field)
-    goal_is_to_supply_missing(search, fewer)
     search.misses_goal_without(fields, field, fewer)
   }
 }

@@ -214,12 +214,6 @@ pub proof fn Timeline.matches_the_cache(
         and @is_fresh(miss, last))
 
     spec call = calls[order[last]]
-    prove (sources[last] != last) == is_fresh(
-      calls,
-      stored_so_far(calls, order, last, fields, policy, key_of(call, fields)),
-      call,
-      policy,
-    )
     prove every later in count..order.size {
       every earlier in 0..last {
         if classes[earlier] == classes[later]
@@ -227,8 +221,6 @@ pub proof fn Timeline.matches_the_cache(
           classes[last] == classes[later]
         }
       }
-    } by {
-      stays_purged(purges, calls[order[earlier]], call, calls[order[later]])
     }
   }
 }

@@ -120,7 +120,6 @@ fn safe_key_search(recording: Recording, safe_key: ProofOnly<List<Field>>) -> Se
   prove recording.is_safe(stand_ins(recording, fields, safe_key))
   prove recording.is_safe(fields)
   search = Search(recording, [], fields, :among_equal_results)
-  prove every field in fields { search.candidates.has(field) }
   prove has_all(search.candidates.keys(), fields)
   search
 }

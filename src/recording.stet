@@ -313,7 +313,6 @@ pub fn Recording.is_purged(self, earlier: Size, later: Size) -> Bool {
   require earlier < @calls.size, later < @calls.size
   claim result == is_purged_between(@purges, @calls[@indexes[earlier]], @calls[@indexes[later]])
 
-  prove is_next_purge(@purges, @calls[@indexes[earlier]], @next_purges[earlier])
   @next_purges[earlier] is some(next) and @purges[next].at <= @times[later]
 }
 

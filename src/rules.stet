@@ -114,14 +114,6 @@ pub proof fn purged_parts_keep_purges_working(
 ) {
   require are_purged_parts(calls, purges, parts), has_all(fields, parts)
   claim keeps_purges_working(calls, purges, fields)
-
-  prove every purge in purges {
-    every name, _ in purge.key {
-      every call in calls {
-        not call.key.has(name) or (call.value_of(:key(name)) is not none and parts.has(:key(name)))
-      }
-    }
-  }
 }
 
 // The policy of a cache with this key, in which the other purges do nothing.

@@ -70,7 +70,6 @@ internal fn Spans.new(
       }
     } by {
       purge_falls_on_one_side(purges, opener, calls[indexes[done]], call)
-      purge_falls_on_one_side(purges, calls[indexes[done]], opener, call)
     }
 
     span = if latest[key] is some(open) and not open.has_ended(times[position]) {
@@ -86,16 +85,6 @@ internal fn Spans.new(
     latest[key] = span
     starts.push(span.start)
     next_purges.push(span.end.map(turn => turn.1))
-  }
-
-  prove every b, second in indexes {
-    every a in 0..=b {
-      (starts[a] == starts[b])
-        == (keys.of[a] == keys.of[b]
-          and not is_purged_between(purges, calls[indexes[a]], calls[second]))
-    }
-  } by {
-    starts_name_spans(calls, indexes, purges, keys, a, starts[a], b, starts[b])
   }
 
   Spans { labels: Labels(starts, keys.of.size), next_purges }
@@ -145,31 +134,4 @@ proof fn lasts_until_its_end(purges: [Purge], first: Call, span: Span, later: Ca
     span.has_ended(later.at) == is_purged_between(purges, first, later)
       and (span.has_ended(later.at) or is_next_turn(purges, later, span.end))
   }
-}
-
-proof fn starts_name_spans(
-  calls: [Call],
-  indexes: [Size],
-  purges: [Purge],
-  keys: Labels,
-  a: Int,
-  a_start: Int,
-  b: Int,
-  b_start: Int,
-) {
-  require are_keys(calls, indexes, purges, keys), a <= b
-  require is_start_of(calls, indexes, purges, keys, a_start, a)
-  require is_start_of(calls, indexes, purges, keys, b_start, b)
-
-  spec first = calls[indexes[a]]
-  spec second = calls[indexes[b]]
-  claim (a_start == b_start)
-    == (keys.of[a] == keys.of[b] and not is_purged_between(purges, first, second))
-
-  spec first_start = calls[indexes[a_start]]
-  spec second_start = calls[indexes[b_start]]
-  purge_falls_on_one_side(purges, first_start, first, second)
-  purge_falls_on_one_side(purges, first, second_start, second)
-  purge_falls_on_one_side(purges, first_start, second_start, first)
-  purge_falls_on_one_side(purges, second_start, first_start, second)
 }

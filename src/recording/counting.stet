@@ -97,7 +97,6 @@ pub proof fn Recording.finer_groups_earn_no_more(self, groups: Groups, key: [Fie
 
   claim @timeline().hits(groups.classes) <= @hits_with(key)
 
-  @classes_give_the_hits(@classes(key), key)
   @timeline().finer_earns_no_more(groups.classes, @classes(key))
 }
 
@@ -112,7 +111,6 @@ pub proof fn Recording.coarser_groups_earn_no_less(self, groups: Groups, key: [F
 
   claim @hits_with(key) <= @timeline().hits(groups.classes)
 
-  @classes_give_the_hits(@classes(key), key)
   @timeline().finer_earns_no_more(@classes(key), groups.classes)
 }
 

@@ -67,14 +67,6 @@ pub proof fn Recording.spans_end_at_purges(self) {
           and not is_purged_between(@purges, @calls[first], @calls[second])
           and not is_purged_between(@purges, @calls[second], @calls[first]))
     }
-  } by {
-    prove if a <= b {
-      not is_purged_between(@purges, @calls[second], @calls[first])
-    }
-
-    prove if b <= a {
-      not is_purged_between(@purges, @calls[first], @calls[second])
-    }
   }
 }
 
@@ -112,9 +104,6 @@ pub proof fn Recording.span_is_unbroken(self, a: Size, between: Size, b: Size) {
   }
 
   @spans_end_at_purges()
-  if a <= between <= b < @calls.size {
-    stays_purged(@purges, @calls[@indexes[a]], @calls[@indexes[between]], @calls[@indexes[b]])
-  }
 }
 
 // A part that purges name costs no hits, since spans already keep its values apart.
@@ -161,7 +150,6 @@ fn Recording.remover(self, position: Size) -> Size? {
   claim if result is some(purge) { purge < @purges.size }
 
   next = try @next_purges[position]
-  prove is_next_purge(@purges, @calls[@indexes[position]], next)
   if @purges[next].at - @times[position] < @lifetime { next } else { none }
 }
 
@@ -187,12 +175,10 @@ proof fn Recording.removes_a_miss(self, position: Size, purge: Size) {
   claim is_removed(@calls, @indexes, position, @key_parts, @policy(), purge)
     == (@sources(@key_parts)[position] == position and @remover(position) == purge)
 
-  // A call is a hit exactly if the cache has one more hit after it than before.
+  // When this call comes, the cache holds the latest miss in its span, if there was one.
   spec classes = @classes(@key_parts)
   @joins_until_purged(@key_parts)
   @timeline().matches_the_cache(classes, @calls, @indexes, @key_parts, @purges, position)
-  @timeline().matches_the_cache(classes, @calls, @indexes, @key_parts, @purges, position + 1)
   spec call = @calls[@indexes[position]]
   prove is_next_purge(@purges, call, @next_purges[position])
-  prove is_next_purge(@purges, call, purge) == (@next_purges[position] == purge)
 }

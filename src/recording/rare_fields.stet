@@ -56,7 +56,6 @@ pub fn Recording.with_free_rare(self, key: [Field], fields: [Field]) -> List<Fie
   for at, field in fields {
     invariant has_all(kept, key) and every each in kept { key.has(each) or fields.has(each) }
     invariant @are_numbers_for(labels, kept) and every label in labels { label < bound }
-    invariant @hits_with(kept) == @hits_with(key)
     invariant @lacks_only_costly(kept, fields[..at])
 
     if not @costs_hits(field, baseline, labels, proof_only(kept)) {
