@@ -55,7 +55,48 @@ demo/main.stet is a longer example, which `stet build demo/main.stet -o tmp/demo
 - Whatever the key is made from belongs in `inputs` or `context` too. Calls that differ only in their keys count as identical.
 - Values are text, and are compared exactly. Use a digest for a large or binary result.
 - Leave request ids and timestamps out of `inputs` and `context`. They make every call different, so they seem to explain any conflict, and none can be recognized as unexplained or as expiry.
+- Leave out calls whose results are never stored, such as errors. Otherwise they're taken for cached results, and conflict with the real ones.
 - `json.decode_strict<List<Call>>(text)` reads calls such as `{"at":"2027-01-08T09:00:00Z","inputs":{"id":"1"},"context":{},"key":{"id":"1"},"result":"ok"}`.
+
+### Purges
+If content is edited while you record, and your cache purges the old result, pass the purges too. Otherwise an edit looks like a missing input or a random result.
+
+```stet
+import local/cachekey { Call, Purge }
+
+fn visit(second: Int, page: Str) -> Call {
+  path = Map<Text, Text>.of_pairs([("path", "/tea")])
+  Call { at: Moment.from_seconds(second), inputs: path, key: path, result: page }
+}
+
+fn main() {
+  calls = [visit(0, "$4"), visit(30, "$5"), visit(40, "$5")]
+  purges = [Purge { at: Moment.from_seconds(20), key: Map.of_pairs([("path", "/tea")]) }]
+  Console.print(cachekey.audit(calls, 1m, purges: purges).summary())
+}
+```
+```text
+Audited 3 calls with a lifetime of 60s.
+The current key [key.path] earns 1 hit.
+
+These findings assume that every purge is carried out.
+0 of the 1 purge removed nothing.
+Key parts that are kept for purges: [key.path]
+
+Purged: identical inputs had different results after a purge (1 key):
+  {"path":"/tea"}: calls 0 and 1
+
+Proposed keys:
+  [key.path]: 1 hit on the recording, unchanged
+
+All of this holds for the recorded calls only, and isn't proven for any others.
+```
+- A purge *covers* each call whose recorded key has all of its parts with exactly those values, so one with no parts covers every call. At its time it removes their stored results, before any call with the same time.
+- **Date a purge when the content changed,** and not when the cache heard of it. The calls were made without the cache, so they show the new result at once, and a later date leaves the change as a conflict.
+- A purge finds results by their key, so every part of the current key that any purge names stays in every proposal, and is never called waste.
+- If a purge removed nothing, check its names, its values and its time.
+- `replay` and `without_unexplained` take the purges as their last argument too. In a replay of a key that lacks a key part which a purge names, that purge does nothing.
+- `json.decode_strict<List<Purge>>(text)` reads purges such as `{"at":"2027-01-08T09:00:20Z","key":{"path":"/tea"}}`.
 
 ### Reading the report
 A field is `:key(name)`, `:input(name)` or `:context(name)`, and a call is named by its index in your list.
@@ -69,40 +110,45 @@ A field is `:key(name)`, `:input(name)` or `:context(name)`, and a call is named
 | `waste` | Key parts that only cost hits, once the first explanation is in the key |
 | `proposals` | Revised keys, best first, with `fields`, `added`, `dropped` and `recorded_hits` |
 | `search_end` | `:complete`, or `:best_only` if ties and runners-up may be missing, or `:cut_short` if better answers may be |
+| `kept_for_purges` | The parts of the current key that any purge names |
+| `removed_by_purges` | For each purge, in the order given, how many unexpired results it removed under the current key |
 
 | Two calls with one key and different results | Inputs or context differ | They're identical |
 |-|-|-|
-| Less than a lifetime apart | `:missing_input` | `:unexplained` |
+| Less than a lifetime apart, with no purge of that key between them | `:missing_input` | `:unexplained` |
+| Less than a lifetime apart, with such a purge, which does no harm | `:undecided` | `:purged` |
 | At least a lifetime apart, which does no harm | `:undecided` | `:expiry` |
 
-A result that changes within the lifetime, such as a price, shows as `:missing_input` if the calls on each side of the change happen to differ. So before you add a field, try a shorter lifetime.
+A result that changes within the lifetime, such as a price, shows as `:missing_input` if no purge covers it and the calls on each side of the change happen to differ. The audit never guesses at a purge. So before you add a field, look for a purge that you left out, or try a shorter lifetime.
 
-No key can keep apart two calls with the same inputs, context and key, so **there are no proposals while a conflict's cause is `:unexplained`.** Record more context, or audit with a lifetime no longer than the smallest `gap` in `unexplained`, or stop caching those calls and audit `without_unexplained(calls, lifetime)`.
+No key can keep apart two calls with the same inputs, context and key, so **there are no proposals while a conflict's cause is `:unexplained`.** Record more context, or pass the purges, or audit with a lifetime no longer than the smallest `gap` in `unexplained`, or stop caching those calls and audit `without_unexplained(calls, lifetime, purges)`.
 
 `replay(calls, fields, lifetime)` tries any key on any recording, so use it to test a proposal on another day's calls. `call.key_from(fields)` gives a call's key. `audit` also takes `Options { max_results: 5, max_trials: 1000 }`, which limit the length of each of the three ranked lists, and the sets of fields that each search tries.
 
-The cache that's modeled starts empty, never runs out of room and stores a result the moment that a call misses. An audit of a million calls with 17 fields each took 15 to 25 seconds and 3.3 GB, including the calls themselves. A search that uses all of its trials adds a minute or more at that size.
+The cache that's modeled starts empty, never runs out of room and stores a result the moment that a call misses. An audit of a million calls with 17 fields each took 15 to 25 seconds and 3.3 GB, including the calls themselves. A search that uses all of its trials adds a minute or more at that size. 100,000 purges by path made an audit of a million calls up to a third slower, and made the quickest replays take nearly twice as long.
 
 ## What's proved and what's tested
-Two calls *conflict* if they have different results less than a lifetime apart, and a key is *safe* if it joins no two that do. The claims are in cachekey.stet, and the definitions that they share are in src/rules.stet.
+Two calls *conflict* if they have different results less than a lifetime apart, and no purge that covers the earlier one comes between them. A key is *safe* if it joins no two that do. The claims are in cachekey.stet, and the definitions that they share are in src/rules.stet.
 
-**Proved,** for every recording, lifetime and choice of options:
+**Proved,** for every recording, lifetime, list of purges and choice of options:
 - **It finishes.** Nothing in the package panics or loops forever, unless memory runs out. That doesn't limit how long it takes.
 - **Proposals.** Each is safe, and its `recorded_hits`, `added` and `dropped` are exact. It only drops a key part that would cost it hits. There's at least one unless a conflict's cause is `:unexplained`, and in that case no key is safe.
 - **Conflicts.** Every key that maps to different results is reported, with `:missing_input` and `:unexplained` whenever it has them. Each entry names two calls that have that key and different results, with the cause that the table above gives them and exactly the fields on which they differ. So a result that only expired is never blamed on a missing input.
 - **Unexplained.** Any two conflicting calls with identical inputs and context are listed together. Each entry lists exactly the calls with those inputs, and names the closest two that conflict. `without_unexplained` removes exactly the listed calls.
 - **Explanations.** Each keeps apart all conflicting calls that share the current key and differ in an input or in context, and needs every one of its fields to do so. There's at least one exactly when there are such calls.
 - **Waste.** Compared with the current key plus the first explanation, each entry's key earns more hits and joins no new conflict. Each part that it drops would cost it hits. If a conflict's cause is `:unexplained`, the entry may also have more wrong hits, so check its `replay`.
-- **Hit counts.** The hits and wrong hits in `current`, in `waste` and from `replay` are exactly those of the modeled cache. Each of these names two conflicting calls that its key joins, unless there are none. `key_parts` joins exactly the calls whose recorded keys are equal.
-- **Nothing better is left out,** unless `search_end` is `:cut_short`. No safe key earns more hits than the first proposal. No other choice of parts to drop without a new conflict earns more than the first entry in `waste`, or gains anything if there's no entry.
+- **Purges.** No proposal or entry in `waste` drops a part of the current key that a purge names, and `kept_for_purges` has exactly those parts. Two calls with a purge of the earlier one between them are never given as a `:missing_input` or as unexplained. Each count in `removed_by_purges` is exact.
+- **Hit counts.** The hits and wrong hits in `current`, in `waste` and from `replay` are exactly those of the modeled cache, with the purges that work under that key. Each of these names two conflicting calls that its key joins, unless there are none. `key_parts` joins exactly the calls whose recorded keys are equal.
+- **Nothing better is left out,** unless `search_end` is `:cut_short`. No safe key that keeps the parts in `kept_for_purges` earns more hits than the first proposal. No other choice of parts to drop, apart from those and without a new conflict, earns more than the first entry in `waste`, or gains anything if there's no entry.
 
-The proofs stop at the `Report`, and are about the calls that you pass in. They can't tell whether those were recorded faithfully, or whether your cache acts like the model. None of these rules relies on a check at run time. `stet add` proves the package again to confirm that it can't panic, which takes a minute or two. To prove the same of your own code, write `claim never panics` in the function that calls it, since Stet refuses these calls under `must not panic`. slow/importer.sh tries that.
+The proofs stop at the `Report`, and are about the calls and purges that you pass in. They can't tell whether those were recorded faithfully, or whether your cache acts like the model. None of these rules relies on a check at run time. `stet add` proves the package again to confirm that it can't panic, which takes a minute or two. To prove the same of your own code, write `claim never panics` in the function that calls it, since Stet refuses these calls under `must not panic`. slow/importer.sh tries that.
 
 **Only tested,** by examples and against a model that compares every pair of calls and tries every set of fields:
 - That a search with enough trials isn't cut short, and which runners-up it finds.
 - The order of each list, apart from the hits of the first proposal and of the first entry in `waste`. That includes which explanation comes first.
 - That no entry is repeated, and that `max_results` only shortens the lists.
 - That work grows in step with the recording, even with many names that few calls have, such as cache busters. It can still grow faster if one key is busy throughout and they're on the calls that miss, or if many calls share each name and the lifetime spans much of the recording.
+- That 100,000 purges by path don't double the time of an audit of a million calls. slow/purges.stet times that.
 - That a proposal adds no field that it could do without.
-- When a key is reported as `:expiry` or `:undecided`. It's only proved that such an entry is true, and that the key has some entry.
-- The summary's wording, including its closing caveat and its warning that a search was cut short, its escaping of recorded text, and reading calls from JSON.
+- When a key is reported as `:expiry`, `:purged` or `:undecided`. It's only proved that such an entry is true, and that the key has some entry.
+- The summary's wording, including its closing caveat and its warning that a search was cut short, its escaping of recorded text, what it says of purges, and reading calls and purges from JSON.
