@@ -62,13 +62,18 @@ spec fn is_in_order(turns: [Turn]) -> Bool {
   }
 }
 
-proof fn filter_keeps_order(turns: [Turn], purges: [Purge], parts: [Field], values: [Text?]) {
-  require is_in_order(turns), every turn in turns { turn.1 < purges.size }
-  claim is_in_order(turns.filter(turn => purges[turn.1].values_of(parts) == values))
-
-  if turns.size > 0 {
-    filter_keeps_order(turns[..turns.size - 1], purges, parts, values)
+fn each_in_order(take lists: Map<List<Text?>, List<Turn>>) -> Map<List<Text?>, List<Turn>> {
+  claim every _, turns in result { is_in_order(turns) }
+  claim every values: List<Text?> {
+    every turn: Turn {
+      (result.get(values) is some(turns) and turns.has(turn))
+        == ((old lists).get(values) is some(given) and given.has(turn))
+    }
   }
+
+  for _, edit turns in lists { turns.sort() }
+
+  lists
 }
 
 // It's the turn of a purge that covers the call.
@@ -103,18 +108,13 @@ fn Batch.new(purges: [Purge], parts: [Field], indexes: [Size]) -> Batch {
   proved require every index in indexes { index < purges.size and names_just(purges[index], parts) }
   claim result.parts == parts and result.is_of(purges, indexes)
 
-  var turns: List<Turn> = indexes.map(index => (purges[index].at, index))
-  turns.sort()
+  turns: List<Turn> = indexes.map(index => (purges[index].at, index))
   prove every turn: Turn {
     turns.has(turn) == (indexes.has(turn.1) and purges[turn.1].at == turn.0)
   }
 
-  prove is_in_order(turns)
-  by_values = turns.group_by(turn => purges[turn.1].values_of(parts))
-  prove every values, matching in by_values { is_in_order(matching) } by {
-    filter_keeps_order(turns, purges, parts, values)
-  }
-
+  // Sorting comes last, so that the purges are read in the order that they have in memory.
+  by_values = each_in_order(turns.group_by(turn => purges[turn.1].values_of(parts)))
   batch = Batch { parts, turns: by_values }
   prove every call: Call {
     every turn in turns { batch.lists(call, turn) == covers(purges[turn.1], call) }
