@@ -125,7 +125,7 @@ No key can keep apart two calls with the same inputs, context and key, so **ther
 
 `replay(calls, fields, lifetime)` tries any key on any recording, so use it to test a proposal on another day's calls. `call.key_from(fields)` gives a call's key. `audit` also takes `Options { max_results: 5, max_trials: 1000 }`, which limit the length of each of the three ranked lists, and the sets of fields that each search tries.
 
-The cache that's modeled starts empty, never runs out of room and stores a result the moment that a call misses. An audit of a million calls with 17 fields each took 15 to 25 seconds and 3.3 GB, including the calls themselves. A search that uses all of its trials adds a minute or more at that size. With 100,000 purges by path, a million calls took up to 1.4 times as long to audit, and up to 1.7 times as long to replay.
+The cache that's modeled starts empty, never runs out of room and stores a result the moment that a call misses. An audit of a million calls with 17 fields each took 15 to 25 seconds and 3.3 GB, including the calls themselves. A search that uses all of its trials adds a minute or more at that size. With 100,000 purges by path, a million calls took up to 1.5 times as long to audit, and up to 1.7 times as long to replay.
 
 ## What's proved and what's tested
 Two calls *conflict* if they have different results less than a lifetime apart, and no purge that covers the earlier one comes between them. A key is *safe* if it joins no two that do. The claims are in cachekey.stet, and the definitions that they share are in src/rules.stet.

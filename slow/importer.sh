@@ -12,7 +12,7 @@ cd app
 stet add "$package" local/cachekey > added.txt 2>&1
 if grep unproved added.txt; then exit 1; fi
 cat > src/main.stet <<'END'
-import local/cachekey { Call }
+import local/cachekey { Call, Purge }
 
 fn main() {
   claim never panics
@@ -21,6 +21,11 @@ fn main() {
   report = cachekey.audit(cachekey.without_unexplained(calls, 1m), 1m)
   Console.print(report.summary())
   Console.print("{cachekey.replay(calls, report.key_parts, 1m).hits}")
+
+  purges = [Purge { at: Moment.epoch(), key: Map() }]
+  kept = cachekey.without_unexplained(calls, 1m, purges)
+  Console.print(cachekey.audit(kept, 1m, purges: purges).summary())
+  Console.print("{cachekey.replay(calls, report.key_parts, 1m, purges).hits}")
 }
 END
 stet prove

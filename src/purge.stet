@@ -86,7 +86,7 @@ spec fn names_just(purge: Purge, parts: [Field]) -> Bool {
 }
 
 proof fn values_decide_cover(purge: Purge, parts: [Field], call: Call) {
-  require names_just(purge, parts)
+  require names_just(purge, parts), parts.size <= Size.max_items()
   claim covers(purge, call) == (purge.values_of(parts) == key_of(call, parts))
 
   prove every name, _ in purge.key { parts.has(:key(name)) }
@@ -138,17 +138,18 @@ fn Batch.next_turn(self, call: Call) -> Turn? {
 spec fn is_by(first: Turn?, turn: Turn) -> Bool { first is some(each) and each <= turn }
 
 // Purges, arranged so that a call is only compared with those that might cover it.
-pub type Schedule {
-  // Each batch is filed under one of its parts, or under none if it has no parts.
-  batches: Map<Field?, List<Batch>>,
-}
+pub type Schedule { pub readonly purges: [Purge], index: Index }
+  claim @index.is_of(@purges)
 
-spec fn Schedule.lists(self, part: Field?, call: Call, turn: Turn) -> Bool {
+// Each batch is filed under one of its parts, or under none if it has no parts.
+type Index { batches: Map<Field?, List<Batch>> }
+
+spec fn Index.lists(self, part: Field?, call: Call, turn: Turn) -> Bool {
   @batches.get(part) is some(batches) and any batch in batches { batch.lists(call, turn) }
 }
 
 // A call finds just the purges that cover it, and each is under none or under one of its own parts.
-pub spec fn Schedule.is_of(self, purges: [Purge]) -> Bool {
+spec fn Index.is_of(self, purges: [Purge]) -> Bool {
   opaque
   every call: Call {
     every turn: Turn {
@@ -186,12 +187,15 @@ spec fn Batch.has_purge(self, purges: [Purge], index: Size) -> Bool {
   }
 }
 
+spec fn are_batches_of(batches: [Batch], purges: [Purge]) -> Bool {
+  (every batch in batches { batch.is_among(purges) }) and every index in 0..purges.size {
+    any batch in batches { batch.has_purge(purges, index) }
+  }
+}
+
 fn batches_of(purges: [Purge]) -> List<Batch> {
   claim never panics
-  claim every batch in result { batch.is_among(purges) }
-  claim every index in 0..purges.size {
-    any batch in result { batch.has_purge(purges, index) }
-  }
+  claim are_batches_of(result, purges)
 
   indexes = List.filled_by(purges.size, index => Size(index))
   prove every index in 0..purges.size { indexes.has(index) }
@@ -209,22 +213,27 @@ fn batches_of(purges: [Purge]) -> List<Batch> {
 }
 
 pub fn Schedule.new(purges: [Purge]) -> Schedule {
-  claim result.is_of(purges)
+  claim identical(result.purges, purges)
 
-  batches = batches_of(purges)
+  Schedule { purges, index: Index(batches_of(purges), purges) }
+}
+
+fn Index.new(batches: [Batch], purges: [Purge]) -> Index {
+  proved require are_batches_of(batches, purges)
+  claim result.is_of(purges)
 
   // If purges name cache busters, there's a batch for each, and they may all name the path too.
   // So a batch is filed under the part that it shares with the fewest others.
   sharing = batches.flat_map(batch => batch.parts).group_by(part => part)
-  schedule = Schedule { batches: batches.group_by(batch => batch.least_shared(sharing)) }
-  prove every _, filed in schedule.batches {
+  index = Index { batches: batches.group_by(batch => batch.least_shared(sharing)) }
+  prove every _, filed in index.batches {
     every batch in filed { batch.is_among(purges) }
   }
 
   prove every batch in batches {
     every call: Call {
       every turn: Turn {
-        if batch.lists(call, turn) { schedule.lists(batch.least_shared(sharing), call, turn) }
+        if batch.lists(call, turn) { index.lists(batch.least_shared(sharing), call, turn) }
       }
     }
   }
@@ -233,14 +242,35 @@ pub fn Schedule.new(purges: [Purge]) -> Schedule {
     every call: Call {
       every turn: Turn {
         if batch.lists(call, turn) {
-          schedule.lists(none, call, turn)
-            or any name, _ in call.key { schedule.lists(:key(name), call, turn) }
+          index.lists(none, call, turn)
+            or any name, _ in call.key { index.lists(:key(name), call, turn) }
         }
       }
     }
+  } by {
+    index.covered_call_has_the_part(batch, purges, batch.least_shared(sharing), call, turn)
   }
 
-  schedule
+  index
+}
+
+// A call has every part of a purge that covers it, so it looks wherever that purge is filed.
+proof fn Index.covered_call_has_the_part(
+  self,
+  batch: Batch,
+  purges: [Purge],
+  filed: Field?,
+  call: Call,
+  turn: Turn,
+) {
+  require batch.is_among(purges), batch.lists(call, turn), @lists(filed, call, turn)
+  require if filed is some(part) { batch.parts.has(part) }
+  claim @lists(none, call, turn) or any name, _ in call.key { @lists(:key(name), call, turn) }
+
+  if filed is some(part) {
+    prove names(purges[turn.1], part)
+    if part is :key(name) { prove call.key.has(name) and @lists(:key(name), call, turn) }
+  }
 }
 
 fn Batch.least_shared(self, sharing: Map<Field, List<Field>>) -> Field? {
@@ -250,19 +280,19 @@ fn Batch.least_shared(self, sharing: Map<Field, List<Field>>) -> Field? {
 }
 
 // Returns the first purge after the call that covers it.
-internal fn Schedule.next_turn(self, call: Call, purges: ProofOnly<List<Purge>>) -> Turn? {
-  proved require @is_of(purges) and purges.size <= Size.max_items()
+pub fn Schedule.next_turn(self, call: Call) -> Turn? {
+  spec purges = @purges
   claim is_next_turn(purges, call, result)
 
-  var next = @earliest_under(none, call, none)
+  var next = @index.earliest_under(none, call, none)
   for name, _ in call.key {
     invariant if next is some(first) { is_turn_for(purges, call, first) and call.at < first.0 }
-    invariant @has_none_before(none, call, next)
+    invariant @index.has_none_before(none, call, next)
     invariant every done, _ in call.key {
-      _rest.has(done) or @has_none_before(:key(done), call, next)
+      _rest.has(done) or @index.has_none_before(:key(done), call, next)
     }
 
-    next = @earliest_under(:key(name), call, next)
+    next = @index.earliest_under(:key(name), call, next)
   }
 
   prove every index, purge in purges {
@@ -274,14 +304,14 @@ internal fn Schedule.next_turn(self, call: Call, purges: ProofOnly<List<Purge>>)
   next
 }
 
-spec fn Schedule.has_none_before(self, part: Field?, call: Call, first: Turn?) -> Bool {
+spec fn Index.has_none_before(self, part: Field?, call: Call, first: Turn?) -> Bool {
   every turn: Turn {
     if @lists(part, call, turn) and call.at < turn.0 { is_by(first, turn) }
   }
 }
 
 // Looks among the batches that are filed under this part, for a turn before the earliest so far.
-fn Schedule.earliest_under(self, part: Field?, call: Call, earliest: Turn?) -> Turn? {
+fn Index.earliest_under(self, part: Field?, call: Call, earliest: Turn?) -> Turn? {
   claim result == earliest
     or (result is some(first) and @lists(part, call, first) and call.at < first.0)
   claim if earliest is some(turn) { is_by(result, turn) }

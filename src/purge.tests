@@ -9,7 +9,7 @@ fn purge_at(second: Int, pairs: [(Text, Text)]) -> Purge {
 // Finds the next purge of a call to /tea with an empty q, at 10 s.
 fn next_of(purges: [Purge]) -> Size? {
   call = Call { at: Moment.from_seconds(10), key: key([("path", "/tea"), ("q", "")]), result: "" }
-  Schedule(purges).next_turn(call, proof_only(purges)).map(turn => turn.1)
+  Schedule(purges).next_turn(call).map(turn => turn.1)
 }
 
 test "a purge covers a call that has each of its parts with exactly that value" {

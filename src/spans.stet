@@ -76,10 +76,7 @@ internal fn Spans.new(
       open
     } else {
       // Only a span's first call needs a look at the purges.
-      Span {
-        start: position,
-        end: schedule.next_turn(calls[indexes[position]], proof_only(purges)),
-      }
+      Span { start: position, end: schedule.next_turn(calls[indexes[position]]) }
     }
 
     latest[key] = span
