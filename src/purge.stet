@@ -198,8 +198,6 @@ fn batches_of(purges: [Purge]) -> List<Batch> {
   claim are_batches_of(result, purges)
 
   indexes = List.filled_by(purges.size, index => Size(index))
-  prove every index in 0..purges.size { indexes.has(index) }
-  prove every index in indexes { index < purges.size }
   by_parts = indexes.group_by(index => purges[index].parts())
   prove every parts, members in by_parts {
     every index in members { index < purges.size and names_just(purges[index], parts) }
@@ -266,11 +264,6 @@ proof fn Index.covered_call_has_the_part(
   require batch.is_among(purges), batch.lists(call, turn), @lists(filed, call, turn)
   require if filed is some(part) { batch.parts.has(part) }
   claim @lists(none, call, turn) or any name, _ in call.key { @lists(:key(name), call, turn) }
-
-  if filed is some(part) {
-    prove names(purges[turn.1], part)
-    if part is :key(name) { prove call.key.has(name) and @lists(:key(name), call, turn) }
-  }
 }
 
 fn Batch.least_shared(self, sharing: Map<Field, List<Field>>) -> Field? {
@@ -320,9 +313,6 @@ fn Index.earliest_under(self, part: Field?, call: Call, earliest: Turn?) -> Turn
   batches = @batches.get(part) else return earliest
   var next = earliest
   for at, batch in batches {
-    invariant next == earliest
-      or (next is some(first) and @lists(part, call, first) and call.at < first.0)
-    invariant if earliest is some(turn) { is_by(next, turn) }
     invariant every done in batches[..at] {
       every turn: Turn {
         if done.lists(call, turn) and call.at < turn.0 { is_by(next, turn) }

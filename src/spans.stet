@@ -44,7 +44,6 @@ internal fn Spans.new(
   var latest = List<Span?>.filled(keys.count, none)
   for position, key in keys.of {
     invariant starts.size == position and next_purges.size == position and latest.size == keys.count
-    invariant every done, next in next_purges { is_next_purge(purges, calls[indexes[done]], next) }
     invariant every done, start in starts { is_start_of(calls, indexes, purges, keys, start, done) }
     invariant every each, last in latest {
       if last is some(span) {

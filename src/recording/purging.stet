@@ -102,8 +102,6 @@ pub proof fn Recording.span_is_unbroken(self, a: Size, between: Size, b: Size) {
       and joins(@purged_parts, @calls[@indexes[a]], @calls[@indexes[between]]) {
     @spans.of[between] == @spans.of[a]
   }
-
-  @spans_end_at_purges()
 }
 
 // A part that purges name costs no hits, since spans already keep its values apart.
