@@ -137,7 +137,7 @@ Two calls *conflict* if they have different results less than a lifetime apart, 
 - **Unexplained.** Any two conflicting calls with identical inputs and context are listed together. Each entry lists exactly the calls with those inputs, and names the closest two that conflict. `without_unexplained` removes exactly the listed calls.
 - **Explanations.** Each keeps apart all conflicting calls that share the current key and differ in an input or in context, and needs every one of its fields to do so. There's at least one exactly when there are such calls.
 - **Waste.** Compared with the current key plus the first explanation, each entry's key earns more hits and joins no new conflict. Each part that it drops would cost it hits. If a conflict's cause is `:unexplained`, the entry may also have more wrong hits, so check its `replay`.
-- **Purges.** No proposal or entry in `waste` drops a part of the current key that a purge names, and `kept_for_purges` has exactly those parts. Two calls with a purge of the earlier one between them are never given as a `:missing_input` or as unexplained. Each count in `removed_by_purges` is exact.
+- **Purges.** No proposal or entry in `waste` drops a part of the current key that a purge names, and `kept_for_purges` has exactly those parts. The two calls that are named for a missing input or an unexplained conflict never have a purge of the earlier one between them. Each count in `removed_by_purges` is exact.
 - **Hit counts.** The hits and wrong hits in `current`, in `waste` and from `replay` are exactly those of the modeled cache, with the purges that work under that key. Each of these names two conflicting calls that its key joins, unless there are none. `key_parts` joins exactly the calls whose recorded keys are equal.
 - **Nothing better is left out,** unless `search_end` is `:cut_short`. No safe key that keeps the parts in `kept_for_purges` earns more hits than the first proposal. No other choice of parts to drop, apart from those and without a new conflict, earns more than the first entry in `waste`, or gains anything if there's no entry.
 
