@@ -141,7 +141,7 @@ Two calls *conflict* if they have different results less than a lifetime apart, 
 - **Hit counts.** The hits and wrong hits in `current`, in `waste` and from `replay` are exactly those of the modeled cache, with the purges that work under that key. Each of these names two conflicting calls that its key joins, unless there are none. `key_parts` joins exactly the calls whose recorded keys are equal.
 - **Nothing better is left out,** unless `search_end` is `:cut_short`. No safe key that keeps the parts in `kept_for_purges` earns more hits than the first proposal. No other choice of parts to drop, apart from those and without a new conflict, earns more than the first entry in `waste`, or gains anything if there's no entry.
 
-The proofs stop at the `Report`, and are about the calls and purges that you pass in. They can't tell whether those were recorded faithfully, or whether your cache acts like the model. None of these rules relies on a check at run time. `stet add` proves the package again to confirm that it can't panic, which takes a minute or two. To prove the same of your own code, write `claim never panics` in the function that calls it, since Stet refuses these calls under `must not panic`. slow/importer.sh tries that.
+The proofs stop at the `Report`, and are about the calls and purges that you pass in. They can't tell whether those were recorded faithfully, or whether your cache acts like the model. None of these rules relies on a check at run time. `stet add` proves the package again to confirm that it can't panic, which takes two or three minutes. To prove the same of your own code, write `claim never panics` in the function that calls it, since Stet refuses these calls under `must not panic`. slow/importer.sh tries that.
 
 **Only tested,** by examples and against a model that compares every pair of calls and tries every set of fields:
 - That a search with enough trials isn't cut short, and which runners-up it finds.
