@@ -1,7 +1,11 @@
 # Notes
 
 ## Open questions about the spec
-There are none.
+- What should an audit report when two conflicting calls share a key, and differ only in ruled-out
+  fields? The ticket that added ruling out doesn't say. For now it's still a missing input, and
+  there are no explanations, no proposals (rule 1) and no waste (rule 5, since the missing input
+  can't be put in the key). The summary says why. The alternative is to explain just the other
+  conflicts, and to judge waste with a key that's known to give wrong answers.
 
 ## Rules that must always hold
 Two calls *conflict* if they had different results less than a lifetime apart, and no purge that
@@ -22,6 +26,8 @@ parts with exactly that value.
    purge names.
 8. A change that a purge accounts for is never blamed on an input or called unexplained, and a purge
    hides no other conflict.
+9. No explanation, waste entry or proposal uses a ruled-out field, even if a search is cut short.
+10. Ruling fields out doesn't change the current key's hits, its conflicts or what's unexplained.
 
 ## Other rules
 - Calls may be given in any order. Those with the same time are replayed in the order given.
@@ -68,5 +74,11 @@ parts with exactly that value.
 - A summary only mentions purges if there are some. It then says how many, how many removed nothing,
   which parts are kept for them, and that the findings assume that they're carried out.
 - A million calls with 100,000 purges by path take at most twice as long as without.
+- Only inputs and context can be ruled out. They're matched exactly, by kind and name, in any order
+  and with any repeats. Naming a key part, or a field that no call has, does nothing.
+- Explanations and proposals are chosen and ranked among the fields that aren't ruled out, so "the
+  best" above is the best of those.
+- The report lists each ruled-out field that some call has once, with inputs before context and each
+  kind by name. A summary names them on one line, and only if there are some.
 - A summary shows the values of conflicting keys, but no other values and no results. It writes
   them, and any odd name, as JSON in which every character that's unsafe to print is escaped.
