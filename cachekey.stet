@@ -21,7 +21,7 @@ import ./src/rules {
   is_purged_between, is_safe, is_stable, joins, keeps_purges_working, key_parts_make_the_key,
   purged_parts_keep_purges_working, recorded_hits, recorded_removals, recorded_wrong_hits,
 }
-import ./src/search { least_complete }
+import ./src/search { Answers, least_complete }
 import ./src/unexplained
 import ./src/waste
 
@@ -43,11 +43,13 @@ pub type Report = report.Report
 
 // Audits the key that the calls were recorded with, for a cache that serves each result for the
 // given lifetime, or until a purge removes it. The calls and the purges can be in any order.
+// Rule out any inputs and context that the cache can't key on, and they'll never be suggested.
 pub fn audit(
   calls: [Call],
   lifetime: Lifetime,
   options: Options = Options {},
   purges: [Purge] = [],
+  ruled_out: [Field] = [],
 ) -> Report {
   spec policy = Policy { lifetime, purges }
   claim never panics
@@ -138,13 +140,20 @@ pub fn audit(
   recorded = Recording(calls, lifetime, purges)
   key_parts = recorded.key_parts
   proof key_parts_make_the_key(calls, key_parts)
-  explained = explanations.find_explanations(recorded, options)
-  missing = explained.items[0]  // This is empty if the key misses nothing.
+  explained = explanations.find_explanations(recorded, ruled_out, options)
+  missing = explained.items.first() else []
   suggested = explained.items.filter(fields => not fields.is_empty())
   prove missing == (suggested.first() else [])
-  wasted = waste.find_waste(recorded, missing, options)
+
+  // Waste is judged once the missing inputs are in the key, so there's none if they can't be.
+  wasted = if explained.items.is_empty() {
+    Answers<Waste> { items: [], end: :complete }
+  } else {
+    waste.find_waste(recorded, missing, options)
+  }
+
   found = conflicts.find_conflicts(recorded)
-  proposed = proposals.propose(recorded, missing, options)
+  proposed = proposals.propose(recorded, missing, ruled_out, options)
   prove every key: List<Field> {
     not (conflicts.has_unexplained(found) and is_safe(calls, key, policy))
   } by {

@@ -1,6 +1,6 @@
 // Finds the inputs and context that the current key wrongly ignores.
 
-import ./call { Call, Field }
+import ./call { Call, Field, without }
 import ./conflicts {
   Conflict, has_unexplained, lists_every_conflict, unexplained_leaves_no_safe_key,
 }
@@ -30,15 +30,25 @@ pub spec fn is_explanation(calls: [Call], fields: [Field], policy: Policy) -> Bo
   }
 }
 
-// Returns at least one set. If the key misses nothing, that's the empty set.
-pub fn find_explanations(recording: Recording, options: Options) -> Answers<List<Field>> {
+// Returns just the empty set if the key misses nothing, and no set at all if it takes a ruled-out
+// field to supply what's missing.
+pub fn find_explanations(
+  recording: Recording,
+  ruled_out: [Field],
+  options: Options,
+) -> Answers<List<Field>> {
   claim result.items.size > 0
   claim every fields in result.items { is_explanation(recording.calls, fields, recording.policy()) }
   claim every fields in result.items {
     fields.is_empty() == supplies_missing(recording.calls, [], recording.policy())
   }
 
-  search = Search(recording, recording.key_parts, recording.input_fields, :among_equal_results)
+  allowed = without(recording.input_fields, ruled_out)
+  if not ruled_out.is_empty() and not can_supply_missing(recording, allowed) {
+    return Answers { items: [], end: :complete }
+  }
+
+  search = Search(recording, recording.key_parts, allowed, :among_equal_results)
   found = search.run(options)
   prove every fields in found.items {
     is_explanation(recording.calls, fields, recording.policy())
@@ -48,6 +58,11 @@ pub fn find_explanations(recording: Recording, options: Options) -> Answers<List
   }
 
   Answers { items: copy found.items.first_items(options.max_results), end: found.end }
+}
+
+fn can_supply_missing(recording: Recording, fields: [Field]) -> Bool {
+  groups = recording.groups(recording.key_parts + fields)
+  recording.separable_conflicts(groups, recording.inputs).is_empty()
 }
 
 // Where no conflict is unexplained, a missing input is all that can make the key unsafe.

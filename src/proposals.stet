@@ -63,7 +63,12 @@ pub spec fn no_safe_key_earns_more(
 
 // Returns the proposals with the most hits first, and then the fewest changes. There are none if
 // the current key is unsafe even with `missing` added.
-pub fn propose(recording: Recording, missing: [Field], options: Options) -> Answers<Proposal> {
+pub fn propose(
+  recording: Recording,
+  missing: [Field],
+  ruled_out: [Field],
+  options: Options,
+) -> Answers<Proposal> {
   claim result.items.is_empty() == not recording.is_safe(recording.key_parts + missing)
   claim every each in result.items { has_all(each.fields, recording.purged_parts) }
   claim every each in result.items {
@@ -81,7 +86,7 @@ pub fn propose(recording: Recording, missing: [Field], options: Options) -> Answ
 
   repaired = recording.key_parts + missing
   if recording.joins_a_conflict(repaired) { return Answers { items: [], end: :complete } }
-  search = safe_key_search(recording, proof_only(repaired))
+  search = safe_key_search(recording, ruled_out, proof_only(repaired))
   smallest = search.run(options)
   var drafts: List<Proposal> = [draft(recording, repaired)]
   for at, fields in smallest.items {
@@ -111,12 +116,16 @@ pub fn propose(recording: Recording, missing: [Field], options: Options) -> Answ
 }
 
 // Its goal is to keep every conflict apart, which is possible since one key does.
-fn safe_key_search(recording: Recording, safe_key: ProofOnly<List<Field>>) -> Search {
+fn safe_key_search(
+  recording: Recording,
+  ruled_out: [Field],
+  safe_key: ProofOnly<List<Field>>,
+) -> Search {
   from recording
   proved require recording.is_safe(safe_key)
   claim identical(result.recording, recording) and is_for_safe_keys(result)
 
-  fields = candidates(recording)
+  fields = candidates(recording, ruled_out)
   prove recording.is_safe(stand_ins(recording, fields, safe_key))
   prove recording.is_safe(fields)
   search = Search(recording, [], fields, :among_equal_results)
@@ -150,18 +159,19 @@ proof fn safe_key_is_within_limit(search: Search, key: [Field], limit: Int) {
   prove search.counts_all_hits() and search.is_enough(goal)
 }
 
-// Every field, except inputs and context that group the calls just as a key part does. A key part
-// is often a copy of an input, and nothing is gained by swapping the two.
-fn candidates(recording: Recording) -> List<Field> {
+// Every field, except inputs and context that are ruled out, or that group the calls just as a key
+// part does. A key part is often a copy of an input, and nothing is gained by swapping the two.
+fn candidates(recording: Recording, ruled_out: [Field]) -> List<Field> {
   claim stand_for_all(recording, result)
 
   parts = recording.key_parts
   by_first_call = parts.group_by(part => recording.first_with(part))
   prove every _, rivals in by_first_call { has_all(parts, rivals) }
+  allowed = without(recording.input_fields, ruled_out)
   var fields = copy parts
-  for at, field in recording.input_fields {
+  for at, field in allowed {
     invariant has_all(fields, parts)
-    invariant every done in recording.input_fields[..at] {
+    invariant every done in allowed[..at] {
       fields.has(done) or any part in parts { recording.are_alike(part, done) }
     }
 

@@ -21,12 +21,13 @@ pub data Report {
   // One for each set of identical inputs whose results conflict.
   unexplained: List<Unexplained>,
   // Sets of inputs and context, the likeliest first. Adding any one set to the key resolves every
-  // conflict that's caused by a missing input, and needs all of its fields to do so.
+  // conflict that's caused by a missing input, and needs all of its fields to do so. There are none
+  // if that can't be done without a ruled-out field, and then there's no waste or proposal either.
   explanations: List<List<Field>>,
   // Alternative sets of key parts that only cost hits, with the largest gain first.
   waste: List<Waste>,
-  // Revised keys, with the most hits first. There are none exactly when a conflict's cause is
-  // :unexplained, since no key can keep those two calls apart.
+  // Revised keys, with the most hits first. There are none exactly when two conflicting calls with
+  // one key differ only in ruled-out fields, or not at all, since no key can then keep them apart.
   proposals: List<Proposal>,
   // How far the least complete of the searches got.
   search_end: SearchEnd,
