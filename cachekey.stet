@@ -180,6 +180,7 @@ pub fn audit(
     search_end: least_complete(least_complete(explained.end, wasted.end), proposed.end),
     kept_for_purges: recorded.purged_parts,
     removed_by_purges: recorded.removed_by_purges(),
+    ruled_out: call.among(recorded.input_fields, ruled_out),
   }
 }
 

@@ -63,6 +63,14 @@ pub fn without(fields: [Field], others: [Field]) -> List<Field> {
   fields.filter(field => not left_out.has(field))
 }
 
+// Returns the fields that are among the others.
+pub fn among(fields: [Field], others: [Field]) -> List<Field> {
+  claim result == fields.filter(field => others.has(field))
+
+  wanted = Set.of(others)
+  fields.filter(field => wanted.has(field))
+}
+
 // Each field that the call has, once.
 internal fn Call.fields(self) -> List<Field> {
   claim every field: Field { result.has(field) == (@value_of(field) is not none) }

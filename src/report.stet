@@ -37,6 +37,8 @@ pub data Report {
   // For each purge, in the order given, how many unexpired results it removed under the current
   // key.
   removed_by_purges: List<Size> = [],
+  // The ruled-out inputs and context that any call has. No explanation or revised key uses them.
+  ruled_out: List<Field> = [],
 }
 
 // Describes the report for a person, with at most max_examples of each kind of conflict. It shows
@@ -46,6 +48,10 @@ pub fn Report.summary(self, max_examples: Size = 3) -> Text {
     "Audited {@call_count.with_noun("call")} with a lifetime of {@lifetime}.",
     "The current key {listed(@key_parts)} earns {hits_text(@current)}.",
   ]
+
+  if not @ruled_out.is_empty() {
+    lines.push("Fields that are ruled out: {listed(@ruled_out)}")
+  }
 
   has_purges = not @removed_by_purges.is_empty()
   if has_purges { lines += @purge_lines() }
@@ -68,7 +74,12 @@ pub fn Report.summary(self, max_examples: Size = 3) -> Text {
   lines += section("Key parts that only waste hits:", @waste.map(waste_line))
   lines += section("Proposed keys:", @proposals.map(proposal_line))
   lines.push("")
-  if @proposals.is_empty() {
+  if not @ruled_out.is_empty() and @has_cause(:missing_input) and @explanations.is_empty() {
+    lines.push("Some conflicting calls have the same key, and differ only in ruled-out fields.")
+    lines.push("So nothing supplies what's missing, waste isn't judged and no key can be proposed.")
+  }
+
+  if @proposals.is_empty() and (@ruled_out.is_empty() or @has_cause(:unexplained)) {
     lines.push(
       "No key can be proposed, since calls with the same inputs, context and key conflict."
     )
@@ -94,6 +105,8 @@ table cause_heading(cause: Cause, has_purges: Bool) -> Str {
   :undecided     | false => "Undecided: different inputs had different results after the lifetime"
   :undecided     | true  => "Undecided: different inputs had different results after the lifetime or a purge"
 }
+
+fn Report.has_cause(self, cause: Cause) -> Bool { @conflicts.any(each => each.cause == cause) }
 
 fn Report.purge_lines(self) -> List<Text> {
   idle = @removed_by_purges.count(removed => removed == 0)

@@ -31,6 +31,10 @@ test "the header is proposed in place of a ruled-out language, which is still ev
 
   limited = audit(visits(), 1m, ruled_out: [language])
   expect limited.explanations == [[header]] and proposed(limited) == [([path, header], 1)]
+  expect free.ruled_out.is_empty() and limited.ruled_out == [language]
+  expect not free.summary().contains("ruled")
+  expect limited.summary().lines().filter(line => line.contains("ruled"))
+    == ["Fields that are ruled out: [context.language]"]
   for report in [free, limited] {
     expect report.current.hits == 5 and report.current.wrong_hits == 2
     expect report.conflicts.map(each => (each.cause, each.earlier, each.later, each.differing))
@@ -90,7 +94,7 @@ test "ruling out an input doesn't affect the key part with its name" {
     ((second, key, page)) => call(second, key, key, page)
   )
   report = audit(calls, 1m, ruled_out: [:input("path")])
-  expect proposed(report) == [([path], 1)]
+  expect report.ruled_out == [:input("path")] and proposed(report) == [([path], 1)]
 }
 
 test "nothing is suggested if two conflicting calls differ only in ruled-out fields" {

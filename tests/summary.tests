@@ -66,6 +66,36 @@ test "a summary says what the purges did, and that one may be why a change is un
     .contains("different inputs had different results after the lifetime (1 key):")
 }
 
+test "a summary says when it's the ruled-out fields that leave no key to propose" {
+  calls = [call(0, "k=1", "", "Tea", "language=en"), call(1, "k=1", "", "Thé", "language=fr")]
+  expect audit(calls, 1m, ruled_out: [:context("language")]).summary() == """
+    Audited 2 calls with a lifetime of 60s.
+    The current key [key.k] earns 1 hit, 1 of them wrong.
+    Fields that are ruled out: [context.language]
+
+    Missing input: different inputs had different results within the lifetime (1 key):
+      \{"k":"1"}: calls 0 and 1 differ in [context.language]
+
+    Some conflicting calls have the same key, and differ only in ruled-out fields.
+    So nothing supplies what's missing, waste isn't judged and no key can be proposed.
+    {caveat}
+    """
+
+  both = audit(calls + edited(), 1m, ruled_out: [:context("language")]).summary()
+  expect both.contains("only in ruled-out fields") and both.contains("context and key conflict")
+
+  unexplained = audit(calls + edited(), 1m, ruled_out: [:input("path")]).summary()
+  expect unexplained.contains("context and key conflict")
+  expect not unexplained.contains("only in ruled-out fields")
+}
+
+test "the ruled-out fields are named in order on one line, whatever their names" {
+  calls = [Call { ..call(0, "k=1", "", "ok", "b=1 a=1"), inputs: Map.of_pairs([("x\ny", "")]) }]
+  report = audit(calls, 1m, ruled_out: [:context("b"), :context("a"), :input("x\ny")])
+  expect report.summary().lines()[2]
+    == `Fields that are ruled out: [input."x\ny", context.a, context.b]`
+}
+
 test "a field's name can't add a line to a summary" {
   expect "{Field.context("accept-language")}" == "context.accept-language"
   expect "{Field.input("a\nb")}" == `input."a\nb"`
