@@ -56,23 +56,25 @@ test "four causes are found among 26 fields of noise, and the search says how fa
 test "the explanations agree with trying every set of fields" (seed: u64, max_trials: u8) {
   calls = samples.generated(seed, each(Shape.all))
   purges = samples.purges_for(calls, seed, has_purges: each(false, true))
+  ruled_out = samples.ruled_out_for(seed, rules_out: each(false, true))
   for lifetime in [3s, 1h] {
-    enough = samples.subsets(all_fields[key_parts.size..])
+    enough = samples.subsets(model.allowed(all_fields[key_parts.size..], ruled_out))
       .filter(set => model.separates_like(calls, key_parts + set, all_fields, lifetime, purges))
 
     smallest = enough.filter(set => {
       not set.is_empty() and set.all(field => not enough.has(set.filter(other => other != field)))
     })
 
-    report = audit(calls, lifetime, Options { max_results: 100 }, purges)
-    hurried = audit(calls, lifetime, Options { max_trials: max_trials % 4 }, purges)
+    report = audit(calls, lifetime, Options { max_results: 100 }, purges, ruled_out)
+    hurried = audit(calls, lifetime, Options { max_trials: max_trials % 4 }, purges, ruled_out)
     for found in [report.explanations, hurried.explanations] {
       expect found.is_empty() == smallest.is_empty()
       expect found.map(set => rank(calls, set, lifetime, purges)).is_sorted()
       expect found.all(set => smallest.has(set)) and Set.of(found).size == found.size
     }
 
-    only = audit(calls, lifetime, Options { max_results: 1 }, purges).explanations.first()
+    only =
+      audit(calls, lifetime, Options { max_results: 1 }, purges, ruled_out).explanations.first()
     expect only.map(set => rank(calls, set, lifetime, purges))
       == smallest.map(set => rank(calls, set, lifetime, purges)).min()
 

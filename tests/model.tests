@@ -123,3 +123,8 @@ pub fn separates_like(
     conflict(a, b, lifetime, purges) and joins(fields, a, b) and not joins(finer, a, b)
   }))
 }
+
+// The fields that aren't ruled out. A key part never is.
+pub fn allowed(fields: [Field], ruled_out: [Field]) -> List<Field> {
+  fields.filter(field => field is :key(_) or not ruled_out.has(field))
+}

@@ -66,15 +66,18 @@ fn hits(calls: [Call], fields: [Field], lifetime: Duration, purges: [Purge]) -> 
 test "every proposal is safe, exact and without a needless change" (seed: u64, max_trials: u8) {
   calls = samples.generated(seed, each(Shape.all))
   purges = samples.purges_for(calls, seed, has_purges: each(false, true))
+  ruled_out = samples.ruled_out_for(seed, rules_out: each(false, true))
+  allowed = model.allowed(all_fields, ruled_out)
   for lifetime in [0s, 1s, 3s, 1h] {
     for options in [Options {}, Options { max_trials: max_trials % 4, max_results: 2 }] {
-      report = audit(calls, lifetime, options, purges)
-      expect report.proposals.is_empty() == not model.is_safe(calls, all_fields, lifetime, purges)
+      report = audit(calls, lifetime, options, purges, ruled_out)
+      expect report.proposals.is_empty() == not model.is_safe(calls, allowed, lifetime, purges)
       expect report.proposals.size <= options.max_results
       expect report.proposals.map(proposal => -proposal.recorded_hits).is_sorted()
       expect report.kept_for_purges == model.kept_parts(calls, purges)
       for proposal in report.proposals {
         fields = proposal.fields
+        expect fields.all(field => allowed.has(field))
         expect report.kept_for_purges.all(part => fields.has(part))
         expect model.is_safe(calls, fields, lifetime, purges)
         expect model.hits(calls, fields, lifetime, purges) == (proposal.recorded_hits, 0)
@@ -96,15 +99,16 @@ test "every proposal is safe, exact and without a needless change" (seed: u64, m
 test "no safe key earns more hits than the first proposal" (seed: u64, max_trials: u8) {
   calls = samples.generated(seed, each(Shape.all))
   purges = samples.purges_for(calls, seed, has_purges: each(false, true))
+  ruled_out = samples.ruled_out_for(seed, rules_out: each(false, true))
   for lifetime in [3s, 1h] {
-    most_hits = samples.subsets(all_fields)
+    most_hits = samples.subsets(model.allowed(all_fields, ruled_out))
       .filter(fields => model.kept_parts(calls, purges).all(part => fields.has(part)))
       .filter(fields => model.is_safe(calls, fields, lifetime, purges))
       .map(fields => hits(calls, fields, lifetime, purges))
       .max()
 
     for options in [Options {}, Options { max_trials: max_trials % 8, max_results: 2 }] {
-      report = audit(calls, lifetime, options, purges)
+      report = audit(calls, lifetime, options, purges, ruled_out)
       best = report.proposals.first() else continue
       if report.search_end is not :cut_short { expect most_hits == best.recorded_hits }
       if model.is_safe(calls, key_parts, lifetime, purges) {

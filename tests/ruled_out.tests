@@ -1,5 +1,5 @@
 import cachekey { Call, Field, Options, Report, audit }
-import ./samples { call, purge }
+import ./samples { Shape, all_fields, call, purge }
 
 const path = Field.key("path")
 const header = Field.context("header")
@@ -116,4 +116,36 @@ test "a part isn't called waste for hits that a ruled-out missing input would ta
 
   expect audit(calls, 1m).waste.is_empty()
   expect audit(calls, 1m, ruled_out: [language]).waste.is_empty()
+}
+
+test "ruled-out fields are listed, are never suggested and change no evidence" (seed: u64) {
+  calls = samples.generated(seed, each(Shape.all))
+  purges = samples.purges_for(calls, seed, has_purges: each(false, true))
+  ruled_out = samples.ruled_out_for(seed, rules_out: true)
+  listed = all_fields.filter(field => {
+    field is not :key(_)
+      and ruled_out.has(field)
+      and calls.any(each => each.value_of(field) is not none)
+  })
+
+  for lifetime in [1s, 3s, 1h] {
+    for options in [Options {}, Options { max_trials: 0 }, Options { max_trials: 2 }] {
+      free = audit(calls, lifetime, options, purges)
+      report = audit(calls, lifetime, options, purges, ruled_out)
+      expect report == Report {
+        ..free,
+        explanations: report.explanations,
+        waste: report.waste,
+        proposals: report.proposals,
+        search_end: report.search_end,
+        ruled_out: listed,
+      }
+
+      expect report == audit(calls, lifetime, options, purges, listed)
+      suggested = report.explanations
+        + report.waste.map(waste => waste.revised_key)
+        + report.proposals.map(proposal => proposal.fields)
+      expect not suggested.any(fields => fields.any(field => listed.has(field)))
+    }
+  }
 }

@@ -106,6 +106,15 @@ pub fn purges_for(calls: [Call], seed: u64, has_purges: Bool) -> List<Purge> {
   purges
 }
 
+// Fields to rule out of a generated recording, in no order. Some repeat, are key parts or are in no
+// call.
+pub fn ruled_out_for(seed: u64, rules_out: Bool) -> List<Field> {
+  if not rules_out { return [] }
+  var rng = random.new(seed +% 1)
+  fields = all_fields + [:input("e"), :context("A")]
+  List.filled_by(rng.between(1, 5), _ => fields[rng.below(fields.size)])
+}
+
 // The fields whose bits are set.
 pub fn some_fields(bits: Int) -> List<Field> {
   var fields = List<Field>()
