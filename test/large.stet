@@ -60,9 +60,26 @@ fn edited_shop(call_count: Int) -> (List<Call>, List<Purge>) {
   (calls, purges)
 }
 
-fn expect_best_key(shape: Str, calls: [Call], fields: [Field], purges: [Purge] = []) {
+// The shop again, with the header that each language was worked out from.
+fn shop_with_headers(call_count: Int) -> List<Call> {
+  var rng = random.new(3), calls = shop(call_count)
+  for edit call in calls {
+    language = call.context.get("language") else panic("each of the shop's calls has a language")
+    call.context["header"] = "{language}-{rng.below(3)}"
+  }
+
+  calls
+}
+
+fn expect_best_key(
+  shape: Str,
+  calls: [Call],
+  fields: [Field],
+  purges: [Purge] = [],
+  ruled_out: [Field] = [],
+) {
   start = Clock.monotonic()
-  report = cachekey.audit(calls, 10m, purges: purges)
+  report = cachekey.audit(calls, 10m, purges: purges, ruled_out: ruled_out)
   Console.print("{shape}: {calls.size} calls in {Clock.monotonic() - start}, {report.search_end}")
   if report.search_end is :cut_short or report.proposals[0].fields != fields {
     fail WrongAnswer { shape }
@@ -86,4 +103,17 @@ fn main() {
   expect_best_key("edited shop", edited, shop_key, purges)
   expect_best_key("cache busters", cache_busters(call_count), [:key("site"), :input("page")])
   expect_best_key("busted key", busted_key(call_count), [:key("page")])
+  expect_best_key(
+    "language ruled out",
+    shop_with_headers(call_count),
+    [:key("path"), :key("version"), :context("currency"), :context("header")],
+    ruled_out: [:context("language")],
+  )
+
+  expect_best_key(
+    "cache busters ruled out",
+    cache_busters(call_count),
+    [:key("site"), :input("page")],
+    ruled_out: List.filled_by(call_count, index => Field.input("{index}")),
+  )
 }
