@@ -17,7 +17,7 @@ import ./src/recording { Recording }
 import ./src/replay as replays
 import ./src/report
 import ./src/rules {
-  Policy, are_key_parts, are_purged_parts, has_all, have_same_inputs, is_joined_conflict,
+  Policy, are_key_parts, are_purged_parts, avoids, has_all, have_same_inputs, is_joined_conflict,
   is_purged_between, is_safe, is_stable, joins, keeps_purges_working, key_parts_make_the_key,
   purged_parts_keep_purges_working, recorded_hits, recorded_removals, recorded_wrong_hits,
 }
@@ -60,9 +60,17 @@ pub fn audit(
     each.is_true_with(calls, result.key_parts, lifetime, purges)
   }
 
-  // There's a proposal unless no key at all is safe.
-  claim result.proposals.is_empty() == conflicts.has_unexplained(result.conflicts)
+  spec needs_ruled_out = explanations.needs_ruled_out(calls, ruled_out, policy)
+  claim if ruled_out.is_empty() { not needs_ruled_out }
+
+  // There's a proposal unless no key is safe without a ruled-out field.
+  claim result.proposals.is_empty()
+    == (conflicts.has_unexplained(result.conflicts) or needs_ruled_out)
   claim if result.proposals.is_empty() {
+    every key: List<Field> { not (avoids(key, ruled_out) and is_safe(calls, key, policy)) }
+  }
+
+  claim if conflicts.has_unexplained(result.conflicts) {
     every key: List<Field> { not is_safe(calls, key, policy) }
   }
 
@@ -82,7 +90,12 @@ pub fn audit(
   claim unexplained.lists_every_unexplained(result.unexplained, calls, policy)
 
   claim every fields in result.explanations { explanations.is_explanation(calls, fields, policy) }
-  claim result.explanations.is_empty() == explanations.supplies_missing(calls, [], policy)
+  claim result.explanations.is_empty()
+    == (explanations.supplies_missing(calls, [], policy) or needs_ruled_out)
+
+  // A part is only called waste once the missing inputs are in the key.
+  claim result.waste.is_empty()
+    or explanations.supplies_missing(calls, result.explanations.first() else [], policy)
 
   claim are_key_parts(calls, result.key_parts)
   claim every a in calls {
@@ -121,12 +134,25 @@ pub fn audit(
     count == recorded_removals(calls, result.key_parts, policy, index)
   }
 
-  // A report that doesn't say it was cut short has left out nothing better.
-  claim if result.search_end is not :cut_short and result.proposals.first() is some(best) {
-    proposals.no_safe_key_earns_more(calls, result.kept_for_purges, policy, best.recorded_hits)
+  // Nobody is told to key on a field that their cache can't see.
+  claim every fields in result.explanations { avoids(fields, ruled_out) }
+  claim every each in result.waste { avoids(each.revised_key, ruled_out) }
+  claim every each in result.proposals { avoids(each.fields, ruled_out) }
+  claim every field: Field {
+    result.ruled_out.has(field)
+      == (ruled_out.has(field)
+        and field is not :key(_)
+        and any each in calls { each.value_of(field) is not none })
   }
 
-  claim if result.search_end is not :cut_short {
+  // A report that doesn't say it was cut short has left out nothing better.
+  claim if result.search_end is not :cut_short and result.proposals.first() is some(best) {
+    proposals.no_safe_key_earns_more(
+      calls, result.kept_for_purges, ruled_out, policy, best.recorded_hits,
+    )
+  }
+
+  claim if result.search_end is not :cut_short and not needs_ruled_out {
     waste.misses_no_waste(
       result.waste,
       calls,
@@ -166,7 +192,23 @@ pub fn audit(
     purged_parts_keep_purges_working(calls, purges, recorded.purged_parts, key)
   }
 
-  proof explanations.makes_the_key_safe(recorded, missing, found)
+  prove every key: List<Field> {
+    not (needs_ruled_out and avoids(key, ruled_out) and is_safe(calls, key, policy))
+  } by {
+    explanations.ruling_out_leaves_no_safe_key(calls, ruled_out, policy, key)
+  }
+
+  prove if needs_ruled_out { not recorded.is_safe(key_parts + missing) } by {
+    explanations.ruling_out_leaves_no_safe_key(calls, ruled_out, policy, key_parts + missing)
+    recorded.safe_by_position(key_parts + missing)
+  }
+
+  prove if not needs_ruled_out {
+    recorded.is_safe(key_parts + missing) == not conflicts.has_unexplained(found)
+  } by {
+    explanations.makes_the_key_safe(recorded, missing, found)
+  }
+
   Report {
     call_count: calls.size,
     lifetime,

@@ -65,7 +65,9 @@ pub fn without(fields: [Field], others: [Field]) -> List<Field> {
 
 // Returns the fields that are among the others.
 pub fn among(fields: [Field], others: [Field]) -> List<Field> {
-  claim result == fields.filter(field => others.has(field))
+  claim every field: Field {
+    result.has(field) == (fields.has(field) and others.has(field))
+  }
 
   wanted = Set.of(others)
   fields.filter(field => wanted.has(field))

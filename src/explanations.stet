@@ -4,10 +4,11 @@ import ./call { Call, Field, without }
 import ./conflicts {
   Conflict, has_unexplained, lists_every_conflict, unexplained_leaves_no_safe_key,
 }
+import ./groups { Groups }
 import ./recording { Recording }
 import ./rules {
-  Policy, are_in_conflict, have_same_inputs, input_fields_make_the_inputs, is_safe, joins,
-  key_parts_make_the_key,
+  Policy, are_in_conflict, avoids, differ_only_in, has_all, have_same_inputs,
+  input_fields_make_the_inputs, is_safe, joins, key_parts_make_the_key,
 }
 import ./search { Answers, Options, Search }
 
@@ -30,6 +31,26 @@ pub spec fn is_explanation(calls: [Call], fields: [Field], policy: Policy) -> Bo
   }
 }
 
+// Two calls show a missing input, and differ only in ruled-out fields.
+pub spec fn needs_ruled_out(calls: [Call], ruled_out: [Field], policy: Policy) -> Bool {
+  any a in calls {
+    any b in calls {
+      is_missing_input(a, b, policy) and differ_only_in(ruled_out, a, b)
+    }
+  }
+}
+
+pub proof fn ruling_out_leaves_no_safe_key(
+  calls: [Call],
+  ruled_out: [Field],
+  policy: Policy,
+  key: [Field],
+) {
+  claim if needs_ruled_out(calls, ruled_out, policy) and avoids(key, ruled_out) {
+    not is_safe(calls, key, policy)
+  }
+}
+
 // Returns just the empty set if the key misses nothing, and no set at all if it takes a ruled-out
 // field to supply what's missing.
 pub fn find_explanations(
@@ -37,18 +58,28 @@ pub fn find_explanations(
   ruled_out: [Field],
   options: Options,
 ) -> Answers<List<Field>> {
-  claim result.items.size > 0
+  claim result.items.is_empty() == needs_ruled_out(recording.calls, ruled_out, recording.policy())
+  claim if ruled_out.is_empty() { result.items.size > 0 }
+  claim every fields in result.items { avoids(fields, ruled_out) }
   claim every fields in result.items { is_explanation(recording.calls, fields, recording.policy()) }
   claim every fields in result.items {
     fields.is_empty() == supplies_missing(recording.calls, [], recording.policy())
   }
 
   allowed = without(recording.input_fields, ruled_out)
+  proof allowed_fields_decide(recording, ruled_out, allowed)
   if not ruled_out.is_empty() and not can_supply_missing(recording, allowed) {
     return Answers { items: [], end: :complete }
   }
 
   search = Search(recording, recording.key_parts, allowed, :among_equal_results)
+  proof more_fields_still_supply(
+    recording.calls,
+    allowed,
+    search.candidates.keys(),
+    recording.policy(),
+  )
+  prove is_for_missing_inputs(search)
   found = search.run(options)
   prove every fields in found.items {
     is_explanation(recording.calls, fields, recording.policy())
@@ -61,8 +92,71 @@ pub fn find_explanations(
 }
 
 fn can_supply_missing(recording: Recording, fields: [Field]) -> Bool {
+  claim result == supplies_missing(recording.calls, fields, recording.policy())
+
   groups = recording.groups(recording.key_parts + fields)
+  proof separable_conflicts_are_missing(recording, groups, fields)
   recording.separable_conflicts(groups, recording.inputs).is_empty()
+}
+
+proof fn more_fields_still_supply(calls: [Call], fields: [Field], more: [Field], policy: Policy) {
+  require supplies_missing(calls, fields, policy), has_all(more, fields)
+  claim supplies_missing(calls, more, policy)
+}
+
+proof fn separable_conflicts_are_missing(recording: Recording, groups: Groups, fields: [Field]) {
+  require recording.are_groups_of(groups, recording.key_parts + fields)
+  claim supplies_missing(recording.calls, fields, recording.policy())
+    == every a in 0..recording.calls.size {
+      every b in 0..recording.calls.size {
+        not recording.is_separable(groups, recording.inputs, a, b)
+      }
+    }
+
+  prove every a, first in recording.indexes {
+    every b, second in recording.indexes {
+      recording.is_separable(groups, recording.inputs, a, b)
+        == (is_missing_input(recording.calls[first], recording.calls[second], recording.policy())
+          and joins(fields, recording.calls[first], recording.calls[second]))
+    }
+  } by {
+    missing_input_by_position(recording, a, b)
+  }
+}
+
+proof fn allowed_fields_decide(recording: Recording, ruled_out: [Field], allowed: [Field]) {
+  spec calls = recording.calls
+
+  require every field: Field {
+    allowed.has(field) == (recording.input_fields.has(field) and not ruled_out.has(field))
+  }
+
+  claim supplies_missing(calls, allowed, recording.policy())
+    == not needs_ruled_out(calls, ruled_out, recording.policy())
+  claim if ruled_out.is_empty() { supplies_missing(calls, allowed, recording.policy()) }
+
+  input_fields_make_the_inputs(calls, recording.input_fields)
+  prove every a in calls {
+    every b in calls {
+      if a.key == b.key { joins(allowed, a, b) == differ_only_in(ruled_out, a, b) }
+    }
+  }
+}
+
+proof fn missing_input_by_position(recording: Recording, a: Int, b: Int) {
+  require 0 <= a < recording.calls.size, 0 <= b < recording.calls.size
+
+  spec first = recording.calls[recording.indexes[a]]
+  spec second = recording.calls[recording.indexes[b]]
+  claim is_missing_input(first, second, recording.policy())
+    == (recording.would_conflict(a, b)
+      and recording.joins(recording.key_parts, a, b)
+      and recording.inputs.of[a] != recording.inputs.of[b])
+
+  key_parts_make_the_key(recording.calls, recording.key_parts)
+  recording.conflicts_by_position()
+  prove (recording.would_conflict(a, b) and recording.joins(recording.key_parts, a, b))
+    == (are_in_conflict(first, second, recording.policy()) and first.key == second.key)
 }
 
 // Where no conflict is unexplained, a missing input is all that can make the key unsafe.
@@ -87,9 +181,13 @@ pub proof fn makes_the_key_safe(recording: Recording, missing: [Field], found: [
 }
 
 spec fn is_for_missing_inputs(search: Search) -> Bool {
-  search.fixed == search.recording.key_parts and every field: Field {
-    search.candidates.has(field) == search.recording.input_fields.has(field)
-  }
+  search.fixed == search.recording.key_parts
+    and has_all(search.recording.input_fields, search.candidates.keys())
+    and supplies_missing(
+      search.recording.calls,
+      search.candidates.keys(),
+      search.recording.policy(),
+    )
 }
 
 proof fn must_separate_missing_inputs(search: Search, a: Int, b: Int) {
@@ -103,13 +201,10 @@ proof fn must_separate_missing_inputs(search: Search, a: Int, b: Int) {
   spec second = recording.calls[recording.indexes[b]]
   claim search.must_separate(a, b) == is_missing_input(first, second, recording.policy())
 
-  key_parts_make_the_key(recording.calls, recording.key_parts)
+  missing_input_by_position(recording, a, b)
   input_fields_make_the_inputs(recording.calls, recording.input_fields)
-  recording.conflicts_by_position()
-  prove (recording.would_conflict(a, b) and recording.joins(search.fixed, a, b))
-    == (are_in_conflict(first, second, recording.policy()) and first.key == second.key)
   prove joins(recording.input_fields, first, second) == have_same_inputs(first, second)
-  prove joins(recording.input_fields, first, second)
+  prove joins(search.candidates.keys(), first, second)
     == every field in search.candidates { recording.agree(field, a, b) }
 }
 

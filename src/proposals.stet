@@ -3,7 +3,7 @@
 import ./call { Call, Field, in_order, without }
 import ./purge { Purge }
 import ./recording { Recording }
-import ./rules { Policy, has_all, is_safe, recorded_hits }
+import ./rules { Policy, avoids, has_all, is_safe, recorded_hits }
 import ./search { Answers, Options, ResultCount, Search }
 import ./waste { with_free_parts }
 
@@ -47,15 +47,16 @@ pub spec fn Proposal.is_true_of(
   @is_true_with(calls, key_parts, lifetime, [])
 }
 
-// It's about the keys that have all of the kept parts.
+// It's about the keys that have all of the kept parts, and no ruled-out field.
 pub spec fn no_safe_key_earns_more(
   calls: [Call],
   kept: [Field],
+  ruled_out: [Field],
   policy: Policy,
   hits: Int,
 ) -> Bool {
   every key: List<Field> {
-    if has_all(key, kept) and is_safe(calls, key, policy) {
+    if has_all(key, kept) and avoids(key, ruled_out) and is_safe(calls, key, policy) {
       recorded_hits(calls, key, policy) <= hits
     }
   }
@@ -69,7 +70,11 @@ pub fn propose(
   ruled_out: [Field],
   options: Options,
 ) -> Answers<Proposal> {
-  claim result.items.is_empty() == not recording.is_safe(recording.key_parts + missing)
+  claim if not missing.any(field => ruled_out.has(field)) {
+    result.items.is_empty() == not recording.is_safe(recording.key_parts + missing)
+  }
+
+  claim every each in result.items { avoids(each.fields, ruled_out) }
   claim every each in result.items { has_all(each.fields, recording.purged_parts) }
   claim every each in result.items {
     each.is_true_with(recording.calls, recording.key_parts, recording.lifetime, recording.purges)
@@ -79,24 +84,33 @@ pub fn propose(
     no_safe_key_earns_more(
       recording.calls,
       recording.purged_parts,
+      ruled_out,
       recording.policy(),
       best.recorded_hits,
     )
   }
 
-  repaired = recording.key_parts + missing
+  repaired = recording.key_parts + without(missing, ruled_out)
+  prove if not missing.any(field => ruled_out.has(field)) {
+    repaired == recording.key_parts + missing
+  }
+
   if recording.joins_a_conflict(repaired) { return Answers { items: [], end: :complete } }
   search = safe_key_search(recording, ruled_out, proof_only(repaired))
   smallest = search.run(options)
   var drafts: List<Proposal> = [draft(recording, repaired)]
   for at, fields in smallest.items {
     invariant at == 0 or search.hits_with(smallest.items[0]) <= drafts[1].recorded_hits
+    invariant every each in drafts { avoids(each.fields, ruled_out) }
     invariant every each in drafts { has_all(each.fields, recording.purged_parts) }
     invariant every each in drafts {
       each.is_true_with(recording.calls, recording.key_parts, recording.lifetime, recording.purges)
     }
 
-    drafts.push(draft(recording, closest_key(search, fields)))
+    prove avoids(fields, ruled_out)
+    next = draft(recording, closest_key(search, fields))
+    prove avoids(next.fields, ruled_out)
+    drafts.push(next)
   }
 
   spec reached = drafts[1].recorded_hits
@@ -105,11 +119,12 @@ pub fn propose(
   prove every key: List<Field> {
     if smallest.end is not :cut_short
         and has_all(key, recording.purged_parts)
+        and avoids(key, ruled_out)
         and is_safe(recording.calls, key, recording.policy()) {
       recording.hits_with(key) <= reached
     }
   } by {
-    safe_key_is_within_limit(search, key, search.hits_with(smallest.items[0]))
+    safe_key_is_within_limit(search, ruled_out, key, search.hits_with(smallest.items[0]))
   }
 
   Answers { items: worth_listing(drafts, options.max_results), end: smallest.end }
@@ -122,11 +137,13 @@ fn safe_key_search(
   safe_key: ProofOnly<List<Field>>,
 ) -> Search {
   from recording
-  proved require recording.is_safe(safe_key)
+  proved require recording.is_safe(safe_key) and avoids(safe_key, ruled_out)
   claim identical(result.recording, recording) and is_for_safe_keys(result)
+  claim stand_for_all(recording, result.candidates.keys(), ruled_out)
+  claim every field in result.candidates { field is :key(_) or not ruled_out.has(field) }
 
   fields = candidates(recording, ruled_out)
-  prove recording.is_safe(stand_ins(recording, fields, safe_key))
+  prove recording.is_safe(stand_ins(recording, fields, ruled_out, safe_key))
   prove recording.is_safe(fields)
   search = Search(recording, [], fields, :among_equal_results)
   prove has_all(search.candidates.keys(), fields)
@@ -134,26 +151,25 @@ fn safe_key_search(
 }
 
 spec fn is_for_safe_keys(search: Search) -> Bool {
-  search.fixed.is_empty()
-    and stand_for_all(search.recording, search.candidates.keys())
-    and every a in 0..search.recording.calls.size {
-      every b in 0..search.recording.calls.size {
-        search.must_separate(a, b)
-          == (search.recording.would_conflict(a, b) and search.recording.joins([], a, b))
-      }
+  search.fixed.is_empty() and every a in 0..search.recording.calls.size {
+    every b in 0..search.recording.calls.size {
+      search.must_separate(a, b)
+        == (search.recording.would_conflict(a, b) and search.recording.joins([], a, b))
     }
+  }
 }
 
-// Any safe key groups the calls just as some set of candidates does.
-proof fn safe_key_is_within_limit(search: Search, key: [Field], limit: Int) {
+// Any safe key with no ruled-out field groups the calls just as some set of candidates does.
+proof fn safe_key_is_within_limit(search: Search, ruled_out: [Field], key: [Field], limit: Int) {
   spec recording = search.recording
 
   require is_for_safe_keys(search), search.is_hit_limit([], limit)
+  require stand_for_all(recording, search.candidates.keys(), ruled_out), avoids(key, ruled_out)
   require is_safe(recording.calls, key, recording.policy()), has_all(key, recording.purged_parts)
 
   claim recording.hits_with(key) <= limit
 
-  spec goal = stand_ins(recording, search.candidates.keys(), key)
+  spec goal = stand_ins(recording, search.candidates.keys(), ruled_out, key)
   recording.safe_by_position(key)
   recording.finer_key_earns_no_more(key, search.fixed + goal)
   prove search.counts_all_hits() and search.is_enough(goal)
@@ -162,7 +178,7 @@ proof fn safe_key_is_within_limit(search: Search, key: [Field], limit: Int) {
 // Every field, except inputs and context that are ruled out, or that group the calls just as a key
 // part does. A key part is often a copy of an input, and nothing is gained by swapping the two.
 fn candidates(recording: Recording, ruled_out: [Field]) -> List<Field> {
-  claim stand_for_all(recording, result)
+  claim stand_for_all(recording, result, ruled_out) and avoids(result, ruled_out)
 
   parts = recording.key_parts
   by_first_call = parts.group_by(part => recording.first_with(part))
@@ -170,7 +186,7 @@ fn candidates(recording: Recording, ruled_out: [Field]) -> List<Field> {
   allowed = without(recording.input_fields, ruled_out)
   var fields = copy parts
   for at, field in allowed {
-    invariant has_all(fields, parts)
+    invariant has_all(fields, parts) and avoids(fields, ruled_out)
     invariant every done in allowed[..at] {
       fields.has(done) or any part in parts { recording.are_alike(part, done) }
     }
@@ -183,17 +199,24 @@ fn candidates(recording: Recording, ruled_out: [Field]) -> List<Field> {
   fields
 }
 
-spec fn stand_for_all(recording: Recording, fields: [Field]) -> Bool {
+spec fn stand_for_all(recording: Recording, fields: [Field], ruled_out: [Field]) -> Bool {
   every field in recording.key_parts + recording.input_fields {
-    fields.has(field) or any each in fields { recording.are_alike(each, field) }
+    if field is :key(_) or not ruled_out.has(field) {
+      fields.has(field) or any each in fields { recording.are_alike(each, field) }
+    }
   }
 }
 
 // The fields among these that make the same key.
-spec fn stand_ins(recording: Recording, fields: [Field], key: [Field]) -> [Field] {
+spec fn stand_ins(
+  recording: Recording,
+  fields: [Field],
+  ruled_out: [Field],
+  key: [Field],
+) -> [Field] {
   opaque
 
-  require stand_for_all(recording, fields)
+  require stand_for_all(recording, fields, ruled_out), avoids(key, ruled_out)
   claim has_all(fields, result)
   claim every a in 0..recording.calls.size {
     every b in 0..recording.calls.size {
@@ -218,10 +241,12 @@ fn closest_key(search: Search, fields: [Field]) -> List<Field> {
   spec recording = search.recording
   claim recording.is_safe(result) and recording.lacks_only_costly(result, recording.key_parts)
   claim recording.hits_with(fields) <= recording.hits_with(result)
+  claim every field in result { fields.has(field) or field is :key(_) }
 
   var key = copy fields, added = fields.filter(field => field is not :key(_))
   loop {
     invariant search.meets_goal(key) and recording.hits_with(fields) <= recording.hits_with(key)
+    invariant every field in key { fields.has(field) or field is :key(_) }
     decreases added.size
 
     // Putting parts back can make an added field needless, and removing that can free more parts.
@@ -239,7 +264,7 @@ fn closest_key(search: Search, fields: [Field]) -> List<Field> {
 fn draft(recording: Recording, key: [Field]) -> Proposal {
   proved require recording.is_safe(key) and recording.lacks_only_costly(key, recording.key_parts)
   claim recording.hits_with(key) <= result.recorded_hits
-  claim has_all(result.fields, recording.purged_parts)
+  claim has_all(result.fields, recording.purged_parts) and has_all(key, result.fields)
   claim result.is_true_with(
     recording.calls, recording.key_parts, recording.lifetime, recording.purges,
   )

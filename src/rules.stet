@@ -62,6 +62,15 @@ pub proof fn input_fields_make_the_inputs(calls: [Call], fields: [Field]) {
   }
 }
 
+// None of the fields is ruled out. A key part can't be.
+pub spec fn avoids(fields: [Field], ruled_out: [Field]) -> Bool {
+  every field in fields { field is :key(_) or not ruled_out.has(field) }
+}
+
+pub spec fn differ_only_in(fields: [Field], a: Call, b: Call) -> Bool {
+  every field: Field { fields.has(field) or a.value_of(field) == b.value_of(field) }
+}
+
 pub spec fn names(purge: Purge, field: Field) -> Bool {
   field is :key(name) and purge.key.has(name)
 }
