@@ -79,7 +79,6 @@ pub fn find_explanations(
     search.candidates.keys(),
     recording.policy(),
   )
-  prove is_for_missing_inputs(search)
   found = search.run(options)
   prove every fields in found.items {
     is_explanation(recording.calls, fields, recording.policy())

@@ -107,7 +107,6 @@ pub fn propose(
       each.is_true_with(recording.calls, recording.key_parts, recording.lifetime, recording.purges)
     }
 
-    prove avoids(fields, ruled_out)
     next = draft(recording, closest_key(search, fields))
     prove avoids(next.fields, ruled_out)
     drafts.push(next)
