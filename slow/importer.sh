@@ -26,6 +26,8 @@ fn main() {
   kept = cachekey.without_unexplained(calls, 1m, purges)
   Console.print(cachekey.audit(kept, 1m, purges: purges).summary())
   Console.print("{cachekey.replay(calls, report.key_parts, 1m, purges).hits}")
+
+  Console.print(cachekey.audit(calls, 1m, ruled_out: [:context("language")]).summary())
 }
 END
 stet prove
