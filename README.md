@@ -98,6 +98,50 @@ All of this holds for the recorded calls only, and isn't proven for any others.
 - `replay` and `without_unexplained` take the purges as their last argument too. In a replay of a key that lacks a key part which a purge names, that purge does nothing.
 - `json.decode_strict<List<Purge>>(text)` reads purges such as `{"at":"2027-01-08T09:00:20Z","key":{"path":"/tea"}}`.
 
+### Ruling out fields
+If the recording has inputs or context that your cache can't key on, rule them out. This shop works out the language behind its cache, which only sees the header.
+
+```stet
+import local/cachekey { Call }
+
+fn visit(second: Int, header: Str, language: Str, page: Str) -> Call {
+  path = Map<Text, Text>.of_pairs([("path", "/tea")])
+  context = Map<Text, Text>.of_pairs([("header", header), ("language", language)])
+  Call { at: Moment.from_seconds(second), inputs: path, context, key: path, result: page }
+}
+
+fn main() {
+  calls = [
+    visit(0, "en-US", "en", "Tea"),
+    visit(1, "fr-FR", "fr", "Thé"),
+    visit(2, "en-GB", "en", "Tea"),
+    visit(3, "en-US", "en", "Tea"),
+  ]
+
+  Console.print(cachekey.audit(calls, 1m, ruled_out: [:context("language")]).summary())
+}
+```
+```text
+Audited 4 calls with a lifetime of 60s.
+The current key [key.path] earns 3 hits, 1 of them wrong.
+Fields that are ruled out: [context.language]
+
+Missing input: different inputs had different results within the lifetime (1 key):
+  {"path":"/tea"}: calls 0 and 1 differ in [context.header, context.language]
+
+Any one of these would supply what's missing:
+  [context.header]
+
+Proposed keys:
+  [key.path, context.header]: 1 hit on the recording, adds [context.header]
+
+All of this holds for the recorded calls only, and isn't proven for any others.
+```
+- Explanations and proposals are chosen from the other fields. A ruled-out field is still evidence, so the current key's hits, its conflicts and what's unexplained don't change.
+- Fields are matched exactly, by kind and name. Naming a key part, or a field that no call has, does nothing, so check that the report lists the ones that you meant.
+- **If two conflicting calls have the same key and differ only in ruled-out fields, there are no explanations, waste or proposals,** and the summary says why. No key that you can deploy is safe then. Let the cache see one of those fields, or record what it's worked out from, or stop caching those calls.
+- `replay` still tries any key that it's given.
+
 ### Reading the report
 A field is `:key(name)`, `:input(name)` or `:context(name)`, and a call is named by its index in your list.
 
@@ -112,6 +156,7 @@ A field is `:key(name)`, `:input(name)` or `:context(name)`, and a call is named
 | `search_end` | `:complete`, or `:best_only` if ties and runners-up may be missing, or `:cut_short` if better answers may be |
 | `kept_for_purges` | The parts of the current key that any purge names |
 | `removed_by_purges` | For each purge, in the order given, how many unexpired results it removed under the current key |
+| `ruled_out` | The ruled-out inputs and context that some call has |
 
 | Two calls with one key and different results | Inputs or context differ | They're identical |
 |-|-|-|
@@ -130,16 +175,17 @@ The cache that's modeled starts empty, never runs out of room and stores a resul
 ## What's proved and what's tested
 Two calls *conflict* if they have different results less than a lifetime apart, and no purge that covers the earlier one comes between them. A key is *safe* if it joins no two that do. The claims are in cachekey.stet, and the definitions that they share are in src/rules.stet.
 
-**Proved,** for every recording, lifetime, list of purges and choice of options:
+**Proved,** for every recording, lifetime, list of purges, list of ruled-out fields and choice of options:
 - **It finishes.** Nothing in the package panics or loops forever, unless memory runs out. That doesn't limit how long it takes.
-- **Proposals.** Each is safe, and its `recorded_hits`, `added` and `dropped` are exact. It only drops a key part that would cost it hits. There's at least one unless a conflict's cause is `:unexplained`, and in that case no key is safe.
+- **Proposals.** Each is safe, and its `recorded_hits`, `added` and `dropped` are exact. It only drops a key part that would cost it hits. There's at least one unless a conflict's cause is `:unexplained`, when no key is safe, or two conflicting calls share the current key and differ only in ruled-out fields, when no key without those is.
 - **Conflicts.** Every key that maps to different results is reported, with `:missing_input` and `:unexplained` whenever it has them. Each entry names two calls that have that key and different results, with the cause that the table above gives them and exactly the fields on which they differ. So a result that only expired is never blamed on a missing input.
 - **Unexplained.** Any two conflicting calls with identical inputs and context are listed together. Each entry lists exactly the calls with those inputs, and names the closest two that conflict. `without_unexplained` removes exactly the listed calls.
-- **Explanations.** Each keeps apart all conflicting calls that share the current key and differ in an input or in context, and needs every one of its fields to do so. There's at least one exactly when there are such calls.
-- **Waste.** Compared with the current key plus the first explanation, each entry's key earns more hits and joins no new conflict. Each part that it drops would cost it hits. If a conflict's cause is `:unexplained`, the entry may also have more wrong hits, so check its `replay`.
+- **Explanations.** Each keeps apart all conflicting calls that share the current key and differ in an input or in context, and needs every one of its fields to do so. There's at least one exactly when there are such calls, and no such pair differs only in ruled-out fields.
+- **Waste.** Compared with the current key plus the first explanation, each entry's key earns more hits and joins no new conflict. Each part that it drops would cost it hits. If a conflict's cause is `:unexplained`, the entry may also have more wrong hits, so check its `replay`. There's no entry while a missing input has no explanation.
 - **Purges.** No proposal or entry in `waste` drops a part of the current key that a purge names, and `kept_for_purges` has exactly those parts. The two calls that are named for a missing input or an unexplained conflict never have a purge of the earlier one between them. Each count in `removed_by_purges` is exact.
+- **Ruled-out fields.** No explanation, entry in `waste` or proposal uses one, even if a search is cut short, and `ruled_out` has exactly those that some call has. What's said here of conflicts, of unexplained calls and of hit counts is the same whatever is ruled out.
 - **Hit counts.** The hits and wrong hits in `current`, in `waste` and from `replay` are exactly those of the modeled cache, with the purges that work under that key. Each of these names two conflicting calls that its key joins, unless there are none. `key_parts` joins exactly the calls whose recorded keys are equal.
-- **Nothing better is left out,** unless `search_end` is `:cut_short`. No safe key that keeps the parts in `kept_for_purges` earns more hits than the first proposal. No other choice of parts to drop, apart from those and without a new conflict, earns more than the first entry in `waste`, or gains anything if there's no entry.
+- **Nothing better is left out,** unless `search_end` is `:cut_short`. No safe key that keeps the parts in `kept_for_purges`, and has no ruled-out field, earns more hits than the first proposal. No other choice of parts to drop, apart from the kept ones and without a new conflict, earns more than the first entry in `waste`, or gains anything if there's no entry. That isn't claimed while a missing input has no explanation, since waste isn't judged then.
 
 The proofs stop at the `Report`, and are about the calls and purges that you pass in. They can't tell whether those were recorded faithfully, or whether your cache acts like the model. None of these rules relies on a check at run time. `stet add` proves the package again to confirm that it can't panic, which takes two or three minutes. To prove the same of your own code, write `claim never panics` in the function that calls it, since Stet refuses these calls under `must not panic`. slow/importer.sh tries that.
 
@@ -150,5 +196,6 @@ The proofs stop at the `Report`, and are about the calls and purges that you pas
 - That work grows in step with the recording, even with many names that few calls have, such as cache busters. It can still grow faster if one key is busy throughout and they're on the calls that miss, or if many calls share each name and the lifetime spans much of the recording.
 - That 100,000 purges by path don't double the time of an audit of a million calls. slow/purges.stet times that.
 - That a proposal adds no field that it could do without.
+- That ruling fields out leaves `current`, `conflicts` and `unexplained` identical, down to which calls they name, and that order, repeats, key parts and unknown fields in that list change nothing.
 - When a key is reported as `:expiry`, `:purged` or `:undecided`. It's only proved that such an entry is true, and that the key has some entry.
-- The summary's wording, including its closing caveat and its warning that a search was cut short, its escaping of recorded text, what it says of purges, and reading calls and purges from JSON.
+- The summary's wording, including its closing caveat and its warning that a search was cut short, its escaping of recorded text, what it says of purges and of ruled-out fields, and reading calls and purges from JSON.
