@@ -173,27 +173,32 @@ No key can keep apart two calls with the same inputs, context and key, so **ther
 The cache that's modeled starts empty, never runs out of room and stores a result the moment that a call misses. An audit of a million calls with 17 fields each took 15 to 25 seconds and 3.3 GB, including the calls themselves. A search that uses all of its trials adds a minute or more at that size. With 100,000 purges by path, a million calls took up to 1.5 times as long to audit, and up to 1.7 times as long to replay.
 
 ## What's proved and what's tested
-Two calls *conflict* if they have different results less than a lifetime apart, and no purge that covers the earlier one comes between them. A key is *safe* if it joins no two that do. The claims are in cachekey.stet, and the definitions that they share are in src/rules.stet.
+Two calls *conflict* if they have different results less than a lifetime apart, and no purge that covers the earlier one comes between them. A key *joins* two calls if it's the same for both, and it's *safe* if it joins no two that conflict. So a safe key can still join calls with different results that are a lifetime or more apart. In a quiet recording, it may drop a part that matters, such as the user.
+
+The claims are in cachekey.stet, and the definitions that they share are in src/rules.stet.
 
 **Proved,** for every recording, lifetime, list of purges, list of ruled-out fields and choice of options:
 - **It finishes.** Nothing in the package panics or loops forever, unless memory runs out. That doesn't limit how long it takes.
-- **Proposals.** Each is safe, and its `recorded_hits`, `added` and `dropped` are exact. It only drops a key part that would cost it hits. There's at least one unless a conflict's cause is `:unexplained`, when no key is safe, or two conflicting calls share the current key and differ only in ruled-out fields, when no key without those is.
+- **Proposals.** Each is safe, and its `recorded_hits`, `added` and `dropped` are exact. It only drops a key part that would cost it hits. There's at least one, unless two conflicting calls share the current key and differ only in ruled-out fields, or not at all. Then no key that you can deploy is safe.
 - **Conflicts.** Every key that maps to different results is reported, with `:missing_input` and `:unexplained` whenever it has them. Each entry names two calls that have that key and different results, with the cause that the table above gives them and exactly the fields on which they differ. So a result that only expired is never blamed on a missing input.
 - **Unexplained.** Any two conflicting calls with identical inputs and context are listed together. Each entry lists exactly the calls with those inputs, and names the closest two that conflict. `without_unexplained` removes exactly the listed calls.
-- **Explanations.** Each keeps apart all conflicting calls that share the current key and differ in an input or in context, and needs every one of its fields to do so. There's at least one exactly when there are such calls, and no such pair differs only in ruled-out fields.
+- **Explanations.** Each keeps apart all conflicting calls that share the current key and differ in an input or in context, and needs every one of its fields to do so. If there are such calls, there's at least one explanation, unless two of them differ only in ruled-out fields. It isn't proved to be the smallest, or the real cause.
 - **Waste.** Compared with the current key plus the first explanation, each entry's key earns more hits and joins no new conflict. Each part that it drops would cost it hits. If a conflict's cause is `:unexplained`, the entry may also have more wrong hits, so check its `replay`. There's no entry while a missing input has no explanation.
 - **Purges.** No proposal or entry in `waste` drops a part of the current key that a purge names, and `kept_for_purges` has exactly those parts. The two calls that are named for a missing input or an unexplained conflict never have a purge of the earlier one between them. Each count in `removed_by_purges` is exact.
-- **Ruled-out fields.** No explanation, entry in `waste` or proposal uses one, even if a search is cut short, and `ruled_out` has exactly those that some call has. What's said here of conflicts, of unexplained calls and of hit counts is the same whatever is ruled out.
-- **Hit counts.** The hits and wrong hits in `current`, in `waste` and from `replay` are exactly those of the modeled cache, with the purges that work under that key. Each of these names two conflicting calls that its key joins, unless there are none. `key_parts` joins exactly the calls whose recorded keys are equal.
-- **Nothing better is left out,** unless `search_end` is `:cut_short`. No safe key that keeps the parts in `kept_for_purges`, and has no ruled-out field, earns more hits than the first proposal. No other choice of parts to drop, apart from the kept ones and without a new conflict, earns more than the first entry in `waste`, or gains anything if there's no entry. That isn't claimed while a missing input has no explanation, since waste isn't judged then.
+- **Ruled-out fields.** No explanation, entry in `waste` or proposal uses one, even if a search is cut short, and `ruled_out` has exactly those that some call has. Ruling fields out doesn't change the current key's hits, which keys have a missing input or an unexplained conflict, or which calls are unexplained.
+- **Hit counts.** The hits and wrong hits in `current`, in `waste` and from `replay` are exactly those of the modeled cache, with the purges that work under that key. If the key isn't safe, the count comes with two conflicting calls that it joins. `key_parts` joins exactly the calls whose recorded keys are equal.
+- **Nothing better is left out** of the proposals or the waste, among keys that keep the parts in `kept_for_purges` and have no ruled-out field. This isn't promised if `search_end` is `:cut_short`, when the answers can be far from the best.
+  - No safe key earns more hits than the first proposal.
+  - No way of dropping parts without a new conflict earns more than the first entry in `waste`. If there's no entry, there's nothing to gain, unless a missing input has no explanation, since waste isn't judged then.
 
 The proofs stop at the `Report`, and are about the calls and purges that you pass in. They can't tell whether those were recorded faithfully, or whether your cache acts like the model. None of these rules relies on a check at run time. `stet add` proves the package again to confirm that it can't panic, which takes two or three minutes. To prove the same of your own code, write `claim never panics` in the function that calls it, since Stet refuses these calls under `must not panic`. slow/importer.sh tries that.
 
 **Only tested,** by examples and against a model that compares every pair of calls and tries every set of fields:
 - That a search with enough trials isn't cut short, and which runners-up it finds.
 - The order of each list, apart from the hits of the first proposal and of the first entry in `waste`. That includes which explanation comes first.
-- That no entry is repeated, and that `max_results` only shortens the lists.
-- That work grows in step with the recording, even with many names that few calls have, such as cache busters. It can still grow faster if one key is busy throughout and they're on the calls that miss, or if many calls share each name and the lifetime spans much of the recording.
+- That no entry is repeated.
+- That `max_results` only shortens the lists. That's only tested where no search reaches `max_trials`, and can fail where one does (bug 2 in REVIEWS.md).
+- That work grows in step with the recording, even with many names that few calls have, such as cache busters. It can still grow faster if one key is busy throughout and they're on the calls that miss, or if many calls share each name and the lifetime spans much of the recording. It grows faster too if purges name many different sets of parts (bug 1 in REVIEWS.md).
 - That 100,000 purges by path don't double the time of an audit of a million calls. slow/purges.stet times that.
 - That a proposal adds no field that it could do without.
 - That ruling fields out leaves `current`, `conflicts` and `unexplained` identical, down to which calls they name, and that order, repeats, key parts and unknown fields in that list change nothing.
