@@ -72,3 +72,82 @@ README.md or NOTES.md allows each of these, but each could hurt a user. I saw th
    conflict's `earlier` can't prove that it's below `calls.size`. The prover stops at a step of the
    package's own, at src/conflicts.stet:139. The same claim proves inside the project, and an
    importer's claims about the proposals, the call count and panics do prove.
+
+## 2027-01-09, at 6047801
+A second look at the same code, again from a program that isn't committed. The numbers go on from
+the review above, whose bugs are still open.
+- Calls with thousands of fields each, which found bugs 3 and 4, and thousands of optional key parts.
+- 20,000 random recordings of up to 80 calls, with rare fields, purges and few trials, against a
+  model of my own. It checked the order of the three ranked lists, repeats, needless added fields,
+  runner-up explanations and the fewest changes. All agreed, and bug 5 came from a tie built by hand.
+- 200,000 shuffled calls and 20,000 purges, all within 600 distinct seconds. The hits, wrong hits and
+  removals were exact.
+- JSON with offsets, nanoseconds, a leap second, nulls and repeated names, README.md's three
+  examples, and its advice on unexplained conflicts and on another day's calls.
+
+### Bugs
+**3. A build cache's recording takes minutes, if the results depend on many parts of the key.**
+- Input: builds a minute apart, with a lifetime of 10 minutes. The key and the inputs have a part for
+  each source file, with its version. Before every second build, one random file gets a new version.
+  The result is a digest of all the versions, so the key is right as it is.
+- Right: seconds. README.md gives 15 to 25 s for a million calls with 17 million fields in all, and
+  says that work grows in step with the recording. None of its exceptions applies. The third
+  recording below takes 2 s if every result is the same.
+- Seen: the right answer, which is the unchanged key, after the times below. With a lifetime of a
+  day, the third also takes 125 s, and 136 s with `max_trials: 0`.
+
+| Builds | Files | Fields in all | `audit` alone |
+|-|-|-|-|
+| 500 | 500 | 0.5 million | 3.5 s |
+| 1,000 | 1,000 | 2 million | 22 s |
+| 2,000 | 2,000 | 8 million | 125 s |
+| 3,000 | 3,000 | 18 million | 340 s |
+
+**4. Four calls can take gigabytes, if they differ in thousands of fields.**
+- Input: four calls a second apart, with a lifetime of 60 s. The key and the inputs have the parts
+  x0, x1 and so on, like a model's features, or the files of two releases. In calls 0 and 2 every
+  value is "0", and so is the result. In calls 1 and 3 they're all "1".
+- Right: megabytes, since the largest of these recordings is under 2 MB of JSON. README.md gives
+  3.3 GB for a million calls.
+- Seen: twice the parts take four times the memory. The peak was 0.6 GB with 4,000 parts, 2.4 GB with
+  8,000 and 9.5 GB with 16,000, which took 11 s. 100 calls with 8,000 random values each took 2.7 GB.
+
+**5. A complete search can miss the proposal with the fewest changes, depending on the parts' names.**
+- Input: these calls, with a lifetime of 60 s. Each also has path=/tea in its key, has inputs that
+  equal its key, and gets "Tea".
+
+| Time | campaign | region | tenant |
+|-|-|-|-|
+| 0 s | mail | a | a |
+| 50 s | mail | b | b |
+| 100 s | radio | b | b |
+
+- Right: the first proposal drops just the campaign. `replay` says that this key is safe and earns
+  1 hit, which is the most. NOTES.md ranks proposals "by hits, and then by fewer changes", and
+  README.md has `:best_only` for when ties may be missing.
+- Seen: the only proposal, and the only entry in `waste`, drops the region and the tenant for that
+  1 hit, and keeps the campaign. `search_end` is `:complete`. If the campaign is renamed to
+  utm_campaign, it's the only part that's dropped.
+- It's rare. None of the 20,000 random recordings showed it.
+
+### For the owner to decide
+README.md or NOTES.md allows each of these, but each could hurt a user. I saw them all.
+
+8. **One random page spoils the advice for every other, and `without_unexplained` doesn't cure it.**
+   20,000 calls, 100 ms apart with a lifetime of 10 minutes, are spread over 100 paths, 3 campaigns
+   in the key, and 3 languages and 50 users in the context. Pages depend on the path and the language,
+   but one is random. `without_unexplained` removes only 60 of its 208 calls. The next audit says to
+   add the language and the user, finds no waste and earns 2,085 hits. With that whole page left out,
+   it adds the language, drops the campaign and earns 18,632. With 200 users and 5 browsers, nothing
+   is unexplained at all, and the only proposal earns 125 hits. Should a report say which keys need
+   each field of an explanation?
+9. **A proposal that's "unchanged" leaves out any key part that wasn't recorded.** Two calls with
+   path=/tea give the proposal [key.path]. On another day, path=/tea is followed by path=/tea with
+   page=2, which has another result. The real key gives no wrong hit, but `replay` of the proposal's
+   `fields` gives one. A part that only a purge names is left out too.
+10. **A purge misses a call that's logged with the same time.** With times in whole seconds, a call
+    at 20 s gets "$4", the edit and its purge follow within that second, and another browser gets
+    "$5" at 21 s. The report says that the purge removed nothing, and proposes keying on the browser.
+11. **An expiry hides an undecided change of the same key.** With the user in the context and a
+    lifetime of 60 s, users a, b and a get three different results at 0, 100 and 200 s. The key is
+    only reported as `:expiry`, and nothing says that another user got another result.
