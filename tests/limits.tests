@@ -26,6 +26,21 @@ test "key parts that say the same thing don't crowd out a runner-up" {
   expect report.proposals.map(proposal => proposal.recorded_hits) == [2, 1]
 }
 
+test "asking for one result doesn't change the first ones, once the trials are used up" {
+  rows = [("a", "x", "en", "Tea"), ("a", "y", "fr", "Thé"), ("b", "z", "fr", "Thé")]
+  calls = List.filled_by(rows.size, second => {
+    (campaign, agent, language, page) = rows[second]
+    key = "path=/tea campaign={campaign}"
+    call(second, key, key, page, "agent={agent} language={language}")
+  })
+
+  report = audit(calls, 1m, Options { max_results: each(1, 5), max_trials: 2 })
+  expect report.explanations[0] == [:context("language")]
+  expect report.waste.first()?.parts == [:key("campaign")]
+  expect report.proposals[0].fields == [:key("path"), :context("language")]
+  expect report.proposals[0].recorded_hits == 1
+}
+
 test "max_results only shortens the lists" (seed: u64) {
   expect_only_shortened(samples.generated(seed, each(Shape.all)))
 }
