@@ -1,4 +1,4 @@
-import cachekey { Call, Options, audit }
+import cachekey { Call, Options, Purge, Report, audit }
 import ./samples { Shape, call }
 
 test "the likeliest explanation comes first, however many others keep as many hits" {
@@ -45,19 +45,36 @@ test "max_results only shortens the lists" (seed: u64) {
   expect_only_shortened(samples.generated(seed, each(Shape.all)))
 }
 
+test "max_results only shortens the lists, however few trials there are" (seed: u64) {
+  calls = samples.generated(seed, each(Shape.all))
+  purges = samples.purges_for(calls, seed, has_purges: each(false, true))
+  for max_trials in [0, 1, 2, 4, 8] { expect_only_shortened(calls, max_trials, purges) }
+}
+
+test "max_results only shortens the lists, when more answers tie than it allows" {
+  calls = List.filled_by(4, second => {
+    fields = List.filled_by(12, field => "f{field}={second % 2 + second / 3 * (field % 3) * 2}")
+    call(second, "k=1", "", "{second % 2}", fields.join(" "))
+  })
+
+  expect_only_shortened(calls, each(0..30))
+}
+
 test "a runner-up is found that only gains its hits as it's moved toward the current key" {
   expect_only_shortened(samples.generated(14239587686771512567, :short))
 }
 
-fn expect_only_shortened(calls: [Call]) {
+fn expect_only_shortened(calls: [Call], max_trials: Size = 1000, purges: [Purge] = []) {
   for lifetime in [1s, 3s, 1h] {
-    full = audit(calls, lifetime, Options { max_results: 1000 })
+    full = audit(calls, lifetime, Options { max_results: 1000, max_trials }, purges)
+    if max_trials == 1000 { expect full.search_end == :complete }
     for max_results in 1..=3 {
-      report = audit(calls, lifetime, Options { max_results })
-      expect report.search_end == :complete
-      expect report.explanations == full.explanations.first_items(max_results)
-      expect report.waste == full.waste.first_items(max_results)
-      expect report.proposals == full.proposals.first_items(max_results)
+      expect audit(calls, lifetime, Options { max_results, max_trials }, purges) == Report {
+        ..full,
+        explanations: copy full.explanations.first_items(max_results),
+        waste: copy full.waste.first_items(max_results),
+        proposals: copy full.proposals.first_items(max_results),
+      }
     }
   }
 }
