@@ -28,6 +28,8 @@ parts with exactly that value.
    hides no other conflict.
 9. No explanation, waste entry or proposal uses a ruled-out field, even if a search is cut short.
 10. Ruling fields out doesn't change the current key's hits, its conflicts or what's unexplained.
+11. The limit on results only shortens the lists. With any one limit on trials, a lower one gives
+    exactly their first entries, and changes nothing else in the report.
 
 ## Other rules
 - Calls may be given in any order. Those with the same time are replayed in the order given.
@@ -61,7 +63,8 @@ parts with exactly that value.
   the first explanation is always considered as a proposal.
 - A runner-up isn't proposed if it makes every change that a higher one does, or if it has fewer
   hits than the best and either earns none or changes nothing.
-- `max_results` only shortens the lists, after they're ranked. It's `max_trials` that ends a search.
+- A search that has used its trials still takes the answers that are next in line, until it has
+  1,000 divided by the number of fields that it chooses from, or five if that's more.
 - A search that reaches `max_trials` with no answer goes on greedily until it has one.
 - Purges may be given in any order, repeat, or fall outside the recording. A purge comes before any
   call with the same time, and purges with the same time act in the order given.

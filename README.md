@@ -197,7 +197,7 @@ The proofs stop at the `Report`, and are about the calls and purges that you pas
 - That a search with enough trials isn't cut short, and which runners-up it finds.
 - The order of each list, apart from the hits of the first proposal and of the first entry in `waste`. That includes which explanation comes first.
 - That no entry is repeated.
-- That `max_results` only shortens the lists. That's only tested where no search reaches `max_trials`, and can fail where one does (bug 2 in REVIEWS.md).
+- That `max_results` only shortens the lists, whatever `max_trials` is.
 - That work grows in step with the recording, even with many names that few calls have, such as cache busters. It can still grow faster if one key is busy throughout and they're on the calls that miss, or if many calls share each name and the lifetime spans much of the recording. It grows faster too if purges name many different sets of parts (bug 1 in REVIEWS.md).
 - That 100,000 purges by path don't double the time of an audit of a million calls. slow/purges.stet times that.
 - That a proposal adds no field that it could do without.

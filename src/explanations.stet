@@ -79,7 +79,7 @@ pub fn find_explanations(
     search.candidates.keys(),
     recording.policy(),
   )
-  found = search.run(options)
+  found = search.run(options.max_trials)
   prove every fields in found.items {
     is_explanation(recording.calls, fields, recording.policy())
       and fields.is_empty() == supplies_missing(recording.calls, [], recording.policy())

@@ -97,7 +97,7 @@ pub fn propose(
 
   if recording.joins_a_conflict(repaired) { return Answers { items: [], end: :complete } }
   search = safe_key_search(recording, ruled_out, proof_only(repaired))
-  smallest = search.run(options)
+  smallest = search.run(options.max_trials)
   var drafts: List<Proposal> = [draft(recording, repaired)]
   for at, fields in smallest.items {
     invariant at == 0 or search.hits_with(smallest.items[0]) <= drafts[1].recorded_hits

@@ -19,6 +19,12 @@ const conflict_sample_size = 256
 // How many fields a greedy search adds one at a time, before it adds all the local ones at once.
 const max_careful_steps = 32
 
+// A search that has used its trials still takes the answers that are next in line. But ranking one
+// can cost a pass for each candidate, and thousands can tie. So it stops at about this many passes,
+// once it has enough answers for a report of the usual length.
+const max_late_passes = 1000
+const min_late_answers = 5
+
 pub type ResultCount = Int where it >= 1
 
 pub data Options {
@@ -147,13 +153,14 @@ pub spec fn Search.is_hit_limit(self, fields: [Field], limit: Int) -> Bool {
 // of any of them. Sets with under half the hits of the best aren't looked for, since they're many
 // and mostly keep calls apart by chance.
 //
-// It doesn't stop at max_results while it has trials left. Ties can only be ranked once they're all
-// found, and many sets may come to one entry in the report.
-pub fn Search.run(self, options: Options) -> Answers<List<Field>> {
+// It isn't told of max_results. Ties can only be ranked once they're all found, so stopping there
+// would change which comes first.
+pub fn Search.run(self, max_trials: Size) -> Answers<List<Field>> {
   claim result.items.size > 0 and every fields in result.items { @is_answer(fields) }
   claim if result.end is not :cut_short { @is_hit_limit([], @hits_with(result.items[0])) }
 
   var open = Heap<Trial>(), found = List<Trial>(), trials = 0, end: SearchEnd = :complete
+  max_late_answers = max(min_late_answers, max_late_passes / max(@candidates.size, 1))
   open.push(@try_set([]), ranks_above)
   prove @is_enough(@candidates.keys())
   while open.pop(ranks_above) is some(trial) {
@@ -165,12 +172,12 @@ pub fn Search.run(self, options: Options) -> Answers<List<Field>> {
       every goal: List<Field> { not @is_enough(goal) or any_leads_to(open.items(), goal) }
     }
 
-    decreases (max(options.max_trials - trials, 0), open.size)
+    decreases (max(max_trials - trials, 0), open.size)
 
     if found.any(answer => trial.hits * 2 < answer.hits) { break }
     if found.any(answer => answer.fields.all(field => trial.fields.has(field))) { continue }
-    has_trials_left = trials < options.max_trials
-    if trial.conflicts == 0 and (has_trials_left or found.size < options.max_results) {
+    has_trials_left = trials < max_trials
+    if trial.conflicts == 0 and (has_trials_left or found.size < max_late_answers) {
       prove if found.is_empty() { @is_hit_limit([], trial.hits) }
       found.push(@trim(trial.fields))
       if has_trials_left { trials += trial.fields.size }  // It's tried without each of its fields.

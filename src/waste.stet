@@ -140,7 +140,7 @@ pub fn find_waste(recording: Recording, missing: [Field], options: Options) -> A
   counted: CountedHits = if is_unsafe { :all } else { :among_equal_results }
   search = Search(recording, missing, recording.key_parts, counted)
   prove search.counts_all_hits()
-  needed = search.run(options)
+  needed = search.run(options.max_trials)
   var found = List<Waste>()
   spec before = recording.hits_with(recording.key_parts + missing)
   for at, fields in needed.items {

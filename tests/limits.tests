@@ -45,10 +45,10 @@ test "max_results only shortens the lists" (seed: u64) {
   expect_only_shortened(samples.generated(seed, each(Shape.all)))
 }
 
-test "max_results only shortens the lists, however few trials there are" (seed: u64) {
+test "max_results only shortens the lists, however few trials there are" (seed: u64, trials: u8) {
   calls = samples.generated(seed, each(Shape.all))
   purges = samples.purges_for(calls, seed, has_purges: each(false, true))
-  for max_trials in [0, 1, 2, 4, 8] { expect_only_shortened(calls, max_trials, purges) }
+  expect_only_shortened(calls, trials % 12, purges)
 }
 
 test "max_results only shortens the lists, when more answers tie than it allows" {
