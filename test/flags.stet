@@ -1,0 +1,44 @@
+// A shop's pages depend on a header, and the context also has 30 flags that don't matter. A search
+// can use all of its trials on the flags, and still has to find the header.
+import cachekey { Call, Field, Options }
+import ./support/draws { Draws }
+
+data WrongAnswer { max_trials: Size, has_language: Bool }
+
+fn shop(has_language: Bool) -> List<Call> {
+  var draws = Draws()
+  List.filled_by(50_000, index => {
+    path = draws.below(200)
+    header = draws.below(80)
+    var context = Map<Text, Text>.of_pairs([("header", "{header}")])
+    for flag in 0..30 { context["flag{flag}"] = "{draws.below(2)}" }
+    if has_language { context["language"] = "{header % 4}" }
+    key = Map<Text, Text>.of_pairs([("path", "{path}")])
+    Call {
+      at: Moment.from_ms(index * 100),
+      inputs: key,
+      context,
+      key,
+      result: "{path}/{header % 4}",
+    }
+  })
+}
+
+fn main() {
+  header = Field.context("header")
+  for has_language in [false, true] {
+    calls = shop(has_language)
+    ruled_out: List<Field> = if has_language { [:context("language")] } else { [] }
+    for options in [Options {}, Options { max_trials: 0 }] {
+      report = cachekey.audit(calls, 10m, options, ruled_out: ruled_out)
+      best = report.proposals[0]
+      is_right = (report.current.hits, report.current.wrong_hits) == (48_264, 36_070)
+        and report.explanations[0] == [header]
+        and best.fields == [:key("path"), header]
+        and best.recorded_hits == 13_020
+      if not is_right {
+        fail WrongAnswer { max_trials: options.max_trials, has_language }
+      }
+    }
+  }
+}
