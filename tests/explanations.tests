@@ -1,4 +1,5 @@
 import cachekey { Call, Field, Options, Purge, audit }
+import random
 import ./model
 import ./samples { Shape, all_fields, call, key_parts }
 
@@ -84,6 +85,40 @@ test "the explanations agree with trying every set of fields" (seed: u64, max_tr
         < deserved_hits(calls, best, lifetime, purges)
     }
   }
+}
+
+test "a single field that supplies what's missing is never passed over" (seed: u64, trials: u8) {
+  calls = if each(true, false) { among_flags(seed) } else { samples.generated(seed, :varied) }
+  purges = samples.purges_for(calls, seed, has_purges: each(false, true))
+  ruled_out = samples.ruled_out_for(seed, rules_out: each(false, true))
+  report = audit(calls, 1m, Options { max_trials: trials % 40 }, purges, ruled_out)
+  if model.separates_like(calls, key_parts, all_fields + flag_fields(), 1m, purges) { return }
+  for field in model.allowed(all_fields[key_parts.size..] + flag_fields(), ruled_out) {
+    key = key_parts + [field]
+    if not model.separates_like(calls, key, all_fields + flag_fields(), 1m, purges) { continue }
+    single = rank(calls, [field], 1m, purges)
+    ranks = report.explanations.map(set => rank(calls, set, 1m, purges))
+    expect ranks[0] <= single
+    expect report.explanations.has([field]) or ranks.all(listed => listed <= single)
+    if report.proposals.first() is some(best) {
+      expect best.recorded_hits >= model.hits(calls, key, 1m, purges).0
+    }
+  }
+}
+
+fn flag_fields() -> List<Field> { List.filled_by(10, flag => Field.context("f{flag}")) }
+
+// Either of two fields decides the result. They have more values than it needs, so at first any
+// flag keeps more hits.
+fn among_flags(seed: u64) -> List<Call> {
+  var rng = random.new(seed)
+  (value_count, result_count) = (rng.between(2, 16), rng.between(2, 4))
+  List.filled_by(rng.below(40), _ => {
+    value = rng.below(value_count)
+    flags = List.filled_by(flag_fields().size, flag => "f{flag}={rng.below(2)}").join(" ")
+    context = "e={value}-{rng.below(2)} {flags}"
+    call(rng.below(100), "a={rng.below(2)}", "d={value}", "{value % result_count}", context)
+  })
 }
 
 // The most hits come first, then the fewest distinct values, and then the fewest fields.
