@@ -30,6 +30,9 @@ parts with exactly that value.
 10. Ruling fields out doesn't change the current key's hits, its conflicts or what's unexplained.
 11. The limit on results only shortens the lists. With any one limit on trials, a lower one gives
     exactly their first entries, and changes nothing else in the report.
+12. A single field that supplies what's missing and isn't ruled out is never passed over for a worse
+    answer, even if a search is cut short. The first explanation ranks at least as high, and the
+    first proposal earns at least as much as the current key plus that field.
 
 ## Other rules
 - Calls may be given in any order. Those with the same time are replayed in the order given.

@@ -168,6 +168,8 @@ A result that changes within the lifetime, such as a price, shows as `:missing_i
 
 No key can keep apart two calls with the same inputs, context and key, so **there are no proposals while a conflict's cause is `:unexplained`.** Record more context, or pass the purges, or audit with a lifetime no longer than the smallest `gap` in `unexplained`, or stop caching those calls and audit `without_unexplained(calls, lifetime, purges)`.
 
+However few trials are allowed, the first explanation ranks at least as high as any single field that supplies what's missing and isn't ruled out. **A search that's cut short can still miss a set of two or more fields,** so rule out fields that you know to be noise, or allow more trials.
+
 `replay(calls, fields, lifetime)` tries any key on any recording, so use it to test a proposal on another day's calls. `call.key_from(fields)` gives a call's key. `audit` also takes `Options { max_results: 5, max_trials: 1000 }`, which limit the length of each of the three ranked lists, and the sets of fields that each search tries.
 
 The cache that's modeled starts empty, never runs out of room and stores a result the moment that a call misses. An audit of a million calls with 17 fields each took 15 to 25 seconds and 3.3 GB, including the calls themselves. A search that uses all of its trials adds a minute or more at that size. With 100,000 purges by path, a million calls took up to 1.5 times as long to audit, and up to 1.7 times as long to replay.
@@ -187,7 +189,8 @@ The claims are in cachekey.stet, and the definitions that they share are in src/
 - **Purges.** No proposal or entry in `waste` drops a part of the current key that a purge names, and `kept_for_purges` has exactly those parts. The two calls that are named for a missing input or an unexplained conflict never have a purge of the earlier one between them. Each count in `removed_by_purges` is exact.
 - **Ruled-out fields.** No explanation, entry in `waste` or proposal uses one, even if a search is cut short, and `ruled_out` has exactly those that some call has. Ruling fields out doesn't change the current key's hits, which keys have a missing input or an unexplained conflict, or which calls are unexplained.
 - **Hit counts.** The hits and wrong hits in `current`, in `waste` and from `replay` are exactly those of the modeled cache, with the purges that work under that key. If the key isn't safe, the count comes with two conflicting calls that it joins. `key_parts` joins exactly the calls whose recorded keys are equal.
-- **Nothing better is left out** of the proposals or the waste, among keys that keep the parts in `kept_for_purges` and have no ruled-out field. This isn't promised if `search_end` is `:cut_short`, when the answers can be far from the best.
+- **Single fields.** However few trials are allowed, the first proposal earns at least as much as the current key plus any one field that makes it safe and isn't ruled out.
+- **Nothing better is left out** of the proposals or the waste, among keys that keep the parts in `kept_for_purges` and have no ruled-out field. This isn't promised if `search_end` is `:cut_short`, when an answer of two or more fields can be missed, and the rest can be far from the best.
   - No safe key earns more hits than the first proposal.
   - No way of dropping parts without a new conflict earns more than the first entry in `waste`. If there's no entry, there's nothing to gain, unless a missing input has no explanation, since waste isn't judged then.
 
@@ -195,7 +198,7 @@ The proofs stop at the `Report`, and are about the calls and purges that you pas
 
 **Only tested,** by examples and against a model that compares every pair of calls and tries every set of fields:
 - That a search with enough trials isn't cut short, and which runners-up it finds.
-- The order of each list, apart from the hits of the first proposal and of the first entry in `waste`. That includes which explanation comes first.
+- The order of each list, apart from the hits of the first proposal and of the first entry in `waste`. That includes which explanation comes first, and that no single field which supplies what's missing is passed over for a worse one.
 - That no entry is repeated.
 - That `max_results` only shortens the lists, whatever `max_trials` is.
 - That work grows in step with the recording, even with many names that few calls have, such as cache busters. It can still grow faster if one key is busy throughout and they're on the calls that miss, or if many calls share each name and the lifetime spans much of the recording. It grows faster too if purges name many different sets of parts (bug 1 in REVIEWS.md).

@@ -145,6 +145,15 @@ pub fn audit(
         and any each in calls { each.value_of(field) is not none })
   }
 
+  // However few trials there are, no single field that would make the current key safe earns more.
+  claim if result.proposals.first() is some(best) {
+    every field: Field {
+      if avoids([field], ruled_out) and is_safe(calls, result.key_parts + [field], policy) {
+        recorded_hits(calls, result.key_parts + [field], policy) <= best.recorded_hits
+      }
+    }
+  }
+
   // A report that doesn't say it was cut short has left out nothing better.
   claim if result.search_end is not :cut_short and result.proposals.first() is some(best) {
     proposals.no_safe_key_earns_more(
@@ -207,6 +216,20 @@ pub fn audit(
     recorded.is_safe(key_parts + missing) == not conflicts.has_unexplained(found)
   } by {
     explanations.makes_the_key_safe(recorded, missing, found)
+  }
+
+  prove if proposed.items.first() is some(best) {
+    every field: Field {
+      if avoids([field], ruled_out) and is_safe(calls, key_parts + [field], policy) {
+        recorded_hits(calls, key_parts + [field], policy) <= best.recorded_hits
+      }
+    }
+  } by {
+    prove every field: Field {
+      recorded.is_safe(key_parts + [field]) == is_safe(calls, key_parts + [field], policy)
+    } by {
+      recorded.safe_by_position(key_parts + [field])
+    }
   }
 
   Report {

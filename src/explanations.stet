@@ -66,6 +66,15 @@ pub fn find_explanations(
     fields.is_empty() == supplies_missing(recording.calls, [], recording.policy())
   }
 
+  claim if result.items.first() is some(first) {
+    every field: Field {
+      if avoids([field], ruled_out) and recording.is_safe(recording.key_parts + [field]) {
+        recording.hits_with(recording.key_parts + [field])
+          <= recording.hits_with(recording.key_parts + first)
+      }
+    }
+  }
+
   allowed = without(recording.input_fields, ruled_out)
   proof allowed_fields_decide(recording, ruled_out, allowed)
   if not ruled_out.is_empty() and not can_supply_missing(recording, allowed) {
@@ -79,12 +88,20 @@ pub fn find_explanations(
     search.candidates.keys(),
     recording.policy(),
   )
-  found = search.run(options.max_trials)
+  found = search.run_with_singles(options.max_trials)
   prove every fields in found.items {
     is_explanation(recording.calls, fields, recording.policy())
       and fields.is_empty() == supplies_missing(recording.calls, [], recording.policy())
   } by {
     answer_explains(search, fields)
+  }
+
+  prove every field: Field {
+    if avoids([field], ruled_out) and recording.is_safe(recording.key_parts + [field]) {
+      recording.hits_with(recording.key_parts + [field]) <= search.hits_with(found.items[0])
+    }
+  } by {
+    single_earns_no_more(search, ruled_out, found.items[0], field)
   }
 
   Answers { items: copy found.items.first_items(options.max_results), end: found.end }
@@ -221,6 +238,29 @@ proof fn goal_is_to_supply_missing(search: Search, fields: [Field]) {
     }
   } by {
     must_separate_missing_inputs(search, a, b)
+  }
+}
+
+// A field that isn't a candidate keeps no calls apart that the current key doesn't.
+proof fn single_earns_no_more(search: Search, ruled_out: [Field], best: [Field], field: Field) {
+  spec recording = search.recording
+  spec key = recording.key_parts + [field]
+
+  require is_for_missing_inputs(search), search.is_answer(best)
+  require every each in recording.input_fields {
+    search.candidates.has(each) or ruled_out.has(each)
+  }
+
+  require search.beats_singles(best), avoids([field], ruled_out), recording.is_safe(key)
+
+  claim recording.hits_with(key) <= search.hits_with(best)
+
+  if search.candidates.has(field) {
+    prove search.counts_all_hits() and search.meets_goal([field])
+  } else {
+    prove recording.is_safe(recording.key_parts)
+    prove if best.size > 0 { search.needs(best, best[0]) }
+    recording.more_fields_earn_no_more(key, recording.key_parts + best)
   }
 }
 

@@ -74,6 +74,10 @@ pub fn propose(
     result.items.is_empty() == not recording.is_safe(recording.key_parts + missing)
   }
 
+  claim if result.items.first() is some(best) {
+    recording.hits_with(recording.key_parts + missing) <= best.recorded_hits
+  }
+
   claim every each in result.items { avoids(each.fields, ruled_out) }
   claim every each in result.items { has_all(each.fields, recording.purged_parts) }
   claim every each in result.items {
@@ -101,6 +105,7 @@ pub fn propose(
   var drafts: List<Proposal> = [draft(recording, repaired)]
   for at, fields in smallest.items {
     invariant at == 0 or search.hits_with(smallest.items[0]) <= drafts[1].recorded_hits
+    invariant drafts.size == at + 1 and recording.hits_with(repaired) <= drafts[0].recorded_hits
     invariant every each in drafts { avoids(each.fields, ruled_out) }
     invariant every each in drafts { has_all(each.fields, recording.purged_parts) }
     invariant every each in drafts {
@@ -113,6 +118,7 @@ pub fn propose(
   }
 
   spec reached = drafts[1].recorded_hits
+  proof recording.more_fields_earn_no_more(recording.key_parts + missing, repaired)
   drafts.sort_by(each => (-each.recorded_hits, each.change_count()))
   prove reached <= drafts[0].recorded_hits
   prove every key: List<Field> {

@@ -149,6 +149,13 @@ pub spec fn Search.is_hit_limit(self, fields: [Field], limit: Int) -> Bool {
   }
 }
 
+// No candidate that meets the goal alone earns more than this set.
+pub spec fn Search.beats_singles(self, fields: [Field]) -> Bool {
+  not @counts_all_hits() or every field in @candidates {
+    if @meets_goal([field]) { @hits_with([field]) <= @hits_with(fields) }
+  }
+}
+
 // Returns at least one set that meets the goal, with the most hits first. No field can be left out
 // of any of them. Sets with under half the hits of the best aren't looked for, since they're many
 // and mostly keep calls apart by chance.
@@ -158,6 +165,45 @@ pub spec fn Search.is_hit_limit(self, fields: [Field], limit: Int) -> Bool {
 pub fn Search.run(self, max_trials: Size) -> Answers<List<Field>> {
   claim result.items.size > 0 and every fields in result.items { @is_answer(fields) }
   claim if result.end is not :cut_short { @is_hit_limit([], @hits_with(result.items[0])) }
+
+  found = @explore(max_trials)
+  Answers { items: @ranked(found.items), end: found.end }
+}
+
+// The same, but it tries each candidate alone even if there are no trials left. A field with many
+// values can be the whole answer, and still wait behind countless sets of fields with few.
+pub fn Search.run_with_singles(self, max_trials: Size) -> Answers<List<Field>> {
+  claim result.items.size > 0 and every fields in result.items { @is_answer(fields) }
+  claim @beats_singles(result.items[0])
+
+  found = @explore(max_trials)
+  if found.end is :complete {
+    return Answers { items: @ranked(found.items), end: :complete }
+  }
+
+  singles = @singles()
+  all = found.items
+    + singles.filter(single => not found.items.any(each => each.fields == single.fields))
+  items = @ranked(all)
+  prove every field in @candidates {
+    if @counts_all_hits() and @meets_goal([field]) { @hits_with([field]) <= @hits_with(items[0]) }
+  } by {
+    if @meets_goal([]) {
+      prove if items[0].size > 0 { @needs(items[0], items[0][0]) }
+      @recording.more_fields_earn_no_more(@fixed + [field], @fixed + items[0])
+    } else {
+      prove any each in all { each.fields == [field] }
+      prove @is_enough([field])
+    }
+  }
+
+  Answers { items, end: found.end }
+}
+
+fn Search.explore(self, max_trials: Size) -> Answers<Trial> {
+  claim result.items.size > 0
+  claim every answer in result.items { @is_answer(answer.fields) and @is_measured(answer) }
+  claim if result.end is not :cut_short { @is_hit_limit([], result.items[0].hits) }
 
   var open = Heap<Trial>(), found = List<Trial>(), trials = 0, end: SearchEnd = :complete
   max_late_answers = max(min_late_answers, max_late_passes / max(@candidates.size, 1))
@@ -192,11 +238,47 @@ pub fn Search.run(self, max_trials: Size) -> Answers<List<Field>> {
     }
   }
 
+  Answers { items: found, end }
+}
+
+// Returns the answers that have just one field. That field has to resolve every conflict, so only
+// the choices for one of them are tried.
+fn Search.singles(self) -> List<Trial> {
+  claim every answer in result { @is_answer(answer.fields) and @is_measured(answer) }
+  claim every field in @candidates {
+    if @meets_goal([field]) and not @meets_goal([]) { result.any(each => each.fields == [field]) }
+  }
+
+  groups = @groups([])
+  pair = @narrowest(@conflicts(proof_only([]), groups), Set()) else return []
+  var found = List<Trial>()
+  choices = @choices(pair, Set())
+  for at, field in choices {
+    invariant every answer in found { @is_answer(answer.fields) and @is_measured(answer) }
+    invariant every done in choices[..at] {
+      if @meets_goal([done]) { found.any(each => each.fields == [done]) }
+    }
+
+    trial = @measure([field], Set(), @recording.split(groups, field))
+    if trial.conflicts == 0 { found.push(trial) }
+  }
+
+  found
+}
+
+// Puts the answers in order, and leaves out those with under half the hits of the best.
+fn Search.ranked(self, found: [Trial]) -> List<List<Field>> {
+  proved require found.size > 0
+  proved require every answer in found { @is_answer(answer.fields) and @is_measured(answer) }
+  claim result.size > 0 and every fields in result { @is_answer(fields) }
+  claim every answer in found { answer.hits <= @hits_with(result[0]) }
+
   // Among sets with the same hits, one with fewer values is less likely to work only by chance.
-  found.sort_by(
+  sorted = found.sorted_by(
     answer => (-answer.hits, @recording.value_labels(answer.fields).count, answer.fields.size)
   )
-  Answers { items: found.map(answer => @listed(answer.fields)), end }
+  close = sorted.filter(answer => answer.hits * 2 >= sorted[0].hits)
+  close.map(answer => @listed(answer.fields))
 }
 
 // Makes an answer of a set that meets the goal.
