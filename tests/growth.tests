@@ -86,3 +86,24 @@ test "work grows with the recording, and not with its size times its names" (see
     expect bytes_to_audit(calls, lifetime) < 6 * bytes_to_audit(calls[..600], lifetime)
   }
 }
+
+test "work grows with the recording, however many sets of parts the purges name" (seed: u64) {
+  var rng = random.new(seed)
+  (path_count, filter_count, value_count) =
+    (rng.between(1, 50), rng.between(8, 16), rng.between(1, 3))
+  (filter_chance, naming_chance) = (0.1 + rng.float() * 0.2, 0.8 + rng.float() * 0.4)
+  calls = List.filled_by(1600, second => {
+    filters = List
+      .filled_by(filter_count, filter => "f{filter}={rng.below(value_count)}")
+      .filter(_ => rng.chance(filter_chance))
+    call(second, "path={rng.below(path_count)} {filters.join(" ")}", "", "page")
+  })
+
+  purges = calls.map(each => {
+    var key = copy each.key
+    key.retain((_, _) => rng.float() < naming_chance)
+    Purge { at: each.at + Duration.from_seconds(rng.below(10)), key }
+  })
+
+  expect bytes_to_audit(calls, 10m, purges) < 6 * bytes_to_audit(calls[..400], 10m, purges[..400])
+}
