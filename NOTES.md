@@ -80,6 +80,7 @@ parts with exactly that value.
 - A summary only mentions purges if there are some. It then says how many, how many removed nothing,
   which parts are kept for them, and that the findings assume that they're carried out.
 - A million calls with 100,000 purges by path take at most twice as long as without.
+- Purging by whole keys that have optional parts makes an audit take at most three times as long.
 - Only inputs and context can be ruled out. They're matched exactly, by kind and name, in any order
   and with any repeats. Naming a key part, or a field that no call has, does nothing.
 - Explanations and proposals are chosen and ranked among the fields that aren't ruled out, so "the

@@ -201,8 +201,8 @@ The proofs stop at the `Report`, and are about the calls and purges that you pas
 - The order of each list, apart from the hits of the first proposal and of the first entry in `waste`. That includes which explanation comes first, and that no single field which supplies what's missing is passed over for a worse one.
 - That no entry is repeated.
 - That `max_results` only shortens the lists, whatever `max_trials` is.
-- That work grows in step with the recording, even with many names that few calls have, such as cache busters. It can still grow faster if one key is busy throughout and they're on the calls that miss, or if many calls share each name and the lifetime spans much of the recording. It grows faster too if purges name many different sets of parts (bug 1 in REVIEWS.md).
-- That 100,000 purges by path don't double the time of an audit of a million calls. slow/purges.stet times that.
+- That work grows in step with the recording, even with many names that few calls have, such as cache busters. It can still grow faster if one key is busy throughout and they're on the calls that miss, or if many calls share each name and the lifetime spans much of the recording. Purges may name thousands of different sets of parts. They only make it grow faster if keys have dozens of optional parts with few values, so that each call comes close to matching many purges.
+- That 100,000 purges by path don't double the time of an audit of a million calls. slow/purges.stet times that. Nor do purges by whole key triple it where keys have 16 optional parts, which test/purged_searches.stet times.
 - That a proposal adds no field that it could do without.
 - That ruling fields out leaves `current`, `conflicts` and `unexplained` identical, down to which calls they name, and that order, repeats, key parts and unknown fields in that list change nothing.
 - When a key is reported as `:expiry`, `:purged` or `:undecided`. It's only proved that such an entry is true, and that the key has some entry.

@@ -2,26 +2,12 @@
 
 import json { Json }
 import ./call { Call, Field }
-import ./rules { covers, is_next_purge, key_of, names, works_under }
+import ./key_tree { KeyTree, Part }
+import ./rules { covers, is_next_purge, names, works_under }
 
 // At its time, it removes the stored result of every call whose recorded key has each of these
 // parts with exactly that value. With no parts, it removes them all.
 pub data Purge is Json { at: Moment, key: Map<Text, Text> }
-
-// The key parts that it names.
-fn Purge.parts(self) -> List<Field> {
-  claim every field: Field { result.has(field) == names(self, field) }
-
-  @key.keys().sorted().map(name => Field.key(name))
-}
-
-fn Purge.values_of(self, parts: [Field]) -> List<Text?> {
-  claim result.size == parts.size and every at, part in parts {
-    if part is :key(name) { result[at] == @key.get(name) }
-  }
-
-  parts.map(part => if part is :key(name) { @key.get(name) } else { none })
-}
 
 // Returns the fields that any of the purges names.
 pub fn named_among(fields: [Field], purges: [Purge]) -> List<Field> {
@@ -52,22 +38,18 @@ pub fn working_under(fields: [Field], purges: [Purge]) -> List<Purge> {
 // A purge's time and its index in the caller's list. Purges act in this order.
 pub type Turn = (Moment, Size)
 
-// The purges that name one set of parts, by their values. Each list is in order.
-type Batch { parts: List<Field>, turns: Map<List<Text?>, List<Turn>> }
-  claim every _, turns in @turns { is_in_order(turns) }
-
 spec fn is_in_order(turns: [Turn]) -> Bool {
   every b in 0..turns.size {
     every a in 0..b { turns[a] <= turns[b] }
   }
 }
 
-fn each_in_order(take lists: Map<List<Text?>, List<Turn>>) -> Map<List<Text?>, List<Turn>> {
+fn each_in_order(take lists: Map<Size, List<Turn>>) -> Map<Size, List<Turn>> {
   claim every _, turns in result { is_in_order(turns) }
-  claim every values: List<Text?> {
+  claim every node: Size {
     every turn: Turn {
-      (result.get(values) is some(turns) and turns.has(turn))
-        == ((old lists).get(values) is some(given) and given.has(turn))
+      (result.get(node) is some(turns) and turns.has(turn))
+        == ((old lists).get(node) is some(given) and given.has(turn))
     }
   }
 
@@ -81,87 +63,6 @@ spec fn is_turn_for(purges: [Purge], call: Call, turn: Turn) -> Bool {
   turn.1 < purges.size and purges[turn.1].at == turn.0 and covers(purges[turn.1], call)
 }
 
-spec fn names_just(purge: Purge, parts: [Field]) -> Bool {
-  every field: Field { parts.has(field) == names(purge, field) }
-}
-
-proof fn values_decide_cover(purge: Purge, parts: [Field], call: Call) {
-  require names_just(purge, parts), parts.size <= Size.max_items()
-  claim covers(purge, call) == (purge.values_of(parts) == key_of(call, parts))
-
-  prove every name, _ in purge.key { parts.has(:key(name)) }
-}
-
-spec fn Batch.lists(self, call: Call, turn: Turn) -> Bool {
-  @turns.get(key_of(call, @parts)) is some(turns) and turns.has(turn)
-}
-
-spec fn Batch.is_of(self, purges: [Purge], indexes: [Size]) -> Bool {
-  every call: Call {
-    every turn: Turn {
-      @lists(call, turn) == (indexes.has(turn.1) and is_turn_for(purges, call, turn))
-    }
-  }
-}
-
-fn Batch.new(purges: [Purge], parts: [Field], indexes: [Size]) -> Batch {
-  proved require every index in indexes { index < purges.size and names_just(purges[index], parts) }
-  claim result.parts == parts and result.is_of(purges, indexes)
-
-  turns: List<Turn> = indexes.map(index => (purges[index].at, index))
-  prove every turn: Turn {
-    turns.has(turn) == (indexes.has(turn.1) and purges[turn.1].at == turn.0)
-  }
-
-  // Sorting comes last, so that the purges are read in the order that they have in memory.
-  by_values = each_in_order(turns.group_by(turn => purges[turn.1].values_of(parts)))
-  batch = Batch { parts, turns: by_values }
-  prove every call: Call {
-    every turn in turns { batch.lists(call, turn) == covers(purges[turn.1], call) }
-  } by {
-    values_decide_cover(purges[turn.1], parts, call)
-  }
-
-  batch
-}
-
-fn Batch.next_turn(self, call: Call) -> Turn? {
-  claim if result is some(first) { @lists(call, first) and call.at < first.0 }
-  claim every turn: Turn {
-    if @lists(call, turn) and call.at < turn.0 { is_by(result, turn) }
-  }
-
-  turns = try @turns.get(call.key_from(@parts))
-  turns.get(turns.partition_point(turn => turn.0 <= call.at))
-}
-
-spec fn is_by(first: Turn?, turn: Turn) -> Bool { first is some(each) and each <= turn }
-
-// Purges, arranged so that a call is only compared with those that might cover it.
-pub type Schedule { pub readonly purges: [Purge], index: Index }
-  claim @index.is_of(@purges)
-
-// Each batch is filed under one of its parts, or under none if it has no parts.
-type Index { batches: Map<Field?, List<Batch>> }
-
-spec fn Index.lists(self, part: Field?, call: Call, turn: Turn) -> Bool {
-  @batches.get(part) is some(batches) and any batch in batches { batch.lists(call, turn) }
-}
-
-// A call finds just the purges that cover it, and each is under none or under one of its own parts.
-spec fn Index.is_of(self, purges: [Purge]) -> Bool {
-  opaque
-  every call: Call {
-    every turn: Turn {
-      if is_turn_for(purges, call, turn) {
-        @lists(none, call, turn) or any name, _ in call.key { @lists(:key(name), call, turn) }
-      } else {
-        every part: Field? { not @lists(part, call, turn) }
-      }
-    }
-  }
-}
-
 pub spec fn is_next_turn(purges: [Purge], call: Call, next: Turn?) -> Bool {
   match next {
     some(turn) =>
@@ -170,106 +71,78 @@ pub spec fn is_next_turn(purges: [Purge], call: Call, next: Turn?) -> Bool {
   }
 }
 
-// The batch has the turns of some purges, all of which name just its parts.
-spec fn Batch.is_among(self, purges: [Purge]) -> Bool {
+// Purges, arranged so that a call is only compared with those that might cover it.
+pub type Schedule {
+  pub readonly purges: [Purge],
+  keys: KeyTree,
+  // The turns of the purges whose key ends at each node, in order.
+  turns: Map<Size, List<Turn>>,
+}
+  claim every _, turns in @turns { is_in_order(turns) }
+  claim are_filed(@purges, @keys, @turns)
+
+// The nodes that match a call's key list just the purges that cover it.
+spec fn are_filed(purges: [Purge], keys: KeyTree, turns: Map<Size, List<Turn>>) -> Bool {
+  opaque
   every call: Call {
     every turn: Turn {
-      if @lists(call, turn) {
-        is_turn_for(purges, call, turn) and names_just(purges[turn.1], @parts)
-      }
+      is_turn_for(purges, call, turn)
+        == any node, listed in turns { keys.matches(node, call.key) and listed.has(turn) }
     }
   }
-}
-
-spec fn Batch.has_purge(self, purges: [Purge], index: Size) -> Bool {
-  index < purges.size and every call: Call {
-    if covers(purges[index], call) { @lists(call, (purges[index].at, index)) }
-  }
-}
-
-spec fn are_batches_of(batches: [Batch], purges: [Purge]) -> Bool {
-  (every batch in batches { batch.is_among(purges) }) and every index in 0..purges.size {
-    any batch in batches { batch.has_purge(purges, index) }
-  }
-}
-
-fn batches_of(purges: [Purge]) -> List<Batch> {
-  claim never panics
-  claim are_batches_of(result, purges)
-
-  indexes = List.filled_by(purges.size, index => Size(index))
-  by_parts = indexes.group_by(index => purges[index].parts())
-  prove every parts, members in by_parts {
-    every index in members { index < purges.size and names_just(purges[index], parts) }
-  }
-
-  prove every index in 0..purges.size {
-    any _, members in by_parts { members.has(index) }
-  }
-
-  by_parts.map((parts, members) => Batch(purges, parts, members))
 }
 
 pub fn Schedule.new(purges: [Purge]) -> Schedule {
+  claim never panics
   claim identical(result.purges, purges)
 
-  Schedule { purges, index: Index(batches_of(purges), purges) }
-}
+  sharing = sharing_by_name(purges)
+  var keys = KeyTree(), nodes = List<Size>()
+  for index, purge in purges {
+    invariant nodes.size == index
+    invariant every done, node in nodes { keys.stands_for(node, purges[done].parts(sharing)) }
 
-fn Index.new(batches: [Batch], purges: [Purge]) -> Index {
-  proved require are_batches_of(batches, purges)
-  claim result.is_of(purges)
-
-  // If purges name cache busters, there's a batch for each, and they may all name the path too.
-  // So a batch is filed under the part that it shares with the fewest others.
-  sharing = batches.flat_map(batch => batch.parts).group_by(part => part)
-  index = Index { batches: batches.group_by(batch => batch.least_shared(sharing)) }
-  prove every _, filed in index.batches {
-    every batch in filed { batch.is_among(purges) }
+    nodes.push(keys.add(purge.parts(sharing)))
   }
 
-  prove every batch in batches {
-    every call: Call {
-      every turn: Turn {
-        if batch.lists(call, turn) { index.lists(batch.least_shared(sharing), call, turn) }
-      }
+  // Sorting comes last, so that the purges are read in the order that they have in memory.
+  all: List<Turn> = List.filled_by(purges.size, index => (purges[index].at, Size(index)))
+  turns = each_in_order(all.group_by(turn => nodes[turn.1]))
+  prove every index, node in nodes {
+    every call: Call { keys.matches(node, call.key) == covers(purges[index], call) }
+  }
+
+  prove every index, node in nodes {
+    turns.get(node) is some(listed) and listed.has((purges[index].at, index))
+  }
+
+  prove every node, listed in turns {
+    every turn in listed {
+      turn.1 < purges.size and turn.0 == purges[turn.1].at and nodes[turn.1] == node
     }
   }
 
-  prove every batch in batches {
-    every call: Call {
-      every turn: Turn {
-        if batch.lists(call, turn) {
-          index.lists(none, call, turn)
-            or any name, _ in call.key { index.lists(:key(name), call, turn) }
-        }
-      }
-    }
-  } by {
-    index.covered_call_has_the_part(batch, purges, batch.least_shared(sharing), call, turn)
+  Schedule { purges, keys, turns }
+}
+
+// How many purges share a typical value of each name.
+fn sharing_by_name(purges: [Purge]) -> Map<Text, Int> {
+  var values = Map<Text, List<Text>>()
+  for purge in purges {
+    for name, value in purge.key { values.get_or_insert(name, []).push(value) }
   }
 
-  index
+  Map.of_pairs(values.map((name, all) => (name, all.size / max(Set.of(all).size, 1))))
 }
 
-// A call has every part of a purge that covers it, so it looks wherever that purge is filed.
-proof fn Index.covered_call_has_the_part(
-  self,
-  batch: Batch,
-  purges: [Purge],
-  filed: Field?,
-  call: Call,
-  turn: Turn,
-) {
-  require batch.is_among(purges), batch.lists(call, turn), @lists(filed, call, turn)
-  require if filed is some(part) { batch.parts.has(part) }
-  claim @lists(none, call, turn) or any name, _ in call.key { @lists(:key(name), call, turn) }
-}
+// Its parts, starting with those that set it apart from the most others, such as a path or a cache
+// buster. Any order would find the same purges, but this one leaves a call the fewest to follow.
+fn Purge.parts(self, sharing: Map<Text, Int>) -> List<Part> {
+  claim every part: Part { result.has(part) == (@key.get(part.0) == part.1) }
 
-fn Batch.least_shared(self, sharing: Map<Field, List<Field>>) -> Field? {
-  claim if result is some(part) { @parts.has(part) }
-
-  @parts.min_by(part => sharing.get(part)?.size else 0)
+  @key
+    .map((name, value) => (name, value))
+    .sorted_by(((name, _)) => (sharing.get(name) else 0, name[..]))
 }
 
 // Returns the first purge after the call that covers it.
@@ -277,15 +150,17 @@ pub fn Schedule.next_turn(self, call: Call) -> Turn? {
   spec purges = @purges
   claim is_next_turn(purges, call, result)
 
-  var next = @index.earliest_under(none, call, none)
-  for name, _ in call.key {
+  nodes = @keys.nodes_matching(call.key)
+  var next: Turn? = none
+  for at, node in nodes {
     invariant if next is some(first) { is_turn_for(purges, call, first) and call.at < first.0 }
-    invariant @index.has_none_before(none, call, next)
-    invariant every done, _ in call.key {
-      _rest.has(done) or @index.has_none_before(:key(done), call, next)
+    invariant every done in nodes[..at] {
+      every turn in @turns.get(done) else [] { turn.0 <= call.at or is_by(next, turn) }
     }
 
-    next = @index.earliest_under(:key(name), call, next)
+    turns = @turns.get(node) else continue
+    turn = turns.get(turns.partition_point(each => each.0 <= call.at)) else continue
+    next = min(turn, next else turn)
   }
 
   prove every index, purge in purges {
@@ -297,31 +172,4 @@ pub fn Schedule.next_turn(self, call: Call) -> Turn? {
   next
 }
 
-spec fn Index.has_none_before(self, part: Field?, call: Call, first: Turn?) -> Bool {
-  every turn: Turn {
-    if @lists(part, call, turn) and call.at < turn.0 { is_by(first, turn) }
-  }
-}
-
-// Looks among the batches that are filed under this part, for a turn before the earliest so far.
-fn Index.earliest_under(self, part: Field?, call: Call, earliest: Turn?) -> Turn? {
-  claim result == earliest
-    or (result is some(first) and @lists(part, call, first) and call.at < first.0)
-  claim if earliest is some(turn) { is_by(result, turn) }
-  claim @has_none_before(part, call, result)
-
-  batches = @batches.get(part) else return earliest
-  var next = earliest
-  for at, batch in batches {
-    invariant every done in batches[..at] {
-      every turn: Turn {
-        if done.lists(call, turn) and call.at < turn.0 { is_by(next, turn) }
-      }
-    }
-
-    turn = batch.next_turn(call) else continue
-    next = min(turn, next else turn)
-  }
-
-  next
-}
+spec fn is_by(first: Turn?, turn: Turn) -> Bool { first is some(each) and each <= turn }
