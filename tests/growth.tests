@@ -107,3 +107,48 @@ test "work grows with the recording, however many sets of parts the purges name"
 
   expect bytes_to_audit(calls, 10m, purges) < 6 * bytes_to_audit(calls[..400], 10m, purges[..400])
 }
+
+// What a build cache's key does with the files that its results depend on.
+type Files = has_all | has_none | gains_them | has_one_target
+
+test "work grows with the fields recorded, however many of them the results depend on" (seed: u64) {
+  var rng = random.new(seed)
+  (files, max_changes) = (Files.all[rng.below(Files.all.size)], rng.between(1, 3))
+  (lifetime, trials_per_four_builds) = ([10m, 24h][rng.below(2)], rng.below(5))
+  [small, large] = [40, 120].map(count => {
+    calls = builds(edit rng, count, files, max_changes)
+
+    // With a fixed limit, it might be just the larger recording that used all of its trials.
+    options = Options { max_trials: count / 4 * trials_per_four_builds }
+    sim.bytes_allocated(() => { _ = audit(calls, lifetime, options) })
+  }) else panic("there are two sizes")
+
+  // The larger recording has nine times the fields.
+  expect large < 14 * small
+}
+
+// There are as many files as builds, and a few change before every second build.
+fn builds(edit rng: random.Rng, count: Size, files: Files, max_changes: Int) -> List<Call> {
+  var targets = List.filled(if files is :has_one_target { 10 } else { 1 }, Map<Text, Text>())
+  for number, edit versions in targets {
+    if files is not :gains_them {
+      for file in 0..count { versions["t{number}f{file}"] = "" }
+    }
+  }
+
+  List.filled_by(count, build => {
+    number = build / 4 % targets.size
+    if build % 2 == 0 {
+      for _ in 0..rng.between(1, max_changes) {
+        targets[number]["t{number}f{rng.below(count)}"] = "{build}"
+      }
+    }
+
+    Call {
+      at: Moment.from_seconds(build * 60),
+      inputs: targets[number],
+      key: if files is :has_none { Map() } else { targets[number] },
+      result: "{build / 2}",
+    }
+  })
+}
