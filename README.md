@@ -172,7 +172,7 @@ However few trials are allowed, the first explanation ranks at least as high as 
 
 `replay(calls, fields, lifetime)` tries any key on any recording, so use it to test a proposal on another day's calls. `call.key_from(fields)` gives a call's key. `audit` also takes `Options { max_results: 5, max_trials: 1000 }`, which limit the length of each of the three ranked lists, and the sets of fields that each search tries.
 
-The cache that's modeled starts empty, never runs out of room and stores a result the moment that a call misses. An audit of a million calls with 17 fields each took 15 to 25 seconds and 3.3 GB, including the calls themselves. A search that uses all of its trials adds a minute or more at that size. With 100,000 purges by path, a million calls took up to 1.5 times as long to audit, and up to 1.7 times as long to replay.
+The cache that's modeled starts empty, never runs out of room and stores a result the moment that a call misses. An audit of a million calls with 17 fields each took 15 to 25 seconds and 3.3 GB, including the calls themselves. A search that uses all of its trials adds a minute or more at that size. 2,000 builds with a key part for each of 2,000 files took 3 seconds. With 100,000 purges by path, a million calls took up to 1.5 times as long to audit, and up to 1.7 times as long to replay.
 
 ## What's proved and what's tested
 Two calls *conflict* if they have different results less than a lifetime apart, and no purge that covers the earlier one comes between them. A key *joins* two calls if it's the same for both, and it's *safe* if it joins no two that conflict. So a safe key can still join calls with different results that are a lifetime or more apart. In a quiet recording, it may drop a part that matters, such as the user.
@@ -201,7 +201,7 @@ The proofs stop at the `Report`, and are about the calls and purges that you pas
 - The order of each list, apart from the hits of the first proposal and of the first entry in `waste`. That includes which explanation comes first, and that no single field which supplies what's missing is passed over for a worse one.
 - That no entry is repeated.
 - That `max_results` only shortens the lists, whatever `max_trials` is.
-- That work grows in step with the recording, even with many names that few calls have, such as cache busters. It can still grow faster if one key is busy throughout and they're on the calls that miss, or if many calls share each name and the lifetime spans much of the recording. Purges may name thousands of different sets of parts. They only make it grow faster if keys have dozens of optional parts with few values, so that each call comes close to matching many purges.
+- That work grows in step with the recording, even if the results depend on thousands of fields, as in a build cache, or there are many names that few calls have, such as cache busters. It can still grow faster if one key is busy throughout and those names are on the calls that miss, or if many calls share each name and the lifetime spans much of the recording. Purges may name thousands of different sets of parts. They only make it grow faster if keys have dozens of optional parts with few values, so that each call comes close to matching many purges.
 - That 100,000 purges by path don't double the time of an audit of a million calls. slow/purges.stet times that. Nor do purges by whole key triple it where keys have 16 optional parts, which test/purged_searches.stet times.
 - That a proposal adds no field that it could do without.
 - That ruling fields out leaves `current`, `conflicts` and `unexplained` identical, down to which calls they name, and that order, repeats, key parts and unknown fields in that list change nothing.

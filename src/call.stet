@@ -114,6 +114,35 @@ pub fn differences(a: Call, b: Call) -> List<Field> {
   in_order(fields)
 }
 
+// Whether two calls disagree on any of the fields but one. It stops at the first that it finds.
+pub fn differ_in_another(a: Call, b: Call, fields: Set<Field>, skipped: Field) -> Bool {
+  claim result
+    == any field in fields { field != skipped and a.value_of(field) != b.value_of(field) }
+
+  a.has_unlike(b, fields, skipped) or b.has_unlike(a, fields, skipped)
+}
+
+fn Call.has_unlike(self, other: Call, fields: Set<Field>, skipped: Field) -> Bool {
+  claim result == any field in fields {
+    field != skipped and @value_of(field) is not none and @value_of(field) != other.value_of(field)
+  }
+
+  @key.any(
+    (name, value) => other.key.get(name) != value and is_another(:key(name), fields, skipped)
+  )
+    or @inputs.any(
+      (name, value) => other.inputs.get(name) != value and is_another(:input(name), fields, skipped)
+    )
+    or @context.any(
+      (name, value) => other.context.get(name) != value
+        and is_another(:context(name), fields, skipped)
+    )
+}
+
+fn is_another(field: Field, fields: Set<Field>, skipped: Field) -> Bool {
+  field != skipped and fields.has(field)
+}
+
 // Returns the indexes of the calls from earliest to latest. Calls at the same time keep their
 // order.
 pub fn time_order(calls: [Call]) -> List<Size> {

@@ -191,8 +191,17 @@ pub fn Columns.fields(self) -> List<Field> {
 // How many calls have the field.
 pub fn Columns.count(self, field: Field) -> Size { @by_field.get(field)?.cells.size else 0 }
 
-pub fn Columns.first_with(self, field: Field) -> Size? {
-  @by_field.get(field)?.cells.first()?.position
+// Mixes the field's cells into one number.
+pub fn Columns.digest(self, field: Field) -> u64 {
+  column = @by_field.get(field) else return 0
+  var digest: u64 = 0
+  for cell in column.cells {
+    for number in [cell.position, cell.value] {
+      digest = (digest +% u64(number) +% 1) *% 0x100000001b3
+    }
+  }
+
+  digest
 }
 
 // Gives two calls the same label if they agree on all of these fields.

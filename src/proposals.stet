@@ -186,8 +186,8 @@ fn candidates(recording: Recording, ruled_out: [Field]) -> List<Field> {
   claim stand_for_all(recording, result, ruled_out) and avoids(result, ruled_out)
 
   parts = recording.key_parts
-  by_first_call = parts.group_by(part => recording.first_with(part))
-  prove every _, rivals in by_first_call { has_all(parts, rivals) }
+  by_digest = parts.group_by(part => recording.digest(part))
+  prove every _, rivals in by_digest { has_all(parts, rivals) }
   allowed = without(recording.input_fields, ruled_out)
   var fields = copy parts
   for at, field in allowed {
@@ -196,7 +196,7 @@ fn candidates(recording: Recording, ruled_out: [Field]) -> List<Field> {
       fields.has(done) or any part in parts { recording.are_alike(part, done) }
     }
 
-    has_twin = by_first_call.get(recording.first_with(field)) is some(rivals)
+    has_twin = by_digest.get(recording.digest(field)) is some(rivals)
       and rivals.any(part => recording.are_twins(part, field))
     if not has_twin { fields.push(field) }
   }

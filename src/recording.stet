@@ -246,13 +246,42 @@ pub fn Recording.labels(self, fields: [Field]) -> Labels {
 pub fn Recording.groups(self, fields: [Field]) -> Groups {
   claim @are_groups_of(result, fields)
 
+  @split_by_common(Groups(@labels(fields.filter(field => @is_rare(field)))), fields)
+}
+
+pub fn Recording.split_by_all(self, groups: Groups, fields: [Field]) -> Groups {
+  require groups.item_count == @calls.size
+  claim result.item_count == @calls.size and every a in 0..@calls.size {
+    every b in 0..@calls.size {
+      result.joins(a, b) == (groups.joins(a, b) and every field in fields { @agree(field, a, b) })
+    }
+  }
+
   rare = fields.filter(field => @is_rare(field))
-  var groups = Groups(@labels(rare))
+  @split_by_common(
+    if rare.is_empty() { groups } else { groups.split(@columns.labels(rare)) },
+    fields,
+  )
+}
+
+fn Recording.split_by_common(self, take start: Groups, fields: [Field]) -> Groups {
+  proved require start.item_count == @calls.size
+  spec given = old start
+  claim result.item_count == @calls.size and every a in 0..@calls.size {
+    every b in 0..@calls.size {
+      result.joins(a, b)
+        == (given.joins(a, b) and every field in fields { @is_rare(field) or @agree(field, a, b) })
+    }
+  }
+
+  var groups = start
   for at, field in fields {
     invariant groups.item_count == @calls.size
     invariant every a in 0..@calls.size {
       every b in 0..@calls.size {
-        groups.joins(a, b) == (@joins(rare, a, b) and @columns.agree(fields[..at], a, b))
+        groups.joins(a, b)
+          == (given.joins(a, b)
+            and every done in fields[..at] { @is_rare(done) or @agree(done, a, b) })
       }
     }
 
@@ -260,6 +289,19 @@ pub fn Recording.groups(self, fields: [Field]) -> Groups {
   }
 
   groups
+}
+
+// Takes the labels of a key, and returns those of the key with one more field.
+internal fn Recording.split_labels(
+  self,
+  labels: Labels,
+  key: ProofOnly<List<Field>>,
+  field: Field,
+) -> Labels {
+  proved require @are_labels_of(labels, key)
+  claim @are_labels_of(result, key + [field])
+
+  @columns.split(copy labels.of, labels.count, [field])
 }
 
 pub fn Recording.split(self, groups: Groups, field: Field) -> Groups {
@@ -287,8 +329,8 @@ pub fn Recording.are_twins(self, first: Field, second: Field) -> Bool {
   @columns.are_twins(first, second)
 }
 
-// The position of the first call that has the field, if any does.
-pub fn Recording.first_with(self, field: Field) -> Size? { @columns.first_with(field) }
+// A number that twins share, and other fields seldom do.
+pub fn Recording.digest(self, field: Field) -> u64 { @columns.digest(field) }
 
 internal fn Recording.call_at(self, position: Size) -> read Call {
   proved require position < @calls.size

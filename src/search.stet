@@ -4,20 +4,24 @@
 // takes a set that still joins a conflict, and tries adding each such field in turn. Adding a field
 // never earns more hits, so by always extending the set with the most, it finds the best one first.
 
-import ./call { Field, differences, in_order, without }
+import ./call { Field, among, differ_in_another, differences, in_order, without }
 import ./groups { Groups }
 import ./labels { Labels }
 import ./recording { Recording }
 import ./replay { Pair }
 import ./rules { has_all }
 
-part search/proofs, search/rare_fields
+part search/proofs, search/rare_fields, search/trimming
 
 // How many of a set's conflicts are looked at to choose the one to resolve. It only affects speed.
 const conflict_sample_size = 256
 
 // How many fields a greedy search adds one at a time, before it adds all the local ones at once.
 const max_careful_steps = 32
+
+// A set with more fields than this is grouped from the last one, if it extends that. A smaller one
+// is cheap to group afresh, which settles ties the same way whatever was tried before it.
+const max_fresh_size = 32
 
 // A search that has used its trials still takes the answers that are next in line. But ranking one
 // can cost a pass for each candidate, and thousands can tie. So it stops at about this many passes,
@@ -74,6 +78,15 @@ pub type Search {
 
 // A set that has been tried. Sets with an excluded field are reached by way of another trial.
 type Trial { fields: List<Field>, excluded: Set<Field>, hits: Size, conflicts: Size }
+
+// What a search keeps from one extension to the next, so that a step costs no more as a set grows.
+type Memo {
+  // The set that was extended last, and its groups.
+  fields: List<Field>,
+  groups: Groups,
+  // The candidates that would resolve each conflict that has been looked at.
+  choices: Map<Pair, List<Field>> = Map(),
+}
 
 pub fn Search.new(
   recording: Recording,
@@ -207,10 +220,12 @@ fn Search.explore(self, max_trials: Size) -> Answers<Trial> {
 
   var open = Heap<Trial>(), found = List<Trial>(), trials = 0, end: SearchEnd = :complete
   max_late_answers = max(min_late_answers, max_late_passes / max(@candidates.size, 1))
-  open.push(@try_set([]), ranks_above)
+  var memo = @memo_of([])
+  open.push(@measure([], Set(), memo.groups), ranks_above)
   prove @is_enough(@candidates.keys())
   while open.pop(ranks_above) is some(trial) {
     invariant every each in open.items() { @is_measured(each) }
+    invariant @are_groups_of(memo.groups, memo.fields)
     invariant is_heap(open.items(), ranks_above)
     invariant every answer in found { @is_answer(answer.fields) and @is_measured(answer) }
     invariant if found.first() is some(best) { @is_hit_limit([], best.hits) }
@@ -228,12 +243,12 @@ fn Search.explore(self, max_trials: Size) -> Answers<Trial> {
       found.push(@trim(trial.fields))
       if has_trials_left { trials += trial.fields.size }  // It's tried without each of its fields.
     } else if has_trials_left {
-      more = @extensions(trial.fields, trial.excluded)
+      more = @extensions(trial.fields, trial.excluded, edit memo)
       trials += more.size
       push_all(edit open, more)
     } else {
       end = if found.is_empty() { :cut_short } else { :best_only }
-      if found.is_empty() { found.push(@finish_greedily(trial.fields)) }
+      if found.is_empty() { found.push(@finish_greedily(trial.fields, edit memo)) }
       break
     }
   }
@@ -249,8 +264,9 @@ fn Search.singles(self) -> List<Trial> {
     if @meets_goal([field]) and not @meets_goal([]) { result.any(each => each.fields == [field]) }
   }
 
-  groups = @groups([])
-  pair = @narrowest(@conflicts(proof_only([]), groups), Set()) else return []
+  var memo = @memo_of([])
+  conflicts = @conflicts(proof_only([]), memo.groups)
+  pair = @narrowest(conflicts, Set(), edit memo.choices) else return []
   var found = List<Trial>()
   choices = @choices(pair, Set())
   for at, field in choices {
@@ -259,7 +275,7 @@ fn Search.singles(self) -> List<Trial> {
       if @meets_goal([done]) { found.any(each => each.fields == [done]) }
     }
 
-    trial = @measure([field], Set(), @recording.split(groups, field))
+    trial = @measure([field], Set(), @recording.split(memo.groups, field))
     if trial.conflicts == 0 { found.push(trial) }
   }
 
@@ -324,18 +340,14 @@ pub fn Search.without_needless(self, fields: [Field], optional: [Field]) -> List
 
   local = optional.filter(field => @recording.is_local(field))
   others = without(optional, local)
-  var kept = @without_needless_local(fields, local)
-  for at, field in others {
-    invariant every each in kept { fields.has(each) }
-    invariant every each in fields { kept.has(each) or optional.has(each) }
-    invariant if @meets_goal(fields) { @meets_goal(kept) }
-    invariant every each in local + others[..at] { not kept.has(each) or @needs(kept, each) }
-
-    fewer = kept.filter(other => other != field)
-    if @conflicts(proof_only(fewer), @groups(fewer)).is_empty() { kept = fewer }
+  kept = @without_needless_local(fields, local)
+  base = without(kept, others)
+  needed = base + @needed_among(base, among(others, kept))
+  prove every field in local { not needed.has(field) or @needs(needed, field) } by {
+    @still_needs(kept, needed, field)
   }
 
-  kept
+  needed
 }
 
 fn ranks_above(a: Trial, b: Trial) -> Bool { a.rank() < b.rank() }
@@ -346,6 +358,27 @@ fn Search.groups(self, fields: [Field]) -> Groups {
   claim @are_groups_of(result, fields)
 
   @recording.groups(@fixed + fields)
+}
+
+fn Search.memo_of(self, fields: [Field]) -> Memo {
+  claim @are_groups_of(result.groups, fields) and result.fields == fields
+
+  Memo { fields, groups: @groups(fields) }
+}
+
+fn Search.move_to(self, fields: [Field], edit memo: Memo) {
+  proved require @are_groups_of(memo.groups, memo.fields)
+  claim @are_groups_of(memo.groups, fields) and memo.fields == fields
+
+  if fields == memo.fields { return }
+  if fields.size > max_fresh_size and fields[..fields.size - 1] == memo.fields {
+    prove fields == memo.fields + [fields[fields.size - 1]]
+    memo.groups = @recording.split(memo.groups, fields[fields.size - 1])
+  } else {
+    memo.groups = @groups(fields)
+  }
+
+  memo.fields = fields
 }
 
 // Takes a set's groups, and returns some of the pairs that it has yet to keep apart.
@@ -408,8 +441,10 @@ fn Search.count_hits(self, fields: ProofOnly<List<Field>>, groups: Groups) -> Si
 }
 
 // Tries each way to resolve one of a set's conflicts. There's none if it meets the goal.
-fn Search.extensions(self, fields: [Field], excluded: Set<Field>) -> List<Trial> {
+fn Search.extensions(self, fields: [Field], excluded: Set<Field>, edit memo: Memo) -> List<Trial> {
   proved require every field in fields { @candidates.has(field) }
+  proved require @are_groups_of(memo.groups, memo.fields)
+  claim @are_groups_of(memo.groups, memo.fields)
   claim every trial in result { @is_measured(trial) and adds_one(trial.fields, fields) }
   claim every goal: List<Field> {
     if not @meets_goal(fields) and @is_enough(goal) and leads_to(fields, excluded, goal) {
@@ -417,9 +452,10 @@ fn Search.extensions(self, fields: [Field], excluded: Set<Field>) -> List<Trial>
     }
   }
 
-  groups = @groups(fields)
+  @move_to(fields, edit memo)
   var trials = List<Trial>(), tried = copy excluded
-  pair = @narrowest(@conflicts(proof_only(fields), groups), excluded) else return []
+  conflicts = @conflicts(proof_only(fields), memo.groups)
+  pair = @narrowest(conflicts, excluded, edit memo.choices) else return []
   choices = @choices(pair, excluded)
   prove every field in choices { not fields.has(field) }
   for at, field in choices {
@@ -431,7 +467,7 @@ fn Search.extensions(self, fields: [Field], excluded: Set<Field>) -> List<Trial>
       }
     }
 
-    trials.push(@measure(fields + [field], tried, @recording.split(groups, field)))
+    trials.push(@measure(fields + [field], tried, @recording.split(memo.groups, field)))
     tried.add(field)
   }
 
@@ -445,19 +481,26 @@ fn Search.extensions(self, fields: [Field], excluded: Set<Field>) -> List<Trial>
 }
 
 // Returns a conflict that few candidates would resolve.
-fn Search.narrowest(self, conflicts: [Pair], excluded: Set<Field>) -> Pair? {
+fn Search.narrowest(
+  self,
+  conflicts: [Pair],
+  excluded: Set<Field>,
+  edit known: Map<Pair, List<Field>>,
+) -> Pair? {
   proved require every pair in conflicts { @must_separate(pair.earlier, pair.later) }
   claim if result is some(pair) { conflicts.has(pair) } else { conflicts.is_empty() }
 
   samples = min(conflicts.size, conflict_sample_size)
-  var sampled = List<Pair>()
+  var sampled = List<(Pair, Size)>()
   for sample in 0..samples {
-    invariant sampled.size == sample and every pair in sampled { conflicts.has(pair) }
+    invariant sampled.size == sample and every each in sampled { conflicts.has(each.0) }
 
-    sampled.push(conflicts[sample * conflicts.size / samples])
+    pair = conflicts[sample * conflicts.size / samples]
+    choices = known.get_or_insert_by(pair, () => @choices(pair, Set()))
+    sampled.push((pair, choices.count(field => not excluded.has(field))))
   }
 
-  sampled.min_by(pair => @choices(pair, excluded).size)
+  sampled.min_by(each => each.1).map(each => each.0)
 }
 
 // Returns the candidates that would resolve a conflict.
@@ -477,22 +520,25 @@ fn Search.choices(self, pair: Pair, excluded: Set<Field>) -> List<Field> {
 
 // Makes an answer of a set that doesn't meet the goal yet. It may need too many local fields to
 // give each a step of its own.
-fn Search.finish_greedily(self, start: [Field]) -> Trial {
+fn Search.finish_greedily(self, start: [Field], edit memo: Memo) -> Trial {
+  proved require @are_groups_of(memo.groups, memo.fields)
   proved require every field in start { @candidates.has(field) }
   claim @is_answer(result.fields) and @is_measured(result)
 
-  var fields = @extend_greedily(start, max_careful_steps)
+  var fields = @extend_greedily(start, max_careful_steps, edit memo)
   if not @conflicts(proof_only(fields), @groups(fields)).is_empty() {
     local = without(@candidates.keys(), fields).filter(field => @recording.is_local(field))
-    fields = @extend_greedily(fields + local, @candidates.size)
+    fields = @extend_greedily(fields + local, @candidates.size, edit memo)
   }
 
   @trim(fields)
 }
 
 // Keeps adding the most promising field, and never goes back to try another.
-fn Search.extend_greedily(self, start: [Field], max_steps: Size) -> List<Field> {
+fn Search.extend_greedily(self, start: [Field], max_steps: Size, edit memo: Memo) -> List<Field> {
   proved require every field in start { @candidates.has(field) }
+  proved require @are_groups_of(memo.groups, memo.fields)
+  claim @are_groups_of(memo.groups, memo.fields)
   claim every field in result { @candidates.has(field) }
   claim if max_steps >= @candidates.size { @meets_goal(result) }
 
@@ -501,9 +547,10 @@ fn Search.extend_greedily(self, start: [Field], max_steps: Size) -> List<Field> 
   var fields = copy start
   for added in 0..max_steps {
     invariant every field in fields { @candidates.has(field) }
+    invariant @are_groups_of(memo.groups, memo.fields)
     invariant all.count(field => fields.has(field)) >= added
 
-    trials = @extensions(fields, Set())
+    trials = @extensions(fields, Set(), edit memo)
     prove @meets_goal(fields) or any_leads_to(trials, all)
     best = trials.min_by(trial => trial.rank()) else break
     proof one_more_is_counted(all, fields, best.fields)

@@ -48,17 +48,22 @@ fn Search.needs_nearby(
   having = @recording.positions_with(field)
   for at, a in having {
     invariant every done in having[..at] {
-      every b in 0..@recording.calls.size { not @rests_on(kept, field, done, b) }
+      every b in 0..@recording.calls.size {
+        @recording.agree(field, done, b) or not @rests_on(kept, field, done, b)
+      }
     }
 
     (from, to) = @recording.window(a)
     for b in from..to {
-      invariant every done in from..b { not @rests_on(kept, field, a, done) }
+      invariant every done in from..b {
+        @recording.agree(field, a, done) or not @rests_on(kept, field, a, done)
+      }
 
       if shared.of[a] != shared.of[b] or not @recording.results_differ(a, b) { continue }
       if @finest.of[a] == @finest.of[b] { continue }
-      differing = differences(@recording.call_at(a), @recording.call_at(b))
-      if differing.all(other => other == field or not kept.has(other)) {
+      (first, second) = (@recording.call_at(a), @recording.call_at(b))
+      if first.value_of(field) == second.value_of(field) { continue }
+      if not differ_in_another(first, second, kept, field) {
         prove @rests_on(kept, field, a, b)
         return true
       }
