@@ -1,5 +1,7 @@
-import cachekey { Call, Field, Options, Report, audit }
-import ./samples { call }
+import cachekey { Call, Field, Options, Purge, Report, audit }
+import random
+import ./model
+import ./samples { all_fields, call, key_parts }
 
 fn tea(second: Int, parts: Str) -> Call {
   call(second, "path=/tea {parts}", "path=/tea {parts}", "Tea")
@@ -32,4 +34,95 @@ test "one part is dropped in place of three that earn as much" {
   report = audit(calls, 1m)
   expect report.current.hits == 1
   expect_just_dropped(report, :key("a"), 2)
+}
+
+test "a complete search has the fewest changes for the most hits" (seed: u64, trials: u8) {
+  calls = if each(true, false) { near_expiry(seed) } else { samples.generated(seed, :short) }
+  purges = samples.purges_for(calls, seed, has_purges: each(false, true))
+  ruled_out = samples.ruled_out_for(seed, rules_out: seed % 2 == 1)
+  full = audit(calls, lifetime, Options {}, purges, ruled_out)
+  expect full.search_end == :complete
+  hurried = audit(calls, lifetime, Options { max_trials: trials % 16 }, purges, ruled_out)
+  (proposal, waste) =
+    (best_proposal(calls, purges, full, ruled_out), best_waste(calls, purges, full))
+  for report in [full, hurried] {
+    if report.search_end is not :complete { continue }
+    expect report.proposals.first()
+        .map(each => (-each.recorded_hits, each.added.size + each.dropped.size))
+      == proposal
+    if report.waste.first() is some(first) {
+      expect (-first.replay.hits, first.parts.size) == waste
+    }
+  }
+}
+
+const lifetime = 3s
+
+// The most hits come first, and then the fewest changes.
+fn rank(calls: [Call], purges: [Purge], key: [Field], current: [Field]) -> (Int, Int) {
+  (
+    -model.hits(calls, key, lifetime, purges).0,
+    without(key, current).size + without(current, key).size,
+  )
+}
+
+fn best_proposal(
+  calls: [Call],
+  purges: [Purge],
+  report: Report,
+  ruled_out: [Field],
+) -> (Int, Int)? {
+  recorded = all_fields[key_parts.size..].filter(
+    field => calls.any(each => each.value_of(field) is not none)
+  )
+  additions = samples.subsets(model.allowed(recorded, ruled_out))
+  choices_of_parts(report)
+    .flat_map(parts => additions.map(added => parts + added))
+    .filter(key => model.is_safe(calls, key, lifetime, purges))
+    .map(key => rank(calls, purges, key, report.key_parts))
+    .min()
+}
+
+fn best_waste(calls: [Call], purges: [Purge], report: Report) -> (Int, Int)? {
+  missing = report.explanations.first() else []
+  repaired = report.key_parts + missing
+  choices_of_parts(report)
+    .filter(parts => model.separates_like(calls, parts + missing, repaired, lifetime, purges))
+    .map(parts => rank(calls, purges, parts + missing, repaired))
+    .min()
+}
+
+fn choices_of_parts(report: Report) -> List<List<Field>> {
+  samples.subsets(without(report.key_parts, report.kept_for_purges))
+    .map(parts => parts + report.kept_for_purges)
+}
+
+fn without(fields: [Field], others: [Field]) -> List<Field> {
+  fields.filter(field => not others.has(field))
+}
+
+// A few short runs of calls that outlast the lifetime. Most parts only set apart a run's first
+// calls or its last, so they often cost no hits alone and do together.
+fn near_expiry(seed: u64) -> List<Call> {
+  var rng = random.new(seed), calls = List<Call>()
+  for run in 0..rng.between(1, 3) {
+    (size, gap, page) = (rng.between(3, 6), rng.between(1, 2), rng.below(2))
+    cuts = ["a", "b", "c", "e", "f", "g"].map(
+      name => (name, if rng.chance(0.6) { rng.below(size) } else { 0 })
+    )
+    for at in 0..size {
+      parts = cuts.filter(cut => at < cut.1).map(cut => "{cut.0}=").join(" ")
+      edition = if rng.chance(0.05) { 1 } else { 0 }
+      calls.push(
+        call(
+          run * 10 + at * gap,
+          "page={page} {parts}",
+          "d={page}-{edition * rng.below(2)}",
+          "{page}-{edition}",
+        )
+      )
+    }
+  }
+
+  calls
 }
