@@ -33,6 +33,9 @@ parts with exactly that value.
 12. A single field that supplies what's missing and isn't ruled out is never passed over for a worse
     answer, even if a search is cut short. The first explanation ranks at least as high, and the
     first proposal earns at least as much as the current key plus that field.
+13. A search that says it's complete puts first the proposal with the most hits, and among those the
+    fewest changes. Likewise, nothing that could be listed as waste earns as many hits as the first
+    entry while dropping fewer parts.
 
 ## Other rules
 - Calls may be given in any order. Those with the same time are replayed in the order given.
@@ -62,6 +65,9 @@ parts with exactly that value.
 - A key part that costs no hits is never dropped or called waste, even if the recording never
   needed it.
 - Entries in `waste` are alternatives, and can't always be combined.
+- Choosing between key parts that only cost hits together is a search with `max_trials` of its own.
+  If those don't suffice, the report says that ties may be missing. A runner-up with fewer hits than
+  the best gets its parts back one at a time, so it may drop more than it has to.
 - The searches don't look for runners-up with under half the hits of the best. The current key plus
   the first explanation is always considered as a proposal.
 - A runner-up isn't proposed if it makes every change that a higher one does, or if it has fewer

@@ -151,9 +151,9 @@ A field is `:key(name)`, `:input(name)` or `:context(name)`, and a call is named
 | `conflicts` | Each key that maps to different results, with a cause and two calls that show it |
 | `unexplained` | Each set of identical inputs and context whose results conflict, under any key |
 | `explanations` | Small sets of fields, any one of which supplies what the key is missing |
-| `waste` | Key parts that only cost hits, once the first explanation is in the key |
-| `proposals` | Revised keys, best first, with `fields`, `added`, `dropped` and `recorded_hits` |
-| `search_end` | `:complete`, or `:best_only` if ties and runners-up may be missing, or `:cut_short` if better answers may be |
+| `waste` | Key parts that only cost hits, once the first explanation is in the key. The first entry has the most hits, and then the fewest parts |
+| `proposals` | Revised keys, by most hits and then fewest changes, with `fields`, `added`, `dropped` and `recorded_hits` |
+| `search_end` | `:complete`, or `:best_only` if ties and runners-up may be missing, even one with fewer changes, or `:cut_short` if better answers may be |
 | `kept_for_purges` | The parts of the current key that any purge names |
 | `removed_by_purges` | For each purge, in the order given, how many unexpired results it removed under the current key |
 | `ruled_out` | The ruled-out inputs and context that some call has |
@@ -170,7 +170,7 @@ No key can keep apart two calls with the same inputs, context and key, so **ther
 
 However few trials are allowed, the first explanation ranks at least as high as any single field that supplies what's missing and isn't ruled out. **A search that's cut short can still miss a set of two or more fields,** so rule out fields that you know to be noise, or allow more trials.
 
-`replay(calls, fields, lifetime)` tries any key on any recording, so use it to test a proposal on another day's calls. `call.key_from(fields)` gives a call's key. `audit` also takes `Options { max_results: 5, max_trials: 1000 }`, which limit the length of each of the three ranked lists, and the sets of fields that each search tries.
+`replay(calls, fields, lifetime)` tries any key on any recording, so use it to test a proposal on another day's calls. `call.key_from(fields)` gives a call's key. `audit` also takes `Options { max_results: 5, max_trials: 1000 }`, which limit the length of each of the three ranked lists, and the sets of fields that each search tries. A lower `max_results` gives exactly the first entries of the same lists.
 
 The cache that's modeled starts empty, never runs out of room and stores a result the moment that a call misses. An audit of a million calls with 17 fields each took 15 to 25 seconds and 3.3 GB, including the calls themselves. A search that uses all of its trials adds a minute or more at that size. 2,000 builds with a key part for each of 2,000 files took 3 seconds. With 100,000 purges by path, a million calls took up to 1.5 times as long to audit, and up to 1.7 times as long to replay.
 
@@ -199,6 +199,7 @@ The proofs stop at the `Report`, and are about the calls and purges that you pas
 **Only tested,** by examples and against a model that compares every pair of calls and tries every set of fields:
 - That a search with enough trials isn't cut short, and which runners-up it finds.
 - The order of each list, apart from the hits of the first proposal and of the first entry in `waste`. That includes which explanation comes first, and that no single field which supplies what's missing is passed over for a worse one.
+- That a complete search has no key with the first proposal's hits and fewer changes, and no waste with the first entry's hits and fewer parts.
 - That no entry is repeated.
 - That `max_results` only shortens the lists, whatever `max_trials` is.
 - That work grows in step with the recording, even if the results depend on thousands of fields, as in a build cache, or there are many names that few calls have, such as cache busters. It can still grow faster if one key is busy throughout and those names are on the calls that miss, or if many calls share each name and the lifetime spans much of the recording. Purges may name thousands of different sets of parts. They only make it grow faster if keys have dozens of optional parts with few values, so that each call comes close to matching many purges.

@@ -1,11 +1,11 @@
 // Proposes keys that join no conflicting calls, and that stay close to the current one.
 
 import ./call { Call, Field, in_order, without }
+import ./free_parts { is_restored, restore_best, with_free_parts }
 import ./purge { Purge }
 import ./recording { Recording }
 import ./rules { Policy, avoids, has_all, is_safe, recorded_hits }
-import ./search { Answers, Options, ResultCount, Search }
-import ./waste { with_free_parts }
+import ./search { Answers, Options, ResultCount, Search, least_complete }
 
 // A key that joins no two recorded calls with different results less than a lifetime apart, unless
 // a purge comes between them. That says nothing about calls that weren't recorded.
@@ -102,6 +102,7 @@ pub fn propose(
   if recording.joins_a_conflict(repaired) { return Answers { items: [], end: :complete } }
   search = safe_key_search(recording, ruled_out, proof_only(repaired))
   smallest = search.run(options.max_trials)
+  best = restore_best(recording, [], smallest.items, options.max_trials)
   var drafts: List<Proposal> = [draft(recording, repaired)]
   for at, fields in smallest.items {
     invariant at == 0 or search.hits_with(smallest.items[0]) <= drafts[1].recorded_hits
@@ -112,7 +113,8 @@ pub fn propose(
       each.is_true_with(recording.calls, recording.key_parts, recording.lifetime, recording.purges)
     }
 
-    next = draft(recording, closest_key(search, fields))
+    restored = best.get(at)?.key else with_free_parts(recording, fields)
+    next = draft(recording, closest_key(search, fields, restored))
     prove avoids(next.fields, ruled_out)
     drafts.push(next)
   }
@@ -132,7 +134,11 @@ pub fn propose(
     safe_key_is_within_limit(search, ruled_out, key, search.hits_with(smallest.items[0]))
   }
 
-  Answers { items: worth_listing(drafts, options.max_results), end: smallest.end }
+  changes = drafts[0].change_count()
+  is_settled =
+    best.all(each => changes <= without(each.key, recording.key_parts).size + each.min_dropped)
+  end = least_complete(smallest.end, if is_settled { :complete } else { :best_only })
+  Answers { items: worth_listing(drafts, options.max_results), end }
 }
 
 // Its goal is to keep every conflict apart, which is possible since one key does.
@@ -240,22 +246,25 @@ spec fn stand_ins(
   fields.filter(each => key.has(each) or any field in key { recording.are_alike(each, field) })
 }
 
-// Moves a safe key toward the current one, as far as it can go without losing hits.
-fn closest_key(search: Search, fields: [Field]) -> List<Field> {
+// Moves a safe key toward the current one, as far as it can go without losing hits. It starts with
+// its free parts put back.
+fn closest_key(search: Search, fields: [Field], start: [Field]) -> List<Field> {
   proved require is_for_safe_keys(search) and search.is_enough(fields)
+  proved require is_restored(search.recording, start, fields)
   spec recording = search.recording
   claim recording.is_safe(result) and recording.lacks_only_costly(result, recording.key_parts)
   claim recording.hits_with(fields) <= recording.hits_with(result)
   claim every field in result { fields.has(field) or field is :key(_) }
 
-  var key = copy fields, added = fields.filter(field => field is not :key(_))
+  var restored = copy start, added = fields.filter(field => field is not :key(_))
   loop {
-    invariant search.meets_goal(key) and recording.hits_with(fields) <= recording.hits_with(key)
-    invariant every field in key { fields.has(field) or field is :key(_) }
+    invariant search.meets_goal(restored)
+      and recording.lacks_only_costly(restored, recording.key_parts)
+    invariant recording.hits_with(fields) <= recording.hits_with(restored)
+    invariant every field in restored { fields.has(field) or field is :key(_) }
     decreases added.size
 
     // Putting parts back can make an added field needless, and removing that can free more parts.
-    restored = with_free_parts(search.recording, key)
     key = search.without_needless(restored, added)
     proof recording.more_fields_earn_no_more(restored, key)
     proof recording.more_fields_lack_only_costly(key, restored, recording.key_parts)
@@ -263,6 +272,7 @@ fn closest_key(search: Search, fields: [Field]) -> List<Field> {
     still_added = without(added, removed)
     if still_added.size == added.size { return key }
     added = still_added
+    restored = with_free_parts(search.recording, key)
   }
 }
 

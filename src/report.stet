@@ -24,10 +24,12 @@ pub data Report {
   // conflict that's caused by a missing input, and needs all of its fields to do so. There are none
   // if that can't be done without a ruled-out field, and then there's no waste or proposal either.
   explanations: List<List<Field>>,
-  // Alternative sets of key parts that only cost hits, with the largest gain first.
+  // Alternative sets of key parts that only cost hits, with the largest gain first. If the search
+  // was complete, no smaller set gains as much as the first.
   waste: List<Waste>,
-  // Revised keys, with the most hits first. There are none exactly when two conflicting calls with
-  // one key differ only in ruled-out fields, or not at all, since no key can then keep them apart.
+  // Revised keys, with the most hits first, and then the fewest changes. There are none exactly
+  // when two conflicting calls with one key differ only in ruled-out fields, or not at all, since
+  // no key can then keep them apart.
   proposals: List<Proposal>,
   // How far the least complete of the searches got.
   search_end: SearchEnd,

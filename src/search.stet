@@ -43,7 +43,8 @@ pub data Options {
 pub type SearchEnd =
   // It didn't need more trials.
   | complete
-  // No answer has more hits than the first, but some ties and runners-up may be missing.
+  // No answer has more hits than the first, but some ties and runners-up may be missing. So one
+  // with as many hits might make fewer changes.
   | best_only
   // There may be better answers than any that was found.
   | cut_short

@@ -1,11 +1,12 @@
 // Finds the parts of the current key that only cost hits.
 
 import ./call { Call, Field, in_order, without }
+import ./free_parts { is_restored, restore_best, with_free_parts }
 import ./purge { Purge }
 import ./recording { Recording }
 import ./replay { Replay, replay }
 import ./rules { Policy, are_in_conflict, has_all, joins, recorded_hits }
-import ./search { Answers, CountedHits, Options, Search }
+import ./search { Answers, CountedHits, Options, Search, least_complete }
 
 // Key parts that can be dropped together for more hits, without adding a conflict. It's judged with
 // the report's first explanation added to the key, if there is one. Otherwise a missing input would
@@ -113,8 +114,9 @@ proof fn spans_hold_the_conflicts(recording: Recording, revised: [Field], before
   }
 }
 
-// Returns alternatives, with the most hits first. Two of them can't always be combined, since each
-// may rely on a part that the other drops.
+// Returns alternatives, with the most hits first. Of those with the most, the first drops the
+// fewest parts. Two of them can't always be combined, since each may rely on a part that the other
+// drops.
 pub fn find_waste(recording: Recording, missing: [Field], options: Options) -> Answers<Waste> {
   claim every each in result.items { has_all(each.revised_key, recording.purged_parts) }
   claim every each in result.items {
@@ -141,16 +143,24 @@ pub fn find_waste(recording: Recording, missing: [Field], options: Options) -> A
   search = Search(recording, missing, recording.key_parts, counted)
   prove search.counts_all_hits()
   needed = search.run(options.max_trials)
+  best = restore_best(recording, missing, needed.items, options.max_trials)
+  dropped_counts = best.map(each => without(recording.key_parts, each.key).size)
+  var order = List.filled_by(needed.items.size, at => at)
+  if dropped_counts.find_min_by(count => count) is some(at) { order.insert(0, order.remove(at)) }
+  prove order[0] < best.size
   var found = List<Waste>()
   spec before = recording.hits_with(recording.key_parts + missing)
-  for at, fields in needed.items {
-    invariant at == 0
+  proof recording.more_fields_earn_no_more(missing + needed.items[0], needed.items[0] + missing)
+  for done, at in order {
+    invariant done == 0
       or search.hits_with(needed.items[0]) <= (found.first()?.replay.hits else before)
 
     if found.size == options.max_results { break }
+    fields = needed.items[at]
     proof goal_is_to_add_no_conflict(search, fields)
-    proof recording.more_fields_earn_no_more(missing + fields, fields + missing)
-    waste = waste_outside(recording, fields, missing) else continue
+    restored = best.get(at)?.key else with_free_parts(recording, fields + missing)
+    waste =
+      waste_outside(recording, restored, proof_only(fields), proof_only(missing)) else continue
     if not found.any(other => other.parts == waste.parts) { found.push(waste) }
   }
 
@@ -172,7 +182,11 @@ pub fn find_waste(recording: Recording, missing: [Field], options: Options) -> A
     recording.more_fields_earn_no_more(kept + missing, missing + kept)
   }
 
-  Answers { items: found, end: needed.end }
+  is_settled = dropped_counts.min() == best.map(each => each.min_dropped).min()
+  Answers {
+    items: found,
+    end: least_complete(needed.end, if is_settled { :complete } else { :best_only }),
+  }
 }
 
 proof fn goal_is_to_add_no_conflict(search: Search, fields: [Field]) {
@@ -195,10 +209,16 @@ proof fn goal_is_to_add_no_conflict(search: Search, fields: [Field]) {
   }
 }
 
-// Takes the parts that are needed, and returns the others that cost hits, if there are any.
-fn waste_outside(recording: Recording, needed: [Field], missing: [Field]) -> Waste? {
+// Takes the parts that are needed with the free ones put back, and returns the rest, if any.
+fn waste_outside(
+  recording: Recording,
+  restored: [Field],
+  needed: ProofOnly<List<Field>>,
+  missing: ProofOnly<List<Field>>,
+) -> Waste? {
   spec repaired = recording.key_parts + missing
   proved require has_all(recording.key_parts, needed)
+    and is_restored(recording, restored, needed + missing)
   proved require adds_none_in_spans(recording, needed + missing, repaired)
   claim if result is some(waste) { has_all(waste.revised_key, recording.purged_parts) }
   claim if result is some(waste) {
@@ -210,7 +230,6 @@ fn waste_outside(recording: Recording, needed: [Field], missing: [Field]) -> Was
   claim recording.hits_with(needed + missing)
     <= (result?.replay.hits else recording.hits_with(repaired))
 
-  restored = with_free_parts(recording, needed + missing)
   kept = in_order(restored)
   parts = without(recording.key_parts, kept)
   proof recording.more_fields_earn_no_more(restored, kept)
@@ -225,39 +244,4 @@ fn waste_outside(recording: Recording, needed: [Field], missing: [Field]) -> Was
   proof spans_hold_the_conflicts(recording, kept, repaired)
   proof recording.more_fields_earn_no_more(repaired, kept + [parts[0]])
   Waste { parts, replay: replay(recording, kept), revised_key: kept }
-}
-
-// Adds back each part of the current key that costs no hits. A tenant or a version may never vary
-// in the recording and still matter, so nothing is dropped unless there's something to gain.
-pub fn with_free_parts(recording: Recording, fields: [Field]) -> List<Field> {
-  claim has_all(result, fields)
-  claim every field in result { fields.has(field) or recording.key_parts.has(field) }
-  claim recording.hits_with(result) == recording.hits_with(fields)
-  claim recording.lacks_only_costly(result, recording.key_parts)
-
-  lacking = without(recording.key_parts, fields)
-  common = lacking.filter(part => not recording.is_rare(part))
-  var kept = copy fields, groups = recording.groups(fields)
-  hits = recording.hits(groups)
-  proof recording.hits_are_exact(groups, fields)
-  for at, part in common {
-    invariant has_all(kept, fields)
-    invariant every field in kept { fields.has(field) or recording.key_parts.has(field) }
-    invariant recording.are_groups_of(groups, kept) and recording.hits_with(kept) == hits
-    invariant recording.lacks_only_costly(kept, common[..at])
-
-    finer = recording.split(groups, part)
-    spec more = kept + [part]
-    proof recording.hits_are_exact(finer, more)
-    proof recording.more_fields_earn_no_more(more, kept)
-    proof recording.more_fields_lack_only_costly(more, kept, common[..at])
-    if recording.hits(finer) == hits {
-      kept.push(part)
-      groups = finer
-    }
-  }
-
-  restored = recording.with_free_rare(kept, lacking.filter(part => recording.is_rare(part)))
-  proof recording.more_fields_lack_only_costly(restored, kept, common)
-  restored
 }

@@ -36,6 +36,25 @@ test "one part is dropped in place of three that earn as much" {
   expect_just_dropped(report, :key("a"), 2)
 }
 
+test "ties may be missing if the trials don't suffice to find the fewest changes" {
+  report = audit(campaigns("campaign"), 1m, Options { max_trials: 0 })
+  expect report.search_end == :best_only and report.proposals[0].recorded_hits == 1
+}
+
+test "hundreds of separate choices between cache busters are settled with a few trials" {
+  calls = List.filled_by(600, index => {
+    page = index / 3
+    busters = ["b{page}= c{page}=", "", "a{page}="][index % 3]
+    call(index % 3 * 50, "page={page} {busters}", "", "{page}")
+  })
+
+  report = audit(calls, 1m, Options { max_trials: 10 })
+  last_ones = Set.of(List.filled_by(200, page => Field.key("a{page}")))
+  expect report.search_end == :complete and report.proposals[0].recorded_hits == 200
+  expect Set.of(report.proposals[0].dropped) == last_ones
+    and Set.of(report.waste[0].parts) == last_ones
+}
+
 test "a complete search has the fewest changes for the most hits" (seed: u64, trials: u8) {
   calls = if each(true, false) { near_expiry(seed) } else { samples.generated(seed, :short) }
   purges = samples.purges_for(calls, seed, has_purges: each(false, true))

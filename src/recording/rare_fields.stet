@@ -69,6 +69,38 @@ pub fn Recording.with_free_rare(self, key: [Field], fields: [Field]) -> List<Fie
   kept
 }
 
+// Returns the fields that would each cost hits, if it alone were added to the key.
+pub fn Recording.costly_among(self, key: [Field], fields: [Field]) -> List<Field> {
+  groups = @groups(key)
+  hits = @hits(groups)
+  var costly = fields.filter(field => not @is_rare(field) and @hits(@split(groups, field)) < hits)
+  rare = fields.filter(field => @is_rare(field))
+  if rare.is_empty() { return costly }
+  labels = @labels(key)
+  baseline = @baseline(labels, proof_only(key))
+  for field in rare {
+    if @costs_hits(field, baseline, labels.of, proof_only(key)) { costly.push(field) }
+  }
+
+  costly
+}
+
+// Returns the calls of each of the key's bursts that would lose hits if all the fields were added.
+pub fn Recording.bursts_that_lose(self, key: [Field], fields: [Field]) -> List<List<Size>> {
+  claim every burst in result {
+    every position in burst { position < @calls.size }
+  }
+
+  before = @baseline(@labels(key), proof_only(key))
+  positions = List.filled_by(@calls.size, position => Size(position))
+  prove every position in 0..@calls.size { positions.has(position) }
+  more = key + fields
+  after = Set.of(@misses_among(positions, @labels(more).of, Map(), proof_only(more)))
+  before.by_burst.values().filter(burst => {
+    burst.count(each => after.has(each)) > burst.count(each => before.misses.has(each))
+  })
+}
+
 // What the cache did under the key, before any field was added.
 type Baseline {
   key: ProofOnly<List<Field>>,
