@@ -1,11 +1,7 @@
 # Notes
 
 ## Open questions about the spec
-- What should an audit report when two conflicting calls share a key, and differ only in ruled-out
-  fields? The ticket that added ruling out doesn't say. For now it's still a missing input, and
-  there are no explanations, no proposals (rule 1) and no waste (rule 5, since the missing input
-  can't be put in the key). The summary says why. The alternative is to explain just the other
-  conflicts, and to judge waste with a key that's known to give wrong answers.
+None.
 
 ## Rules that must always hold
 Two calls *conflict* if they had different results less than a lifetime apart, and no purge that
@@ -91,6 +87,8 @@ parts with exactly that value.
   and with any repeats. Naming a key part, or a field that no call has, does nothing.
 - Explanations and proposals are chosen and ranked among the fields that aren't ruled out, so "the
   best" above is the best of those.
+- Two conflicting calls that share a key and differ only in ruled-out fields are a missing input,
+  with no explanation, waste or proposal.
 - The report lists each ruled-out field that some call has once, with inputs before context and each
   kind by name. A summary names them on one line, and only if there are some.
 - A summary shows the values of conflicting keys, but no other values and no results. It writes

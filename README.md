@@ -172,7 +172,7 @@ However few trials are allowed, the first explanation ranks at least as high as 
 
 `replay(calls, fields, lifetime)` tries any key on any recording, so use it to test a proposal on another day's calls. `call.key_from(fields)` gives a call's key. `audit` also takes `Options { max_results: 5, max_trials: 1000 }`, which limit the length of each of the three ranked lists, and the sets of fields that each search tries. A lower `max_results` gives exactly the first entries of the same lists.
 
-The cache that's modeled starts empty, never runs out of room and stores a result the moment that a call misses. An audit of a million calls with 17 fields each took 15 to 25 seconds and 3.3 GB, including the calls themselves. A search that uses all of its trials adds a minute or more at that size. 2,000 builds with a key part for each of 2,000 files took 3 seconds. With 100,000 purges by path, a million calls took up to 1.5 times as long to audit, and up to 1.7 times as long to replay.
+The cache that's modeled starts empty, never runs out of room and stores a result the moment that a call misses. An audit of a million calls with 17 fields each took 15 to 25 seconds and 3.3 GB, including the calls themselves. A search that uses all of its trials adds a minute or more at that size. 2,000 builds with a key part for each of 2,000 files took 3 seconds. Memory can grow with the square of the fields in which two conflicting calls differ, so that 8,000 of them take over 2 GB. With 100,000 purges by path, a million calls took up to 1.5 times as long to audit, and up to 1.7 times as long to replay.
 
 ## What's proved and what's tested
 Two calls *conflict* if they have different results less than a lifetime apart, and no purge that covers the earlier one comes between them. A key *joins* two calls if it's the same for both, and it's *safe* if it joins no two that conflict. So a safe key can still join calls with different results that are a lifetime or more apart. In a quiet recording, it may drop a part that matters, such as the user.
