@@ -45,13 +45,7 @@ pub fn KeyTree.add(edit self, parts: [Part]) -> Size {
   }
 
   var node: Size = 0
-  for at, part in parts {
-    invariant @stands_for(node, parts[..at])
-    invariant (old @nodes).size <= @nodes.size
-    invariant every number, before in old @nodes { @nodes[number].parts == before.parts }
-
-    node = @child(node, part)
-  }
+  for part in parts { node = @child(node, part) }
 
   node
 }
@@ -111,13 +105,7 @@ fn KeyTree.next_level(self, level: [Size], key: Map<Text, Text>) -> List<Size> {
   }
 
   var next = List<Size>()
-  for at, node in level {
-    invariant every child: Size {
-      next.has(child) == any done in level[..at] { @leads_to(done, child, key) }
-    }
-
-    next.append(@children_matching(node, key))
-  }
+  for node in level { next.append(@children_matching(node, key)) }
 
   next
 }

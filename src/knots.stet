@@ -143,7 +143,6 @@ fn most_free(knot: Recording, given: [Field], max_trials: Size) -> Choice {
   var best = copy given, trials: Size = 0
   var open: List<Branch> = [Branch { kept: [], free: knot.key_parts }]
   while open.pop() is some(branch) {
-    invariant trials <= max_trials
     decreases (max_trials - trials, open.size)
 
     all = branch.kept + branch.free

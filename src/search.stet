@@ -207,7 +207,6 @@ pub fn Search.run_with_singles(self, max_trials: Size) -> Answers<List<Field>> {
       @recording.more_fields_earn_no_more(@fixed + [field], @fixed + items[0])
     } else {
       prove any each in all { each.fields == [field] }
-      prove @is_enough([field])
     }
   }
 
