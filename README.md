@@ -190,7 +190,7 @@ The claims are in cachekey.stet, and the definitions that they share are in src/
 - **Ruled-out fields.** No explanation, entry in `waste` or proposal uses one, even if a search is cut short, and `ruled_out` has exactly those that some call has. Ruling fields out doesn't change the current key's hits, which keys have a missing input or an unexplained conflict, or which calls are unexplained.
 - **Hit counts.** The hits and wrong hits in `current`, in `waste` and from `replay` are exactly those of the modeled cache, with the purges that work under that key. If the key isn't safe, the count comes with two conflicting calls that it joins. `key_parts` joins exactly the calls whose recorded keys are equal.
 - **Single fields.** However few trials are allowed, the first proposal earns at least as much as the current key plus any one field that makes it safe and isn't ruled out.
-- **Nothing better is left out** of the proposals or the waste, among keys that keep the parts in `kept_for_purges` and have no ruled-out field. This isn't promised if `search_end` is `:cut_short`, when an answer of two or more fields can be missed, and the rest can be far from the best.
+- **Nothing better is left out** of the proposals or the waste, among keys that keep the parts in `kept_for_purges` and have no ruled-out field. This isn't promised if `search_end` is `:cut_short`, when the answers can be far from the best.
   - No safe key earns more hits than the first proposal.
   - No way of dropping parts without a new conflict earns more than the first entry in `waste`. If there's no entry, there's nothing to gain, unless a missing input has no explanation, since waste isn't judged then.
 
