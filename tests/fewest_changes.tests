@@ -1,7 +1,7 @@
 import cachekey { Call, Field, Options, Purge, Report, audit }
 import random
 import ./model
-import ./samples { all_fields, call, key_parts }
+import ./samples { all_fields, call, key_parts, purge, values }
 
 fn tea(second: Int, parts: Str) -> Call {
   call(second, "path=/tea {parts}", "path=/tea {parts}", "Tea")
@@ -25,6 +25,28 @@ fn campaigns(name: Str) -> List<Call> {
 test "a region and a tenant aren't dropped where the campaign earns as much, whatever its name" {
   name = each("campaign", "utm_campaign")
   expect_just_dropped(audit(campaigns(name), 1m), :key(name), 1)
+}
+
+test "a region and a tenant are dropped if the campaign is kept for purges" {
+  report = audit(campaigns("campaign"), 1m, purges: [purge(200, "campaign=poster")])
+  dropped: List<Field> = [:key("region"), :key("tenant")]
+  expect report.removed_by_purges == [0] and report.kept_for_purges == [:key("campaign")]
+  expect report.proposals.map(each => (each.added.size, each.dropped, each.recorded_hits))
+    == [(0, dropped, 1)]
+  expect report.waste.map(each => (each.parts, each.replay.hits)) == [(dropped, 1)]
+  expect report.search_end == :complete
+}
+
+test "just the campaign is dropped when a missing input has to be added too" {
+  pot = "path=/pot campaign=mail region=a tenant=a"
+  calls = campaigns("campaign").map(each => Call { ..each, context: values("language=en") })
+    + [call(0, pot, pot, "Pot", "language=en"), call(1, pot, pot, "Théière", "language=fr")]
+  report = audit(calls, 1m)
+  expect report.explanations == [[:context("language")]]
+  expect report.waste.map(each => each.parts) == [[:key("campaign")]]
+  expect report.proposals.map(each => (each.added, each.dropped, each.recorded_hits))
+    == [([:context("language")], [:key("campaign")], 1)]
+  expect report.search_end == :complete
 }
 
 test "one part is dropped in place of three that earn as much" {
