@@ -121,7 +121,7 @@ pub fn find_conflicts(recording: Recording) -> List<Conflict> {
 
   claim lists_every_conflict(result, recording.calls, recording.policy())
 
-  keys = recording.value_labels(recording.key_parts)
+  keys = recording.labels_across_purges(recording.key_parts)
   proof key_parts_make_the_key(recording.calls, recording.key_parts)
   proof purges_divide_keys(recording, keys)
   examples = find_examples(recording, keys)
@@ -146,7 +146,8 @@ pub fn find_conflicts(recording: Recording) -> List<Conflict> {
     prove if recording.call_at(a).key == recording.call_at(b).key
         and recording.results_differ(a, b) {
       any entry, pair in examples {
-        entry.0 == key and (not recording.conflict(a, b) or entry.1 == cause_at(recording, a, b))
+        entry.0 == key
+          and (not recording.conflict_despite_purges(a, b) or entry.1 == cause_at(recording, a, b))
       }
     }
   }
@@ -160,7 +161,8 @@ proof fn causes_by_position(recording: Recording, a: Size, b: Size) {
 
   spec first = recording.calls[recording.indexes[a]]
   spec second = recording.calls[recording.indexes[b]]
-  claim recording.conflict(a, b) == are_in_conflict(first, second, recording.policy())
+  claim recording.conflict_despite_purges(a, b)
+    == are_in_conflict(first, second, recording.policy())
   claim if first.result != second.result {
     cause_at(recording, a, b) == cause_of(first, second, recording.policy())
   }
@@ -195,10 +197,11 @@ spec fn are_divided_by_spans(recording: Recording, keys: Labels) -> Bool {
   every a, key in keys.of {
     every b, other in keys.of {
       if key == other {
-        recording.conflict(a, b) == (recording.would_conflict(a, b) and recording.joins([], a, b))
+        recording.conflict_despite_purges(a, b)
+            == (recording.conflict_unless_purged(a, b) and recording.share_a_span(a, b))
           and every between in a..=b {
-            if keys.of[between] == key and recording.joins([], a, b) {
-              recording.joins([], a, between)
+            if keys.of[between] == key and recording.share_a_span(a, b) {
+              recording.share_a_span(a, between)
             }
           }
       }
@@ -221,7 +224,9 @@ proof fn purges_divide_keys(recording: Recording, keys: Labels) {
   prove every a, key in keys.of {
     every b in 0..keys.of.size {
       every between in a..=b {
-        if keys.of[between] == key and recording.joins([], a, b) { recording.joins([], a, between) }
+        if keys.of[between] == key and recording.share_a_span(a, b) {
+          recording.share_a_span(a, between)
+        }
       }
     }
   } by {
@@ -253,8 +258,8 @@ fn find_examples(recording: Recording, keys: Labels) -> Examples {
       examples.has((keys.of[done.later], cause_at(recording, done.earlier, done.later)))
     }
 
-    prove recording.conflict(pair.earlier, pair.later)
-      == (recording.would_conflict(pair.earlier, pair.later)
+    prove recording.conflict_despite_purges(pair.earlier, pair.later)
+      == (recording.conflict_unless_purged(pair.earlier, pair.later)
         and not recording.is_purged(pair.earlier, pair.later))
     cause: Cause = if not recording.is_within_lifetime(pair.earlier, pair.later) {
       :expiry
@@ -285,13 +290,13 @@ fn find_examples(recording: Recording, keys: Labels) -> Examples {
 
     prove every pair in identical_changes {
       if is_change(recording, keys, a, b)
-          and recording.conflict(a, b)
+          and recording.conflict_despite_purges(a, b)
           and a <= pair.earlier
           and pair.later <= b
           and keys.of[pair.later] == key {
-        recording.joins([], a, pair.earlier)
-          and recording.joins([], a, pair.later)
-          and recording.conflict(pair.earlier, pair.later)
+        recording.share_a_span(a, pair.earlier)
+          and recording.share_a_span(a, pair.later)
+          and recording.conflict_despite_purges(pair.earlier, pair.later)
       }
     }
   }
@@ -312,10 +317,10 @@ fn find_examples(recording: Recording, keys: Labels) -> Examples {
 // Takes the positions of two calls with different results.
 spec fn cause_at(recording: Recording, a: Int, b: Int) -> Cause {
   is_identical = recording.inputs.of.get(a) == recording.inputs.of.get(b)
-  if recording.conflict(a, b) {
+  if recording.conflict_despite_purges(a, b) {
     if is_identical { :unexplained } else { :missing_input }
   } else if is_identical {
-    if recording.would_conflict(a, b) { :purged } else { :expiry }
+    if recording.conflict_unless_purged(a, b) { :purged } else { :expiry }
   } else {
     :undecided
   }
@@ -350,7 +355,11 @@ spec fn covers(recording: Recording, keys: Labels, examples: Examples, causes: [
     every b in 0..keys.of.size {
       cause = cause_at(recording, a, b)
       if is_change(recording, keys, a, b) and causes.has(cause) {
-        if recording.conflict(a, b) { examples.has((key, cause)) } else { has_key(examples, key) }
+        if recording.conflict_despite_purges(a, b) {
+          examples.has((key, cause))
+        } else {
+          has_key(examples, key)
+        }
       }
     }
   }

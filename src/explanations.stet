@@ -110,7 +110,7 @@ pub fn find_explanations(
 fn can_supply_missing(recording: Recording, fields: [Field]) -> Bool {
   claim result == supplies_missing(recording.calls, fields, recording.policy())
 
-  groups = recording.groups(recording.key_parts + fields)
+  groups = recording.groups_in_spans(recording.key_parts + fields)
   proof separable_conflicts_are_missing(recording, groups, fields)
   recording.separable_conflicts(groups, recording.inputs).is_empty()
 }
@@ -165,13 +165,14 @@ proof fn missing_input_by_position(recording: Recording, a: Int, b: Int) {
   spec first = recording.calls[recording.indexes[a]]
   spec second = recording.calls[recording.indexes[b]]
   claim is_missing_input(first, second, recording.policy())
-    == (recording.would_conflict(a, b)
-      and recording.joins(recording.key_parts, a, b)
+    == (recording.conflict_unless_purged(a, b)
+      and recording.joins_in_span(recording.key_parts, a, b)
       and recording.inputs.of[a] != recording.inputs.of[b])
 
   key_parts_make_the_key(recording.calls, recording.key_parts)
   recording.conflicts_by_position()
-  prove (recording.would_conflict(a, b) and recording.joins(recording.key_parts, a, b))
+  prove (recording.conflict_unless_purged(a, b)
+      and recording.joins_in_span(recording.key_parts, a, b))
     == (are_in_conflict(first, second, recording.policy()) and first.key == second.key)
 }
 

@@ -46,7 +46,7 @@ pub fn restore_best(
   for at, answer in answers {
     invariant best.size == at and (at == 0 or most_hits == recording.hits_with(answers[0] + fixed))
 
-    groups = recording.groups(answer + fixed)
+    groups = recording.groups_in_spans(answer + fixed)
     proof recording.hits_are_exact(groups, answer + fixed)
     hits = recording.hits(groups)
     if at > 0 and hits != most_hits { break }
@@ -87,7 +87,7 @@ fn with_free(recording: Recording, fields: [Field], parts: [Field]) -> List<Fiel
 
   lacking = without(parts, fields)
   common = lacking.filter(part => not recording.is_rare(part))
-  var kept = copy fields, groups = recording.groups(fields)
+  var kept = copy fields, groups = recording.groups_in_spans(fields)
   hits = recording.hits(groups)
   proof recording.hits_are_exact(groups, fields)
   for at, part in common {

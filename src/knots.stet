@@ -139,7 +139,7 @@ type Choice { kept: List<Field>, is_sure: Bool, trials: Size }
 fn most_free(knot: Recording, given: [Field], max_trials: Size) -> Choice {
   claim result.trials <= max_trials
 
-  hits = knot.hits(knot.groups(with_burst([])))
+  hits = knot.hits(knot.groups_in_spans(with_burst([])))
   var best = copy given, trials: Size = 0
   var open: List<Branch> = [Branch { kept: [], free: knot.key_parts }]
   while open.pop() is some(branch) {
@@ -149,7 +149,7 @@ fn most_free(knot: Recording, given: [Field], max_trials: Size) -> Choice {
     if all.size <= best.size { continue }
     if trials == max_trials { return Choice { kept: best, is_sure: false, trials } }
     trials += 1
-    if knot.hits(knot.groups(with_burst(all))) == hits {
+    if knot.hits(knot.groups_in_spans(with_burst(all))) == hits {
       best = all
     } else if branch.free.first() is some(next) {
       (more, rest) = (branch.kept + [next], branch.free[1..])

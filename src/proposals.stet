@@ -165,7 +165,7 @@ spec fn is_for_safe_keys(search: Search) -> Bool {
   search.fixed.is_empty() and every a in 0..search.recording.calls.size {
     every b in 0..search.recording.calls.size {
       search.must_separate(a, b)
-        == (search.recording.would_conflict(a, b) and search.recording.joins([], a, b))
+        == (search.recording.conflict_unless_purged(a, b) and search.recording.share_a_span(a, b))
     }
   }
 }
@@ -231,7 +231,7 @@ spec fn stand_ins(
   claim has_all(fields, result)
   claim every a in 0..recording.calls.size {
     every b in 0..recording.calls.size {
-      recording.joins(result, a, b) == recording.joins(key, a, b)
+      recording.joins_in_span(result, a, b) == recording.joins_in_span(key, a, b)
     }
   } by {
     prove every field in key {
@@ -285,7 +285,7 @@ fn draft(recording: Recording, key: [Field]) -> Proposal {
   )
 
   fields = in_order(key)
-  groups = recording.groups(fields)
+  groups = recording.groups_in_spans(fields)
   proof recording.hits_are_exact(groups, fields)
   proof recording.safe_by_position(fields)
   proof recording.more_fields_earn_no_more(key, fields)

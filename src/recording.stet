@@ -153,12 +153,14 @@ pub fn Recording.new(calls: [Call], lifetime: Lifetime, purges: [Purge]) -> Reco
 
 pub spec fn Recording.policy(self) -> Policy { Policy { lifetime: @lifetime, purges: @purges } }
 
+// The calls at these positions agree on the parts that purges name, with no purge between them.
+pub spec fn Recording.share_a_span(self, a: Int, b: Int) -> Bool {
+  0 <= a < @calls.size and 0 <= b < @calls.size and @spans.of[a] == @spans.of[b]
+}
+
 // The calls at these positions are in one span, and would share a key made of these fields.
-pub spec fn Recording.joins(self, fields: [Field], a: Int, b: Int) -> Bool {
-  0 <= a < @calls.size
-    and 0 <= b < @calls.size
-    and @spans.of[a] == @spans.of[b]
-    and joins(fields, @calls[@indexes[a]], @calls[@indexes[b]])
+pub spec fn Recording.joins_in_span(self, fields: [Field], a: Int, b: Int) -> Bool {
+  @share_a_span(a, b) and joins(fields, @calls[@indexes[a]], @calls[@indexes[b]])
 }
 
 pub spec fn Recording.agree(self, field: Field, a: Int, b: Int) -> Bool {
@@ -169,7 +171,7 @@ pub spec fn Recording.agree(self, field: Field, a: Int, b: Int) -> Bool {
 
 // The calls at these positions have different results, less than a lifetime apart. So they conflict
 // unless a purge comes between them, which it can't within a span.
-pub spec fn Recording.would_conflict(self, a: Int, b: Int) -> Bool {
+pub spec fn Recording.conflict_unless_purged(self, a: Int, b: Int) -> Bool {
   0 <= a < @calls.size
     and 0 <= b < @calls.size
     and @results.of[a] != @results.of[b]
@@ -177,15 +179,18 @@ pub spec fn Recording.would_conflict(self, a: Int, b: Int) -> Bool {
     and @times[b] - @times[a] < @lifetime
 }
 
-pub spec fn Recording.conflict(self, a: Int, b: Int) -> Bool {
-  @would_conflict(a, b)
+// They conflict in the full sense of `are_in_conflict`, since no purge comes between them.
+pub spec fn Recording.conflict_despite_purges(self, a: Int, b: Int) -> Bool {
+  @conflict_unless_purged(a, b)
     and not is_purged_between(@purges, @calls[@indexes[a]], @calls[@indexes[b]])
     and not is_purged_between(@purges, @calls[@indexes[b]], @calls[@indexes[a]])
 }
 
 pub spec fn Recording.is_safe(self, fields: [Field]) -> Bool {
   every a in 0..@calls.size {
-    every b in 0..@calls.size { not (@would_conflict(a, b) and @joins(fields, a, b)) }
+    every b in 0..@calls.size {
+      not (@conflict_unless_purged(a, b) and @joins_in_span(fields, a, b))
+    }
   }
 }
 
@@ -196,7 +201,7 @@ pub proof fn Recording.safe_by_position(self, fields: [Field]) {
   prove every a, first in @indexes {
     every b, second in @indexes {
       if has_all(fields, @purged_parts) {
-        (@would_conflict(a, b) and @joins(fields, a, b))
+        (@conflict_unless_purged(a, b) and @joins_in_span(fields, a, b))
           == (joins(fields, @calls[first], @calls[second])
             and are_in_conflict(@calls[first], @calls[second], @policy()))
       }
@@ -212,18 +217,20 @@ pub spec fn Recording.is_in_time_order(self, positions: [Size]) -> Bool {
 
 pub spec fn Recording.are_labels_of(self, labels: Labels, fields: [Field]) -> Bool {
   labels.of.size == @calls.size and every a in 0..@calls.size {
-    every b in 0..@calls.size { (labels.of[a] == labels.of[b]) == @joins(fields, a, b) }
+    every b in 0..@calls.size {
+      (labels.of[a] == labels.of[b]) == @joins_in_span(fields, a, b)
+    }
   }
 }
 
 pub spec fn Recording.are_groups_of(self, groups: Groups, fields: [Field]) -> Bool {
   groups.item_count == @calls.size and every a in 0..@calls.size {
-    every b in 0..@calls.size { groups.joins(a, b) == @joins(fields, a, b) }
+    every b in 0..@calls.size { groups.joins(a, b) == @joins_in_span(fields, a, b) }
   }
 }
 
 // Gives two calls the same label if they agree on all of these fields, whatever their spans.
-pub fn Recording.value_labels(self, fields: [Field]) -> Labels {
+pub fn Recording.labels_across_purges(self, fields: [Field]) -> Labels {
   claim result.of.size == @calls.size and every a, first in @indexes {
     every b, second in @indexes {
       (result.of[a] == result.of[b]) == joins(fields, @calls[first], @calls[second])
@@ -234,7 +241,7 @@ pub fn Recording.value_labels(self, fields: [Field]) -> Labels {
 }
 
 // Gives two calls the same label if they're in one span, and agree on all of these fields.
-pub fn Recording.labels(self, fields: [Field]) -> Labels {
+pub fn Recording.labels_in_spans(self, fields: [Field]) -> Labels {
   claim @are_labels_of(result, fields)
 
   proof @spans_end_at_purges()
@@ -243,10 +250,10 @@ pub fn Recording.labels(self, fields: [Field]) -> Labels {
 }
 
 // The calls in each span that would share a key made of these fields.
-pub fn Recording.groups(self, fields: [Field]) -> Groups {
+pub fn Recording.groups_in_spans(self, fields: [Field]) -> Groups {
   claim @are_groups_of(result, fields)
 
-  @split_by_common(Groups(@labels(fields.filter(field => @is_rare(field)))), fields)
+  @split_by_common(Groups(@labels_in_spans(fields.filter(field => @is_rare(field)))), fields)
 }
 
 pub fn Recording.split_by_all(self, groups: Groups, fields: [Field]) -> Groups {

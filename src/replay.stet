@@ -61,7 +61,7 @@ pub fn replay(recording: Recording, fields: [Field]) -> Replay {
   }
 
   order = recording.indexes
-  keys = recording.labels(fields)
+  keys = recording.labels_in_spans(fields)
   var cache = Map<Size, Entry>(), outcome = Replay { hits: 0, wrong_hits: 0, conflict: none }
   proof recording.joins_until_purged(fields)
   proof recording.conflicts_by_position()
@@ -91,14 +91,14 @@ pub fn replay(recording: Recording, fields: [Field]) -> Replay {
       every done in 0..position {
         cache.get(keys.of[done]) is some(entry)
           and done <= entry.latest
-          and not recording.would_conflict(done, entry.latest)
+          and not recording.conflict_unless_purged(done, entry.latest)
       }
     }
 
     invariant if outcome.conflict is none {
       every b in 0..position {
         every a in 0..b {
-          keys.of[a] != keys.of[b] or not recording.would_conflict(a, b)
+          keys.of[a] != keys.of[b] or not recording.conflict_unless_purged(a, b)
         }
       }
     }

@@ -72,7 +72,7 @@ pub type Search {
   claim every a in 0..@finest.of.size {
     every b in 0..@finest.of.size {
       (@finest.of[a] == @finest.of[b])
-        == (@recording.joins(@fixed, a, b)
+        == (@recording.joins_in_span(@fixed, a, b)
           and every field in @candidates { @recording.agree(field, a, b) })
     }
   }
@@ -105,22 +105,22 @@ pub fn Search.new(
     recording,
     fixed,
     candidates: Set.of(candidates),
-    finest: recording.labels(fixed + candidates),
+    finest: recording.labels_in_spans(fixed + candidates),
     counted,
   }
 }
 
 // The calls at these positions conflict, the fixed fields join them, and some candidate doesn't.
 pub spec fn Search.must_separate(self, a: Int, b: Int) -> Bool {
-  @recording.would_conflict(a, b)
-    and @recording.joins(@fixed, a, b)
+  @recording.conflict_unless_purged(a, b)
+    and @recording.joins_in_span(@fixed, a, b)
     and any field in @candidates { not @recording.agree(field, a, b) }
 }
 
 pub spec fn Search.meets_goal(self, fields: [Field]) -> Bool {
   every a in 0..@recording.calls.size {
     every b in 0..@recording.calls.size {
-      not (@must_separate(a, b) and @recording.joins(fields, a, b))
+      not (@must_separate(a, b) and @recording.joins_in_span(fields, a, b))
     }
   }
 }
@@ -151,7 +151,7 @@ pub spec fn Search.counts_all_hits(self) -> Bool {
   @counted is :all or every a in 0..@recording.calls.size {
     every b in 0..@recording.calls.size {
       @must_separate(a, b)
-        or not (@recording.would_conflict(a, b) and @recording.joins(@fixed, a, b))
+        or not (@recording.conflict_unless_purged(a, b) and @recording.joins_in_span(@fixed, a, b))
     }
   }
 }
@@ -291,7 +291,11 @@ fn Search.ranked(self, found: [Trial]) -> List<List<Field>> {
 
   // Among sets with the same hits, one with fewer values is less likely to work only by chance.
   sorted = found.sorted_by(
-    answer => (-answer.hits, @recording.value_labels(answer.fields).count, answer.fields.size)
+    answer => (
+      -answer.hits,
+      @recording.labels_across_purges(answer.fields).count,
+      answer.fields.size,
+    )
   )
   close = sorted.filter(answer => answer.hits * 2 >= sorted[0].hits)
   close.map(answer => @listed(answer.fields))
@@ -357,7 +361,7 @@ fn Trial.rank(self) -> (Int, Int, Int) { (-@hits, @conflicts, @fields.size) }
 fn Search.groups(self, fields: [Field]) -> Groups {
   claim @are_groups_of(result, fields)
 
-  @recording.groups(@fixed + fields)
+  @recording.groups_in_spans(@fixed + fields)
 }
 
 fn Search.memo_of(self, fields: [Field]) -> Memo {
@@ -386,12 +390,14 @@ fn Search.conflicts(self, fields: ProofOnly<List<Field>>, groups: Groups) -> Lis
   proved require @are_groups_of(groups, fields)
   claim result.is_empty() == @meets_goal(fields)
   claim every pair in result {
-    @must_separate(pair.earlier, pair.later) and @recording.joins(fields, pair.earlier, pair.later)
+    @must_separate(pair.earlier, pair.later)
+      and @recording.joins_in_span(fields, pair.earlier, pair.later)
   }
 
   pairs = @recording.separable_conflicts(groups, @finest)
   prove if pairs.first() is some(pair) {
-    @must_separate(pair.earlier, pair.later) and @recording.joins(fields, pair.earlier, pair.later)
+    @must_separate(pair.earlier, pair.later)
+      and @recording.joins_in_span(fields, pair.earlier, pair.later)
   }
 
   pairs

@@ -79,7 +79,7 @@ pub fn find_unexplained(recording: Recording) -> List<Unexplained> {
     invariant every done in 0..number {
       every a in groups.group(done) {
         every b in groups.group(done) {
-          if recording.conflict(a, b) {
+          if recording.conflict_despite_purges(a, b) {
             any each in found {
               each.calls.has(recording.indexes[a]) and each.calls.has(recording.indexes[b])
             }
@@ -93,7 +93,7 @@ pub fn find_unexplained(recording: Recording) -> List<Unexplained> {
 
   prove every a in 0..recording.calls.size {
     every b in 0..recording.calls.size {
-      if groups.joins(a, b) and recording.conflict(a, b) {
+      if groups.joins(a, b) and recording.conflict_despite_purges(a, b) {
         any each in found {
           each.calls.has(recording.indexes[a]) and each.calls.has(recording.indexes[b])
         }
@@ -120,7 +120,7 @@ fn unexplained_in(recording: Recording, group: [Size]) -> Unexplained? {
 
   claim if result is none {
     every a in group {
-      every b in group { not recording.conflict(a, b) }
+      every b in group { not recording.conflict_despite_purges(a, b) }
     }
   }
 

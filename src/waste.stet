@@ -89,8 +89,8 @@ pub spec fn adds_no_conflict(
 spec fn adds_none_in_spans(recording: Recording, revised: [Field], before: [Field]) -> Bool {
   every a in 0..recording.calls.size {
     every b in 0..recording.calls.size {
-      if recording.would_conflict(a, b) and recording.joins(revised, a, b) {
-        recording.joins(before, a, b)
+      if recording.conflict_unless_purged(a, b) and recording.joins_in_span(revised, a, b) {
+        recording.joins_in_span(before, a, b)
       }
     }
   }
@@ -104,9 +104,9 @@ proof fn spans_hold_the_conflicts(recording: Recording, revised: [Field], before
   recording.conflicts_by_position()
   prove every a, first in recording.indexes {
     every b, second in recording.indexes {
-      (recording.would_conflict(a, b)
-          and recording.joins(revised, a, b)
-          and not recording.joins(before, a, b))
+      (recording.conflict_unless_purged(a, b)
+          and recording.joins_in_span(revised, a, b)
+          and not recording.joins_in_span(before, a, b))
         == (are_in_conflict(recording.calls[first], recording.calls[second], recording.policy())
           and joins(revised, recording.calls[first], recording.calls[second])
           and not joins(before, recording.calls[first], recording.calls[second]))
@@ -201,10 +201,10 @@ proof fn goal_is_to_add_no_conflict(search: Search, fields: [Field]) {
 
   prove every a in 0..recording.calls.size {
     every b in 0..recording.calls.size {
-      (search.must_separate(a, b) and recording.joins(fields, a, b))
-        == (recording.would_conflict(a, b)
-          and recording.joins(fields + search.fixed, a, b)
-          and not recording.joins(recording.key_parts + search.fixed, a, b))
+      (search.must_separate(a, b) and recording.joins_in_span(fields, a, b))
+        == (recording.conflict_unless_purged(a, b)
+          and recording.joins_in_span(fields + search.fixed, a, b)
+          and not recording.joins_in_span(recording.key_parts + search.fixed, a, b))
     }
   }
 }

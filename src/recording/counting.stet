@@ -78,7 +78,9 @@ pub proof fn Recording.hits_are_exact(self, groups: Groups, fields: [Field]) {
 
 pub proof fn Recording.finer_key_earns_no_more(self, fine: [Field], coarse: [Field]) {
   require every a in 0..@calls.size {
-    every b in 0..@calls.size { not @joins(fine, a, b) or @joins(coarse, a, b) }
+    every b in 0..@calls.size {
+      not @joins_in_span(fine, a, b) or @joins_in_span(coarse, a, b)
+    }
   }
 
   claim @hits_with(fine) <= @hits_with(coarse)
@@ -92,7 +94,7 @@ pub proof fn Recording.finer_key_earns_no_more(self, fine: [Field], coarse: [Fie
 pub proof fn Recording.finer_groups_earn_no_more(self, groups: Groups, key: [Field]) {
   require groups.item_count == @calls.size
   require every a in 0..@calls.size {
-    every b in 0..@calls.size { not groups.joins(a, b) or @joins(key, a, b) }
+    every b in 0..@calls.size { not groups.joins(a, b) or @joins_in_span(key, a, b) }
   }
 
   claim @timeline().hits(groups.classes) <= @hits_with(key)
@@ -105,7 +107,7 @@ pub proof fn Recording.coarser_groups_earn_no_less(self, groups: Groups, key: [F
   require groups.item_count == @calls.size
   require every b in 0..@calls.size {
     every a in 0..b {
-      if @joins(key, a, b) and @is_within_lifetime(a, b) { groups.joins(a, b) }
+      if @joins_in_span(key, a, b) and @is_within_lifetime(a, b) { groups.joins(a, b) }
     }
   }
 
@@ -147,7 +149,7 @@ pub proof fn Recording.more_fields_lack_only_costly(
 
 spec fn Recording.are_classes_of(self, classes: [Int], fields: [Field]) -> Bool {
   classes.size == @calls.size and every a in 0..@calls.size {
-    every b in 0..@calls.size { (classes[a] == classes[b]) == @joins(fields, a, b) }
+    every b in 0..@calls.size { (classes[a] == classes[b]) == @joins_in_span(fields, a, b) }
   }
 }
 
@@ -158,7 +160,7 @@ spec fn Recording.classes(self, fields: [Field]) -> [Int] {
   claim @are_classes_of(result, fields) and every class in result { 0 <= class < @calls.size }
 
   positions = range_list(0, @calls.size)
-  positions.map(a => positions.find_where(b => @joins(fields, a, b)) else a)
+  positions.map(a => positions.find_where(b => @joins_in_span(fields, a, b)) else a)
 }
 
 proof fn Recording.classes_give_the_hits(self, classes: [Int], fields: [Field]) {

@@ -66,7 +66,7 @@ pub spec fn has_pair_between(pairs: [Pair], groups: Groups, a: Int, b: Int) -> B
 pub fn Recording.joins_a_conflict(self, fields: [Field]) -> Bool {
   claim result == not @is_safe(fields)
 
-  not @separable_conflicts(@groups(fields), @results).is_empty()
+  not @separable_conflicts(@groups_in_spans(fields), @results).is_empty()
 }
 
 // The two calls share a group and conflict within the lifetime, and the labels would keep them
@@ -76,7 +76,7 @@ pub spec fn Recording.is_separable(self, groups: Groups, labels: Labels, a: Int,
 }
 
 spec fn Recording.labels_split_conflict(self, labels: Labels, a: Int, b: Int) -> Bool {
-  @would_conflict(a, b) and labels.of.get(a) != labels.of.get(b)
+  @conflict_unless_purged(a, b) and labels.of.get(a) != labels.of.get(b)
 }
 
 // Doesn't list every separable pair, but has one from each group that has any.

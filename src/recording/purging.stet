@@ -73,7 +73,7 @@ pub proof fn Recording.spans_end_at_purges(self) {
 pub proof fn Recording.conflicts_by_position(self) {
   claim every a, first in @indexes {
     every b, second in @indexes {
-      (@would_conflict(a, b) and @spans.of[a] == @spans.of[b])
+      (@conflict_unless_purged(a, b) and @share_a_span(a, b))
         == (are_in_conflict(@calls[first], @calls[second], @policy())
           and joins(@purged_parts, @calls[first], @calls[second]))
     }
@@ -87,7 +87,7 @@ pub proof fn Recording.joins_until_purged(self, fields: [Field]) {
   claim if has_all(fields, @purged_parts) {
     every b, second in @indexes {
       every a in 0..=b {
-        @joins(fields, a, b)
+        @joins_in_span(fields, a, b)
           == (key_of(@calls[@indexes[a]], fields) == key_of(@calls[second], fields)
             and not is_purged_between(@purges, @calls[@indexes[a]], @calls[second]))
       }
@@ -98,9 +98,9 @@ pub proof fn Recording.joins_until_purged(self, fields: [Field]) {
 // A span has every call between two of its own that agrees with them on the parts that purges name.
 pub proof fn Recording.span_is_unbroken(self, a: Size, between: Size, b: Size) {
   claim if a <= between <= b
-      and @joins([], a, b)
+      and @share_a_span(a, b)
       and joins(@purged_parts, @calls[@indexes[a]], @calls[@indexes[between]]) {
-    @spans.of[between] == @spans.of[a]
+    @share_a_span(a, between)
   }
 }
 
@@ -123,7 +123,7 @@ pub fn Recording.removed_by_purges(self) -> List<Size> {
   if @purges.is_empty() { return [] }
   positions = List.filled_by(@calls.size, position => Size(position))
   prove every position in 0..@calls.size { positions.has(position) }
-  stored = @misses_among(positions, @labels(@key_parts).of, Map(), proof_only(@key_parts))
+  stored = @misses_among(positions, @labels_in_spans(@key_parts).of, Map(), proof_only(@key_parts))
   var removed = List<Size>.filled(@purges.size, 0)
   for at, position in stored {
     invariant removed.size == @purges.size and every purge, count in removed {

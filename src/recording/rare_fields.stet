@@ -33,7 +33,7 @@ pub fn Recording.window(self, position: Size) -> (Size, Size) {
   require position < @calls.size
   claim result.0 <= result.1 <= @calls.size
   claim every other in 0..@calls.size {
-    @would_conflict(position, other)
+    @conflict_unless_purged(position, other)
       == (result.0 <= other < result.1 and @results.of[position] != @results.of[other])
   }
 
@@ -50,7 +50,7 @@ pub fn Recording.with_free_rare(self, key: [Field], fields: [Field]) -> List<Fie
   claim @lacks_only_costly(result, fields)
 
   if fields.is_empty() { return copy key }
-  start = @labels(key)
+  start = @labels_in_spans(key)
   baseline = @baseline(start, proof_only(key))
   var kept = copy key, labels = copy start.of, bound = start.count
   for at, field in fields {
@@ -71,12 +71,12 @@ pub fn Recording.with_free_rare(self, key: [Field], fields: [Field]) -> List<Fie
 
 // Returns the fields that would each cost hits, if it alone were added to the key.
 pub fn Recording.costly_among(self, key: [Field], fields: [Field]) -> List<Field> {
-  groups = @groups(key)
+  groups = @groups_in_spans(key)
   hits = @hits(groups)
   var costly = fields.filter(field => not @is_rare(field) and @hits(@split(groups, field)) < hits)
   rare = fields.filter(field => @is_rare(field))
   if rare.is_empty() { return costly }
-  labels = @labels(key)
+  labels = @labels_in_spans(key)
   baseline = @baseline(labels, proof_only(key))
   for field in rare {
     if @costs_hits(field, baseline, labels.of, proof_only(key)) { costly.push(field) }
@@ -91,11 +91,11 @@ pub fn Recording.bursts_that_lose(self, key: [Field], fields: [Field]) -> List<L
     every position in burst { position < @calls.size }
   }
 
-  before = @baseline(@labels(key), proof_only(key))
+  before = @baseline(@labels_in_spans(key), proof_only(key))
   positions = List.filled_by(@calls.size, position => Size(position))
   prove every position in 0..@calls.size { positions.has(position) }
   more = key + fields
-  after = Set.of(@misses_among(positions, @labels(more).of, Map(), proof_only(more)))
+  after = Set.of(@misses_among(positions, @labels_in_spans(more).of, Map(), proof_only(more)))
   before.by_burst.values().filter(burst => {
     burst.count(each => after.has(each)) > burst.count(each => before.misses.has(each))
   })
@@ -138,7 +138,7 @@ spec fn Recording.is_baseline(self, baseline: Baseline) -> Bool {
     })
     and every b in 0..@calls.size {
       every a in 0..b {
-        if @joins(baseline.key, a, b) and @is_within_lifetime(a, b) {
+        if @joins_in_span(baseline.key, a, b) and @is_within_lifetime(a, b) {
           baseline.bursts[a] == baseline.bursts[b]
         }
       }
@@ -147,7 +147,7 @@ spec fn Recording.is_baseline(self, baseline: Baseline) -> Bool {
 
 spec fn Recording.are_numbers_for(self, labels: [Size], key: [Field]) -> Bool {
   labels.size == @calls.size and every a in 0..@calls.size {
-    every b in 0..@calls.size { (labels[a] == labels[b]) == @joins(key, a, b) }
+    every b in 0..@calls.size { (labels[a] == labels[b]) == @joins_in_span(key, a, b) }
   }
 }
 
@@ -168,7 +168,7 @@ fn Recording.costs_hits(
   having = values.keys()
   prove every a in 0..@calls.size {
     every b in 0..@calls.size {
-      @joins(more, a, b) == (@joins(key, a, b) and values.get(a) == values.get(b))
+      @joins_in_span(more, a, b) == (@joins_in_span(key, a, b) and values.get(a) == values.get(b))
     }
   }
 
@@ -255,7 +255,7 @@ fn Recording.misses_among(
   proved require labels.size == @calls.size and @are_whole_bursts(positions, key)
   proved require every a in 0..@calls.size {
     every b in 0..@calls.size {
-      @joins(key, a, b) == (labels[a] == labels[b] and values.get(a) == values.get(b))
+      @joins_in_span(key, a, b) == (labels[a] == labels[b] and values.get(a) == values.get(b))
     }
   }
 
@@ -299,7 +299,9 @@ spec fn Recording.sources(self, key: [Field]) -> [Int] { @timeline().sources(@cl
 spec fn Recording.are_whole_bursts(self, positions: [Size], key: [Field]) -> Bool {
   @is_in_time_order(positions) and every b in 0..@calls.size {
     every a in 0..b {
-      if @joins(key, a, b) and @is_within_lifetime(a, b) { positions.has(a) == positions.has(b) }
+      if @joins_in_span(key, a, b) and @is_within_lifetime(a, b) {
+        positions.has(a) == positions.has(b)
+      }
     }
   }
 }
@@ -308,7 +310,7 @@ spec fn Recording.are_whole_bursts(self, positions: [Size], key: [Field]) -> Boo
 proof fn Recording.parting_hits_costs(self, key: [Field], finer: [Field], position: Size) {
   require has_all(finer, key), position < @calls.size
   require every other in 0..@calls.size {
-    not @joins(finer, position, other) or @sources(key)[other] != other
+    not @joins_in_span(finer, position, other) or @sources(key)[other] != other
   }
 
   claim @hits_with(finer) < @hits_with(key)
@@ -324,7 +326,9 @@ proof fn Recording.only_these_change(self, key: [Field], finer: [Field], positio
   require has_all(finer, key), @are_whole_bursts(positions, key)
   require every b in 0..@calls.size {
     every a in 0..b {
-      positions.has(a) or positions.has(b) or @joins(finer, a, b) == @joins(key, a, b)
+      positions.has(a)
+        or positions.has(b)
+        or @joins_in_span(finer, a, b) == @joins_in_span(key, a, b)
     }
   }
 
@@ -343,7 +347,7 @@ proof fn Recording.only_these_change(self, key: [Field], finer: [Field], positio
       }
     }
   } by {
-    cases @joins(key, a, b)
+    cases @joins_in_span(key, a, b)
   }
 
   @timeline().others_miss_alike(@classes(finer), @classes(key), positions, @calls.size)

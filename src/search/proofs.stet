@@ -30,7 +30,8 @@ pub proof fn Search.misses_goal_without(self, fields: [Field], field: Field, few
 spec fn Search.are_groups_of(self, groups: Groups, fields: [Field]) -> Bool {
   groups.item_count == @recording.calls.size and every a in 0..groups.item_count {
     every b in 0..groups.item_count {
-      groups.joins(a, b) == (@recording.joins(@fixed, a, b) and @recording.joins(fields, a, b))
+      groups.joins(a, b)
+        == (@recording.joins_in_span(@fixed, a, b) and @recording.joins_in_span(fields, a, b))
     }
   }
 }
@@ -39,8 +40,8 @@ spec fn Search.are_counted_groups_of(self, groups: Groups, fields: [Field]) -> B
   groups.item_count == @recording.calls.size and every a, a_result in @recording.results.of {
     every b, b_result in @recording.results.of {
       groups.joins(a, b)
-        == (@recording.joins(@fixed, a, b)
-          and @recording.joins(fields, a, b)
+        == (@recording.joins_in_span(@fixed, a, b)
+          and @recording.joins_in_span(fields, a, b)
           and (@counted is :all or a_result == b_result))
     }
   }

@@ -12,7 +12,7 @@ fn Search.without_needless_local(self, fields: [Field], local: [Field]) -> List<
   others = without(fields, local)
   if others.size == fields.size { return others }
   spec rest = others
-  shared = @recording.labels(@fixed + others)
+  shared = @recording.labels_in_spans(@fixed + others)
   var kept = Set.of(fields)
   for at, field in local {
     invariant (every each in kept { fields.has(each) }) and every each in rest { kept.has(each) }

@@ -14,7 +14,7 @@ fn Search.needed_among(self, base: [Field], fields: [Field]) -> List<Field> {
 
   if fields.is_empty() { return [] }
   var tails: List<Tail> = [Tail { start: fields.size, groups: @groups(base) }]
-  var needed = List<Field>(), labels = @recording.labels([])
+  var needed = List<Field>(), labels = @recording.labels_in_spans([])
   for at, field in fields {
     invariant at == fields.size or @are_tails(tails, base, fields, at + 1)
     invariant has_all(fields, needed) and @recording.are_labels_of(labels, needed)
