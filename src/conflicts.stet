@@ -4,8 +4,7 @@ import ./call { Call, Field, differences }
 import ./groups { Groups }
 import ./labels { Labels }
 import ./purge { Purge }
-import ./recording { Recording }
-import ./replay { Pair }
+import ./recording { PositionPair, Recording }
 import ./rules {
   Policy, are_in_conflict, are_within, have_same_inputs, is_safe, joins, key_parts_make_the_key,
 }
@@ -110,7 +109,7 @@ pub proof fn unexplained_leaves_no_safe_key(
 }
 
 // Two calls that show each cause of each key, by the key's label.
-type Examples = Map<(Size, Cause), Pair>
+type Examples = Map<(Size, Cause), PositionPair>
 
 // Returns one conflict for each key and cause, in order of cause and then of time.
 pub fn find_conflicts(recording: Recording) -> List<Conflict> {
@@ -365,7 +364,7 @@ spec fn covers(recording: Recording, keys: Labels, examples: Examples, causes: [
   }
 }
 
-fn describe(recording: Recording, cause: Cause, pair: Pair) -> Conflict {
+fn describe(recording: Recording, cause: Cause, pair: PositionPair) -> Conflict {
   proved require pair.earlier < pair.later < recording.calls.size
 
   later = recording.call_at(pair.later)

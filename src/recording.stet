@@ -1,7 +1,7 @@
 // A recording with its values replaced by numbers, so that many keys can be tried on it quickly.
 //
 // A call's *index* is its place in the caller's list, and its *position* is its place in time
-// order. Labels, groups and pairs hold positions until they're reported.
+// order. Everything here holds positions, which only become indexes as they're reported.
 //
 // Only keys that have the parts which purges name are of use, and none of them shares a result
 // between two spans (see spans.stet). So every key is tried as if the span were a part of it, and
@@ -14,7 +14,6 @@ import ./groups { Groups }
 import ./hits { Timeline, count_misses, counts_the_hits, only_these_count }
 import ./labels { Labels }
 import ./purge { Purge, named_among }
-import ./replay { Pair }
 import ./rules {
   Policy, are_covered_alike, are_in_conflict, are_input_fields, are_key_parts, are_purged_parts,
   has_all, have_same_inputs, input_fields_make_the_inputs, is_next_purge, is_purged_between,

@@ -8,7 +8,7 @@ import ./rules {
   recorded_hits, recorded_wrong_hits, stays_purged, stored_so_far, wrong_hits_so_far,
 }
 
-// Two calls, by their indexes in the recording.
+// Two calls, by their indexes in the caller's list.
 pub data Pair { earlier: Size, later: Size }
 
 // What a cache that starts empty and never runs out of room would have done with a recording.

@@ -7,8 +7,7 @@
 import ./call { Field, among, differ_in_another, differences, in_order, without }
 import ./groups { Groups }
 import ./labels { Labels }
-import ./recording { Recording }
-import ./replay { Pair }
+import ./recording { PositionPair, Recording }
 import ./rules { has_all }
 
 part search/proofs, search/rare_fields, search/trimming
@@ -86,7 +85,7 @@ type Memo {
   fields: List<Field>,
   groups: Groups,
   // The candidates that would resolve each conflict that has been looked at.
-  choices: Map<Pair, List<Field>> = Map(),
+  choices: Map<PositionPair, List<Field>> = Map(),
 }
 
 pub fn Search.new(
@@ -386,7 +385,7 @@ fn Search.move_to(self, fields: [Field], edit memo: Memo) {
 }
 
 // Takes a set's groups, and returns some of the pairs that it has yet to keep apart.
-fn Search.conflicts(self, fields: ProofOnly<List<Field>>, groups: Groups) -> List<Pair> {
+fn Search.conflicts(self, fields: ProofOnly<List<Field>>, groups: Groups) -> List<PositionPair> {
   proved require @are_groups_of(groups, fields)
   claim result.is_empty() == @meets_goal(fields)
   claim every pair in result {
@@ -489,15 +488,15 @@ fn Search.extensions(self, fields: [Field], excluded: Set<Field>, edit memo: Mem
 // Returns a conflict that few candidates would resolve.
 fn Search.narrowest(
   self,
-  conflicts: [Pair],
+  conflicts: [PositionPair],
   excluded: Set<Field>,
-  edit known: Map<Pair, List<Field>>,
-) -> Pair? {
+  edit known: Map<PositionPair, List<Field>>,
+) -> PositionPair? {
   proved require every pair in conflicts { @must_separate(pair.earlier, pair.later) }
   claim if result is some(pair) { conflicts.has(pair) } else { conflicts.is_empty() }
 
   samples = min(conflicts.size, conflict_sample_size)
-  var sampled = List<(Pair, Size)>()
+  var sampled = List<(PositionPair, Size)>()
   for sample in 0..samples {
     invariant sampled.size == sample and every each in sampled { conflicts.has(each.0) }
 
@@ -510,7 +509,7 @@ fn Search.narrowest(
 }
 
 // Returns the candidates that would resolve a conflict.
-fn Search.choices(self, pair: Pair, excluded: Set<Field>) -> List<Field> {
+fn Search.choices(self, pair: PositionPair, excluded: Set<Field>) -> List<Field> {
   proved require @must_separate(pair.earlier, pair.later)
   claim every field in result {
     @candidates.has(field) and not @recording.agree(field, pair.earlier, pair.later)

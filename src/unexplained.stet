@@ -3,8 +3,7 @@
 import ./call { Call }
 import ./groups { Groups }
 import ./purge { Purge }
-import ./recording { Recording }
-import ./replay { Pair }
+import ./recording { PositionPair, Recording }
 import ./rules { Policy, are_in_conflict, have_same_inputs, is_stable }
 
 // Calls with identical inputs and context, two of which had different results less than a lifetime
@@ -138,12 +137,12 @@ fn unexplained_in(recording: Recording, group: [Size]) -> Unexplained? {
 
 // Returns the two calls with different results and no purge between them that are closest in time.
 // They needn't be neighbors, since the calls' keys may differ, and a purge may only cover some.
-fn closest_change(recording: Recording, group: [Size]) -> Pair? {
+fn closest_change(recording: Recording, group: [Size]) -> PositionPair? {
   proved require recording.is_in_time_order(group)
   claim is_closest_change(recording, group, group.size, result)
 
   // The calls from run_start on all have one result.
-  var closest: Pair? = none, run_start: Size = 0
+  var closest: PositionPair? = none, run_start: Size = 0
   for at in 1..group.size {
     // It's the closest of all the pairs so far, and not just of the neighbors.
     invariant is_closest_change(recording, group, min(at, group.size), closest)
@@ -165,13 +164,18 @@ fn closest_change(recording: Recording, group: [Size]) -> Pair? {
       continue
     }
 
-    closest = Pair { earlier, later }
+    closest = PositionPair { earlier, later }
   }
 
   closest
 }
 
-spec fn is_closest_change(recording: Recording, group: [Size], count: Int, closest: Pair?) -> Bool {
+spec fn is_closest_change(
+  recording: Recording,
+  group: [Size],
+  count: Int,
+  closest: PositionPair?,
+) -> Bool {
   require recording.is_in_time_order(group) and count <= group.size
 
   (if closest is some(pair) {

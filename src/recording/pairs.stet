@@ -2,8 +2,11 @@
 
 part of recording
 
+// Two calls, by their positions in time order.
+pub data PositionPair { earlier: Size, later: Size }
+
 // Returns the neighbors in each group that have different results.
-pub fn Recording.changes(self, groups: Groups) -> List<Pair> {
+pub fn Recording.changes(self, groups: Groups) -> List<PositionPair> {
   require groups.item_count == @calls.size
   claim every pair in result { @is_change(groups, pair.earlier, pair.later) }
   claim every a in 0..@calls.size {
@@ -12,7 +15,7 @@ pub fn Recording.changes(self, groups: Groups) -> List<Pair> {
     }
   }
 
-  var pairs = List<Pair>()
+  var pairs = List<PositionPair>()
   for number in 0..groups.count() {
     invariant every pair in pairs { @is_change(groups, pair.earlier, pair.later) }
     invariant every done in 0..number {
@@ -36,7 +39,7 @@ pub fn Recording.changes(self, groups: Groups) -> List<Pair> {
       }
 
       (earlier, later) = (group[at - 1], group[at])
-      if @results_differ(earlier, later) { pairs.push(Pair { earlier, later }) }
+      if @results_differ(earlier, later) { pairs.push(PositionPair { earlier, later }) }
     }
   }
 
@@ -57,7 +60,7 @@ pub spec fn Recording.is_change(self, groups: Groups, earlier: Int, later: Int) 
     and @results.of[earlier] != @results.of[later]
 }
 
-pub spec fn has_pair_between(pairs: [Pair], groups: Groups, a: Int, b: Int) -> Bool {
+pub spec fn has_pair_between(pairs: [PositionPair], groups: Groups, a: Int, b: Int) -> Bool {
   any pair in pairs {
     a <= pair.earlier and pair.later <= b and groups.joins(pair.later, a)
   }
@@ -80,7 +83,7 @@ spec fn Recording.labels_split_conflict(self, labels: Labels, a: Int, b: Int) ->
 }
 
 // Doesn't list every separable pair, but has one from each group that has any.
-pub fn Recording.separable_conflicts(self, groups: Groups, labels: Labels) -> List<Pair> {
+pub fn Recording.separable_conflicts(self, groups: Groups, labels: Labels) -> List<PositionPair> {
   require groups.item_count == @calls.size, labels.of.size == @calls.size
   claim every pair in result {
     pair.earlier < pair.later and @is_separable(groups, labels, pair.earlier, pair.later)
@@ -94,7 +97,7 @@ pub fn Recording.separable_conflicts(self, groups: Groups, labels: Labels) -> Li
     }
   }
 
-  var pairs = List<Pair>()
+  var pairs = List<PositionPair>()
   for number in 0..groups.count() {
     invariant every pair in pairs {
       pair.earlier < pair.later and @is_separable(groups, labels, pair.earlier, pair.later)
@@ -123,7 +126,12 @@ pub fn Recording.separable_conflicts(self, groups: Groups, labels: Labels) -> Li
   pairs
 }
 
-fn Recording.add_separable_conflicts(self, group: [Size], labels: Labels, edit pairs: List<Pair>) {
+fn Recording.add_separable_conflicts(
+  self,
+  group: [Size],
+  labels: Labels,
+  edit pairs: List<PositionPair>,
+) {
   proved require @is_in_time_order(group) and group.size > 0 and labels.of.size == @calls.size
   spec first = (old pairs).size
   claim (old pairs).is_prefix_of(pairs)
@@ -151,13 +159,13 @@ fn Recording.add_separable_conflicts(self, group: [Size], labels: Labels, edit p
         and @is_within_lifetime(earlier, later)
     })
 
-    if partner is some(earlier) { pairs.push(Pair { earlier, later }) }
+    if partner is some(earlier) { pairs.push(PositionPair { earlier, later }) }
     if @results_differ(previous, later) { other_result = previous }
     if labels.of[previous] != labels.of[later] { other_label = previous }
   }
 }
 
-spec fn Recording.is_separable_in(self, group: [Size], labels: Labels, pair: Pair) -> Bool {
+spec fn Recording.is_separable_in(self, group: [Size], labels: Labels, pair: PositionPair) -> Bool {
   group.has(pair.earlier)
     and group.has(pair.later)
     and pair.earlier < pair.later
