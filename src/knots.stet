@@ -3,7 +3,7 @@
 // apart is free, and so is one that sets the last apart, but both would cost the only hit.
 //
 // That takes a search. Cache busters can pose hundreds of such choices, so each is made by itself,
-// on just the calls that it affects. Those are whole *bursts* (see recording/rare_fields.stet).
+// on just the calls that it affects. Those are whole *bursts* (see recording/bursts.stet).
 
 import ./call { Call, Field, differences, without }
 import ./recording { Recording }

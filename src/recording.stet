@@ -22,7 +22,8 @@ import ./rules {
 }
 import ./spans { Spans }
 
-part recording/counting, recording/pairs, recording/purging, recording/rare_fields
+part recording/bursts, recording/counting, recording/misses
+part recording/pairs, recording/purging, recording/rarity
 
 pub type Recording {
   pub readonly calls: [Call],
@@ -44,7 +45,8 @@ pub type Recording {
   next_purges: List<Size?>,
   times: List<Moment>,
   columns: Columns,
-  // The labels of each field that many calls have, since the search asks for them over and over.
+  // The labels of each common field (see rarity.stet), since the search asks for them over and
+  // over.
   common_labels: Map<Field, Labels>,
 }
   claim @indexes.size == @calls.size and every index in @indexes { index < @calls.size }
@@ -111,7 +113,9 @@ pub fn Recording.new(calls: [Call], lifetime: Lifetime, purges: [Purge]) -> Reco
   for field in fields {
     invariant every each, labels in common_labels { columns.are_labels_of(labels, [each]) }
 
-    if columns.count(field) * 8 >= calls.size { common_labels[field] = columns.labels([field]) }
+    if is_common(columns.count(field), calls.size) {
+      common_labels[field] = columns.labels([field])
+    }
   }
 
   input_fields = fields.filter(field => field is not :key(_))

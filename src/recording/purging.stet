@@ -121,9 +121,7 @@ pub fn Recording.removed_by_purges(self) -> List<Size> {
   }
 
   if @purges.is_empty() { return [] }
-  positions = List.filled_by(@calls.size, position => Size(position))
-  prove every position in 0..@calls.size { positions.has(position) }
-  stored = @misses_among(positions, @labels_in_spans(@key_parts).of, Map(), proof_only(@key_parts))
+  stored = @misses(@labels_in_spans(@key_parts), proof_only(@key_parts))
   var removed = List<Size>.filled(@purges.size, 0)
   for at, position in stored {
     invariant removed.size == @purges.size and every purge, count in removed {
@@ -136,7 +134,7 @@ pub fn Recording.removed_by_purges(self) -> List<Size> {
   prove every purge, count in removed {
     count == recorded_removals(@calls, @key_parts, @policy(), purge)
   } by {
-    @misses_give_the_removals(positions, purge, @calls.size)
+    @misses_give_the_removals(purge, @calls.size)
   }
 
   removed
@@ -151,19 +149,18 @@ fn Recording.remover(self, position: Size) -> Size? {
   if @purges[next].at - @times[position] < @lifetime { next } else { none }
 }
 
-proof fn Recording.misses_give_the_removals(self, positions: [Size], purge: Size, count: Int) {
-  require 0 <= count <= @calls.size, positions.size == @calls.size
-  require every at, position in positions { position == at }
+proof fn Recording.misses_give_the_removals(self, purge: Size, count: Int) {
+  require 0 <= count <= @calls.size
 
   spec sources = @sources(@key_parts)
-  claim positions[..count]
+  claim range_list(0, count)
       .filter(position => sources.get(position) == position)
       .count(done => @remover(done) == purge)
     == range_list(0, count)
       .count(position => is_removed(@calls, @indexes, position, @key_parts, @policy(), purge))
 
   if count > 0 {
-    @misses_give_the_removals(positions, purge, count - 1)
+    @misses_give_the_removals(purge, count - 1)
     @removes_a_miss(count - 1, purge)
   }
 }

@@ -1,47 +1,9 @@
-// Judges a field that few calls have by the calls near those. A cache buster is a field of its own,
-// so there can be too many to give each a pass over the recording.
+// Judges what a field would cost by just the calls that it affects.
+//
+// A *burst* is a run of calls with one key that are each less than a lifetime after the last. No
+// call affects a hit outside its burst.
 
 part of recording
-
-pub fn Recording.is_rare(self, field: Field) -> Bool { not @common_labels.has(field) }
-
-// Whether it's cheaper to look at the window around each call that has the field than to make a
-// pass over the recording, which does several times the work for each call.
-pub fn Recording.is_local(self, field: Field) -> Bool {
-  if not @is_rare(field) { return false }
-  var left = 8 * @calls.size
-  for position in @positions_with(field) {
-    (from, to) = @window(position)
-    left -= to - from
-    if left < 0 { return false }
-  }
-
-  true
-}
-
-pub fn Recording.positions_with(self, field: Field) -> List<Size> {
-  claim every position in result { position < @calls.size }
-  claim every a in 0..@calls.size {
-    every b in 0..@calls.size { @agree(field, a, b) or result.has(a) or result.has(b) }
-  }
-
-  @columns.values(field).keys()
-}
-
-// Returns the range of the calls that are less than a lifetime from this one, before it or after.
-pub fn Recording.window(self, position: Size) -> (Size, Size) {
-  require position < @calls.size
-  claim result.0 <= result.1 <= @calls.size
-  claim every other in 0..@calls.size {
-    @conflict_unless_purged(position, other)
-      == (result.0 <= other < result.1 and @results.of[position] != @results.of[other])
-  }
-
-  now = @times[position]
-  from = @times.partition_point(time => now - time >= @lifetime)
-  to = @times.partition_point(time => time - now < @lifetime)
-  (from, max(from, to))
-}
 
 // Adds each of the fields to the key in turn, unless it would cost hits.
 pub fn Recording.with_free_rare(self, key: [Field], fields: [Field]) -> List<Field> {
@@ -92,10 +54,8 @@ pub fn Recording.bursts_that_lose(self, key: [Field], fields: [Field]) -> List<L
   }
 
   before = @baseline(@labels_in_spans(key), proof_only(key))
-  positions = List.filled_by(@calls.size, position => Size(position))
-  prove every position in 0..@calls.size { positions.has(position) }
   more = key + fields
-  after = Set.of(@misses_among(positions, @labels_in_spans(more).of, Map(), proof_only(more)))
+  after = Set.of(@misses(@labels_in_spans(more), proof_only(more)))
   before.by_burst.values().filter(burst => {
     burst.count(each => after.has(each)) > burst.count(each => before.misses.has(each))
   })
@@ -120,12 +80,12 @@ fn Recording.baseline(self, labels: Labels, key: ProofOnly<List<Field>>) -> Base
   proved require @are_labels_of(labels, key)
   claim @is_baseline(result) and result.key == key
 
-  positions = List.filled_by(@calls.size, position => Size(position))
+  positions = @positions()
   prove every position in 0..@calls.size { positions.has(position) }
   bursts = @bursts(labels)
   Baseline {
     key,
-    misses: Set.of(@misses_among(positions, labels.of, Map(), key)),
+    misses: Set.of(@misses(labels, key)),
     by_burst: positions.group_by(position => bursts[position]),
     bursts,
   }
@@ -207,8 +167,7 @@ fn Baseline.whole_bursts(self, positions: [Size]) -> List<Size> {
   members
 }
 
-// Numbers each call by its burst, which is a run of calls with one label that are each less than a
-// lifetime after the last. No call affects a hit outside its burst.
+// Takes a key's labels, and numbers each call by its burst.
 fn Recording.bursts(self, labels: Labels) -> List<Size> {
   proved require labels.of.size == @calls.size
   claim result.size == @calls.size and every b in 0..@calls.size {
@@ -241,69 +200,6 @@ fn Recording.bursts(self, labels: Labels) -> List<Size> {
   }
 
   bursts
-}
-
-// Returns those of the calls that miss, where a call's key is its label and its value, if it has
-// one.
-fn Recording.misses_among(
-  self,
-  positions: [Size],
-  labels: [Size],
-  values: Map<Size, Size>,
-  key: ProofOnly<List<Field>>,
-) -> List<Size> {
-  proved require labels.size == @calls.size and @are_whole_bursts(positions, key)
-  proved require every a in 0..@calls.size {
-    every b in 0..@calls.size {
-      @joins_in_span(key, a, b) == (labels[a] == labels[b] and values.get(a) == values.get(b))
-    }
-  }
-
-  spec sources = @sources(key)
-  claim result == positions.filter(position => sources.get(position) == position)
-  claim result.size == count_misses(sources, positions)
-
-  var stored = Map<(Size, Size?), Size>(), misses = List<Size>()
-  for at, position in positions {
-    invariant misses == positions[..at].filter(done => sources.get(done) == done)
-    invariant every entry, source in stored {
-      positions[..at].has(source)
-        and sources[source] == source
-        and entry == (labels[source], values.get(source))
-    }
-
-    invariant every done in positions[..at] {
-      sources[done] != done
-        or (stored.get((labels[done], values.get(done))) is some(source) and done <= source)
-    }
-
-    entry = (labels[position], values.get(position))
-    is_hit = stored.get(entry) is some(source) and @is_within_lifetime(source, position)
-    prove is_hit == (sources[position] != position) by {
-      prove sources[position] == position or positions[..at].has(sources[position])
-    }
-
-    if not is_hit {
-      stored[entry] = position
-      misses.push(position)
-    }
-  }
-
-  misses
-}
-
-spec fn Recording.sources(self, key: [Field]) -> [Int] { @timeline().sources(@classes(key)) }
-
-// The calls are in time order, and include each that could give one of them a hit or get one from
-// it.
-spec fn Recording.are_whole_bursts(self, positions: [Size], key: [Field]) -> Bool {
-  @is_in_time_order(positions) and every b in 0..@calls.size {
-    every a in 0..b {
-      if @joins_in_span(key, a, b) and @is_within_lifetime(a, b) {
-        positions.has(a) == positions.has(b)
-      }
-    }
-  }
 }
 
 // The finer key parts this call from every call that missed.
