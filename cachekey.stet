@@ -11,6 +11,7 @@ must terminate
 import ./src/call
 import ./src/conflicts
 import ./src/explanations
+import ./src/limits { least_complete }
 import ./src/proposals
 import ./src/purge
 import ./src/recording { Recording }
@@ -21,7 +22,7 @@ import ./src/rules {
   is_purged_between, is_safe, is_stable, joins, keeps_purges_working, key_parts_make_the_key,
   purged_parts_keep_purges_working, recorded_hits, recorded_removals, recorded_wrong_hits,
 }
-import ./src/search { Answers, least_complete }
+import ./src/search { Answers }
 import ./src/unexplained
 import ./src/waste
 
@@ -36,9 +37,9 @@ pub type Conflict = conflicts.Conflict
 pub type Unexplained = unexplained.Unexplained
 pub type Waste = waste.Waste
 pub type Proposal = proposals.Proposal
-pub type Options = search.Options
-pub type ResultCount = search.ResultCount
-pub type SearchEnd = search.SearchEnd
+pub type Options = limits.Options
+pub type ResultCount = limits.ResultCount
+pub type SearchEnd = limits.SearchEnd
 pub type Report = report.Report
 
 // Audits the key that the calls were recorded with, for a cache that serves each result for the

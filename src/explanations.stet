@@ -5,12 +5,13 @@ import ./conflicts {
   Conflict, has_unexplained, lists_every_conflict, unexplained_leaves_no_safe_key,
 }
 import ./groups { Groups }
+import ./limits { Options }
 import ./recording { Recording }
 import ./rules {
   Policy, are_in_conflict, avoids, differ_only_in, has_all, have_same_inputs,
   input_fields_make_the_inputs, is_safe, joins, key_parts_make_the_key,
 }
-import ./search { Answers, Options, Search }
+import ./search { Answers, Search }
 
 spec fn is_missing_input(a: Call, b: Call, policy: Policy) -> Bool {
   a.key == b.key and are_in_conflict(a, b, policy) and not have_same_inputs(a, b)

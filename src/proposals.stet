@@ -2,10 +2,11 @@
 
 import ./call { Call, Field, in_order, without }
 import ./free_parts { is_restored, restore_best, with_free_parts }
+import ./limits { Options, ResultCount, least_complete }
 import ./purge { Purge }
 import ./recording { Recording }
 import ./rules { Policy, avoids, has_all, is_safe, recorded_hits }
-import ./search { Answers, Options, ResultCount, Search, least_complete }
+import ./search { Answers, Search }
 
 // A key that joins no two recorded calls with different results less than a lifetime apart, unless
 // a purge comes between them. That says nothing about calls that weren't recorded.

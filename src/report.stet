@@ -2,10 +2,10 @@
 
 import ./call { Field, Lifetime }
 import ./conflicts { Cause, Conflict }
+import ./limits { SearchEnd }
 import ./printing { printable_json }
 import ./proposals { Proposal }
 import ./replay { Replay }
-import ./search { SearchEnd }
 import ./unexplained { Unexplained }
 import ./waste { Waste }
 

@@ -7,6 +7,7 @@
 import ./call { Field, among, differ_in_another, differences, in_order, without }
 import ./groups { Groups }
 import ./labels { Labels }
+import ./limits { SearchEnd }
 import ./recording { PositionPair, Recording }
 import ./rules { has_all }
 
@@ -27,30 +28,6 @@ const max_fresh_size = 32
 // once it has enough answers for a report of the usual length.
 const max_late_passes = 1000
 const min_late_answers = 5
-
-pub type ResultCount = Int where it >= 1
-
-pub data Options {
-  // The most explanations, entries of waste and proposals that a report lists.
-  max_results: ResultCount = 5,
-  // How many sets of fields each search tries before it settles for what it has. A trial takes one
-  // pass over the recording. There can be exponentially many sets, so there has to be a limit.
-  max_trials: Size = 1000,
-}
-
-// How far a search got within max_trials. Its answers are valid however it ended.
-pub type SearchEnd =
-  // It didn't need more trials.
-  | complete
-  // No answer has more hits than the first, but some ties and runners-up may be missing. So one
-  // with as many hits might make fewer changes.
-  | best_only
-  // There may be better answers than any that was found.
-  | cut_short
-
-pub fn least_complete(a: SearchEnd, b: SearchEnd) -> SearchEnd {
-  if Int(a) > Int(b) { a } else { b }
-}
 
 pub data Answers<Item: Owned> { items: List<Item>, end: SearchEnd }
 

@@ -2,11 +2,12 @@
 
 import ./call { Call, Field, in_order, without }
 import ./free_parts { is_restored, restore_best, with_free_parts }
+import ./limits { Options, least_complete }
 import ./purge { Purge }
 import ./recording { Recording }
 import ./replay { Replay, replay }
 import ./rules { Policy, are_in_conflict, has_all, joins, recorded_hits }
-import ./search { Answers, CountedHits, Options, Search, least_complete }
+import ./search { Answers, CountedHits, Search }
 
 // Key parts that can be dropped together for more hits, without adding a conflict. It's judged with
 // the report's first explanation added to the key, if there is one. Otherwise a missing input would
