@@ -11,7 +11,7 @@ import ./limits { SearchEnd }
 import ./recording { PositionPair, Recording }
 import ./rules { has_all }
 
-part search/proofs, search/rare_fields, search/trimming
+part search/proofs, search/trimming
 
 // How many of a set's conflicts are looked at to choose the one to resolve. It only affects speed.
 const conflict_sample_size = 256
@@ -277,15 +277,6 @@ fn Search.ranked(self, found: [Trial]) -> List<List<Field>> {
   close.map(answer => @listed(answer.fields))
 }
 
-// Makes an answer of a set that meets the goal.
-fn Search.trim(self, fields: [Field]) -> Trial {
-  proved require @is_enough(fields)
-  claim @is_answer(result.fields) and @is_measured(result)
-  claim if @counts_all_hits() { @hits_with(fields) <= result.hits }
-
-  @try_set(@without_needless(fields, fields))
-}
-
 fn Search.listed(self, fields: [Field]) -> List<Field> {
   claim if @is_answer(fields) { @is_answer(result) }
   claim @hits_with(fields) <= @hits_with(result)
@@ -309,25 +300,6 @@ fn push_all(edit open: Heap<Trial>, take trials: List<Trial>) {
 
     open.push(trial, ranks_above)
   }
-}
-
-// Takes a set that meets the goal, and removes each optional field that it can do without.
-pub fn Search.without_needless(self, fields: [Field], optional: [Field]) -> List<Field> {
-  claim every field in result { fields.has(field) }
-  claim every field in fields { result.has(field) or optional.has(field) }
-  claim if @meets_goal(fields) { @meets_goal(result) }
-  claim every field in optional { not result.has(field) or @needs(result, field) }
-
-  local = optional.filter(field => @recording.is_local(field))
-  others = without(optional, local)
-  kept = @without_needless_local(fields, local)
-  base = without(kept, others)
-  needed = base + @needed_among(base, among(others, kept))
-  prove every field in local { not needed.has(field) or @needs(needed, field) } by {
-    @still_needs(kept, needed, field)
-  }
-
-  needed
 }
 
 fn ranks_above(a: Trial, b: Trial) -> Bool { a.rank() < b.rank() }

@@ -1,12 +1,141 @@
-// Trims a set that may have thousands of fields, without grouping the calls by all the others for
-// each of them.
+// Removes the fields that a set can do without. It may have thousands.
 
 part of search
+
+// Makes an answer of a set that meets the goal.
+fn Search.trim(self, fields: [Field]) -> Trial {
+  proved require @is_enough(fields)
+  claim @is_answer(result.fields) and @is_measured(result)
+  claim if @counts_all_hits() { @hits_with(fields) <= result.hits }
+
+  @try_set(@without_needless(fields, fields))
+}
+
+// Takes a set that meets the goal, and removes each optional field that it can do without. The
+// local ones go first, since they can be judged without a pass over the recording.
+pub fn Search.without_needless(self, fields: [Field], optional: [Field]) -> List<Field> {
+  claim every field in result { fields.has(field) }
+  claim every field in fields { result.has(field) or optional.has(field) }
+  claim if @meets_goal(fields) { @meets_goal(result) }
+  claim every field in optional { not result.has(field) or @needs(result, field) }
+
+  local = optional.filter(field => @recording.is_local(field))
+  others = without(optional, local)
+  kept = @without_needless_local(fields, local)
+  base = without(kept, others)
+  needed = base + @needed_among(base, among(others, kept))
+  prove every field in local { not needed.has(field) or @needs(needed, field) } by {
+    @still_needs(kept, needed, field)
+  }
+
+  needed
+}
+
+// Removes each of the local fields that the set can do without (see recording/rarity.stet). An
+// answer needs thousands of them if there are cache busters on a page that keeps changing.
+fn Search.without_needless_local(self, fields: [Field], local: [Field]) -> List<Field> {
+  claim has_all(fields, result) and every field in fields { result.has(field) or local.has(field) }
+  claim if @meets_goal(fields) { @meets_goal(result) }
+  claim every field in local { not result.has(field) or @needs(result, field) }
+
+  others = without(fields, local)
+  if others.size == fields.size { return others }
+  spec rest = others
+  shared = @recording.labels_in_spans(@fixed + others)
+  var kept = Set.of(fields)
+  for at, field in local {
+    invariant (every each in kept { fields.has(each) }) and every each in rest { kept.has(each) }
+    invariant if @meets_goal(fields) { @is_met_by(kept) }
+    invariant every each in local[..at] { not kept.has(each) or @relies_on(kept, each) }
+
+    if not @needs_nearby(kept, field, shared, proof_only(rest)) { kept.swap_remove(field) }
+  }
+
+  needed = kept.keys()
+  prove every field: Field { needed.has(field) == kept.has(field) }
+  needed
+}
+
+// Looks for a conflict that only this field keeps apart, among the calls near those that have it.
+// The labels are those of the fixed fields and some others in the set.
+fn Search.needs_nearby(
+  self,
+  kept: Set<Field>,
+  field: Field,
+  shared: Labels,
+  others: ProofOnly<List<Field>>,
+) -> Bool {
+  proved require @recording.are_labels_of(shared, @fixed + others)
+  proved require (every other in others { kept.has(other) }) and not others.has(field)
+  claim if result { @relies_on(kept, field) }
+  claim result or every a in 0..@recording.calls.size {
+    every b in 0..@recording.calls.size {
+      @recording.agree(field, a, b) or not @rests_on(kept, field, a, b)
+    }
+  }
+
+  having = @recording.positions_with(field)
+  for at, a in having {
+    invariant every done in having[..at] {
+      every b in 0..@recording.calls.size {
+        @recording.agree(field, done, b) or not @rests_on(kept, field, done, b)
+      }
+    }
+
+    (from, to) = @recording.window(a)
+    for b in from..to {
+      invariant every done in from..b {
+        @recording.agree(field, a, done) or not @rests_on(kept, field, a, done)
+      }
+
+      if shared.of[a] != shared.of[b] or not @recording.results_differ(a, b) { continue }
+      if @finest.of[a] == @finest.of[b] { continue }
+      (first, second) = (@recording.call_at(a), @recording.call_at(b))
+      if first.value_of(field) == second.value_of(field) { continue }
+      if not differ_in_another(first, second, kept, field) {
+        prove @rests_on(kept, field, a, b)
+        return true
+      }
+
+      prove any other in kept { other != field and not @recording.agree(other, a, b) }
+    }
+  }
+
+  prove every a in 0..@recording.calls.size {
+    every b in 0..@recording.calls.size {
+      @recording.agree(field, a, b) or not @rests_on(kept, field, a, b)
+    }
+  } by {
+    prove @rests_on(kept, field, a, b) == @rests_on(kept, field, b, a)
+  }
+
+  false
+}
+
+spec fn Search.is_met_by(self, kept: Set<Field>) -> Bool {
+  every a in 0..@recording.calls.size {
+    every b in 0..@recording.calls.size {
+      not @must_separate(a, b) or any field in kept { not @recording.agree(field, a, b) }
+    }
+  }
+}
+
+spec fn Search.relies_on(self, kept: Set<Field>, field: Field) -> Bool {
+  any a in 0..@recording.calls.size {
+    any b in 0..@recording.calls.size { @rests_on(kept, field, a, b) }
+  }
+}
+
+// The two calls have to be kept apart, and no other field in the set does so.
+spec fn Search.rests_on(self, kept: Set<Field>, field: Field, a: Int, b: Int) -> Bool {
+  @must_separate(a, b) and every other in kept { other == field or @recording.agree(other, a, b) }
+}
 
 // The groups of a base and of the fields from `start` on.
 type Tail { start: Size, groups: Groups }
 
-// Returns those of the fields that the base needs, if each is dropped in turn where it can be.
+// Returns those of the fields that the base needs, if each is dropped in turn where it can be. It
+// works from tails, so as not to group the calls by all the other fields for each of them.
 fn Search.needed_among(self, base: [Field], fields: [Field]) -> List<Field> {
   claim has_all(fields, result)
   claim if @meets_goal(base + fields) { @meets_goal(base + result) }
