@@ -89,7 +89,7 @@ pub fn find_explanations(
     search.candidates.keys(),
     recording.policy(),
   )
-  found = search.run_with_singles(options.max_trials)
+  found = search.run(options.max_trials, tries_singles: true)
   prove every fields in found.items {
     is_explanation(recording.calls, fields, recording.policy())
       and fields.is_empty() == supplies_missing(recording.calls, [], recording.policy())

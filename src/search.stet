@@ -67,45 +67,24 @@ pub fn Search.new(
 
 // Returns at least one set that meets the goal, with the most hits first. No field can be left out
 // of any of them. Sets with under half the hits of the best aren't looked for, since they're many
-// and mostly keep calls apart by chance.
+// and mostly keep calls apart by chance. If it tries singles, each candidate is tried alone even
+// when there are no trials left.
 //
 // It isn't told of max_results. Ties can only be ranked once they're all found, so stopping there
 // would change which comes first.
-pub fn Search.run(self, max_trials: Size) -> Answers<List<Field>> {
+pub fn Search.run(self, max_trials: Size, tries_singles: Bool = false) -> Answers<List<Field>> {
   claim result.items.size > 0 and every fields in result.items { @is_answer(fields) }
   claim if result.end is not :cut_short { @is_hit_limit([], @hits_with(result.items[0])) }
+  claim if tries_singles { @beats_singles(result.items[0]) }
 
-  found = @explore(max_trials)
-  Answers { items: @ranked(found.items), end: found.end }
-}
-
-// The same, but it tries each candidate alone even if there are no trials left. A field with many
-// values can be the whole answer, and still wait behind countless sets of fields with few.
-pub fn Search.run_with_singles(self, max_trials: Size) -> Answers<List<Field>> {
-  claim result.items.size > 0 and every fields in result.items { @is_answer(fields) }
-  claim @beats_singles(result.items[0])
-
-  found = @explore(max_trials)
-  if found.end is :complete {
-    return Answers { items: @ranked(found.items), end: :complete }
+  Answers { items, end } = @explore(max_trials)
+  found = if tries_singles and end is not :complete { @with_singles(items) } else { items }
+  ranked = @ranked(found)
+  prove if tries_singles and end is not :complete { @beats_singles(ranked[0]) } by {
+    @best_beats_singles(found, ranked[0])
   }
 
-  singles = @singles()
-  all = found.items
-    + singles.filter(single => not found.items.any(each => each.fields == single.fields))
-  items = @ranked(all)
-  prove every field in @candidates {
-    if @counts_all_hits() and @meets_goal([field]) { @hits_with([field]) <= @hits_with(items[0]) }
-  } by {
-    if @meets_goal([]) {
-      prove if items[0].size > 0 { @needs(items[0], items[0][0]) }
-      @recording.more_fields_earn_no_more(@fixed + [field], @fixed + items[0])
-    } else {
-      prove any each in all { each.fields == [field] }
-    }
-  }
-
-  Answers { items, end: found.end }
+  Answers { items: ranked, end }
 }
 
 fn Search.explore(self, max_trials: Size) -> Answers<Trial> {
