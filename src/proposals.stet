@@ -1,10 +1,10 @@
 // Proposes keys that join no conflicting calls, and that stay close to the current one.
 
 import ./call { Call, Field, in_order, without }
-import ./free_parts { is_restored, restore_best, with_free_parts }
 import ./limits { Options, ResultCount, least_complete }
 import ./purge { Purge }
 import ./recording { Recording }
+import ./restoring { is_restored, restore_best, restore_in_turn }
 import ./rules { Policy, avoids, has_all, is_safe, recorded_hits }
 import ./search { Answers, Search }
 
@@ -114,7 +114,7 @@ pub fn propose(
       each.is_true_with(recording.calls, recording.key_parts, recording.lifetime, recording.purges)
     }
 
-    restored = best.get(at)?.key else with_free_parts(recording, fields)
+    restored = best.get(at)?.key else restore_in_turn(recording, fields, recording.key_parts)
     next = draft(recording, closest_key(search, fields, restored))
     prove avoids(next.fields, ruled_out)
     drafts.push(next)
@@ -273,7 +273,7 @@ fn closest_key(search: Search, fields: [Field], start: [Field]) -> List<Field> {
     still_added = without(added, removed)
     if still_added.size == added.size { return key }
     added = still_added
-    restored = with_free_parts(search.recording, key)
+    restored = restore_in_turn(search.recording, key, search.recording.key_parts)
   }
 }
 

@@ -226,6 +226,13 @@ pub spec fn Recording.are_labels_of(self, labels: Labels, fields: [Field]) -> Bo
   }
 }
 
+// The same, but the numbers needn't count up from 0.
+internal spec fn Recording.are_numbers_for(self, labels: [Size], key: [Field]) -> Bool {
+  labels.size == @calls.size and every a in 0..@calls.size {
+    every b in 0..@calls.size { (labels[a] == labels[b]) == @joins_in_span(key, a, b) }
+  }
+}
+
 pub spec fn Recording.are_groups_of(self, groups: Groups, fields: [Field]) -> Bool {
   groups.item_count == @calls.size and every a in 0..@calls.size {
     every b in 0..@calls.size { groups.joins(a, b) == @joins_in_span(fields, a, b) }
@@ -312,6 +319,21 @@ internal fn Recording.split_labels(
   claim @are_labels_of(result, key + [field])
 
   @columns.split(copy labels.of, labels.count, [field])
+}
+
+// The same in place, with no pass over the recording. Takes a bound on the labels, and returns the
+// new one.
+internal fn Recording.refine_labels(
+  self,
+  edit labels: List<Size>,
+  bound: Size,
+  key: ProofOnly<List<Field>>,
+  field: Field,
+) -> Size {
+  proved require @are_numbers_for(labels, key) and every label in labels { label < bound }
+  claim @are_numbers_for(labels, key + [field]) and every label in labels { label < result }
+
+  @columns.refine(edit labels, bound, field)
 }
 
 pub fn Recording.split(self, groups: Groups, field: Field) -> Groups {

@@ -1,11 +1,11 @@
 // Finds the parts of the current key that only cost hits.
 
 import ./call { Call, Field, in_order, without }
-import ./free_parts { is_restored, restore_best, with_free_parts }
 import ./limits { Options, least_complete }
 import ./purge { Purge }
 import ./recording { Recording }
 import ./replay { Replay, replay }
+import ./restoring { is_restored, restore_best, restore_in_turn }
 import ./rules { Policy, are_in_conflict, has_all, joins, recorded_hits }
 import ./search { Answers, CountedHits, Search }
 
@@ -159,7 +159,8 @@ pub fn find_waste(recording: Recording, missing: [Field], options: Options) -> A
     if found.size == options.max_results { break }
     fields = needed.items[at]
     proof goal_is_to_add_no_conflict(search, fields)
-    restored = best.get(at)?.key else with_free_parts(recording, fields + missing)
+    restored =
+      best.get(at)?.key else restore_in_turn(recording, fields + missing, recording.key_parts)
     waste =
       waste_outside(recording, restored, proof_only(fields), proof_only(missing)) else continue
     if not found.any(other => other.parts == waste.parts) { found.push(waste) }

@@ -5,48 +5,6 @@
 
 part of recording
 
-// Adds each of the fields to the key in turn, unless it would cost hits.
-pub fn Recording.with_free_rare(self, key: [Field], fields: [Field]) -> List<Field> {
-  claim has_all(result, key) and every field in result { key.has(field) or fields.has(field) }
-  claim @hits_with(result) == @hits_with(key)
-  claim @lacks_only_costly(result, fields)
-
-  if fields.is_empty() { return copy key }
-  start = @labels_in_spans(key)
-  baseline = @baseline(start, proof_only(key))
-  var kept = copy key, labels = copy start.of, bound = start.count
-  for at, field in fields {
-    invariant has_all(kept, key) and every each in kept { key.has(each) or fields.has(each) }
-    invariant @are_numbers_for(labels, kept) and every label in labels { label < bound }
-    invariant @lacks_only_costly(kept, fields[..at])
-
-    if not @costs_hits(field, baseline, labels, proof_only(kept)) {
-      proof @more_fields_earn_no_more(kept + [field], kept)
-      proof @more_fields_lack_only_costly(kept + [field], kept, fields[..at])
-      kept.push(field)
-      bound = @columns.refine(edit labels, bound, field)
-    }
-  }
-
-  kept
-}
-
-// Returns the fields that would each cost hits, if it alone were added to the key.
-pub fn Recording.costly_among(self, key: [Field], fields: [Field]) -> List<Field> {
-  groups = @groups_in_spans(key)
-  hits = @hits(groups)
-  var costly = fields.filter(field => not @is_rare(field) and @hits(@split(groups, field)) < hits)
-  rare = fields.filter(field => @is_rare(field))
-  if rare.is_empty() { return costly }
-  labels = @labels_in_spans(key)
-  baseline = @baseline(labels, proof_only(key))
-  for field in rare {
-    if @costs_hits(field, baseline, labels.of, proof_only(key)) { costly.push(field) }
-  }
-
-  costly
-}
-
 // Returns the calls of each of the key's bursts that would lose hits if all the fields were added.
 pub fn Recording.bursts_that_lose(self, key: [Field], fields: [Field]) -> List<List<Size>> {
   claim every burst in result {
@@ -62,7 +20,7 @@ pub fn Recording.bursts_that_lose(self, key: [Field], fields: [Field]) -> List<L
 }
 
 // What the cache did under the key, before any field was added.
-type Baseline {
+internal type Baseline {
   key: ProofOnly<List<Field>>,
   misses: Set<Size>,
   // The number of each call's burst, and the calls that have each number.
@@ -76,7 +34,7 @@ type Baseline {
     every position in members { @bursts.get(position) == burst }
   }
 
-fn Recording.baseline(self, labels: Labels, key: ProofOnly<List<Field>>) -> Baseline {
+internal fn Recording.baseline(self, labels: Labels, key: ProofOnly<List<Field>>) -> Baseline {
   proved require @are_labels_of(labels, key)
   claim @is_baseline(result) and result.key == key
 
@@ -91,7 +49,7 @@ fn Recording.baseline(self, labels: Labels, key: ProofOnly<List<Field>>) -> Base
   }
 }
 
-spec fn Recording.is_baseline(self, baseline: Baseline) -> Bool {
+internal spec fn Recording.is_baseline(self, baseline: Baseline) -> Bool {
   baseline.bursts.size == @calls.size
     and (every position in 0..@calls.size {
       baseline.misses.has(position) == (@sources(baseline.key)[position] == position)
@@ -105,14 +63,8 @@ spec fn Recording.is_baseline(self, baseline: Baseline) -> Bool {
     }
 }
 
-spec fn Recording.are_numbers_for(self, labels: [Size], key: [Field]) -> Bool {
-  labels.size == @calls.size and every a in 0..@calls.size {
-    every b in 0..@calls.size { (labels[a] == labels[b]) == @joins_in_span(key, a, b) }
-  }
-}
-
 // Takes the labels of a key that has the baseline's fields, and earns as many hits.
-fn Recording.costs_hits(
+internal fn Recording.costs_hits(
   self,
   field: Field,
   baseline: Baseline,

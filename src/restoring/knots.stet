@@ -5,44 +5,47 @@
 // That takes a search. Cache busters can pose hundreds of such choices, so each is made by itself,
 // on just the calls that it affects. Those are whole *bursts* (see recording/bursts.stet).
 
-import ./call { Call, Field, differences, without }
-import ./recording { Recording }
+part of restoring
 
 // Parts that compete with each other, and the bursts in which they do. They cost no hits in any
 // other burst, and no other part costs any in these.
 type Knot { parts: Set<Field>, bursts: List<List<Size>> }
 
-pub data Untangled {
+type Untangled {
   // The parts to leave out, so that the rest cost no hits.
   dropped: List<Field>,
-  // No choice leaves out fewer parts than these. They're the same, if there were enough trials.
-  unavoidable: List<Field>,
+  // No choice leaves out fewer than this. It's the size of `dropped`, if there were enough trials.
+  min_dropped: Size,
   trials: Size,
 }
 
 // Takes parts that are each free with the key, and the best choice of them so far. No two knots
 // share a call, so a trial in each of them comes to one pass over the recording.
-pub fn untangle(
+fn untangle(
   recording: Recording,
   key: [Field],
   parts: [Field],
   chosen: Set<Field>,
   max_trials: Size,
 ) -> Untangled {
-  claim result.trials <= max_trials
+  claim result.trials <= max_trials and result.min_dropped <= result.dropped.size
 
-  var dropped = List<Field>(), unavoidable = List<Field>(), trials: Size = 0
+  var dropped = List<Field>(), min_dropped: Size = 0, trials: Size = 0
   for knot in find_knots(recording, key, parts) {
+    invariant min_dropped <= dropped.size
+
     calls = knot.calls(recording)
     small = Recording(calls, recording.lifetime, [])
-    best = most_free(small, small.key_parts.filter(part => chosen.has(part)), max_trials)
+    best = search_knot(small, small.key_parts.filter(part => chosen.has(part)), max_trials)
     left_out = without(small.key_parts, best.kept)
-    unavoidable.extend(if best.is_sure { left_out } else { left_out.first_items(1) })
     dropped.extend(left_out)
+
+    // If the trials ran out, all that's known is that the knot can't keep all of its parts.
+    min_dropped = (if best.is_sure { left_out.size } else { min(left_out.size, 1) }) + min_dropped
     trials = max(trials, best.trials)
   }
 
-  Untangled { dropped, unavoidable, trials }
+  Untangled { dropped, min_dropped, trials }
 }
 
 // A burst that loses no hits to all of the parts loses none to some of them, so it's in no knot.
@@ -136,7 +139,7 @@ type Branch { kept: List<Field>, free: List<Field> }
 type Choice { kept: List<Field>, is_sure: Bool, trials: Size }
 
 // Takes a knot's recording, and looks for more parts that are free together than those given.
-fn most_free(knot: Recording, given: [Field], max_trials: Size) -> Choice {
+fn search_knot(knot: Recording, given: [Field], max_trials: Size) -> Choice {
   claim result.trials <= max_trials
 
   hits = knot.hits(knot.groups_in_spans(with_burst([])))
@@ -155,7 +158,7 @@ fn most_free(knot: Recording, given: [Field], max_trials: Size) -> Choice {
       (more, rest) = (branch.kept + [next], branch.free[1..])
       open.push(Branch { kept: branch.kept, free: rest })
       open.push(Branch {
-        free: without(rest, knot.costly_among(with_burst(more), rest)),
+        free: without(rest, costly_among(knot, with_burst(more), rest)),
         kept: more,
       })
 
