@@ -4,7 +4,7 @@ import ./call { Call, Field, in_order, without }
 import ./limits { Options, ResultCount, least_complete }
 import ./purge { Purge }
 import ./recording { Recording }
-import ./restoring { is_restored, restore_best, restore_in_turn }
+import ./restoring { Restoration, is_restored, restore_in_turn }
 import ./rules { Policy, avoids, has_all, is_safe, recorded_hits }
 import ./search { Answers, Search }
 
@@ -103,7 +103,7 @@ pub fn propose(
   if recording.joins_a_conflict(repaired) { return Answers { items: [], end: :complete } }
   search = safe_key_search(recording, ruled_out, proof_only(repaired))
   smallest = search.run(options.max_trials)
-  best = restore_best(recording, [], smallest.items, options.max_trials)
+  restoration = Restoration(recording, [], smallest.items, options.max_trials)
   var drafts: List<Proposal> = [draft(recording, repaired)]
   for at, fields in smallest.items {
     invariant at == 0 or search.hits_with(smallest.items[0]) <= drafts[1].recorded_hits
@@ -114,8 +114,7 @@ pub fn propose(
       each.is_true_with(recording.calls, recording.key_parts, recording.lifetime, recording.purges)
     }
 
-    restored = best.get(at)?.key else restore_in_turn(recording, fields, recording.key_parts)
-    next = draft(recording, closest_key(search, fields, restored))
+    next = draft(recording, closest_key(search, fields, restoration.key(at)))
     prove avoids(next.fields, ruled_out)
     drafts.push(next)
   }
@@ -135,10 +134,7 @@ pub fn propose(
     safe_key_is_within_limit(search, ruled_out, key, search.hits_with(smallest.items[0]))
   }
 
-  changes = drafts[0].change_count()
-  is_settled =
-    best.all(each => changes <= without(each.key, recording.key_parts).size + each.min_dropped)
-  end = least_complete(smallest.end, if is_settled { :complete } else { :best_only })
+  end = least_complete(smallest.end, restoration.end(drafts[0].change_count()))
   Answers { items: worth_listing(drafts, options.max_results), end }
 }
 

@@ -3,6 +3,7 @@
 // unless there's something to gain.
 
 import ./call { Call, Field, differences, without }
+import ./limits { SearchEnd }
 import ./recording { Recording }
 import ./rules { has_all }
 
@@ -16,30 +17,48 @@ pub spec fn is_restored(recording: Recording, key: [Field], fields: [Field]) -> 
     and recording.lacks_only_costly(key, recording.key_parts)
 }
 
-pub data Restored {
+// A search's answers, each with the fixed fields and its free parts.
+//
+// Any answer that ties for the most hits might make the fewest changes, so those get back as many
+// parts as they can. A runner-up only gets its parts in turn, and not until it's asked for.
+pub type Restoration {
+  pub readonly recording: read Recording,
+  pub readonly fixed: [Field],
+  pub readonly answers: [List<Field>],
+  // One for each of the answers that tie for the most hits, which come first.
+  best: List<Restored>,
+}
+  claim 0 < @best.size <= @answers.size
+  claim every at, each in @best {
+    is_restored(@recording, each.key, @answers[at] + @fixed)
+      and @recording.hits_with(@answers[at] + @fixed) == @recording.hits_with(@answers[0] + @fixed)
+  }
+
+type Restored {
   key: List<Field>,
   // No way of putting parts back leaves out fewer than this. The key leaves out just that many,
   // unless the trials didn't suffice to be sure.
   min_dropped: Size,
 }
 
-// Takes a search's answers. Puts back as many parts as it can in the first, and in those that tie
-// with it, since any of them might make the fewest changes.
-pub fn restore_best(
+// Takes the answers with the most hits first.
+internal fn Restoration.new(
   recording: Recording,
   fixed: [Field],
   answers: [List<Field>],
   max_trials: Size,
-) -> List<Restored> {
-  claim min(answers.size, 1) <= result.size <= answers.size
-  claim every at, each in result {
-    is_restored(recording, each.key, answers[at] + fixed)
-      and recording.hits_with(each.key) == recording.hits_with(answers[0] + fixed)
-  }
+) -> Restoration {
+  proved require answers.size > 0
+  claim identical(result.recording, recording) and result.fixed == fixed
+  claim result.answers == answers
 
   var best = List<Restored>(), most_hits: Size = 0, trials_left = max_trials
   for at, answer in answers {
     invariant best.size == at and (at == 0 or most_hits == recording.hits_with(answers[0] + fixed))
+    invariant every done, each in best {
+      is_restored(recording, each.key, answers[done] + fixed)
+        and recording.hits_with(answers[done] + fixed) == most_hits
+    }
 
     groups = recording.groups_in_spans(answer + fixed)
     proof recording.hits_are_exact(groups, answer + fixed)
@@ -49,7 +68,41 @@ pub fn restore_best(
     best.push(restore_by_search(recording, answer + fixed, edit trials_left))
   }
 
-  best
+  Restoration { recording, fixed, answers, best }
+}
+
+// Returns the whole key for the answer at this index.
+internal fn Restoration.key(self, at: Size) -> List<Field> {
+  proved require at < @answers.size
+  claim is_restored(@recording, result, @answers[at] + @fixed)
+
+  @best.get(at)?.key else restore_in_turn(@recording, @answers[at] + @fixed, @recording.key_parts)
+}
+
+// Returns the answers' indexes, starting with the one that drops the fewest parts for the most
+// hits. The search couldn't rank them by that, since it comes before any part is put back.
+pub fn Restoration.fewest_dropped_first(self) -> List<Size> {
+  claim result.size > 0 and every at in result { at < @answers.size }
+  claim @recording.hits_with(@answers[result[0]] + @fixed)
+    == @recording.hits_with(@answers[0] + @fixed)
+
+  var order = List.filled_by(@answers.size, at => Size(at))
+  if @best.find_min_by(each => without(@recording.key_parts, each.key).size) is some(fewest) {
+    order.insert(0, order.remove(fewest))
+  }
+
+  order
+}
+
+// Takes how many changes the caller's first choice makes, besides adding the fixed fields. Returns
+// :best_only if more trials might show that an answer with as many hits makes fewer.
+pub fn Restoration.end(self, change_count: Int) -> SearchEnd {
+  for at, each in @best {
+    added = @answers[at].count(field => field is not :key(_))
+    if added + each.min_dropped < change_count { return :best_only }
+  }
+
+  :complete
 }
 
 // Puts back as many parts as it can.

@@ -5,7 +5,7 @@ import ./limits { Options, least_complete }
 import ./purge { Purge }
 import ./recording { Recording }
 import ./replay { Replay, replay }
-import ./restoring { is_restored, restore_best, restore_in_turn }
+import ./restoring { Restoration, is_restored }
 import ./rules { Policy, are_in_conflict, has_all, joins, recorded_hits }
 import ./search { Answers, CountedHits, Search }
 
@@ -144,23 +144,18 @@ pub fn find_waste(recording: Recording, missing: [Field], options: Options) -> A
   search = Search(recording, missing, recording.key_parts, counted)
   prove search.counts_all_hits()
   needed = search.run(options.max_trials)
-  best = restore_best(recording, missing, needed.items, options.max_trials)
-  dropped_counts = best.map(each => without(recording.key_parts, each.key).size)
-  var order = List.filled_by(needed.items.size, at => at)
-  if dropped_counts.find_min_by(count => count) is some(at) { order.insert(0, order.remove(at)) }
-  prove order[0] < best.size
+  restoration = Restoration(recording, missing, needed.items, options.max_trials)
   var found = List<Waste>()
   spec before = recording.hits_with(recording.key_parts + missing)
   proof recording.more_fields_earn_no_more(missing + needed.items[0], needed.items[0] + missing)
-  for done, at in order {
+  for done, at in restoration.fewest_dropped_first() {
     invariant done == 0
       or search.hits_with(needed.items[0]) <= (found.first()?.replay.hits else before)
 
     if found.size == options.max_results { break }
-    fields = needed.items[at]
+    spec fields = needed.items[at]
     proof goal_is_to_add_no_conflict(search, fields)
-    restored =
-      best.get(at)?.key else restore_in_turn(recording, fields + missing, recording.key_parts)
+    restored = restoration.key(at)
     waste =
       waste_outside(recording, restored, proof_only(fields), proof_only(missing)) else continue
     if not found.any(other => other.parts == waste.parts) { found.push(waste) }
@@ -184,11 +179,8 @@ pub fn find_waste(recording: Recording, missing: [Field], options: Options) -> A
     recording.more_fields_earn_no_more(kept + missing, missing + kept)
   }
 
-  is_settled = dropped_counts.min() == best.map(each => each.min_dropped).min()
-  Answers {
-    items: found,
-    end: least_complete(needed.end, if is_settled { :complete } else { :best_only }),
-  }
+  end = least_complete(needed.end, restoration.end(found.first()?.parts.size else 0))
+  Answers { items: found, end }
 }
 
 proof fn goal_is_to_add_no_conflict(search: Search, fields: [Field]) {
