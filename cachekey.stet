@@ -8,10 +8,11 @@ pub module
 must not panic
 must terminate
 
+import ./src/advice { advise }
 import ./src/call
 import ./src/conflicts
 import ./src/explanations
-import ./src/limits { least_complete }
+import ./src/limits
 import ./src/proposals
 import ./src/purge
 import ./src/recording { Recording }
@@ -22,7 +23,6 @@ import ./src/rules {
   is_purged_between, is_safe, is_stable, joins, keeps_purges_working, key_parts_make_the_key,
   purged_parts_keep_purges_working, recorded_hits, recorded_removals, recorded_wrong_hits,
 }
-import ./src/search { Answers }
 import ./src/unexplained
 import ./src/waste
 
@@ -174,76 +174,24 @@ pub fn audit(
   }
 
   recorded = Recording(calls, lifetime, purges)
-  key_parts = recorded.key_parts
-  proof key_parts_make_the_key(calls, key_parts)
-  explained = explanations.find_explanations(recorded, ruled_out, options)
-  missing = explained.items.first() else []
-  suggested = explained.items.filter(fields => not fields.is_empty())
-  prove missing == (suggested.first() else [])
-
-  // Waste is judged once the missing inputs are in the key, so there's none if they can't be.
-  wasted = if explained.items.is_empty() {
-    Answers<Waste> { items: [], end: :complete }
-  } else {
-    waste.find_waste(recorded, missing, options)
-  }
-
+  advice = advise(recorded, ruled_out, options)
   found = conflicts.find_conflicts(recorded)
-  proposed = proposals.propose(recorded, missing, ruled_out, options)
-  prove every key: List<Field> {
-    not (conflicts.has_unexplained(found) and is_safe(calls, key, policy))
-  } by {
-    conflicts.unexplained_leaves_no_safe_key(found, calls, policy, key)
-  }
-
-  prove every key: List<Field> {
-    if has_all(key, recorded.purged_parts) { keeps_purges_working(calls, purges, key) }
-  } by {
-    purged_parts_keep_purges_working(calls, purges, recorded.purged_parts, key)
-  }
-
-  prove every key: List<Field> {
-    not (needs_ruled_out and avoids(key, ruled_out) and is_safe(calls, key, policy))
-  } by {
-    explanations.ruling_out_leaves_no_safe_key(calls, ruled_out, policy, key)
-  }
-
-  prove if needs_ruled_out { not recorded.is_safe(key_parts + missing) } by {
-    explanations.ruling_out_leaves_no_safe_key(calls, ruled_out, policy, key_parts + missing)
-    recorded.safe_by_position(key_parts + missing)
-  }
-
-  prove if not needs_ruled_out {
-    recorded.is_safe(key_parts + missing) == not conflicts.has_unexplained(found)
-  } by {
-    explanations.makes_the_key_safe(recorded, missing, found)
-  }
-
-  prove if proposed.items.first() is some(best) {
-    every field: Field {
-      if avoids([field], ruled_out) and is_safe(calls, key_parts + [field], policy) {
-        recorded_hits(calls, key_parts + [field], policy) <= best.recorded_hits
-      }
-    }
-  } by {
-    prove every field: Field {
-      recorded.is_safe(key_parts + [field]) == is_safe(calls, key_parts + [field], policy)
-    } by {
-      recorded.safe_by_position(key_parts + [field])
-    }
-  }
-
+  proof key_parts_make_the_key(calls, recorded.key_parts)
+  proof conflicts.identical_conflict_is_unexplained(found, calls, policy)
+  proof conflicts.identical_conflict_leaves_no_safe_key(calls, policy)
+  proof explanations.ruling_out_leaves_no_safe_key(calls, ruled_out, policy)
+  proof purged_parts_keep_purges_working(calls, purges, recorded.purged_parts)
   Report {
     call_count: calls.size,
     lifetime,
-    current: replays.replay(recorded, key_parts),
-    key_parts,
+    key_parts: recorded.key_parts,
+    current: replays.replay(recorded, recorded.key_parts),
     conflicts: found,
     unexplained: unexplained.find_unexplained(recorded),
-    explanations: suggested,
-    waste: wasted.items,
-    proposals: proposed.items,
-    search_end: least_complete(least_complete(explained.end, wasted.end), proposed.end),
+    explanations: advice.explanations,
+    waste: advice.waste,
+    proposals: advice.proposals,
+    search_end: advice.search_end,
     kept_for_purges: recorded.purged_parts,
     removed_by_purges: recorded.removed_by_purges(),
     ruled_out: call.among(recorded.input_fields, ruled_out),

@@ -92,20 +92,25 @@ pub spec fn has_unexplained(found: [Conflict]) -> Bool {
   any each in found { each.cause is :unexplained }
 }
 
-pub proof fn unexplained_leaves_no_safe_key(
-  found: [Conflict],
-  calls: [Call],
-  policy: Policy,
-  key: [Field],
-) {
-  require every each in found { each.is_true_with(calls, policy.lifetime, policy.purges) }
-  claim if has_unexplained(found) { not is_safe(calls, key, policy) }
-
-  if found.first_where(each => each.cause is :unexplained) is some(each) {
-    prove every field in key {
-      calls[each.earlier].value_of(field) == calls[each.later].value_of(field)
+// Two calls conflict that have the same key, inputs and context.
+pub spec fn has_identical_conflict(calls: [Call], policy: Policy) -> Bool {
+  any a in calls {
+    any b in calls {
+      a.key == b.key and have_same_inputs(a, b) and are_in_conflict(a, b, policy)
     }
   }
+}
+
+pub proof fn identical_conflict_leaves_no_safe_key(calls: [Call], policy: Policy) {
+  claim if has_identical_conflict(calls, policy) {
+    every key: List<Field> { not is_safe(calls, key, policy) }
+  }
+}
+
+pub proof fn identical_conflict_is_unexplained(found: [Conflict], calls: [Call], policy: Policy) {
+  require every each in found { each.is_true_with(calls, policy.lifetime, policy.purges) }
+  require lists_every_conflict(found, calls, policy)
+  claim has_unexplained(found) == has_identical_conflict(calls, policy)
 }
 
 // Two calls that show each cause of each key, by the key's label.

@@ -1,9 +1,7 @@
 // Finds the inputs and context that the current key wrongly ignores.
 
 import ./call { Call, Field, without }
-import ./conflicts {
-  Conflict, has_unexplained, lists_every_conflict, unexplained_leaves_no_safe_key,
-}
+import ./conflicts { has_identical_conflict }
 import ./groups { Groups }
 import ./limits { Options }
 import ./recording { Recording }
@@ -41,58 +39,54 @@ pub spec fn needs_ruled_out(calls: [Call], ruled_out: [Field], policy: Policy) -
   }
 }
 
-pub proof fn ruling_out_leaves_no_safe_key(
-  calls: [Call],
-  ruled_out: [Field],
-  policy: Policy,
-  key: [Field],
-) {
-  claim if needs_ruled_out(calls, ruled_out, policy) and avoids(key, ruled_out) {
-    not is_safe(calls, key, policy)
+pub proof fn ruling_out_leaves_no_safe_key(calls: [Call], ruled_out: [Field], policy: Policy) {
+  claim if needs_ruled_out(calls, ruled_out, policy) {
+    every key: List<Field> { not (avoids(key, ruled_out) and is_safe(calls, key, policy)) }
   }
 }
 
-// Returns just the empty set if the key misses nothing, and no set at all if it takes a ruled-out
-// field to supply what's missing.
-pub fn find_explanations(
+// Whether the fields that aren't ruled out keep apart all the calls that show a missing input.
+pub fn can_supply_missing(recording: Recording, ruled_out: [Field]) -> Bool {
+  claim result == not needs_ruled_out(recording.calls, ruled_out, recording.policy())
+  claim if ruled_out.is_empty() { result }
+
+  proof needs_something_ruled_out(recording.calls, ruled_out, recording.policy())
+  if ruled_out.is_empty() { return true }
+  allowed = without(recording.input_fields, ruled_out)
+  spec added = allowed
+  proof allowed_fields_decide(recording, ruled_out, added)
+  groups = recording.groups_in_spans(recording.key_parts + allowed)
+  proof separable_conflicts_are_missing(recording, groups, added)
+  recording.separable_conflicts(groups, recording.inputs).is_empty()
+}
+
+// Returns the likeliest first. There are none if the key misses nothing.
+internal fn find_explanations(
   recording: Recording,
   ruled_out: [Field],
   options: Options,
 ) -> Answers<List<Field>> {
-  claim result.items.is_empty() == needs_ruled_out(recording.calls, ruled_out, recording.policy())
-  claim if ruled_out.is_empty() { result.items.size > 0 }
+  spec calls = recording.calls
+  spec policy = recording.policy()
+  proved require not needs_ruled_out(calls, ruled_out, policy)
+  claim result.items.is_empty() == supplies_missing(calls, [], policy)
   claim every fields in result.items { avoids(fields, ruled_out) }
-  claim every fields in result.items { is_explanation(recording.calls, fields, recording.policy()) }
-  claim every fields in result.items {
-    fields.is_empty() == supplies_missing(recording.calls, [], recording.policy())
-  }
-
-  claim if result.items.first() is some(first) {
-    every field: Field {
-      if avoids([field], ruled_out) and recording.is_safe(recording.key_parts + [field]) {
-        recording.hits_with(recording.key_parts + [field])
-          <= recording.hits_with(recording.key_parts + first)
-      }
+  claim every fields in result.items { is_explanation(calls, fields, policy) }
+  claim every field: Field {
+    if avoids([field], ruled_out) and recording.is_safe(recording.key_parts + [field]) {
+      recording.hits_with(recording.key_parts + [field])
+        <= recording.hits_with(recording.key_parts + (result.items.first() else []))
     }
   }
 
   allowed = without(recording.input_fields, ruled_out)
-  proof allowed_fields_decide(recording, ruled_out, allowed)
-  if not ruled_out.is_empty() and not can_supply_missing(recording, allowed) {
-    return Answers { items: [], end: :complete }
-  }
-
   search = Search(recording, recording.key_parts, allowed, :among_equal_results)
-  proof more_fields_still_supply(
-    recording.calls,
-    allowed,
-    search.candidates.keys(),
-    recording.policy(),
-  )
+  proof allowed_fields_decide(recording, ruled_out, allowed)
+  proof more_fields_still_supply(calls, allowed, search.candidates.keys(), policy)
   found = search.run(options.max_trials, tries_singles: true)
   prove every fields in found.items {
-    is_explanation(recording.calls, fields, recording.policy())
-      and fields.is_empty() == supplies_missing(recording.calls, [], recording.policy())
+    is_explanation(calls, fields, policy)
+      and fields.is_empty() == supplies_missing(calls, [], policy)
   } by {
     answer_explains(search, fields)
   }
@@ -105,15 +99,9 @@ pub fn find_explanations(
     single_earns_no_more(search, ruled_out, found.items[0], field)
   }
 
+  // If the search needed no field, then there's nothing to explain.
+  if found.items[0].is_empty() { return Answers { items: [], end: found.end } }
   Answers { items: copy found.items.first_items(options.max_results), end: found.end }
-}
-
-fn can_supply_missing(recording: Recording, fields: [Field]) -> Bool {
-  claim result == supplies_missing(recording.calls, fields, recording.policy())
-
-  groups = recording.groups_in_spans(recording.key_parts + fields)
-  proof separable_conflicts_are_missing(recording, groups, fields)
-  recording.separable_conflicts(groups, recording.inputs).is_empty()
 }
 
 proof fn more_fields_still_supply(calls: [Call], fields: [Field], more: [Field], policy: Policy) {
@@ -141,6 +129,19 @@ proof fn separable_conflicts_are_missing(recording: Recording, groups: Groups, f
   }
 }
 
+proof fn needs_something_ruled_out(calls: [Call], ruled_out: [Field], policy: Policy) {
+  claim if ruled_out.is_empty() { not needs_ruled_out(calls, ruled_out, policy) }
+
+  prove every a in calls {
+    every b in calls {
+      if differ_only_in([], a, b) { have_same_inputs(a, b) }
+    }
+  } by {
+    prove every name: Text { a.value_of(:input(name)) == b.value_of(:input(name)) }
+    prove every name: Text { a.value_of(:context(name)) == b.value_of(:context(name)) }
+  }
+}
+
 proof fn allowed_fields_decide(recording: Recording, ruled_out: [Field], allowed: [Field]) {
   spec calls = recording.calls
 
@@ -150,7 +151,6 @@ proof fn allowed_fields_decide(recording: Recording, ruled_out: [Field], allowed
 
   claim supplies_missing(calls, allowed, recording.policy())
     == not needs_ruled_out(calls, ruled_out, recording.policy())
-  claim if ruled_out.is_empty() { supplies_missing(calls, allowed, recording.policy()) }
 
   input_fields_make_the_inputs(calls, recording.input_fields)
   prove every a in calls {
@@ -178,23 +178,18 @@ proof fn missing_input_by_position(recording: Recording, a: Int, b: Int) {
 }
 
 // Where no conflict is unexplained, a missing input is all that can make the key unsafe.
-pub proof fn makes_the_key_safe(recording: Recording, missing: [Field], found: [Conflict]) {
+pub proof fn makes_the_key_safe(recording: Recording, missing: [Field]) {
   spec calls = recording.calls
-
-  require supplies_missing(calls, missing, recording.policy())
-  require lists_every_conflict(found, calls, recording.policy())
-
+  spec policy = recording.policy()
   spec repaired = recording.key_parts + missing
 
-  require every each in found {
-    each.is_true_with(calls, recording.lifetime, recording.purges)
-  }
+  require supplies_missing(calls, missing, policy)
 
-  claim recording.is_safe(repaired) == not has_unexplained(found)
+  claim recording.is_safe(repaired) == not has_identical_conflict(calls, policy)
 
   key_parts_make_the_key(calls, recording.key_parts)
-  prove has_unexplained(found) or is_safe(calls, repaired, recording.policy())
-  unexplained_leaves_no_safe_key(found, calls, recording.policy(), repaired)
+  prove has_identical_conflict(calls, policy) or is_safe(calls, repaired, policy)
+  prove if has_identical_conflict(calls, policy) { not is_safe(calls, repaired, policy) }
   recording.safe_by_position(repaired)
 }
 

@@ -63,18 +63,31 @@ pub spec fn no_safe_key_earns_more(
   }
 }
 
+// It's about the safe keys that are the current one plus a field that isn't ruled out.
+pub spec fn no_single_field_earns_more(
+  calls: [Call],
+  key_parts: [Field],
+  ruled_out: [Field],
+  policy: Policy,
+  hits: Int,
+) -> Bool {
+  every field: Field {
+    if avoids([field], ruled_out) and is_safe(calls, key_parts + [field], policy) {
+      recorded_hits(calls, key_parts + [field], policy) <= hits
+    }
+  }
+}
+
 // Returns the proposals with the most hits first, and then the fewest changes. There are none if
 // the current key is unsafe even with `missing` added.
-pub fn propose(
+internal fn propose(
   recording: Recording,
   missing: [Field],
   ruled_out: [Field],
   options: Options,
 ) -> Answers<Proposal> {
-  claim if not missing.any(field => ruled_out.has(field)) {
-    result.items.is_empty() == not recording.is_safe(recording.key_parts + missing)
-  }
-
+  proved require avoids(missing, ruled_out)
+  claim result.items.is_empty() == not recording.is_safe(recording.key_parts + missing)
   claim if result.items.first() is some(best) {
     recording.hits_with(recording.key_parts + missing) <= best.recorded_hits
   }
@@ -95,11 +108,7 @@ pub fn propose(
     )
   }
 
-  repaired = recording.key_parts + without(missing, ruled_out)
-  prove if not missing.any(field => ruled_out.has(field)) {
-    repaired == recording.key_parts + missing
-  }
-
+  repaired = recording.key_parts + missing
   if recording.joins_a_conflict(repaired) { return Answers { items: [], end: :complete } }
   search = safe_key_search(recording, ruled_out, proof_only(repaired))
   smallest = search.run(options.max_trials)
@@ -120,7 +129,6 @@ pub fn propose(
   }
 
   spec reached = drafts[1].recorded_hits
-  proof recording.more_fields_earn_no_more(recording.key_parts + missing, repaired)
   drafts.sort_by(each => (-each.recorded_hits, each.change_count()))
   prove reached <= drafts[0].recorded_hits
   prove every key: List<Field> {

@@ -115,14 +115,11 @@ pub spec fn keeps_purges_working(calls: [Call], purges: [Purge], fields: [Field]
   }
 }
 
-pub proof fn purged_parts_keep_purges_working(
-  calls: [Call],
-  purges: [Purge],
-  parts: [Field],
-  fields: [Field],
-) {
-  require are_purged_parts(calls, purges, parts), has_all(fields, parts)
-  claim keeps_purges_working(calls, purges, fields)
+pub proof fn purged_parts_keep_purges_working(calls: [Call], purges: [Purge], parts: [Field]) {
+  require are_purged_parts(calls, purges, parts)
+  claim every key: List<Field> {
+    if has_all(key, parts) { keeps_purges_working(calls, purges, key) }
+  }
 }
 
 // The policy of a cache with this key, in which the other purges do nothing.
