@@ -76,17 +76,7 @@ pub fn Report.summary(self, max_examples: Size = 3) -> Text {
   lines += section("Key parts that only waste hits:", @waste.map(waste_line))
   lines += section("Proposed keys:", @proposals.map(proposal_line))
   lines.push("")
-  if not @ruled_out.is_empty() and @has_cause(:missing_input) and @explanations.is_empty() {
-    lines.push("Some conflicting calls have the same key, and differ only in ruled-out fields.")
-    lines.push("So nothing supplies what's missing, waste isn't judged and no key can be proposed.")
-  }
-
-  if @proposals.is_empty() and (@ruled_out.is_empty() or @has_cause(:unexplained)) {
-    lines.push(
-      "No key can be proposed, since calls with the same inputs, context and key conflict."
-    )
-  }
-
+  if @proposals.is_empty() { lines += @obstacle_lines() }
   match @search_end {
     :complete => {}
     :best_only =>
@@ -106,6 +96,23 @@ table cause_heading(cause: Cause, has_purges: Bool) -> Str {
   :purged        | _     => "Purged: identical inputs had different results after a purge"
   :undecided     | false => "Undecided: different inputs had different results after the lifetime"
   :undecided     | true  => "Undecided: different inputs had different results after the lifetime or a purge"
+}
+
+// Says why there's no proposal. There are two reasons, and both can hold.
+fn Report.obstacle_lines(self) -> List<Text> {
+  var lines = List<Text>()
+  if @has_cause(:missing_input) and @explanations.is_empty() {
+    lines.push("Some conflicting calls have the same key, and differ only in ruled-out fields.")
+    lines.push("So nothing supplies what's missing, waste isn't judged and no key can be proposed.")
+  }
+
+  if @has_cause(:unexplained) {
+    lines.push(
+      "No key can be proposed, since calls with the same inputs, context and key conflict."
+    )
+  }
+
+  lines
 }
 
 fn Report.has_cause(self, cause: Cause) -> Bool { @conflicts.any(each => each.cause == cause) }

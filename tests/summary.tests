@@ -1,6 +1,7 @@
 import cachekey { Call, Field, Options, audit }
 import json
-import ./samples { Shape, call, edited, purge }
+import ./model
+import ./samples { Shape, all_fields, call, edited, purge }
 
 const caveat = "All of this holds for the recorded calls only, and isn't proven for any others."
 
@@ -87,6 +88,17 @@ test "a summary says when it's the ruled-out fields that leave no key to propose
   unexplained = audit(calls + edited(), 1m, ruled_out: [:input("path")]).summary()
   expect unexplained.contains("context and key conflict")
   expect not unexplained.contains("only in ruled-out fields")
+}
+
+test "a summary gives just the reasons that there are for having no proposal" (seed: u64) {
+  calls = samples.generated(seed, each(Shape.all))
+  purges = samples.purges_for(calls, seed, has_purges: each(false, true))
+  ruled_out = samples.ruled_out_for(seed, rules_out: each(false, true))
+  summary = audit(calls, 5s, purges: purges, ruled_out: ruled_out).summary()
+  expect summary.contains("only in ruled-out fields")
+    == not model.separates_like(calls, model.allowed(all_fields, ruled_out), all_fields, 5s, purges)
+  expect summary.contains("context and key conflict")
+    == not model.is_safe(calls, all_fields, 5s, purges)
 }
 
 test "the ruled-out fields are named in order on one line, whatever their names" {
