@@ -127,37 +127,119 @@ pub fn find_conflicts(recording: Recording) -> List<Conflict> {
 
   keys = recording.labels_across_purges(recording.key_parts)
   proof key_parts_make_the_key(recording.calls, recording.key_parts)
+  prove are_keys(recording, keys)
   proof purges_divide_keys(recording, keys)
   examples = find_examples(recording, keys)
-  found = examples
+  sorted = examples
     .map((entry, pair) => (entry.1, pair))
     .sorted_by(((cause, pair)) => (Int(cause), pair.later))
-    .map(((cause, pair)) => describe(recording, cause, pair))
 
-  prove every entry, pair in examples {
-    any each in found {
-      each.cause == entry.1 and each.key == recording.call_at(pair.later).key
+  // With a `map` here, an importer couldn't rely on what `describe` claims.
+  var found = List<Conflict>()
+  for at, (cause, pair) in sorted {
+    invariant found.size == at and every done, each in found {
+      each.is_true_with(recording.calls, recording.lifetime, recording.purges)
+        and each.cause == sorted[done].0
+        and each.key == recording.call_at(sorted[done].1.later).key
     }
+
+    found.push(describe(recording, cause, pair))
   }
 
-  prove every b in 0..recording.calls.size {
+  prove are_described(recording, examples, found)
+  proof examples_list_every_conflict(recording, keys, examples, found)
+  found
+}
+
+// Calls have the same label exactly if their recorded keys are equal.
+spec fn are_keys(recording: Recording, keys: Labels) -> Bool {
+  keys.of.size == recording.calls.size and every a, first in recording.indexes {
+    every b, second in recording.indexes {
+      (keys.of[a] == keys.of[b]) == (recording.calls[first].key == recording.calls[second].key)
+    }
+  }
+}
+
+// Each example's key is listed with its cause.
+spec fn are_described(recording: Recording, examples: Examples, found: [Conflict]) -> Bool {
+  every entry, pair in examples {
+    pair.later < recording.calls.size and any each in found {
+      each.cause == entry.1 and each.key == recording.calls[recording.indexes[pair.later]].key
+    }
+  }
+}
+
+// This and the lemmas that it calls each take a small step. An importer has to prove them again,
+// and without the long searches that are saved in proofs/.
+proof fn examples_list_every_conflict(
+  recording: Recording,
+  keys: Labels,
+  examples: Examples,
+  found: [Conflict],
+) {
+  spec calls = recording.calls
+
+  require are_keys(recording, keys), are_described(recording, examples, found)
+  require are_examples(recording, keys, examples), covers(recording, keys, examples, Cause.all)
+
+  claim lists_every_conflict(found, calls, recording.policy())
+
+  prove every b, second in recording.indexes {
     every a in 0..b {
-      is_listed(found, recording.call_at(a), recording.call_at(b), recording.policy())
+      is_listed(found, calls[recording.indexes[a]], calls[second], recording.policy())
     }
   } by {
-    spec key = keys.of[a]
-    causes_by_position(recording, a, b)
-    prove if recording.call_at(a).key == recording.call_at(b).key
-        and recording.results_differ(a, b) {
-      any entry, pair in examples {
-        entry.0 == key
-          and (not recording.conflict_despite_purges(a, b) or entry.1 == cause_at(recording, a, b))
-      }
-    }
+    pair_is_listed(recording, keys, examples, found, a, b)
   }
 
-  proof positions_cover_calls(found, recording)
-  found
+  positions_cover_calls(found, recording)
+}
+
+proof fn pair_is_listed(
+  recording: Recording,
+  keys: Labels,
+  examples: Examples,
+  found: [Conflict],
+  a: Size,
+  b: Size,
+) {
+  require are_keys(recording, keys), are_described(recording, examples, found)
+  require are_examples(recording, keys, examples), covers(recording, keys, examples, Cause.all)
+  require a < b < recording.calls.size
+
+  spec first = recording.calls[recording.indexes[a]]
+  spec second = recording.calls[recording.indexes[b]]
+  claim is_listed(found, first, second, recording.policy())
+
+  if first.key == second.key and first.result != second.result {
+    causes_by_position(recording, a, b)
+    prove is_change(recording, keys, a, b)
+    spec key = keys.of[a]
+    spec cause = if recording.conflict_despite_purges(a, b) {
+      cause_at(recording, a, b)
+    } else {
+      Cause.all.first_where(each => examples.has((key, each))) else :undecided
+    }
+
+    prove examples.has((key, cause))
+    example_is_listed(recording, keys, examples, found, a, cause)
+  }
+}
+
+proof fn example_is_listed(
+  recording: Recording,
+  keys: Labels,
+  examples: Examples,
+  found: [Conflict],
+  position: Size,
+  cause: Cause,
+) {
+  require are_keys(recording, keys), are_described(recording, examples, found)
+  require are_examples(recording, keys, examples), position < recording.calls.size
+  require examples.has((keys.of[position], cause))
+  claim any each in found {
+    each.cause == cause and each.key == recording.calls[recording.indexes[position]].key
+  }
 }
 
 proof fn causes_by_position(recording: Recording, a: Size, b: Size) {
@@ -371,7 +453,13 @@ spec fn covers(recording: Recording, keys: Labels, examples: Examples, causes: [
 
 fn describe(recording: Recording, cause: Cause, pair: PositionPair) -> Conflict {
   proved require pair.earlier < pair.later < recording.calls.size
+  proved require recording.call_at(pair.earlier).key == recording.call_at(pair.later).key
+  proved require recording.results_differ(pair.earlier, pair.later)
+  proved require cause == cause_at(recording, pair.earlier, pair.later)
+  claim result.cause == cause and result.key == recording.call_at(pair.later).key
+  claim result.is_true_with(recording.calls, recording.lifetime, recording.purges)
 
+  proof causes_by_position(recording, pair.earlier, pair.later)
   later = recording.call_at(pair.later)
   Conflict {
     key: later.key,

@@ -230,8 +230,9 @@ proof fn goal_is_to_supply_missing(search: Search, fields: [Field]) {
 
   prove every a, first in recording.indexes {
     every b, second in recording.indexes {
-      search.must_separate(a, b)
-        == is_missing_input(recording.calls[first], recording.calls[second], recording.policy())
+      (search.must_separate(a, b) and recording.joins_in_span(fields, a, b))
+        == (is_missing_input(recording.calls[first], recording.calls[second], recording.policy())
+          and joins(fields, recording.calls[first], recording.calls[second]))
     }
   } by {
     must_separate_missing_inputs(search, a, b)
