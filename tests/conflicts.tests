@@ -1,6 +1,6 @@
 import cachekey { Cause, Conflict, audit }
 import ./model
-import ./samples { Shape, call, values }
+import ./samples { call, values }
 
 test "a key that ignores an input is reported with two calls that show it" {
   calls = [
@@ -48,8 +48,7 @@ test "an empty recording has nothing to report" {
 }
 
 test "the conflicts agree with the model" (seed: u64) {
-  calls = samples.generated(seed, each(Shape.all))
-  purges = samples.purges_for(calls, seed, has_purges: each(false, true))
+  (calls, purges) = samples.recording(seed)
   for lifetime in [0s, 1s, 3s, 7s, 1h] {
     conflicts = audit(calls, lifetime, purges: purges).conflicts
     expect conflicts.map(found => (Int(found.cause), calls[found.later].at)).is_sorted()

@@ -1,7 +1,7 @@
 import cachekey { Call, Field, Options, Purge, audit }
 import random
 import ./model
-import ./samples { Shape, all_fields, call, key_parts }
+import ./samples { all_fields, call, key_parts }
 
 test "a field that explains the conflicts and keeps the hits is preferred to a request's id" {
   calls = [
@@ -55,9 +55,8 @@ test "four causes are found among 26 fields of noise, and the search says how fa
 }
 
 test "the explanations agree with trying every set of fields" (seed: u64, max_trials: u8) {
-  calls = samples.generated(seed, each(Shape.all))
-  purges = samples.purges_for(calls, seed, has_purges: each(false, true))
-  ruled_out = samples.ruled_out_for(seed, rules_out: each(false, true))
+  (calls, purges) = samples.recording(seed)
+  ruled_out = samples.ruled_out_for(seed)
   for lifetime in [3s, 1h] {
     enough = samples.subsets(model.allowed(all_fields[key_parts.size..], ruled_out))
       .filter(set => model.separates_like(calls, key_parts + set, all_fields, lifetime, purges))
@@ -89,8 +88,8 @@ test "the explanations agree with trying every set of fields" (seed: u64, max_tr
 
 test "a single field that supplies what's missing is never passed over" (seed: u64, trials: u8) {
   calls = if each(true, false) { among_flags(seed) } else { samples.generated(seed, :varied) }
-  purges = samples.purges_for(calls, seed, has_purges: each(false, true))
-  ruled_out = samples.ruled_out_for(seed, rules_out: each(false, true))
+  purges = samples.purges_for(calls, seed)
+  ruled_out = samples.ruled_out_for(seed)
   report = audit(calls, 1m, Options { max_trials: trials % 40 }, purges, ruled_out)
   if model.separates_like(calls, key_parts, all_fields + flag_fields(), 1m, purges) { return }
   for field in model.allowed(all_fields[key_parts.size..] + flag_fields(), ruled_out) {

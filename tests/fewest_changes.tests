@@ -79,8 +79,8 @@ test "hundreds of separate choices between cache busters are settled with a few 
 
 test "a complete search has the fewest changes for the most hits" (seed: u64, trials: u8) {
   calls = if each(true, false) { near_expiry(seed) } else { samples.generated(seed, :short) }
-  purges = samples.purges_for(calls, seed, has_purges: each(false, true))
-  ruled_out = samples.ruled_out_for(seed, rules_out: seed % 2 == 1)
+  purges = samples.purges_for(calls, seed)
+  ruled_out = if seed % 2 == 1 { samples.ruled_out_for(seed, always: true) } else { [] }
   full = audit(calls, lifetime, Options {}, purges, ruled_out)
   expect full.search_end == :complete
   hurried = audit(calls, lifetime, Options { max_trials: trials % 16 }, purges, ruled_out)

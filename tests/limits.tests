@@ -46,8 +46,7 @@ test "max_results only shortens the lists" (seed: u64) {
 }
 
 test "max_results only shortens the lists, however few trials there are" (seed: u64, trials: u8) {
-  calls = samples.generated(seed, each(Shape.all))
-  purges = samples.purges_for(calls, seed, has_purges: each(false, true))
+  (calls, purges) = samples.recording(seed)
   expect_only_shortened(calls, trials % 12, purges)
 }
 

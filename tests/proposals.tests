@@ -1,6 +1,6 @@
 import cachekey { Call, Field, Options, Proposal, Purge, audit, without_unexplained }
 import ./model
-import ./samples { Shape, all_fields, call, key_parts }
+import ./samples { all_fields, call, key_parts }
 
 test "a session that stood in for the language is replaced by it, and a constant part is kept" {
   calls = [
@@ -64,9 +64,8 @@ fn hits(calls: [Call], fields: [Field], lifetime: Duration, purges: [Purge]) -> 
 }
 
 test "every proposal is safe, exact and without a needless change" (seed: u64, max_trials: u8) {
-  calls = samples.generated(seed, each(Shape.all))
-  purges = samples.purges_for(calls, seed, has_purges: each(false, true))
-  ruled_out = samples.ruled_out_for(seed, rules_out: each(false, true))
+  (calls, purges) = samples.recording(seed)
+  ruled_out = samples.ruled_out_for(seed)
   allowed = model.allowed(all_fields, ruled_out)
   for lifetime in [0s, 1s, 3s, 1h] {
     for options in [Options {}, Options { max_trials: max_trials % 4, max_results: 2 }] {
@@ -97,9 +96,8 @@ test "every proposal is safe, exact and without a needless change" (seed: u64, m
 }
 
 test "no safe key earns more hits than the first proposal" (seed: u64, max_trials: u8) {
-  calls = samples.generated(seed, each(Shape.all))
-  purges = samples.purges_for(calls, seed, has_purges: each(false, true))
-  ruled_out = samples.ruled_out_for(seed, rules_out: each(false, true))
+  (calls, purges) = samples.recording(seed)
+  ruled_out = samples.ruled_out_for(seed)
   for lifetime in [3s, 1h] {
     most_hits = samples.subsets(model.allowed(all_fields, ruled_out))
       .filter(fields => model.kept_parts(calls, purges).all(part => fields.has(part)))

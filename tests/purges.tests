@@ -1,6 +1,6 @@
 import cachekey { Call, Cause, Proposal, Purge, Report, Unexplained, audit }
 import ./model
-import ./samples { Shape, call, edited, purge }
+import ./samples { call, edited, purge }
 
 fn causes(report: Report) -> List<Cause> { report.conflicts.map(conflict => conflict.cause) }
 
@@ -109,8 +109,7 @@ test "each purge is credited with the unexpired results that it was the first to
 }
 
 test "what the purges removed agrees with the model" (seed: u64) {
-  calls = samples.generated(seed, each(Shape.all))
-  purges = samples.purges_for(calls, seed, has_purges: true)
+  (calls, purges) = samples.recording(seed, always_purged: true)
   for lifetime in [0s, 1s, 3s, 1h] {
     report = audit(calls, lifetime, purges: purges)
     outcome = model.run(calls, samples.key_parts, lifetime, purges)

@@ -1,7 +1,7 @@
 import cachekey { Call, Field, Pair, Replay, replay }
 import json
 import ./model
-import ./samples { Shape, call, edited, purge }
+import ./samples { call, edited, purge }
 
 test "an entry is served until its lifetime is up, and a hit doesn't renew it" {
   calls = [0, 9, 10, 19, 20].map(second => call(second, "k=1", "", "r"))
@@ -47,8 +47,7 @@ test "a result that's stored after a purge gets a whole lifetime" {
 }
 
 test "a replay agrees with the model" (seed: u64) {
-  calls = samples.generated(seed, each(Shape.all))
-  purges = samples.purges_for(calls, seed, has_purges: each(false, true))
+  (calls, purges) = samples.recording(seed)
   for lifetime in [0s, 1s, 7s, 1h] {
     for bits in 0..1 << samples.all_fields.size by 5 {
       fields = samples.some_fields(bits)

@@ -1,5 +1,5 @@
 import cachekey { Call, Field, Options, Report, audit }
-import ./samples { Shape, all_fields, call, purge }
+import ./samples { all_fields, call, purge }
 
 const path = Field.key("path")
 const header = Field.context("header")
@@ -119,9 +119,8 @@ test "a part isn't called waste for hits that a ruled-out missing input would ta
 }
 
 test "ruled-out fields are listed, are never suggested and change no evidence" (seed: u64) {
-  calls = samples.generated(seed, each(Shape.all))
-  purges = samples.purges_for(calls, seed, has_purges: each(false, true))
-  ruled_out = samples.ruled_out_for(seed, rules_out: true)
+  (calls, purges) = samples.recording(seed)
+  ruled_out = samples.ruled_out_for(seed, always: true)
   listed = all_fields.filter(field => {
     field is not :key(_)
       and ruled_out.has(field)

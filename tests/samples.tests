@@ -52,6 +52,14 @@ pub table Shape | max_calls: Size | extra_values: Size | max_seconds: Size {
   long          | 120             | 2                  | 300
 }
 
+// Generated calls and their purges. A test that asks for them runs once for each shape, both with
+// purges and without.
+pub fn recording(seed: u64, always_purged: Bool = false) -> (List<Call>, List<Purge>) {
+  calls = generated(seed, each(Shape.all))
+  purges = purges_for(calls, seed, always: always_purged)
+  (calls, purges)
+}
+
 // A recording in no order, with ties and missing fields. Its results depend on some fields, and
 // sometimes on the time or on chance.
 pub fn generated(seed: u64, shape: Shape) -> List<Call> {
@@ -88,9 +96,10 @@ pub fn generated(seed: u64, shape: Shape) -> List<Call> {
 }
 
 // Purges for a generated recording, in no order. Many share their time with a call or with each
-// other, and some repeat, fall outside the recording or name a part that no key has.
-pub fn purges_for(calls: [Call], seed: u64, has_purges: Bool) -> List<Purge> {
-  if not has_purges { return [] }
+// other, and some repeat, fall outside the recording or name a part that no key has. The test also
+// runs with none, unless it always wants some.
+pub fn purges_for(calls: [Call], seed: u64, always: Bool = false) -> List<Purge> {
+  if not (always or each(false, true)) { return [] }
   var rng = random.new(~seed), purges = List<Purge>()
   names = ["a", "b", "c", "d"].filter(_ => rng.chance(0.45))
   for _ in 0..rng.between(1, 8) {
@@ -107,9 +116,9 @@ pub fn purges_for(calls: [Call], seed: u64, has_purges: Bool) -> List<Purge> {
 }
 
 // Fields to rule out of a generated recording, in no order. Some repeat, are key parts or are in no
-// call.
-pub fn ruled_out_for(seed: u64, rules_out: Bool) -> List<Field> {
-  if not rules_out { return [] }
+// call. The test also runs with none, unless it always wants some.
+pub fn ruled_out_for(seed: u64, always: Bool = false) -> List<Field> {
+  if not (always or each(false, true)) { return [] }
   var rng = random.new(seed +% 1)
   fields = all_fields + [:input("e"), :context("A")]
   List.filled_by(rng.between(1, 5), _ => fields[rng.below(fields.size)])

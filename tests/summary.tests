@@ -1,7 +1,7 @@
 import cachekey { Call, Field, Options, audit }
 import json
 import ./model
-import ./samples { Shape, all_fields, call, edited, purge }
+import ./samples { all_fields, call, edited, purge }
 
 const caveat = "All of this holds for the recorded calls only, and isn't proven for any others."
 
@@ -31,8 +31,7 @@ test "a summary says that a search was cut short" {
 }
 
 test "every summary ends by saying that it only covers the recording" (seed: u64) {
-  calls = samples.generated(seed, each(Shape.all))
-  purges = samples.purges_for(calls, seed, has_purges: each(false, true))
+  (calls, purges) = samples.recording(seed)
   summary = audit(calls, 5s, purges: purges).summary()
   expect summary.lines().last() == caveat
   expect summary.lower_ascii().contains("purge") == not purges.is_empty()
@@ -91,9 +90,8 @@ test "a summary says when it's the ruled-out fields that leave no key to propose
 }
 
 test "a summary gives just the reasons that there are for having no proposal" (seed: u64) {
-  calls = samples.generated(seed, each(Shape.all))
-  purges = samples.purges_for(calls, seed, has_purges: each(false, true))
-  ruled_out = samples.ruled_out_for(seed, rules_out: each(false, true))
+  (calls, purges) = samples.recording(seed)
+  ruled_out = samples.ruled_out_for(seed)
   summary = audit(calls, 5s, purges: purges, ruled_out: ruled_out).summary()
   expect summary.contains("only in ruled-out fields")
     == not model.separates_like(calls, model.allowed(all_fields, ruled_out), all_fields, 5s, purges)

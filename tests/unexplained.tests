@@ -1,6 +1,6 @@
 import cachekey { Unexplained, audit, without_unexplained }
 import ./model
-import ./samples { Shape, call, edited, purge }
+import ./samples { call, edited, purge }
 
 test "identical calls that conflict are reported with the closest two" {
   calls = [
@@ -34,8 +34,7 @@ test "calls are kept if a purge of the earlier one comes between them" {
 }
 
 test "the calls that are kept agree with the model" (seed: u64) {
-  calls = samples.generated(seed, each(Shape.all))
-  purges = samples.purges_for(calls, seed, has_purges: true)
+  (calls, purges) = samples.recording(seed, always_purged: true)
   for lifetime in [1s, 7s, 1h] {
     expect without_unexplained(calls, lifetime, purges)
       == calls.filter(each => model.is_stable(calls, each, lifetime, purges))
@@ -43,8 +42,7 @@ test "the calls that are kept agree with the model" (seed: u64) {
 }
 
 test "the unexplained conflicts agree with the model" (seed: u64) {
-  calls = samples.generated(seed, each(Shape.all))
-  purges = samples.purges_for(calls, seed, has_purges: each(false, true))
+  (calls, purges) = samples.recording(seed)
   for lifetime in [0s, 1s, 7s, 1h] {
     found = audit(calls, lifetime, purges: purges).unexplained
     for each in found {

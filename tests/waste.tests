@@ -1,7 +1,7 @@
 import cachekey { Options, Replay, Waste, audit }
 import random
 import ./model
-import ./samples { Shape, all_fields, call, key_parts }
+import ./samples { all_fields, call, key_parts }
 
 test "two parts are found that only give up their hits together, and a constant part is kept" {
   calls = [
@@ -53,9 +53,8 @@ test "a missing input doesn't hide a wasteful part" {
 }
 
 test "the waste agrees with trying every set of key parts" (seed: u64, max_trials: u8) {
-  calls = samples.generated(seed, each(Shape.all))
-  purges = samples.purges_for(calls, seed, has_purges: each(false, true))
-  ruled_out = samples.ruled_out_for(seed, rules_out: each(false, true))
+  (calls, purges) = samples.recording(seed)
+  ruled_out = samples.ruled_out_for(seed)
   allowed = model.allowed(all_fields, ruled_out)
   for lifetime in [0s, 3s, 1h] {
     for options in [Options {}, Options { max_trials: max_trials % 4 }] {
