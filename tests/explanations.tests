@@ -58,7 +58,7 @@ test "the explanations agree with trying every set of fields" (seed: u64, max_tr
   (calls, purges) = samples.recording(seed)
   ruled_out = samples.ruled_out_for(seed)
   for lifetime in [3s, 1h] {
-    enough = samples.subsets(model.allowed(all_fields[key_parts.size..], ruled_out))
+    enough = model.subsets(model.allowed(all_fields[key_parts.size..], ruled_out))
       .filter(set => model.separates_like(calls, key_parts + set, all_fields, lifetime, purges))
 
     smallest = enough.filter(set => {

@@ -1,7 +1,7 @@
-import cachekey { Call, Field, Options, Purge, Report, audit }
+import cachekey { Call, Field, Options, Report, audit }
 import random
-import ./model
-import ./samples { all_fields, call, key_parts, purge, values }
+import ./model { Best }
+import ./samples { call, purge, values }
 
 fn tea(second: Int, parts: Str) -> Call {
   call(second, "path=/tea {parts}", "path=/tea {parts}", "Tea")
@@ -84,63 +84,22 @@ test "a complete search has the fewest changes for the most hits" (seed: u64, tr
   full = audit(calls, lifetime, Options {}, purges, ruled_out)
   expect full.search_end == :complete
   hurried = audit(calls, lifetime, Options { max_trials: trials % 16 }, purges, ruled_out)
-  (proposal, waste) =
-    (best_proposal(calls, purges, full, ruled_out), best_waste(calls, purges, full))
+  proposal = model.best_proposal(calls, lifetime, purges, ruled_out)
+  waste = model.best_waste(calls, lifetime, purges, full.explanations.first() else [])
   for report in [full, hurried] {
     if report.search_end is not :complete { continue }
-    expect report.proposals.first()
-        .map(each => (-each.recorded_hits, each.added.size + each.dropped.size))
-      == proposal
+    expect report.proposals.first().map(each => Best {
+      hits: each.recorded_hits,
+      changes: each.added.size + each.dropped.size,
+    }) == proposal
+
     if report.waste.first() is some(first) {
-      expect (-first.replay.hits, first.parts.size) == waste
+      expect Best { hits: first.replay.hits, changes: first.parts.size } == waste
     }
   }
 }
 
 const lifetime = 3s
-
-// The most hits come first, and then the fewest changes.
-fn rank(calls: [Call], purges: [Purge], key: [Field], current: [Field]) -> (Int, Int) {
-  (
-    -model.hits(calls, key, lifetime, purges).0,
-    without(key, current).size + without(current, key).size,
-  )
-}
-
-fn best_proposal(
-  calls: [Call],
-  purges: [Purge],
-  report: Report,
-  ruled_out: [Field],
-) -> (Int, Int)? {
-  recorded = all_fields[key_parts.size..].filter(
-    field => calls.any(each => each.value_of(field) is not none)
-  )
-  additions = samples.subsets(model.allowed(recorded, ruled_out))
-  choices_of_parts(report)
-    .flat_map(parts => additions.map(added => parts + added))
-    .filter(key => model.is_safe(calls, key, lifetime, purges))
-    .map(key => rank(calls, purges, key, report.key_parts))
-    .min()
-}
-
-fn best_waste(calls: [Call], purges: [Purge], report: Report) -> (Int, Int)? {
-  missing = report.explanations.first() else []
-  repaired = report.key_parts + missing
-  choices_of_parts(report)
-    .filter(parts => model.separates_like(calls, parts + missing, repaired, lifetime, purges))
-    .map(parts => rank(calls, purges, parts + missing, repaired))
-    .min()
-}
-
-fn choices_of_parts(report: Report) -> List<List<Field>> {
-  samples.subsets(without(report.key_parts, report.kept_for_purges))
-    .map(parts => parts + report.kept_for_purges)
-}
-
-fn without(fields: [Field], others: [Field]) -> List<Field> {
-  fields.filter(field => not others.has(field))
-}
 
 // A few short runs of calls that outlast the lifetime. Most parts only set apart a run's first
 // calls or its last, so they often cost no hits alone and do together.

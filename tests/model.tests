@@ -128,3 +128,72 @@ pub fn separates_like(
 pub fn allowed(fields: [Field], ruled_out: [Field]) -> List<Field> {
   fields.filter(field => field is :key(_) or not ruled_out.has(field))
 }
+
+// What the best key earns, and the fewest fields that a key with those hits adds and drops.
+pub data Best { hits: Int, changes: Int }
+
+// Tries every key that could be proposed. Returns none if no key is safe.
+pub fn best_proposal(
+  calls: [Call],
+  lifetime: Duration,
+  purges: [Purge],
+  ruled_out: [Field],
+) -> Best? {
+  keys = subsets(allowed(recorded_fields(calls), ruled_out))
+  best_of(keys, recorded_parts(calls), calls, lifetime, purges, key => {
+    is_safe(calls, key, lifetime, purges)
+  })
+}
+
+// Tries every way of dropping key parts, or none, once the missing inputs are in the key.
+pub fn best_waste(calls: [Call], lifetime: Duration, purges: [Purge], missing: [Field]) -> Best {
+  repaired = recorded_parts(calls) + missing
+  keys = subsets(recorded_parts(calls)).map(parts => parts + missing)
+  best = best_of(keys, repaired, calls, lifetime, purges, key => {
+    separates_like(calls, key, repaired, lifetime, purges)
+  })
+
+  best else panic("dropping no part adds no conflict")
+}
+
+// Only a key that keeps the parts which purges name is of use.
+fn best_of(
+  keys: [List<Field>],
+  current: [Field],
+  calls: [Call],
+  lifetime: Duration,
+  purges: [Purge],
+  is_valid: fn([Field]) -> Bool,
+) -> Best? {
+  kept = kept_parts(calls, purges)
+  keys
+    .filter(key => kept.all(part => key.has(part)) and is_valid(key))
+    .map(key => Best {
+      hits: hits(calls, key, lifetime, purges).0,
+      changes: key.count(field => not current.has(field))
+        + current.count(field => not key.has(field)),
+    })
+    .min_by(each => (-each.hits, each.changes))
+}
+
+fn recorded_fields(calls: [Call]) -> List<Field> {
+  fields = calls.flat_map(call => {
+    call.key.keys().map(name => Field.key(name))
+      + call.inputs.keys().map(name => Field.input(name))
+      + call.context.keys().map(name => Field.context(name))
+  })
+
+  Set.of(fields).keys()
+}
+
+fn recorded_parts(calls: [Call]) -> List<Field> {
+  recorded_fields(calls).filter(field => field is :key(_))
+}
+
+// Every set of these fields, each in the same order.
+pub fn subsets(fields: [Field]) -> List<List<Field>> {
+  var sets: List<List<Field>> = [[]]
+  for field in fields { sets.append(sets.map(set => set + [field])) }
+
+  sets
+}

@@ -99,12 +99,7 @@ test "no safe key earns more hits than the first proposal" (seed: u64, max_trial
   (calls, purges) = samples.recording(seed)
   ruled_out = samples.ruled_out_for(seed)
   for lifetime in [3s, 1h] {
-    most_hits = samples.subsets(model.allowed(all_fields, ruled_out))
-      .filter(fields => model.kept_parts(calls, purges).all(part => fields.has(part)))
-      .filter(fields => model.is_safe(calls, fields, lifetime, purges))
-      .map(fields => hits(calls, fields, lifetime, purges))
-      .max()
-
+    most_hits = model.best_proposal(calls, lifetime, purges, ruled_out)?.hits
     for options in [Options {}, Options { max_trials: max_trials % 8, max_results: 2 }] {
       report = audit(calls, lifetime, options, purges, ruled_out)
       best = report.proposals.first() else continue

@@ -151,14 +151,6 @@ fn some_values(edit rng: random.Rng, names: [Str], shape: Shape) -> Map<Text, Te
 
 pub const key_parts: List<Field> = [:key("a"), :key("b"), :key("c")]
 
-// Every set of these fields, each in the same order.
-pub fn subsets(fields: [Field]) -> List<List<Field>> {
-  var sets: List<List<Field>> = [[]]
-  for field in fields { sets.append(sets.map(set => set + [field])) }
-
-  sets
-}
-
 // Each call has a constant key, and flags named f0, f1 and so on as context. Its result depends on
 // the first few flags, and the rest are noise.
 pub fn flags(call_count: Int, flag_count: Int, cause_count: Int) -> List<Call> {

@@ -82,12 +82,7 @@ test "the waste agrees with trying every set of key parts" (seed: u64, max_trial
         )
       }
 
-      most_hits = samples.subsets(key_parts)
-        .filter(set => model.kept_parts(calls, purges).all(part => set.has(part)))
-        .filter(set => model.separates_like(calls, set + missing, repaired, lifetime, purges))
-        .map(set => model.hits(calls, set + missing, lifetime, purges).0)
-        .max()
-
+      most_hits = model.best_waste(calls, lifetime, purges, missing).hits
       if options == Options {} { expect report.search_end == :complete }
       if report.search_end is not :cut_short {
         expect most_hits == (report.waste.first()?.replay.hits else hits_before)
