@@ -22,12 +22,12 @@ test "a key that ignores an input is reported with two calls that show it" {
   ]
 }
 
-fn causes(second: Int, inputs: Str) -> List<Cause> {
+fn causes_of_change(second: Int, inputs: Str) -> List<Cause> {
   calls = [call(0, "k=1", "x=1", "old"), call(second, "k=1", inputs, "new")]
   audit(calls, 10s).conflicts.map(conflict => conflict.cause)
 }
 
-test causes {
+test causes_of_change {
   0, "x=2"  => [:missing_input]
   9, "x=2"  => [:missing_input]
   9, ""     => [:missing_input]

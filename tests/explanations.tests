@@ -69,14 +69,14 @@ test "the explanations agree with trying every set of fields" (seed: u64, max_tr
     hurried = audit(calls, lifetime, Options { max_trials: max_trials % 4 }, purges, ruled_out)
     for found in [report.explanations, hurried.explanations] {
       expect found.is_empty() == smallest.is_empty()
-      expect found.map(set => rank(calls, set, lifetime, purges)).is_sorted()
+      expect found.map(set => explanation_rank(calls, set, lifetime, purges)).is_sorted()
       expect found.all(set => smallest.has(set)) and Set.of(found).size == found.size
     }
 
     only =
       audit(calls, lifetime, Options { max_results: 1 }, purges, ruled_out).explanations.first()
-    expect only.map(set => rank(calls, set, lifetime, purges))
-      == smallest.map(set => rank(calls, set, lifetime, purges)).min()
+    expect only.map(set => explanation_rank(calls, set, lifetime, purges))
+      == smallest.map(set => explanation_rank(calls, set, lifetime, purges)).min()
 
     for set in smallest.filter(each => not report.explanations.has(each)) {
       best = report.explanations[0]
@@ -95,8 +95,8 @@ test "a single field that supplies what's missing is never passed over" (seed: u
   for field in model.allowed(all_fields[key_parts.size..] + flag_fields(), ruled_out) {
     key = key_parts + [field]
     if not model.separates_like(calls, key, all_fields + flag_fields(), 1m, purges) { continue }
-    single = rank(calls, [field], 1m, purges)
-    ranks = report.explanations.map(set => rank(calls, set, 1m, purges))
+    single = explanation_rank(calls, [field], 1m, purges)
+    ranks = report.explanations.map(set => explanation_rank(calls, set, 1m, purges))
     expect ranks[0] <= single
     expect report.explanations.has([field]) or ranks.all(listed => listed <= single)
     if report.proposals.first() is some(best) {
@@ -121,7 +121,12 @@ fn among_flags(seed: u64) -> List<Call> {
 }
 
 // The most hits come first, then the fewest distinct values, and then the fewest fields.
-fn rank(calls: [Call], added: [Field], lifetime: Duration, purges: [Purge]) -> (Int, Int, Int) {
+fn explanation_rank(
+  calls: [Call],
+  added: [Field],
+  lifetime: Duration,
+  purges: [Purge],
+) -> (Int, Int, Int) {
   values = Set.of(calls.map(each => each.key_from(added)))
   (-deserved_hits(calls, added, lifetime, purges), values.size, added.size)
 }

@@ -3,7 +3,7 @@ import random
 import ./model { Best }
 import ./samples { call, purge, values }
 
-fn tea(second: Int, parts: Str) -> Call {
+fn call_with_parts(second: Int, parts: Str) -> Call {
   call(second, "path=/tea {parts}", "path=/tea {parts}", "Tea")
 }
 
@@ -14,21 +14,21 @@ fn expect_just_dropped(report: Report, part: Field, hits: Size) {
   expect report.search_end == :complete
 }
 
-fn campaigns(name: Str) -> List<Call> {
+fn competing_parts(name: Str) -> List<Call> {
   [
-    tea(0, "{name}=mail region=a tenant=a"),
-    tea(50, "{name}=mail region=b tenant=b"),
-    tea(100, "{name}=radio region=b tenant=b"),
+    call_with_parts(0, "{name}=mail region=a tenant=a"),
+    call_with_parts(50, "{name}=mail region=b tenant=b"),
+    call_with_parts(100, "{name}=radio region=b tenant=b"),
   ]
 }
 
 test "a region and a tenant aren't dropped where the campaign earns as much, whatever its name" {
   name = each("campaign", "utm_campaign")
-  expect_just_dropped(audit(campaigns(name), 1m), :key(name), 1)
+  expect_just_dropped(audit(competing_parts(name), 1m), :key(name), 1)
 }
 
 test "a region and a tenant are dropped if the campaign is kept for purges" {
-  report = audit(campaigns("campaign"), 1m, purges: [purge(200, "campaign=poster")])
+  report = audit(competing_parts("campaign"), 1m, purges: [purge(200, "campaign=poster")])
   dropped: List<Field> = [:key("region"), :key("tenant")]
   expect report.removed_by_purges == [0] and report.kept_for_purges == [:key("campaign")]
   expect report.proposals.map(each => (each.added.size, each.dropped, each.recorded_hits))
@@ -39,7 +39,7 @@ test "a region and a tenant are dropped if the campaign is kept for purges" {
 
 test "just the campaign is dropped when a missing input has to be added too" {
   pot = "path=/pot campaign=mail region=a tenant=a"
-  calls = campaigns("campaign").map(each => Call { ..each, context: values("language=en") })
+  calls = competing_parts("campaign").map(each => Call { ..each, context: values("language=en") })
     + [call(0, pot, pot, "Pot", "language=en"), call(1, pot, pot, "Théière", "language=fr")]
   report = audit(calls, 1m)
   expect report.explanations == [[:context("language")]]
@@ -51,7 +51,7 @@ test "just the campaign is dropped when a missing input has to be added too" {
 
 test "one part is dropped in place of three that earn as much" {
   calls = [(0, 0, 1), (25, 1, 1), (50, 0, 1), (75, 1, 0)].map(
-    ((second, a, b)) => tea(second, "a={a} b={b} c={b} d={b}")
+    ((second, a, b)) => call_with_parts(second, "a={a} b={b} c={b} d={b}")
   )
   report = audit(calls, 1m)
   expect report.current.hits == 1
@@ -59,7 +59,7 @@ test "one part is dropped in place of three that earn as much" {
 }
 
 test "ties may be missing if the trials don't suffice to find the fewest changes" {
-  report = audit(campaigns("campaign"), 1m, Options { max_trials: 0 })
+  report = audit(competing_parts("campaign"), 1m, Options { max_trials: 0 })
   expect report.search_end == :best_only and report.proposals[0].recorded_hits == 1
 }
 

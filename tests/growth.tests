@@ -56,15 +56,16 @@ test "purges that name cache busters, or that cover everything, don't make an au
 type Place = key | inputs | context | everywhere
 
 // What the results depend on, besides the page.
-type Cause = nothing | time | name
+type Dependence = nothing | time | name
 
 test "work grows with the recording, and not with its size times its names" (seed: u64) {
   var rng = random.new(seed)
   (page_count, calls_per_name) = (rng.between(1, 30), rng.between(1, 3))
-  (place, cause) = (Place.all[rng.below(Place.all.size)], Cause.all[rng.below(Cause.all.size)])
+  (place, dependence) =
+    (Place.all[rng.below(Place.all.size)], Dependence.all[rng.below(Dependence.all.size)])
   calls = List.filled_by(2400, second => {
     (page, name) = ("{rng.below(page_count)}", "{second / (4 * calls_per_name)}")
-    result = match cause {
+    result = match dependence {
       :nothing => page
       :time => "{page} edition {second / 20}"
       :name => if second % 4 == 1 { "{page} for {name}" } else { page }

@@ -2,23 +2,25 @@ import cachekey { Call, Cause, Proposal, Purge, Report, Unexplained, audit }
 import ./model
 import ./samples { call, edited, purge }
 
-fn causes(report: Report) -> List<Cause> { report.conflicts.map(conflict => conflict.cause) }
+fn reported_causes(report: Report) -> List<Cause> {
+  report.conflicts.map(conflict => conflict.cause)
+}
 
 fn unchanged(report: Report, hits: Size) -> List<Proposal> {
   [Proposal { fields: report.key_parts, added: [], dropped: [], recorded_hits: hits }]
 }
 
-fn tea(second: Int, result: Str, context: Str) -> Call {
+fn call_with_context(second: Int, result: Str, context: Str) -> Call {
   call(second, "path=/tea", "path=/tea", result, context)
 }
 
 test "a price that was purged isn't blamed on the browser" {
   calls = [(0, "$4", "A"), (10, "$4", "B"), (30, "$5", "C"), (40, "$5", "D")].map(
-    ((second, price, browser)) => tea(second, price, "browser={browser}")
+    ((second, price, browser)) => call_with_context(second, price, "browser={browser}")
   )
   report = audit(calls, 1m, purges: [purge(20, "path=/tea")])
   expect report.current.hits == 2 and report.current.wrong_hits == 0
-  expect causes(report) == [:undecided] and report.explanations.is_empty()
+  expect reported_causes(report) == [:undecided] and report.explanations.is_empty()
   expect report.proposals == unchanged(report, 2) and report.removed_by_purges == [1]
 
   unpurged = audit(calls, 1m)
@@ -28,7 +30,7 @@ test "a price that was purged isn't blamed on the browser" {
 
 test "a purge comes before a call with the same time" {
   report = audit(edited(), 1m, purges: [purge(30, "path=/tea")])
-  expect causes(report) == [:purged] and report.unexplained.is_empty()
+  expect reported_causes(report) == [:purged] and report.unexplained.is_empty()
   expect report.proposals == unchanged(report, 0)
 }
 
@@ -36,32 +38,32 @@ test "a purge that isn't between two calls doesn't account for their change" {
   (second, removed) = each((0, 0), (31, 1))
   report = audit(edited(), 1m, purges: [purge(second, "path=/tea")])
   expect report.removed_by_purges[0] == removed
-  expect causes(report) == [:unexplained] and report.proposals.is_empty()
+  expect reported_causes(report) == [:unexplained] and report.proposals.is_empty()
   expect report.current.hits == 1 and report.current.wrong_hits == 1
 }
 
 test "a change after a lifetime is expiry, even across a purge" {
-  expect causes(audit(edited(60), 1m, purges: [purge(30, "path=/tea")])) == [:expiry]
+  expect reported_causes(audit(edited(60), 1m, purges: [purge(30, "path=/tea")])) == [:expiry]
 }
 
 test "a purge doesn't hide a missing input" {
   calls = [
-    tea(0, "Tea $4", "language=en"),
-    tea(5, "Thé $4", "language=fr"),
-    tea(30, "Tea $5", "language=en"),
-    tea(35, "Thé $5", "language=fr"),
-    tea(40, "Tea $5", "language=en"),
+    call_with_context(0, "Tea $4", "language=en"),
+    call_with_context(5, "Thé $4", "language=fr"),
+    call_with_context(30, "Tea $5", "language=en"),
+    call_with_context(35, "Thé $5", "language=fr"),
+    call_with_context(40, "Tea $5", "language=en"),
   ]
 
   report = audit(calls, 1m, purges: [purge(20, "path=/tea")])
   expect report.current.hits == 3 and report.current.wrong_hits == 2
-  expect causes(report) == [:missing_input, :purged]
+  expect reported_causes(report) == [:missing_input, :purged]
   expect report.explanations == [[:context("language")]]
   expect report.proposals[0].fields == [:key("path"), :context("language")]
   expect report.proposals[0].recorded_hits == 1
 }
 
-fn campaigns() -> List<Call> {
+fn alternating_campaigns() -> List<Call> {
   [(0, "a"), (1, "b"), (2, "a"), (3, "b")].map(((second, campaign)) => {
     key = "path=/tea campaign={campaign}"
     call(second, key, key, "Tea")
@@ -69,14 +71,16 @@ fn campaigns() -> List<Call> {
 }
 
 test "a part that no purge names can still be waste" {
-  report = audit(campaigns(), 1m, purges: [purge(2, "path=/tea")])
+  report = audit(alternating_campaigns(), 1m, purges: [purge(2, "path=/tea")])
   expect report.current.hits == 0 and report.removed_by_purges == [2]
   expect report.waste.map(waste => (waste.parts, waste.revised_key, waste.replay.hits))
     == [([:key("campaign")], [:key("path")], 2)]
 }
 
 test "a part that a purge names is kept, even if that purge covers no call" {
-  report = audit(campaigns(), 1m, purges: [purge(2, each("campaign=c", "campaign=a unknown=1"))])
+  report = audit(alternating_campaigns(), 1m, purges: [
+    purge(2, each("campaign=c", "campaign=a unknown=1")),
+  ])
   expect report.current.hits == 2 and report.waste.is_empty()
   expect report.kept_for_purges == [:key("campaign")] and report.removed_by_purges == [0]
   expect report.proposals == unchanged(report, 2)
