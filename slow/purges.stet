@@ -4,15 +4,13 @@
 //     stet build slow/purges.stet -o tmp/purges && tmp/purges
 import cachekey { Call, Purge }
 import random
-
-data TooSlow { path_count: Int }
+import /test/support/checks { check_time, timed }
 
 fn shortest_audit(calls: [Call], purges: [Purge]) -> Duration {
   var shortest = 24h
   for _ in 0..3 {
-    start = Clock.monotonic()
-    _ = cachekey.audit(calls, 10m, purges: purges)
-    shortest = min(shortest, Clock.monotonic() - start)
+    (_, taken) = timed(() => cachekey.audit(calls, 10m, purges: purges))
+    shortest = min(shortest, taken)
   }
 
   shortest
@@ -34,6 +32,6 @@ fn main() {
 
     (plain, purged) = (shortest_audit(calls, []), shortest_audit(calls, purges))
     Console.print("{path_count} paths: {plain} without purges, and {purged} with them")
-    if purged > plain * 2 { fail TooSlow { path_count } }
+    check_time("purges among {path_count} paths", purged, plain * 2)
   }
 }

@@ -1,8 +1,6 @@
 // A build cache's key has a part for each source file, and its results depend on half of them.
 import cachekey { Call, Proposal }
-
-data WrongAnswer { build_count: Size }
-data TooSlow { build_count: Size }
+import ./support/checks { check_answer, check_time, timed }
 
 // There are as many files as builds, and one changes before every second build.
 fn builds(count: Size) -> List<Call> {
@@ -17,11 +15,9 @@ fn builds(count: Size) -> List<Call> {
 fn main() {
   for (build_count, time_limit) in [(1000, 5s), (2000, 20s)] {
     calls = builds(build_count)
-    start = Clock.monotonic()
-    report = cachekey.audit(calls, 10m)
-    taken = Clock.monotonic() - start
+    (report, taken) = timed(() => cachekey.audit(calls, 10m))
     Console.print("{build_count} builds in {taken}")
-    if taken >= time_limit { fail TooSlow { build_count } }
+    check_time("{build_count} builds", taken, time_limit)
 
     unchanged = Proposal {
       fields: report.key_parts,
@@ -34,6 +30,6 @@ fn main() {
       and report.waste.is_empty()
       and report.proposals == [unchanged]
       and report.search_end is :complete
-    if not is_right { fail WrongAnswer { build_count } }
+    check_answer("{build_count} builds", is_right)
   }
 }

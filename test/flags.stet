@@ -1,9 +1,8 @@
 // A shop's pages depend on a header, and the context also has 30 flags that don't matter. A search
 // can use all of its trials on the flags, and still has to find the header.
 import cachekey { Call, Field, Options }
+import ./support/checks { check_answer }
 import ./support/draws { Draws }
-
-data WrongAnswer { max_trials: Size, has_language: Bool }
 
 fn shop(has_language: Bool) -> List<Call> {
   var draws = Draws()
@@ -36,9 +35,7 @@ fn main() {
         and report.explanations[0] == [header]
         and best.fields == [:key("path"), header]
         and best.recorded_hits == 13_020
-      if not is_right {
-        fail WrongAnswer { max_trials: options.max_trials, has_language }
-      }
+      check_answer("{options.max_trials} trials, with {ruled_out} ruled out", is_right)
     }
   }
 }

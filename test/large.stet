@@ -2,8 +2,7 @@
 // An argument sets the number of calls.
 import cachekey { Call, Field, Purge }
 import random
-
-data WrongAnswer { shape: Text }
+import ./support/checks { check_answer, timed }
 
 // Pages depend on the path, the language and the currency. The key lacks the last two and has a
 // campaign instead, and the context has an id and ten fields of noise.
@@ -78,12 +77,9 @@ fn expect_best_key(
   purges: [Purge] = [],
   ruled_out: [Field] = [],
 ) {
-  start = Clock.monotonic()
-  report = cachekey.audit(calls, 10m, purges: purges, ruled_out: ruled_out)
-  Console.print("{shape}: {calls.size} calls in {Clock.monotonic() - start}, {report.search_end}")
-  if report.search_end is :cut_short or report.proposals[0].fields != fields {
-    fail WrongAnswer { shape }
-  }
+  (report, taken) = timed(() => cachekey.audit(calls, 10m, purges: purges, ruled_out: ruled_out))
+  Console.print("{shape}: {calls.size} calls in {taken}, {report.search_end}")
+  check_answer(shape, report.search_end is not :cut_short and report.proposals[0].fields == fields)
 }
 
 fn main() {

@@ -1,10 +1,8 @@
 // A search page's keys have optional parts, and one call in ten is purged by its whole key. So the
 // purges name thousands of different sets of parts, which mustn't slow an audit or a replay.
 import cachekey { Call, Proposal, Purge, Report }
+import ./support/checks { check_answer, check_time, timed }
 import ./support/draws { Draws }
-
-data WrongAnswer { hits: Size }
-data TooSlow { call_count: Size }
 
 fn searches(call_count: Size) -> (List<Call>, List<Purge>) {
   var draws = Draws(), calls = List<Call>(), purges = List<Purge>()
@@ -25,26 +23,19 @@ fn searches(call_count: Size) -> (List<Call>, List<Purge>) {
 
 fn expect_unchanged(report: Report, hits: Size) {
   unchanged = Proposal { fields: report.key_parts, added: [], dropped: [], recorded_hits: hits }
-  if not (report.conflicts.is_empty()
-      and report.waste.is_empty()
-      and report.proposals == [unchanged]) {
-    fail WrongAnswer { hits }
-  }
+  is_right =
+    report.conflicts.is_empty() and report.waste.is_empty() and report.proposals == [unchanged]
+  check_answer("{report.call_count} calls with {hits} hits", is_right)
 }
 
 fn main() {
   for call_count in [80_000, 160_000] {
     (calls, purges) = searches(call_count)
-    start = Clock.monotonic()
-    plain = cachekey.audit(calls, 10m)
-    plain_end = Clock.monotonic()
-    purged = cachekey.audit(calls, 10m, purges: purges)
-    purged_end = Clock.monotonic()
-    replay = cachekey.replay(calls, purged.key_parts, 10m, purges)
-    (replay_time, purged_time) = (Clock.monotonic() - purged_end, purged_end - plain_end)
-    plain_time = plain_end - start
+    (plain, plain_time) = timed(() => cachekey.audit(calls, 10m))
+    (purged, purged_time) = timed(() => cachekey.audit(calls, 10m, purges: purges))
+    (replay, replay_time) = timed(() => cachekey.replay(calls, purged.key_parts, 10m, purges))
     Console.print("{call_count} calls: {plain_time}, purged {purged_time}, replayed {replay_time}")
-    if max(purged_time, replay_time) > plain_time * 3 { fail TooSlow { call_count } }
+    check_time("{call_count} purged calls", max(purged_time, replay_time), plain_time * 3)
     expect_unchanged(purged, replay.hits)
     if call_count == 80_000 {
       expect_unchanged(plain, 351)
