@@ -1,10 +1,10 @@
 # cachekey
-A cache is safe only when calls with the same key deserve the same answer. Give this package calls that you recorded without the cache, and it finds the inputs that your key wrongly ignores and the parts of it that only waste hits. It then proposes revised keys, each with the hits that it would have earned.
+This package checks a cache's key. A cache is safe only when calls with the same key deserve the same answer. Give the package calls that you recorded without the cache, and it finds the inputs that your key wrongly ignores and the parts of it that only waste hits. It then proposes revised keys, each with the hits that it would have earned.
 
-**Its findings hold for the recording, and aren't proven for any other calls.** An input that never varied in the recording can't be found missing.
+**Its findings hold for the recording, and aren't proven for any other calls.** Read the [limits](#limits) before you change a key.
 
-## Using it
-Add it to a project with `stet add PATH/TO/THIS/FOLDER local/cachekey`.
+## Running an audit
+Add the package to your project with `stet add PATH/TO/THIS/FOLDER local/cachekey`. That takes two or three minutes, since it proves again that the package can't panic. Then put this in src/main.stet, and run it with `stet run`.
 
 ```stet
 import local/cachekey { Call }
@@ -48,9 +48,42 @@ Proposed keys:
 
 All of this holds for the recorded calls only, and isn't proven for any others.
 ```
-demo/main.stet is a longer example, which `stet build demo/main.stet -o tmp/demo && tmp/demo` builds and runs.
 
-### Recording calls
+The French visitor would have been given the English page, so the key needs the language. The campaign only kept the last visitor from a hit, so it can go.
+
+demo/main.stet is a longer example. In this folder, `stet build demo/main.stet -o tmp/demo && tmp/demo` builds and runs it.
+
+## Reading the report
+`summary()` puts the report into words, and your code can read the same findings from the report itself. A field of a call is written `:key(name)`, `:input(name)` or `:context(name)`, and a call is named by its index in your list. A *purge* removes stored results early, and a *ruled-out* field is one that your cache can't key on. Both are optional, and have sections below.
+
+| In the report | What it holds |
+|-|-|
+| `current` | The current key's hits, and how many of them were wrong |
+| `conflicts` | Each key that maps to different results, with a cause and two calls that show it |
+| `unexplained` | Each set of identical inputs and context whose results conflict, under any key |
+| `explanations` | Small sets of fields, any one of which supplies what the key is missing |
+| `waste` | Key parts that only cost hits, once the first explanation is in the key. The first entry has the most hits, and then the fewest parts |
+| `proposals` | Revised keys, by most hits and then fewest changes, with `fields`, `added`, `dropped` and `recorded_hits` |
+| `search_end` | `:complete`, or `:best_only` if ties and runners-up may be missing, even one with fewer changes, or `:cut_short` if better answers may be |
+| `kept_for_purges` | The parts of the current key that any purge names |
+| `removed_by_purges` | For each purge, in the order given, how many unexpired results it removed under the current key |
+| `ruled_out` | The ruled-out inputs and context that some call has |
+
+When two calls have one key and different results, this table gives the cause.
+
+| Two calls with one key and different results | Inputs or context differ | They're identical |
+|-|-|-|
+| Less than a lifetime apart, with no purge of that key between them | `:missing_input` | `:unexplained` |
+| Less than a lifetime apart, with such a purge, which does no harm | `:undecided` | `:purged` |
+| At least a lifetime apart, which does no harm | `:undecided` | `:expiry` |
+
+No key can keep apart two calls with the same inputs, context and key, so **there are no proposals while a conflict's cause is `:unexplained`.** Record more context, or pass the purges, or audit with a lifetime no longer than the smallest `gap` in `unexplained`, or stop caching those calls and audit `without_unexplained(calls, lifetime, purges)`.
+
+`replay(calls, fields, lifetime)` tries any key on any recording, so use it to test a proposal on another day's calls. `call.key_from(fields)` gives the key that a call would have.
+
+`audit` also takes `Options { max_results: 5, max_trials: 1000 }` as its third argument. `max_results` limits the length of the explanations, the waste and the proposals, and a lower one gives exactly the first entries of the same lists. `max_trials` limits how many sets of fields each search tries.
+
+## Recording calls
 - Give the key in named parts. One that can't be taken apart, such as a hash, is a single part.
 - Whatever the key is made from belongs in `inputs` or `context` too. Calls that differ only in their keys count as identical.
 - Values are text, and are compared exactly. Use a digest for a large or binary result.
@@ -58,7 +91,7 @@ demo/main.stet is a longer example, which `stet build demo/main.stet -o tmp/demo
 - Leave out calls whose results are never stored, such as errors. Otherwise they're taken for cached results, and conflict with the real ones.
 - `json.decode_strict<List<Call>>(text)` reads calls such as `{"at":"2027-01-08T09:00:00Z","inputs":{"id":"1"},"context":{},"key":{"id":"1"},"result":"ok"}`.
 
-### Purges
+## Purges
 If content is edited while you record, and your cache purges the old result, pass the purges too. Otherwise an edit looks like a missing input or a random result.
 
 ```stet
@@ -98,7 +131,7 @@ All of this holds for the recorded calls only, and isn't proven for any others.
 - `replay` and `without_unexplained` take the purges as their last argument too. In a replay of a key that lacks a key part which a purge names, that purge does nothing.
 - `json.decode_strict<List<Purge>>(text)` reads purges such as `{"at":"2027-01-08T09:00:20Z","key":{"path":"/tea"}}`.
 
-### Ruling out fields
+## Ruling out fields
 If the recording has inputs or context that your cache can't key on, rule them out. This shop works out the language behind its cache, which only sees the header.
 
 ```stet
@@ -142,69 +175,72 @@ All of this holds for the recorded calls only, and isn't proven for any others.
 - **If two conflicting calls have the same key and differ only in ruled-out fields, there are no explanations, waste or proposals,** and the summary says why. No key that you can deploy is safe then. Let the cache see one of those fields, or record what it's worked out from, or stop caching those calls.
 - `replay` still tries any key that it's given.
 
-### Reading the report
-A field is `:key(name)`, `:input(name)` or `:context(name)`, and a call is named by its index in your list.
+## Limits
+### What a recording can't show
+- An input that never varied in the recording can't be found missing.
+- A proposal has only the key parts that were recorded, even if it's called unchanged. If your real key sometimes has a page number and no recorded call did, keep that part too.
+- Only results less than a lifetime apart can conflict. So in a quiet recording, a part that matters, such as the user, can be called waste and dropped.
+- A result that changes within the lifetime, such as a price, shows as `:missing_input` if no purge covers it and the calls on each side of the change happen to differ. The audit never guesses at a purge or a shorter lifetime. So before you add a field, look for a purge that you left out, or try a shorter lifetime.
+- A purge doesn't remove the result of a call with the same time, so whole seconds can be too coarse. If a call and then an edit fall within one second, the purge seems to come first, and the edit looks like a conflict.
+- One random or private page can get a field such as the user blamed for every page, even after `without_unexplained`. Audit such pages apart from the rest.
+- The cache that's modeled starts empty, never runs out of room and stores a result the moment that a call misses. The package can't tell whether yours acts like that, or whether the calls and purges were recorded faithfully.
 
-| In the report | What it holds |
-|-|-|
-| `current` | The current key's hits, and how many of them were wrong |
-| `conflicts` | Each key that maps to different results, with a cause and two calls that show it |
-| `unexplained` | Each set of identical inputs and context whose results conflict, under any key |
-| `explanations` | Small sets of fields, any one of which supplies what the key is missing |
-| `waste` | Key parts that only cost hits, once the first explanation is in the key. The first entry has the most hits, and then the fewest parts |
-| `proposals` | Revised keys, by most hits and then fewest changes, with `fields`, `added`, `dropped` and `recorded_hits` |
-| `search_end` | `:complete`, or `:best_only` if ties and runners-up may be missing, even one with fewer changes, or `:cut_short` if better answers may be |
-| `kept_for_purges` | The parts of the current key that any purge names |
-| `removed_by_purges` | For each purge, in the order given, how many unexpired results it removed under the current key |
-| `ruled_out` | The ruled-out inputs and context that some call has |
+### What the report doesn't say
+- An expiry hides an undecided change of the same key, since `:undecided` is only given to a key with no other cause.
+- The report doesn't mark which two calls differ only in ruled-out fields. The two that it names for that key may be another pair.
+- While a conflict is unexplained, the hits that an entry in `waste` gains may be wrong ones. It's listed all the same, so check its `replay`.
 
-| Two calls with one key and different results | Inputs or context differ | They're identical |
-|-|-|-|
-| Less than a lifetime apart, with no purge of that key between them | `:missing_input` | `:unexplained` |
-| Less than a lifetime apart, with such a purge, which does no harm | `:undecided` | `:purged` |
-| At least a lifetime apart, which does no harm | `:undecided` | `:expiry` |
+### What a search can miss
+- If `search_end` is `:cut_short`, the answers can be far from the best. Every single field is still tried as an explanation, but a set of two or more can be missed. Rule out fields that you know to be noise, or allow more trials.
+- With an unexplained conflict and dozens of noisy key parts, the search for waste can be cut short and find none.
 
-A result that changes within the lifetime, such as a price, shows as `:missing_input` if no purge covers it and the calls on each side of the change happen to differ. The audit never guesses at a purge. So before you add a field, look for a purge that you left out, or try a shorter lifetime.
-
-No key can keep apart two calls with the same inputs, context and key, so **there are no proposals while a conflict's cause is `:unexplained`.** Record more context, or pass the purges, or audit with a lifetime no longer than the smallest `gap` in `unexplained`, or stop caching those calls and audit `without_unexplained(calls, lifetime, purges)`.
-
-However few trials are allowed, the first explanation ranks at least as high as any single field that supplies what's missing and isn't ruled out. **A search that's cut short can still miss a set of two or more fields,** so rule out fields that you know to be noise, or allow more trials.
-
-`replay(calls, fields, lifetime)` tries any key on any recording, so use it to test a proposal on another day's calls. `call.key_from(fields)` gives a call's key. `audit` also takes `Options { max_results: 5, max_trials: 1000 }`, which limit the length of each of the three ranked lists, and the sets of fields that each search tries. A lower `max_results` gives exactly the first entries of the same lists.
-
-The cache that's modeled starts empty, never runs out of room and stores a result the moment that a call misses. An audit of a million calls with 17 fields each took 15 to 25 seconds and 3.3 GB, including the calls themselves. A search that uses all of its trials adds a minute or more at that size. 2,000 builds with a key part for each of 2,000 files took 3 seconds. Memory can grow with the square of the fields in which two conflicting calls differ, so that 8,000 of them take over 2 GB. With 100,000 purges by path, a million calls took up to 1.5 times as long to audit, and up to 1.7 times as long to replay.
+### Time and memory
+- An audit of a million calls with 17 fields each took 15 to 25 seconds and 3.3 GB, including the calls themselves. A search that uses all of its trials adds a minute or more at that size.
+- With 100,000 purges by path, a million calls took up to 1.5 times as long to audit, and up to 1.7 times as long to replay.
+- 2,000 builds with a key part for each of 2,000 files took 3 to 5 seconds.
+- Many names that few calls have, such as cache busters, can make the work grow faster than the recording. That happens if one key is busy throughout and those names are on the calls that miss, or if many calls share each name and the lifetime spans much of the recording.
+- Purges can do the same if keys have dozens of optional parts with few values, so that each call comes close to matching many purges.
+- Memory can grow with the square of the fields in which two conflicting calls differ, so that 8,000 of them take over 2 GB.
 
 ## What's proved and what's tested
-Two calls *conflict* if they have different results less than a lifetime apart, and no purge that covers the earlier one comes between them. A key *joins* two calls if it's the same for both, and it's *safe* if it joins no two that conflict. So a safe key can still join calls with different results that are a lifetime or more apart. In a quiet recording, it may drop a part that matters, such as the user.
+Two calls *conflict* if they have different results less than a lifetime apart, and no purge that covers the earlier one comes between them. A key *joins* two calls if it's the same for both, and it's *safe* if it joins no two that conflict.
 
 The claims are in cachekey.stet, and the definitions that they share are in src/rules.stet.
 
-**Proved,** for every recording, lifetime, list of purges, list of ruled-out fields and choice of options:
+### Proved
+These hold for every recording, lifetime, list of purges, list of ruled-out fields and choice of options. None of them relies on a check at run time. The proofs stop at the `Report`, so they don't cover what its summary says.
 - **It finishes.** Nothing in the package panics or loops forever, unless memory runs out. That doesn't limit how long it takes.
 - **Proposals.** Each is safe, and its `recorded_hits`, `added` and `dropped` are exact. It only drops a key part that would cost it hits. There's at least one, unless two conflicting calls share the current key and differ only in ruled-out fields, or not at all. Then no key that you can deploy is safe.
 - **Conflicts.** Every key that maps to different results is reported, with `:missing_input` and `:unexplained` whenever it has them. Each entry names two calls that have that key and different results, with the cause that the table above gives them and exactly the fields on which they differ. So a result that only expired is never blamed on a missing input.
 - **Unexplained.** Any two conflicting calls with identical inputs and context are listed together. Each entry lists exactly the calls with those inputs, and names the closest two that conflict. `without_unexplained` removes exactly the listed calls.
 - **Explanations.** Each keeps apart all conflicting calls that share the current key and differ in an input or in context, and needs every one of its fields to do so. If there are such calls, there's at least one explanation, unless two of them differ only in ruled-out fields. It isn't proved to be the smallest, or the real cause.
-- **Waste.** Compared with the current key plus the first explanation, each entry's key earns more hits and joins no new conflict. Each part that it drops would cost it hits. If a conflict's cause is `:unexplained`, the entry may also have more wrong hits, so check its `replay`. There's no entry while a missing input has no explanation.
+- **Waste.** Compared with the current key plus the first explanation, each entry's key earns more hits and joins no new conflict. Each part that it drops would cost it hits. There's no entry while a missing input has no explanation.
 - **Purges.** No proposal or entry in `waste` drops a part of the current key that a purge names, and `kept_for_purges` has exactly those parts. The two calls that are named for a missing input or an unexplained conflict never have a purge of the earlier one between them. Each count in `removed_by_purges` is exact.
 - **Ruled-out fields.** No explanation, entry in `waste` or proposal uses one, even if a search is cut short, and `ruled_out` has exactly those that some call has. Ruling fields out doesn't change the current key's hits, which keys have a missing input or an unexplained conflict, or which calls are unexplained.
 - **Hit counts.** The hits and wrong hits in `current`, in `waste` and from `replay` are exactly those of the modeled cache, with the purges that work under that key. If the key isn't safe, the count comes with two conflicting calls that it joins. `key_parts` joins exactly the calls whose recorded keys are equal.
 - **Single fields.** However few trials are allowed, the first proposal earns at least as much as the current key plus any one field that makes it safe and isn't ruled out.
-- **Nothing better is left out** of the proposals or the waste, among keys that keep the parts in `kept_for_purges` and have no ruled-out field. This isn't promised if `search_end` is `:cut_short`, when the answers can be far from the best.
+- **Nothing better is left out** of the proposals or the waste, among keys that keep the parts in `kept_for_purges` and have no ruled-out field. This isn't promised if `search_end` is `:cut_short`.
   - No safe key earns more hits than the first proposal.
   - No way of dropping parts without a new conflict earns more than the first entry in `waste`. If there's no entry, there's nothing to gain, unless a missing input has no explanation, since waste isn't judged then.
 
-The proofs stop at the `Report`, and are about the calls and purges that you pass in. They can't tell whether those were recorded faithfully, or whether your cache acts like the model. None of these rules relies on a check at run time. `stet add` proves the package again to confirm that it can't panic, which takes two or three minutes. To prove the same of your own code, write `claim never panics` in the function that calls it, since Stet refuses these calls under `must not panic`. slow/importer.sh tries that.
+Your own claims can rely on these, as in `claim result.current.is_exact(calls, result.key_parts, 1m)` on a function that returns an audit. To prove that your code can't panic, write `claim never panics` in the function that calls the package, since Stet refuses these calls under `must not panic`. slow/importer.sh proves a program that does both.
 
-**Only tested,** by examples and against a model that compares every pair of calls and tries every set of fields:
-- That a search with enough trials isn't cut short, and which runners-up it finds.
-- The order of each list, apart from the hits of the first proposal and of the first entry in `waste`. That includes which explanation comes first, and that no single field which supplies what's missing is passed over for a worse one.
-- That a complete search has no key with the first proposal's hits and fewer changes, and no waste with the first entry's hits and fewer parts.
-- That no entry is repeated.
-- That `max_results` only shortens the lists, whatever `max_trials` is.
-- That work grows in step with the recording, even if the results depend on thousands of fields, as in a build cache, or there are many names that few calls have, such as cache busters. It can still grow faster if one key is busy throughout and those names are on the calls that miss, or if many calls share each name and the lifetime spans much of the recording. Purges may name thousands of different sets of parts. They only make it grow faster if keys have dozens of optional parts with few values, so that each call comes close to matching many purges.
-- That 100,000 purges by path don't double the time of an audit of a million calls. slow/purges.stet times that. Nor do purges by whole key triple it where keys have 16 optional parts, which test/purged_searches.stet times.
-- That a proposal adds no field that it could do without.
-- That ruling fields out leaves `current`, `conflicts` and `unexplained` identical, down to which calls they name, and that order, repeats, key parts and unknown fields in that list change nothing.
-- When a key is reported as `:expiry`, `:purged` or `:undecided`. It's only proved that such an entry is true, and that the key has some entry.
-- The summary's wording, including its closing caveat and its warning that a search was cut short, its escaping of recorded text, what it says of purges and of ruled-out fields, and reading calls and purges from JSON.
+### Only tested
+These are tested by examples, and against a model that compares every pair of calls and tries every set of fields.
+- A search with enough trials isn't cut short, and finds the runners-up that it should.
+- Each list is in the right order. Only the hits of the first proposal and of the first entry in `waste` are proved.
+- However few trials are allowed, the first explanation ranks at least as high as any single field that supplies what's missing and isn't ruled out.
+- A complete search leaves out no key with the first proposal's hits and fewer changes, and no waste with the first entry's hits and fewer parts.
+- No entry is repeated, and a proposal adds no field that it could do without.
+- `max_results` only shortens the lists, whatever `max_trials` is.
+- Ruling fields out leaves `current`, `conflicts` and `unexplained` identical, down to which calls they name. Order, repeats, key parts and unknown fields in that list change nothing.
+- A key is reported as `:expiry`, `:purged` or `:undecided` just when it should be. It's only proved that such an entry is true, and that the key has some entry.
+- The summary is worded as shown, escapes recorded text, and ends with its caveat. It says when a search was cut short, why there's no proposal, what the purges did and which fields are ruled out.
+- Calls and purges can be read from JSON.
+- Apart from the limits above, work grows in step with the recording. That's so even if the results depend on thousands of fields, or there are thousands of cache busters, or the purges name thousands of different sets of parts.
+- 100,000 purges by path don't double the time of an audit of a million calls, which slow/purges.stet times. Purges by whole key don't triple it where keys have 16 optional parts, which test/purged_searches.stet times.
+
+## Working on the package
+`stet prove --thorough` proves the claims, and `stet test --thorough --scripts` runs the tests in tests/ and the large audits in test/. The two checks in slow/ take minutes, so run them by hand. NOTES.md has the rules that must always hold.
+
+To read the code, start at `audit` in cachekey.stet, and then src/advice.stet. The work is done by src/recording.stet, which tries keys on the calls, src/search.stet, which finds small sets of fields, and src/restoring.stet, which puts back the key parts that cost no hits.
