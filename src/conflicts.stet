@@ -212,6 +212,7 @@ proof fn pair_is_listed(
   claim is_listed(found, first, second, recording.policy())
 
   if first.key == second.key and first.result != second.result {
+    // Their key has an example, and it's of their own cause if they conflict.
     causes_by_position(recording, a, b)
     prove is_change(recording, keys, a, b)
     spec key = keys.of[a]
@@ -459,6 +460,7 @@ fn describe(recording: Recording, cause: Cause, pair: PositionPair) -> Conflict 
   claim result.cause == cause and result.key == recording.call_at(pair.later).key
   claim result.is_true_with(recording.calls, recording.lifetime, recording.purges)
 
+  // The cause was found by position, and is claimed of the calls themselves.
   proof causes_by_position(recording, pair.earlier, pair.later)
   later = recording.call_at(pair.later)
   Conflict {

@@ -152,7 +152,6 @@ proof fn allowed_fields_decide(recording: Recording, ruled_out: [Field], allowed
   claim supplies_missing(calls, allowed, recording.policy())
     == not needs_ruled_out(calls, ruled_out, recording.policy())
 
-  input_fields_make_the_inputs(calls, recording.input_fields)
   prove every a in calls {
     every b in calls {
       if a.key == b.key { joins(allowed, a, b) == differ_only_in(ruled_out, a, b) }

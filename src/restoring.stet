@@ -55,10 +55,6 @@ internal fn Restoration.new(
   var best = List<Restored>(), most_hits: Size = 0, trials_left = max_trials
   for at, answer in answers {
     invariant best.size == at and (at == 0 or most_hits == recording.hits_with(answers[0] + fixed))
-    invariant every done, each in best {
-      is_restored(recording, each.key, answers[done] + fixed)
-        and recording.hits_with(answers[done] + fixed) == most_hits
-    }
 
     groups = recording.groups_in_spans(answer + fixed)
     proof recording.hits_are_exact(groups, answer + fixed)

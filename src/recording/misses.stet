@@ -9,7 +9,6 @@ fn Recording.misses(self, labels: Labels, key: ProofOnly<List<Field>>) -> List<S
   claim result == range_list(0, @calls.size).filter(position => sources.get(position) == position)
 
   positions = @positions()
-  prove every position in 0..@calls.size { positions.has(position) }
   prove positions == range_list(0, @calls.size)
   @misses_among(positions, labels.of, Map(), key)
 }

@@ -57,7 +57,6 @@ fn restore_rare(recording: Recording, key: [Field], parts: [Field]) -> List<Fiel
   for at, part in parts {
     invariant has_all(kept, key) and every each in kept { key.has(each) or parts.has(each) }
     invariant recording.are_numbers_for(labels, kept) and every label in labels { label < bound }
-    invariant recording.lacks_only_costly(kept, parts[..at])
 
     if not recording.costs_hits(part, baseline, labels, proof_only(kept)) {
       proof recording.more_fields_earn_no_more(kept + [part], kept)
